@@ -1,0 +1,39 @@
+// These tests run the real server on a simulated network, disk and clock. The clock starts just
+// after 09:00 UTC on 2027-03-01.
+import json
+import server/scenarios { TestClient, anonymous, as_user }
+
+fn with_server(scene: fn()) {
+  scenarios.run(main, settings: ["ADMIN_NAME=root", "ADMIN_PASSWORD=root password"], scene)
+}
+
+fn sign_in_at(path: Str, name: Str) -> TestClient {
+  as_user(name).with_login(anonymous().post(path, "name={name}&password={name}+password", :form))
+}
+
+fn admin() -> TestClient { sign_in_at("/login", "root") }
+
+fn appointed(name: Str, role: Str) -> TestClient {
+  client = sign_in_at("/join", name)
+  expect admin().put("/people/{name}", "\{\"roles\":[{json.quote(role)}]}").status() == 200
+  client
+}
+
+test "only an admin gives out roles, and only to those who have joined" with scenarios {
+  with_server(() => {
+    (ann, roles) = (appointed("ann", "clerk"), `{"roles":["clerk","custodian","clerk"]}`)
+    expect ann.put("/people/ann", roles).status() == 403
+    expect admin().put("/people/nobody", roles).status() == 404
+    expect admin().put("/people/ANN", roles).body == `{"name":"ann","roles":["custodian","clerk"]}`
+  })
+}
+
+test "a new password ends the old sessions" with scenarios {
+  with_server(() => {
+    ann = sign_in_at("/join", "ann")
+    change = `{"password":"ann password","new_password":"a better password"}`
+    expect ann.post("/password", change).status() == 200
+    expect ann.post("/logout", "").status() == 401
+    expect anonymous().post("/login", "name=ann&password=a+better+password", :form).status() == 200
+  })
+}

@@ -1,0 +1,20 @@
+// The court's staff. Anyone may make an account, but it can do nothing until it's given a role.
+import error
+import json { Json }
+import server/http { Request, Response, Staff }
+import server/verbs { Verbs }
+import ./state { database, Person, Role }
+
+pub fn add_routes(edit router: http.Router<Text>) { router.write("PUT /people/:name", appoint) }
+
+data Appointment is Json { roles: List<Role> }
+data PersonReply is Json { name: Text, roles: List<Role> }
+
+fn appoint(caller: Staff<Text>, request: Request, name: Str, wanted: Appointment) -> Response {
+  database.write(request, caller, (state, tx) => {
+    member = error.found(tx.members.by_name(name))
+    roles = Role.all.filter(role => wanted.roles.has(role))
+    state.people.put(member.id, Person { name: member.name, roles })
+    http.json_of(200, PersonReply { name: member.name, roles })
+  })
+}
