@@ -37,3 +37,15 @@ test "a new password ends the old sessions" with scenarios {
     expect anonymous().post("/login", "name=ann&password=a+better+password", :form).status() == 200
   })
 }
+
+test "a clerk registers each room once, and any of the staff can list them" with scenarios {
+  with_server(() => {
+    (clerk, ann) = (appointed("clerk", "clerk"), appointed("ann", "custodian"))
+    vault = `{"id":"vault","description":"Basement vault"}`
+    expect ann.post("/rooms", vault).status() == 403
+    expect clerk.post("/rooms", vault).status() == 201
+    expect clerk.post("/rooms", vault).status() == 409
+    expect ann.get("/rooms").json_at("rooms") == "[{vault}]"
+    expect sign_in_at("/join", "stranger").get("/rooms").status() == 403
+  })
+}

@@ -1,10 +1,17 @@
 // These tests break each rule in `State.rules` on purpose. The routes never do, so nothing else
 // would notice if a rule were weakened.
 
-fn is_allowed(account_role: Int, make_edit: fn(edit State)) -> Bool {
+const room = Room { description: "A room" }
+
+// Whether the rules let this person make the edit. Ann is a custodian, Cy a clerk, Root an admin.
+fn is_allowed(name: Str, make_edit: fn(edit State)) -> Bool {
   var before = State {}
   before.people.put("id-ann", Person { name: "ann", roles: [:custodian] })
-  var after = copy before, tx = saved_state.fake_tx("id-ann", Moment.epoch(), account_role)
+  before.people.put("id-cy", Person { name: "cy", roles: [:clerk] })
+  before.rooms.put("vault", room)
+
+  account_role = if name == "root" { admin_role } else { 0 }
+  var after = copy before, tx = saved_state.fake_tx("id-{name}", Moment.epoch(), account_role)
   make_edit(edit after)
   saved_state.run_rules(before, after, edit tx)
   tx.broken_rule is none
@@ -12,12 +19,18 @@ fn is_allowed(account_role: Int, make_edit: fn(edit State)) -> Bool {
 
 test "only an admin appoints people" {
   auditor = Person { name: "ann", roles: [:auditor] }
-  expect is_allowed(admin_role, state => state.people.put("id-ann", auditor))
-  expect not is_allowed(0, state => state.people.put("id-ann", auditor))
+  expect is_allowed("root", state => state.people.put("id-ann", auditor))
+  expect not is_allowed("ann", state => state.people.put("id-ann", auditor))
 }
 
 test "nobody is renamed or forgotten" {
   renamed = Person { name: "bo", roles: [:custodian] }
-  expect not is_allowed(admin_role, state => state.people.put("id-ann", renamed))
-  expect not is_allowed(admin_role, state => state.people.remove("id-ann"))
+  expect not is_allowed("root", state => state.people.put("id-ann", renamed))
+  expect not is_allowed("root", state => state.people.remove("id-ann"))
+}
+
+test "only a clerk adds a room, and it's never changed" {
+  expect is_allowed("cy", state => state.rooms.put("lab", room))
+  expect not is_allowed("ann", state => state.rooms.put("lab", room))
+  expect not is_allowed("cy", state => state.rooms.remove("vault"))
 }

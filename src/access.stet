@@ -1,0 +1,22 @@
+// Who may do what. Handlers ask here, and don't test roles themselves.
+import error
+import ./state { Person, Role, State }
+
+pub type Action = look_up | add_room
+
+table may(role: Role, action: Action) -> Bool {
+  _      | :look_up  => true
+  :clerk | :add_room => true
+  _      | _         => false
+}
+
+pub fn is_allowed(state: State, account_id: Str, action: Action) -> Bool {
+  state.people.get(account_id) is some(person) and person.roles.any(role => may(role, action))
+}
+
+// Fails with 403 unless one of the account's roles allows the action.
+pub fn permit(state: State, account_id: Str, action: Action) {
+  if not is_allowed(state, account_id, action) {
+    fail error.forbidden("None of your roles allows this.", code: "not_allowed")
+  }
+}
