@@ -2,12 +2,13 @@
 import error
 import ./state { Person, Role, State }
 
-pub type Action = look_up | add_room
+pub type Action = look_up | add_room | make_statement
 
 table may(role: Role, action: Action) -> Bool {
-  _      | :look_up  => true
-  :clerk | :add_room => true
-  _      | _         => false
+  _          | :look_up        => true
+  :clerk     | :add_room       => true
+  :custodian | :make_statement => true
+  _          | _               => false
 }
 
 pub fn is_allowed(state: State, account_id: Str, action: Action) -> Bool {
@@ -16,7 +17,18 @@ pub fn is_allowed(state: State, account_id: Str, action: Action) -> Bool {
 
 // Fails with 403 unless one of the account's roles allows the action.
 pub fn permit(state: State, account_id: Str, action: Action) {
-  if not is_allowed(state, account_id, action) {
-    fail error.forbidden("None of your roles allows this.", code: "not_allowed")
+  if not is_allowed(state, account_id, action) { fail refusal() }
+}
+
+pub fn refusal() -> error.Error {
+  error.forbidden("None of your roles allows this.", code: "not_allowed")
+}
+
+// The name that this account makes statements in, or none if it may not make any.
+pub fn author(state: State, account_id: Str) -> Text? {
+  if is_allowed(state, account_id, :make_statement) {
+    state.people.get(account_id)?.name
+  } else {
+    none
   }
 }

@@ -2,6 +2,7 @@
 import server/saved_state { Tx }
 import server/store
 import ./access
+import ./custody/statement { Statement }
 import ./label { Label }
 
 // The account role of whoever appoints the court's staff.
@@ -16,21 +17,42 @@ pub type Description = Text where 1 <= it.size <= 1_000
 
 pub data Room { description: Description }
 
+pub type Kind = exhibit | container
+pub data Item { kind: Kind, description: Description, taken_in: Moment }
+
+pub data StatementIndexes { item: store.Index<Text> }
+
+pub StatementIndexes is store.Indexes<Text, Statement> {
+  fn add_keys(edit self, _id: Text, said: Statement) {
+    @item.add(said.item)
+    for content in said.contents() { @item.add(content) }
+  }
+}
+
 pub type State {
   pub people: store.Table<Text, Person> = store.Table(),  // by account id
   pub rooms: store.Table<Label, Room> = store.Table(),
+  pub items: store.Table<Label, Item> = store.Table(),
+
+  // Their ids sort in the order that they were posted.
+  pub statements: store.Table<Text, Statement, store.InMemory, StatementIndexes> = store.Table(),
 }
 
 pub State is store.Tables
 
 pub const database = saved_state.Database<State>.new()
 
+// The statements about an item and the sealings that list it, with their ids, in posting order.
+pub fn State.statements_naming(self, item: Str) -> List<(Text, Statement)> {
+  @statements.all_with_key(it => it.item, item).to_list()
+}
+
 pub State is saved_state.Stored {
   keeps_members = true
 
   fn rules(before: State, after: State, edit tx: Tx) {
     // A new table won't compile until it's listed here.
-    State { people, rooms } = after
+    State { people, rooms, items, statements } = after
 
     by_admin = people.all_changes(before.people, (_, _, _) => tx.role >= admin_role)
     tx.guard_rule("only an admin appoints people", by_admin)
@@ -44,5 +66,16 @@ pub State is saved_state.Stored {
     })
 
     tx.guard_rule("only a clerk adds a room, and it's never changed", rooms_stay)
+
+    author = access.author(before, tx.user_id)
+    items_stay = items.all_changes(before.items, (_, was, _) => was is none and author is not none)
+    tx.guard_rule("only a custodian adds an item, and it's never changed", items_stay)
+
+    own_name =
+      statements.all_new_values(before.statements, said => said.author, name => name == author)
+    tx.guard_rule("a statement is made by a custodian, in their own name", own_name)
+
+    statements_stay = statements.all_old_rows(before.statements, _ => false)
+    tx.guard_rule("no statement is changed or removed", statements_stay)
   }
 }

@@ -2,6 +2,12 @@
 // would notice if a rule were weakened.
 
 const room = Room { description: "A room" }
+const exhibit = Item { kind: :exhibit, description: "An exhibit", taken_in: Moment.epoch() }
+
+fn sighting(author: Str) -> Statement {
+  at = Moment.epoch()
+  Statement { author, act: :sight, item: "knife", room: "vault", at, recorded_at: at }
+}
 
 // Whether the rules let this person make the edit. Ann is a custodian, Cy a clerk, Root an admin.
 fn is_allowed(name: Str, make_edit: fn(edit State)) -> Bool {
@@ -9,6 +15,8 @@ fn is_allowed(name: Str, make_edit: fn(edit State)) -> Bool {
   before.people.put("id-ann", Person { name: "ann", roles: [:custodian] })
   before.people.put("id-cy", Person { name: "cy", roles: [:clerk] })
   before.rooms.put("vault", room)
+  before.items.put("knife", exhibit)
+  before.statements.put("1", sighting("ann"))
 
   account_role = if name == "root" { admin_role } else { 0 }
   var after = copy before, tx = saved_state.fake_tx("id-{name}", Moment.epoch(), account_role)
@@ -33,4 +41,26 @@ test "only a clerk adds a room, and it's never changed" {
   expect is_allowed("cy", state => state.rooms.put("lab", room))
   expect not is_allowed("ann", state => state.rooms.put("lab", room))
   expect not is_allowed("cy", state => state.rooms.remove("vault"))
+}
+
+test "only a custodian adds an item, and it's never changed" {
+  expect is_allowed("ann", state => state.items.put("glove", exhibit))
+  expect not is_allowed("cy", state => state.items.put("glove", exhibit))
+  expect not is_allowed("ann", state => state.items.put("knife", Item {
+    ..exhibit,
+    kind: :container,
+  }))
+}
+
+test "a statement is made by a custodian, in their own name" {
+  expect is_allowed("ann", state => state.statements.put("2", sighting("ann")))
+  expect not is_allowed("ann", state => state.statements.put("2", sighting("cy")))
+  expect not is_allowed("cy", state => state.statements.put("2", sighting("cy")))
+  expect not is_allowed("root", state => state.statements.put("2", sighting("ann")))
+}
+
+test "no statement is changed or removed" {
+  (name, moved) = (each("ann", "root"), Statement { ..sighting("ann"), room: "lab" })
+  expect not is_allowed(name, state => state.statements.put("1", moved))
+  expect not is_allowed(name, state => state.statements.remove("1"))
 }

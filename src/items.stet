@@ -1,0 +1,55 @@
+// Exhibits, and the bags and boxes that hold them.
+import error
+import json { Json }
+import server/http { Created, Reply, Request, Response, SignedIn }
+import server/verbs { Verbs }
+import ./access
+import ./label { Label }
+import ./replies { StatementReply, statement_reply }
+import ./state { database, Description, Item, Kind, State }
+import ./statements { Occasion }
+
+pub fn add_routes(edit router: http.Router<Text>) {
+  router.write("POST /items", register)
+  router.read("GET /items/:id", show)
+}
+
+data NewItem is Json { id: Label, kind: Kind, description: Description, room: Label, at: Moment }
+
+data ItemReply is Json {
+  id: Label,
+  kind: Kind,
+  description: Text,
+  statements: List<StatementReply>,
+}
+
+// Whoever registers an item states that they took it in, and is its first holder.
+fn register(caller: SignedIn<Text>, request: Request, new: NewItem) -> Response {
+  database.write(request, caller, (state, tx) => {
+    access.permit(state, tx.user_id, :make_statement)
+    if state.items.has(new.id) { fail error.conflict("That item exists.", code: "taken") }
+
+    item = Item { kind: new.kind, description: new.description, taken_in: new.at.round_down(1s) }
+    state.items.insert(new.id, item)
+    occasion = Occasion { item: new.id, room: new.room, at: item.taken_in }
+    _ = statements.record(edit state, edit tx, occasion, :intake, none)
+    Created(item_reply(state, new.id)).respond()
+  })
+}
+
+fn show(caller: SignedIn<Text>, request: Request, id: Label) -> ItemReply {
+  database.read(request, state => {
+    access.permit(state, caller.id, :look_up)
+    item_reply(state, id)
+  })
+}
+
+fn item_reply(state: State, id: Label) -> ItemReply {
+  item = error.found(state.items.get(id))
+  ItemReply {
+    id,
+    kind: item.kind,
+    description: item.description,
+    statements: state.statements_naming(id).map(((key, said)) => statement_reply(key, said)),
+  }
+}
