@@ -9,6 +9,7 @@ import server/members
 import server/saved_state
 import ./accounts
 import ./people
+import ./statements
 import ./items
 import ./rooms
 import ./state { admin_role, database }
@@ -18,6 +19,7 @@ fn add_routes(edit router: http.Router<Text>) {
   people.add_routes(edit router)
   rooms.add_routes(edit router)
   items.add_routes(edit router)
+  statements.add_routes(edit router)
   router.health("/healthz", () => true)
 }
 

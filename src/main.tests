@@ -1,7 +1,8 @@
 // These tests run the real server on a simulated network, disk and clock. The clock starts just
 // after 09:00 UTC on 2027-03-01.
 import json
-import server/scenarios { Reply, TestClient, anonymous, as_user }
+import tasks
+import server/scenarios { Reply, TestClient, anonymous, as_user, kill, start }
 
 fn with_server(scene: fn()) {
   scenarios.run(main, settings: ["ADMIN_NAME=root", "ADMIN_PASSWORD=root password"], scene)
@@ -90,5 +91,109 @@ test "registering an item is its first statement" with scenarios {
     expect knife.text_at("statements.0.type") == "intake"
     expect knife.text_at("statements.0.author") == "ann"
     expect knife.text_at("statements.0.at") == yesterday("08:00")
+  })
+}
+
+// Posts a statement written as "09:00 release knife vault". `more` is its other fields, as JSON.
+fn say(custodian: TestClient, words: Str, more: Str = "") -> Reply {
+  [clock, kind, item, room] = words.words().list() else panic("a statement is four words")
+  body = json.object().put("type", kind).put("item", item).put("room", room)
+  shared_fields = body.put("at", yesterday(clock)).finish()
+  custodian.post(
+    "/statements",
+    if more == "" { shared_fields } else { "\{{more},{shared_fields[1..]}" },
+  )
+}
+
+test "every kind of statement is kept as it was made" with scenarios {
+  with_server(() => {
+    Court { ann, bo, clerk, .. } = new_court()
+    _ = (take_in(ann, "knife", "exhibit"), take_in(ann, "bag", "container"))
+    replies = [
+      say(ann, "09:00 seal bag vault", `"seal":"S1","contents":["knife"]`),
+      say(ann, "10:00 release bag vault", `"to":"BO","seal":"S1"`),
+      say(bo, "10:00 receive bag vault", `"from":"ann"`),
+      say(bo, "11:00 sight bag lab", `"note":"On the bench"`),
+      say(bo, "12:00 open bag lab", `"seal":"broken"`),
+    ]
+
+    kill()
+    start([])
+    bag = clerk.get("/items/bag")
+    for i, reply in replies { expect bag.json_at("statements.{i + 1}") == reply.body }
+    expect bag.text_at("statements.1.seal") == "S1"
+    expect bag.text_at("statements.2.to") == "bo" and bag.text_at("statements.2.seal") == "S1"
+    expect bag.text_at("statements.3.from") == "ann" and bag.text_at("statements.3.author") == "bo"
+    expect bag.text_at("statements.4.note") == "On the bench"
+    expect bag.text_at("statements.5.seal") == "broken"
+    expect clerk.get("/items/knife").json_at("statements.1.contents") == `["knife"]`
+  })
+}
+
+test "a statement that makes no sense by itself is refused" with scenarios {
+  with_server(() => {
+    Court { ann, clerk, .. } = new_court()
+    _ = (take_in(ann, "knife", "exhibit", yesterday("08:30")), take_in(ann, "bag", "container"))
+    _ = sign_in_at("/join", "stranger")
+    refusals = [
+      ("09:00 release knife vault", `"to":"ANN"`, "same_person"),
+      ("09:00 receive knife vault", `"from":"ann"`, "same_person"),
+      ("09:00 release knife vault", `"to":"stranger"`, "unknown_person"),
+      ("09:00 sight knife attic", "", "unknown_room"),
+      ("09:00 sight spoon vault", "", "unknown_item"),
+      ("08:29 sight knife vault", "", "before_intake"),
+      ("08:29 seal bag vault", `"seal":"S1","contents":["knife"]`, "before_intake"),
+      ("09:00 seal bag vault", `"seal":"S1","contents":["spoon"]`, "unknown_item"),
+      ("09:00 seal bag vault", `"seal":"S1","contents":["bag"]`, "repeated_item"),
+      ("09:00 seal bag vault", `"seal":"S1","contents":["knife","knife"]`, "repeated_item"),
+      ("09:00 seal knife vault", `"seal":"S1","contents":["bag"]`, "not_a_container"),
+      ("09:00 open knife vault", `"seal":"S1"`, "not_a_container"),
+    ]
+
+    for (words, more, code) in refusals {
+      reply = say(ann, words, more)
+      expect (reply.status(), reply.text_at("error")) == (422, code)
+    }
+
+    expect say(ann, "09:00 seal bag vault", `"seal":"broken","contents":[]`).status() == 400
+    expect say(ann, "09:00 open bag vault").status() == 400
+    expect say(ann, "09:00 sight knife vault", `"author":"bo"`).status() == 400
+    expect say(clerk, "09:00 sight knife vault").status() == 403
+    for id in ["knife", "bag"] { expect ann.get("/items/{id}").int_at("statements.size") == 1 }
+  })
+}
+
+test "when custodians post at once, each statement is saved once" with scenarios {
+  with_server(() => {
+    Court { ann, bo, .. } = new_court()
+    _ = take_in(ann, "knife", "exhibit")
+    statuses = simulate(
+      only: [],
+      () => tasks.map([ann, ann, bo], who => say(who, "09:00 sight knife lab").status()),
+    )
+    expect statuses.sorted() == [201, 201, 409]
+    expect ann.get("/items/knife").int_at("statements.size") == 3
+  })
+}
+
+fn sight_with_key(custodian: TestClient, i: Int) -> Reply {
+  say(custodian.with_header("idempotency-key", "key-{i}"), "09:0{i} sight knife vault")
+}
+
+test "whatever fails, an acknowledged statement is kept, and a retry doesn't repeat it"
+    with scenarios {
+  set_time_limit(5m)
+  with_server(() => {
+    Court { ann, .. } = new_court()
+    _ = take_in(ann, "knife", "exhibit")
+    replies = simulate(() => tasks.map_index(2, i => sight_with_key(ann, i)))
+
+    saved = ann.get("/items/knife")
+    for reply in replies {
+      if reply.end is :status(201) { expect saved.contains(reply.text_at("id")) }
+    }
+
+    for i in 0..2 { expect sight_with_key(ann, i).status() == 201 }
+    expect ann.get("/items/knife").int_at("statements.size") == 3
   })
 }

@@ -20,12 +20,12 @@ pub data Room { description: Description }
 pub type Kind = exhibit | container
 pub data Item { kind: Kind, description: Description, taken_in: Moment }
 
-pub data StatementIndexes { item: store.Index<Text> }
+pub data StatementIndexes { item: store.Index<(Text, Moment)> }
 
 pub StatementIndexes is store.Indexes<Text, Statement> {
   fn add_keys(edit self, _id: Text, said: Statement) {
-    @item.add(said.item)
-    for content in said.contents() { @item.add(content) }
+    @item.add((said.item, said.at))
+    for content in said.contents() { @item.add((content, said.at)) }
   }
 }
 
@@ -42,9 +42,9 @@ pub State is store.Tables
 
 pub const database = saved_state.Database<State>.new()
 
-// The statements about an item and the sealings that list it, with their ids, in posting order.
+// The statements about an item and the sealings that list it, with their ids, earliest first.
 pub fn State.statements_naming(self, item: Str) -> List<(Text, Statement)> {
-  @statements.all_with_key(it => it.item, item).to_list()
+  @statements.all_by(it => it.item).under(item).to_list()
 }
 
 pub State is saved_state.Stored {

@@ -1,15 +1,69 @@
 // Taking statements. One is refused only if it makes no sense by itself, and never because it
 // contradicts someone else's.
 import error
+import format { Flat }
+import json { Json }
+import server/http { Created, Reply, Request, Response, SignedIn }
 import server/saved_state { Tx }
+import server/verbs { Verbs }
 import ./access
 import ./custody/statement { Act, Note, SealFound, Statement }
 import ./label { Label }
 import ./replies { StatementReply, statement_reply }
-import ./state { Item, State }
+import ./state { database, Item, State }
+
+pub fn add_routes(edit router: http.Router<Text>) { router.write("POST /statements", post) }
 
 // What every kind of statement says.
 pub data Occasion { item: Label, room: Label, at: Moment, note: Note? = none }
+
+pub Occasion is Json
+
+type NewStatement =
+  | release(Release)
+  | receive(Receipt)
+  | seal(Sealing)
+  | open(Opening)
+  | sight(Sighting)
+
+NewStatement is Json { tag = :member("type") }
+
+data Release { occasion: Flat<Occasion>, to: Text, seal: SealFound? }
+data Receipt { occasion: Flat<Occasion>, from: Text, seal: SealFound? }
+data Sealing { occasion: Flat<Occasion>, seal: NewSeal, contents: List<Label> }
+data Opening { occasion: Flat<Occasion>, seal: SealFound }
+data Sighting { occasion: Flat<Occasion>, seal: SealFound? }
+
+type NewSeal = Label where it != "broken", "can't be \"broken\""
+
+fn post(caller: SignedIn<Text>, request: Request, new: NewStatement) -> Response {
+  database.write(request, caller, (state, tx) => {
+    access.permit(state, tx.user_id, :make_statement)
+    parts: (Flat<Occasion>, Act, SealFound?) = match new {
+      :release(it) => (it.occasion, :release(other_person(state, tx, it.to)), it.seal)
+      :receive(it) => (it.occasion, :receive(other_person(state, tx, it.from)), it.seal)
+      :seal(it) => (it.occasion, :seal(it.seal, it.contents), none)
+      :open(it) => (it.occasion, :open, it.seal)
+      :sight(it) => (it.occasion, :sight, it.seal)
+    }
+
+    (occasion, act, seal_found) = parts
+    Created(record(edit state, edit tx, occasion.value, act, seal_found)).respond()
+  })
+}
+
+// The other side of a handover, spelled as their account is. They may have left the court since.
+fn other_person(state: State, tx: Tx, name: Str) -> Text {
+  if tx.members.by_name(name) is some(member) and state.people.get(member.id) is some(person) {
+    if member.id == tx.user_id {
+      fail error.new(422, "A handover takes two people.", code: "same_person")
+    }
+
+    return person.name
+  }
+
+  fail error.new(422, "Nobody of that name has been appointed.", code: "unknown_person")
+}
 
 // Saves a statement in the name of whoever is making the change.
 pub fn record(
@@ -45,7 +99,27 @@ fn check_statement(state: State, said: Statement) {
     fail error.new(422, "That room isn't registered.", code: "unknown_room")
   }
 
-  _ = item_at(state, said.item, said.at, "item")
+  item = item_at(state, said.item, said.at, "item")
+  if item.kind is :exhibit and (said.act is :seal(_, _) or said.seal_found is not none) {
+    fail error.new(422, "Only a container has a seal.", code: "not_a_container")
+  }
+
+  var named = Set.of([said.item])
+  for content in said.contents() {
+    _ = item_at(state, content, said.at, "contents")
+    if named.has(content) {
+      fail error.new(422, "An item is named twice.", code: "repeated_item")
+    }
+
+    named.add(content)
+  }
+
+  // A release that was sent twice would contradict itself, and could never be withdrawn.
+  for row in state.statements.all_with_key(it => it.item, (said.item, said.at)) {
+    if said == Statement { ..row.value(), note: said.note, recorded_at: said.recorded_at } {
+      fail error.conflict("You've already stated that.", code: "already_stated")
+    }
+  }
 }
 
 fn item_at(state: State, id: Label, at: Moment, field: Str) -> Item {
