@@ -1,0 +1,83 @@
+// Pairs each release with the receipt that confirms it.
+import ./statement { Statement }
+
+// Two people's watches may disagree a little, and an item may wait overnight in a drop box.
+const longest_overlap = 15m
+const longest_gap = 24h
+
+fn is_match(release: Statement, receipt: Statement) -> Bool {
+  release.act == :release(receipt.author)
+    and receipt.act == :receive(release.author)
+    and release.author != receipt.author
+    and release.item == receipt.item
+    and -longest_overlap <= receipt.at - release.at <= longest_gap
+    and (release.room == receipt.room or release.at < receipt.at)  // Changing rooms takes time.
+}
+
+spec fn are_two_sides(release: Statement, receipt: Statement) -> Bool {
+  release.author != receipt.author
+    and release.item == receipt.item
+    and release.act is :release(to)
+    and to == receipt.author
+    and receipt.act is :receive(from)
+    and from == release.author
+}
+
+// For each statement, returns the position of the other side of its handover, if that's confirmed.
+// The closest in time are paired first, so a forgotten statement doesn't shift the later pairs.
+pub fn partners(statements: [Statement]) -> List<Size?> {
+  claim result.size == statements.size
+
+  // A statement is its partner's partner, so none confirms two handovers.
+  claim every i in 0..result.size {
+    if result[i] is some(j) {
+      j < result.size
+        and result[j] == i
+        and (are_two_sides(statements[i], statements[j])
+          or are_two_sides(statements[j], statements[i]))
+    }
+  }
+
+  var found = List<Size?>.filled(statements.size, none)
+  for (release, receipt) in candidates(statements) {
+    are_free = found[release] is none and found[receipt] is none
+    if are_free and is_match(statements[release], statements[receipt]) {
+      found[release] = receipt
+      found[receipt] = release
+    }
+  }
+
+  found
+}
+
+// Each release and receipt that are next to each other in time, among those of one item from one
+// person to another. The closest come first.
+fn candidates(statements: [Statement]) -> List<(Size, Size)> {
+  var sides = List<((Str, Str, Str), Moment, Str, Size)>()
+  for position, said in statements {
+    if direction(said) is some(way) { sides.push((way, said.at, said.room, position)) }
+  }
+
+  sides.sort()
+  var pairs = List<(Size, Size)>()
+  for i in 1..sides.size {
+    ((way, _, _, earlier), (next_way, _, _, later)) = (sides[i - 1], sides[i])
+    if way != next_way { continue }
+    match (statements[earlier].act, statements[later].act) {
+      (:release(_), :receive(_)) => pairs.push((earlier, later))
+      (:receive(_), :release(_)) => pairs.push((later, earlier))
+      else => {}
+    }
+  }
+
+  pairs.sorted_by(((release, receipt)) => (statements[receipt].at - statements[release].at).abs())
+}
+
+// The item, giver and receiver that one side of a handover names.
+fn direction(said: Statement) -> (Str, Str, Str)? {
+  match said.act {
+    :release(to) => (said.item, said.author, to)
+    :receive(from) => (said.item, from, said.author)
+    else => none
+  }
+}

@@ -1,0 +1,42 @@
+import ./stories { story }
+
+const release = "10:00 ann release knife vault bo"
+
+fn confirms(receipt: Str) -> Bool { partners(story([release, receipt])) == [1, 0] }
+
+test "a receipt confirms a release of the same item, if they name each other" {
+  expect confirms("10:00 bo receive knife vault ann")
+  expect not confirms("10:00 bo receive glove vault ann")
+  expect not confirms("10:00 cy receive knife vault ann")
+  expect not confirms("10:00 bo receive knife vault cy")
+  expect not confirms("10:00 bo release knife vault ann")
+  expect not confirms("10:00 bo sight knife vault")
+}
+
+test "nobody confirms their own handover" {
+  alone = story(["10:00 ann release knife vault ann", "10:00 ann receive knife vault ann"])
+  expect partners(alone) == [none, none]
+}
+
+test "the rooms may differ only if the receipt is later" {
+  expect confirms("10:00:01 bo receive knife lab ann")
+  expect not confirms("10:00 bo receive knife lab ann")
+  expect not confirms("09:59 bo receive knife lab ann")
+}
+
+test "a receipt may be 15 minutes early or 24 hours late" {
+  (gap, matches) = each((-15m, true), (-15m - 1s, false), (24h, true), (24h + 1s, false))
+  var statements = story([release, "10:00 bo receive knife vault ann"])
+  statements[1].at += gap
+  expect (partners(statements)[0] is not none) == matches
+}
+
+test "a forgotten statement doesn't spoil the next handover" {
+  forgotten = each("09:50 ann release knife vault bo", "09:50 bo receive knife vault ann")
+  expect partners(story(["10:00 bo receive knife vault ann", forgotten, release])) == [2, none, 0]
+}
+
+test "one receipt confirms only one release" {
+  twice = story([release, "10:01 bo receive knife vault ann", "10:05 ann release knife vault bo"])
+  expect partners(twice) == [1, 0, none]
+}
