@@ -1,0 +1,27 @@
+// What a list of statements adds up to. It's never stored, since a statement that arrives late can
+// change any part of it. It refers to each statement by its position in that list.
+import ../label { Label }
+import ./span { Span }
+
+pub data Ledger {
+  histories: Map<Label, History>,
+  findings: List<Finding>,
+  partners: List<Size?>,  // the other side of each statement's handover, if it's confirmed
+}
+
+// The moves are in order of time, and the first is the item's intake.
+pub data History { moves: List<Move> = [], doubts: List<Doubt> = [] }
+
+pub data Move { at: Moment, spot: Spot }
+
+// Once an item is released, nobody holds it, and `room` is only where it was last seen.
+pub data Spot { room: Label, keeper: Keeper }
+pub type Keeper = held(by: Text) | released(by: Text, to: Text)
+
+// Something that's wrong, and the statements that show it.
+pub data Finding { problem: Problem, statements: List<Size> }
+
+pub type Problem = unmatched_release | unmatched_receipt
+
+// The time for which one of the ledger's findings affects an item.
+pub data Doubt { finding: Size, span: Span }

@@ -1,0 +1,74 @@
+// Reads from the ledger where one item was, and how well each period is accounted for.
+import ./ledger { Doubt, History, Ledger, Spot }
+import ./span { Span }
+
+pub type Status =
+  | confirmed    // someone holds it, and nothing puts that in doubt
+  | unconfirmed  // someone says that they hold it, but a handover lacks its other side
+  | unaccounted  // it was released, and nobody says that they have it
+
+pub data Period { span: Span, spot: Spot, status: Status }
+
+// `findings` are those of the ledger's that affect any of the periods.
+pub data Timeline { periods: List<Period> = [], findings: Set<Size> = Set() }
+
+pub fn Timeline.is_unbroken(self) -> Bool {
+  not @periods.is_empty() and @periods.all(period => period.status is :confirmed)
+}
+
+// Covers the part of `window` since the item's intake.
+pub fn timeline_of(ledger: Ledger, item: Str, window: Span) -> Timeline {
+  var timeline = Timeline {}, from = max(window.from, history_of(ledger, item).moves[0].at)
+  while from < window.until {
+    stay = first_stay(ledger, item, Span { from, until: window.until })
+    period = first_period(stay)
+    for doubt in stay.doubts { timeline.findings.add(doubt.finding) }
+    from = period.span.until
+    add_period(edit timeline.periods, period)
+  }
+
+  timeline
+}
+
+fn history_of(ledger: Ledger, item: Str) -> read History {
+  from ledger
+
+  ledger.histories.get(item) else panic("the ledger has the item's statements")
+}
+
+// A time in which an item doesn't move, and the doubts that affect any of it.
+data Stay { span: Span, spot: Spot, doubts: List<Doubt> }
+
+fn first_stay(ledger: Ledger, item: Str, window: Span) -> Stay {
+  history = history_of(ledger, item)
+  next = history.moves.partition_point(move => move.at <= window.from)
+  var span = window
+  if history.moves.get(next) is some(move) { span.until = min(span.until, move.at) }
+  doubts = history.doubts.filter(doubt => doubt.span.overlaps(span))
+  Stay { span, spot: history.moves[next - 1].spot, doubts }
+}
+
+// The start of a stay, up to where one of its doubts begins or ends.
+fn first_period(stay: Stay) -> Period {
+  var span = stay.span
+  for doubt in stay.doubts {
+    if doubt.span.from > span.from { span.until = min(span.until, doubt.span.from) }
+    if doubt.span.until > span.from { span.until = min(span.until, doubt.span.until) }
+  }
+
+  Period { span, spot: stay.spot, status: status_at(stay, span.from) }
+}
+
+fn status_at(stay: Stay, at: Moment) -> Status {
+  if stay.spot.keeper is :released(_, _) { return :unaccounted }
+  if stay.doubts.any(doubt => doubt.span.has(at)) { :unconfirmed } else { :confirmed }
+}
+
+// Lengthens the last period instead, if nothing has changed.
+fn add_period(edit periods: List<Period>, take period: Period) {
+  if periods.last() is some(last) and last == Period { ..period, span: last.span } {
+    periods[periods.size - 1].span.until = period.span.until
+  } else {
+    periods.push(period)
+  }
+}

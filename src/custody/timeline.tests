@@ -1,0 +1,74 @@
+// Stories, and the timelines and findings that they should lead to.
+import time
+import ./replay { ledger_of }
+import ./stories { at, story }
+
+// Ann takes all of these into the vault at 08:00.
+const intakes: List<Text> =
+  ["knife", "glove", "bag", "box"].map(item => "08:00 ann intake {item} vault")
+
+fn whole_story(lines: [Str]) -> List<Str> { intakes.map(line => line[..]) + lines }
+
+fn timeline_after(item: Str, lines: [Str], from: Str = "00:00", until: Str = "20:00") -> Timeline {
+  timeline_of(ledger_of(story(whole_story(lines))), item, Span { from: at(from), until: at(until) })
+}
+
+// Each period's start, status, holder and room.
+fn periods(item: Str, lines: [Str]) -> List<Text> {
+  timeline_after(item, lines).periods.map(period => {
+    holder = if period.spot.keeper is :held(by) { by } else { "nobody" }
+    "{time.format(period.span.from)[11..16]} {period.status.name} {holder} {period.spot.room}"
+  })
+}
+
+// Each finding that affects the item, with the time and author of its statements.
+fn findings(item: Str, lines: [Str]) -> List<Text> {
+  whole = whole_story(lines)
+  ledger = ledger_of(story(whole))
+  timeline_after(item, lines).findings.keys().sorted().map(i => {
+    cited =
+      ledger.findings[i].statements.map(position => whole[position].words().list()[..2].join(" "))
+    "{ledger.findings[i].problem.name}: {cited.join(", ")}"
+  })
+}
+
+test "a confirmed handover leaves custody unbroken, whoever posts first" {
+  (release, receipt) = ("10:00 ann release knife lab bo", "10:00 bo receive knife lab ann")
+  lines: [Str; 2] = each([release[..], receipt], [receipt[..], release])
+  expect periods("knife", lines) == ["08:00 confirmed ann vault", "10:00 confirmed bo lab"]
+  expect timeline_after("knife", lines).is_unbroken() and findings("knife", lines).is_empty()
+}
+
+test "nobody accounts for the time between a release and its receipt" {
+  lines: List<Str> = ["10:00 ann release knife vault bo", "10:20 bo receive knife lab ann"]
+  expect periods("knife", lines)
+    == ["08:00 confirmed ann vault", "10:00 unaccounted nobody vault", "10:20 confirmed bo lab"]
+  expect findings("knife", lines).is_empty()
+  expect timeline_after("knife", lines, until: "10:00").is_unbroken()
+  expect not timeline_after("knife", lines, until: "10:00:01").is_unbroken()
+  expect not timeline_after("knife", lines, from: "10:19:59").is_unbroken()
+  expect timeline_after("knife", lines, from: "10:20").is_unbroken()
+}
+
+test "an item that nobody receives stays unaccounted for" {
+  lines: List<Str> = ["10:00 ann release knife vault bo"]
+  expect periods("knife", lines) == ["08:00 confirmed ann vault", "10:00 unaccounted nobody vault"]
+  expect findings("knife", lines) == ["unmatched_release: 10:00 ann"]
+}
+
+test "a receipt with no release is unconfirmed until the next confirmed handover" {
+  lines: List<Str> = [
+    "10:00 bo receive knife lab ann",
+    "12:00 bo release knife lab cy",
+    "12:00 cy receive knife lab bo",
+  ]
+  expect periods("knife", lines)
+    == ["08:00 confirmed ann vault", "10:00 unconfirmed bo lab", "12:00 confirmed cy lab"]
+  expect findings("knife", lines) == ["unmatched_receipt: 10:00 bo"]
+  expect timeline_after("knife", lines, from: "12:00").findings.is_empty()
+}
+
+test "the time before an intake isn't called unbroken custody" {
+  before = timeline_after("knife", [], until: "08:00")
+  expect before.periods.is_empty() and not before.is_unbroken()
+}
