@@ -21,7 +21,13 @@ pub type Keeper = held(by: Text) | released(by: Text, to: Text)
 // Something that's wrong, and the statements that show it.
 pub data Finding { problem: Problem, statements: List<Size> }
 
-pub type Problem = unmatched_release | unmatched_receipt
+// In a dispute, the statements can't all be true. Otherwise one is just missing.
+pub table Problem   | is_dispute: Bool {
+  unmatched_release | false
+  unmatched_receipt | false
+  two_holders       | true
+  two_rooms         | true
+}
 
 // The time for which one of the ledger's findings affects an item.
-pub data Doubt { finding: Size, span: Span }
+pub data Doubt { finding: Size, is_dispute: Bool, span: Span }

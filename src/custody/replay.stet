@@ -1,4 +1,7 @@
 // Goes through statements in the order that they happened, and builds the ledger.
+//
+// A statement that contradicts the record is never dropped. The record follows the latest person
+// who says that they have the item, and the contradiction becomes a finding.
 import ../label { Label }
 import ./handovers
 import ./ledger { Doubt, Finding, History, Keeper, Ledger, Move, Problem, Spot }
@@ -13,12 +16,25 @@ type Replay {
 }
 
 // What's known of one item so far.
-type Track { history: History = History {} }
+type Track {
+  history: History = History {},
+  placed_by: Size,  // the latest statement of who has it
+  seen_by: Size,    // the latest statement of which room it's in
+
+  // Everyone who has said that they had it and not that they gave it up, and their last word on it.
+  claims: Map<Text, Size> = Map(),
+}
 
 // `statements` are in the order that they were posted. None is dated before its item's intake.
 pub fn ledger_of(statements: [Statement]) -> Ledger {
   var replay = Replay { statements, partners: handovers.partners(statements) }
-  for position in replay.order() { replay.apply(position) }
+  order = replay.order()
+  for together in order.chunks_by(position => replay.time(position)) {
+    for position in together { replay.apply(position) }
+
+    // A witness may post before the holder who has just brought the item in.
+    for position in together { replay.check_room(position) }
+  }
 
   var histories = Map<Label, History>()
   for item, track in replay.tracks { histories[item] = track.history }
@@ -51,39 +67,103 @@ fn Replay.track(self, item: Str) -> edit Track {
   @tracks.get(item) else panic("an item's intake comes before its other statements")
 }
 
+fn Replay.spot(self, item: Str) -> Spot {
+  @track(item).history.moves.last()?.spot else panic("an intake is a move")
+}
+
 fn Replay.apply(edit self, position: Size) {
   said = @statements[position]
   match said.act {
     :intake => {
-      @tracks[said.item] = Track {}
+      @tracks[said.item] = Track { placed_by: position, seen_by: position }
       @give(said.item, :held(said.author), position)
     }
     :release(to) => @release(said, to, position)
-    :receive(_) => @receive(said, position)
-    :seal(_, _) | :open | :sight => {}
+    :receive(from) => @receive(said, from, position)
+    :sight => @sight(said, position)
+    :seal(_, _) | :open => {}
   }
 }
 
 fn Replay.release(edit self, said: Statement, to: Str, position: Size) {
-  if @partners[position] is none { @report(said.item, :unmatched_release, [position]) }
-  @give(said.item, :released(said.author, to), position)
+  had_it = @check_holder(said.item, said.author, position)
+  is_confirmed = @partners[position] is not none
+  if not is_confirmed { @report(said.item, :unmatched_release, [position]) }
+
+  // If nobody says that they received it, whoever else has the item still accounts for it.
+  if had_it or is_confirmed { @give(said.item, :released(said.author, to), position) }
+  _ = @track(said.item).claims.swap_remove(said.author)
 }
 
-fn Replay.receive(edit self, said: Statement, position: Size) {
+fn Replay.receive(edit self, said: Statement, from: Str, position: Size) {
+  was_expected = @spot(said.item).keeper == :released(from, said.author)
+  if not was_expected { _ = @check_holder(said.item, from, position) }
   @give(said.item, :held(said.author), position)
+
   release = @partners[position] else return @report(said.item, :unmatched_receipt, [position])
   @settle(said.item, Span { from: @time(release), until: said.at })
+
+  // Until the time of the release, both of them say that they had it.
+  released_at = @statements[release].at
+  if said.at < released_at {
+    @report(said.item, :two_holders, [release, position], until: released_at)
+  }
+}
+
+// Seeing an item isn't having it. But this is how its holder says where they've taken it.
+fn Replay.sight(edit self, said: Statement, position: Size) {
+  keeper = @spot(said.item).keeper
+  match keeper {
+    :held(by) => if by == said.author { @give(said.item, keeper, position) }
+    :released(_, _) => @move(said.item, keeper, position)
+  }
 }
 
 fn Replay.give(edit self, item: Str, keeper: Keeper, position: Size) {
+  @move(item, keeper, position)
+  @track(item).placed_by = position
+  if keeper is :held(by) { @track(item).claims[by] = position }
+}
+
+fn Replay.move(edit self, item: Str, keeper: Keeper, position: Size) {
   move = Move { at: @time(position), spot: Spot { room: @statements[position].room, keeper } }
   @track(item).history.moves.push(move)
+  @track(item).seen_by = position
+}
+
+// A statement implies that `person` had the item. Returns whether the record allows that.
+fn Replay.check_holder(edit self, item: Str, person: Str, position: Size) -> Bool {
+  match @spot(item).keeper {
+    :held(holder) | :released(_, holder) => if holder == person { return true }
+  }
+
+  own_claim = @track(item).claims.get(person) else position
+  @report(item, :two_holders, [@track(item).placed_by, own_claim, position])
+  false
+}
+
+fn Replay.check_room(edit self, position: Size) {
+  said = @statements[position]
+  if @spot(said.item).room != said.room {
+    @report(said.item, :two_rooms, [@track(said.item).seen_by, position])
+  }
 }
 
 // Puts an item in doubt, from the earliest of the statements that show the problem.
-fn Replay.report(edit self, item: Str, problem: Problem, statements: [Size]) {
+fn Replay.report(
+  edit self,
+  item: Str,
+  problem: Problem,
+  statements: [Size],
+  until: Moment = end_of_time,
+) {
   from = statements.map(position => @time(position)).min() else panic("a finding has a statement")
-  doubt = Doubt { finding: @findings.size, span: Span { from, until: end_of_time } }
+  doubt = Doubt {
+    finding: @findings.size,
+    is_dispute: problem.is_dispute,
+    span: Span { from, until },
+  }
+
   @track(item).history.doubts.push(doubt)
   @findings.push(Finding { problem, statements: Set.of(statements).keys().sorted() })
 }

@@ -5,6 +5,7 @@ import ./span { Span }
 pub type Status =
   | confirmed    // someone holds it, and nothing puts that in doubt
   | unconfirmed  // someone says that they hold it, but a handover lacks its other side
+  | disputed     // statements about it contradict each other
   | unaccounted  // it was released, and nobody says that they have it
 
 pub data Period { span: Span, spot: Spot, status: Status }
@@ -59,8 +60,10 @@ fn first_period(stay: Stay) -> Period {
   Period { span, spot: stay.spot, status: status_at(stay, span.from) }
 }
 
+// A dispute doesn't account for a released item, so it takes nothing off the unaccounted time.
 fn status_at(stay: Stay, at: Moment) -> Status {
   if stay.spot.keeper is :released(_, _) { return :unaccounted }
+  if stay.doubts.any(doubt => doubt.is_dispute and doubt.span.has(at)) { return :disputed }
   if stay.doubts.any(doubt => doubt.span.has(at)) { :unconfirmed } else { :confirmed }
 }
 

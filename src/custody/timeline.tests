@@ -72,3 +72,81 @@ test "the time before an intake isn't called unbroken custody" {
   before = timeline_after("knife", [], until: "08:00")
   expect before.periods.is_empty() and not before.is_unbroken()
 }
+
+test "a holder's sighting moves an item, and a witness who agrees changes nothing" {
+  lines: List<Str> = [
+    "09:00 bo sight knife vault",
+    "10:00 bo sight knife lab",
+    "10:00 ann sight knife lab",
+  ]
+  expect periods("knife", lines) == ["08:00 confirmed ann vault", "10:00 confirmed ann lab"]
+}
+
+test "a sighting elsewhere disputes the time since the holder's last word, and she can't end that" {
+  lines: List<Str> = [
+    "09:00 ann sight knife vault",
+    "10:00 bo sight knife lab",
+    "11:00 ann sight knife vault",
+    "12:00 ann release knife vault cy",
+    "12:00 cy receive knife vault ann",
+  ]
+  expect periods("knife", lines)
+    == ["08:00 confirmed ann vault", "09:00 disputed ann vault", "12:00 confirmed cy vault"]
+  expect findings("knife", lines) == ["two_rooms: 09:00 ann, 10:00 bo"]
+}
+
+test "not even its holder can have an item in two rooms at once" {
+  lines: List<Str> = ["10:00 ann sight knife vault", "10:00 ann sight knife lab"]
+  expect periods("knife", lines) == ["08:00 confirmed ann vault", "10:00 disputed ann lab"]
+}
+
+test "a receipt before its release is disputed while both say that they had the item" {
+  lines: List<Str> = ["10:05 ann release knife vault bo", "10:00 bo receive knife vault ann"]
+  expect periods("knife", lines)
+    == ["08:00 confirmed ann vault", "10:00 disputed bo vault", "10:05 confirmed bo vault"]
+  expect findings("knife", lines) == ["two_holders: 10:05 ann, 10:00 bo"]
+}
+
+test "two people who agree can't make a clean handover of someone else's item" {
+  lines: List<Str> = ["10:00 bo release knife vault cy", "10:00 cy receive knife vault bo"]
+  expect periods("knife", lines) == ["08:00 disputed ann vault", "10:00 disputed cy vault"]
+  expect findings("knife", lines) == ["two_holders: 08:00 ann, 10:00 bo"]
+}
+
+test "a lone release of someone else's item leaves it with them, in dispute" {
+  lines: List<Str> = ["10:00 bo release knife vault cy"]
+  expect periods("knife", lines) == ["08:00 disputed ann vault"]
+  expect findings("knife", lines)
+    == ["two_holders: 08:00 ann, 10:00 bo", "unmatched_release: 10:00 bo"]
+}
+
+test "a receipt by someone that the release didn't name conflicts with it" {
+  lines: List<Str> = ["10:00 ann release knife vault bo", "10:00 cy receive knife vault ann"]
+  expect periods("knife", lines) == ["08:00 confirmed ann vault", "10:00 disputed cy vault"]
+  expect findings("knife", lines).has("two_holders: 10:00 ann, 10:00 cy")
+}
+
+test "a chain that forks is disputed for as long as both branches claim the item" {
+  lines: List<Str> = [
+    "09:00 ann release knife vault bo",
+    "09:00 bo receive knife vault ann",
+    "10:00 ann release knife vault cy",
+    "10:00 cy receive knife vault ann",
+    "11:00 cy release knife vault di",
+    "11:00 di receive knife vault cy",
+    "14:00 di sight knife vault",
+    "15:00 bo release knife vault ann",
+  ]
+  expect periods("knife", lines) == [
+    "08:00 confirmed ann vault",
+    "09:00 disputed bo vault",
+    "10:00 disputed cy vault",
+    "11:00 disputed di vault",
+  ]
+}
+
+test "seeing a released item doesn't account for it" {
+  lines: List<Str> = ["10:00 ann release knife vault bo", "11:00 bo sight knife lab"]
+  expect periods("knife", lines)[1..]
+    == ["10:00 unaccounted nobody vault", "11:00 unaccounted nobody lab"]
+}
