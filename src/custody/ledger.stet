@@ -12,7 +12,10 @@ pub data Ledger {
 // The moves are in order of time, and the first is the item's intake.
 pub data History { moves: List<Move> = [], doubts: List<Doubt> = [] }
 
-pub data Move { at: Moment, spot: Spot }
+pub data Move { at: Moment, place: Place }
+
+// An item in a container has no spot of its own, so it can't help moving when the container does.
+pub type Place = loose(Spot) | inside(container: Label)
 
 // Once an item is released, nobody holds it, and `room` is only where it was last seen.
 pub data Spot { room: Label, keeper: Keeper }
@@ -27,6 +30,7 @@ pub table Problem   | is_dispute: Bool {
   unmatched_receipt | false
   two_holders       | true
   two_rooms         | true
+  sealed_inside     | true
 }
 
 // The time for which one of the ledger's findings affects an item.

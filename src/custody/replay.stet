@@ -4,7 +4,7 @@
 // who says that they have the item, and the contradiction becomes a finding.
 import ../label { Label }
 import ./handovers
-import ./ledger { Doubt, Finding, History, Keeper, Ledger, Move, Problem, Spot }
+import ./ledger { Doubt, Finding, History, Keeper, Ledger, Move, Place, Problem, Spot }
 import ./span { end_of_time, Span }
 import ./statement { Statement }
 
@@ -18,11 +18,13 @@ type Replay {
 // What's known of one item so far.
 type Track {
   history: History = History {},
-  placed_by: Size,  // the latest statement of who has it
-  seen_by: Size,    // the latest statement of which room it's in
+  placed_by: Size,  // the latest statement of who or what has it
+  seen_by: Size,    // the latest statement of where it is
 
   // Everyone who has said that they had it and not that they gave it up, and their last word on it.
   claims: Map<Text, Size> = Map(),
+
+  packed_by: Size,  // its latest sealing or opening, or else its intake
 }
 
 // `statements` are in the order that they were posted. None is dated before its item's intake.
@@ -67,21 +69,32 @@ fn Replay.track(self, item: Str) -> edit Track {
   @tracks.get(item) else panic("an item's intake comes before its other statements")
 }
 
-fn Replay.spot(self, item: Str) -> Spot {
-  @track(item).history.moves.last()?.spot else panic("an intake is a move")
+fn Replay.place(self, item: Str) -> Place {
+  @track(item).history.moves.last()?.place else panic("an intake is a move")
+}
+
+// The outermost container around an item, or else the item itself, and where that is.
+fn Replay.outermost(self, item: Label) -> (Label, Spot) {
+  var outer = item
+  loop {
+    match @place(outer) {
+      :inside(container) => outer = container
+      :loose(spot) => return (outer, spot)
+    }
+  }
 }
 
 fn Replay.apply(edit self, position: Size) {
   said = @statements[position]
   match said.act {
     :intake => {
-      @tracks[said.item] = Track { placed_by: position, seen_by: position }
+      @tracks[said.item] = Track { placed_by: position, seen_by: position, packed_by: position }
       @give(said.item, :held(said.author), position)
     }
     :release(to) => @release(said, to, position)
     :receive(from) => @receive(said, from, position)
     :sight => @sight(said, position)
-    :seal(_, _) | :open => {}
+    :seal(_, _) | :open => @repack(said, position)
   }
 }
 
@@ -96,7 +109,7 @@ fn Replay.release(edit self, said: Statement, to: Str, position: Size) {
 }
 
 fn Replay.receive(edit self, said: Statement, from: Str, position: Size) {
-  was_expected = @spot(said.item).keeper == :released(from, said.author)
+  was_expected = @place(said.item) is :loose(spot) and spot.keeper == :released(from, said.author)
   if not was_expected { _ = @check_holder(said.item, from, position) }
   @give(said.item, :held(said.author), position)
 
@@ -112,40 +125,84 @@ fn Replay.receive(edit self, said: Statement, from: Str, position: Size) {
 
 // Seeing an item isn't having it. But this is how its holder says where they've taken it.
 fn Replay.sight(edit self, said: Statement, position: Size) {
-  keeper = @spot(said.item).keeper
-  match keeper {
-    :held(by) => if by == said.author { @give(said.item, keeper, position) }
-    :released(_, _) => @move(said.item, keeper, position)
+  (outer, spot) = @outermost(said.item)
+  match spot.keeper {
+    :held(by) => if by == said.author and outer == said.item { @give(outer, spot.keeper, position) }
+    :released(_, _) => @move(outer, :loose(Spot { ..spot, room: said.room }), position)
   }
 }
 
+// Empties a container, and fills it with the contents that the statement lists, if any.
+fn Replay.repack(edit self, said: Statement, position: Size) {
+  // The container comes out of whatever it was in first, so nothing can end up inside itself.
+  _ = @check_holder(said.item, said.author, position)
+  @give(said.item, :held(said.author), position)
+
+  for content in @statements[@track(said.item).packed_by].contents() {
+    if @place(content) == :inside(said.item) { @unpack(content, said, position) }
+  }
+
+  for content in said.contents() { @pack(content, said, position) }
+  @track(said.item).packed_by = position
+}
+
+fn Replay.pack(edit self, content: Str, said: Statement, position: Size) {
+  _ = @check_holder(content, said.author, position)
+  @move(content, :inside(said.item), position)
+  @track(content).placed_by = position
+  _ = @track(content).claims.swap_remove(said.author)
+}
+
+// Coming out of a container doesn't clear an item of the container's doubts.
+fn Replay.unpack(edit self, content: Str, said: Statement, position: Size) {
+  @give(content, :held(said.author), position)
+  known = Set.of(@doubts_at(content, said.at).map(doubt => doubt.finding))
+  for doubt in @doubts_at(said.item, said.at) {
+    if known.has(doubt.finding) { continue }
+    @track(content).history.doubts
+      .push(Doubt { ..doubt, span: Span { ..doubt.span, from: said.at } })
+  }
+}
+
+fn Replay.doubts_at(self, item: Str, at: Moment) -> List<Doubt> {
+  @track(item).history.doubts.filter(doubt => doubt.span.has(at))
+}
+
 fn Replay.give(edit self, item: Str, keeper: Keeper, position: Size) {
-  @move(item, keeper, position)
+  @move(item, :loose(Spot { room: @statements[position].room, keeper }), position)
   @track(item).placed_by = position
   if keeper is :held(by) { @track(item).claims[by] = position }
 }
 
-fn Replay.move(edit self, item: Str, keeper: Keeper, position: Size) {
-  move = Move { at: @time(position), spot: Spot { room: @statements[position].room, keeper } }
+fn Replay.move(edit self, item: Str, take place: Place, position: Size) {
+  move = Move { at: @time(position), place }
   @track(item).history.moves.push(move)
   @track(item).seen_by = position
 }
 
-// A statement implies that `person` had the item. Returns whether the record allows that.
+// A statement implies that `person` had the item in hand. Returns whether the record allows that.
 fn Replay.check_holder(edit self, item: Str, person: Str, position: Size) -> Bool {
-  match @spot(item).keeper {
-    :held(holder) | :released(_, holder) => if holder == person { return true }
+  problem: Problem = match @place(item) {
+    :inside(_) => :sealed_inside
+    :loose(spot) => match spot.keeper {
+      :held(holder) | :released(_, holder) => if holder == person {
+        return true
+      } else {
+        :two_holders
+      }
+    }
   }
 
   own_claim = @track(item).claims.get(person) else position
-  @report(item, :two_holders, [@track(item).placed_by, own_claim, position])
+  @report(item, problem, [@track(item).placed_by, own_claim, position])
   false
 }
 
 fn Replay.check_room(edit self, position: Size) {
   said = @statements[position]
-  if @spot(said.item).room != said.room {
-    @report(said.item, :two_rooms, [@track(said.item).seen_by, position])
+  (outer, spot) = @outermost(said.item)
+  if spot.room != said.room {
+    @report(said.item, :two_rooms, [@track(said.item).seen_by, @track(outer).seen_by, position])
   }
 }
 

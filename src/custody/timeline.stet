@@ -1,4 +1,5 @@
 // Reads from the ledger where one item was, and how well each period is accounted for.
+import ../label { Label }
 import ./ledger { Doubt, History, Ledger, Spot }
 import ./span { Span }
 
@@ -8,7 +9,8 @@ pub type Status =
   | disputed     // statements about it contradict each other
   | unaccounted  // it was released, and nobody says that they have it
 
-pub data Period { span: Span, spot: Spot, status: Status }
+// `containers` are those around the item, innermost first, and `spot` is where the outermost is.
+pub data Period { span: Span, containers: List<Label>, spot: Spot, status: Status }
 
 // `findings` are those of the ledger's that affect any of the periods.
 pub data Timeline { periods: List<Period> = [], findings: Set<Size> = Set() }
@@ -23,7 +25,10 @@ pub fn timeline_of(ledger: Ledger, item: Str, window: Span) -> Timeline {
   while from < window.until {
     stay = first_stay(ledger, item, Span { from, until: window.until })
     period = first_period(stay)
-    for doubt in stay.doubts { timeline.findings.add(doubt.finding) }
+    for doubt in stay.doubts {
+      if doubt.span.has(from) { timeline.findings.add(doubt.finding) }
+    }
+
     from = period.span.until
     add_period(edit timeline.periods, period)
   }
@@ -37,16 +42,21 @@ fn history_of(ledger: Ledger, item: Str) -> read History {
   ledger.histories.get(item) else panic("the ledger has the item's statements")
 }
 
-// A time in which an item doesn't move, and the doubts that affect any of it.
-data Stay { span: Span, spot: Spot, doubts: List<Doubt> }
+// A time in which neither an item nor its containers move, and the doubts about any of them in it.
+data Stay { span: Span, containers: List<Label>, spot: Spot, doubts: List<Doubt> }
 
 fn first_stay(ledger: Ledger, item: Str, window: Span) -> Stay {
-  history = history_of(ledger, item)
-  next = history.moves.partition_point(move => move.at <= window.from)
-  var span = window
-  if history.moves.get(next) is some(move) { span.until = min(span.until, move.at) }
-  doubts = history.doubts.filter(doubt => doubt.span.overlaps(span))
-  Stay { span, spot: history.moves[next - 1].spot, doubts }
+  var span = window, containers = List<Label>(), doubts = List<Doubt>()
+  loop {
+    history = history_of(ledger, containers.last() else item)
+    next = history.moves.partition_point(move => move.at <= span.from)
+    if history.moves.get(next) is some(move) { span.until = min(span.until, move.at) }
+    doubts += history.doubts.filter(doubt => doubt.span.overlaps(span))
+    match history.moves[next - 1].place {
+      :inside(container) => containers.push(container)
+      :loose(spot) => return Stay { span, containers, spot, doubts }
+    }
+  }
 }
 
 // The start of a stay, up to where one of its doubts begins or ends.
@@ -57,7 +67,7 @@ fn first_period(stay: Stay) -> Period {
     if doubt.span.until > span.from { span.until = min(span.until, doubt.span.until) }
   }
 
-  Period { span, spot: stay.spot, status: status_at(stay, span.from) }
+  Period { span, containers: stay.containers, spot: stay.spot, status: status_at(stay, span.from) }
 }
 
 // A dispute doesn't account for a released item, so it takes nothing off the unaccounted time.

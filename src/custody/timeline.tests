@@ -13,11 +13,12 @@ fn timeline_after(item: Str, lines: [Str], from: Str = "00:00", until: Str = "20
   timeline_of(ledger_of(story(whole_story(lines))), item, Span { from: at(from), until: at(until) })
 }
 
-// Each period's start, status, holder and room.
+// Each period's start, status, holder, room and containers.
 fn periods(item: Str, lines: [Str]) -> List<Text> {
   timeline_after(item, lines).periods.map(period => {
     holder = if period.spot.keeper is :held(by) { by } else { "nobody" }
-    "{time.format(period.span.from)[11..16]} {period.status.name} {holder} {period.spot.room}"
+    place = period.spot.room + period.containers.map(container => " in {container}").join("")
+    "{time.format(period.span.from)[11..16]} {period.status.name} {holder} {place}"
   })
 }
 
@@ -149,4 +150,82 @@ test "seeing a released item doesn't account for it" {
   lines: List<Str> = ["10:00 ann release knife vault bo", "11:00 bo sight knife lab"]
   expect periods("knife", lines)[1..]
     == ["10:00 unaccounted nobody vault", "11:00 unaccounted nobody lab"]
+}
+
+test "a box moves exactly what's inside it at the time" {
+  lines: List<Str> = [
+    "08:30 ann sight box court",
+    "09:00 ann seal bag vault S1 knife",
+    "09:30 ann seal box vault S2 bag",
+    "10:00 ann release box lab bo",
+    "10:00 bo receive box lab ann",
+    "11:00 bo open box lab S2",
+    "12:00 bo sight box vault",
+    "13:00 bo open bag court S1",
+  ]
+  expect periods("knife", lines) == [
+    "08:00 confirmed ann vault",
+    "09:00 confirmed ann vault in bag",
+    "09:30 confirmed ann vault in bag in box",
+    "10:00 confirmed bo lab in bag in box",
+    "11:00 confirmed bo lab in bag",
+    "13:00 confirmed bo court",
+  ]
+  expect periods("glove", lines) == ["08:00 confirmed ann vault"]
+  expect periods("knife", lines.reversed()) == periods("knife", lines)
+}
+
+test "a box that goes missing takes its contents with it" {
+  lines: List<Str> = ["09:00 ann seal box vault S1 knife", "10:00 ann release box vault bo"]
+  expect periods("knife", lines)[2..] == ["10:00 unaccounted nobody vault in box"]
+  expect findings("knife", lines) == ["unmatched_release: 10:00 ann"]
+}
+
+test "a dispute about a box reaches what's in it, and outlasts the opening" {
+  lines: List<Str> = [
+    "08:30 ann seal box vault S1 glove",
+    "08:45 ann open box vault S1",
+    "09:00 ann seal box vault S2 knife",
+    "10:00 bo sight box lab",
+    "11:00 ann open box vault S2",
+  ]
+  expect periods("knife", lines)[1..]
+    == ["09:00 disputed ann vault in box", "11:00 disputed ann vault"]
+  expect timeline_after("glove", lines).is_unbroken()
+}
+
+test "an item that's seen outside its box stays disputed when the box changes hands" {
+  lines: List<Str> = [
+    "09:00 ann seal box vault S1 knife glove",
+    "10:00 bo sight knife lab",
+    "11:00 ann release box vault cy",
+    "11:00 cy receive box vault ann",
+  ]
+  expect periods("knife", lines)[1..]
+    == ["09:00 disputed ann vault in box", "11:00 disputed cy vault in box"]
+  expect findings("knife", lines) == ["two_rooms: 09:00 ann, 10:00 bo"]
+  expect timeline_after("glove", lines).is_unbroken()
+}
+
+test "handing over an item conflicts with its being sealed in a box" {
+  lines: List<Str> = [
+    "09:00 ann seal box vault S1 knife",
+    "10:00 ann release knife vault bo",
+    "10:00 bo receive knife vault ann",
+    "11:00 ann open box lab S1",
+  ]
+  expect periods("knife", lines)[1..]
+    == ["09:00 disputed ann vault in box", "10:00 disputed bo vault"]
+  expect findings("knife", lines) == ["sealed_inside: 09:00 ann, 10:00 ann"]
+}
+
+test "an item can't be in two containers, nor two containers in each other" {
+  twice: List<Str> = ["09:00 ann seal bag vault S1 knife", "10:00 ann seal box vault S2 knife"]
+  expect periods("knife", twice)[1..]
+    == ["09:00 disputed ann vault in bag", "10:00 disputed ann vault in box"]
+
+  circle: List<Str> = ["09:00 ann seal bag vault S1 box", "10:00 ann seal box vault S2 bag"]
+  expect periods("box", circle)[1..]
+    == ["09:00 disputed ann vault in bag", "10:00 disputed ann vault"]
+  expect periods("bag", circle)[1..] == ["10:00 disputed ann vault in box"]
 }
