@@ -31,6 +31,7 @@ pub table Problem   | is_dispute: Bool {
   two_holders       | true
   two_rooms         | true
   sealed_inside     | true
+  seal_mismatch     | true
 }
 
 // The time for which one of the ledger's findings affects an item.

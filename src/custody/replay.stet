@@ -86,6 +86,7 @@ fn Replay.outermost(self, item: Label) -> (Label, Spot) {
 
 fn Replay.apply(edit self, position: Size) {
   said = @statements[position]
+  if said.act is not :intake { @check_seal(said, position) }
   match said.act {
     :intake => {
       @tracks[said.item] = Track { placed_by: position, seen_by: position, packed_by: position }
@@ -198,6 +199,21 @@ fn Replay.check_holder(edit self, item: Str, person: Str, position: Size) -> Boo
   false
 }
 
+fn Replay.check_seal(edit self, said: Statement, position: Size) {
+  packing = @track(said.item).packed_by
+  if is_seal_mismatch(@statements[packing], said) {
+    @report(said.item, :seal_mismatch, [packing, position])
+  }
+}
+
+// `packing` is the container's latest sealing or opening before `said`.
+fn is_seal_mismatch(packing: Statement, said: Statement) -> Bool {
+  :seal(number, _) = packing.act else return said.seal_found is some(:intact(_))
+
+  // A second sealing means that the first seal came off, though nobody says that they opened it.
+  said.act is :seal(_, _) or (said.seal_found is some(found) and found != :intact(number))
+}
+
 fn Replay.check_room(edit self, position: Size) {
   said = @statements[position]
   (outer, spot) = @outermost(said.item)
@@ -229,9 +245,18 @@ fn Replay.report(
 fn Replay.settle(edit self, item: Str, handover: Span) {
   for i in 0..@track(item).history.doubts.size {
     doubt = @track(item).history.doubts[i]
-    if doubt.span.until != end_of_time { continue }
-    if @findings[doubt.finding].statements.all(position => @time(position) < handover.from) {
+    finding = @findings[doubt.finding]
+    if doubt.span.until != end_of_time or @is_under_seal(item, finding) { continue }
+    if finding.statements.all(position => @time(position) < handover.from) {
       @track(item).history.doubts[i].span.until = handover.until
     }
   }
+}
+
+// A handover can't vouch for what's behind a mismatched seal. Someone has to open it first.
+fn Replay.is_under_seal(self, item: Str, finding: Finding) -> Bool {
+  packing = @track(item).packed_by
+  finding.problem is :seal_mismatch
+    and @statements[packing].act is :seal(_, _)
+    and finding.statements.has(packing)
 }

@@ -229,3 +229,47 @@ test "an item can't be in two containers, nor two containers in each other" {
     == ["09:00 disputed ann vault in bag", "10:00 disputed ann vault"]
   expect periods("bag", circle)[1..] == ["10:00 disputed ann vault in box"]
 }
+
+test "a wrong, broken or second seal disputes the contents from the sealing on" {
+  lines: List<Str> = [
+    "09:00 ann seal bag vault S1 knife",
+    "09:30 ann sight bag vault S1",
+    each(
+      "10:00 ann open bag vault S2",
+      "10:00 ann open bag vault broken",
+      "10:00 ann sight bag vault S2",
+      "10:00 ann seal bag vault S2 knife",
+    ),
+  ]
+  expect findings("knife", lines) == ["seal_mismatch: 09:00 ann, 10:00 ann"]
+  expect timeline_after("knife", lines, until: "09:00").is_unbroken()
+  expect timeline_after("knife", lines, from: "09:00").periods
+    .all(period => period.status is :disputed)
+}
+
+test "an opened container has no seal to find" {
+  opened: List<Str> = ["09:00 ann seal bag vault S1", "10:00 ann open bag vault S1"]
+  expect findings("bag", opened + ["11:00 bo sight bag vault broken"]).is_empty()
+  expect findings("bag", opened + ["11:00 bo sight bag vault S1"])
+    == ["seal_mismatch: 10:00 ann, 11:00 bo"]
+}
+
+test "after a seal mismatch, an exhibit has to come out and change hands itself" {
+  lines: List<Str> = [
+    "09:00 ann seal bag vault S1 knife",
+    "10:00 ann release bag vault bo S1",
+    "10:00 bo receive bag vault ann S2",
+    "11:00 bo release bag vault cy",
+    "11:00 cy receive bag vault bo",
+    "12:00 cy open bag vault S1",
+    "13:00 cy release knife vault ann",
+    "13:00 ann receive knife vault cy",
+  ]
+  expect periods("knife", lines)[1..] == [
+    "09:00 disputed ann vault in bag",
+    "10:00 disputed bo vault in bag",
+    "11:00 disputed cy vault in bag",
+    "12:00 disputed cy vault",
+    "13:00 confirmed ann vault",
+  ]
+}
