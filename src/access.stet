@@ -2,13 +2,14 @@
 import error
 import ./state { Person, Role, State }
 
-pub type Action = look_up | add_room | make_statement
+pub type Action = look_up | add_room | make_statement | locate
 
 table may(role: Role, action: Action) -> Bool {
-  _          | :look_up        => true
-  :clerk     | :add_room       => true
-  :custodian | :make_statement => true
-  _          | _               => false
+  _                  | :look_up        => true
+  :clerk             | :add_room       => true
+  :custodian         | :make_statement => true
+  :clerk or :auditor | :locate         => true
+  _                  | _               => false
 }
 
 pub fn is_allowed(state: State, account_id: Str, action: Action) -> Bool {

@@ -4,6 +4,7 @@ import json { Json }
 import server/http { Created, Reply, Request, Response, SignedIn }
 import server/verbs { Verbs }
 import ./access
+import ./custody/handovers
 import ./label { Label }
 import ./replies { StatementReply, statement_reply }
 import ./state { database, Description, Item, Kind, State }
@@ -46,10 +47,12 @@ fn show(caller: SignedIn<Text>, request: Request, id: Label) -> ItemReply {
 
 fn item_reply(state: State, id: Label) -> ItemReply {
   item = error.found(state.items.get(id))
-  ItemReply {
-    id,
-    kind: item.kind,
-    description: item.description,
-    statements: state.statements_naming(id).map(((key, said)) => statement_reply(key, said)),
+  ids = state.statements_naming(id)
+  said = ids.map(key => state.statement(key))
+  var listed = List<StatementReply>()
+  for position, partner in handovers.partners(said) {
+    listed.push(statement_reply(ids[position], said[position], partner.map(other => ids[other])))
   }
+
+  ItemReply { id, kind: item.kind, description: item.description, statements: listed }
 }

@@ -2,6 +2,8 @@
 import cores
 import settings
 import system
+import tzdata
+import zone { Zone }
 import server/auth
 import server/config
 import server/http
@@ -9,6 +11,7 @@ import server/members
 import server/saved_state
 import ./accounts
 import ./people
+import ./reports
 import ./statements
 import ./items
 import ./rooms
@@ -20,6 +23,7 @@ fn add_routes(edit router: http.Router<Text>) {
   rooms.add_routes(edit router)
   items.add_routes(edit router)
   statements.add_routes(edit router)
+  reports.add_routes(edit router)
   router.health("/healthz", () => true)
 }
 
@@ -31,11 +35,16 @@ fn main() {
   system.private_file_modes()  // so that this machine's other users can't read what it saves
   host = settings.host("HOST") else "127.0.0.1"
   port = settings.port("PORT") else 8080
+  court_zone = settings.parsed(
+    "TIME_ZONE",
+    name => tzdata.load(name),
+    "a time zone, such as America/Chicago",
+  ) else Zone.new_utc()
   http_config = http.Config { max_body: 65_536, staff_role: admin_role, logged_params: ["name"] }
 
   // Check the settings first, since opening the data may upgrade it, and that can't be undone.
   http_config.validate(host)
-  with saved_state.Store = database.open() {
+  with saved_state.Store = database.open(), settings.Given = settings.give(court_zone) {
     members.add_admin_from_env("ADMIN_NAME", "ADMIN_PASSWORD", database, admin_role)
     cores.each(config.core_count(port), _ => {
       http.serve(

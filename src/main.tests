@@ -120,7 +120,12 @@ test "every kind of statement is kept as it was made" with scenarios {
     kill()
     start([])
     bag = clerk.get("/items/bag")
-    for i, reply in replies { expect bag.json_at("statements.{i + 1}") == reply.body }
+    for i, reply in replies {
+      // Once both sides of the handover are in, each points to the other.
+      link = if i is 1 | 2 { ",\"confirmed_by\":{replies[3 - i].json_at("id")}" } else { "" }
+      expect bag.json_at("statements.{i + 1}") == "{reply.body.trim_suffix("}")}{link}}"
+    }
+
     expect bag.text_at("statements.1.seal") == "S1"
     expect bag.text_at("statements.2.to") == "bo" and bag.text_at("statements.2.seal") == "S1"
     expect bag.text_at("statements.3.from") == "ann" and bag.text_at("statements.3.author") == "bo"
@@ -195,5 +200,58 @@ test "whatever fails, an acknowledged statement is kept, and a retry doesn't rep
 
     for i in 0..2 { expect sight_with_key(ann, i).status() == 201 }
     expect ann.get("/items/knife").int_at("statements.size") == 3
+  })
+}
+
+// The knife is sealed in the bag, which takes 20 minutes to get from Ann in the vault to Bo in the
+// lab. The glove stays in the vault.
+fn court_with_a_handover() -> Court {
+  court = new_court()
+  for (id, kind) in [("knife", "exhibit"), ("glove", "exhibit"), ("bag", "container")] {
+    expect take_in(court.ann, id, kind).status() == 201
+  }
+
+  expect say(court.ann, "09:00 seal bag vault", `"seal":"S1","contents":["knife"]`).status() == 201
+  expect say(court.ann, "10:00 release bag vault", `"to":"bo"`).status() == 201
+  expect say(court.bo, "10:20 receive bag lab", `"from":"ann"`).status() == 201
+  court
+}
+
+test "a clerk gets an exhibit's timeline, with its container's statements" with scenarios {
+  with_server(() => {
+    Court { ann, clerk, .. } = court_with_a_handover()
+    knife = clerk.get("/items/knife/timeline?date=2027-02-28")
+    expect knife.json_at("unbroken") == "false" and knife.int_at("periods.size") == 4
+    expect knife.json_at("periods.2")
+      == `{"from":"2027-02-28T10:00:00Z","until":"2027-02-28T10:20:00Z","status":"unaccounted",`
+        + `"released_by":"ann","released_to":"bo","last_seen_in":"vault","containers":["bag"]}`
+    expect knife.json_at("periods.3")
+      == `{"from":"2027-02-28T10:20:00Z","until":"2027-03-01T00:00:00Z","status":"confirmed",`
+        + `"holder":"bo","room":"lab","containers":["bag"]}`
+    expect knife.int_at("statements.size") == 4
+    expect knife.text_at("statements.2.confirmed_by") == knife.text_at("statements.3.id")
+
+    expect clerk.get("/items/knife/timeline?from={yesterday("10:20")}").json_at("unbroken")
+      == "true"
+    expect clerk.get("/items/spoon/timeline").status() == 404
+    expect clerk.get("/items/knife/timeline?date=").status() == 400
+    expect ann.get("/items/knife/timeline").status() == 403
+  })
+}
+
+test "a conflicting statement is accepted, and a timeline shows both" with scenarios {
+  with_server(() => {
+    Court { bo, clerk, .. } = court_with_a_handover()
+    expect clerk.get("/items/glove/timeline").json_at("unbroken") == "true"
+    sighting = say(bo, "11:00 sight glove lab")
+
+    glove = clerk.get("/items/glove/timeline?at={yesterday("09:00")}")
+    expect glove.json_at("unbroken") == "false" and glove.text_at("periods.0.status") == "disputed"
+    expect glove.text_at("findings.0.problem") == "two_rooms"
+    expect glove.text_at("statements.0.type") == "intake"
+    expect glove.json_at("statements.1") == sighting.body
+    for i in 0..2 {
+      expect glove.text_at("findings.0.statements.{i}") == glove.text_at("statements.{i}.id")
+    }
   })
 }

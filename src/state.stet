@@ -42,9 +42,13 @@ pub State is store.Tables
 
 pub const database = saved_state.Database<State>.new()
 
-// The statements about an item and the sealings that list it, with their ids, earliest first.
-pub fn State.statements_naming(self, item: Str) -> List<(Text, Statement)> {
-  @statements.all_by(it => it.item).under(item).to_list()
+// The ids of the statements about an item and of the sealings that list it, earliest first.
+pub fn State.statements_naming(self, item: Str) -> List<Text> {
+  @statements.all_by(it => it.item).under(item).keys()
+}
+
+pub fn State.statement(self, id: Str) -> Statement {
+  @statements.get(id) else panic("the id came from the table")
 }
 
 pub State is saved_state.Stored {

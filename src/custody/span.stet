@@ -1,7 +1,9 @@
 // A stretch of time that includes `from` and not `until`.
 pub data Span { from: Moment, until: Moment }
 
-// Later than any time that a request can name. A span that ends here hasn't ended yet.
+// These are beyond any time that a request can name. A span that lasts until `end_of_time` hasn't
+// ended yet.
+pub const start_of_time = Moment.from_seconds(-(1 << 38))
 pub const end_of_time = Moment.from_seconds(1 << 38)
 
 pub fn Span.has(self, at: Moment) -> Bool { @from <= at < @until }

@@ -1,0 +1,33 @@
+// Stored statements, together with the ledger that they add up to.
+import ./custody/ledger { Ledger }
+import ./custody/replay
+import ./custody/statement { Statement }
+import ./label { Label }
+import ./state { State }
+
+// A position in the ledger is one in both `ids` and `statements`.
+pub data Dossier { ids: List<Text>, statements: List<Statement>, ledger: Ledger }
+
+// One item, and all that sealings link it to. Nothing else can affect its timeline.
+pub fn of_item(state: State, item: Label) -> Dossier {
+  var linked = Set.of([item]), unread: List<Label> = [item], ids = Set<Text>()
+  while unread.pop() is some(next) {
+    for id in state.statements_naming(next) {
+      if ids.has(id) { continue }
+      ids.add(id)
+      said = state.statement(id)
+      for other in [said.item] + said.contents() {
+        if not linked.has(other) { unread.push(other) }
+        linked.add(other)
+      }
+    }
+  }
+
+  posted = ids.keys().sorted()
+  replayed(posted, posted.map(id => state.statement(id)))
+}
+
+fn replayed(take ids: List<Text>, take statements: List<Statement>) -> Dossier {
+  ledger = replay.ledger_of(statements)
+  Dossier { ids, statements, ledger }
+}

@@ -1,0 +1,33 @@
+// The routes for reports. Each is worked out afresh from the statements.
+import error
+import settings
+import zone { Zone }
+import server/http { Request, SignedIn }
+import server/verbs { Verbs }
+import ./access
+import ./custody/span { Span }
+import ./dossier
+import ./item_report { ItemReport }
+import ./label { Label }
+import ./state { database }
+import ./window { Window }
+
+pub fn add_routes(edit router: http.Router<Text>) {
+  router.read("GET /items/:id/timeline", show_timeline)
+}
+
+fn span_of(window: Window) -> Span { window.span(settings.Given<Zone>.get(), Clock.now()) }
+
+fn show_timeline(
+  caller: SignedIn<Text>,
+  request: Request,
+  id: Label,
+  window: Window,
+) -> ItemReport {
+  span = span_of(window)
+  database.read(request, state => {
+    access.permit(state, caller.id, :locate)
+    _ = error.found(state.items.get(id))
+    item_report.of(dossier.of_item(state, id), id, span)
+  })
+}
