@@ -8,6 +8,10 @@ import ./state { State }
 // A position in the ledger is one in both `ids` and `statements`.
 pub data Dossier { ids: List<Text>, statements: List<Statement>, ledger: Ledger }
 
+pub fn of_court(state: State) -> Dossier {
+  replayed(state.statements.all().keys(), state.statements.all().values())
+}
+
 // One item, and all that sealings link it to. Nothing else can affect its timeline.
 pub fn of_item(state: State, item: Label) -> Dossier {
   var linked = Set.of([item]), unread: List<Label> = [item], ids = Set<Text>()

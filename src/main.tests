@@ -255,3 +255,51 @@ test "a conflicting statement is accepted, and a timeline shows both" with scena
     }
   })
 }
+
+// The items in one of a report's lists.
+fn items_in(report: Reply, list: Str = "items") -> List<Text> {
+  List.filled_by(report.int_at("{list}.size"), i => report.text_at("{list}.{i}.item"))
+}
+
+test "an inventory has what was in the room, even inside a bag" with scenarios {
+  with_server(() => {
+    Court { ann, clerk, .. } = court_with_a_handover()
+    expect items_in(clerk.get("/rooms/vault/inventory")) == ["glove"]
+    expect items_in(clerk.get("/rooms/lab/inventory")) == ["bag", "knife"]
+    expect items_in(clerk.get("/rooms/vault/inventory?date=2027-02-27")).is_empty()
+
+    whole_day = clerk.get("/rooms/vault/inventory?date=2027-02-28")
+    expect items_in(whole_day) == ["bag", "glove", "knife"]
+    expect whole_day.json_at("items.2.periods.1.containers") == `["bag"]`
+    expect whole_day.text_at("items.2.periods.1.until") == yesterday("10:00")
+
+    on_the_way = clerk.get("/rooms/vault/inventory?at={yesterday("10:00")}")
+    expect items_in(on_the_way) == ["glove"]
+    expect items_in(on_the_way, "uncertain") == ["bag", "knife"]
+
+    expect clerk.get("/rooms/attic/inventory").status() == 404
+    expect ann.get("/rooms/vault/inventory").status() == 403
+  })
+}
+
+test "an item that's said to be in two rooms shows in both inventories" with scenarios {
+  with_server(() => {
+    Court { bo, clerk, .. } = court_with_a_handover()
+    sighting = say(bo, "11:00 sight glove lab").text_at("id")
+    (vault, lab) = (clerk.get("/rooms/vault/inventory"), clerk.get("/rooms/lab/inventory"))
+    expect items_in(vault) == ["glove"] and vault.text_at("items.0.periods.0.status") == "disputed"
+    expect items_in(lab, "uncertain") == ["glove"]
+    expect vault.text_at("statements.1.id") == sighting
+      and lab.text_at("statements.1.id") == sighting
+  })
+}
+
+test "a date is read in the court's time zone" with scenarios {
+  with_server(() => {
+    Court { clerk, .. } = court_with_a_handover()
+    kill()
+    start(["TIME_ZONE=Pacific/Honolulu"])
+    evening = clerk.get("/rooms/vault/inventory?date=2027-02-27")
+    expect evening.text_at("items.1.periods.0.until") == yesterday("10:00")
+  })
+}

@@ -7,13 +7,15 @@ import server/verbs { Verbs }
 import ./access
 import ./custody/span { Span }
 import ./dossier
+import ./inventory { Inventory }
 import ./item_report { ItemReport }
 import ./label { Label }
 import ./state { database }
-import ./window { Window }
+import ./window { all_time, Window }
 
 pub fn add_routes(edit router: http.Router<Text>) {
   router.read("GET /items/:id/timeline", show_timeline)
+  router.read("GET /rooms/:id/inventory", show_inventory)
 }
 
 fn span_of(window: Window) -> Span { window.span(settings.Given<Zone>.get(), Clock.now()) }
@@ -29,5 +31,19 @@ fn show_timeline(
     access.permit(state, caller.id, :locate)
     _ = error.found(state.items.get(id))
     item_report.of(dossier.of_item(state, id), id, span)
+  })
+}
+
+fn show_inventory(
+  caller: SignedIn<Text>,
+  request: Request,
+  id: Label,
+  window: Window,
+) -> Inventory {
+  span = span_of(if window == all_time { Window { ..window, at: Clock.now() } } else { window })
+  database.read(request, state => {
+    access.permit(state, caller.id, :locate)
+    _ = error.found(state.rooms.get(id))
+    inventory.of(dossier.of_court(state), id, span)
   })
 }

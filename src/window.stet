@@ -5,8 +5,10 @@ import zone { Zone }
 import server/http
 import ./custody/span { end_of_time, Span, start_of_time }
 
-// A day in the court's time zone, one second, or a range. With none of them, it's all time.
+// A day in the court's time zone, one second, or a range.
 pub data Window { date: time.Date?, at: Moment?, from: Moment?, until: Moment? }
+
+pub const all_time = Window { date: none, at: none, from: none, until: none }
 
 // A blank `date=` is refused, and not taken for all time.
 pub Window is http.Query { null_is_none = false }

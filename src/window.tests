@@ -1,7 +1,5 @@
 import tzdata
 
-const all_time = Window { date: none, at: none, from: none, until: none }
-
 fn asked(window: Window) -> Span {
   chicago = tzdata.load("America/Chicago") else panic("it's a zone")
   window.span(chicago, moment("2027-06-01T12:00:00.5Z"))

@@ -1,0 +1,57 @@
+// What was in a room, including all that was inside containers there.
+import json { Json }
+import ./custody/span { Span }
+import ./custody/timeline { Period, timeline_of }
+import ./dossier { Dossier }
+import ./label { Label }
+import ./replies { FindingReply, PeriodReply, StatementReply }
+
+// `items` are those that someone held in the room. The `uncertain` ones may have been there: they
+// were last seen in it, or one side of a dispute puts them in it.
+pub data Inventory {
+  room: Label,
+  items: List<Entry>,
+  uncertain: List<Entry>,
+  findings: List<FindingReply>,
+  statements: List<StatementReply>,
+}
+
+pub Inventory is Json
+
+pub data Entry { item: Label, periods: List<PeriodReply> }
+
+pub fn of(dossier: Dossier, room: Label, window: Span) -> Inventory {
+  var items = List<Entry>(), uncertain = List<Entry>(), findings = Set<Size>()
+  for item in dossier.ledger.histories.keys().sorted() {
+    timeline = timeline_of(dossier.ledger, item, window)
+    is_claimed = timeline.findings.any(i => is_dispute_about(dossier, i, room))
+    var here = List<PeriodReply>(), perhaps = List<PeriodReply>()
+    for period in timeline.periods {
+      if period.spot.room == room and period.spot.keeper is :held(_) {
+        here.push(replies.period_reply(period))
+      } else if period.spot.room == room
+          or (is_claimed and period.status is :disputed | :unaccounted) {
+        perhaps.push(replies.period_reply(period))
+      }
+    }
+
+    if here.is_empty() and perhaps.is_empty() { continue }
+    findings.add_all(timeline.findings)
+    if not here.is_empty() { items.push(Entry { item, periods: here }) }
+    if not perhaps.is_empty() { uncertain.push(Entry { item, periods: perhaps }) }
+  }
+
+  Inventory {
+    room,
+    items,
+    uncertain,
+    findings: replies.finding_replies(dossier, findings),
+    statements: replies.cited_statements(dossier, findings),
+  }
+}
+
+fn is_dispute_about(dossier: Dossier, finding: Size, room: Label) -> Bool {
+  found = dossier.ledger.findings[finding]
+  found.problem.is_dispute
+    and found.statements.any(position => dossier.statements[position].room == room)
+}
