@@ -2,13 +2,14 @@
 import error
 import ./state { Person, Role, State }
 
-pub type Action = look_up | add_room | make_statement | locate
+pub type Action = look_up | add_room | make_statement | locate | audit
 
 table may(role: Role, action: Action) -> Bool {
   _                  | :look_up        => true
   :clerk             | :add_room       => true
   :custodian         | :make_statement => true
   :clerk or :auditor | :locate         => true
+  :auditor           | :audit          => true
   _                  | _               => false
 }
 

@@ -2,7 +2,7 @@
 // after 09:00 UTC on 2027-03-01.
 import json
 import tasks
-import server/scenarios { Reply, TestClient, anonymous, as_user, kill, start }
+import server/scenarios { Reply, TestClient, anonymous, as_user, kill, start, wait }
 
 fn with_server(scene: fn()) {
   scenarios.run(main, settings: ["ADMIN_NAME=root", "ADMIN_PASSWORD=root password"], scene)
@@ -301,5 +301,56 @@ test "a date is read in the court's time zone" with scenarios {
     start(["TIME_ZONE=Pacific/Honolulu"])
     evening = clerk.get("/rooms/vault/inventory?date=2027-02-27")
     expect evening.text_at("items.1.periods.0.until") == yesterday("10:00")
+  })
+}
+
+test "an audit totals the exhibits' time, and doesn't count a bag as well" with scenarios {
+  with_server(() => {
+    Court { clerk, auditor, .. } = court_with_a_handover()
+
+    // Two exhibits were at the court for 16 hours each, and the knife was on its way for 20
+    // minutes.
+    day = auditor.get("/audit?date=2027-02-28")
+    expect day.json_at("seconds")
+      == `{"confirmed":114000,"unconfirmed":0,"disputed":0,"unaccounted":1200}`
+    expect items_in(day, "exhibits") == ["knife"]
+    expect day.int_at("exhibits.0.seconds.unaccounted") == 1_200
+    expect auditor.get("/audit?from={yesterday("10:15")}").int_at("seconds.unaccounted") == 300
+    expect auditor.get("/audit?date=2027-02-27").json_at("exhibits") == "[]"
+    expect clerk.get("/audit").status() == 403
+  })
+}
+
+test "an unmatched release adds unaccounted time until its receipt is posted" with scenarios {
+  with_server(() => {
+    Court { ann, bo, auditor, .. } = court_with_a_handover()
+    release = say(ann, "12:00 release glove vault", `"to":"bo"`).text_at("id")
+    first = auditor.get("/audit")
+    expect first.text_at("unmatched_handovers.0.statements.0") == release
+
+    wait(1h)
+    expect auditor.get("/audit").int_at("seconds.unaccounted")
+      == first.int_at("seconds.unaccounted") + 3_600
+
+    _ = say(bo, "12:00 receive glove vault", `"from":"ann"`)
+    last = auditor.get("/audit")
+    expect last.json_at("unmatched_handovers") == "[]"
+      and last.int_at("seconds.unaccounted") == 1_200
+  })
+}
+
+test "an audit lists seal mismatches and conflicts, with both sides of each" with scenarios {
+  with_server(() => {
+    Court { bo, auditor, .. } = court_with_a_handover()
+    opening = say(bo, "11:00 open bag lab", `"seal":"S9"`).text_at("id")
+    sighting = say(bo, "12:00 sight glove lab").text_at("id")
+
+    day = auditor.get("/audit?date=2027-02-28")
+    expect day.int_at("seal_mismatches.size") == 1 and day.int_at("conflicts.size") == 1
+    expect day.text_at("seal_mismatches.0.statements.1") == opening
+    expect day.text_at("conflicts.0.statements.1") == sighting
+    expect day.text_at("statements.1.seal") == "S1" and day.text_at("statements.2.seal") == "S9"
+    expect day.json_at("seconds")
+      == `{"confirmed":3600,"unconfirmed":0,"disputed":110400,"unaccounted":1200}`
   })
 }

@@ -5,6 +5,7 @@ import zone { Zone }
 import server/http { Request, SignedIn }
 import server/verbs { Verbs }
 import ./access
+import ./audit { Audit }
 import ./custody/span { Span }
 import ./dossier
 import ./inventory { Inventory }
@@ -16,6 +17,7 @@ import ./window { all_time, Window }
 pub fn add_routes(edit router: http.Router<Text>) {
   router.read("GET /items/:id/timeline", show_timeline)
   router.read("GET /rooms/:id/inventory", show_inventory)
+  router.read("GET /audit", show_audit)
 }
 
 fn span_of(window: Window) -> Span { window.span(settings.Given<Zone>.get(), Clock.now()) }
@@ -45,5 +47,13 @@ fn show_inventory(
     access.permit(state, caller.id, :locate)
     _ = error.found(state.rooms.get(id))
     inventory.of(dossier.of_court(state), id, span)
+  })
+}
+
+fn show_audit(caller: SignedIn<Text>, request: Request, window: Window) -> Audit {
+  span = span_of(window)
+  database.read(request, state => {
+    access.permit(state, caller.id, :audit)
+    audit.of(dossier.of_court(state), span, item => state.items.get(item)?.kind == :exhibit)
   })
 }
