@@ -117,10 +117,10 @@ fn Replay.receive(edit self, said: Statement, from: Str, position: Size) {
   release = @partners[position] else return @report(said.item, :unmatched_receipt, [position])
   @settle(said.item, Span { from: @time(release), until: said.at })
 
-  // Until the time of the release, both of them say that they had it.
+  // Up to and including the second of the release, both of them say that they had it.
   released_at = @statements[release].at
   if said.at < released_at {
-    @report(said.item, :two_holders, [release, position], until: released_at)
+    @report(said.item, :two_holders, [release, position], until: released_at + 1s)
   }
 }
 

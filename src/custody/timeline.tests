@@ -273,3 +273,13 @@ test "after a seal mismatch, an exhibit has to come out and change hands itself"
     "13:00 confirmed ann vault",
   ]
 }
+
+test "an early receipt's dispute includes the second of the release" {
+  lines: List<Str> = [
+    "10:05 ann release knife lab bo",
+    "10:00 bo receive knife lab ann",
+    "10:05 bo sight knife vault",
+  ]
+  expect not timeline_after("knife", lines, from: "10:05").is_unbroken()
+  expect timeline_after("knife", lines, from: "10:05:01").is_unbroken()
+}
