@@ -13,6 +13,7 @@ type Replay {
   partners: List<Size?>,
   tracks: Map<Label, Track> = Map(),
   findings: List<Finding> = [],
+  unpacked: List<(Label, Label)> = [],  // each item that came out in this second, and its container
 }
 
 // What's known of one item so far.
@@ -32,10 +33,7 @@ pub fn ledger_of(statements: [Statement]) -> Ledger {
   var replay = Replay { statements, partners: handovers.partners(statements) }
   order = replay.order()
   for together in order.chunks_by(position => replay.time(position)) {
-    for position in together { replay.apply(position) }
-
-    // A witness may post before the holder who has just brought the item in.
-    for position in together { replay.check_room(position) }
+    replay.apply_together(together)
   }
 
   var histories = Map<Label, History>()
@@ -81,6 +79,17 @@ fn Replay.outermost(self, item: Label) -> (Label, Spot) {
       :inside(container) => outer = container
       :loose(spot) => return (outer, spot)
     }
+  }
+}
+
+// Applies the statements of one second. Rooms are checked last, because a witness may post before
+// the holder who has just brought the item in.
+fn Replay.apply_together(edit self, positions: [Size]) {
+  for position in positions { @apply(position) }
+  first_about_rooms = @findings.size
+  for position in positions { @check_room(position) }
+  for (content, container) in replace(edit @unpacked, []) {
+    @inherit_doubts(content, container, @time(positions[0]), first_about_rooms)
   }
 }
 
@@ -154,14 +163,18 @@ fn Replay.pack(edit self, content: Str, said: Statement, position: Size) {
   _ = @track(content).claims.swap_remove(said.author)
 }
 
-// Coming out of a container doesn't clear an item of the container's doubts.
-fn Replay.unpack(edit self, content: Str, said: Statement, position: Size) {
+fn Replay.unpack(edit self, content: Label, said: Statement, position: Size) {
   @give(content, :held(said.author), position)
-  known = Set.of(@doubts_at(content, said.at).map(doubt => doubt.finding))
-  for doubt in @doubts_at(said.item, said.at) {
-    if known.has(doubt.finding) { continue }
-    @track(content).history.doubts
-      .push(Doubt { ..doubt, span: Span { ..doubt.span, from: said.at } })
+  @inherit_doubts(content, said.item, said.at, first_finding: 0)
+  @unpacked.push((content, said.item))
+}
+
+// Coming out of a container doesn't clear an item of the container's doubts.
+fn Replay.inherit_doubts(edit self, content: Str, container: Str, at: Moment, first_finding: Size) {
+  known = Set.of(@doubts_at(content, at).map(doubt => doubt.finding))
+  for doubt in @doubts_at(container, at) {
+    if doubt.finding < first_finding or known.has(doubt.finding) { continue }
+    @track(content).history.doubts.push(Doubt { ..doubt, span: Span { ..doubt.span, from: at } })
   }
 }
 
@@ -186,11 +199,8 @@ fn Replay.check_holder(edit self, item: Str, person: Str, position: Size) -> Boo
   problem: Problem = match @place(item) {
     :inside(_) => :sealed_inside
     :loose(spot) => match spot.keeper {
-      :held(holder) | :released(_, holder) => if holder == person {
-        return true
-      } else {
-        :two_holders
-      }
+      :held(holder) | :released(_, holder) if holder == person => return true
+      else => :two_holders
     }
   }
 

@@ -21,6 +21,8 @@ pub fn Timeline.is_unbroken(self) -> Bool {
 
 // Covers the part of `window` since the item's intake.
 pub fn timeline_of(ledger: Ledger, item: Str, window: Span) -> Timeline {
+  require ledger.histories.has(item)
+
   var timeline = Timeline {}, from = max(window.from, history_of(ledger, item).moves[0].at)
   while from < window.until {
     stay = first_stay(ledger, item, Span { from, until: window.until })

@@ -283,3 +283,21 @@ test "an early receipt's dispute includes the second of the release" {
   expect not timeline_after("knife", lines, from: "10:05").is_unbroken()
   expect timeline_after("knife", lines, from: "10:05:01").is_unbroken()
 }
+
+test "a box that's seen elsewhere at the moment it's opened disputes what came out" {
+  lines: List<Str> = [
+    "09:00 ann seal box vault S1 knife",
+    "10:00 bo sight box lab",
+    "10:00 ann open box vault S1",
+  ]
+  expect periods("knife", lines).last() == "10:00 disputed ann vault"
+}
+
+test "a box that's lost as soon as it's emptied takes nothing with it" {
+  lines: List<Str> = [
+    "09:00 ann seal box vault S1 knife",
+    "10:00 ann open box vault S1",
+    "10:00 ann release box vault bo",
+  ]
+  expect timeline_after("knife", lines).is_unbroken()
+}
