@@ -2,6 +2,8 @@
 // after 09:00 UTC on 2027-03-01.
 import json
 import tasks
+import server/access_test { Customer }
+import server/request_search
 import server/scenarios { Reply, TestClient, anonymous, as_user, kill, start, wait }
 
 fn with_server(scene: fn()) {
@@ -72,9 +74,15 @@ fn new_court() -> Court {
 // A time of day, such as "09:30", on the day before the scene.
 fn yesterday(clock: Str) -> Text { "2027-02-28T{clock}:00Z" }
 
-fn take_in(custodian: TestClient, id: Str, kind: Str, at: Str = "2027-02-28T08:00:00Z") -> Reply {
+fn take_in(
+  custodian: TestClient,
+  id: Str,
+  kind: Str,
+  at: Str = "2027-02-28T08:00:00Z",
+  room: Str = "vault",
+) -> Reply {
   body = json.object().put("id", id).put("kind", kind).put("description", "A {id}")
-  custodian.post("/items", body.put("room", "vault").put("at", at).finish())
+  custodian.post("/items", body.put("room", room).put("at", at).finish())
 }
 
 test "registering an item is its first statement" with scenarios {
@@ -353,4 +361,61 @@ test "an audit lists seal mismatches and conflicts, with both sides of each" wit
     expect day.json_at("seconds")
       == `{"confirmed":3600,"unconfirmed":0,"disputed":110400,"unaccounted":1200}`
   })
+}
+
+test "someone who has left loses access, but can still be named in a handover" with scenarios {
+  with_server(() => {
+    Court { ann, bo, .. } = court_with_a_handover()
+    expect admin().put("/people/ann", `{"roles":[]}`).status() == 200
+    expect admin().get("/people").contains(`{"name":"ann","roles":[]}`)
+    expect say(ann, "12:00 sight glove vault").status() == 403
+    expect ann.get("/items/glove").status() == 403
+    expect say(bo, "12:00 receive glove vault", `"from":"ann"`).status() == 201
+  })
+}
+
+// One person in each role and one with none, and some records. They all work at the same court.
+fn set_up_staff(name: Str) -> Customer {
+  (giver, taker) = (appointed(name, "custodian"), appointed("{name}-taker", "custodian"))
+  (clerk, auditor) = (appointed("{name}-clerk", "clerk"), appointed("{name}-auditor", "auditor"))
+  (room, bag, knife) = ("{name}-room", "{name}-bag", "{name}-knife")
+  _ = clerk.post("/rooms", json.object().put("id", room).put("description", name).finish())
+  _ = (take_in(giver, bag, "container", room: room), take_in(giver, knife, "exhibit", room: room))
+  _ = say(giver, "09:00 seal {bag} {room}", "\"seal\":\"S1\",\"contents\":[\"{knife}\"]")
+  _ = say(giver, "10:00 release {bag} {room}", "\"to\":\"{name}-taker\"")
+  _ = say(taker, "10:00 receive {bag} {room}", "\"from\":\"{name}\"")
+  _ = say(taker, "11:00 open {bag} {room}", `"seal":"S2"`)
+  _ = say(giver, "12:00 sight {knife} {room}")
+
+  change =
+    json.object().put("password", "{name}-spare password").put("new_password", "a better password")
+  _ = sign_in_at("/join", "{name}-spare").post("/password", change.finish())
+
+  stranger = sign_in_at("/join", "{name}-stranger")
+  Customer {
+    people: [giver, taker, clerk, auditor, stranger],
+    staff: [admin()],
+    staff_only: ["/people/*"],
+    refused: [
+      (
+        giver,
+        "/* except /items /items/:id /rooms /statements /join /login /logout /password /healthz",
+      ),
+      (giver, "POST /rooms"),
+      (clerk, "/audit"),
+      (clerk, "POST /* except /rooms /join /login /logout /password"),
+      (auditor, "POST /* except /join /login /logout /password"),
+      (stranger, "/* except /join /login /logout /password /healthz"),
+    ],
+  }
+}
+
+test "each role is kept to its own routes" with scenarios {
+  set_time_limit(10m)
+  access_test.run(with_server, set_up_staff, [:shared("/*")])
+}
+
+test "no sequence of requests breaks a rule or panics" (seed: request_search.Seed) with scenarios {
+  set_time_limit(5m)
+  request_search.run(with_server, seed, set_up_staff)
 }

@@ -5,7 +5,10 @@ import server/http { Request, Response, Staff }
 import server/verbs { Verbs }
 import ./state { database, Person, Role }
 
-pub fn add_routes(edit router: http.Router<Text>) { router.write("PUT /people/:name", appoint) }
+pub fn add_routes(edit router: http.Router<Text>) {
+  router.write("PUT /people/:name", appoint)
+  router.read("GET /people", list)
+}
 
 data Appointment is Json { roles: List<Role> }
 data PersonReply is Json { name: Text, roles: List<Role> }
@@ -17,4 +20,13 @@ fn appoint(caller: Staff<Text>, request: Request, name: Str, wanted: Appointment
     state.people.put(member.id, Person { name: member.name, roles })
     http.json_of(200, PersonReply { name: member.name, roles })
   })
+}
+
+data PeopleList is Json { people: List<PersonReply> }
+
+fn list(_: Staff<Text>, request: Request) -> PeopleList {
+  everyone = database.read(request, state => state.people.all().values())
+  PeopleList {
+    people: everyone.map(person => PersonReply { name: person.name, roles: person.roles }),
+  }
 }
