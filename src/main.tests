@@ -381,15 +381,17 @@ fn set_up_staff(name: Str) -> Customer {
   (room, bag, knife) = ("{name}-room", "{name}-bag", "{name}-knife")
   _ = clerk.post("/rooms", json.object().put("id", room).put("description", name).finish())
   _ = (take_in(giver, bag, "container", room: room), take_in(giver, knife, "exhibit", room: room))
-  _ = say(giver, "09:00 seal {bag} {room}", "\"seal\":\"S1\",\"contents\":[\"{knife}\"]")
-  _ = say(giver, "10:00 release {bag} {room}", "\"to\":\"{name}-taker\"")
-  _ = say(taker, "10:00 receive {bag} {room}", "\"from\":\"{name}\"")
-  _ = say(taker, "11:00 open {bag} {room}", `"seal":"S2"`)
-  _ = say(giver, "12:00 sight {knife} {room}")
+  expect say(giver, "09:00 seal {bag} {room}", "\"seal\":\"S1\",\"contents\":[\"{knife}\"]")
+      .status()
+    == 201
+  expect say(giver, "10:00 release {bag} {room}", "\"to\":\"{name}-taker\"").status() == 201
+  expect say(taker, "10:00 receive {bag} {room}", "\"from\":\"{name}\"").status() == 201
+  expect say(taker, "11:00 open {bag} {room}", `"seal":"S2"`).status() == 201
+  expect say(giver, "12:00 sight {knife} {room}").status() == 201
 
   change =
     json.object().put("password", "{name}-spare password").put("new_password", "a better password")
-  _ = sign_in_at("/join", "{name}-spare").post("/password", change.finish())
+  expect sign_in_at("/join", "{name}-spare").post("/password", change.finish()).status() == 200
 
   stranger = sign_in_at("/join", "{name}-stranger")
   Customer {

@@ -15,9 +15,12 @@ import ./state { database }
 import ./window { all_time, Window }
 
 pub fn add_routes(edit router: http.Router<Text>) {
-  router.read("GET /items/:id/timeline", show_timeline)
-  router.read("GET /rooms/:id/inventory", show_inventory)
-  router.read("GET /audit", show_audit)
+  // A report may replay every statement that the court has.
+  router.with(http.Options { time_limit: 120s, memory: 2 << 30 }, group => {
+    group.read("GET /items/:id/timeline", show_timeline)
+    group.read("GET /rooms/:id/inventory", show_inventory)
+    group.read("GET /audit", show_audit)
+  })
 }
 
 fn span_of(window: Window) -> Span { window.span(settings.Given<Zone>.get(), Clock.now()) }

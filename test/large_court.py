@@ -1,0 +1,154 @@
+#!/usr/bin/env python3
+"""Runs the built server on a large court, and on the largest requests that it allows.
+
+The optional argument is the number of exhibits, each of which gets ten statements.
+"""
+import http.client
+import json
+import os
+import subprocess
+import sys
+import threading
+import time
+from concurrent.futures import ThreadPoolExecutor
+
+EXHIBITS = int(sys.argv[1]) if len(sys.argv) > 1 else 1_000
+MAX_BODY = 65_536
+START = 1_577_836_800  # 2020-01-01
+
+connections = threading.local()
+pool = ThreadPoolExecutor(32)
+tokens = {}
+
+
+def start():
+    settings = {"ADMIN_NAME": "root", "ADMIN_PASSWORD": "root password"}
+    server = subprocess.Popen(
+        os.environ["PROGRAM"], env=os.environ | settings, stdout=subprocess.PIPE,
+        stderr=open("server.log", "a"))
+    assert server.stdout.readline(), "the server didn't start"
+    return server
+
+
+def encode(body):
+    return json.dumps(body, separators=(",", ":")).encode()
+
+
+def call(who, method, path, body=None):
+    if not hasattr(connections, "own"):
+        connections.own = http.client.HTTPConnection("127.0.0.1", os.environ["PORT"], timeout=120)
+    headers = {"content-type": "application/json"}
+    if who:
+        headers["authorization"] = f"Bearer {tokens[who]}"
+    connections.own.request(method, path, body and encode(body), headers)
+    reply = connections.own.getresponse()
+    text = reply.read()
+    assert reply.status in (200, 201), (path, reply.status, text)
+    return json.loads(text)
+
+
+def report(path):
+    began = time.monotonic()
+    reply = call("auditor", "GET", path)
+    print(f"{time.monotonic() - began:6.2f} s  {path}", flush=True)
+    return reply
+
+
+def for_each(values, action):
+    list(pool.map(action, values))
+
+
+def at(second):
+    return time.strftime("%Y-%m-%dT%H:%M:%SZ", time.gmtime(START + second))
+
+
+def take_in(item, kind):
+    body = {"id": item, "kind": kind, "description": "d" * 1_000, "room": "vault", "at": at(0)}
+    call("ann", "POST", "/items", body)
+
+
+def statement(second, kind, item, room, more):
+    return {"type": kind, "item": item, "room": room, "at": at(second)} | more
+
+
+def say(who, second, kind, item, room="vault", more={}):
+    call(who, "POST", "/statements", statement(second, kind, item, room, more))
+
+
+def set_up():
+    def sign_in(path, name):
+        login = {"name": name, "password": f"{name} password"}
+        tokens[name] = call(None, "POST", path, login)["token"]
+
+    sign_in("/login", "root")
+    roles = {"ann": "custodian", "bo": "custodian", "clerk": "clerk", "auditor": "auditor"}
+    for name, role in roles.items():
+        sign_in("/join", name)
+        call("root", "PUT", f"/people/{name}", {"roles": [role]})
+    for room in ["vault", "lab", "annex"]:
+        call("clerk", "POST", "/rooms", {"id": room, "description": room})
+
+
+def many_exhibits():
+    def tell_story(n):
+        exhibit, bag = f"exhibit-{n}", f"bag-{n}"
+        take_in(exhibit, "exhibit")
+        take_in(bag, "container")
+        say("ann", n + 1, "seal", bag, more={"seal": "S1", "contents": [exhibit]})
+        say("ann", n + 10, "release", bag, more={"to": "bo"})
+        say("bo", n + 70, "receive", bag, "lab", {"from": "ann"})
+        say("bo", n + 80, "open", bag, "lab", {"seal": "S1" if n % 10 else "broken"})
+        say("bo", n + 90, "seal", bag, "lab", {"seal": "S2", "contents": [exhibit]})
+        say("bo", n + 100, "release", bag, more={"to": "ann"})
+        say("ann", n + 100, "receive", bag, more={"from": "bo"})
+        say("bo", n + 110, "sight", bag, more={"note": "n" * 2_000})
+
+    for_each(range(EXHIBITS), tell_story)
+    audit = report("/audit")
+    assert audit["seconds"]["unaccounted"] == 60 * EXHIBITS
+    assert len(audit["seal_mismatches"]) == len(range(0, EXHIBITS, 10))
+    assert audit["unmatched_handovers"] == audit["conflicts"] == []
+    assert len(report("/rooms/vault/inventory")["items"]) == 2 * EXHIBITS
+    assert len(report("/items/exhibit-1/timeline")["periods"]) == 7
+
+
+def fullest_box():
+    empty = encode(statement(1, "seal", "crate", "vault", {"seal": "S1", "contents": []}))
+    contents = [f"part-{n:05}" for n in range((MAX_BODY - len(empty)) // len('"part-00000",'))]
+    take_in("crate", "container")
+    for_each(contents, lambda item: take_in(item, "exhibit"))
+    say("ann", 1, "seal", "crate", more={"seal": "S1", "contents": contents})
+    say("ann", 2, "sight", "crate", "annex")
+    assert len(report("/rooms/annex/inventory")["items"]) == len(contents) + 1
+
+
+def deep_nest(depth=300):
+    boxes = [f"box-{n}" for n in range(depth + 1)]
+    for_each(boxes, lambda box: take_in(box, "container"))
+    for_each(range(depth), lambda n: say(
+        "ann", n + 1, "seal", boxes[n + 1], more={"seal": "S1", "contents": [boxes[n]]}))
+    assert report("/items/box-0/timeline")["periods"][-1]["containers"] == boxes[1:]
+
+
+def long_quarrel(count=3_000):
+    take_in("ring", "exhibit")
+    for_each(range(count), lambda n: say("bo", n + 1, "receive", "ring", more={"from": "ann"}))
+    assert len(report("/items/ring/timeline")["findings"]) == 2 * count - 1
+
+
+server = start()
+try:
+    for step in [set_up, many_exhibits, fullest_box, deep_nest, long_quarrel]:
+        step()
+
+    before = report("/audit?until=2021-01-01T00:00:00Z")
+    server.kill()
+    server.wait()
+    connections.own.close()
+    server = start()
+    assert report("/audit?until=2021-01-01T00:00:00Z") == before
+
+    server.terminate()
+    assert server.wait(30) == 0
+finally:
+    server.kill()
