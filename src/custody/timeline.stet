@@ -19,12 +19,47 @@ pub fn Timeline.is_unbroken(self) -> Bool {
   not @periods.is_empty() and @periods.all(period => period.status is :confirmed)
 }
 
+// The periods fill exactly this time, with no gap and no overlap.
+spec fn are_end_to_end(periods: [Period], from: Moment, until: Moment) -> Bool {
+  if periods.size == 0 { return from == until }
+  periods[0].span.from == from
+    and periods[periods.size - 1].span.until == until
+    and (every period in periods { period.span.from < period.span.until })
+    and (every i in 1..periods.size { periods[i - 1].span.until == periods[i].span.from })
+}
+
+// A period is unaccounted just when nobody holds the item. It's confirmed only if no doubt about
+// the item, or about any container around it, touches any moment of it.
+spec fn is_honest(ledger: Ledger, item: Str, period: Period) -> Bool {
+  (period.status is :unaccounted) == (period.spot.keeper is :released(_, _))
+    and if period.status is :confirmed {
+      is_clear(ledger, item, period.span)
+        and every container in period.containers { is_clear(ledger, container, period.span) }
+    }
+}
+
+spec fn is_clear(ledger: Ledger, item: Str, span: Span) -> Bool {
+  ledger.histories.get(item) is some(history)
+    and every doubt in history.doubts { are_apart(doubt.span, span) }
+}
+
+spec fn are_apart(a: Span, b: Span) -> Bool {
+  a.until <= b.from or b.until <= a.from or a.until <= a.from
+}
+
 // Covers the part of `window` since the item's intake.
 pub fn timeline_of(ledger: Ledger, item: Str, window: Span) -> Timeline {
   require ledger.histories.has(item)
+  spec start = max(window.from, ledger.histories[item].moves[0].at)
+  claim are_end_to_end(result.periods, start, max(start, window.until))
+  claim every period in result.periods { is_honest(ledger, item, period) }
 
   var timeline = Timeline {}, from = max(window.from, history_of(ledger, item).moves[0].at)
   while from < window.until {
+    invariant start <= from <= max(start, window.until)
+    invariant are_end_to_end(timeline.periods, start, from)
+    invariant every done in timeline.periods { is_honest(ledger, item, done) }
+
     stay = first_stay(ledger, item, Span { from, until: window.until })
     period = first_period(stay)
     for doubt in stay.doubts {
@@ -47,9 +82,27 @@ fn history_of(ledger: Ledger, item: Str) -> read History {
 // A time in which neither an item nor its containers move, and the doubts about any of them in it.
 data Stay { span: Span, containers: List<Label>, spot: Spot, doubts: List<Doubt> }
 
+spec fn has_doubts_of(doubts: [Doubt], ledger: Ledger, item: Str, span: Span) -> Bool {
+  ledger.histories.get(item) is some(history)
+    and every doubt in history.doubts { are_apart(doubt.span, span) or doubts.has(doubt) }
+}
+
 fn first_stay(ledger: Ledger, item: Str, window: Span) -> Stay {
+  require window.from < window.until
+  claim window.from == result.span.from and window.from < result.span.until <= window.until
+  claim has_doubts_of(result.doubts, ledger, item, result.span)
+  claim every container in result.containers {
+    has_doubts_of(result.doubts, ledger, container, result.span)
+  }
+
   var span = window, containers = List<Label>(), doubts = List<Doubt>()
   loop {
+    invariant window.from == span.from and window.from < span.until <= window.until
+    invariant containers.is_empty() or has_doubts_of(doubts, ledger, item, span)
+    invariant every i in 0..containers.size - 1 {
+      has_doubts_of(doubts, ledger, containers[i], span)
+    }
+
     history = history_of(ledger, containers.last() else item)
     next = history.moves.partition_point(move => move.at <= span.from)
     if history.moves.get(next) is some(move) { span.until = min(span.until, move.at) }
@@ -63,6 +116,12 @@ fn first_stay(ledger: Ledger, item: Str, window: Span) -> Stay {
 
 // The start of a stay, up to where one of its doubts begins or ends.
 fn first_period(stay: Stay) -> Period {
+  require stay.span.from < stay.span.until
+  claim stay.span.from == result.span.from and stay.span.from < result.span.until <= stay.span.until
+  claim if result.status is :confirmed {
+    every doubt in stay.doubts { are_apart(doubt.span, result.span) }
+  }
+
   var span = stay.span
   for doubt in stay.doubts {
     if doubt.span.from > span.from { span.until = min(span.until, doubt.span.from) }
