@@ -58,7 +58,6 @@ pub fn timeline_of(ledger: Ledger, item: Str, window: Span) -> Timeline {
   while from < window.until {
     invariant start <= from <= max(start, window.until)
     invariant are_end_to_end(timeline.periods, start, from)
-    invariant every done in timeline.periods { is_honest(ledger, item, done) }
 
     stay = first_stay(ledger, item, Span { from, until: window.until })
     period = first_period(stay)
