@@ -1,0 +1,24 @@
+import ./custody/span { Span }
+import ./custody/stories { at, story }
+import ./custody/timeline { timeline_of }
+
+test "an item's own dossier gives the timeline that the whole court's does" {
+  items: List<Label> = ["knife", "glove", "ring", "bag", "box"]
+  var state = State {}, said = List<Statement>()
+  for item in items { said += story(["08:00 ann intake {item} vault"]) }
+  said += story([
+    "09:30 ann seal box vault S2 bag glove",
+    "09:00 ann seal bag vault S1 knife",
+    "10:00 ann release box vault bo",
+    "11:00 cy sight glove lab",
+  ])
+  for i, one in said { state.statements.insert(i.zero_pad(2), one) }
+
+  day = Span { from: at("00:00"), until: at("20:00") }
+  for item in items {
+    alone = timeline_of(of_item(state, item).ledger, item, day)
+    expect alone.periods == timeline_of(of_court(state).ledger, item, day).periods
+  }
+
+  expect of_item(state, "ring").ids == ["02"]
+}
