@@ -1,7 +1,7 @@
 // What was in a room, including all that was inside containers there.
 import json { Json }
 import ./custody/span { Span }
-import ./custody/timeline { Period, timeline_of }
+import ./custody/timeline { timeline_of }
 import ./dossier { Dossier }
 import ./label { Label }
 import ./replies { FindingReply, PeriodReply, StatementReply }
@@ -23,20 +23,19 @@ pub data Entry { item: Label, periods: List<PeriodReply> }
 pub fn of(dossier: Dossier, room: Label, window: Span) -> Inventory {
   var items = List<Entry>(), uncertain = List<Entry>(), findings = Set<Size>()
   for item in dossier.ledger.histories.keys().sorted() {
-    timeline = timeline_of(dossier.ledger, item, window)
-    is_claimed = timeline.findings.any(i => is_dispute_about(dossier, i, room))
     var here = List<PeriodReply>(), perhaps = List<PeriodReply>()
-    for period in timeline.periods {
-      if period.spot.room == room and period.spot.keeper is :held(_) {
-        here.push(replies.period_reply(period))
-      } else if period.spot.room == room
-          or (is_claimed and period.status is :disputed | :unaccounted) {
-        perhaps.push(replies.period_reply(period))
+    for period in timeline_of(dossier.ledger, item, window).periods {
+      affecting = timeline_of(dossier.ledger, item, period.span).findings
+      is_placed_here = period.spot.room == room
+      if not is_placed_here and not affecting.any(i => is_dispute_about(dossier, i, room)) {
+        continue
       }
+
+      edit list = if is_placed_here and period.spot.keeper is :held(_) { here } else { perhaps }
+      list.push(replies.period_reply(period))
+      findings.add_all(affecting)
     }
 
-    if here.is_empty() and perhaps.is_empty() { continue }
-    findings.add_all(timeline.findings)
     if not here.is_empty() { items.push(Entry { item, periods: here }) }
     if not perhaps.is_empty() { uncertain.push(Entry { item, periods: perhaps }) }
   }

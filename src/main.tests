@@ -421,3 +421,14 @@ test "no sequence of requests breaks a rule or panics" (seed: request_search.See
   set_time_limit(5m)
   request_search.run(with_server, seed, set_up_staff)
 }
+
+test "a dispute makes an item uncertain in a room only while it lasts" with scenarios {
+  with_server(() => {
+    Court { ann, bo, clerk, .. } = court_with_a_handover()
+    _ = clerk.post("/rooms", `{"id":"annex","description":"The annex"}`)
+    _ = (say(bo, "12:00 sight bag lab"), say(ann, "13:00 sight bag annex"))
+    annex = clerk.get("/rooms/annex/inventory?date=2027-02-28")
+    expect items_in(annex, "uncertain") == ["bag", "knife"]
+    expect annex.text_at("uncertain.1.periods.0.from") == yesterday("12:00")
+  })
+}
