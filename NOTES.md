@@ -2,9 +2,12 @@
 
 ## Open questions
 
-- **What makes two statements match?** The spec doesn't say. Here they name the same item and each other, and the receipt is dated from 15 minutes before the release to 24 hours after it. The time between the two still counts against the item.
-- **When does a doubt end?** Here it ends at the item's next confirmed handover, so that nobody can clear one alone.
+- **What makes two statements match?** The spec doesn't say. Here they name the same item and each other, and the receipt is dated from 15 minutes before the release to 24 hours after it. They name the same room, unless the receipt is later. There's no grace period: even in a confirmed handover, a gap between the two times is unaccounted and an overlap is disputed.
+- **When does a doubt end?** Here it ends at the item's next confirmed handover, so that its holder can't end one just by saying that all is well.
+- **Should there be a deadline for posting?** There's none. So a backdated statement can explain away a finding, as when a holder adds that they had moved the item. Each statement shows its `recorded_at`.
+- **If an item turns up outside its sealed box, is the rest of the box in doubt?** Here only that item is.
 - **Can a mistaken statement be withdrawn, and can an exhibit leave the court?** The spec has no statement for either, so neither is possible.
+- **Who checks that two accounts are two people?** The admin has to, before giving out roles. A forgotten password can't be reset, since whoever reset it could then speak for that person.
 
 ## Rules that must always hold
 
@@ -14,3 +17,18 @@
 4. A period that a conflict affects is never reported as unbroken custody.
 5. Every second of an exhibit's time at the court is counted once, so no unaccounted time is hidden or counted twice.
 6. Nobody can make a statement in someone else's name.
+
+## Other rules
+
+- A statement is refused if it's dated in the future or before its item's intake, names something unregistered, or repeats one of its author's. It's never refused for contradicting another.
+- Stated times are rounded down to the second. Statements of the same second apply in the order of posting, except that the two sides of a handover apply together.
+- Among one item's releases and receipts from one person to another, only neighbors in time are paired, and the closest go first.
+- A finding affects an item from the earliest statement that it cites. For a conflict that's usually the holder's last word, and for a seal mismatch it's the sealing.
+- A handover doesn't end a doubt that it raises itself, nor a seal mismatch on a container that's still sealed. The dispute over an early receipt ends by itself, after the second of the release.
+- A container's doubts affect what's in it, and stay with whatever is taken out. Handing over a container doesn't end its contents' own doubts.
+- In a conflict, the timeline follows the latest person who says that they received, sealed or opened the item. Someone else's sighting or unmatched release doesn't take it from its holder.
+- Sealing a container that's already sealed is a seal mismatch. To add or remove an item, open the container and seal it again.
+- A released item stays unaccounted for even if it's sighted or disputed. A sighting only changes where it was last seen.
+- An audit's totals count exhibits, and not containers. Its findings cover both.
+- Reports end with the current second, and a window that's wholly in the future is refused.
+- Ids of items and rooms, and seal numbers, are 1 to 64 letters, digits, hyphens or underscores, and their case matters. A description may have 1,000 bytes, a note 2,000, and a request 64 KiB.
