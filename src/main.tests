@@ -90,6 +90,7 @@ test "registering an item is its first statement" with scenarios {
     Court { ann, bo, clerk, .. } = new_court()
     expect take_in(clerk, "knife", "exhibit").status() == 403
     expect take_in(ann, "knife", "exhibit", "2027-03-02T08:00:00Z").text_at("error") == "in_future"
+    expect take_in(ann, "knife", "exhibit", "0000-01-01T00:00:00+05:00").status() == 400
     expect clerk.get("/items/knife").status() == 404
     expect take_in(ann, "knife", "exhibit", "2027-02-28T03:00:00.9-05:00").status() == 201
     expect take_in(bo, "knife", "container").status() == 409

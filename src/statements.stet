@@ -3,6 +3,7 @@
 import error
 import format { Flat }
 import json { Json }
+import time
 import server/http { Created, Reply, Request, Response, SignedIn }
 import server/saved_state { Tx }
 import server/verbs { Verbs }
@@ -91,6 +92,8 @@ pub fn record(
 }
 
 fn check_statement(state: State, said: Statement) {
+  // An offset can reach back before the year 0, which a reply couldn't show.
+  error.check(said.at.ms() >= time.min_millis, "That time is before the year 0.")
   if said.at > said.recorded_at {
     fail error.new(422, "That time is still to come.", code: "in_future")
   }
