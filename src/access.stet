@@ -13,7 +13,15 @@ table may(role: Role, action: Action) -> Bool {
   _                  | _               => false
 }
 
+spec fn has_role(state: State, account_id: Str, role: Role) -> Bool {
+  state.people.row(account_id) is some(person) and person.roles.has(role)
+}
+
+// The store's rules call this and `author` just as the routes do, so a slip in either would get
+// past the rules' proofs. Their own claims are there to catch it.
 pub fn is_allowed(state: State, account_id: Str, action: Action) -> Bool {
+  claim if action is :add_room { result == has_role(state, account_id, :clerk) }
+
   state.people.get(account_id) is some(person) and person.roles.any(role => may(role, action))
 }
 
@@ -28,6 +36,9 @@ pub fn refusal() -> error.Error {
 
 // The name that this account makes statements in, or none if it may not make any.
 pub fn author(state: State, account_id: Str) -> Text? {
+  claim (result is not none) == has_role(state, account_id, :custodian)
+  claim if result is some(name) { state.people.row(account_id)?.name == name }
+
   if is_allowed(state, account_id, :make_statement) {
     state.people.get(account_id)?.name
   } else {

@@ -17,8 +17,9 @@ fn appoint(caller: Staff<Text>, request: Request, name: Str, wanted: Appointment
   database.write(request, caller, (state, tx) => {
     member = error.found(tx.members.by_name(name))
     roles = Role.all.filter(role => wanted.roles.has(role))
-    state.people.put(member.id, Person { name: member.name, roles })
-    http.json_of(200, PersonReply { name: member.name, roles })
+    person = Person { name: state.people.get(member.id)?.name else member.name, roles }
+    state.people.put(member.id, person)
+    http.json_of(200, PersonReply { name: person.name, roles })
   })
 }
 

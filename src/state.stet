@@ -59,27 +59,34 @@ pub State is saved_state.Stored {
     State { people, rooms, items, statements } = after
 
     by_admin = people.all_changes(before.people, (_, _, _) => tx.role >= admin_role)
-    tx.guard_rule("only an admin appoints people", by_admin)
+    kept_by_admin = tx.keeps_rule("only an admin appoints people", by_admin)
+    proved require kept_by_admin
 
     names_stay =
       people.all_changes(before.people, (_, was, now) => { was is none or was?.name == now?.name })
-    tx.guard_rule("nobody is renamed or forgotten", names_stay)
+    kept_names_stay = tx.keeps_rule("nobody is renamed or forgotten", names_stay)
+    proved require kept_names_stay
 
     rooms_stay = rooms.all_changes(before.rooms, (_, was, _) => {
       was is none and access.is_allowed(before, tx.user_id, :add_room)
     })
 
-    tx.guard_rule("only a clerk adds a room, and it's never changed", rooms_stay)
+    kept_rooms_stay = tx.keeps_rule("only a clerk adds a room, and it's never changed", rooms_stay)
+    proved require kept_rooms_stay
 
     author = access.author(before, tx.user_id)
     items_stay = items.all_changes(before.items, (_, was, _) => was is none and author is not none)
-    tx.guard_rule("only a custodian adds an item, and it's never changed", items_stay)
+    kept_items_stay =
+      tx.keeps_rule("only a custodian adds an item, and it's never changed", items_stay)
+    proved require kept_items_stay
 
     own_name =
       statements.all_new_values(before.statements, said => said.author, name => name == author)
-    tx.guard_rule("a statement is made by a custodian, in their own name", own_name)
+    kept_own_name = tx.keeps_rule("a statement is made by a custodian, in their own name", own_name)
+    proved require kept_own_name
 
     statements_stay = statements.all_old_rows(before.statements, _ => false)
-    tx.guard_rule("no statement is changed or removed", statements_stay)
+    kept_statements_stay = tx.keeps_rule("no statement is changed or removed", statements_stay)
+    proved require kept_statements_stay
   }
 }
