@@ -21,8 +21,8 @@ pub type Place = loose(Spot) | inside(container: Label)
 pub data Spot { room: Label, keeper: Keeper }
 pub type Keeper = held(by: Text) | released(by: Text, to: Text)
 
-// Something that's wrong, and the statements that show it.
-pub data Finding { problem: Problem, statements: List<Size> }
+// Something that's wrong in an item's record, and the statements that show it.
+pub data Finding { item: Label, problem: Problem, statements: List<Size> }
 
 // In a dispute, the statements can't all be true. Otherwise one is just missing.
 pub table Problem   | is_dispute: Bool {

@@ -148,10 +148,8 @@ fn Replay.repack(edit self, said: Statement, position: Size) {
   _ = @check_holder(said.item, said.author, position)
   @give(said.item, :held(said.author), position)
 
-  for content in @statements[@track(said.item).packed_by].contents() {
-    if @place(content) == :inside(said.item) { @unpack(content, said, position) }
-  }
-
+  sealing = @track(said.item).packed_by
+  for content in @statements[sealing].contents() { @unpack(content, sealing, position) }
   for content in said.contents() { @pack(content, said, position) }
   @track(said.item).packed_by = position
 }
@@ -163,8 +161,18 @@ fn Replay.pack(edit self, content: Str, said: Statement, position: Size) {
   _ = @track(content).claims.swap_remove(said.author)
 }
 
-fn Replay.unpack(edit self, content: Label, said: Statement, position: Size) {
-  @give(content, :held(said.author), position)
+fn Replay.unpack(edit self, content: Label, sealing: Size, position: Size) {
+  said = @statements[position]
+  if @place(content) == :inside(said.item) {
+    @give(content, :held(said.author), position)
+  } else {
+    // It has turned up elsewhere, and stays there. But an intact seal says that it never left.
+    @track(content).claims[said.author] = position
+    if not is_seal_mismatch(@statements[sealing], said) {
+      @report(content, :sealed_inside, [sealing, @track(content).placed_by, position])
+    }
+  }
+
   @inherit_doubts(content, said.item, said.at, first_finding: 0)
   @unpacked.push((content, said.item))
 }
@@ -248,7 +256,7 @@ fn Replay.report(
   }
 
   @track(item).history.doubts.push(doubt)
-  @findings.push(Finding { problem, statements: Set.of(statements).keys().sorted() })
+  @findings.push(Finding { item, problem, statements: Set.of(statements).keys().sorted() })
 }
 
 // Two people agree on who has the item, which ends the doubts that arose before their handover.
@@ -263,10 +271,16 @@ fn Replay.settle(edit self, item: Str, handover: Span) {
   }
 }
 
-// A handover can't vouch for what's behind a mismatched seal. Someone has to open it first.
+// A handover can't vouch for what's behind a mismatched seal, nor for an item that someone says is
+// still sealed up. The container has to be opened first.
 fn Replay.is_under_seal(self, item: Str, finding: Finding) -> Bool {
-  packing = @track(item).packed_by
-  finding.problem is :seal_mismatch
-    and @statements[packing].act is :seal(_, _)
-    and finding.statements.has(packing)
+  finding.statements.any(position => {
+    said = @statements[position]
+    if said.act is not :seal(_, _) or @track(said.item).packed_by != position { return false }
+    match finding.problem {
+      :seal_mismatch => said.item == item
+      :sealed_inside => said.contents().has(finding.item)
+      :unmatched_release | :unmatched_receipt | :two_holders | :two_rooms => false
+    }
+  })
 }

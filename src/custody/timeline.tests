@@ -216,7 +216,51 @@ test "handing over an item conflicts with its being sealed in a box" {
   ]
   expect periods("knife", lines)[1..]
     == ["09:00 disputed ann vault in box", "10:00 disputed bo vault"]
-  expect findings("knife", lines) == ["sealed_inside: 09:00 ann, 10:00 ann"]
+  expect findings("knife", lines)
+    == ["sealed_inside: 09:00 ann, 10:00 ann", "sealed_inside: 09:00 ann, 10:00 bo, 11:00 ann"]
+}
+
+// Bo hands the knife to Cy, and Cy hands it back.
+fn there_and_back() -> List<Str> {
+  [
+    "10:00 bo release knife lab cy",
+    "10:00 cy receive knife lab bo",
+    "11:00 cy release knife lab bo",
+    "11:00 bo receive knife lab cy",
+  ]
+}
+
+test "no handover clears an item while its box is still sealed" {
+  lines = there_and_back() + ["09:00 ann seal box vault S1 knife"]
+  expect periods("knife", lines)[1..]
+    == ["09:00 disputed ann vault in box", "10:00 disputed cy lab", "11:00 disputed bo lab"]
+}
+
+test "an item that turned up outside its box is cleared by a handover after the opening" {
+  seal = each("S1", "broken")
+  opening = "18:00 ann open box vault {seal}"
+  lines = there_and_back() + [
+    "09:00 ann seal box vault S1 knife",
+    opening,
+    "19:00 bo release knife lab cy",
+    "19:00 cy receive knife lab bo",
+  ]
+  expect periods("knife", lines)[3..] == ["11:00 disputed bo lab", "19:00 confirmed cy lab"]
+  expect findings("knife", lines).last()
+    == if seal == "S1" {
+      "sealed_inside: 11:00 bo, 09:00 ann, 18:00 ann"
+    } else {
+      "seal_mismatch: 09:00 ann, 18:00 ann"
+    }
+}
+
+test "no handover clears an item while the box around its bag is still sealed" {
+  lines = there_and_back() + [
+    "08:30 ann seal bag vault S1 knife",
+    "09:00 ann seal box vault S2 bag",
+    "09:30 bo open bag lab S1",
+  ]
+  expect periods("knife", lines).last() == "11:00 disputed bo lab"
 }
 
 test "an item can't be in two containers, nor two containers in each other" {
