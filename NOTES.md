@@ -25,8 +25,9 @@
 - Among one item's releases and receipts from one person to another, only neighbors in time are paired, and the closest go first.
 - A finding affects an item from the earliest statement that it cites. For a conflict that's usually the holder's last word, and for a seal mismatch it's the sealing.
 - A handover doesn't end a doubt that it raises itself, nor a seal mismatch on a container that's still sealed, nor a conflict with a sealing whose container hasn't been opened or sealed again since. The dispute over an early receipt ends by itself, after the second of the release.
-- A container's doubts affect what's in it, and stay with whatever is taken out. Handing over a container doesn't end its contents' own doubts.
+- A container's doubts affect what's in it, and stay with whatever is taken out, even if they only come to light after the opening. Handing over a container doesn't end its contents' own doubts.
 - In a conflict, the timeline follows the latest person who says that they received, sealed or opened the item. Someone else's sighting or unmatched release doesn't take it from its holder. Nor does opening a container that it has already turned up outside, which is one more conflict if the seal was intact.
+- Finding a seal intact after the second in which it came off is a seal mismatch from that sealing on, so it disputes all that has come out since.
 - Sealing a container that's already sealed is a seal mismatch. To add or remove an item, open the container and seal it again.
 - A released item stays unaccounted for even if it's sighted or disputed. A sighting only changes where it was last seen.
 - An audit's totals count exhibits, and not containers. Its findings cover both.

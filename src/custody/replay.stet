@@ -13,7 +13,6 @@ type Replay {
   partners: List<Size?>,
   tracks: Map<Label, Track> = Map(),
   findings: List<Finding> = [],
-  unpacked: List<(Label, Label)> = [],  // each item that came out in this second, and its container
 }
 
 // What's known of one item so far.
@@ -26,12 +25,22 @@ type Track {
   claims: Map<Text, Size> = Map(),
 
   packed_by: Size,  // its latest sealing or opening, or else its intake
+  emptyings: List<Emptying> = [],
+  old_seals: Map<Label, Emptying> = Map(),  // the latest of those for each seal number
 }
+
+// `opening` is the statement that undid the sealing, which may be another sealing.
+data Emptying { sealing: Size, opening: Size }
+
+// Statements are applied in the order of their turns.
+type Turn = (Moment, Size, Bool)
 
 // `statements` are in the order that they were posted. None is dated before its item's intake.
 pub fn ledger_of(statements: [Statement]) -> Ledger {
   var replay = Replay { statements, partners: handovers.partners(statements) }
-  order = replay.order()
+  order = List<Size>
+    .filled_by(statements.size, position => position)
+    .sorted_by(position => replay.turn(position))
   for together in order.chunks_by(position => replay.time(position)) {
     replay.apply_together(together)
   }
@@ -54,13 +63,11 @@ fn Replay.time(self, position: Size) -> Moment {
 
 // Ties go in the order of posting. But a handover that takes no time is one step, which comes where
 // its first side was posted, so it doesn't matter who was quicker to report it.
-fn Replay.order(self) -> List<Size> {
-  List<Size>.filled_by(@statements.size, position => position).sorted_by(position => {
-    time = @time(position)
-    partner = @partners[position] else position
-    turn = if @time(partner) == time { min(position, partner) } else { position }
-    (time, turn, @statements[position].act is :receive(_))
-  })
+fn Replay.turn(self, position: Size) -> Turn {
+  time = @time(position)
+  partner = @partners[position] else position
+  posted = if @time(partner) == time { min(position, partner) } else { position }
+  (time, posted, @statements[position].act is :receive(_))
 }
 
 fn Replay.track(self, item: Str) -> edit Track {
@@ -86,11 +93,7 @@ fn Replay.outermost(self, item: Label) -> (Label, Spot) {
 // the holder who has just brought the item in.
 fn Replay.apply_together(edit self, positions: [Size]) {
   for position in positions { @apply(position) }
-  first_about_rooms = @findings.size
   for position in positions { @check_room(position) }
-  for (content, container) in replace(edit @unpacked, []) {
-    @inherit_doubts(content, container, @time(positions[0]), first_about_rooms)
-  }
 }
 
 fn Replay.apply(edit self, position: Size) {
@@ -150,6 +153,12 @@ fn Replay.repack(edit self, said: Statement, position: Size) {
 
   sealing = @track(said.item).packed_by
   for content in @statements[sealing].contents() { @unpack(content, sealing, position) }
+  if @statements[sealing].act is :seal(number, _) {
+    emptying = Emptying { sealing, opening: position }
+    @track(said.item).emptyings.push(emptying)
+    @track(said.item).old_seals[number] = emptying
+  }
+
   for content in said.contents() { @pack(content, said, position) }
   @track(said.item).packed_by = position
 }
@@ -173,15 +182,14 @@ fn Replay.unpack(edit self, content: Label, sealing: Size, position: Size) {
     }
   }
 
-  @inherit_doubts(content, said.item, said.at, first_finding: 0)
-  @unpacked.push((content, said.item))
+  @inherit_doubts(content, said.item, said.at)
 }
 
 // Coming out of a container doesn't clear an item of the container's doubts.
-fn Replay.inherit_doubts(edit self, content: Str, container: Str, at: Moment, first_finding: Size) {
+fn Replay.inherit_doubts(edit self, content: Str, container: Str, at: Moment) {
   known = Set.of(@doubts_at(content, at).map(doubt => doubt.finding))
   for doubt in @doubts_at(container, at) {
-    if doubt.finding < first_finding or known.has(doubt.finding) { continue }
+    if known.has(doubt.finding) { continue }
     @track(content).history.doubts.push(Doubt { ..doubt, span: Span { ..doubt.span, from: at } })
   }
 }
@@ -219,9 +227,18 @@ fn Replay.check_holder(edit self, item: Str, person: Str, position: Size) -> Boo
 
 fn Replay.check_seal(edit self, said: Statement, position: Size) {
   packing = @track(said.item).packed_by
-  if is_seal_mismatch(@statements[packing], said) {
-    @report(said.item, :seal_mismatch, [packing, position])
+  if not is_seal_mismatch(@statements[packing], said) { return }
+
+  // To find a seal intact after it came off is to deny that anything has come out since it was put
+  // on. A witness of the opening may well post second, so that very second doesn't count.
+  var cited: List<Size> = [packing, position]
+  if said.seal_found is some(:intact(number))
+      and @track(said.item).old_seals.get(number) is some(emptying)
+      and @time(emptying.opening) < said.at {
+    cited += [emptying.sealing, emptying.opening]
   }
+
+  @report(said.item, :seal_mismatch, cited)
 }
 
 // `packing` is the container's latest sealing or opening before `said`.
@@ -240,7 +257,8 @@ fn Replay.check_room(edit self, position: Size) {
   }
 }
 
-// Puts an item in doubt, from the earliest of the statements that show the problem.
+// Puts an item in doubt from the earliest of the statements that show the problem, and with it all
+// that has come out of it since.
 fn Replay.report(
   edit self,
   item: Str,
@@ -248,15 +266,50 @@ fn Replay.report(
   statements: [Size],
   until: Moment = end_of_time,
 ) {
-  from = statements.map(position => @time(position)).min() else panic("a finding has a statement")
+  first = statements.map(position => @turn(position)).min() else panic("a finding has a statement")
   doubt = Doubt {
     finding: @findings.size,
     is_dispute: problem.is_dispute,
-    span: Span { from, until },
+    span: Span { from: first.0, until },
   }
 
-  @track(item).history.doubts.push(doubt)
   @findings.push(Finding { item, problem, statements: Set.of(statements).keys().sorted() })
+  @track(item).history.doubts.push(doubt)
+
+  // Rooms are compared at the end of a second, so a conflict over them covers all of that second.
+  since: Turn = if problem is :two_rooms
+      and statements.all(position => @time(position) == first.0) {
+    (first.0, 0, false)
+  } else {
+    first
+  }
+
+  for content, from in @taken_out(item, since) {
+    @track(content).history.doubts.push(Doubt { ..doubt, span: Span { from, until } })
+  }
+}
+
+// Each item that has come out of a container since a turn, or out of a container that was in it,
+// and when it first did.
+fn Replay.taken_out(self, container: Label, since: Turn) -> Map<Label, Moment> {
+  var found = Map<Label, Moment>(), searched_since = Map<Label, Turn>()
+  var to_search = Deque<(Label, Turn)>()
+  to_search.push_back((container, since))
+  while to_search.pop_front() is some((next, start)) {
+    if searched_since.get(next) is some(earlier) and earlier <= start { continue }
+    searched_since[next] = start
+
+    emptyings = @track(next).emptyings
+    for emptying in emptyings[emptyings.partition_point(it => @turn(it.opening) <= start)..] {
+      at = @time(emptying.opening)
+      for content in @statements[emptying.sealing].contents() {
+        found[content] = min(at, found.get(content) else at)
+        to_search.push_back((content, max(start, @turn(emptying.sealing))))
+      }
+    }
+  }
+
+  found
 }
 
 // Two people agree on who has the item, which ends the doubts that arose before their handover.

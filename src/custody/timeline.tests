@@ -295,6 +295,8 @@ test "an opened container has no seal to find" {
   opened: List<Str> = ["09:00 ann seal bag vault S1", "10:00 ann open bag vault S1"]
   expect findings("bag", opened + ["11:00 bo sight bag vault broken"]).is_empty()
   expect findings("bag", opened + ["11:00 bo sight bag vault S1"])
+    == ["seal_mismatch: 09:00 ann, 10:00 ann, 11:00 bo"]
+  expect findings("bag", opened + ["11:00 bo sight bag vault S2"])
     == ["seal_mismatch: 10:00 ann, 11:00 bo"]
 }
 
@@ -344,4 +346,46 @@ test "a box that's lost as soon as it's emptied takes nothing with it" {
     "10:00 ann release box vault bo",
   ]
   expect timeline_after("knife", lines).is_unbroken()
+}
+
+test "a box that's seen elsewhere after it's emptied takes nothing with it" {
+  lines: List<Str> = [
+    "09:00 ann seal box vault S1 knife",
+    "10:00 ann open box vault S1",
+    "11:00 bo sight box lab",
+  ]
+  expect timeline_after("knife", lines).is_unbroken()
+}
+
+test "a seal that's found intact after its opening disputes all that's said to have come out" {
+  opened: List<Str> = [
+    "08:10 ann seal bag vault S0 glove",
+    "08:20 ann open bag vault S0",
+    "08:30 ann seal bag vault S1 knife",
+    "09:00 ann seal box vault S2 bag",
+    "10:00 ann open box vault S2",
+    "10:30 ann open bag vault S1",
+  ]
+  lines = opened + ["11:00 bo sight box vault S2"]
+  expect periods("knife", lines)[2..] == [
+    "09:00 disputed ann vault in bag in box",
+    "10:00 disputed ann vault in bag",
+    "10:30 disputed ann vault",
+  ]
+  expect timeline_after("glove", lines).is_unbroken()
+  expect timeline_after("knife", opened + ["10:00 bo sight box vault S2"]).is_unbroken()
+}
+
+test "a dispute that reaches back over a box's opening stays with what came out" {
+  lines: List<Str> = [
+    "09:00 ann seal box vault S1 knife",
+    "10:00 bo receive box lab ann",
+    "11:00 bo release box lab cy",
+    "11:00 cy receive box lab bo",
+    "12:00 cy open box lab S1",
+    "13:00 ann release box vault di",
+    "14:00 cy release knife lab bo",
+    "14:00 bo receive knife lab cy",
+  ]
+  expect periods("knife", lines)[4..] == ["12:00 disputed cy lab", "14:00 confirmed bo lab"]
 }
