@@ -123,7 +123,16 @@ fn Replay.release(edit self, said: Statement, to: Str, position: Size) {
 
 fn Replay.receive(edit self, said: Statement, from: Str, position: Size) {
   was_expected = @place(said.item) is :loose(spot) and spot.keeper == :released(from, said.author)
-  if not was_expected { _ = @check_holder(said.item, from, position) }
+  if not was_expected {
+    if @partners[position] is some(release) {
+      // Someone has handled the item while both of these people say that it was on its way.
+      problem: Problem = if @place(said.item) is :inside(_) { :sealed_inside } else { :two_holders }
+      @report(said.item, problem, [release, @track(said.item).placed_by, position])
+    } else {
+      _ = @check_holder(said.item, from, position)
+    }
+  }
+
   @give(said.item, :held(said.author), position)
 
   release = @partners[position] else return @report(said.item, :unmatched_receipt, [position])

@@ -389,3 +389,13 @@ test "a dispute that reaches back over a box's opening stays with what came out"
   ]
   expect periods("knife", lines)[4..] == ["12:00 disputed cy lab", "14:00 confirmed bo lab"]
 }
+
+test "handling an item on its way is disputed from the release on" {
+  on_its_way: List<Str> = ["10:00 ann release bag vault bo", "12:00 bo receive bag vault ann"]
+  used_early = on_its_way + ["10:00 bo seal bag vault S1", "11:00 bo sight bag vault"]
+  expect periods("bag", used_early) == ["08:00 confirmed ann vault", "10:00 disputed bo vault"]
+
+  returned = on_its_way + ["11:00 bo release bag vault ann", "11:00 ann receive bag vault bo"]
+  expect periods("bag", returned)[2..] == ["11:00 disputed ann vault", "12:00 disputed bo vault"]
+  expect findings("bag", returned) == ["two_holders: 10:00 ann, 12:00 bo, 11:00 ann"]
+}
