@@ -12,12 +12,12 @@ pub type Who = ann | bo | cy
 pub type Room = vault | lab
 pub type Thing = Int where 0 <= it < 4
 
-pub fn label(thing: Thing) -> Label { "item-{thing}" }
+pub fn name_of(thing: Thing) -> Label { "item-{thing}" }
 
 pub fn minute(n: Int) -> Moment { at("08:00") + 1m * n }
 
 pub fn stated(n: Int, author: Str, act: Act, thing: Thing, room: Str) -> Statement {
-  Statement { author, act, item: label(thing), room, at: minute(n), recorded_at: minute(n) }
+  Statement { author, act, item: name_of(thing), room, at: minute(n), recorded_at: minute(n) }
 }
 
 fn intakes() -> List<Statement> {
@@ -50,11 +50,11 @@ pub type Step =
 
 pub fn containers_of(world: World, thing: Thing) -> List<Label> {
   parent = world[thing].parent else return []
-  [label(parent)] + containers_of(world, parent)
+  [name_of(parent)] + containers_of(world, parent)
 }
 
 pub fn is_carried_with(world: World, thing: Thing, outer: Thing) -> Bool {
-  thing == outer or containers_of(world, thing).has(label(outer))
+  thing == outer or containers_of(world, thing).has(name_of(outer))
 }
 
 fn carry(edit world: World, outer: Thing, holder: Who, room: Room) {
@@ -89,7 +89,7 @@ fn take_step(edit world: World, step: Step, n: Int) -> List<Statement> {
         is_at_hand = world[other].parent is none and world[other].holder == holder
         if other == thing or not is_at_hand or not wanted[other] { continue }
         world[other].parent = thing
-        contents.push(label(other))
+        contents.push(name_of(other))
       }
 
       carry(edit world, thing, holder, room)
@@ -144,7 +144,7 @@ pub fn any_statements(sayings: Sayings) -> List<Statement> {
       :receive(from) => Statement { ..base, act: :receive(from.name) }
       :seal(number, wanted) => {
         contents = [0, 1, 2, 3].filter(other => wanted[other] and other != thing)
-        Statement { ..base, act: :seal("{number}", contents.map(other => label(other))) }
+        Statement { ..base, act: :seal("{number}", contents.map(other => name_of(other))) }
       }
       :open(number) => Statement { ..base, act: :open, seal_found: :intact("{number}") }
       :sight => base
@@ -156,4 +156,49 @@ pub fn any_statements(sayings: Sayings) -> List<Statement> {
   }
 
   said
+}
+
+// ### A court whose people tell two stories
+// Arbitrary statements put nearly everything in dispute, which leaves little confirmed custody to
+// test. Here each of two stories is possible by itself, and they have a common beginning.
+
+// The shortest come first, so that a failure is easy to read.
+pub fn split_courts(seed: u64, count: Size) -> List<List<Statement>> {
+  var rng = random.new(seed)
+  List.filled_by(count, i => split_court(edit rng, 3 + 16 * i / count))
+}
+
+fn split_court(edit rng: random.Rng, step_count: Int) -> List<Statement> {
+  start: World = [Fact {}, Fact {}, Fact {}, Fact {}]
+  var worlds: List<World> = [start, start], said = List<Statement>(), n = 1
+  split = rng.below(step_count)
+  for i in 0..step_count {
+    side = rng.below(2)
+    var told = List<Statement>()
+    while told.is_empty() { told = take_step(edit worlds[side], any_step(edit rng), n) }
+    if i < split { worlds[1 - side] = worlds[side] }
+
+    // Now and then someone forgets to post, or has the time wrong.
+    for one in told {
+      if rng.chance(0.05) { continue }
+      slip = if rng.chance(0.1) { rng.between(-1, 3) } else { 0 }
+      said.push(Statement { ..one, at: minute(n + slip) })
+    }
+
+    if rng.chance(0.85) { n += 1 }
+  }
+
+  if rng.chance(0.5) { rng.shuffle(edit said) }
+  intakes() + said
+}
+
+fn any_step(edit rng: random.Rng) -> Step {
+  (thing, who, room) = (rng.below(4), Who.all[rng.below(3)], Room.all[rng.below(2)])
+  match rng.below(10) {
+    0 => :carry(thing, room)
+    1 => :witness(thing, who)
+    2 | 3 => :seal(thing, [rng.chance(0.4), rng.chance(0.4), rng.chance(0.4), rng.chance(0.4)])
+    4..=6 => :hand(thing, who, room)
+    else => :open(thing)
+  }
 }

@@ -166,6 +166,7 @@ fn Replay.repack(edit self, said: Statement, position: Size) {
     emptying = Emptying { sealing, opening: position }
     @track(said.item).emptyings.push(emptying)
     @track(said.item).old_seals[number] = emptying
+    @pass_on_doubts(said.item, emptying)
   }
 
   for content in said.contents() { @pack(content, said, position) }
@@ -190,16 +191,20 @@ fn Replay.unpack(edit self, content: Label, sealing: Size, position: Size) {
       @report(content, :sealed_inside, [sealing, @track(content).placed_by, position])
     }
   }
-
-  @inherit_doubts(content, said.item, said.at)
 }
 
 // Coming out of a container doesn't clear an item of the container's doubts.
-fn Replay.inherit_doubts(edit self, content: Str, container: Str, at: Moment) {
-  known = Set.of(@doubts_at(content, at).map(doubt => doubt.finding))
-  for doubt in @doubts_at(container, at) {
-    if known.has(doubt.finding) { continue }
-    @track(content).history.doubts.push(Doubt { ..doubt, span: Span { ..doubt.span, from: at } })
+fn Replay.pass_on_doubts(edit self, container: Label, emptying: Emptying) {
+  at = @time(emptying.opening)
+  doubts = @doubts_at(container, at)
+  if doubts.is_empty() { return }
+
+  for content, _ in @taken_out(container, @turn(emptying.sealing)) {
+    known = Set.of(@doubts_at(content, at).map(doubt => doubt.finding))
+    for doubt in doubts {
+      if known.has(doubt.finding) { continue }
+      @track(content).history.doubts.push(Doubt { ..doubt, span: Span { ..doubt.span, from: at } })
+    }
   }
 }
 

@@ -1,7 +1,8 @@
 // Generated stories, checked against the spec's rules and against a plain model of a real court.
+import ./contradictions { contradiction }
 import ./courts {
-  any_statements, containers_of, honest_court, is_carried_with, label, minute, period_at, Sayings,
-  stated, Step, Thing,
+  any_statements, containers_of, honest_court, is_carried_with, name_of, minute, period_at, Sayings,
+  split_courts, stated, Step, Thing,
 }
 import ./timeline { timeline_of }
 
@@ -11,7 +12,7 @@ test "an honest court's timelines are true and unbroken" (steps: List<Step>, see
   expect built.findings.is_empty()
   for n, world in worlds {
     for thing, fact in world {
-      period = period_at(built, label(thing), minute(n))
+      period = period_at(built, name_of(thing), minute(n))
       expect period.spot == Spot { room: fact.room.name, keeper: :held(fact.holder.name) }
       expect period.containers == containers_of(world, thing) and period.status is :confirmed
     }
@@ -47,13 +48,15 @@ test "one false statement disputes its item and all inside it, and both sides ar
   for other in 0..4 {
     if not is_carried_with(worlds[n], other, thing) { continue }
     for moment in [minute(n), told.at] {
-      expect period_at(built, label(other), moment).status is :disputed
+      expect period_at(built, name_of(other), moment).status is :disputed
     }
   }
 }
 
 test "whatever is said, confirmed custody contradicts nobody" (sayings: Sayings) {
   said = any_statements(sayings)
+  expect contradiction(said) == none
+
   built = ledger_of(said)
   for one in said {
     period = period_at(built, one.item, one.at)
@@ -63,7 +66,7 @@ test "whatever is said, confirmed custody contradicts nobody" (sayings: Sayings)
   // An item is wherever its container is, and is never better accounted for.
   for thing in 0..4 {
     for n in 0..=4 {
-      inner = period_at(built, label(thing), minute(n))
+      inner = period_at(built, name_of(thing), minute(n))
       outer = period_at(built, inner.containers.first() else continue, minute(n))
       expect inner.spot == outer.spot
       expect inner.status is not :confirmed or outer.status is :confirmed
@@ -74,9 +77,13 @@ test "whatever is said, confirmed custody contradicts nobody" (sayings: Sayings)
   var shown = Set<Size>()
   for thing in 0..4 {
     shown.add_all(
-      timeline_of(built, label(thing), Span { from: minute(0), until: minute(4) + 1s }).findings
+      timeline_of(built, name_of(thing), Span { from: minute(0), until: minute(4) + 1s }).findings
     )
   }
 
   expect shown.size == built.findings.size
+}
+
+test "when people tell two stories, confirmed custody contradicts neither" (seed: u64) {
+  for said in split_courts(seed, 32) { expect contradiction(said) == none }
 }

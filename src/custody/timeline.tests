@@ -399,3 +399,15 @@ test "handling an item on its way is disputed from the release on" {
   expect periods("bag", returned)[2..] == ["11:00 disputed ann vault", "12:00 disputed bo vault"]
   expect findings("bag", returned) == ["two_holders: 10:00 ann, 12:00 bo, 11:00 ann"]
 }
+
+test "a box's doubts reach an item that had already come out of the bag that the box lists" {
+  lines = there_and_back() + [
+    "08:00 ann intake crate vault",
+    "08:10 ann seal bag vault S1 knife",
+    "08:20 ann seal box vault S2 bag",
+    "08:30 bo open bag lab S1",
+    "08:40 ann seal crate vault S3 box",
+    "08:50 bo open box lab S2",
+  ]
+  expect periods("knife", lines).last() == "11:00 disputed bo lab"
+}
