@@ -1,6 +1,8 @@
+import ./custody/courts { name_of, split_courts }
 import ./custody/span { Span }
 import ./custody/stories { at, story }
 import ./custody/timeline { timeline_of }
+import ./item_report
 
 test "an item's own dossier gives the timeline that the whole court's does" {
   items: List<Label> = ["knife", "glove", "ring", "bag", "box"]
@@ -21,4 +23,19 @@ test "an item's own dossier gives the timeline that the whole court's does" {
   }
 
   expect of_item(state, "ring").ids == ["02"]
+}
+
+test "whatever is said, an item's own dossier gives the report that the whole court's does" (
+  seed: u64,
+) {
+  day = Span { from: at("00:00"), until: at("20:00") }
+  for said in split_courts(seed, 8) {
+    var state = State {}
+    for i, one in said { state.statements.insert(i.zero_pad(3), one) }
+    for thing in 0..4 {
+      item = name_of(thing)
+      expect item_report.of(of_item(state, item), item, day)
+        == item_report.of(of_court(state), item, day)
+    }
+  }
 }

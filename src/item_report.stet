@@ -19,9 +19,13 @@ pub ItemReport is Json
 
 pub fn of(dossier: Dossier, item: Label, window: Span) -> ItemReport {
   timeline = timeline_of(dossier.ledger, item, window)
+
+  // The item may come out of a container just as the window begins.
+  second_before = Span { from: window.from - 1s, until: window.from }
+  nearby = timeline_of(dossier.ledger, item, second_before).periods + timeline.periods
   var relevant = List<Size>()
   for position, said in dossier.statements {
-    if window.has(said.at) and concerns(said, item, timeline.periods) { relevant.push(position) }
+    if window.has(said.at) and concerns(said, item, nearby) { relevant.push(position) }
   }
 
   ItemReport {

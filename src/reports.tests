@@ -1,0 +1,130 @@
+// The three reports, checked against each other and against the reports on parts of their window.
+import time { Timestamp }
+import ./custody/courts { minute, name_of, split_courts }
+import ./custody/statement { Statement }
+import ./custody/stories { at, story }
+import ./custody/totals { Totals }
+import ./inventory { Entry }
+import ./replies { PeriodReply }
+
+fn dossier_of(said: [Statement]) -> dossier.Dossier {
+  var stored = state.State {}
+  for i, one in said { stored.statements.insert(i.zero_pad(4), one) }
+  dossier.of_court(stored)
+}
+
+// ### A window and its parts
+
+data Cut { whole: Span, first: Span, second: Span }
+
+// Cuts a court's time in two at each statement, and between each and the next.
+fn cuts(said: [Statement]) -> List<Cut> {
+  whole = Span { from: minute(-1), until: minute(30) }
+  Set.of(said.flat_map(one => [one.at, one.at + 30s])).map(middle => Cut {
+    whole,
+    first: Span { ..whole, until: middle },
+    second: Span { ..whole, from: middle },
+  })
+}
+
+// Puts two lists of periods end to end, and mends any period that was cut in two.
+fn joined(first: [PeriodReply], second: [PeriodReply]) -> List<PeriodReply> {
+  if first.last() is some(last)
+      and second.first() is some(next)
+      and next == PeriodReply { ..last, from: last.until, until: next.until } {
+    return first[..first.size - 1] + [PeriodReply { ..last, until: next.until }] + second[1..]
+  }
+
+  first + second
+}
+
+fn is_union<T: Equal>(whole: [T], first: [T], second: [T]) -> Bool {
+  whole.all(it => first.has(it) or second.has(it))
+    and first.all(it => whole.has(it))
+    and second.all(it => whole.has(it))
+}
+
+fn listed(entries: [Entry], item: Label) -> List<PeriodReply> {
+  entries.filter(entry => entry.item == item).flat_map(entry => entry.periods)
+}
+
+test "a timeline is made of the timelines of its parts" (seed: u64, thing: courts.Thing) {
+  for said in split_courts(seed, 4) {
+    (court, item) = (dossier_of(said), name_of(thing))
+    for cut in cuts(said) {
+      whole = item_report.of(court, item, cut.whole)
+      first = item_report.of(court, item, cut.first)
+      second = item_report.of(court, item, cut.second)
+      expect whole.periods == joined(first.periods, second.periods)
+      expect whole.unbroken == ((first.unbroken or first.periods.is_empty()) and second.unbroken)
+      expect is_union(whole.findings, first.findings, second.findings)
+      expect is_union(whole.statements, first.statements, second.statements)
+    }
+  }
+}
+
+test "an inventory is made of the inventories of its parts" (seed: u64, room: courts.Room) {
+  for said in split_courts(seed, 4) {
+    court = dossier_of(said)
+    for cut in cuts(said) {
+      whole = inventory.of(court, room.name, cut.whole)
+      first = inventory.of(court, room.name, cut.first)
+      second = inventory.of(court, room.name, cut.second)
+      for item in court.ledger.histories.keys() {
+        expect listed(whole.items, item)
+          == joined(listed(first.items, item), listed(second.items, item))
+        expect listed(whole.uncertain, item)
+          == joined(listed(first.uncertain, item), listed(second.uncertain, item))
+      }
+
+      expect is_union(whole.findings, first.findings, second.findings)
+      expect is_union(whole.statements, first.statements, second.statements)
+    }
+  }
+}
+
+test "an audit is made of the audits of its parts" (seed: u64) {
+  for said in split_courts(seed, 4) {
+    court = dossier_of(said)
+    for cut in cuts(said) {
+      whole = audit.of(court, cut.whole, _ => true)
+      first = audit.of(court, cut.first, _ => true)
+      second = audit.of(court, cut.second, _ => true)
+      expect whole.seconds == Totals {
+        confirmed: first.seconds.confirmed + second.seconds.confirmed,
+        unconfirmed: first.seconds.unconfirmed + second.seconds.unconfirmed,
+        disputed: first.seconds.disputed + second.seconds.disputed,
+        unaccounted: first.seconds.unaccounted + second.seconds.unaccounted,
+      }
+
+      expect is_union(
+        whole.unmatched_handovers, first.unmatched_handovers, second.unmatched_handovers,
+      )
+      expect is_union(whole.seal_mismatches, first.seal_mismatches, second.seal_mismatches)
+      expect is_union(whole.conflicts, first.conflicts, second.conflicts)
+      expect is_union(whole.statements, first.statements, second.statements)
+    }
+  }
+}
+
+test "an item is uncertain in a room from the dispute about that room, and not an earlier one" {
+  court = dossier_of(story([
+    "08:00 ann intake knife vault",
+    "08:30 bo sight knife courtroom",
+    "12:00 ann sight knife vault",
+    "12:30 cy sight knife lab",
+  ]))
+  lab = inventory.of(court, "lab", Span { from: at("00:00"), until: at("20:00") })
+  expect listed(lab.uncertain, "knife").map(period => period.from) == [Timestamp.of(at("12:00"))]
+}
+
+test "a timeline that begins as its item is taken out has the opening" {
+  court = dossier_of(story([
+    "08:00 ann intake knife vault",
+    "08:00 ann intake box vault",
+    "09:00 ann seal box vault S1 knife",
+    "10:00 ann open box vault S1",
+  ]))
+  knife = item_report.of(court, "knife", Span { from: at("10:00"), until: at("20:00") })
+  expect knife.statements.map(said => said.kind) == ["open"]
+}
