@@ -5,7 +5,7 @@ import ./custody/statement { Statement }
 import ./custody/stories { at, story }
 import ./custody/totals { Totals }
 import ./inventory { Entry }
-import ./replies { PeriodReply }
+import ./replies { FindingReply, PeriodReply, StatementReply }
 
 fn dossier_of(said: [Statement]) -> dossier.Dossier {
   var stored = state.State {}
@@ -127,4 +127,73 @@ test "a timeline that begins as its item is taken out has the opening" {
   ]))
   knife = item_report.of(court, "knife", Span { from: at("10:00"), until: at("20:00") })
   expect knife.statements.map(said => said.kind) == ["open"]
+}
+
+// ### One report and another
+
+test "an inventory lists just what the timelines put in its room" (seed: u64, room: courts.Room) {
+  for said in split_courts(seed, 4) {
+    court = dossier_of(said)
+    for cut in cuts(said) {
+      second = Span { from: cut.second.from, until: cut.second.from + 1s }
+      stock = inventory.of(court, room.name, second)
+      var findings = List<FindingReply>()
+      for item in court.ledger.histories.keys() {
+        report = item_report.of(court, item, second)
+        [period] = report.periods else panic("a second is one period")
+        is_here = period.room == room.name
+        may_be_here =
+          not is_here and (period.last_seen_in == room.name or has_dispute_in(report, room.name))
+        expect listed(stock.items, item) == report.periods.filter(_ => is_here)
+        expect listed(stock.uncertain, item) == report.periods.filter(_ => may_be_here)
+        if is_here or may_be_here { findings += report.findings }
+      }
+
+      expect is_union(stock.findings, findings, []) and has_all_sides(stock.statements, findings)
+    }
+  }
+}
+
+fn has_dispute_in(report: ItemReport, room: Str) -> Bool {
+  report.findings.any(finding => {
+    finding.problem is not :unmatched_release | :unmatched_receipt
+      and report.statements.any(said => said.room == room and finding.statements.has(said.id))
+  })
+}
+
+fn has_all_sides(shown: [StatementReply], findings: [FindingReply]) -> Bool {
+  findings.all(finding => finding.statements.all(id => shown.any(said => said.id == id)))
+}
+
+fn length(totals: Totals) -> Duration {
+  1s * (totals.confirmed + totals.unconfirmed + totals.disputed + totals.unaccounted)
+}
+
+test "an audit has every finding, and just the exhibits whose custody is broken" (
+  seed: u64,
+  are_exhibits: [Bool; 4],
+) {
+  day = Span { from: at("00:00"), until: at("20:00") }
+  exhibits = [0, 1, 2, 3].filter(thing => are_exhibits[thing]).map(thing => name_of(thing))
+  for said in split_courts(seed, 8) {
+    court = dossier_of(said)
+    report = audit.of(court, day, item => exhibits.has(item))
+    expect report.exhibits.map(exhibit => exhibit.item)
+      == exhibits.filter(item => not item_report.of(court, item, day).unbroken)
+
+    // Each was taken in at 08:00.
+    expect length(report.seconds) == 12h * exhibits.size
+    expect report.exhibits.all(exhibit => length(exhibit.seconds) == 12h)
+    expect report.exhibits.sum(exhibit => exhibit.seconds.unaccounted) == report.seconds.unaccounted
+
+    findings = report.unmatched_handovers + report.seal_mismatches + report.conflicts
+    expect findings.size == court.ledger.findings.size
+      and has_all_sides(report.statements, findings)
+    expect (report.seal_mismatches + report.conflicts).all(finding => finding.statements.size >= 2)
+    for i, one in said {
+      is_unmatched = one.act is :release(_) | :receive(_) and court.ledger.partners[i] is none
+      expect report.unmatched_handovers.any(finding => finding.statements == [court.ids[i]])
+        == is_unmatched
+    }
+  }
 }
