@@ -9,8 +9,25 @@ pub data Ledger {
   partners: List<Size?>,  // the other side of each statement's handover, if it's confirmed
 }
 
-// The moves are in order of time, and the first is the item's intake.
-pub data History { moves: List<Move> = [], doubts: List<Doubt> = [] }
+// The first move is the item's intake.
+pub type History { pub readonly moves: List<Move> = [], pub doubts: List<Doubt> = [] }
+  claim every j in 0..@moves.size {
+    every i in 0..j { @moves[i].at <= @moves[j].at }
+  }
+
+pub fn History.new() -> History { History {} }
+
+pub fn History.add_move(edit self, take move: Move) {
+  require if @moves.last() is some(last) { last.at <= move.at }
+
+  @moves.push(move)
+}
+
+// Where an item's latest move had put it.
+pub spec fn Ledger.place_at(self, item: Str, at: Moment) -> Place? {
+  history = try @histories.get(item)
+  history.moves[try history.moves.find_last_where(move => move.at <= at)].place
+}
 
 pub data Move { at: Moment, place: Place }
 

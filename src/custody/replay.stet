@@ -17,7 +17,7 @@ type Replay {
 
 // What's known of one item so far.
 type Track {
-  history: History = History {},
+  history: History = History.new(),
   placed_by: Size,  // the latest statement of who or what has it
   seen_by: Size,    // the latest statement of where it is
 
@@ -220,7 +220,7 @@ fn Replay.give(edit self, item: Str, keeper: Keeper, position: Size) {
 
 fn Replay.move(edit self, item: Str, take place: Place, position: Size) {
   move = Move { at: @time(position), place }
-  @track(item).history.moves.push(move)
+  @track(item).history.add_move(move)
   @track(item).seen_by = position
 }
 

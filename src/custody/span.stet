@@ -14,22 +14,34 @@ pub fn Span.overlaps(self, other: Span) -> Bool {
 
 pub fn Span.seconds(self) -> Int { @until.seconds() - @from.seconds() }
 
+pub spec fn covers(spans: [Span], at: Moment) -> Bool {
+  any span in spans { span.has(at) }
+}
+
 // The parts of this span that any of the others cover, in order, and each as long as it can be.
 pub fn Span.parts_in(self, others: [Span]) -> List<Span> {
-  claim every at: Moment {
-    result.any(part => part.has(at)) == (@has(at) and others.any(other => other.has(at)))
-  }
+  claim every at: Moment { covers(result, at) == (@has(at) and covers(others, at)) }
 
+  in_order = others.sorted_by(span => span.from)
   var parts = List<Span>()
-  for other in others.sorted_by(span => span.from) {
-    part = Span { from: max(@from, other.from), until: min(@until, other.until) }
-    if part.until <= part.from { continue }
-    if parts.last() is some(last) and last.from <= part.from <= last.until {
-      parts[parts.size - 1].until = max(last.until, part.until)
-    } else {
-      parts.push(part)
+  for done, other in in_order {
+    invariant every at: Moment {
+      covers(parts, at) == (@has(at) and covers(in_order[..done], at))
     }
+
+    part = Span { from: max(@from, other.from), until: min(@until, other.until) }
+    if part.from < part.until { add_span(edit parts, part) }
   }
 
   parts
+}
+
+fn add_span(edit spans: List<Span>, span: Span) {
+  claim every at: Moment { covers(spans, at) == (covers(old spans, at) or span.has(at)) }
+
+  if spans.last() is some(last) and last.from <= span.from <= last.until {
+    spans[spans.size - 1].until = max(last.until, span.until)
+  } else {
+    spans.push(span)
+  }
 }

@@ -47,12 +47,35 @@ spec fn are_apart(a: Span, b: Span) -> Bool {
   a.until <= b.from or b.until <= a.from or a.until <= a.from
 }
 
+// At this moment the item is in the first container, that's in the next, and the last is at `spot`.
+pub spec fn is_located(
+  ledger: Ledger,
+  item: Str,
+  at: Moment,
+  containers: [Label],
+  spot: Spot,
+) -> Bool {
+  is_nested(ledger, item, at, containers)
+    and ledger.place_at(containers.last() else item, at) == :loose(spot)
+}
+
+spec fn is_nested(ledger: Ledger, item: Str, at: Moment, containers: [Label]) -> Bool {
+  every i in 0..containers.size {
+    ledger.place_at(if i == 0 { item } else { containers[i - 1] }, at) == :inside(containers[i])
+  }
+}
+
 // Covers the part of `window` since the item's intake.
 pub fn timeline_of(ledger: Ledger, item: Str, window: Span) -> Timeline {
   require ledger.histories.has(item)
   spec start = max(window.from, ledger.histories[item].moves[0].at)
   claim are_end_to_end(result.periods, start, max(start, window.until))
   claim every period in result.periods { is_honest(ledger, item, period) }
+  claim every period in result.periods {
+    every at: Moment {
+      if period.span.has(at) { is_located(ledger, item, at, period.containers, period.spot) }
+    }
+  }
 
   var timeline = Timeline {}, from = max(window.from, history_of(ledger, item).moves[0].at)
   while from < window.until {
@@ -70,6 +93,25 @@ pub fn timeline_of(ledger: Ledger, item: Str, window: Span) -> Timeline {
   }
 
   timeline
+}
+
+// An item that's in a box is reported just where the box is, and with the same holder.
+pub proof fn contents_follow_their_box(
+  ledger: Ledger,
+  item: Label,
+  inner: Period,
+  box: Label,
+  outer: Period,
+  at: Moment,
+) {
+  require ledger.place_at(item, at) == :inside(box)
+  require is_located(ledger, item, at, inner.containers, inner.spot)
+  require is_located(ledger, box, at, outer.containers, outer.spot)
+  claim inner.spot == outer.spot and inner.containers == [box] + outer.containers
+
+  prove every i in 0..min(inner.containers.size - 1, outer.containers.size) {
+    inner.containers[i + 1] == outer.containers[i]
+  }
 }
 
 fn history_of(ledger: Ledger, item: Str) -> read History {
@@ -94,12 +136,20 @@ fn first_stay(ledger: Ledger, item: Str, window: Span) -> Stay {
     has_doubts_of(result.doubts, ledger, container, result.span)
   }
 
+  claim every at: Moment {
+    if result.span.has(at) { is_located(ledger, item, at, result.containers, result.spot) }
+  }
+
   var span = window, containers = List<Label>(), doubts = List<Doubt>()
   loop {
     invariant window.from == span.from and window.from < span.until <= window.until
     invariant containers.is_empty() or has_doubts_of(doubts, ledger, item, span)
     invariant every i in 0..containers.size - 1 {
       has_doubts_of(doubts, ledger, containers[i], span)
+    }
+
+    invariant every at: Moment {
+      if span.has(at) { is_nested(ledger, item, at, containers) }
     }
 
     history = history_of(ledger, containers.last() else item)
