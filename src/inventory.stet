@@ -55,7 +55,7 @@ fn uncertain_parts(dossier: Dossier, item: Label, period: Period, room: Label) -
 
   var disputes = List<Span>()
   for affected in [item] + period.containers {
-    for doubt in dossier.ledger.histories[affected].doubts {
+    for doubt in dossier.ledger.doubts.about(affected) {
       if doubt.span.overlaps(period.span) and is_dispute_about(dossier, doubt.finding, room) {
         disputes.push(doubt.span)
       }

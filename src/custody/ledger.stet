@@ -5,12 +5,13 @@ import ./span { Span }
 
 pub data Ledger {
   histories: Map<Label, History>,
+  doubts: Doubts,
   findings: List<Finding>,
   partners: List<Size?>,  // the other side of each statement's handover, if it's confirmed
 }
 
 // The first move is the item's intake.
-pub type History { pub readonly moves: List<Move> = [], pub doubts: List<Doubt> = [] }
+pub type History { pub readonly moves: List<Move> = [] }
   claim every j in 0..@moves.size {
     every i in 0..j { @moves[i].at <= @moves[j].at }
   }
@@ -53,3 +54,15 @@ pub table Problem   | is_dispute: Bool {
 
 // The time for which one of the ledger's findings affects an item.
 pub data Doubt { finding: Size, is_dispute: Bool, span: Span }
+
+pub data Doubts { by_item: Map<Label, List<Doubt>> = Map() }
+
+pub fn Doubts.about(self, item: Str) -> [Doubt] {
+  from self
+
+  if @by_item.get(item) is some(doubts) { doubts } else { [] }
+}
+
+pub fn Doubts.add(edit self, item: Label, doubt: Doubt) {
+  @by_item.get_or_insert(item, []).push(doubt)
+}

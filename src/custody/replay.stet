@@ -4,20 +4,23 @@
 // who says that they have the item, and the contradiction becomes a finding.
 import ../label { Label }
 import ./handovers
-import ./ledger { Doubt, Finding, History, Keeper, Ledger, Move, Place, Problem, Spot }
+import ./ledger { Doubt, Doubts, Finding, History, Keeper, Ledger, Move, Place, Problem, Spot }
 import ./span { end_of_time, Span }
 import ./statement { Statement }
+
+part doubting
 
 type Replay {
   statements: [Statement],
   partners: List<Size?>,
   tracks: Map<Label, Track> = Map(),
+  histories: Map<Label, History> = Map(),
+  doubts: Doubts = Doubts {},
   findings: List<Finding> = [],
 }
 
 // What's known of one item so far.
 type Track {
-  history: History = History.new(),
   placed_by: Size,  // the latest statement of who or what has it
   seen_by: Size,    // the latest statement of where it is
 
@@ -45,9 +48,8 @@ pub fn ledger_of(statements: [Statement]) -> Ledger {
     replay.apply_together(together)
   }
 
-  var histories = Map<Label, History>()
-  for item, track in replay.tracks { histories[item] = track.history }
-  Ledger { histories, findings: replay.findings, partners: replay.partners }
+  Replay { histories, doubts, findings, partners, .. } = take replay
+  Ledger { histories, doubts, findings, partners }
 }
 
 // When a statement takes effect. That's its own time, except for a release whose receipt is
@@ -75,7 +77,7 @@ fn Replay.track(self, item: Str) -> edit Track {
 }
 
 fn Replay.place(self, item: Str) -> Place {
-  @track(item).history.moves.last()?.place else panic("an intake is a move")
+  @histories.get(item)?.moves.last()?.place else panic("an intake is a move")
 }
 
 // The outermost container around an item, or else the item itself, and where that is.
@@ -193,25 +195,6 @@ fn Replay.unpack(edit self, content: Label, sealing: Size, position: Size) {
   }
 }
 
-// Coming out of a container doesn't clear an item of the container's doubts.
-fn Replay.pass_on_doubts(edit self, container: Label, emptying: Emptying) {
-  at = @time(emptying.opening)
-  doubts = @doubts_at(container, at)
-  if doubts.is_empty() { return }
-
-  for content, _ in @taken_out(container, @turn(emptying.sealing)) {
-    known = Set.of(@doubts_at(content, at).map(doubt => doubt.finding))
-    for doubt in doubts {
-      if known.has(doubt.finding) { continue }
-      @track(content).history.doubts.push(Doubt { ..doubt, span: Span { ..doubt.span, from: at } })
-    }
-  }
-}
-
-fn Replay.doubts_at(self, item: Str, at: Moment) -> List<Doubt> {
-  @track(item).history.doubts.filter(doubt => doubt.span.has(at))
-}
-
 fn Replay.give(edit self, item: Str, keeper: Keeper, position: Size) {
   @move(item, :loose(Spot { room: @statements[position].room, keeper }), position)
   @track(item).placed_by = position
@@ -220,7 +203,7 @@ fn Replay.give(edit self, item: Str, keeper: Keeper, position: Size) {
 
 fn Replay.move(edit self, item: Str, take place: Place, position: Size) {
   move = Move { at: @time(position), place }
-  @track(item).history.add_move(move)
+  @histories.get_or_insert(item, History.new()).add_move(move)
   @track(item).seen_by = position
 }
 
@@ -269,85 +252,4 @@ fn Replay.check_room(edit self, position: Size) {
   if spot.room != said.room {
     @report(said.item, :two_rooms, [@track(said.item).seen_by, @track(outer).seen_by, position])
   }
-}
-
-// Puts an item in doubt from the earliest of the statements that show the problem, and with it all
-// that has come out of it since.
-fn Replay.report(
-  edit self,
-  item: Str,
-  problem: Problem,
-  statements: [Size],
-  until: Moment = end_of_time,
-) {
-  first = statements.map(position => @turn(position)).min() else panic("a finding has a statement")
-  doubt = Doubt {
-    finding: @findings.size,
-    is_dispute: problem.is_dispute,
-    span: Span { from: first.0, until },
-  }
-
-  @findings.push(Finding { item, problem, statements: Set.of(statements).keys().sorted() })
-  @track(item).history.doubts.push(doubt)
-
-  // Rooms are compared at the end of a second, so a conflict over them covers all of that second.
-  since: Turn = if problem is :two_rooms
-      and statements.all(position => @time(position) == first.0) {
-    (first.0, 0, false)
-  } else {
-    first
-  }
-
-  for content, from in @taken_out(item, since) {
-    @track(content).history.doubts.push(Doubt { ..doubt, span: Span { from, until } })
-  }
-}
-
-// Each item that has come out of a container since a turn, or out of a container that was in it,
-// and when it first did.
-fn Replay.taken_out(self, container: Label, since: Turn) -> Map<Label, Moment> {
-  var found = Map<Label, Moment>(), searched_since = Map<Label, Turn>()
-  var to_search = Deque<(Label, Turn)>()
-  to_search.push_back((container, since))
-  while to_search.pop_front() is some((next, start)) {
-    if searched_since.get(next) is some(earlier) and earlier <= start { continue }
-    searched_since[next] = start
-
-    emptyings = @track(next).emptyings
-    for emptying in emptyings[emptyings.partition_point(it => @turn(it.opening) <= start)..] {
-      at = @time(emptying.opening)
-      for content in @statements[emptying.sealing].contents() {
-        found[content] = min(at, found.get(content) else at)
-        to_search.push_back((content, max(start, @turn(emptying.sealing))))
-      }
-    }
-  }
-
-  found
-}
-
-// Two people agree on who has the item, which ends the doubts that arose before their handover.
-fn Replay.settle(edit self, item: Str, handover: Span) {
-  for i in 0..@track(item).history.doubts.size {
-    doubt = @track(item).history.doubts[i]
-    finding = @findings[doubt.finding]
-    if doubt.span.until != end_of_time or @is_under_seal(item, finding) { continue }
-    if finding.statements.all(position => @time(position) < handover.from) {
-      @track(item).history.doubts[i].span.until = handover.until
-    }
-  }
-}
-
-// A handover can't vouch for what's behind a mismatched seal, nor for an item that someone says is
-// still sealed up. The container has to be opened first.
-fn Replay.is_under_seal(self, item: Str, finding: Finding) -> Bool {
-  finding.statements.any(position => {
-    said = @statements[position]
-    if said.act is not :seal(_, _) or @track(said.item).packed_by != position { return false }
-    match finding.problem {
-      :seal_mismatch => said.item == item
-      :sealed_inside => said.contents().has(finding.item)
-      :unmatched_release | :unmatched_receipt | :two_holders | :two_rooms => false
-    }
-  })
 }

@@ -39,8 +39,7 @@ spec fn is_honest(ledger: Ledger, item: Str, period: Period) -> Bool {
 }
 
 spec fn is_clear(ledger: Ledger, item: Str, span: Span) -> Bool {
-  ledger.histories.get(item) is some(history)
-    and every doubt in history.doubts { are_apart(doubt.span, span) }
+  every doubt in ledger.doubts.about(item) { are_apart(doubt.span, span) }
 }
 
 spec fn are_apart(a: Span, b: Span) -> Bool {
@@ -124,8 +123,7 @@ fn history_of(ledger: Ledger, item: Str) -> read History {
 data Stay { span: Span, containers: List<Label>, spot: Spot, doubts: List<Doubt> }
 
 spec fn has_doubts_of(doubts: [Doubt], ledger: Ledger, item: Str, span: Span) -> Bool {
-  ledger.histories.get(item) is some(history)
-    and every doubt in history.doubts { are_apart(doubt.span, span) or doubts.has(doubt) }
+  every doubt in ledger.doubts.about(item) { are_apart(doubt.span, span) or doubts.has(doubt) }
 }
 
 fn first_stay(ledger: Ledger, item: Str, window: Span) -> Stay {
@@ -152,10 +150,11 @@ fn first_stay(ledger: Ledger, item: Str, window: Span) -> Stay {
       if span.has(at) { is_nested(ledger, item, at, containers) }
     }
 
-    history = history_of(ledger, containers.last() else item)
+    outer = containers.last() else item
+    history = history_of(ledger, outer)
     next = history.moves.partition_point(move => move.at <= span.from)
     if history.moves.get(next) is some(move) { span.until = min(span.until, move.at) }
-    doubts += history.doubts.filter(doubt => doubt.span.overlaps(span))
+    doubts += ledger.doubts.about(outer).filter(doubt => doubt.span.overlaps(span))
     match history.moves[next - 1].place {
       :inside(container) => containers.push(container)
       :loose(spot) => return Stay { span, containers, spot, doubts }

@@ -1,0 +1,102 @@
+// How the replay raises a doubt, passes it on to a container's contents, and ends it.
+part of replay
+
+// Puts an item in doubt from the earliest of the statements that show the problem, and with it all
+// that has come out of it since.
+fn Replay.report(
+  edit self,
+  item: Str,
+  problem: Problem,
+  statements: [Size],
+  until: Moment = end_of_time,
+) {
+  first = statements.map(position => @turn(position)).min() else panic("a finding has a statement")
+  doubt = Doubt {
+    finding: @findings.size,
+    is_dispute: problem.is_dispute,
+    span: Span { from: first.0, until },
+  }
+
+  @findings.push(Finding { item, problem, statements: Set.of(statements).keys().sorted() })
+  @doubts.add(item, doubt)
+
+  // Rooms are compared at the end of a second, so a conflict over them covers all of that second.
+  since: Turn = if problem is :two_rooms
+      and statements.all(position => @time(position) == first.0) {
+    (first.0, 0, false)
+  } else {
+    first
+  }
+
+  for content, from in @taken_out(item, since) {
+    @doubts.add(content, Doubt { ..doubt, span: Span { from, until } })
+  }
+}
+
+// Coming out of a container doesn't clear an item of the container's doubts.
+fn Replay.pass_on_doubts(edit self, container: Label, emptying: Emptying) {
+  at = @time(emptying.opening)
+  doubts = @doubts_at(container, at)
+  if doubts.is_empty() { return }
+
+  for content, _ in @taken_out(container, @turn(emptying.sealing)) {
+    known = Set.of(@doubts_at(content, at).map(doubt => doubt.finding))
+    for doubt in doubts {
+      if known.has(doubt.finding) { continue }
+      @doubts.add(content, Doubt { ..doubt, span: Span { ..doubt.span, from: at } })
+    }
+  }
+}
+
+fn Replay.doubts_at(self, item: Str, at: Moment) -> List<Doubt> {
+  @doubts.about(item).filter(doubt => doubt.span.has(at))
+}
+
+// Each item that has come out of a container since a turn, or out of a container that was in it,
+// and when it first did.
+fn Replay.taken_out(self, container: Label, since: Turn) -> Map<Label, Moment> {
+  var found = Map<Label, Moment>(), searched_since = Map<Label, Turn>()
+  var to_search = Deque<(Label, Turn)>()
+  to_search.push_back((container, since))
+  while to_search.pop_front() is some((next, start)) {
+    if searched_since.get(next) is some(earlier) and earlier <= start { continue }
+    searched_since[next] = start
+
+    emptyings = @track(next).emptyings
+    for emptying in emptyings[emptyings.partition_point(it => @turn(it.opening) <= start)..] {
+      at = @time(emptying.opening)
+      for content in @statements[emptying.sealing].contents() {
+        found[content] = min(at, found.get(content) else at)
+        to_search.push_back((content, max(start, @turn(emptying.sealing))))
+      }
+    }
+  }
+
+  found
+}
+
+// Two people agree on who has the item, which ends the doubts that arose before their handover.
+fn Replay.settle(edit self, item: Str, handover: Span) {
+  for i in 0..@doubts.about(item).size {
+    doubt = @doubts.about(item)[i]
+    finding = @findings[doubt.finding]
+    if doubt.span.until != end_of_time or @is_under_seal(item, finding) { continue }
+    if finding.statements.all(position => @time(position) < handover.from) {
+      @doubts.by_item[item][i].span.until = handover.until
+    }
+  }
+}
+
+// A handover can't vouch for what's behind a mismatched seal, nor for an item that someone says is
+// still sealed up. The container has to be opened first.
+fn Replay.is_under_seal(self, item: Str, finding: Finding) -> Bool {
+  finding.statements.any(position => {
+    said = @statements[position]
+    if said.act is not :seal(_, _) or @track(said.item).packed_by != position { return false }
+    match finding.problem {
+      :seal_mismatch => said.item == item
+      :sealed_inside => said.contents().has(finding.item)
+      :unmatched_release | :unmatched_receipt | :two_holders | :two_rooms => false
+    }
+  })
+}
