@@ -92,7 +92,7 @@ fn Replay.settle(edit self, item: Str, handover: Span) {
 fn Replay.is_under_seal(self, item: Str, finding: Finding) -> Bool {
   finding.statements.any(position => {
     said = @statements[position]
-    if said.act is not :seal(_, _) or @track(said.item).packed_by != position { return false }
+    if said.act is not :seal(_, _) or @packings[said.item] != position { return false }
     match finding.problem {
       :seal_mismatch => said.item == item
       :sealed_inside => said.contents().has(finding.item)

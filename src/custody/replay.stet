@@ -5,6 +5,7 @@
 import ../label { Label }
 import ./handovers
 import ./ledger { Doubt, Doubts, Finding, History, Keeper, Ledger, Move, Place, Problem, Spot }
+import ./moving { is_placed_by, moves_of, only_adds_moves, place_of }
 import ./span { end_of_time, Span }
 import ./statement { Statement }
 
@@ -14,6 +15,7 @@ type Replay {
   statements: [Statement],
   partners: List<Size?>,
   tracks: Map<Label, Track> = Map(),
+  packings: Map<Label, Size> = Map(),  // each item's latest sealing or opening, or else its intake
   histories: Map<Label, History> = Map(),
   doubts: Doubts = Doubts {},
   findings: List<Finding> = [],
@@ -27,7 +29,6 @@ type Track {
   // Everyone who has said that they had it and not that they gave it up, and their last word on it.
   claims: Map<Text, Size> = Map(),
 
-  packed_by: Size,  // its latest sealing or opening, or else its intake
   emptyings: List<Emptying> = [],
   old_seals: Map<Label, Emptying> = Map(),  // the latest of those for each seal number
 }
@@ -82,6 +83,9 @@ fn Replay.place(self, item: Str) -> Place {
 
 // The outermost container around an item, or else the item itself, and where that is.
 fn Replay.outermost(self, item: Label) -> (Label, Spot) {
+  claim place_of(@histories, result.0) == :loose(result.1)
+  claim if place_of(@histories, item) is some(:loose(_)) { result.0 == item }
+
   var outer = item
   loop {
     match @place(outer) {
@@ -91,19 +95,49 @@ fn Replay.outermost(self, item: Label) -> (Label, Spot) {
   }
 }
 
+// An item is in a container only if that container's latest sealing lists it.
+spec fn Replay.has_only_listed_contents(self) -> Bool {
+  every item: Label {
+    if place_of(@histories, item) is some(:inside(container)) {
+      @packings.get(container) is some(packing)
+        and @statements.get(packing) is some(sealing)
+        and sealing.contents().has(item)
+    }
+  }
+}
+
 // Applies the statements of one second. Rooms are checked last, because a witness may post before
 // the holder who has just brought the item in.
 fn Replay.apply_together(edit self, positions: [Size]) {
+  proved require @has_only_listed_contents()
+  claim @has_only_listed_contents()
+
   for position in positions { @apply(position) }
   for position in positions { @check_room(position) }
 }
 
 fn Replay.apply(edit self, position: Size) {
+  require position < @statements.size
+  proved require @has_only_listed_contents()
+  claim @has_only_listed_contents()
+  claim every item: Label {
+    is_placed_by(
+      @statements[position],
+      item,
+      place_of(old @histories, item),
+      place_of(@histories, item),
+    )
+  }
+
+  claim only_adds_moves(old @histories, @histories, @time(position))
+
   said = @statements[position]
   if said.act is not :intake { @check_seal(said, position) }
   match said.act {
     :intake => {
-      @tracks[said.item] = Track { placed_by: position, seen_by: position, packed_by: position }
+      if @packings.has(said.item) { panic("an item is taken in only once") }
+      @packings[said.item] = position
+      @tracks[said.item] = Track { placed_by: position, seen_by: position }
       @give(said.item, :held(said.author), position)
     }
     :release(to) => @release(said, to, position)
@@ -158,12 +192,36 @@ fn Replay.sight(edit self, said: Statement, position: Size) {
 
 // Empties a container, and fills it with the contents that the statement lists, if any.
 fn Replay.repack(edit self, said: Statement, position: Size) {
+  proved require @statements.get(position) == said and said.act is :seal(_, _) | :open
+  proved require @has_only_listed_contents()
+  claim @has_only_listed_contents()
+  claim every item: Label {
+    is_placed_by(said, item, place_of(old @histories, item), place_of(@histories, item))
+  }
+
+  claim only_adds_moves(old @histories, @histories, @time(position))
+
   // The container comes out of whatever it was in first, so nothing can end up inside itself.
   _ = @check_holder(said.item, said.author, position)
   @give(said.item, :held(said.author), position)
 
-  sealing = @track(said.item).packed_by
-  for content in @statements[sealing].contents() { @unpack(content, sealing, position) }
+  sealing = @packings[said.item]
+  listed = @statements[sealing].contents()
+  spec full = @histories
+  for done, content in listed {
+    invariant only_adds_moves(old @histories, @histories, @time(position))
+    invariant every item: Label {
+      place_of(@histories, item)
+        == if listed[..done].has(item) and place_of(full, item) == :inside(said.item) {
+          place_of(full, said.item)
+        } else {
+          place_of(full, item)
+        }
+    }
+
+    @unpack(content, sealing, position)
+  }
+
   if @statements[sealing].act is :seal(number, _) {
     emptying = Emptying { sealing, opening: position }
     @track(said.item).emptyings.push(emptying)
@@ -171,8 +229,22 @@ fn Replay.repack(edit self, said: Statement, position: Size) {
     @pass_on_doubts(said.item, emptying)
   }
 
-  for content in said.contents() { @pack(content, said, position) }
-  @track(said.item).packed_by = position
+  spec emptied = @histories
+  for done, content in said.contents() {
+    invariant only_adds_moves(old @histories, @histories, @time(position))
+    invariant every item: Label {
+      place_of(@histories, item)
+        == if said.contents()[..done].has(item) {
+          some(Place.inside(said.item))
+        } else {
+          place_of(emptied, item)
+        }
+    }
+
+    @pack(content, said, position)
+  }
+
+  @packings[said.item] = position
 }
 
 fn Replay.pack(edit self, content: Str, said: Statement, position: Size) {
@@ -202,6 +274,13 @@ fn Replay.give(edit self, item: Str, keeper: Keeper, position: Size) {
 }
 
 fn Replay.move(edit self, item: Str, take place: Place, position: Size) {
+  claim every other: Label {
+    place_of(@histories, other)
+      == if other == item { some(place) } else { place_of(old @histories, other) }
+  }
+
+  claim only_adds_moves(old @histories, @histories, @time(position))
+
   move = Move { at: @time(position), place }
   @histories.get_or_insert(item, History.new()).add_move(move)
   @track(item).seen_by = position
@@ -223,7 +302,7 @@ fn Replay.check_holder(edit self, item: Str, person: Str, position: Size) -> Boo
 }
 
 fn Replay.check_seal(edit self, said: Statement, position: Size) {
-  packing = @track(said.item).packed_by
+  packing = @packings[said.item]
   if not is_seal_mismatch(@statements[packing], said) { return }
 
   // To find a seal intact after it came off is to deny that anything has come out since it was put

@@ -1,0 +1,53 @@
+// What one statement does to the place of each item. This is the rule that the replay is proved to
+// follow, and none of it runs.
+import ../label { Label }
+import ./ledger { History, Move, Place, Spot }
+import ./statement { Statement }
+
+pub type Histories = Map<Label, History>
+
+pub spec fn moves_of(histories: Histories, item: Str) -> [Move] {
+  if histories.get(item) is some(history) { history.moves } else { [] }
+}
+
+pub spec fn place_of(histories: Histories, item: Str) -> Place? {
+  moves_of(histories, item).last()?.place
+}
+
+// Only a sealing puts an item in a container. It stays there, whatever is said of the container,
+// until that's opened or sealed again, or a statement handles the item by name.
+pub spec fn is_placed_by(said: Statement, item: Label, before: Place?, after: Place?) -> Bool {
+  in_hand = Place.loose(Spot { room: said.room, keeper: :held(said.author) })
+  match said.act {
+    :intake | :receive(_) => after == if item == said.item { some(in_hand) } else { before }
+    :release(to) if item == said.item => {
+      had_it = before is some(:loose(spot)) and spot.keeper == :held(said.author)
+      after == :loose(Spot { room: said.room, keeper: :released(said.author, to) })
+        or (after == before and not had_it)
+    }
+    :release(_) => after == before
+    :seal(_, contents) if contents.has(item) => after == :inside(said.item)
+    :seal(_, _) | :open => {
+      after
+        == if item == said.item or before == :inside(said.item) { some(in_hand) } else { before }
+    }
+    :sight => match before {
+      some(:loose(spot)) if spot.keeper is :released(_, _) => {
+        after == before or after == :loose(Spot { ..spot, room: said.room })
+      }
+      some(:loose(spot)) if item == said.item and spot.keeper == :held(said.author) =>
+        after == in_hand
+      else => after == before
+    }
+  }
+}
+
+// No move is taken back, and each new one is dated `at`.
+pub spec fn only_adds_moves(before: Histories, after: Histories, at: Moment) -> Bool {
+  every item: Label {
+    moves_of(before, item).is_prefix_of(moves_of(after, item))
+      and every i in moves_of(before, item).size..moves_of(after, item).size {
+        moves_of(after, item)[i].at == at
+      }
+  }
+}
