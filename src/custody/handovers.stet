@@ -14,29 +14,34 @@ fn is_match(release: Statement, receipt: Statement) -> Bool {
     and (release.room == receipt.room or release.at < receipt.at)  // Changing rooms takes time.
 }
 
-spec fn are_two_sides(release: Statement, receipt: Statement) -> Bool {
+pub spec fn are_two_sides(release: Statement, receipt: Statement) -> Bool {
   release.author != receipt.author
     and release.item == receipt.item
     and release.act is :release(to)
     and to == receipt.author
     and receipt.act is :receive(from)
     and from == release.author
+    and release.at - receipt.at <= 15m
+    and receipt.at - release.at <= 24h
+    and if receipt.at <= release.at { release.room == receipt.room }
+}
+
+// A statement is its partner's partner, so none confirms two handovers.
+pub spec fn are_pairs(statements: [Statement], pairs: [Size?]) -> Bool {
+  pairs.size == statements.size and every i in 0..pairs.size {
+    if pairs[i] is some(j) {
+      j < pairs.size
+        and pairs[j] == i
+        and (are_two_sides(statements[i], statements[j])
+          or are_two_sides(statements[j], statements[i]))
+    }
+  }
 }
 
 // For each statement, returns the position of the other side of its handover, if that's confirmed.
 // The closest in time are paired first, so a forgotten statement doesn't shift the later pairs.
 pub fn partners(statements: [Statement]) -> List<Size?> {
-  claim result.size == statements.size
-
-  // A statement is its partner's partner, so none confirms two handovers.
-  claim every i in 0..result.size {
-    if result[i] is some(j) {
-      j < result.size
-        and result[j] == i
-        and (are_two_sides(statements[i], statements[j])
-          or are_two_sides(statements[j], statements[i]))
-    }
-  }
+  claim are_pairs(statements, result)
 
   var found = List<Size?>.filled(statements.size, none)
   for (release, receipt) in candidates(statements) {

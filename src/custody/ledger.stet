@@ -64,5 +64,10 @@ pub fn Doubts.about(self, item: Str) -> [Doubt] {
 }
 
 pub fn Doubts.add(edit self, item: Label, doubt: Doubt) {
+  claim every other: Label {
+    @about(other)
+      == if other == item { (old self).about(item) + [doubt] } else { (old self).about(other) }
+  }
+
   @by_item.get_or_insert(item, []).push(doubt)
 }

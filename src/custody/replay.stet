@@ -3,9 +3,10 @@
 // A statement that contradicts the record is never dropped. The record follows the latest person
 // who says that they have the item, and the contradiction becomes a finding.
 import ../label { Label }
-import ./handovers
+import ./handovers { are_pairs }
+import ./lasting { began_before, doubts_last, has_finding, is_fair_or_found, is_paired_or_found }
 import ./ledger { Doubt, Doubts, Finding, History, Keeper, Ledger, Move, Place, Problem, Spot }
-import ./moving { is_placed_by, moves_of, only_adds_moves, place_of }
+import ./moving { Histories, is_placed_by, moves_of, only_adds_moves, place_of }
 import ./span { end_of_time, Span }
 import ./statement { Statement }
 
@@ -16,10 +17,13 @@ type Replay {
   partners: List<Size?>,
   tracks: Map<Label, Track> = Map(),
   packings: Map<Label, Size> = Map(),  // each item's latest sealing or opening, or else its intake
-  histories: Map<Label, History> = Map(),
+  histories: Histories = Map(),
   doubts: Doubts = Doubts {},
   findings: List<Finding> = [],
 }
+  claim are_pairs(@statements, @partners)
+  claim doubts_last(@statements, @partners, @findings, @doubts)
+  claim every method except [track] { (old @findings).is_prefix_of(@findings) }
 
 // What's known of one item so far.
 type Track {
@@ -39,13 +43,36 @@ data Emptying { sealing: Size, opening: Size }
 // Statements are applied in the order of their turns.
 type Turn = (Moment, Size, Bool)
 
+// Only matching statements are paired, any other release or receipt is a finding, and each finding
+// puts its item in doubt for as long as it's open.
+pub spec fn accounts_for(built: Ledger, statements: [Statement]) -> Bool {
+  are_pairs(statements, built.partners)
+    and (every position, said in statements {
+      is_paired_or_found(said, position, built.partners, built.findings)
+    })
+    and doubts_last(statements, built.partners, built.findings, built.doubts)
+}
+
 // `statements` are in the order that they were posted. None is dated before its item's intake.
 pub fn ledger_of(statements: [Statement]) -> Ledger {
+  claim accounts_for(result, statements)
+
   var replay = Replay { statements, partners: handovers.partners(statements) }
   order = List<Size>
     .filled_by(statements.size, position => position)
     .sorted_by(position => replay.turn(position))
-  for together in order.chunks_by(position => replay.time(position)) {
+  seconds = order.chunks_by(position => replay.time(position))
+  prove every position in 0..statements.size { order.has(position) }
+  prove every position in order {
+    any together in seconds { together.has(position) }
+  }
+
+  for done, together in seconds {
+    invariant replay.statements == statements and replay.has_only_listed_contents()
+    invariant every earlier in seconds[..done] {
+      every position in earlier { replay.has_checked(position) }
+    }
+
     replay.apply_together(together)
   }
 
@@ -106,11 +133,22 @@ spec fn Replay.has_only_listed_contents(self) -> Bool {
   }
 }
 
+spec fn Replay.has_checked(self, position: Int) -> Bool {
+  @statements.get(position) is some(said)
+    and is_paired_or_found(said, position, @partners, @findings)
+}
+
+spec fn Replay.has_checked_holder(self, position: Int, before: Histories) -> Bool {
+  @statements.get(position) is some(said)
+    and is_fair_or_found(said, position, said.item, place_of(before, said.item), @findings)
+}
+
 // Applies the statements of one second. Rooms are checked last, because a witness may post before
 // the holder who has just brought the item in.
 fn Replay.apply_together(edit self, positions: [Size]) {
   proved require @has_only_listed_contents()
   claim @has_only_listed_contents()
+  claim every position in positions { @has_checked(position) }
 
   for position in positions { @apply(position) }
   for position in positions { @check_room(position) }
@@ -130,6 +168,9 @@ fn Replay.apply(edit self, position: Size) {
   }
 
   claim only_adds_moves(old @histories, @histories, @time(position))
+  claim @has_checked(position)
+  claim @statements[position].act is :intake | :sight
+    or @has_checked_holder(position, old @histories)
 
   said = @statements[position]
   if said.act is not :intake { @check_seal(said, position) }
@@ -148,6 +189,9 @@ fn Replay.apply(edit self, position: Size) {
 }
 
 fn Replay.release(edit self, said: Statement, to: Str, position: Size) {
+  proved require @statements.get(position) == said and said.act == :release(to)
+  claim @has_checked(position) and @has_checked_holder(position, old @histories)
+
   had_it = @check_holder(said.item, said.author, position)
   is_confirmed = @partners[position] is not none
   if not is_confirmed { @report(said.item, :unmatched_release, [position]) }
@@ -158,6 +202,9 @@ fn Replay.release(edit self, said: Statement, to: Str, position: Size) {
 }
 
 fn Replay.receive(edit self, said: Statement, from: Str, position: Size) {
+  proved require @statements.get(position) == said and said.act == :receive(from)
+  claim @has_checked(position) and @has_checked_holder(position, old @histories)
+
   was_expected = @place(said.item) is :loose(spot) and spot.keeper == :released(from, said.author)
   if not was_expected {
     if @partners[position] is some(release) {
@@ -172,7 +219,7 @@ fn Replay.receive(edit self, said: Statement, from: Str, position: Size) {
   @give(said.item, :held(said.author), position)
 
   release = @partners[position] else return @report(said.item, :unmatched_receipt, [position])
-  @settle(said.item, Span { from: @time(release), until: said.at })
+  @settle(release, position)
 
   // Up to and including the second of the release, both of them say that they had it.
   released_at = @statements[release].at
@@ -200,6 +247,7 @@ fn Replay.repack(edit self, said: Statement, position: Size) {
   }
 
   claim only_adds_moves(old @histories, @histories, @time(position))
+  claim @has_checked_holder(position, old @histories)
 
   // The container comes out of whatever it was in first, so nothing can end up inside itself.
   _ = @check_holder(said.item, said.author, position)
@@ -210,6 +258,7 @@ fn Replay.repack(edit self, said: Statement, position: Size) {
   spec full = @histories
   for done, content in listed {
     invariant only_adds_moves(old @histories, @histories, @time(position))
+    invariant @has_checked_holder(position, old @histories)
     invariant every item: Label {
       place_of(@histories, item)
         == if listed[..done].has(item) and place_of(full, item) == :inside(said.item) {
@@ -232,6 +281,7 @@ fn Replay.repack(edit self, said: Statement, position: Size) {
   spec emptied = @histories
   for done, content in said.contents() {
     invariant only_adds_moves(old @histories, @histories, @time(position))
+    invariant @has_checked_holder(position, old @histories)
     invariant every item: Label {
       place_of(@histories, item)
         == if said.contents()[..done].has(item) {
@@ -248,6 +298,10 @@ fn Replay.repack(edit self, said: Statement, position: Size) {
 }
 
 fn Replay.pack(edit self, content: Str, said: Statement, position: Size) {
+  claim if said.act is :seal(_, _) {
+    is_fair_or_found(said, position, content, place_of(old @histories, content), @findings)
+  }
+
   _ = @check_holder(content, said.author, position)
   @move(content, :inside(said.item), position)
   @track(content).placed_by = position
