@@ -64,34 +64,124 @@ spec fn is_nested(ledger: Ledger, item: Str, at: Moment, containers: [Label]) ->
   }
 }
 
+// Whether a doubt about the item, or about one of these containers, is in force at this moment.
+pub spec fn is_doubted(
+  ledger: Ledger,
+  item: Str,
+  containers: [Label],
+  at: Moment,
+  only_disputes: Bool,
+) -> Bool {
+  opaque
+  has_doubt_at(ledger.doubts.about(item), at, only_disputes) or any container in containers {
+    has_doubt_at(ledger.doubts.about(container), at, only_disputes)
+  }
+}
+
+spec fn has_doubt_at(doubts: [Doubt], at: Moment, only_disputes: Bool) -> Bool {
+  any doubt in doubts {
+    doubt.span.has(at) and (doubt.is_dispute or not only_disputes)
+  }
+}
+
+// What a period says of each of its moments depends on the ledger alone, and not on the window.
+pub spec fn is_true_at(ledger: Ledger, item: Str, period: Period, at: Moment) -> Bool {
+  is_located(ledger, item, at, period.containers, period.spot)
+    and period.status == due_status(
+      period.spot,
+      is_doubted(ledger, item, period.containers, at, true),
+      is_doubted(ledger, item, period.containers, at, false),
+    )
+}
+
+spec fn due_status(spot: Spot, is_disputed: Bool, is_in_doubt: Bool) -> Status {
+  if spot.keeper is :released(_, _) { return :unaccounted }
+  if is_disputed { :disputed } else if is_in_doubt { :unconfirmed } else { :confirmed }
+}
+
+// The part of a window since the item's intake, which may be empty.
+pub spec fn time_at_court(ledger: Ledger, item: Str, window: Span) -> Span {
+  intake = ledger.histories.get(item)?.moves.first()?.at else window.until
+  from = max(window.from, intake)
+  Span { from, until: max(from, window.until) }
+}
+
 // Covers the part of `window` since the item's intake.
 pub fn timeline_of(ledger: Ledger, item: Str, window: Span) -> Timeline {
   require ledger.histories.has(item)
-  spec start = max(window.from, ledger.histories[item].moves[0].at)
-  claim are_end_to_end(result.periods, start, max(start, window.until))
+  spec covered = time_at_court(ledger, item, window)
+  claim are_end_to_end(result.periods, covered.from, covered.until)
   claim every period in result.periods { is_honest(ledger, item, period) }
   claim every period in result.periods {
     every at: Moment {
-      if period.span.has(at) { is_located(ledger, item, at, period.containers, period.spot) }
+      if period.span.has(at) { is_true_at(ledger, item, period, at) }
     }
+  }
+
+  claim every at: Moment {
+    covered.has(at) == any period in result.periods { period.span.has(at) }
+  }
+
+  claim every doubt in ledger.doubts.about(item) {
+    if doubt.span.overlaps(covered) { result.findings.has(doubt.finding) }
   }
 
   var timeline = Timeline {}, from = max(window.from, history_of(ledger, item).moves[0].at)
   while from < window.until {
-    invariant start <= from <= max(start, window.until)
-    invariant are_end_to_end(timeline.periods, start, from)
-
-    stay = first_stay(ledger, item, Span { from, until: window.until })
-    period = first_period(stay)
-    for doubt in stay.doubts {
-      if doubt.span.has(from) { timeline.findings.add(doubt.finding) }
+    invariant covered.from <= from <= covered.until
+    invariant are_end_to_end(timeline.periods, covered.from, from)
+    invariant every at: Moment {
+      (covered.from <= at < from) == any done in timeline.periods { done.span.has(at) }
     }
 
+    invariant every doubt in ledger.doubts.about(item) {
+      if doubt.span.overlaps(Span { ..covered, until: from }) {
+        timeline.findings.has(doubt.finding)
+      }
+    }
+
+    period = next_period(ledger, item, Span { from, until: window.until }, edit timeline.findings)
     from = period.span.until
     add_period(edit timeline.periods, period)
   }
 
   timeline
+}
+
+// The period that `window` begins with. Adds the findings that affect it.
+fn next_period(ledger: Ledger, item: Str, window: Span, edit findings: Set<Size>) -> Period {
+  require window.from < window.until
+  claim window.from == result.span.from and window.from < result.span.until <= window.until
+  claim is_honest(ledger, item, result)
+  claim every at: Moment {
+    if result.span.has(at) { is_true_at(ledger, item, result, at) }
+  }
+
+  claim every finding in old findings { findings.has(finding) }
+  claim every doubt in ledger.doubts.about(item) {
+    if doubt.span.overlaps(result.span) { findings.has(doubt.finding) }
+  }
+
+  stay = first_stay(ledger, item, window)
+  for done, doubt in stay.doubts {
+    invariant every seen in stay.doubts[..done] {
+      if seen.span.has(window.from) { findings.has(seen.finding) }
+    }
+
+    if doubt.span.has(window.from) { findings.add(doubt.finding) }
+  }
+
+  period = first_period(stay)
+  prove every at: Moment {
+    every only_disputes: Bool {
+      if stay.span.has(at) {
+        has_doubt_at(stay.doubts, at, only_disputes)
+          == is_doubted(ledger, item, stay.containers, at, only_disputes)
+      }
+    }
+  }
+
+  period
 }
 
 // An item that's in a box is reported just where the box is, and with the same holder.
@@ -126,6 +216,11 @@ spec fn has_doubts_of(doubts: [Doubt], ledger: Ledger, item: Str, span: Span) ->
   every doubt in ledger.doubts.about(item) { are_apart(doubt.span, span) or doubts.has(doubt) }
 }
 
+spec fn is_about(ledger: Ledger, item: Str, containers: [Label], doubt: Doubt) -> Bool {
+  ledger.doubts.about(item).has(doubt)
+    or any container in containers { ledger.doubts.about(container).has(doubt) }
+}
+
 fn first_stay(ledger: Ledger, item: Str, window: Span) -> Stay {
   require window.from < window.until
   claim window.from == result.span.from and window.from < result.span.until <= window.until
@@ -138,6 +233,8 @@ fn first_stay(ledger: Ledger, item: Str, window: Span) -> Stay {
     if result.span.has(at) { is_located(ledger, item, at, result.containers, result.spot) }
   }
 
+  claim every doubt in result.doubts { is_about(ledger, item, result.containers, doubt) }
+
   var span = window, containers = List<Label>(), doubts = List<Doubt>()
   loop {
     invariant window.from == span.from and window.from < span.until <= window.until
@@ -149,6 +246,8 @@ fn first_stay(ledger: Ledger, item: Str, window: Span) -> Stay {
     invariant every at: Moment {
       if span.has(at) { is_nested(ledger, item, at, containers) }
     }
+
+    invariant every doubt in doubts { is_about(ledger, item, containers, doubt) }
 
     outer = containers.last() else item
     history = history_of(ledger, outer)
@@ -168,6 +267,21 @@ fn first_period(stay: Stay) -> Period {
   claim stay.span.from == result.span.from and stay.span.from < result.span.until <= stay.span.until
   claim if result.status is :confirmed {
     every doubt in stay.doubts { are_apart(doubt.span, result.span) }
+  }
+
+  claim result.containers == stay.containers and result.spot == stay.spot
+  claim every doubt in stay.doubts {
+    if doubt.span.overlaps(result.span) { doubt.span.has(stay.span.from) }
+  }
+
+  claim every at: Moment {
+    if result.span.has(at) {
+      result.status == due_status(
+        stay.spot,
+        has_doubt_at(stay.doubts, at, true),
+        has_doubt_at(stay.doubts, at, false),
+      )
+    }
   }
 
   var span = stay.span
