@@ -6,7 +6,12 @@ import ./label { Label }
 import ./state { State }
 
 // A position in the ledger is one in both `ids` and `statements`.
-pub data Dossier { ids: List<Text>, statements: List<Statement>, ledger: Ledger }
+pub type Dossier {
+  pub readonly ids: List<Text>,
+  pub readonly statements: List<Statement>,
+  pub readonly ledger: Ledger,
+}
+  claim replay.accounts_for(@ledger, @statements)
 
 pub fn of_court(state: State) -> Dossier {
   replayed(state.statements.all().keys(), state.statements.all().values())

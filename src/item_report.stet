@@ -1,8 +1,10 @@
 // One item's timeline, with the statements that it rests on.
 import json { Json }
-import ./custody/span { Span }
+import ./custody/lasting { is_open, unmatched_stays_open, was_handed_over }
+import ./custody/ledger { Ledger }
+import ./custody/span { end_of_time, Span }
 import ./custody/statement { Statement }
-import ./custody/timeline { Period, timeline_of }
+import ./custody/timeline { is_doubted, is_true_at, Period, time_at_court, timeline_of }
 import ./dossier { Dossier }
 import ./label { Label }
 import ./replies { FindingReply, PeriodReply, StatementReply }
@@ -17,8 +19,74 @@ pub data ItemReport {
 
 pub ItemReport is Json
 
+spec fn is_held_beyond_doubt(ledger: Ledger, item: Label, period: Period) -> Bool {
+  period.spot.keeper is :held(_) and every at: Moment {
+    if period.span.has(at) {
+      not is_doubted(ledger, item, period.containers, at, only_disputes: false)
+    }
+  }
+}
+
 pub fn of(dossier: Dossier, item: Label, window: Span) -> ItemReport {
+  spec ledger = dossier.ledger
+  spec covered = time_at_court(ledger, item, window)
+
+  // Custody is unbroken just if someone held the item at every moment, with no doubt about it or
+  // about any container that it was in.
+  claim if timeline_of(ledger, item, window) returns timeline {
+    replies.shows_periods(result.periods, timeline.periods)
+      and result.unbroken
+        == (covered.from < covered.until
+          and every period in timeline.periods { is_held_beyond_doubt(ledger, item, period) })
+  }
+
+  // A finding that's open at any moment of the window breaks custody, and all of its sides show.
+  claim every finding in ledger.findings {
+    every at: Moment {
+      if finding.item == item
+          and covered.has(at)
+          and is_open(dossier.statements, ledger.partners, finding, at) {
+        not result.unbroken and replies.shows_all_sides(result.statements, dossier, finding)
+      }
+    }
+  }
+
+  // One person's word is never enough. After a release or a receipt that nobody confirms, custody
+  // can only be unbroken from a later handover on.
+  claim every position, said in dossier.statements {
+    if result.unbroken
+        and said.item == item
+        and said.act is :release(_) | :receive(_)
+        and said.at < window.until <= end_of_time
+        and ledger.partners[position] is none {
+      was_handed_over(dossier.statements, ledger.partners, item, after: said.at, by: covered.from)
+    }
+  } by {
+    unmatched_stays_open(
+      dossier.statements,
+      ledger.partners,
+      ledger.findings,
+      position,
+      max(said.at, covered.from),
+    )
+  }
+
   timeline = timeline_of(dossier.ledger, item, window)
+  prove every period in timeline.periods {
+    (period.status is :confirmed) == is_held_beyond_doubt(ledger, item, period)
+  } by {
+    prove is_true_at(ledger, item, period, period.span.from)
+  }
+
+  prove every i, finding in ledger.findings {
+    every at: Moment {
+      if finding.item == item
+          and covered.has(at)
+          and is_open(dossier.statements, ledger.partners, finding, at) {
+        timeline.findings.has(i) and not timeline.is_unbroken()
+      }
+    }
+  }
 
   // The item may come out of a container just as the window begins.
   second_before = Span { from: window.from - 1s, until: window.from }

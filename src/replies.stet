@@ -2,7 +2,7 @@
 import json { Json }
 import time { Timestamp }
 import ./custody/statement { SealFound, Statement }
-import ./custody/ledger { Problem }
+import ./custody/ledger { Finding, Problem }
 import ./custody/timeline { Period, Status }
 import ./dossier { Dossier }
 import ./label { Label }
@@ -75,20 +75,42 @@ pub fn finding_replies(dossier: Dossier, findings: Set<Size>) -> List<FindingRep
   })
 }
 
+pub spec fn shows_all_sides(shown: [StatementReply], dossier: Dossier, finding: Finding) -> Bool {
+  every position in finding.statements {
+    any reply in shown { dossier.ids.get(position) == reply.id }
+  }
+}
+
 // The statements that these findings cite, and any others, each once and the earliest first.
 pub fn cited_statements(
   dossier: Dossier,
   findings: Set<Size>,
   others: [Size] = [],
 ) -> List<StatementReply> {
+  claim every i in findings {
+    dossier.ledger.findings.get(i) is some(finding) and shows_all_sides(result, dossier, finding)
+  }
+
   var positions = Set.of(others)
-  for i in findings { positions.extend(dossier.ledger.findings[i].statements) }
-  positions.keys()
-    .sorted_by(position => (dossier.statements[position].at, position))
-    .map(position => {
-      partner = dossier.ledger.partners[position].map(other => dossier.ids[other])
-      statement_reply(dossier.ids[position], dossier.statements[position], partner)
-    })
+  for i in findings {
+    invariant every done in findings {
+      _rest.has(done)
+        or (dossier.ledger.findings.get(done) is some(finding)
+          and every position in finding.statements { positions.has(position) })
+    }
+
+    positions.extend(dossier.ledger.findings[i].statements)
+  }
+
+  in_order = positions.keys().sorted_by(position => (dossier.statements[position].at, position))
+  shown = in_order.map(position => {
+    partner = dossier.ledger.partners[position].map(other => dossier.ids[other])
+    statement_reply(dossier.ids[position], dossier.statements[position], partner)
+  })
+
+  prove every position in positions { in_order.has(position) }
+  prove every i, position in in_order { dossier.ids.get(position) == shown[i].id }
+  shown
 }
 
 // A period has a holder and a room, or else the three fields after those.
@@ -104,7 +126,25 @@ pub data PeriodReply {
   containers: List<Label>,
 }
 
+pub spec fn shows_periods(shown: [PeriodReply], periods: [Period]) -> Bool {
+  shown.size == periods.size and every i in 0..shown.size { shows_period(shown[i], periods[i]) }
+}
+
+spec fn shows_period(reply: PeriodReply, period: Period) -> Bool {
+  reply.from == Timestamp.of(period.span.from)
+    and reply.until == Timestamp.of(period.span.until)
+    and reply.status == period.status
+    and reply.containers == period.containers
+    and match period.spot.keeper {
+      :held(by) => reply.holder == by and reply.room == period.spot.room
+      :released(_, _) =>
+        reply.holder is none and reply.room is none and reply.last_seen_in == period.spot.room
+    }
+}
+
 pub fn period_reply(period: Period) -> PeriodReply {
+  claim shows_period(result, period)
+
   reply = PeriodReply {
     from: Timestamp.of(period.span.from),
     until: Timestamp.of(period.span.until),

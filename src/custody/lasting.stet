@@ -109,6 +109,41 @@ pub spec fn began_before(
       and receipt.at < at)
 }
 
+// Whether the item was received in a confirmed handover after one moment, and by another.
+pub spec fn was_handed_over(
+  statements: [Statement],
+  partners: [Size?],
+  item: Str,
+  after: Moment,
+  by: Moment,
+) -> Bool {
+  any position, receipt in statements {
+    receipt.item == item
+      and receipt.act is :receive(_)
+      and partners.get(position) is some(some(_))
+      and after < receipt.at <= by
+  }
+}
+
+pub proof fn unmatched_stays_open(
+  statements: [Statement],
+  partners: [Size?],
+  findings: [Finding],
+  position: Int,
+  at: Moment,
+) {
+  require 0 <= position < statements.size == partners.size and partners[position] is none
+
+  spec said = statements[position]
+
+  require said.act is :release(_) | :receive(_) and said.at <= at < end_of_time
+  require is_paired_or_found(said, position, partners, findings)
+
+  claim was_handed_over(statements, partners, said.item, said.at, at) or any finding in findings {
+    finding.item == said.item and is_open(statements, partners, finding, at)
+  }
+}
+
 // If a statement has someone handle an item that's sealed up, or that the record gives to someone
 // else, then that's found to be a conflict. `place` is where the item was just before.
 pub spec fn is_fair_or_found(
