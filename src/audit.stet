@@ -1,8 +1,9 @@
 // All that's wrong in the court's records, and how much time it comes to.
 import json { Json }
+import ./custody/ledger { Ledger }
 import ./custody/span { Span }
-import ./custody/timeline { timeline_of }
-import ./custody/totals { Totals }
+import ./custody/timeline { Status, time_at_court, timeline_of }
+import ./custody/totals { each_second_has_one_status, seconds_with, Totals }
 import ./dossier { Dossier }
 import ./label { Label }
 import ./replies { FindingReply, StatementReply }
@@ -22,10 +23,49 @@ pub Audit is Json
 
 pub data ExhibitTotals { item: Label, seconds: Totals }
 
+// How long an item's own timeline has this status.
+spec fn seconds_of(ledger: Ledger, item: Label, window: Span, status: Status) -> Int {
+  seconds_with(timeline_of(ledger, item, window).periods, status)
+}
+
+spec fn seconds_at_court(ledger: Ledger, item: Label, window: Span) -> Int {
+  span = time_at_court(ledger, item, window)
+  span.until.seconds() - span.from.seconds()
+}
+
 pub fn of(dossier: Dossier, window: Span, is_exhibit: fn(Label) -> Bool) -> Audit {
+  spec ledger = dossier.ledger
+
+  // Each total is that of the exhibits' own timelines.
+  claim every status: Status {
+    result.seconds.under(status) == ledger.histories.keys()
+      .sum(item => if is_exhibit(item) { seconds_of(ledger, item, window, status) } else { 0 })
+  }
+
+  // No second of any exhibit's time is left out, or counted twice.
+  claim result.seconds.in_all() == ledger.histories.keys()
+    .sum(item => if is_exhibit(item) { seconds_at_court(ledger, item, window) } else { 0 })
+
   var audit = Audit {}, findings = Set<Size>()
-  for item in dossier.ledger.histories.keys().sorted() {
+  items = dossier.ledger.histories.keys().sorted()
+  for done, item in items {
+    invariant every status: Status {
+      audit.seconds.under(status) == items[..done].sum(it => if is_exhibit(it) {
+        seconds_of(ledger, it, window, status)
+      } else {
+        0
+      })
+    }
+
+    invariant audit.seconds.in_all() == items[..done].sum(it => if is_exhibit(it) {
+      seconds_at_court(ledger, it, window)
+    } else {
+      0
+    })
+
     timeline = timeline_of(dossier.ledger, item, window)
+    spec covered = time_at_court(ledger, item, window)
+    proof each_second_has_one_status(timeline.periods, covered.from, covered.until)
     findings.add_all(timeline.findings)
     if timeline.periods.is_empty() or not is_exhibit(item) { continue }
 

@@ -20,7 +20,7 @@ pub fn Timeline.is_unbroken(self) -> Bool {
 }
 
 // The periods fill exactly this time, with no gap and no overlap.
-spec fn are_end_to_end(periods: [Period], from: Moment, until: Moment) -> Bool {
+pub spec fn are_end_to_end(periods: [Period], from: Moment, until: Moment) -> Bool {
   if periods.size == 0 { return from == until }
   periods[0].span.from == from
     and periods[periods.size - 1].span.until == until

@@ -1,5 +1,5 @@
 // Adds up how long periods of each status lasted.
-import ./timeline { Period, Status }
+import ./timeline { are_end_to_end, Period, Status }
 
 // In seconds.
 pub data Totals {
@@ -9,7 +9,18 @@ pub data Totals {
   unaccounted: Int = 0,
 }
 
-spec fn seconds_with(periods: [Period], status: Status) -> Int {
+pub spec fn Totals.under(self, status: Status) -> Int {
+  match status {
+    :confirmed => @confirmed
+    :unconfirmed => @unconfirmed
+    :disputed => @disputed
+    :unaccounted => @unaccounted
+  }
+}
+
+pub spec fn Totals.in_all(self) -> Int { @confirmed + @unconfirmed + @disputed + @unaccounted }
+
+pub spec fn seconds_with(periods: [Period], status: Status) -> Int {
   periods.sum(period => if period.status == status {
     period.span.until.seconds() - period.span.from.seconds()
   } else {
@@ -31,5 +42,18 @@ pub fn Totals.add(edit self, periods: [Period]) {
       :disputed => @disputed += seconds
       :unaccounted => @unaccounted += seconds
     }
+  }
+}
+
+pub proof fn each_second_has_one_status(periods: [Period], from: Moment, until: Moment) {
+  require are_end_to_end(periods, from, until)
+  claim seconds_with(periods, :confirmed)
+      + seconds_with(periods, :unconfirmed)
+      + seconds_with(periods, :disputed)
+      + seconds_with(periods, :unaccounted)
+    == until.seconds() - from.seconds()
+
+  if periods.last() is some(last) {
+    each_second_has_one_status(periods[..periods.size - 1], from, last.span.from)
   }
 }
