@@ -1,10 +1,11 @@
 // What was in a room, including all that was inside containers there.
 import json { Json }
-import ./custody/span { Span }
+import ./custody/span { covers, Span }
 import ./custody/timeline { Period, timeline_of }
 import ./dossier { Dossier }
 import ./label { Label }
 import ./replies { FindingReply, PeriodReply, StatementReply }
+import ./custody/ledger { Doubt }
 
 // `items` are those that someone held in the room. The `uncertain` ones may have been there: they
 // were last seen in it, or one side of a dispute puts them in it.
@@ -20,12 +21,79 @@ pub Inventory is Json
 
 pub data Entry { item: Label, periods: List<PeriodReply> }
 
+spec fn held_in(periods: [Period], room: Label) -> [Period] {
+  periods.filter(period => period.spot.room == room and period.spot.keeper is :held(_))
+}
+
+// Whether an item that nobody holds in the room was last seen there, or a dispute puts it there.
+spec fn may_be_in(dossier: Dossier, item: Label, period: Period, room: Label, at: Moment) -> Bool {
+  period.span.has(at)
+    and if period.spot.room == room {
+      period.spot.keeper is :released(_, _)
+    } else {
+      any affected in [item] + period.containers {
+        has_dispute_in(dossier, dossier.ledger.doubts.about(affected), room, at)
+      }
+    }
+}
+
+spec fn has_dispute_in(dossier: Dossier, doubts: [Doubt], room: Label, at: Moment) -> Bool {
+  any doubt in doubts {
+    doubt.span.has(at) and has_side_in(dossier, doubt.finding, room)
+  }
+}
+
+spec fn has_side_in(dossier: Dossier, finding: Int, room: Label) -> Bool {
+  dossier.ledger.findings.get(finding) is some(found)
+    and found.problem.is_dispute
+    and any position in found.statements { dossier.statements.get(position)?.room == room }
+}
+
+spec fn is_uncertain(dossier: Dossier, item: Label, periods: [Period], room: Label) -> Bool {
+  any period in periods {
+    any at: Moment { may_be_in(dossier, item, period, room, at) }
+  }
+}
+
+spec fn lists(entries: [Entry], item: Label) -> Bool {
+  any entry in entries { entry.item == item }
+}
+
+// Each list has an item just if its own timeline puts it there.
+spec fn is_listed_rightly(
+  dossier: Dossier,
+  item: Label,
+  room: Label,
+  window: Span,
+  items: [Entry],
+  uncertain: [Entry],
+) -> Bool {
+  if timeline_of(dossier.ledger, item, window) returns timeline {
+    lists(items, item) == (held_in(timeline.periods, room).size > 0)
+      and lists(uncertain, item) == is_uncertain(dossier, item, timeline.periods, room)
+  }
+}
+
 pub fn of(dossier: Dossier, room: Label, window: Span) -> Inventory {
+  claim every item, _ in dossier.ledger.histories {
+    is_listed_rightly(dossier, item, room, window, result.items, result.uncertain)
+  }
+
+  claim every entry in result.items + result.uncertain { dossier.ledger.histories.has(entry.item) }
+
   var items = List<Entry>(), uncertain = List<Entry>(), findings = Set<Size>()
-  for item in dossier.ledger.histories.keys().sorted() {
+  known = dossier.ledger.histories.keys().sorted()
+  for done, item in known {
+    invariant every earlier in known[..done] {
+      is_listed_rightly(dossier, earlier, room, window, items, uncertain)
+    }
+
+    invariant every entry in items { known[..done].has(entry.item) }
+    invariant every entry in uncertain { known[..done].has(entry.item) }
+
     periods = timeline_of(dossier.ledger, item, window).periods
     here = periods.filter(period => period.spot.room == room and period.spot.keeper is :held(_))
-    perhaps = periods.flat_map(period => uncertain_parts(dossier, item, period, room))
+    perhaps = uncertain_periods(dossier, item, periods, room)
     for period in here + perhaps {
       findings.add_all(timeline_of(dossier.ledger, item, period.span).findings)
     }
@@ -47,25 +115,64 @@ fn entry_of(item: Label, periods: [Period]) -> Entry {
   Entry { item, periods: periods.map(period => replies.period_reply(period)) }
 }
 
-// One disputed period may be made of several disputes, and only some of them about this room.
-fn uncertain_parts(dossier: Dossier, item: Label, period: Period, room: Label) -> List<Period> {
-  if period.spot.room == room {
-    return if period.spot.keeper is :held(_) { [] } else { [period] }
+fn uncertain_periods(
+  dossier: Dossier,
+  item: Label,
+  periods: [Period],
+  room: Label,
+) -> List<Period> {
+  claim (result.size > 0) == is_uncertain(dossier, item, periods, room)
+
+  var found = List<Period>()
+  for done, period in periods {
+    invariant (found.size > 0) == is_uncertain(dossier, item, periods[..done], room)
+
+    parts = uncertain_parts(dossier, item, period, room)
+    prove if parts.first() is some(part) { may_be_in(dossier, item, period, room, part.from) }
+    found += parts.map(span => Period { ..period, span })
   }
 
-  var disputes = List<Span>()
-  for affected in [item] + period.containers {
-    for doubt in dossier.ledger.doubts.about(affected) {
-      if doubt.span.overlaps(period.span) and is_dispute_about(dossier, doubt.finding, room) {
-        disputes.push(doubt.span)
+  found
+}
+
+// One disputed period may be made of several disputes, and only some of them about this room.
+fn uncertain_parts(dossier: Dossier, item: Label, period: Period, room: Label) -> List<Span> {
+  claim every at: Moment {
+    covers(result, at) == may_be_in(dossier, item, period, room, at)
+  }
+
+  claim every part in result { part.from < part.until }
+
+  var reasons = List<Span>()
+  if period.spot.room != room {
+    reasons = disputes_in(dossier, [item] + period.containers, room, period.span)
+  } else if period.spot.keeper is :released(_, _) {
+    reasons.push(period.span)
+  }
+
+  period.span.parts_in(reasons)
+}
+
+// When any of these items is in a dispute about the room, during `span`.
+fn disputes_in(dossier: Dossier, items: [Label], room: Label, span: Span) -> List<Span> {
+  claim every at: Moment {
+    if span.has(at) {
+      covers(result, at) == any item in items {
+        has_dispute_in(dossier, dossier.ledger.doubts.about(item), room, at)
       }
     }
   }
 
-  period.span.parts_in(disputes).map(span => Period { ..period, span })
+  items.flat_map(item => {
+    dossier.ledger.doubts.about(item)
+      .filter(doubt => doubt.span.overlaps(span) and is_dispute_about(dossier, doubt.finding, room))
+      .map(doubt => doubt.span)
+  })
 }
 
 fn is_dispute_about(dossier: Dossier, finding: Size, room: Label) -> Bool {
+  claim result == has_side_in(dossier, finding, room)
+
   found = dossier.ledger.findings[finding]
   found.problem.is_dispute
     and found.statements.any(position => dossier.statements[position].room == room)

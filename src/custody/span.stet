@@ -21,6 +21,7 @@ pub spec fn covers(spans: [Span], at: Moment) -> Bool {
 // The parts of this span that any of the others cover, in order, and each as long as it can be.
 pub fn Span.parts_in(self, others: [Span]) -> List<Span> {
   claim every at: Moment { covers(result, at) == (@has(at) and covers(others, at)) }
+  claim every part in result { part.from < part.until }
 
   in_order = others.sorted_by(span => span.from)
   var parts = List<Span>()
