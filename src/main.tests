@@ -2,9 +2,15 @@
 // after 09:00 UTC on 2027-03-01.
 import json
 import tasks
+import time
 import server/access_test { Customer }
 import server/request_search
 import server/scenarios { Reply, TestClient, anonymous, as_user, kill, start, wait }
+import ./custody/courts { minute, name_of, split_courts }
+import ./custody/replay { ledger_of }
+import ./custody/span { Span }
+import ./custody/statement { Statement }
+import ./custody/timeline { timeline_of }
 
 fn with_server(scene: fn()) {
   scenarios.run(main, settings: ["ADMIN_NAME=root", "ADMIN_PASSWORD=root password"], scene)
@@ -431,5 +437,61 @@ test "a dispute makes an item uncertain in a room only while it lasts" with scen
     annex = clerk.get("/rooms/annex/inventory?date=2027-02-28")
     expect items_in(annex, "uncertain") == ["bag", "knife"]
     expect annex.text_at("uncertain.1.periods.0.from") == yesterday("12:00")
+  })
+}
+
+fn post_statement(custodian: TestClient, said: Statement) -> Reply {
+  body = json.object().put("item", said.item).put("room", said.room).put("at", time.format(said.at))
+  whole = match said.act {
+    :intake => return take_in(custodian, said.item, "container", time.format(said.at), said.room)
+    :release(to) => body.put("type", "release").put("to", to)
+    :receive(from) => body.put("type", "receive").put("from", from)
+    :seal(number, contents) =>
+      body.put("type", "seal").put("seal", number).put("contents", contents)
+    :open => body.put("type", "open").put("seal", "{said.seal_found else :broken}")
+    :sight => body.put("type", "sight")
+  }
+
+  custodian.post("/statements", whole.finish())
+}
+
+test "the server takes both of two stories, and reports what they add up to" (seed: u64)
+    with scenarios {
+  set_time_limit(5m)
+  with_server(() => {
+    Court { ann, bo, clerk, .. } = new_court()
+    cy = appointed("cy", "custodian")
+    var posted = List<Statement>()
+    for told in split_courts(seed, 4)[3] {
+      said = Statement { ..told, recorded_at: told.at }
+      author = match said.author {
+        "ann" => ann
+        "bo" => bo
+        else => cy
+      }
+
+      expect post_statement(author, said).status() == if posted.has(said) { 409 } else { 201 }
+      posted.push_unique(said)
+    }
+
+    kill()
+    start([])
+    (built, hour) = (ledger_of(posted), Span { from: minute(0), until: minute(60) })
+    for thing in 0..4 {
+      item = name_of(thing)
+      expect clerk.get("/items/{item}").int_at("statements.size")
+        == posted.count(said => said.item == item or said.contents().has(item))
+
+      expected = timeline_of(built, item, hour)
+      report = clerk.get("/items/{item}/timeline?until={yesterday("09:00")}")
+      expect report.json_at("unbroken") == "{expected.is_unbroken()}"
+      expect report.int_at("findings.size") == expected.findings.size
+      expect report.int_at("periods.size") == expected.periods.size
+      for i, period in expected.periods {
+        expect time.parse(report.text_at("periods.{i}.from")) == period.span.from
+        expect report.text_at("periods.{i}.status") == period.status.name
+        expect report.json_at("periods.{i}.containers") == json.encode(period.containers)
+      }
+    }
   })
 }

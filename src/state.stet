@@ -51,6 +51,10 @@ pub fn State.statement(self, id: Str) -> Statement {
   @statements.get(id) else panic("the id came from the table")
 }
 
+fn State.had_item(self, id: Label, at: Moment) -> Bool {
+  @items.get(id) is some(item) and item.taken_in <= at
+}
+
 pub State is saved_state.Stored {
   keeps_members = true
 
@@ -88,5 +92,17 @@ pub State is saved_state.Stored {
     statements_stay = statements.all_old_rows(before.statements, _ => false)
     kept_statements_stay = tx.keeps_rule("no statement is changed or removed", statements_stay)
     proved require kept_statements_stay
+
+    // The replay panics at a statement about an item that has had no intake, and as statements are
+    // never removed, one such would stop every inventory and audit for good.
+    items_known = statements.all_changes(before.statements, (_, _, now) => {
+      said = now else return true
+      after.had_item(said.item, said.at)
+        and said.contents().all(content => after.had_item(content, said.at))
+    })
+
+    kept_items_known =
+      tx.keeps_rule("a statement names only items that had been taken in", items_known)
+    proved require kept_items_known
   }
 }

@@ -64,3 +64,12 @@ test "no statement is changed or removed" {
   expect not is_allowed(name, state => state.statements.put("1", moved))
   expect not is_allowed(name, state => state.statements.remove("1"))
 }
+
+test "a statement names only items that had been taken in" {
+  said = each(
+    Statement { ..sighting("ann"), item: "spoon" },
+    Statement { ..sighting("ann"), at: Moment.epoch() - 1s },
+    Statement { ..sighting("ann"), act: :seal("S1", ["spoon"]) },
+  )
+  expect not is_allowed("ann", state => state.statements.put("2", said))
+}
