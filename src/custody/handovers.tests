@@ -40,3 +40,8 @@ test "one receipt confirms only one release" {
   twice = story([release, "10:01 bo receive knife vault ann", "10:05 ann release knife vault bo"])
   expect partners(twice) == [1, 0, none]
 }
+
+test "a statement about another room doesn't come between the two sides of a handover" {
+  said = story([release, "10:00 ann release knife lab bo", "10:00 bo receive knife vault ann"])
+  expect partners(said) == [2, none, 0]
+}

@@ -6,7 +6,7 @@ import ../label { Label }
 import ./handovers { are_pairs }
 import ./lasting { began_before, doubts_last, has_finding, is_fair_or_found, is_paired_or_found }
 import ./ledger { Doubt, Doubts, Finding, History, Keeper, Ledger, Move, Place, Problem, Spot }
-import ./moving { Histories, is_placed_by, moves_of, only_adds_moves, place_of }
+import ./moving { Histories, is_placed_by, only_adds_moves, place_of }
 import ./span { end_of_time, Span }
 import ./statement { Statement }
 

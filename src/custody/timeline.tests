@@ -411,3 +411,49 @@ test "a box's doubts reach an item that had already come out of the bag that the
   ]
   expect periods("knife", lines).last() == "11:00 disputed bo lab"
 }
+
+test "opening a box is a claim to what it listed, even if that had turned up elsewhere" {
+  lines = there_and_back() + [
+    "08:30 ann seal box vault S1 knife",
+    "09:00 bo receive knife lab ann",
+    "09:30 ann open box vault S1",
+    "15:00 ann release knife vault di",
+  ]
+  expect periods("knife", lines)[3..] == ["10:00 disputed cy lab", "11:00 disputed bo lab"]
+}
+
+test "an item that's seen away from its box conflicts with the sealing and the box's last move" {
+  lines: List<Str> = [
+    "09:00 ann seal box vault S1 knife",
+    "10:00 ann sight box lab",
+    "11:00 bo sight knife vault",
+  ]
+  expect findings("knife", lines) == ["two_rooms: 09:00 ann, 10:00 ann, 11:00 bo"]
+}
+
+test "an old seal that's found intact disputes an item from the first time that it came out" {
+  lines: List<Str> = [
+    "09:00 ann seal box vault S1 knife",
+    "10:00 ann open box vault S1",
+    "11:00 ann seal box vault S2 knife",
+    "12:00 ann open box vault S2",
+    "13:00 bo sight box vault S1",
+  ]
+  expect periods("knife", lines)[2] == "10:00 disputed ann vault"
+  expect findings("knife", lines) == ["seal_mismatch: 09:00 ann, 10:00 ann, 12:00 ann, 13:00 bo"]
+}
+
+test "a dispute about a box spares what left a bag before the bag went in" {
+  lines: List<Str> = [
+    "08:10 bo receive box vault ann",
+    "08:20 ann seal bag vault S1 glove",
+    "08:30 ann open bag vault S1",
+    "09:00 ann release bag vault bo",
+    "09:00 bo receive bag vault ann",
+    "10:00 bo seal box vault S2 bag",
+    "11:00 bo open box vault S2",
+    "12:00 ann release box vault cy",
+  ]
+  expect periods("bag", lines).last() == "11:00 disputed bo vault"
+  expect timeline_after("glove", lines).is_unbroken()
+}
