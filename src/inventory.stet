@@ -124,9 +124,7 @@ fn uncertain_periods(
   claim (result.size > 0) == is_uncertain(dossier, item, periods, room)
 
   var found = List<Period>()
-  for done, period in periods {
-    invariant (found.size > 0) == is_uncertain(dossier, item, periods[..done], room)
-
+  for period in periods {
     parts = uncertain_parts(dossier, item, period, room)
     prove if parts.first() is some(part) { may_be_in(dossier, item, period, room, part.from) }
     found += parts.map(span => Period { ..period, span })

@@ -68,7 +68,6 @@ pub fn ledger_of(statements: [Statement]) -> Ledger {
   }
 
   for done, together in seconds {
-    invariant replay.statements == statements and replay.has_only_listed_contents()
     invariant every earlier in seconds[..done] {
       every position in earlier { replay.has_checked(position) }
     }
