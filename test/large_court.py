@@ -56,6 +56,7 @@ def report(path):
 
 def for_each(values, action):
     list(pool.map(action, values))
+    connections.own.close()  # The server drops a connection that has been idle for long.
 
 
 def at(second):
