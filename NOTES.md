@@ -3,9 +3,10 @@
 ## Open questions
 
 - **What makes two statements match?** The spec doesn't say. Here they name the same item and each other, and the receipt is dated from 15 minutes before the release to 24 hours after it. They name the same room, unless the receipt is later. There's no grace period: even in a confirmed handover, a gap between the two times is unaccounted and an overlap is disputed.
-- **When does a doubt end?** Here it ends at the item's next confirmed handover, so that its holder can't end one just by saying that all is well.
+- **When does a doubt end?** Here it ends at the item's next confirmed handover, so that its holder can't end one just by saying that all is well. An item that turns up outside its sealed box can't be cleared until someone says that they opened that box, so if the box is lost, it stays disputed.
 - **Should there be a deadline for posting?** There's none. So a backdated statement can explain away a finding, as when a holder adds that they had moved the item. Each statement shows its `recorded_at`.
 - **If an item turns up outside its sealed box, is the rest of the box in doubt?** Here only that item is.
+- **If a seal is found intact after its opening, is what came out in doubt?** Here it is, since the opening may not have happened. So someone who reads the number off a cut seal, and doesn't say `"broken"`, disputes all that the container held.
 - **Can a mistaken statement be withdrawn, and can an exhibit leave the court?** The spec has no statement for either, so neither is possible.
 - **Who checks that two accounts are two people?** The admin has to, before giving out roles. A forgotten password can't be reset, since whoever reset it could then speak for that person.
 
@@ -31,6 +32,7 @@
 - Finding a seal intact after the second in which it came off is a seal mismatch from that sealing on, so it disputes all that has come out since.
 - Sealing a container that's already sealed is a seal mismatch. To add or remove an item, open the container and seal it again.
 - A released item stays unaccounted for even if it's sighted or disputed. A sighting only changes where it was last seen.
+- An inventory has an item as uncertain because of a dispute only while a dispute with a side in that room lasts.
 - An audit's totals count exhibits, and not containers. Its findings cover both.
 - Reports end with the current second, and a window that's wholly in the future is refused.
 - Ids of items and rooms, and seal numbers, are 1 to 64 letters, digits, hyphens or underscores, and their case matters. A description may have 1,000 bytes, a note 2,000, and a request 64 KiB.

@@ -90,14 +90,33 @@ NOTES.md says when statements match, and how long a finding affects an item.
 
 ## What's proved, and what's only tested
 
-Proved:
-- Statements are paired as a handover only if they're a release and a receipt of the same item, by two different people who name each other. No statement is in two pairs. The limits on time and room, and that matching statements do get paired, are only tested.
-- A timeline's periods cover all the time that was asked about since the item's intake, with no gap or overlap.
-- A period is never confirmed if a doubt that was found about the item, or about a container that the period lists, touches any moment of it. A period is unaccounted exactly when it has no holder. Finding the doubts, the holders and the containers is only tested.
-- Adding periods to a total counts each one's seconds once, under its own status. Which items an audit adds up is only tested.
+The rules are numbered as in NOTES.md. A proof covers the calls that return, so that no request panics or hangs is only tested.
 
-Checked on every write: a statement is made by a custodian in their own name, and none is ever changed or removed.
+**Handovers (rule 1)**
+- Proved: statements are paired only if they're a release and a receipt of the same item, by two different people who name each other, within the limits on time and room. No statement is in two pairs, and every release or receipt that's in none is a finding. After such a statement, its item's timeline is `unbroken` only from a later confirmed handover on.
+- Only tested: that matching statements do get paired, and that unbroken custody never passes to someone else without such a pair.
 
-Only tested: everything else. That includes that a box moves exactly its contents and that a false statement is disputed, both against a model of an honest court; who may use each route; and that acknowledged statements survive crashes and disk failures.
+**Boxes (rule 2)**
+- Proved of each statement as it's applied: a sealing leaves just what it lists in its container, and an opening leaves nothing. Otherwise an item leaves its container only if a statement handles it by name, so handing over or sighting a box changes nothing that's in it.
+- Proved of timelines: at every moment an item has the containers that those moves gave it, and the room and holder of the outermost.
+- Only tested: that each statement is applied once and in the right order, so that a timeline begins at its item's intake, and that a timeline is given all the statements that bear on it. Each move is checked at run time to be no earlier than its item's last.
+
+**Conflicts (rules 3 and 4)**
+- Proved: a release, receipt, sealing or opening is a conflict if its item was sealed up or the record gave it to someone else.
+- Proved: a finding puts its item in doubt from the earliest statement that it cites, at least until a confirmed handover of that item which began after all of them. The one exception is an early receipt's dispute, which lasts through the second of the release. While a finding is open, that item's timeline isn't `unbroken`, and has each statement that the finding cites.
+- Proved: a handover ends just the earlier doubts about its own item, apart from those that wait for a container to be opened.
+- Proved: each period's status is just what its holder, and the doubts about the item and its containers, make it at every moment. A timeline is `unbroken` just if it has some time in it, and someone held the item with no such doubt for all of that.
+- Only tested: finding every other conflict, such as those over rooms and seals, and which earlier statements a conflict cites. So is passing a container's doubts on to what's taken out. Generated courts tell two stories at once, and no confirmed period may contradict either of them about a room, a holder or a container's contents.
+
+**Time and totals (rule 5)**
+- Proved: a timeline's periods cover all the time that was asked about since the item's first move, with no gap or overlap. An audit's totals are those of the exhibits' timelines, and count each of their seconds once.
+- Proved: an inventory has an item under `items` just if its timeline has it held in that room during the window. It has one under `uncertain` just if it was released and last seen there, or was elsewhere during a dispute that has a side there.
+- Only tested: reading the window from a request, telling exhibits from containers, an audit's lists, and the periods and findings in an inventory. So is that each of the three reports agrees with the reports on the parts of its window.
+
+**Stored data (rules 3 and 6)**
+- Proved for every route, and also checked on every write: no statement is changed or removed, and each is made by a custodian, in the name that's stored for their account. It names only items that had been taken in by then. Only an admin appoints people, and nobody is renamed or forgotten. Only a clerk adds a room and only a custodian an item, and neither is ever changed. These proofs take the store library's word for what it does, and start from the account that the sign-in library names.
+- Only tested: that a valid statement is accepted, even if it contradicts another; who may read each report; and that acknowledged statements survive crashes and disk failures.
+
+The claims share a few short helpers with the code, which are only tested: `Span.has`, `Span.overlaps`, `Statement.contents`, `Doubts.about` and `Replay.time`.
 
 An inventory or an audit replays all of the court's statements, and isn't paged. With a million statements, one took about 4 seconds, and the server used 1.5 GB of memory.
