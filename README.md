@@ -119,4 +119,4 @@ The rules are numbered as in NOTES.md. A proof covers the calls that return, so 
 
 The claims share a few short helpers with the code, which are only tested: `Span.has`, `Span.overlaps`, `Statement.contents`, `Doubts.about` and `Replay.time`.
 
-An inventory or an audit replays all of the court's statements, and isn't paged. With a million statements, one took about 4 seconds, and the server used 1.5 GB of memory.
+An inventory or an audit replays all of the court's statements, and isn't paged. With a million statements, one took about 5 seconds, and the server used 1.5 GB of memory.
