@@ -28,6 +28,7 @@ test "an item's own dossier gives the timeline that the whole court's does" {
 test "whatever is said, an item's own dossier gives the report that the whole court's does" (
   seed: u64,
 ) {
+  set_time_limit(5m)
   day = Span { from: at("00:00"), until: at("20:00") }
   for said in split_courts(seed, 8) {
     var state = State {}

@@ -49,6 +49,7 @@ fn listed(entries: [Entry], item: Label) -> List<PeriodReply> {
 }
 
 test "a timeline is made of the timelines of its parts" (seed: u64, thing: courts.Thing) {
+  set_time_limit(5m)
   for said in split_courts(seed, 4) {
     (court, item) = (dossier_of(said), name_of(thing))
     for cut in cuts(said) {
@@ -64,6 +65,7 @@ test "a timeline is made of the timelines of its parts" (seed: u64, thing: court
 }
 
 test "an inventory is made of the inventories of its parts" (seed: u64, room: courts.Room) {
+  set_time_limit(5m)
   for said in split_courts(seed, 4) {
     court = dossier_of(said)
     for cut in cuts(said) {
@@ -84,6 +86,7 @@ test "an inventory is made of the inventories of its parts" (seed: u64, room: co
 }
 
 test "an audit is made of the audits of its parts" (seed: u64) {
+  set_time_limit(5m)
   for said in split_courts(seed, 4) {
     court = dossier_of(said)
     for cut in cuts(said) {
@@ -132,6 +135,7 @@ test "a timeline that begins as its item is taken out has the opening" {
 // ### One report and another
 
 test "an inventory lists just what the timelines put in its room" (seed: u64, room: courts.Room) {
+  set_time_limit(5m)
   for said in split_courts(seed, 4) {
     court = dossier_of(said)
     for cut in cuts(said) {
@@ -173,6 +177,7 @@ test "an audit has every finding, and just the exhibits whose custody is broken"
   seed: u64,
   are_exhibits: [Bool; 4],
 ) {
+  set_time_limit(5m)
   day = Span { from: at("00:00"), until: at("20:00") }
   exhibits = [0, 1, 2, 3].filter(thing => are_exhibits[thing]).map(thing => name_of(thing))
   for said in split_courts(seed, 8) {

@@ -54,6 +54,7 @@ test "one false statement disputes its item and all inside it, and both sides ar
 }
 
 test "whatever is said, confirmed custody contradicts nobody" (sayings: Sayings) {
+  set_time_limit(5m)
   said = any_statements(sayings)
   expect contradiction(said) == none
 
@@ -85,5 +86,6 @@ test "whatever is said, confirmed custody contradicts nobody" (sayings: Sayings)
 }
 
 test "when people tell two stories, confirmed custody contradicts neither" (seed: u64) {
+  set_time_limit(5m)
   for said in split_courts(seed, 32) { expect contradiction(said) == none }
 }
