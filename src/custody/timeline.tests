@@ -457,3 +457,29 @@ test "a dispute about a box spares what left a bag before the bag went in" {
   expect periods("bag", lines).last() == "11:00 disputed bo vault"
   expect timeline_after("glove", lines).is_unbroken()
 }
+
+// Bo gets the knife from Ann and gives it straight back, and then she sends it to him again.
+fn sent_again() -> List<Str> {
+  returned: List<Str> = ["10:11 bo release knife vault ann", "10:11 ann receive knife vault bo"]
+  returned_in_a_case: List<Str> = [
+    "08:00 bo intake case vault",
+    "10:10:30 bo seal case vault S1 knife",
+    "10:11 bo release case vault ann",
+    "10:11 ann receive case vault bo",
+    "10:12 ann open case vault S1",
+  ]
+  each(returned, returned_in_a_case)
+    + ["10:10 bo receive knife vault ann", "10:13 ann release knife vault bo"]
+}
+
+test "an item that's returned and sent again is unaccounted for on both of its trips" {
+  lines = sent_again() + ["10:00 ann release knife vault bo", "18:00 bo receive knife lab ann"]
+  expect findings("knife", lines).is_empty()
+  expect periods("knife", lines)[1] == "10:00 unaccounted nobody vault"
+  expect periods("knife", lines).last_items(2)
+    == ["10:13 unaccounted nobody vault", "18:00 confirmed bo lab"]
+}
+
+test "a receipt from before an item came back doesn't confirm its next release" {
+  expect periods("knife", sent_again()).last() == "10:13 unaccounted nobody vault"
+}
