@@ -11,6 +11,7 @@ import ./timeline { Period, timeline_of }
 pub type Objection =
   | not_last_seen_there
   | not_last_to_take_it
+  | released_by_holder
   | kept_by_another
   | sealed_elsewhere
   | not_sealed_there
@@ -46,6 +47,7 @@ fn objection_to(said: [Statement], item: Label, period: Period, at: Moment) -> O
   outer = period.containers.last() else item
   if not was_last_seen_in(said, outer, period.spot.room, at) { return :not_last_seen_there }
   if not was_last_to_take(said, outer, holder, at) { return :not_last_to_take_it }
+  if has_released(said, [item] + period.containers, holder, at) { return :released_by_holder }
   if said.any(one => one.author != holder and has_kept_since(said, item, one, at)) {
     return :kept_by_another
   }
@@ -96,6 +98,18 @@ fn was_last_to_take(said: [Statement], item: Label, holder: Str, at: Moment) -> 
       and one.author == holder
       and (takes(one, item) or may_unpack(said, one, item))
   })
+}
+
+// Whether someone's last word on these items is that they released one. All of their statements go
+// by one watch, so it's no excuse that the receipt was early.
+fn has_released(said: [Statement], items: [Label], person: Str, at: Moment) -> Bool {
+  released =
+    latest(said, at, one => one.author == person and one.act is :release(_) and items.has(one.item))
+  taken = latest(said, at, one => {
+    one.author == person and items.any(item => takes(one, item) or may_unpack(said, one, item))
+  })
+
+  taken < released
 }
 
 // Whether this is a release whose receipt is dated earlier, as when two watches disagree.

@@ -121,6 +121,32 @@ pub fn honest_court(steps: [Step], seed: u64) -> (List<World>, List<Statement>) 
   (worlds, intakes() + said)
 }
 
+// ### An honest court where handovers take time
+
+// From `at` on, things are as `world` has them, but nobody holds what's `on_its_way`.
+pub data Stage { at: Moment, world: World, on_its_way: Thing? = none }
+
+// The stages in order, and the statements in a shuffled order of posting.
+pub fn unhurried_court(edit rng: random.Rng, step_count: Size) -> (List<Stage>, List<Statement>) {
+  var world: World = [Fact {}, Fact {}, Fact {}, Fact {}]
+  var stages = List<Stage>(), said = List<Statement>(), now = minute(0)
+  for n in 0..step_count {
+    // One thing changes hands often, so that it often comes back.
+    step: Step =
+      if rng.chance(0.4) { :hand(0, Who.all[rng.below(3)], :vault) } else { any_step(edit rng) }
+    for one in take_step(edit world, step, n) {
+      now += if rng.chance(0.7) { 1s * rng.between(1, 60) } else { 1m * rng.between(1, 600) }
+      said.push(Statement { ..one, at: now })
+      on_its_way: Thing? =
+        if one.act is :release(_) and step is :hand(thing, _, _) { thing } else { none }
+      stages.push(Stage { at: now, world, on_its_way })
+    }
+  }
+
+  rng.shuffle(edit said)
+  (stages, intakes() + said)
+}
+
 // ### A court where people say anything, often at the same time
 
 pub type Minute = Int where 0 <= it <= 4

@@ -1,8 +1,9 @@
 // Generated stories, checked against the spec's rules and against a plain model of a real court.
+import random
 import ./contradictions { contradiction }
 import ./courts {
   any_statements, containers_of, honest_court, is_carried_with, name_of, minute, period_at, Sayings,
-  split_courts, stated, Step, Thing,
+  split_courts, stated, Step, Thing, unhurried_court,
 }
 import ./timeline { timeline_of }
 
@@ -16,6 +17,38 @@ test "an honest court's timelines are true and unbroken" (steps: List<Step>, see
       expect period.spot == Spot { room: fact.room.name, keeper: :held(fact.holder.name) }
       expect period.containers == containers_of(world, thing) and period.status is :confirmed
     }
+  }
+}
+
+test "in an honest court, just the time that a thing is on its way is unaccounted for" (seed: u64) {
+  set_time_limit(5m)
+  var rng = random.new(seed)
+  (stages, said) = unhurried_court(edit rng, 80)
+  built = ledger_of(said)
+  expect built.findings.is_empty()
+  for stage in stages {
+    for thing, fact in stage.world {
+      period = period_at(built, name_of(thing), stage.at)
+      if stage.on_its_way is some(outer) and is_carried_with(stage.world, thing, outer) {
+        expect period.status is :unaccounted
+      } else {
+        expect period.status is :confirmed
+        expect period.spot == Spot { room: fact.room.name, keeper: :held(fact.holder.name) }
+      }
+    }
+  }
+}
+
+test "when honest people forget to post, confirmed custody contradicts nobody" (seed: u64) {
+  set_time_limit(5m)
+  var rng = random.new(seed)
+  for _ in 0..8 {
+    var posted = List<Statement>()
+    for one in unhurried_court(edit rng, 60).1 {
+      if one.act is :intake or rng.chance(0.8) { posted.push(one) }
+    }
+
+    expect contradiction(posted) == none
   }
 }
 
