@@ -24,7 +24,8 @@
 - A statement is refused if it's dated in the future or before its item's intake, names something unregistered, or repeats one of its author's. It's never refused for contradicting another.
 - Stated times are rounded down to the second. Statements of the same second apply in the order of posting, except that the two sides of a handover apply together.
 - Among one item's releases and receipts from one person to another, only neighbors in time are paired, and the closest go first.
-- If anyone releases, receives, seals or opens an item between the two sides of a confirmed handover, that's a conflict from the release on.
+- An early receipt confirms nothing if the giver says that they received the item, or a container that it had just gone into, between that receipt and their release.
+- If anyone releases, receives, seals or opens an item between a confirmed release and its later receipt, that's a conflict from the release on.
 - A finding affects an item from the earliest statement that it cites. For a conflict that's usually the holder's last word, and for a seal mismatch it's the sealing.
 - A handover doesn't end a doubt that it raises itself, nor a seal mismatch on a container that's still sealed, nor a conflict with a sealing whose container hasn't been opened or sealed again since. The dispute over an early receipt ends by itself, after the second of the release.
 - A container's doubts affect what's in it, and stay with whatever is taken out, even if they only come to light after the opening. Handing over a container doesn't end its contents' own doubts.

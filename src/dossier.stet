@@ -19,20 +19,7 @@ pub fn of_court(state: State) -> Dossier {
 
 // One item, and all that sealings link it to. Nothing else can affect its timeline.
 pub fn of_item(state: State, item: Label) -> Dossier {
-  var linked = Set.of([item]), unread: List<Label> = [item], ids = Set<Text>()
-  while unread.pop() is some(next) {
-    for id in state.statements_naming(next) {
-      if ids.has(id) { continue }
-      ids.add(id)
-      said = state.statement(id)
-      for other in [said.item] + said.contents() {
-        if not linked.has(other) { unread.push(other) }
-        linked.add(other)
-      }
-    }
-  }
-
-  posted = ids.keys().sorted()
+  posted = state.statements_linked_to(item, :containers_and_contents)
   replayed(posted, posted.map(id => state.statement(id)))
 }
 

@@ -47,12 +47,14 @@ fn show(caller: SignedIn<Text>, request: Request, id: Label) -> ItemReply {
 
 fn item_reply(state: State, id: Label) -> ItemReply {
   item = error.found(state.items.get(id))
-  ids = state.statements_naming(id)
+  ids = state.statements_linked_to(id, :containers)
   said = ids.map(key => state.statement(key))
   var listed = List<StatementReply>()
   for position, partner in handovers.partners(said) {
+    if said[position].item != id and not said[position].contents().has(id) { continue }
     listed.push(statement_reply(ids[position], said[position], partner.map(other => ids[other])))
   }
 
+  listed.sort_by(reply => reply.at)
   ItemReply { id, kind: item.kind, description: item.description, statements: listed }
 }

@@ -271,6 +271,26 @@ test "a conflicting statement is accepted, and a timeline shows both" with scena
   })
 }
 
+test "an item that came back in a bag has the same pairs in its record and its timeline"
+    with scenarios {
+  with_server(() => {
+    Court { ann, bo, clerk, .. } = court_with_a_handover()
+    _ = say(ann, "11:00 release glove lab", `"to":"bo"`)
+    receipt = say(bo, "11:10 receive glove lab", `"from":"ann"`)
+    _ = say(ann, "11:15 release glove lab", `"to":"bo"`)
+    _ = say(bo, "11:11 open bag lab", `"seal":"S1"`)
+    _ = say(bo, "11:12 seal bag lab", `"seal":"S2","contents":["glove"]`)
+    _ = say(bo, "11:13 release bag lab", `"to":"ann"`)
+    _ = say(ann, "11:13 receive bag lab", `"from":"bo"`)
+    _ = say(ann, "11:14 open bag lab", `"seal":"S2"`)
+    for path in ["/items/glove", "/items/glove/timeline"] {
+      glove = clerk.get(path)
+      expect glove.text_at("statements.1.confirmed_by") == receipt.text_at("id")
+      expect glove.text_at("statements.3.type") == "seal"
+    }
+  })
+}
+
 // The items in one of a report's lists.
 fn items_in(report: Reply, list: Str = "items") -> List<Text> {
   List.filled_by(report.int_at("{list}.size"), i => report.text_at("{list}.{i}.item"))

@@ -42,9 +42,26 @@ pub State is store.Tables
 
 pub const database = saved_state.Database<State>.new()
 
-// The ids of the statements about an item and of the sealings that list it, earliest first.
-pub fn State.statements_naming(self, item: Str) -> List<Text> {
-  @statements.all_by(it => it.item).under(item).keys()
+pub type Links = containers | containers_and_contents
+
+// The ids of the statements that name an item, or any that a chain of sealings links it to, in the
+// order of posting.
+pub fn State.statements_linked_to(self, item: Label, links: Links) -> List<Text> {
+  var linked = Set.of([item]), unread: List<Label> = [item], ids = Set<Text>()
+  while unread.pop() is some(next) {
+    for id in @statements.all_by(it => it.item).under(next).keys() {
+      if ids.has(id) { continue }
+      ids.add(id)
+      said = @statement(id)
+      contents = if links is :containers_and_contents { said.contents() } else { [] }
+      for other in [said.item] + contents {
+        if not linked.has(other) { unread.push(other) }
+        linked.add(other)
+      }
+    }
+  }
+
+  ids.keys().sorted()
 }
 
 pub fn State.statement(self, id: Str) -> Statement {

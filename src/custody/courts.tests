@@ -132,13 +132,21 @@ pub fn unhurried_court(edit rng: random.Rng, step_count: Size) -> (List<Stage>, 
   var stages = List<Stage>(), said = List<Statement>(), now = minute(0)
   for n in 0..step_count {
     // One thing changes hands often, so that it often comes back.
-    step: Step =
-      if rng.chance(0.4) { :hand(0, Who.all[rng.below(3)], :vault) } else { any_step(edit rng) }
+    step: Step = if rng.chance(0.4) {
+      :hand(0, Who.all[rng.below(3)], :vault)
+    } else {
+      any_step(edit rng)
+    }
+
     for one in take_step(edit world, step, n) {
       now += if rng.chance(0.7) { 1s * rng.between(1, 60) } else { 1m * rng.between(1, 600) }
       said.push(Statement { ..one, at: now })
-      on_its_way: Thing? =
-        if one.act is :release(_) and step is :hand(thing, _, _) { thing } else { none }
+      on_its_way: Thing? = if one.act is :release(_) and step is :hand(thing, _, _) {
+        thing
+      } else {
+        none
+      }
+
       stages.push(Stage { at: now, world, on_its_way })
     }
   }

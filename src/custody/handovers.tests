@@ -45,3 +45,21 @@ test "a statement about another room doesn't come between the two sides of a han
   said = story([release, "10:00 ann release knife lab bo", "10:00 bo receive knife vault ann"])
   expect partners(said) == [2, none, 0]
 }
+
+test "an early receipt can't be from before the giver last got the item" {
+  early = "09:58 bo receive knife vault ann"
+  expect partners(story(["09:59 ann receive knife vault cy", release, early]))[1] == none
+  expect partners(story(["10:00 ann receive knife vault bo", release, early]))[1] == none
+  expect partners(story(["09:58 ann receive knife vault bo", release, early]))[1] == none
+}
+
+test "a receiver with a slow watch may go straight on to bag an item, pass it on or return it" {
+  other = each(
+    "09:58 ann receive knife vault cy",
+    "09:59 bo seal bag vault S1 knife",
+    "09:59 cy receive knife vault bo",
+    "09:59 ann receive glove vault bo",
+    "10:00 ann receive knife vault bo",
+  )
+  expect partners(story([release, "09:58 bo receive knife vault ann", other]))[0] == 1
+}

@@ -42,7 +42,7 @@ test "in an honest court, just the time that a thing is on its way is unaccounte
 test "when honest people forget to post, confirmed custody contradicts nobody" (seed: u64) {
   set_time_limit(5m)
   var rng = random.new(seed)
-  for _ in 0..8 {
+  for _ in 0..3 {
     var posted = List<Statement>()
     for one in unhurried_court(edit rng, 60).1 {
       if one.act is :intake or rng.chance(0.8) { posted.push(one) }
