@@ -483,3 +483,30 @@ test "an item that's returned and sent again is unaccounted for on both of its t
 test "a receipt from before an item came back doesn't confirm its next release" {
   expect periods("knife", sent_again()).last() == "10:13 unaccounted nobody vault"
 }
+
+test "a second account of an opening disputes what came out, whoever posts first" {
+  other = each(
+    "10:00 bo open box vault S1",
+    "10:00 ann open box vault broken",
+    "10:00 ann open box vault S9",
+    "10:00 bo sight box vault broken",
+    "10:00 bo sight box vault S9",
+    "10:00 bo receive box vault ann S1",
+  )
+  opening = "10:00 ann open box vault S1"
+  both: List<Str> = each([opening[..], other], [other[..], opening])
+  lines = both + ["09:00 ann seal box vault S1 knife"]
+  expect timeline_after("knife", lines, from: "09:00").periods
+    .all(period => period.status is :disputed)
+}
+
+test "a witness who agrees about a seal changes nothing, whoever posts first" {
+  var lines: List<Str> = [
+    "09:00 ann seal box vault S1 knife",
+    "10:00 ann open box vault S1",
+    "10:00 ann seal box vault S2 knife",
+  ]
+  witness = each("10:00 bo sight box vault S1", "10:00 bo sight box vault S2")
+  lines.insert(each(1..=3), witness)
+  expect findings("box", lines).is_empty() and timeline_after("knife", lines).is_unbroken()
+}
