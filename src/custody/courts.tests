@@ -226,7 +226,7 @@ fn split_court(edit rng: random.Rng, step_count: Int) -> List<Statement> {
   intakes() + said
 }
 
-fn any_step(edit rng: random.Rng) -> Step {
+pub fn any_step(edit rng: random.Rng) -> Step {
   (thing, who, room) = (rng.below(4), Who.all[rng.below(3)], Room.all[rng.below(2)])
   match rng.below(10) {
     0 => :carry(thing, room)

@@ -2,8 +2,8 @@
 import random
 import ./contradictions { contradiction }
 import ./courts {
-  any_statements, containers_of, honest_court, is_carried_with, name_of, minute, period_at, Sayings,
-  split_courts, stated, Step, Thing, unhurried_court,
+  any_statements, any_step, containers_of, honest_court, is_carried_with, name_of, minute,
+  period_at, Sayings, split_courts, stated, Step, Thing, unhurried_court,
 }
 import ./timeline { timeline_of }
 
@@ -54,6 +54,16 @@ test "when honest people forget to post, confirmed custody contradicts nobody" (
 
 type Lie = other_room | other_seal | released_it | received_it | opened_it
 
+fn told_as(sighting: Statement, lie: Lie) -> Statement {
+  match lie {
+    :other_room => Statement { ..sighting, room: "attic" }
+    :other_seal => Statement { ..sighting, seal_found: :intact("forged") }
+    :released_it => Statement { ..sighting, act: :release("ann") }
+    :received_it => Statement { ..sighting, act: :receive("accomplice") }
+    :opened_it => Statement { ..sighting, act: :open, seal_found: :broken }
+  }
+}
+
 test "one false statement disputes its item and all inside it, and both sides are cited" (
   steps: List<Step>,
   seed: u64,
@@ -68,20 +78,65 @@ test "one false statement disputes its item and all inside it, and both sides ar
     at: minute(n) + 30s,
   }
 
-  told = match lie {
-    :other_room => Statement { ..sighting, room: "attic" }
-    :other_seal => Statement { ..sighting, seal_found: :intact("forged") }
-    :released_it => Statement { ..sighting, act: :release("ann") }
-    :received_it => Statement { ..sighting, act: :receive("accomplice") }
-    :opened_it => Statement { ..sighting, act: :open, seal_found: :broken }
-  }
-
+  told = told_as(sighting, lie)
   built = ledger_of(said + [told])
   expect built.findings.any(found => found.statements.has(said.size) and found.statements.size >= 2)
   for other in 0..4 {
     if not is_carried_with(worlds[n], other, thing) { continue }
     for moment in [minute(n), told.at] {
       expect period_at(built, name_of(other), moment).status is :disputed
+    }
+  }
+}
+
+// The statements with one more, which is posted first after the four intakes, or last.
+fn with_posted(said: [Statement], one: Statement, is_first: Bool) -> List<Statement> {
+  if is_first { said[..4] + [one] + said[4..] } else { said + [one] }
+}
+
+test "a lie in the second of a step disputes all that was inside before or after it" (
+  seed: u64,
+  lie: Lie,
+  is_first: Bool,
+) {
+  set_time_limit(5m)
+  var rng = random.new(seed)
+  (worlds, said) = honest_court(List.filled_by(24, _ => any_step(edit rng)), seed)
+  for n in 1..worlds.size {
+    for thing in 0..4 {
+      told = told_as(stated(n, "liar", :sight, thing, worlds[n][thing].room.name), lie)
+      built = ledger_of(with_posted(said, told, is_first))
+      for other in 0..4 {
+        was_inside = is_carried_with(worlds[n - 1], other, thing)
+        if was_inside or is_carried_with(worlds[n], other, thing) {
+          expect period_at(built, name_of(other), minute(n)).status is :disputed
+        }
+
+        // A seal vouches for the time that it was on.
+        if was_inside and other != thing and told.seal_found is not none {
+          expect period_at(built, name_of(other), minute(n - 1)).status is :disputed
+        }
+      }
+    }
+  }
+}
+
+test "a witness may read a seal in the second that it goes on or comes off" (
+  seed: u64,
+  is_first: Bool,
+) {
+  set_time_limit(5m)
+  var rng = random.new(seed)
+  (worlds, said) = honest_court(List.filled_by(24, _ => any_step(edit rng)), seed)
+  for n in 1..worlds.size {
+    for thing, fact in worlds[n] {
+      seal = fact.seal else worlds[n - 1][thing].seal else continue
+      seen = Statement {
+        ..stated(n, "di", :sight, thing, fact.room.name),
+        seal_found: :intact(seal),
+      }
+
+      expect ledger_of(with_posted(said, seen, is_first)).findings.is_empty()
     }
   }
 }
