@@ -30,7 +30,9 @@
 - A handover doesn't end a doubt that it raises itself, nor a seal mismatch on a container that's still sealed, nor a conflict with a sealing whose container hasn't been opened or sealed again since. The dispute over an early receipt ends by itself, after the second of the release.
 - A container's doubts affect what's in it, and stay with whatever is taken out, even if they only come to light after the opening. Handing over a container doesn't end its contents' own doubts.
 - In a conflict, the timeline follows the latest person who says that they received, sealed or opened the item. Someone else's sighting or unmatched release doesn't take it from its holder. Nor does opening a container that it has already turned up outside, which is one more conflict if the seal was intact.
-- Finding a seal intact after the second in which it came off is a seal mismatch from that sealing on, so it disputes all that has come out since.
+- Finding a seal intact after it came off is a seal mismatch from that sealing on, so it disputes all that has come out since. But a sighting may give the number of any seal that was on during its second.
+- In the second of an opening, another opening or a wrong seal number is a seal mismatch from the sealing on, whoever posts first. So is someone else's sighting of a broken seal.
+- If all the sides of a conflict about a container are in the second of its opening, it affects what came out. An early receipt's dispute doesn't, if the opening came first.
 - Sealing a container that's already sealed is a seal mismatch. To add or remove an item, open the container and seal it again.
 - A released item stays unaccounted for even if it's sighted or disputed. A sighting only changes where it was last seen.
 - An inventory has an item as uncertain because of a dispute only while a dispute with a side in that room lasts.

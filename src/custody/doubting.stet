@@ -19,8 +19,9 @@ fn Replay.report(
 
   first = statements.map(position => @turn(position)).min() else panic("a finding has a statement")
 
-  // Rooms are compared at the end of a second, so a conflict over them covers all of that second.
-  since: Turn = if problem is :two_rooms
+  // Nobody knows the true order within a second, so a lasting dispute about one covers all of it.
+  since: Turn = if problem.is_dispute
+      and until == end_of_time
       and statements.all(position => @time(position) == first.0) {
     (first.0, 0, false)
   } else {

@@ -142,15 +142,19 @@ spec fn Replay.has_checked_holder(self, position: Int, before: Histories) -> Boo
     and is_fair_or_found(said, position, said.item, place_of(before, said.item), @findings)
 }
 
-// Applies the statements of one second. Rooms are checked last, because a witness may post before
-// the holder who has just brought the item in.
+// Applies the statements of one second. Rooms and sightings' seal numbers are checked last, because
+// a witness may post before the holder who has just brought the item in, or sealed it.
 fn Replay.apply_together(edit self, positions: [Size]) {
   proved require @has_only_listed_contents()
   claim @has_only_listed_contents()
   claim every position in positions { @has_checked(position) }
 
   for position in positions { @apply(position) }
-  for position in positions { @check_room(position) }
+  for position in positions {
+    said = @statements[position]
+    if is_seal_reading(said) { @check_seal(said, position) }
+    @check_room(position)
+  }
 }
 
 fn Replay.apply(edit self, position: Size) {
@@ -172,7 +176,7 @@ fn Replay.apply(edit self, position: Size) {
     or @has_checked_holder(position, old @histories)
 
   said = @statements[position]
-  if said.act is not :intake { @check_seal(said, position) }
+  if said.act is not :intake and not is_seal_reading(said) { @check_seal(said, position) }
   match said.act {
     :intake => {
       if @packings.has(said.item) { panic("an item is taken in only once") }
@@ -356,18 +360,39 @@ fn Replay.check_holder(edit self, item: Str, person: Str, position: Size) -> Boo
 
 fn Replay.check_seal(edit self, said: Statement, position: Size) {
   packing = @packings[said.item]
-  if not is_seal_mismatch(@statements[packing], said) { return }
+  just_emptied = @first_emptying_at(said.item, @time(position))
+  is_retold = just_emptied is not none and retells_opening(@statements[packing], said)
+  if not is_retold and not is_seal_mismatch(@statements[packing], said) { return }
 
   // To find a seal intact after it came off is to deny that anything has come out since it was put
-  // on. A witness of the opening may well post second, so that very second doesn't count.
+  // on. But a witness may have read it earlier in the same second.
   var cited: List<Size> = [packing, position]
   if said.seal_found is some(:intact(number))
-      and @track(said.item).old_seals.get(number) is some(emptying)
-      and @time(emptying.opening) < said.at {
+      and @track(said.item).old_seals.get(number) is some(emptying) {
+    if said.act is :sight and @time(emptying.opening) == said.at { return }
     cited += [emptying.sealing, emptying.opening]
   }
 
+  // What's said in the second that a seal came off may be about that seal, whoever posted first.
+  if just_emptied is some(emptying) { cited += [emptying.sealing, emptying.opening] }
   @report(said.item, :seal_mismatch, cited)
+}
+
+// `now` is the second that's being applied.
+fn Replay.first_emptying_at(self, container: Str, now: Moment) -> Emptying? {
+  emptyings = @track(container).emptyings
+  emptyings.get(emptyings.partition_point(it => @time(it.opening) < now))
+}
+
+// Whether `said` is another account of an opening in the same second. The opener may go on to see
+// the seal that they've just cut, but anyone else may mean that it was broken already.
+fn retells_opening(opening: Statement, said: Statement) -> Bool {
+  saw_it_broken = said.act is :sight and said.seal_found == :broken
+  opening.act is :open and (said.act is :open or (saw_it_broken and said.author != opening.author))
+}
+
+fn is_seal_reading(said: Statement) -> Bool {
+  said.act is :sight and said.seal_found is some(:intact(_))
 }
 
 // `packing` is the container's latest sealing or opening before `said`.
