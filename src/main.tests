@@ -183,6 +183,18 @@ test "a statement that makes no sense by itself is refused" with scenarios {
   })
 }
 
+test "a sealing that's sent again with its contents in another order is a repeat" with scenarios {
+  with_server(() => {
+    Court { ann, clerk, .. } = new_court()
+    for id in ["knife", "glove"] { _ = take_in(ann, id, "exhibit") }
+    _ = take_in(ann, "bag", "container")
+    sealing = "09:00 seal bag vault"
+    expect say(ann, sealing, `"seal":"S1","contents":["knife","glove"]`).status() == 201
+    expect say(ann, sealing, `"seal":"S1","contents":["glove","knife"]`).status() == 409
+    expect clerk.get("/items/knife/timeline").json_at("unbroken") == "true"
+  })
+}
+
 test "when custodians post at once, each statement is saved once" with scenarios {
   with_server(() => {
     Court { ann, bo, .. } = new_court()
