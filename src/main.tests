@@ -1,6 +1,7 @@
 // These tests run the real server on a simulated network, disk and clock. The clock starts just
 // after 09:00 UTC on 2027-03-01.
 import json
+import random
 import tasks
 import time
 import server/access_test { Customer }
@@ -192,6 +193,38 @@ test "a sealing that's sent again with its contents in another order is a repeat
     expect say(ann, sealing, `"seal":"S1","contents":["knife","glove"]`).status() == 201
     expect say(ann, sealing, `"seal":"S1","contents":["glove","knife"]`).status() == 409
     expect clerk.get("/items/knife/timeline").json_at("unbroken") == "true"
+  })
+}
+
+// The first two are the same second.
+const times: List<Text> = [
+  "2027-02-28T09:00:00Z", "2027-02-28T04:00:00.5-05:00", "2027-02-28T09:00:01Z",
+]
+
+test "a statement is a repeat just if it says the same thing, however it's worded" (seed: u64)
+    with scenarios {
+  set_time_limit(5m)
+  with_server(() => {
+    Court { ann, .. } = new_court()
+    var rng = random.new(seed), stated = Set<(Bool, List<Text>)>()
+    var bags: List<Text> = ["a", "b", "c"]
+    for id in bags + ["box"] { _ = take_in(ann, id, "container") }
+    for i in 0..12 {
+      rng.shuffle(edit bags)
+      (when, contents) = (rng.below(3), bags[..rng.below(4)])
+      body = json.object()
+        .put("type", "seal")
+        .put("item", "box")
+        .put("room", "vault")
+        .put("seal", "S1")
+        .put("at", times[when])
+        .put("contents", contents)
+        .put("note", "Try {i}")
+      meaning = (when == 2, contents.sorted())
+      expect ann.post("/statements", body.finish()).status()
+        == if stated.has(meaning) { 409 } else { 201 }
+      stated.add(meaning)
+    }
   })
 }
 
