@@ -21,7 +21,7 @@
 
 ## Other rules
 
-- A statement is refused if it's dated in the future or before its item's intake, names something unregistered, or repeats one of its author's. It's never refused for contradicting another.
+- A statement is refused if it's dated in the future or before its item's intake, names something unregistered, or repeats one of its author's, even with another note or with its contents in another order. It's never refused for contradicting another.
 - Stated times are rounded down to the second. Statements of the same second apply in the order of posting, except that the two sides of a handover apply together.
 - Among one item's releases and receipts from one person to another, only neighbors in time are paired, and the closest go first.
 - An early receipt confirms nothing if the giver says that they received the item, or a container that it had just gone into, between that receipt and their release.

@@ -119,10 +119,25 @@ fn check_statement(state: State, said: Statement) {
 
   // A release that was sent twice would contradict itself, and could never be withdrawn.
   for row in state.statements.all_with_key(it => it.item, (said.item, said.at)) {
-    if said == Statement { ..row.value(), note: said.note, recorded_at: said.recorded_at } {
+    if repeats(said, row.value()) {
       fail error.conflict("You've already stated that.", code: "already_stated")
     }
   }
+}
+
+// Neither a note nor the order of a sealing's contents makes it another statement.
+fn repeats(said: Statement, earlier: Statement) -> Bool {
+  if said
+      != Statement { ..earlier, act: said.act, note: said.note, recorded_at: said.recorded_at } {
+    return false
+  }
+
+  if said.act is :seal(number, contents)
+      and earlier.act is :seal(earlier_number, earlier_contents) {
+    return number == earlier_number and contents.sorted() == earlier_contents.sorted()
+  }
+
+  said.act == earlier.act
 }
 
 fn item_at(state: State, id: Label, at: Moment, field: Str) -> Item {
