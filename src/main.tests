@@ -461,13 +461,14 @@ fn set_up_staff(name: Str) -> Customer {
   expect say(taker, "11:00 open {bag} {room}", `"seal":"S2"`).status() == 201
   expect say(giver, "12:00 sight {knife} {room}").status() == 201
 
-  change =
-    json.object().put("password", "{name}-spare password").put("new_password", "a better password")
+  // The password stays the same, so that this request still works when it's sent again.
+  password = "{name}-spare password"
+  change = json.object().put("password", password).put("new_password", password)
   expect sign_in_at("/join", "{name}-spare").post("/password", change.finish()).status() == 200
 
   stranger = sign_in_at("/join", "{name}-stranger")
   Customer {
-    people: [giver, taker, clerk, auditor, stranger],
+    people: [giver, taker, clerk, auditor, stranger, sign_in_at("/login", "{name}-spare")],
     staff: [admin()],
     staff_only: ["/people/*"],
     refused: [
