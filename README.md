@@ -94,7 +94,7 @@ The rules are numbered as in NOTES.md. A proof covers the calls that return, so 
 
 **Handovers (rule 1)**
 - Proved: statements are paired only if they're a release and a receipt of the same item, by two different people who name each other, within the limits on time and room. No statement is in two pairs, and every release or receipt that's in none is a finding. After such a statement, its item's timeline is `unbroken` only from a later confirmed handover on.
-- Only tested: that matching statements do get paired, and that unbroken custody never passes to someone else without such a pair.
+- Only tested: that matching statements do get paired, that the right ones are when an item makes the same trip twice, and that unbroken custody never passes to someone else without such a pair.
 
 **Boxes (rule 2)**
 - Proved of each statement as it's applied: a sealing leaves just what it lists in its container, and an opening leaves nothing. Otherwise an item leaves its container only if a statement handles it by name, so handing over or sighting a box changes nothing that's in it.
@@ -104,7 +104,7 @@ The rules are numbered as in NOTES.md. A proof covers the calls that return, so 
 **Conflicts (rules 3 and 4)**
 - Proved: a release, receipt, sealing or opening is a conflict if its item was sealed up or the record gave it to someone else.
 - Proved: a finding puts its item in doubt from the earliest statement that it cites, at least until a confirmed handover of that item which began after all of them. The one exception is an early receipt's dispute, which lasts through the second of the release. While a finding is open, that item's timeline isn't `unbroken`, and has each statement that the finding cites.
-- Proved: a handover ends just the earlier doubts about its own item, apart from those that wait for a container to be opened.
+- Proved: when a handover is settled, that ends just the earlier doubts about its own item, apart from those that wait for a container to be opened. That each confirmed handover does get settled is only tested.
 - Proved: each period's status is just what its holder, and the doubts about the item and its containers, make it at every moment. A timeline is `unbroken` just if it has some time in it, and someone held the item with no such doubt for all of that.
 - Only tested: finding every other conflict, such as those over rooms and seals, and which earlier statements a conflict cites. So is passing a container's doubts on to what's taken out. Generated courts tell two stories at once, and no confirmed period may contradict either of them about a room, a holder or a container's contents.
 
@@ -115,8 +115,8 @@ The rules are numbered as in NOTES.md. A proof covers the calls that return, so 
 
 **Stored data (rules 3 and 6)**
 - Proved for every route, and also checked on every write: no statement is changed or removed, and each is made by a custodian, in the name that's stored for their account. It names only items that had been taken in by then. Only an admin appoints people, and nobody is renamed or forgotten. Only a clerk adds a room and only a custodian an item, and neither is ever changed. These proofs take the store library's word for what it does, and start from the account that the sign-in library names.
-- Only tested: that a valid statement is accepted, even if it contradicts another; who may read each report; and that acknowledged statements survive crashes and disk failures.
+- Only tested: that a valid statement is accepted, even if it contradicts another; that a repeat is refused; that each item is stored with one intake; who may read each report; and that acknowledged statements survive crashes and disk failures.
 
-The claims share a few short helpers with the code, which are only tested: `Span.has`, `Span.overlaps`, `Statement.contents`, `Doubts.about` and `Replay.time`.
+The claims share a few short helpers with the code, which are only tested: `Span.has`, `Span.overlaps`, `Statement.contents`, `Problem.is_dispute`, `Doubts.about` and `Replay.time`.
 
-An inventory or an audit replays all of the court's statements, and isn't paged. With a million statements, one took about 5 seconds, and the server used 1.5 GB of memory.
+An inventory or an audit replays all of the court's statements, and isn't paged. With a million statements, one took about 5 seconds, and the server used 1.5 GB of memory. Many findings about one full box, or very deep nesting, cost far more: an audit took 10 seconds with 1,000 conflicts over a box of 1,000 items. NOTES.md has the sizes at which reports fail.

@@ -91,7 +91,7 @@ fn Replay.time(self, position: Size) -> Moment {
 }
 
 // Ties go in the order of posting. But a handover that takes no time is one step, which comes where
-// its first side was posted, so it doesn't matter who was quicker to report it.
+// its first side was posted, so its release applies first even if the receipt was quicker.
 fn Replay.turn(self, position: Size) -> Turn {
   time = @time(position)
   partner = @partners[position] else position
