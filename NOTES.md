@@ -5,14 +5,7 @@
 - **Should there be a limit on what one custodian posts?** There's none, and nothing can be removed, so one account can stop the reports for good. After 20,000 sightings of the cut seal of a box that held 5,000 items, every inventory and audit runs out of memory. With boxes nested 2,300 deep, an audit of all time runs out of time. A quota or a limit on depth would refuse statements that the spec allows.
 - **What if an item is missing when its box is opened?** An opening doesn't list what was found, so under an intact seal the opener has confirmed custody of all that the sealing listed. If it did list them, a difference could be a finding.
 - **Should statements be reordered when another order would fit?** They aren't. If Ann seals a box and releases it in the same second, and Bo posts his receipt first, her sealing applies after the handover. The box is then disputed and shown with Ann. The same happens if his slow watch dates the receipt before her sealing. Looking for an order that fits would spare them, but could explain away a real conflict.
-- **May a seal number be used twice?** Here it may, on the same container or another, with no finding. If the court's seals are unique, that should be a seal mismatch.
-- **What makes two statements match?** The spec doesn't say. Here they name the same item and each other, and the receipt is dated from 15 minutes before the release to 24 hours after it. They name the same room, unless the receipt is later. There's no grace period: even in a confirmed handover, a gap between the two times is unaccounted and an overlap is disputed.
 - **When does a doubt end?** Here it ends at the item's next confirmed handover, so that its holder can't end one just by saying that all is well. But any two people can: if they pass someone else's item between them twice, it's confirmed from the second time on, unless that person handles it again. An item that turns up outside its sealed box can't be cleared until someone says that they opened that box, so if the box is lost, it stays disputed.
-- **Should there be a deadline for posting?** There's none. So a backdated statement can explain away a finding, as when a holder adds that they had moved the item. Each statement shows its `recorded_at`.
-- **If an item turns up outside its sealed box, is the rest of the box in doubt?** Here only that item is.
-- **If a seal is found intact after its opening, is what came out in doubt?** Here it is, since the opening may not have happened. So someone who reads the number off a cut seal, and doesn't say `"broken"`, disputes all that the container held.
-- **Can a mistaken statement be withdrawn, and can an exhibit leave the court?** The spec has no statement for either, so neither is possible.
-- **Who checks that two accounts are two people?** The admin has to, before giving out roles, and has to watch for a name that only looks like another, as with a Cyrillic "а". A forgotten password can't be reset, since whoever reset it could then speak for that person.
 
 ## Rules that must always hold
 
@@ -26,7 +19,10 @@
 ## Other rules
 
 - A statement is refused if it's dated in the future or before its item's intake, names something unregistered, or repeats one of its author's, even with another note or with its contents in another order. It's never refused for contradicting another.
+- There's no deadline for posting. So a backdated statement can explain away a finding, as when a holder adds that they had moved the item. Each statement shows its `recorded_at`.
+- A statement can't be withdrawn, and an exhibit can't leave the court.
 - Stated times are rounded down to the second. Statements of the same second apply in the order of posting, except that the two sides of a handover apply together.
+- A release and a receipt match if they name the same item and each other, and the receipt is dated from 15 minutes before the release to 24 hours after it. They name the same room, unless the receipt is later. There's no grace period: even in a confirmed handover, a gap between the two times is unaccounted and an overlap is disputed.
 - Among one item's releases and receipts from one person to another, only neighbors in time are paired, and the closest go first. Within a second they're ordered by room, so a statement about the wrong room may keep two others apart.
 - An early receipt confirms nothing if the giver says that they received the item, or a container that it had just gone into, between that receipt and their release.
 - If anyone releases, receives, seals or opens an item between a confirmed release and its later receipt, that's a conflict from the release on.
@@ -34,7 +30,9 @@
 - A handover doesn't end a doubt that it raises itself, nor a seal mismatch on a container that's still sealed, nor a conflict with a sealing whose container hasn't been opened or sealed again since. The dispute over an early receipt ends by itself, after the second of the release.
 - A container's doubts affect what's in it, and stay with whatever is taken out, even if they only come to light after the opening. Handing over a container doesn't end its contents' own doubts.
 - In a conflict, the timeline follows the latest person who says that they received, sealed or opened the item. Someone else's sighting or unmatched release doesn't take it from its holder. Nor does opening a container that it has already turned up outside, which is one more conflict if the seal was intact.
-- Finding a seal intact after it came off is a seal mismatch from that sealing on, so it disputes all that has come out since. But a sighting may give the number of any seal that was on during its second.
+- An item that turns up outside its sealed box can't be cleared until someone says that they opened that box, so if the box is lost, it stays disputed. The rest of the box isn't in doubt.
+- A seal number may be used again, on the same container or another, with no finding.
+- Finding a seal intact after it came off is a seal mismatch from that sealing on, so it disputes all that has come out since. That includes reading the number off a cut seal, instead of saying `"broken"`. But a sighting may give the number of any seal that was on during its second.
 - In the second of an opening, another opening or a wrong seal number is a seal mismatch from the sealing on, whoever posts first. So is someone else's sighting of a broken seal.
 - If all the sides of a conflict about a container are in the second of its opening, it affects what came out. An early receipt's dispute doesn't, if the opening came first.
 - Sealing a container that's already sealed is a seal mismatch. To add or remove an item, open the container and seal it again.
@@ -42,4 +40,5 @@
 - An inventory has an item as uncertain because of a dispute only while a dispute with a side in that room lasts.
 - An audit's totals count exhibits, and not containers. Its findings cover both.
 - Reports end with the current second, and a window that's wholly in the future is refused. A query parameter that a report doesn't know is ignored.
+- Before giving out roles, the admin has to check that two accounts are two people, and watch for a name that only looks like another, as with a Cyrillic "а". A forgotten password can't be reset, since whoever reset it could then speak for that person.
 - Ids of items and rooms, and seal numbers, are 1 to 64 letters, digits, hyphens or underscores, and their case matters. A description may have 1,000 bytes, a note 2,000, and a request 64 KiB.
