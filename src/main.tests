@@ -561,3 +561,19 @@ test "the server takes both of two stories, and reports what they add up to" (se
     }
   })
 }
+
+const report_paths: List<Text> = ["/items/knife/timeline", "/rooms/vault/inventory", "/audit"]
+
+test "a report refuses a misspelled query parameter, and names it" with scenarios {
+  with_server(() => {
+    Court { auditor, .. } = court_with_a_handover()
+    for path in report_paths {
+      for (query, unknown) in [("dat=2026-03-02", "dat"), ("date=2026-03-02&x=1", "x")] {
+        reply = auditor.get("{path}?{query}")
+        expect reply.status() == 400 and reply.text_at("field") == unknown
+      }
+
+      expect auditor.get("{path}?date=2026-03-02").status() == 200
+    }
+  })
+}
