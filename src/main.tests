@@ -4,6 +4,7 @@ import json
 import random
 import tasks
 import time
+import url { Param }
 import server/access_test { Customer }
 import server/request_search
 import server/scenarios { Reply, TestClient, anonymous, as_user, kill, start, wait }
@@ -574,6 +575,31 @@ test "a report refuses a misspelled query parameter, and names it" with scenario
       }
 
       expect auditor.get("{path}?date=2026-03-02").status() == 200
+    }
+  })
+}
+
+test "a report answers only if it knows every parameter" (other: Text, value: Text, is_first: Bool)
+    with scenarios {
+  set_time_limit(5m)
+  known: List<Text> = ["date", "at", "from", "until"]
+  with_server(() => {
+    Court { auditor, .. } = court_with_a_handover()
+    for path in report_paths {
+      for name in known {
+        right = Param {
+          name,
+          value: if name == "date" { "2027-02-28" } else { yesterday("09:00") },
+        }
+
+        expect auditor.get("{path}?{url.build_query([right])}").status() == 200
+
+        for unknown in [other, name + other, name.upper_ascii()].filter(it => not known.has(it)) {
+          wrong = Param { name: unknown, value }
+          query = url.build_query(if is_first { [wrong, right] } else { [right, wrong] })
+          expect auditor.get("{path}?{query}").status() == 400
+        }
+      }
     }
   })
 }
