@@ -39,6 +39,6 @@
 - A released item stays unaccounted for even if it's sighted or disputed. A sighting only changes where it was last seen.
 - An inventory has an item as uncertain because of a dispute only while a dispute with a side in that room lasts.
 - An audit's totals count exhibits, and not containers. Its findings cover both.
-- Reports end with the current second, and a window that's wholly in the future is refused. A query parameter that a report doesn't know is ignored.
+- Reports end with the current second, and a window that's wholly in the future is refused.
 - Before giving out roles, the admin has to check that two accounts are two people, and watch for a name that only looks like another, as with a Cyrillic "а". A forgotten password can't be reset, since whoever reset it could then speak for that person.
 - Ids of items and rooms, and seal numbers, are 1 to 64 letters, digits, hyphens or underscores, and their case matters. A description may have 1,000 bytes, a note 2,000, and a request 64 KiB.

@@ -53,7 +53,7 @@ as cy GET /audit                                  # "unaccounted":1200
 | `GET /rooms/:id/inventory` | clerk, auditor | The `items` held there, and `uncertain` ones, which were last seen there or which one side of a dispute puts there |
 | `GET /audit` | auditor | `unmatched_handovers`, `seal_mismatches`, `conflicts`, and the exhibits' `seconds` in each status |
 
-The last three take `?date=2026-03-02`, `?at=TIME`, or either or both of `from` and `until`. Without those, an inventory is for now and the others are for all time. Times are RFC 3339. A report's findings cite statements by id, and its `statements` has each in full. The two sides of a confirmed handover point to each other by `confirmed_by`. To retry a write safely, send an `Idempotency-Key` header.
+The last three take `?date=2026-03-02`, `?at=TIME`, or either or both of `from` and `until`. Without those, an inventory is for now and the others are for all time. Any other query parameter gets 400, with its name in `field`. Times are RFC 3339. A report's findings cite statements by id, and its `statements` has each in full. The two sides of a confirmed handover point to each other by `confirmed_by`. To retry a write safely, send an `Idempotency-Key` header.
 
 ## Statements
 

@@ -12,7 +12,7 @@ import ./inventory { Inventory }
 import ./item_report { ItemReport }
 import ./label { Label }
 import ./state { database }
-import ./window { all_time, Window }
+import ./window { all_time, refuse_unknown_parameters, Window }
 
 pub fn add_routes(edit router: http.Router<Text>) {
   // A report may replay every statement that the court has.
@@ -23,7 +23,10 @@ pub fn add_routes(edit router: http.Router<Text>) {
   })
 }
 
-fn span_of(window: Window) -> Span { window.span(settings.Given<Zone>.get(), Clock.now()) }
+fn span_of(request: Request, window: Window) -> Span {
+  refuse_unknown_parameters(request)
+  window.span(settings.Given<Zone>.get(), Clock.now())
+}
 
 fn show_timeline(
   caller: SignedIn<Text>,
@@ -31,7 +34,7 @@ fn show_timeline(
   id: Label,
   window: Window,
 ) -> ItemReport {
-  span = span_of(window)
+  span = span_of(request, window)
   database.read(request, state => {
     access.permit(state, caller.id, :locate)
     _ = error.found(state.items.get(id))
@@ -45,7 +48,8 @@ fn show_inventory(
   id: Label,
   window: Window,
 ) -> Inventory {
-  span = span_of(if window == all_time { Window { ..window, at: Clock.now() } } else { window })
+  span =
+    span_of(request, if window == all_time { Window { ..window, at: Clock.now() } } else { window })
   database.read(request, state => {
     access.permit(state, caller.id, :locate)
     _ = error.found(state.rooms.get(id))
@@ -54,7 +58,7 @@ fn show_inventory(
 }
 
 fn show_audit(caller: SignedIn<Text>, request: Request, window: Window) -> Audit {
-  span = span_of(window)
+  span = span_of(request, window)
   database.read(request, state => {
     access.permit(state, caller.id, :audit)
     audit.of(dossier.of_court(state), span, item => state.items.get(item)?.kind == :exhibit)
