@@ -15,14 +15,15 @@ from concurrent.futures import ThreadPoolExecutor
 EXHIBITS = int(sys.argv[1]) if len(sys.argv) > 1 else 1_000
 MAX_BODY = 65_536
 START = 1_577_836_800  # 2020-01-01
+HOUR = 3_600
 
 connections = threading.local()
 pool = ThreadPoolExecutor(32)
 tokens = {}
 
 
-def start():
-    settings = {"ADMIN_NAME": "root", "ADMIN_PASSWORD": "root password"}
+def start(data="data"):
+    settings = {"ADMIN_NAME": "root", "ADMIN_PASSWORD": "root password", "DATA": data}
     server = subprocess.Popen(
         os.environ["PROGRAM"], env=os.environ | settings, stdout=subprocess.PIPE,
         stderr=open("server.log", "a"))
@@ -63,8 +64,8 @@ def at(second):
     return time.strftime("%Y-%m-%dT%H:%M:%SZ", time.gmtime(START + second))
 
 
-def take_in(item, kind):
-    body = {"id": item, "kind": kind, "description": "d" * 1_000, "room": "vault", "at": at(0)}
+def take_in(item, kind, second=0):
+    body = {"id": item, "kind": kind, "description": "d" * 1_000, "room": "vault", "at": at(second)}
     call("ann", "POST", "/items", body)
 
 
@@ -137,6 +138,28 @@ def long_quarrel(count=3_000):
     assert len(report("/items/ring/timeline")["findings"]) == 2 * count - 1
 
 
+def cut_seal():
+    exhibits = [f"e{n}" for n in range(5_000)]
+    take_in("box", "container", 8 * HOUR)
+    for_each(exhibits, lambda item: take_in(item, "exhibit", 8 * HOUR))
+    say("ann", 9 * HOUR, "seal", "box", more={"seal": "S1", "contents": exhibits})
+    say("ann", 10 * HOUR, "open", "box", more={"seal": "S1"})
+    for_each(range(20_000), lambda n: say("bo", 11 * HOUR + n, "sight", "box", more={"seal": "S1"}))
+
+    lab = report("/rooms/lab/inventory")
+    assert lab["items"] == lab["uncertain"] == []
+    vault = report("/rooms/vault/inventory")
+    assert (len(vault["items"]), len(vault["findings"])) == (5_001, 20_000)
+    timeline = report("/items/e7/timeline")
+    assert [(period["from"], period["status"]) for period in timeline["periods"]] == [
+        (at(8 * HOUR), "confirmed"), (at(9 * HOUR), "disputed"), (at(10 * HOUR), "disputed")]
+    assert len(timeline["findings"]) == 20_000
+    audit = report("/audit?date=2020-01-01")
+    assert len(audit["seal_mismatches"]) == 20_000
+    assert audit["seconds"] == {
+        "confirmed": 18_000_000, "unconfirmed": 0, "disputed": 270_000_000, "unaccounted": 0}
+
+
 server = start()
 try:
     for step in [set_up, many_exhibits, fullest_box, deep_nest, long_quarrel]:
@@ -151,5 +174,12 @@ try:
 
     server.terminate()
     assert server.wait(30) == 0
+
+    # This one needs an empty court.
+    pool = ThreadPoolExecutor(32)
+    connections.own.close()
+    server = start("other-data")
+    set_up()
+    cut_seal()
 finally:
     server.kill()
