@@ -5,6 +5,7 @@ import ./courts {
   any_statements, any_step, containers_of, honest_court, is_carried_with, name_of, minute,
   period_at, Sayings, split_courts, stated, Step, Thing, unhurried_court,
 }
+import ./stories { at, story }
 import ./timeline { timeline_of }
 
 test "an honest court's timelines are true and unbroken" (steps: List<Step>, seed: u64) {
@@ -176,4 +177,32 @@ test "whatever is said, confirmed custody contradicts nobody" (sayings: Sayings)
 test "when people tell two stories, confirmed custody contradicts neither" (seed: u64) {
   set_time_limit(5m)
   for said in split_courts(seed, 32) { expect contradiction(said) == none }
+}
+
+// A report reads each item's doubts, so it can't afford one for each finding and each item.
+test "however often lies about a box are repeated, each thing that was in it gets few doubts" (
+  lies: [Lie; 2],
+  reads_the_seal: Bool,
+  start: u8,
+) {
+  set_time_limit(5m)
+  var said = story([
+    "08:00 ann intake box vault",
+    "08:00 ann intake bag vault",
+    "08:00 ann intake knife vault",
+    "08:00 ann seal bag vault S1 knife",
+    "08:00 ann seal box vault S2 bag",
+    "10:00 ann open box vault S2",
+    "11:00 ann open bag vault S1",
+    "12:00 ann release knife vault bo",
+    "12:00 bo receive knife vault ann",
+  ])
+  sighting = story(["08:00 liar sight box vault {if reads_the_seal { "S2" } else { "" }}"])[0]
+  for n in 0..200 {
+    said.push(told_as(Statement { ..sighting, at: minute(n + start) + 30s }, lies[n % 2]))
+  }
+
+  built = ledger_of(said)
+  expect built.findings.size >= 200 or lies.has(:opened_it)
+  for item in ["bag", "knife"] { expect built.doubts.about(item).size <= 20 }
 }
