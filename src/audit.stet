@@ -3,6 +3,7 @@ import json { Json }
 import ./custody/ledger { Ledger }
 import ./custody/span { Span }
 import ./custody/timeline { Status, time_at_court, timeline_of }
+import ./custody/times { SpansByItem, Times }
 import ./custody/totals { each_second_has_one_status, seconds_with, Totals }
 import ./dossier { Dossier }
 import ./label { Label }
@@ -46,7 +47,7 @@ pub fn of(dossier: Dossier, window: Span, is_exhibit: fn(Label) -> Bool) -> Audi
   claim result.seconds.in_all() == ledger.histories.keys()
     .sum(item => if is_exhibit(item) { seconds_at_court(ledger, item, window) } else { 0 })
 
-  var audit = Audit {}, findings = Set<Size>()
+  var audit = Audit {}, spans: SpansByItem = Map()
   items = dossier.ledger.histories.keys().sorted()
   for done, item in items {
     invariant every status: Status {
@@ -66,7 +67,7 @@ pub fn of(dossier: Dossier, window: Span, is_exhibit: fn(Label) -> Bool) -> Audi
     timeline = timeline_of(dossier.ledger, item, window)
     spec covered = time_at_court(ledger, item, window)
     proof each_second_has_one_status(timeline.periods, covered.from, covered.until)
-    findings.add_all(timeline.findings)
+    spans[item] = [window]
     if timeline.periods.is_empty() or not is_exhibit(item) { continue }
 
     audit.seconds.add(timeline.periods)
@@ -77,6 +78,7 @@ pub fn of(dossier: Dossier, window: Span, is_exhibit: fn(Label) -> Bool) -> Audi
     }
   }
 
+  findings = dossier.ledger.doubts.findings_during(Times(spans))
   for finding in replies.finding_replies(dossier, findings) {
     match finding.problem {
       :unmatched_release | :unmatched_receipt => audit.unmatched_handovers.push(finding)

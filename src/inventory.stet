@@ -1,7 +1,8 @@
 // What was in a room, including all that was inside containers there.
 import json { Json }
 import ./custody/span { covers, Span }
-import ./custody/timeline { Period, timeline_of }
+import ./custody/timeline { add_spans, Period, timeline_of }
+import ./custody/times { SpansByItem, Times }
 import ./dossier { Dossier }
 import ./label { Label }
 import ./replies { FindingReply, PeriodReply, StatementReply }
@@ -81,7 +82,8 @@ pub fn of(dossier: Dossier, room: Label, window: Span) -> Inventory {
 
   claim every entry in result.items + result.uncertain { dossier.ledger.histories.has(entry.item) }
 
-  var items = List<Entry>(), uncertain = List<Entry>(), findings = Set<Size>()
+  disputes = disputes_about(dossier, room)
+  var items = List<Entry>(), uncertain = List<Entry>(), listed: SpansByItem = Map()
   known = dossier.ledger.histories.keys().sorted()
   for done, item in known {
     invariant every earlier in known[..done] {
@@ -93,15 +95,15 @@ pub fn of(dossier: Dossier, room: Label, window: Span) -> Inventory {
 
     periods = timeline_of(dossier.ledger, item, window).periods
     here = periods.filter(period => period.spot.room == room and period.spot.keeper is :held(_))
-    perhaps = uncertain_periods(dossier, item, periods, room)
-    for period in here + perhaps {
-      findings.add_all(timeline_of(dossier.ledger, item, period.span).findings)
-    }
+    perhaps = uncertain_periods(dossier, disputes, item, periods, room)
+    add_spans(edit listed, item, here)
+    add_spans(edit listed, item, perhaps)
 
     if not here.is_empty() { items.push(entry_of(item, here)) }
     if not perhaps.is_empty() { uncertain.push(entry_of(item, perhaps)) }
   }
 
+  findings = dossier.ledger.doubts.findings_during(Times(listed))
   Inventory {
     room,
     items,
@@ -117,15 +119,17 @@ fn entry_of(item: Label, periods: [Period]) -> Entry {
 
 fn uncertain_periods(
   dossier: Dossier,
+  disputes: Times,
   item: Label,
   periods: [Period],
   room: Label,
 ) -> List<Period> {
+  proved require are_disputes_about(dossier, room, disputes)
   claim (result.size > 0) == is_uncertain(dossier, item, periods, room)
 
   var found = List<Period>()
   for period in periods {
-    parts = uncertain_parts(dossier, item, period, room)
+    parts = uncertain_parts(dossier, disputes, item, period, room)
     prove if parts.first() is some(part) { may_be_in(dossier, item, period, room, part.from) }
     found += parts.map(span => Period { ..period, span })
   }
@@ -134,7 +138,14 @@ fn uncertain_periods(
 }
 
 // One disputed period may be made of several disputes, and only some of them about this room.
-fn uncertain_parts(dossier: Dossier, item: Label, period: Period, room: Label) -> List<Span> {
+fn uncertain_parts(
+  dossier: Dossier,
+  disputes: Times,
+  item: Label,
+  period: Period,
+  room: Label,
+) -> List<Span> {
+  proved require are_disputes_about(dossier, room, disputes)
   claim every at: Moment {
     covers(result, at) == may_be_in(dossier, item, period, room, at)
   }
@@ -143,7 +154,7 @@ fn uncertain_parts(dossier: Dossier, item: Label, period: Period, room: Label) -
 
   var reasons = List<Span>()
   if period.spot.room != room {
-    reasons = disputes_in(dossier, [item] + period.containers, room, period.span)
+    reasons = ([item] + period.containers).flat_map(it => copy disputes.during(it, period.span))
   } else if period.spot.keeper is :released(_, _) {
     reasons.push(period.span)
   }
@@ -151,21 +162,19 @@ fn uncertain_parts(dossier: Dossier, item: Label, period: Period, room: Label) -
   period.span.parts_in(reasons)
 }
 
-// When any of these items is in a dispute about the room, during `span`.
-fn disputes_in(dossier: Dossier, items: [Label], room: Label, span: Span) -> List<Span> {
-  claim every at: Moment {
-    if span.has(at) {
-      covers(result, at) == any item in items {
-        has_dispute_in(dossier, dossier.ledger.doubts.about(item), room, at)
-      }
+spec fn are_disputes_about(dossier: Dossier, room: Label, disputes: Times) -> Bool {
+  every item: Label {
+    every at: Moment {
+      disputes.has(item, at) == has_dispute_in(dossier, dossier.ledger.doubts.about(item), room, at)
     }
   }
+}
 
-  items.flat_map(item => {
-    dossier.ledger.doubts.about(item)
-      .filter(doubt => doubt.span.overlaps(span) and is_dispute_about(dossier, doubt.finding, room))
-      .map(doubt => doubt.span)
-  })
+// When each item is in a dispute that has a side in the room.
+fn disputes_about(dossier: Dossier, room: Label) -> Times {
+  claim are_disputes_about(dossier, room, result)
+
+  dossier.ledger.doubts.times(doubt => is_dispute_about(dossier, doubt.finding, room))
 }
 
 fn is_dispute_about(dossier: Dossier, finding: Size, room: Label) -> Bool {

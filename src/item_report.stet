@@ -72,6 +72,7 @@ pub fn of(dossier: Dossier, item: Label, window: Span) -> ItemReport {
   }
 
   timeline = timeline_of(dossier.ledger, item, window)
+  findings = timeline.findings(dossier.ledger, item)
   prove every period in timeline.periods {
     (period.status is :confirmed) == is_held_beyond_doubt(ledger, item, period)
   } by {
@@ -83,7 +84,7 @@ pub fn of(dossier: Dossier, item: Label, window: Span) -> ItemReport {
       if finding.item == item
           and covered.has(at)
           and is_open(dossier.statements, ledger.partners, finding, at) {
-        timeline.findings.has(i) and not timeline.is_unbroken()
+        findings.has(i) and not timeline.is_unbroken()
       }
     }
   }
@@ -100,8 +101,8 @@ pub fn of(dossier: Dossier, item: Label, window: Span) -> ItemReport {
     item,
     unbroken: timeline.is_unbroken(),
     periods: timeline.periods.map(period => replies.period_reply(period)),
-    findings: replies.finding_replies(dossier, timeline.findings),
-    statements: replies.cited_statements(dossier, timeline.findings, relevant),
+    findings: replies.finding_replies(dossier, findings),
+    statements: replies.cited_statements(dossier, findings, relevant),
   }
 }
 

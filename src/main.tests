@@ -552,7 +552,7 @@ test "the server takes both of two stories, and reports what they add up to" (se
       expected = timeline_of(built, item, hour)
       report = clerk.get("/items/{item}/timeline?until={yesterday("09:00")}")
       expect report.json_at("unbroken") == "{expected.is_unbroken()}"
-      expect report.int_at("findings.size") == expected.findings.size
+      expect report.int_at("findings.size") == expected.findings(built, item).size
       expect report.int_at("periods.size") == expected.periods.size
       for i, period in expected.periods {
         expect time.parse(report.text_at("periods.{i}.from")) == period.span.from

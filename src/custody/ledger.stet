@@ -2,12 +2,34 @@
 // change any part of it. It refers to each statement by its position in that list.
 import ../label { Label }
 import ./span { Span }
+import ./times { spans_have, SpansByItem, Times }
 
-pub data Ledger {
-  histories: Map<Label, History>,
-  doubts: Doubts,
-  findings: List<Finding>,
-  partners: List<Size?>,  // the other side of each statement's handover, if it's confirmed
+pub type Ledger {
+  pub readonly histories: Map<Label, History>,
+  pub readonly doubts: Doubts,
+  pub readonly findings: List<Finding>,
+  pub readonly partners: List<Size?>,  // the other side of each confirmed handover
+
+  // What each item's doubts come to, so that a box's aren't gone through again for all that's in
+  // it.
+  pub readonly doubted: Times,
+  pub readonly disputed: Times,
+}
+  claim every item: Label {
+    every at: Moment {
+      @doubted.has(item, at) == has_doubt_at(@doubts.about(item), at, false)
+        and @disputed.has(item, at) == has_doubt_at(@doubts.about(item), at, true)
+    }
+  }
+
+pub fn Ledger.new(
+  take histories: Map<Label, History>,
+  take doubts: Doubts,
+  take findings: List<Finding>,
+  take partners: List<Size?>,
+) -> Ledger {
+  (doubted, disputed) = (doubts.times(_ => true), doubts.times(doubt => doubt.is_dispute))
+  Ledger { histories, doubts, findings, partners, doubted, disputed }
 }
 
 // The first move is the item's intake.
@@ -21,6 +43,8 @@ pub fn History.new() -> History { History {} }
 pub fn History.add_move(edit self, take move: Move) {
   require if @moves.last() is some(last) { last.at <= move.at }
 
+  // All that's in a box follows each of its moves, so one that changes nothing is left out.
+  if @moves.last() is some(last) and last.place == move.place { return }
   @moves.push(move)
 }
 
@@ -55,6 +79,12 @@ pub table Problem   | is_dispute: Bool {
 // The time for which one of the ledger's findings affects an item.
 pub data Doubt { finding: Size, is_dispute: Bool, span: Span }
 
+pub spec fn has_doubt_at(doubts: [Doubt], at: Moment, only_disputes: Bool) -> Bool {
+  any doubt in doubts {
+    doubt.span.has(at) and (doubt.is_dispute or not only_disputes)
+  }
+}
+
 pub data Doubts { by_item: Map<Label, List<Doubt>> = Map() }
 
 pub fn Doubts.about(self, item: Str) -> [Doubt] {
@@ -70,4 +100,32 @@ pub fn Doubts.add(edit self, item: Label, doubt: Doubt) {
   }
 
   @by_item.get_or_insert(item, []).push(doubt)
+}
+
+// When each item is under any of the wanted doubts.
+pub fn Doubts.times(self, is_wanted: pure fn(Doubt) -> Bool) -> Times {
+  claim every item: Label {
+    every at: Moment {
+      result.has(item, at) == any doubt in @about(item) { doubt.span.has(at) and is_wanted(doubt) }
+    }
+  }
+
+  var spans: SpansByItem = Map()
+  for item, doubts in @by_item {
+    spans[item] = doubts.filter(doubt => is_wanted(doubt)).map(doubt => doubt.span)
+  }
+
+  Times(spans)
+}
+
+// The findings that put any item in doubt during its time.
+pub fn Doubts.findings_during(self, times: Times) -> Set<Size> {
+  var found = Set<Size>()
+  for item, doubts in @by_item {
+    for doubt in doubts {
+      if not times.during(item, doubt.span).is_empty() { found.add(doubt.finding) }
+    }
+  }
+
+  found
 }

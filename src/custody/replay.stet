@@ -76,7 +76,7 @@ pub fn ledger_of(statements: [Statement]) -> Ledger {
   }
 
   Replay { histories, doubts, findings, partners, .. } = take replay
-  Ledger { histories, doubts, findings, partners }
+  Ledger(histories, doubts, findings, partners)
 }
 
 // When a statement takes effect. That's its own time, except for a release whose receipt is

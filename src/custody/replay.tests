@@ -166,9 +166,8 @@ test "whatever is said, confirmed custody contradicts nobody" (sayings: Sayings)
   // Every finding shows in some timeline.
   var shown = Set<Size>()
   for thing in 0..4 {
-    shown.add_all(
-      timeline_of(built, name_of(thing), Span { from: minute(0), until: minute(4) + 1s }).findings
-    )
+    timeline = timeline_of(built, name_of(thing), Span { from: minute(0), until: minute(4) + 1s })
+    shown.add_all(timeline.findings(built, name_of(thing)))
   }
 
   expect shown.size == built.findings.size

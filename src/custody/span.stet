@@ -18,20 +18,39 @@ pub spec fn covers(spans: [Span], at: Moment) -> Bool {
   any span in spans { span.has(at) }
 }
 
+// None is empty, and each ends before the next begins.
+pub spec fn are_in_order(spans: [Span]) -> Bool {
+  every j in 0..spans.size {
+    spans[j].from < spans[j].until and every i in 0..j { spans[i].until < spans[j].from }
+  }
+}
+
 // The parts of this span that any of the others cover, in order, and each as long as it can be.
 pub fn Span.parts_in(self, others: [Span]) -> List<Span> {
   claim every at: Moment { covers(result, at) == (@has(at) and covers(others, at)) }
   claim every part in result { part.from < part.until }
 
-  in_order = others.sorted_by(span => span.from)
+  merged(others.map(other => Span {
+    from: max(@from, other.from),
+    until: min(@until, other.until),
+  }))
+}
+
+// The same time, in as few spans as possible.
+pub fn merged(spans: [Span]) -> List<Span> {
+  claim every at: Moment { covers(result, at) == covers(spans, at) }
+  claim are_in_order(result)
+
+  in_order = spans.sorted_by(span => span.from)
   var parts = List<Span>()
-  for done, other in in_order {
-    invariant every at: Moment {
-      covers(parts, at) == (@has(at) and covers(in_order[..done], at))
+  for done, span in in_order {
+    invariant every at: Moment { covers(parts, at) == covers(in_order[..done], at) }
+    invariant are_in_order(parts)
+    invariant if parts.last() is some(last) {
+      every later in in_order[done..] { last.from <= later.from }
     }
 
-    part = Span { from: max(@from, other.from), until: min(@until, other.until) }
-    if part.from < part.until { add_span(edit parts, part) }
+    if span.from < span.until { add_span(edit parts, span) }
   }
 
   parts

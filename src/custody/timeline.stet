@@ -1,7 +1,8 @@
 // Reads from the ledger where one item was, and how well each period is accounted for.
 import ../label { Label }
-import ./ledger { Doubt, History, Ledger, Spot }
+import ./ledger { has_doubt_at, History, Ledger, Spot }
 import ./span { Span }
+import ./times { spans_have, SpansByItem, Times }
 
 pub type Status =
   | confirmed    // someone holds it, and nothing puts that in doubt
@@ -12,11 +13,25 @@ pub type Status =
 // `containers` are those around the item, innermost first, and `spot` is where the outermost is.
 pub data Period { span: Span, containers: List<Label>, spot: Spot, status: Status }
 
-// `findings` are those of the ledger's that affect any of the periods.
-pub data Timeline { periods: List<Period> = [], findings: Set<Size> = Set() }
+pub data Timeline { periods: List<Period> = [] }
 
 pub fn Timeline.is_unbroken(self) -> Bool {
   not @periods.is_empty() and @periods.all(period => period.status is :confirmed)
+}
+
+// Those of the ledger's findings that affect any of this item's periods.
+pub fn Timeline.findings(self, ledger: Ledger, item: Label) -> Set<Size> {
+  var spans: SpansByItem = Map()
+  add_spans(edit spans, item, @periods)
+  ledger.doubts.findings_during(Times(spans))
+}
+
+// Adds each period to the time of the item, and of the containers that it was then in.
+pub fn add_spans(edit spans: SpansByItem, item: Label, periods: [Period]) {
+  for period in periods {
+    spans.get_or_insert(item, []).push(period.span)
+    for container in period.containers { spans.get_or_insert(container, []).push(period.span) }
+  }
 }
 
 // The periods fill exactly this time, with no gap and no overlap.
@@ -78,12 +93,6 @@ pub spec fn is_doubted(
   }
 }
 
-spec fn has_doubt_at(doubts: [Doubt], at: Moment, only_disputes: Bool) -> Bool {
-  any doubt in doubts {
-    doubt.span.has(at) and (doubt.is_dispute or not only_disputes)
-  }
-}
-
 // What a period says of each of its moments depends on the ledger alone, and not on the window.
 pub spec fn is_true_at(ledger: Ledger, item: Str, period: Period, at: Moment) -> Bool {
   is_located(ledger, item, at, period.containers, period.spot)
@@ -122,10 +131,6 @@ pub fn timeline_of(ledger: Ledger, item: Str, window: Span) -> Timeline {
     covered.has(at) == any period in result.periods { period.span.has(at) }
   }
 
-  claim every doubt in ledger.doubts.about(item) {
-    if doubt.span.overlaps(covered) { result.findings.has(doubt.finding) }
-  }
-
   var timeline = Timeline {}, from = max(window.from, history_of(ledger, item).moves[0].at)
   while from < window.until {
     invariant covered.from <= from <= covered.until
@@ -134,13 +139,7 @@ pub fn timeline_of(ledger: Ledger, item: Str, window: Span) -> Timeline {
       (covered.from <= at < from) == any done in timeline.periods { done.span.has(at) }
     }
 
-    invariant every doubt in ledger.doubts.about(item) {
-      if doubt.span.overlaps(Span { ..covered, until: from }) {
-        timeline.findings.has(doubt.finding)
-      }
-    }
-
-    period = next_period(ledger, item, Span { from, until: window.until }, edit timeline.findings)
+    period = first_period(ledger, item, Span { from, until: window.until })
     from = period.span.until
     add_period(edit timeline.periods, period)
   }
@@ -148,8 +147,9 @@ pub fn timeline_of(ledger: Ledger, item: Str, window: Span) -> Timeline {
   timeline
 }
 
-// The period that `window` begins with. Adds the findings that affect it.
-fn next_period(ledger: Ledger, item: Str, window: Span, edit findings: Set<Size>) -> Period {
+// The start of the window, up to where the item or a container around it moves, or its doubts
+// change.
+fn first_period(ledger: Ledger, item: Str, window: Span) -> Period {
   require window.from < window.until
   claim window.from == result.span.from and window.from < result.span.until <= window.until
   claim is_honest(ledger, item, result)
@@ -157,31 +157,32 @@ fn next_period(ledger: Ledger, item: Str, window: Span, edit findings: Set<Size>
     if result.span.has(at) { is_true_at(ledger, item, result, at) }
   }
 
-  claim every finding in old findings { findings.has(finding) }
-  claim every doubt in ledger.doubts.about(item) {
-    if doubt.span.overlaps(result.span) { findings.has(doubt.finding) }
-  }
-
-  stay = first_stay(ledger, item, window)
-  for done, doubt in stay.doubts {
-    invariant every seen in stay.doubts[..done] {
-      if seen.span.has(window.from) { findings.has(seen.finding) }
+  var span = window, containers = List<Label>(), is_disputed = false, is_in_doubt = false
+  loop {
+    invariant window.from == span.from and window.from < span.until <= window.until
+    invariant every at: Moment {
+      if span.has(at) { is_nested(ledger, item, at, containers) }
     }
 
-    if doubt.span.has(window.from) { findings.add(doubt.finding) }
-  }
+    outer = containers.last() else item
+    history = history_of(ledger, outer)
+    next = history.moves.partition_point(move => move.at <= span.from)
+    if history.moves.get(next) is some(move) { span.until = min(span.until, move.at) }
+    if ledger.doubted.has_start(outer, edit span) {
+      is_in_doubt = true
+      if ledger.disputed.has_start(outer, edit span) { is_disputed = true }
+    }
 
-  period = first_period(stay)
-  prove every at: Moment {
-    every only_disputes: Bool {
-      if stay.span.has(at) {
-        has_doubt_at(stay.doubts, at, only_disputes)
-          == is_doubted(ledger, item, stay.containers, at, only_disputes)
+    match history.moves[next - 1].place {
+      :inside(container) => containers.push(container)
+      :loose(spot) => return Period {
+        span,
+        containers,
+        spot,
+        status: status_of(spot, is_disputed, is_in_doubt),
       }
     }
   }
-
-  period
 }
 
 // An item that's in a box is reported just where the box is, and with the same holder.
@@ -209,95 +210,14 @@ fn history_of(ledger: Ledger, item: Str) -> read History {
   ledger.histories.get(item) else panic("the ledger has the item's statements")
 }
 
-// A time in which neither an item nor its containers move, and the doubts about any of them in it.
-data Stay { span: Span, containers: List<Label>, spot: Spot, doubts: List<Doubt> }
-
-spec fn has_doubts_of(doubts: [Doubt], ledger: Ledger, item: Str, span: Span) -> Bool {
-  every doubt in ledger.doubts.about(item) { are_apart(doubt.span, span) or doubts.has(doubt) }
-}
-
-spec fn is_about(ledger: Ledger, item: Str, containers: [Label], doubt: Doubt) -> Bool {
-  ledger.doubts.about(item).has(doubt)
-    or any container in containers { ledger.doubts.about(container).has(doubt) }
-}
-
-fn first_stay(ledger: Ledger, item: Str, window: Span) -> Stay {
-  require window.from < window.until
-  claim window.from == result.span.from and window.from < result.span.until <= window.until
-  claim has_doubts_of(result.doubts, ledger, item, result.span)
-  claim every container in result.containers {
-    has_doubts_of(result.doubts, ledger, container, result.span)
-  }
-
-  claim every at: Moment {
-    if result.span.has(at) { is_located(ledger, item, at, result.containers, result.spot) }
-  }
-
-  claim every doubt in result.doubts { is_about(ledger, item, result.containers, doubt) }
-
-  var span = window, containers = List<Label>(), doubts = List<Doubt>()
-  loop {
-    invariant window.from == span.from and window.from < span.until <= window.until
-    invariant containers.is_empty() or has_doubts_of(doubts, ledger, item, span)
-    invariant every i in 0..containers.size - 1 {
-      has_doubts_of(doubts, ledger, containers[i], span)
-    }
-
-    invariant every at: Moment {
-      if span.has(at) { is_nested(ledger, item, at, containers) }
-    }
-
-    invariant every doubt in doubts { is_about(ledger, item, containers, doubt) }
-
-    outer = containers.last() else item
-    history = history_of(ledger, outer)
-    next = history.moves.partition_point(move => move.at <= span.from)
-    if history.moves.get(next) is some(move) { span.until = min(span.until, move.at) }
-    doubts += ledger.doubts.about(outer).filter(doubt => doubt.span.overlaps(span))
-    match history.moves[next - 1].place {
-      :inside(container) => containers.push(container)
-      :loose(spot) => return Stay { span, containers, spot, doubts }
-    }
-  }
-}
-
-// The start of a stay, up to where one of its doubts begins or ends.
-fn first_period(stay: Stay) -> Period {
-  require stay.span.from < stay.span.until
-  claim stay.span.from == result.span.from and stay.span.from < result.span.until <= stay.span.until
-  claim if result.status is :confirmed {
-    every doubt in stay.doubts { are_apart(doubt.span, result.span) }
-  }
-
-  claim result.containers == stay.containers and result.spot == stay.spot
-  claim every doubt in stay.doubts {
-    if doubt.span.overlaps(result.span) { doubt.span.has(stay.span.from) }
-  }
-
-  claim every at: Moment {
-    if result.span.has(at) {
-      result.status == due_status(
-        stay.spot,
-        has_doubt_at(stay.doubts, at, true),
-        has_doubt_at(stay.doubts, at, false),
-      )
-    }
-  }
-
-  var span = stay.span
-  for doubt in stay.doubts {
-    if doubt.span.from > span.from { span.until = min(span.until, doubt.span.from) }
-    if doubt.span.until > span.from { span.until = min(span.until, doubt.span.until) }
-  }
-
-  Period { span, containers: stay.containers, spot: stay.spot, status: status_at(stay, span.from) }
-}
-
 // A dispute doesn't account for a released item, so it takes nothing off the unaccounted time.
-fn status_at(stay: Stay, at: Moment) -> Status {
-  if stay.spot.keeper is :released(_, _) { return :unaccounted }
-  if stay.doubts.any(doubt => doubt.is_dispute and doubt.span.has(at)) { return :disputed }
-  if stay.doubts.any(doubt => doubt.span.has(at)) { :unconfirmed } else { :confirmed }
+fn status_of(spot: Spot, is_disputed: Bool, is_in_doubt: Bool) -> Status {
+  match spot.keeper {
+    :released(_, _) => :unaccounted
+    :held(_) if is_disputed => :disputed
+    :held(_) if is_in_doubt => :unconfirmed
+    :held(_) => :confirmed
+  }
 }
 
 // Lengthens the last period instead, if nothing has changed.

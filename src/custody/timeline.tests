@@ -23,10 +23,10 @@ fn periods(item: Str, lines: [Str]) -> List<Text> {
 }
 
 // Each finding that affects the item, with the time and author of its statements.
-fn findings(item: Str, lines: [Str]) -> List<Text> {
+fn findings(item: Label, lines: [Str], from: Str = "00:00") -> List<Text> {
   whole = whole_story(lines)
   ledger = ledger_of(story(whole))
-  timeline_after(item, lines).findings.keys().sorted().map(i => {
+  timeline_after(item, lines, from).findings(ledger, item).keys().sorted().map(i => {
     cited =
       ledger.findings[i].statements.map(position => whole[position].words().list()[..2].join(" "))
     "{ledger.findings[i].problem.name}: {cited.join(", ")}"
@@ -66,7 +66,7 @@ test "a receipt with no release is unconfirmed until the next confirmed handover
   expect periods("knife", lines)
     == ["08:00 confirmed ann vault", "10:00 unconfirmed bo lab", "12:00 confirmed cy lab"]
   expect findings("knife", lines) == ["unmatched_receipt: 10:00 bo"]
-  expect timeline_after("knife", lines, from: "12:00").findings.is_empty()
+  expect findings("knife", lines, from: "12:00").is_empty()
 }
 
 test "the time before an intake isn't called unbroken custody" {
