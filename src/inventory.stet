@@ -40,7 +40,9 @@ spec fn may_be_in(dossier: Dossier, item: Label, period: Period, room: Label, at
 
 spec fn has_dispute_in(dossier: Dossier, doubts: [Doubt], room: Label, at: Moment) -> Bool {
   any doubt in doubts {
-    doubt.span.has(at) and has_side_in(dossier, doubt.finding, room)
+    doubt.span.has(at) and any i in doubt.findings.start..doubt.findings.end {
+      dossier.ledger.doubts.batched.get(i) is some(finding) and has_side_in(dossier, finding, room)
+    }
   }
 }
 
@@ -174,7 +176,13 @@ spec fn are_disputes_about(dossier: Dossier, room: Label, disputes: Times) -> Bo
 fn disputes_about(dossier: Dossier, room: Label) -> Times {
   claim are_disputes_about(dossier, room, result)
 
-  dossier.ledger.doubts.times(doubt => is_dispute_about(dossier, doubt.finding, room))
+  // Batches may be long, so this has the index of the last such dispute before each index, or -1.
+  var last_before: List<Int> = [-1]
+  for i, finding in dossier.ledger.doubts.batched {
+    last_before.push(if is_dispute_about(dossier, finding, room) { i } else { last_before[i] })
+  }
+
+  dossier.ledger.doubts.times(doubt => doubt.findings.start <= last_before[doubt.findings.end])
 }
 
 fn is_dispute_about(dossier: Dossier, finding: Size, room: Label) -> Bool {

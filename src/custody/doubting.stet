@@ -1,8 +1,7 @@
-// How the replay raises a doubt, passes it on to a container's contents, and ends it.
+// How the replay raises a doubt about an item, and ends it.
 part of replay
 
-// Puts an item in doubt from the earliest of the statements that show the problem, and with it all
-// that has come out of it since.
+// Puts an item in doubt from the earliest of the statements that show the problem.
 fn Replay.report(
   edit self,
   item: Str,
@@ -17,33 +16,15 @@ fn Replay.report(
       and until == @statements[release].at + 1s)
   claim every position in statements { has_finding(@findings, item, problem, position) }
 
-  first = statements.map(position => @turn(position)).min() else panic("a finding has a statement")
+  from = @first_turn(statements).0
+  findings = @doubts.add_batch([@findings.size])
+  @findings.push(Finding { item, problem, statements: Set.of(statements).keys().sorted(), until })
+  @doubts.add(item, Doubt { findings, is_dispute: problem.is_dispute, span: Span { from, until } })
+  prove every cited in statements { from <= @statements[cited].at }
+}
 
-  // Nobody knows the true order within a second, so a lasting dispute about one covers all of it.
-  since: Turn = if problem.is_dispute
-      and until == end_of_time
-      and statements.all(position => @time(position) == first.0) {
-    (first.0, 0, false)
-  } else {
-    first
-  }
-
-  contents = @taken_out(item, since)
-
-  doubt = Doubt {
-    finding: @findings.size,
-    is_dispute: problem.is_dispute,
-    span: Span { from: first.0, until },
-  }
-
-  @findings.push(Finding { item, problem, statements: Set.of(statements).keys().sorted() })
-  @doubts.add(item, doubt)
-  prove every cited in statements { first.0 <= @statements[cited].at }
-  for content, from in contents {
-    invariant doubts_last(@statements, @partners, @findings, @doubts)
-
-    @doubts.add(content, Doubt { ..doubt, span: Span { from, until } })
-  }
+fn Replay.first_turn(self, statements: [Size]) -> Turn {
+  statements.map(position => @turn(position)).min() else panic("a finding has a statement")
 }
 
 spec fn Replay.is_early_receipt(self, release: Size, receipt: Size, item: Str) -> Bool {
@@ -54,68 +35,41 @@ spec fn Replay.is_early_receipt(self, release: Size, receipt: Size, item: Str) -
     and said.at < @statements[release].at
 }
 
-// Coming out of a container doesn't clear an item of the container's doubts.
-fn Replay.pass_on_doubts(edit self, container: Label, emptying: Emptying) {
-  at = @time(emptying.opening)
-  doubts = @doubts_at(container, at)
-  if doubts.is_empty() { return }
-
-  for content, _ in @taken_out(container, @turn(emptying.sealing)) {
-    known = Set.of(@doubts_at(content, at).map(doubt => doubt.finding))
-    for doubt in doubts {
-      if known.has(doubt.finding) { continue }
-      @doubts.add(content, Doubt { ..doubt, span: Span { ..doubt.span, from: at } })
-    }
-  }
-}
-
-fn Replay.doubts_at(self, item: Str, at: Moment) -> List<Doubt> {
-  @doubts.about(item).filter(doubt => doubt.span.has(at))
-}
-
-// Each item that has come out of a container since a turn, or out of a container that was in it,
-// and when it first did.
-fn Replay.taken_out(self, container: Label, since: Turn) -> Map<Label, Moment> {
-  var found = Map<Label, Moment>(), searched_since = Map<Label, Turn>()
-  var to_search = Deque<(Label, Turn)>()
-  to_search.push_back((container, since))
-  while to_search.pop_front() is some((next, start)) {
-    if searched_since.get(next) is some(earlier) and earlier <= start { continue }
-    searched_since[next] = start
-
-    emptyings = @track(next).emptyings
-    for emptying in emptyings[emptyings.partition_point(it => @turn(it.opening) <= start)..] {
-      at = @time(emptying.opening)
-      for content in @statements[emptying.sealing].contents() {
-        found[content] = min(at, found.get(content) else at)
-        to_search.push_back((content, max(start, @turn(emptying.sealing))))
-      }
-    }
-  }
-
-  found
-}
-
 // A handover ends an open doubt whose statements all came before it, unless that's a doubt about a
 // sealing which still stands. It leaves any other doubt as it was.
-spec fn Replay.after_handover(self, doubt: Doubt, release: Statement, receipt: Statement) -> Doubt {
-  finding = @findings.get(doubt.finding) else return doubt
-  is_earlier = every cited in finding.statements {
-    began_before(@statements, @partners, cited, min(release.at, receipt.at))
-  }
+spec fn Replay.after_handover(self, doubt: Doubt, release: Size, receipt: Size) -> Doubt {
+  is_ended = doubt.span.until == end_of_time
+    and every i in doubt.findings.start..doubt.findings.end {
+      @doubts.batched.get(i) is some(found)
+        and @findings.get(found) is some(finding)
+        and @ends(finding, release, receipt)
+    }
 
-  if doubt.span.until != end_of_time or not is_earlier or @awaits_opening(receipt.item, finding) {
-    return doubt
+  taking = @statements.get(receipt) else return doubt
+  if is_ended {
+    Doubt { ..doubt, span: Span { ..doubt.span, until: taking.at } }
+  } else {
+    doubt
   }
-
-  Doubt { ..doubt, span: Span { ..doubt.span, until: receipt.at } }
 }
 
-spec fn Replay.awaits_opening(self, item: Str, finding: Finding) -> Bool {
+spec fn Replay.ends(self, finding: Finding, release: Size, receipt: Size) -> Bool {
+  giving = @statements.get(release) else return false
+  taking = @statements.get(receipt) else return false
+  is_earlier = every cited in finding.statements {
+    began_before(@statements, @partners, cited, min(giving.at, taking.at))
+  }
+
+  finding.until == end_of_time
+    and is_earlier
+    and not @awaits_opening(taking.item, finding, @turn(receipt))
+}
+
+spec fn Replay.awaits_opening(self, item: Str, finding: Finding, turn: Turn) -> Bool {
   any cited in finding.statements {
     @statements.get(cited) is some(sealing)
       and sealing.act is :seal(_, contents)
-      and @packings.get(sealing.item) == cited
+      and (if @undoings.get(cited) is some(undoing) { turn < @turn(undoing) })
       and ((finding.problem is :seal_mismatch and sealing.item == item)
         or (finding.problem is :sealed_inside and contents.has(finding.item)))
   }
@@ -132,37 +86,40 @@ fn Replay.settle(edit self, release: Size, receipt: Size) {
   }
 
   claim @doubts.about(handed).size == before.size and every i in 0..before.size {
-    @doubts.about(handed)[i]
-      == (old self).after_handover(before[i], @statements[release], @statements[receipt])
+    @doubts.about(handed)[i] == (old self).after_handover(before[i], release, receipt)
   }
 
   item = @statements[receipt].item
-  handover = Span { from: @time(release), until: @time(receipt) }
   for i in 0..@doubts.about(item).size {
     invariant @doubts.about(item).size == before.size
     invariant every j in i..before.size { @doubts.about(item)[j] == before[j] }
     invariant every j in 0..i {
-      @doubts.about(item)[j]
-        == (old self).after_handover(before[j], @statements[release], @statements[receipt])
+      @doubts.about(item)[j] == (old self).after_handover(before[j], release, receipt)
     }
 
     doubt = @doubts.about(item)[i]
-    finding = @findings[doubt.finding]
-    if doubt.span.until != end_of_time or @is_under_seal(item, finding) { continue }
-    if finding.statements.all(position => @time(position) < handover.from) {
-      @doubts.by_item[item][i].span.until = handover.until
+    if doubt.span.until != end_of_time { continue }
+    findings = @doubts.batched[doubt.findings.start..doubt.findings.end]
+    if findings.all(finding => @is_ended_by(@findings[finding], release, receipt)) {
+      @doubts.by_item[item][i].span.until = @time(receipt)
     }
   }
 }
 
-// A handover can't vouch for what's behind a mismatched seal, nor for an item that someone says is
-// still sealed up. The container has to be opened first.
-fn Replay.is_under_seal(self, item: Str, finding: Finding) -> Bool {
-  claim result == @awaits_opening(item, finding)
+// Whether a handover ends the doubt that a finding puts on the item that's handed over.
+fn Replay.is_ended_by(self, finding: Finding, release: Size, receipt: Size) -> Bool {
+  finding.until == end_of_time
+    and finding.statements.all(position => @time(position) < @time(release))
+    and @awaited_sealings(@statements[receipt].item, finding, @turn(receipt)).is_empty()
+}
 
-  finding.statements.any(position => {
+// A handover can't vouch for what's behind a mismatched seal, nor for an item that someone says is
+// still sealed up. Returns the sealings that would have to be undone first, as of this turn.
+fn Replay.awaited_sealings(self, item: Str, finding: Finding, turn: Turn) -> List<Size> {
+  finding.statements.filter(position => {
     said = @statements[position]
-    if said.act is not :seal(_, _) or @packings[said.item] != position { return false }
+    if said.act is not :seal(_, _) { return false }
+    if @undoings.get(position) is some(undoing) and @turn(undoing) <= turn { return false }
     match finding.problem {
       :seal_mismatch => said.item == item
       :sealed_inside => said.contents().has(finding.item)

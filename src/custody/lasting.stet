@@ -51,7 +51,7 @@ pub spec fn is_in_doubt(
   at: Moment,
 ) -> Bool {
   any doubt in doubts.about(item) {
-    doubt.finding == finding and doubt.is_dispute == is_dispute and doubt.span.has(at)
+    doubts.is_in(doubt.findings, finding) and doubt.is_dispute == is_dispute and doubt.span.has(at)
   }
 }
 

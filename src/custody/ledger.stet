@@ -64,7 +64,12 @@ pub data Spot { room: Label, keeper: Keeper }
 pub type Keeper = held(by: Text) | released(by: Text, to: Text)
 
 // Something that's wrong in an item's record, and the statements that show it.
-pub data Finding { item: Label, problem: Problem, statements: List<Size> }
+pub data Finding {
+  item: Label,
+  problem: Problem,
+  statements: List<Size>,
+  until: Moment,  // when it ends by itself, which only an early receipt's dispute ever does
+}
 
 // In a dispute, the statements can't all be true. Otherwise one is just missing.
 pub table Problem   | is_dispute: Bool {
@@ -76,8 +81,11 @@ pub table Problem   | is_dispute: Bool {
   seal_mismatch     | true
 }
 
-// The time for which one of the ledger's findings affects an item.
-pub data Doubt { finding: Size, is_dispute: Bool, span: Span }
+// The time for which some of the ledger's findings affect an item.
+pub data Doubt { findings: Batch, is_dispute: Bool, span: Span }
+
+// The findings in `Doubts.batched[start..end]`, which the doubts of many items can share.
+pub data Batch { start: Size, end: Size }
 
 pub spec fn has_doubt_at(doubts: [Doubt], at: Moment, only_disputes: Bool) -> Bool {
   any doubt in doubts {
@@ -85,7 +93,16 @@ pub spec fn has_doubt_at(doubts: [Doubt], at: Moment, only_disputes: Bool) -> Bo
   }
 }
 
-pub data Doubts { by_item: Map<Label, List<Doubt>> = Map() }
+pub data Doubts { by_item: Map<Label, List<Doubt>> = Map(), batched: List<Size> = [] }
+
+pub spec fn Doubts.is_in(self, batch: Batch, finding: Int) -> Bool {
+  any i in batch.start..batch.end { @batched.get(i) == finding }
+}
+
+pub fn Doubts.add_batch(edit self, findings: [Size]) -> Batch {
+  @batched.extend(findings)
+  Batch { start: @batched.size - findings.size, end: @batched.size }
+}
 
 pub fn Doubts.about(self, item: Str) -> [Doubt] {
   from self
@@ -100,6 +117,18 @@ pub fn Doubts.add(edit self, item: Label, doubt: Doubt) {
   }
 
   @by_item.get_or_insert(item, []).push(doubt)
+}
+
+// Adds a doubt, or else its findings to the item's last doubt, if that differs in nothing else.
+pub fn Doubts.merge(edit self, item: Label, doubt: Doubt) {
+  if @about(item).last() is some(last)
+      and last.findings.end == doubt.findings.start <= doubt.findings.end
+      and last == Doubt { ..doubt, findings: last.findings } {
+    edit doubts = @by_item[item]
+    doubts[doubts.size - 1].findings.end = doubt.findings.end
+  } else {
+    @add(item, doubt)
+  }
 }
 
 // When each item is under any of the wanted doubts.
@@ -120,11 +149,23 @@ pub fn Doubts.times(self, is_wanted: pure fn(Doubt) -> Bool) -> Times {
 
 // The findings that put any item in doubt during its time.
 pub fn Doubts.findings_during(self, times: Times) -> Set<Size> {
-  var found = Set<Size>()
+  var batches = List<Batch>()
   for item, doubts in @by_item {
     for doubt in doubts {
-      if not times.during(item, doubt.span).is_empty() { found.add(doubt.finding) }
+      if not times.during(item, doubt.span).is_empty() { batches.push(doubt.findings) }
     }
+  }
+
+  @findings_in(batches)
+}
+
+// Where batches overlap, their findings are only read once.
+fn Doubts.findings_in(self, batches: [Batch]) -> Set<Size> {
+  var found = Set<Size>(), end: Size = 0
+  for batch in batches.sorted_by(batch => batch.start) {
+    if batch.end <= end { continue }
+    found.extend(@batched[max(batch.start, end)..batch.end])
+    end = batch.end
   }
 
   found

@@ -5,18 +5,21 @@
 import ../label { Label }
 import ./handovers { are_pairs }
 import ./lasting { began_before, doubts_last, has_finding, is_fair_or_found, is_paired_or_found }
-import ./ledger { Doubt, Doubts, Finding, History, Keeper, Ledger, Move, Place, Problem, Spot }
+import ./ledger {
+  Batch, Doubt, Doubts, Finding, History, Keeper, Ledger, Move, Place, Problem, Spot,
+}
 import ./moving { Histories, is_placed_by, only_adds_moves, place_of }
 import ./span { end_of_time, Span }
 import ./statement { Statement }
 
-part doubting
+part doubting, inheriting
 
 type Replay {
   statements: [Statement],
   partners: List<Size?>,
   tracks: Map<Label, Track> = Map(),
   packings: Map<Label, Size> = Map(),  // each item's latest sealing or opening, or else its intake
+  undoings: Map<Size, Size> = Map(),   // the statement that undid each sealing
   histories: Histories = Map(),
   doubts: Doubts = Doubts {},
   findings: List<Finding> = [],
@@ -33,6 +36,7 @@ type Track {
   // Everyone who has said that they had it and not that they gave it up, and their last word on it.
   claims: Map<Text, Size> = Map(),
 
+  events: List<Event> = [],
   emptyings: List<Emptying> = [],
   old_seals: Map<Label, Emptying> = Map(),  // the latest of those for each seal number
 }
@@ -75,6 +79,7 @@ pub fn ledger_of(statements: [Statement]) -> Ledger {
     replay.apply_together(together)
   }
 
+  replay.pass_on_doubts()
   Replay { histories, doubts, findings, partners, .. } = take replay
   Ledger(histories, doubts, findings, partners)
 }
@@ -223,6 +228,7 @@ fn Replay.receive(edit self, said: Statement, from: Str, position: Size) {
 
   release = @partners[position] else return @report(said.item, :unmatched_receipt, [position])
   @settle(release, position)
+  @track(said.item).events.push(:handover(release, position))
 
   // Up to and including the second of the release, both of them say that they had it.
   released_at = @statements[release].at
@@ -278,7 +284,8 @@ fn Replay.repack(edit self, said: Statement, position: Size) {
     emptying = Emptying { sealing, opening: position }
     @track(said.item).emptyings.push(emptying)
     @track(said.item).old_seals[number] = emptying
-    @pass_on_doubts(said.item, emptying)
+    if not listed.is_empty() { @track(said.item).events.push(:emptying(emptying)) }
+    @undoings[sealing] = position
   }
 
   spec emptied = @histories
