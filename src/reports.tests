@@ -132,6 +132,20 @@ test "a timeline that begins as its item is taken out has the opening" {
   expect knife.statements.map(said => said.kind) == ["open"]
 }
 
+test "an item that two others pass between them stays in its holder's inventory, as uncertain" {
+  court = dossier_of(story([
+    "08:00 ann intake knife vault",
+    "09:00 bo release knife lab cy",
+    "09:00 cy receive knife lab bo",
+    "09:01 cy release knife lab bo",
+    "09:01 bo receive knife lab cy",
+  ]))
+  later = Span { from: at("11:00"), until: at("11:00:01") }
+  (lab, vault) = (inventory.of(court, "lab", later), inventory.of(court, "vault", later))
+  expect (lab.items.size, lab.uncertain.size) == (1, 0)
+  expect (vault.items.size, vault.uncertain.size) == (0, 1)
+}
+
 // ### One report and another
 
 test "an inventory lists just what the timelines put in its room" (seed: u64, room: courts.Room) {

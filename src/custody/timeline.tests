@@ -510,3 +510,73 @@ test "a witness who agrees about a seal changes nothing, whoever posts first" {
   lines.insert(each(1..=3), witness)
   expect findings("box", lines).is_empty() and timeline_after("knife", lines).is_unbroken()
 }
+
+// In the lab, Bo hands Ann's item to Cy, and Cy hands it back.
+fn taken_from_ann(item: Str) -> List<Text> {
+  handed("09:00", item, "bo", "cy") + handed("09:01", item, "cy", "bo")
+}
+
+fn handed(clock: Str, item: Str, giver: Str, receiver: Str) -> List<Text> {
+  ["{clock} {giver} release {item} lab {receiver}", "{clock} {receiver} receive {item} lab {giver}"]
+}
+
+fn knife_periods(lines: [Text]) -> List<Text> { periods("knife", lines.map(line => line[..])) }
+
+test "an item that's taken from its holder is disputed until she's a side of a handover" {
+  taken = taken_from_ann("knife")
+  expect knife_periods(taken)
+    == ["08:00 disputed ann vault", "09:00 disputed cy lab", "09:01 disputed bo lab"]
+  expect knife_periods(taken + handed("11:30", "knife", "bo", "ann"))
+    == knife_periods(taken) + ["11:30 confirmed ann lab"]
+}
+
+test "others can clear a taken item only after its holder has released it" {
+  taken = taken_from_ann("knife") + handed("11:00", "knife", "bo", "cy")
+  expect knife_periods(taken + ["10:00 ann release knife lab bo"])[2..]
+    == ["09:01 disputed bo lab", "11:00 confirmed cy lab"]
+
+  lent_before = handed("08:10", "knife", "ann", "di") + handed("08:30", "knife", "di", "ann")
+  expect knife_periods(taken + lent_before).last() == "11:00 disputed cy lab"
+}
+
+fn box_taken_and_opened() -> List<Text> {
+  taken_from_ann("box")
+    + ["08:10 ann seal box vault S1 knife", "10:00 bo open box lab S1"]
+    + handed("10:30", "knife", "bo", "cy")
+}
+
+test "what comes out of a taken box stays disputed" {
+  expect knife_periods(box_taken_and_opened()) == [
+    "08:00 confirmed ann vault",
+    "08:10 disputed ann vault in box",
+    "09:00 disputed cy lab in box",
+    "09:01 disputed bo lab in box",
+    "10:00 disputed bo lab",
+    "10:30 disputed cy lab",
+  ]
+  expect knife_periods(box_taken_and_opened() + ["08:30 ann release box vault bo"])[1..] == [
+    "08:10 confirmed ann vault in box",
+    "08:30 unaccounted nobody vault in box",
+    "09:00 confirmed cy lab in box",
+    "09:01 confirmed bo lab in box",
+    "10:00 confirmed bo lab",
+    "10:30 confirmed cy lab",
+  ]
+}
+
+test "a holder releases what's in her taken box with it, but not what has already come out" {
+  release: Text = each("09:30 ann release box lab bo", "09:30 ann release knife lab bo")
+  expect knife_periods(box_taken_and_opened() + [release]).last() == "10:30 confirmed cy lab"
+
+  empty_box = handed("10:10", "box", "bo", "ann") + handed("10:20", "box", "ann", "di")
+  expect knife_periods(box_taken_and_opened() + empty_box).last() == "10:30 disputed cy lab"
+}
+
+test "an item that leaves a taken box with no opening isn't cleared by the box's return" {
+  lines = taken_from_ann("box")
+    + ["08:10 ann seal box vault S1 knife", "11:00 ann open box lab broken"]
+    + handed("10:00", "knife", "bo", "cy")
+    + handed("10:30", "box", "bo", "ann")
+    + handed("12:00", "knife", "cy", "bo")
+  expect knife_periods(lines).last() == "12:00 disputed bo lab"
+}
