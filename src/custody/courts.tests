@@ -155,6 +155,44 @@ pub fn unhurried_court(edit rng: random.Rng, step_count: Size) -> (List<Stage>, 
   (stages, intakes() + said)
 }
 
+// ### A court where two people help themselves to a third's thing
+
+// `stolen` is that thing and all that was in it, which they first speak of having at `since`.
+// `world` is how things end up.
+pub data Robbery {
+  victim: Who,
+  stolen: List<Thing>,
+  since: Moment,
+  world: World,
+  said: List<Statement>,
+}
+
+// All that's said is true, but nobody mentions the theft, and the victim is given nothing again.
+pub fn robbed_court(edit rng: random.Rng) -> Robbery? {
+  var world: World = [Fact {}, Fact {}, Fact {}, Fact {}], said = intakes()
+  for n in 1..10 { said += take_step(edit world, any_step(edit rng), n) }
+
+  outer: Thing = rng.below(4)
+  if world[outer].parent is not none { return none }
+  victim = world[outer].holder
+  things: List<Thing> = [0, 1, 2, 3]
+  stolen = things.filter(thing => is_carried_with(world, thing, outer))
+  carry(edit world, outer, Who.all.filter(who => who != victim)[rng.below(2)], :lab)
+  for n in 10..50 {
+    step = any_step(edit rng)
+    if step is :hand(_, who, _) and who == victim { continue }
+    said += take_step(edit world, step, n)
+  }
+
+  first = try said.first_where(one => {
+    one.at >= minute(10)
+      and one.act is not :sight
+      and (one.item == name_of(outer) or one.contents().has(name_of(outer)))
+  })
+
+  Robbery { victim, stolen, since: first.at, world, said }
+}
+
 // ### A court where people say anything, often at the same time
 
 pub type Minute = Int where 0 <= it <= 4

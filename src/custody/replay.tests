@@ -3,7 +3,8 @@ import random
 import ./contradictions { contradiction }
 import ./courts {
   any_statements, any_step, containers_of, honest_court, is_carried_with, name_of, minute,
-  period_at, Sayings, split_courts, stated, Step, Thing, unhurried_court,
+  period_at, Robbery, robbed_court, Sayings, split_courts, stated, Step, Thing, unhurried_court,
+  Who,
 }
 import ./stories { at, story }
 import ./timeline { timeline_of }
@@ -204,4 +205,38 @@ test "however often lies about a box are repeated, each thing that was in it get
   built = ledger_of(said)
   expect built.findings.size >= 200 or lies.has(:opened_it)
   for item in ["bag", "knife"] { expect built.doubts.about(item).size <= 20 }
+}
+
+fn handover(n: Int, thing: Thing, giver: Who, receiver: Who) -> List<Statement> {
+  [
+    stated(n, giver.name, :release(receiver.name), thing, "lab"),
+    stated(n, receiver.name, :receive(giver.name), thing, "lab"),
+  ]
+}
+
+test "whatever thieves do, a thing is disputed until its holder gets it back or releases it" (
+  seed: u64,
+) {
+  set_time_limit(5m)
+  var rng = random.new(seed)
+  for _ in 0..10 {
+    Robbery { victim, stolen, since, world, said } = robbed_court(edit rng) else continue
+    built = ledger_of(said)
+    for thing in stolen {
+      (item, thief) = (name_of(thing), world[thing].holder)
+      expect timeline_of(built, item, Span { from: since, until: end_of_time }).periods
+        .all(period => period.status is :disputed)
+      if world[thing].parent is not none { continue }
+
+      accomplice = Who.all.filter(who => who != victim and who != thief)[0]
+      release = stated(70, victim.name, :release("di"), thing, "lab")
+      for ending in [
+        handover(90, thing, thief, victim),
+        handover(90, thing, thief, accomplice) + [release],
+      ] {
+        period = period_at(ledger_of(said + ending), item, minute(90))
+        expect period.status is :confirmed and period.span.from == minute(90)
+      }
+    }
+  }
 }
