@@ -5,7 +5,6 @@
 - **Should there be a limit on what one custodian posts?** There's none, and nothing can be removed, so one account can stop the reports for good. After 20,000 sightings of the cut seal of a box that held 5,000 items, every inventory and audit runs out of memory. With boxes nested 2,300 deep, an audit of all time runs out of time. A quota or a limit on depth would refuse statements that the spec allows.
 - **What if an item is missing when its box is opened?** An opening doesn't list what was found, so under an intact seal the opener has confirmed custody of all that the sealing listed. If it did list them, a difference could be a finding.
 - **Should statements be reordered when another order would fit?** They aren't. If Ann seals a box and releases it in the same second, and Bo posts his receipt first, her sealing applies after the handover. The box is then disputed and shown with Ann. The same happens if his slow watch dates the receipt before her sealing. Looking for an order that fits would spare them, but could explain away a real conflict.
-- **When does a doubt end?** Here it ends at the item's next confirmed handover, so that its holder can't end one just by saying that all is well. But any two people can: if they pass someone else's item between them twice, it's confirmed from the second time on, unless that person handles it again. An item that turns up outside its sealed box can't be cleared until someone says that they opened that box, so if the box is lost, it stays disputed.
 
 ## Rules that must always hold
 
@@ -15,6 +14,7 @@
 4. A period that a conflict affects is never reported as unbroken custody.
 5. Every second of an exhibit's time at the court is counted once, so no unaccounted time is hidden or counted twice.
 6. Nobody can make a statement in someone else's name.
+7. Others' handovers never end a conflict that took an item from a holder who hasn't released it.
 
 ## Other rules
 
@@ -27,7 +27,9 @@
 - An early receipt confirms nothing if the giver says that they received the item, or a container that it had just gone into, between that receipt and their release.
 - If anyone releases, receives, seals or opens an item between a confirmed release and its later receipt, that's a conflict from the release on.
 - A finding affects an item from the earliest statement that it cites. For a conflict that's usually the holder's last word, and for a seal mismatch it's the sealing.
-- A handover doesn't end a doubt that it raises itself, nor a seal mismatch on a container that's still sealed, nor a conflict with a sealing whose container hasn't been opened or sealed again since. The dispute over an early receipt ends by itself, after the second of the release.
+- A doubt ends at the item's next confirmed handover, so its holder can't end one just by saying that all is well. But a handover doesn't end a doubt that it raises itself, nor a seal mismatch on a container that's still sealed, nor a conflict with a sealing whose container hasn't been opened or sealed again since. The dispute over an early receipt ends by itself, after the second of the release.
+- If a `two_holders` conflict takes an item from its holder, only a handover that this holder is a side of can end it, or one that begins after their own later release of it. The holder is whoever the record gave it to, even in a dispute. An unmatched receipt from the holder is no such conflict.
+- The same goes for whatever comes out of a container that was taken that way, even with no opening. The holder's release of the container counts for what comes out of it afterwards, and not for what had come out already.
 - A container's doubts affect what's in it, and stay with whatever is taken out, even if they only come to light after the opening. Handing over a container doesn't end its contents' own doubts.
 - In a conflict, the timeline follows the latest person who says that they received, sealed or opened the item. Someone else's sighting or unmatched release doesn't take it from its holder. Nor does opening a container that it has already turned up outside, which is one more conflict if the seal was intact.
 - An item that turns up outside its sealed box can't be cleared until someone says that they opened that box, so if the box is lost, it stays disputed. The rest of the box isn't in doubt.

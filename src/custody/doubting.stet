@@ -8,6 +8,7 @@ fn Replay.report(
   problem: Problem,
   statements: [Size],
   until: Moment = end_of_time,
+  taken_from: Text? = none,
 ) {
   proved require until == end_of_time
     or (problem is :two_holders
@@ -18,7 +19,14 @@ fn Replay.report(
 
   from = @first_turn(statements).0
   findings = @doubts.add_batch([@findings.size])
-  @findings.push(Finding { item, problem, statements: Set.of(statements).keys().sorted(), until })
+  @findings.push(Finding {
+    item,
+    problem,
+    statements: Set.of(statements).keys().sorted(),
+    until,
+    taken_from,
+  })
+
   @doubts.add(item, Doubt { findings, is_dispute: problem.is_dispute, span: Span { from, until } })
   prove every cited in statements { from <= @statements[cited].at }
 }
@@ -106,11 +114,33 @@ fn Replay.settle(edit self, release: Size, receipt: Size) {
   }
 }
 
-// Whether a handover ends the doubt that a finding puts on the item that's handed over.
-fn Replay.is_ended_by(self, finding: Finding, release: Size, receipt: Size) -> Bool {
+// Whether a handover ends the doubt that a finding puts on the item that's handed over. If it came
+// out of a taken container, `was_released` says whether its holder had released that by then.
+fn Replay.is_ended_by(
+  self,
+  finding: Finding,
+  release: Size,
+  receipt: Size,
+  was_released: Bool = false,
+) -> Bool {
+  (giving, taking) = (@statements[release], @statements[receipt])
   finding.until == end_of_time
     and finding.statements.all(position => @time(position) < @time(release))
-    and @awaited_sealings(@statements[receipt].item, finding, @turn(receipt)).is_empty()
+    and @awaited_sealings(taking.item, finding, @turn(receipt)).is_empty()
+    and (finding.taken_from is none
+      or finding.taken_from == giving.author
+      or finding.taken_from == taking.author
+      or was_released
+      or @is_released(taking.item, finding, @turn(release)))
+}
+
+// Whether the holder that a conflict took something from has released this item since, and before
+// this turn.
+fn Replay.is_released(self, item: Str, finding: Finding, turn: Turn) -> Bool {
+  holder = finding.taken_from else return false
+  releases = @track(item).releases.get(holder) else return false
+  releases[..releases.partition_point(it => @turn(it) < turn)].last() is some(latest)
+    and finding.statements.all(position => @turn(position) < @turn(latest))
 }
 
 // A handover can't vouch for what's behind a mismatched seal, nor for an item that someone says is

@@ -5,7 +5,10 @@
 part of replay
 
 // Something that may end an item's doubts, or pass them on.
-type Event = handover(release: Size, receipt: Size) | emptying(Emptying)
+type Event =
+  | handover(release: Size, receipt: Size)
+  | emptying(Emptying)
+  | escape(content: Label, position: Size)  // something left it while it was still sealed
 
 // Findings that have all this in common reach the same items. If a handover ends one of them, it
 // also ends those that were found before it.
@@ -13,18 +16,20 @@ data Likeness {
   item: Label,
   problem: Problem,
   until: Moment,
-  first_event: Size,  // among the item's own
+  taken_from: Text?,
+  first_event: Size,   // among the item's own
+  taken_since: Turn?,  // the first of those since it was taken from its holder
   awaited_sealings: List<Size>,
 }
 
-// An item has been in doubt since `from`, for the findings of a batch from index `start` on.
-data Burden { start: Size, from: Moment }
+// An item has been in doubt since `from`, for the findings of a batch from index `start` on. Those
+// before `unreleased` no longer wait for the holder that they took a container from.
+data Burden { start: Size, unreleased: Size, from: Moment }
 
 // A batch of findings that are alike, on its way from one item to the next.
 type Spread {
   replay: read Replay,
   batch: Batch,
-  until: Moment,
   burdens: Map<Label, Burden> = Map(),
   due: Heap<(Turn, Label, Size)> = Heap(),  // the next event of each item that has a burden
   doubts: List<(Label, Doubt)> = [],
@@ -41,21 +46,31 @@ fn Replay.pass_on_doubts(edit self) {
 fn Replay.findings_to_pass_on(self) -> List<(Likeness, List<Size>)> {
   var alike = Map<Likeness, List<Size>>()
   for i, finding in @findings {
-    Finding { item, problem, until, .. } = finding
-    if @track(item).emptyings.is_empty() { continue }
-
-    events = @track(item).events
-    first_event = @first_event_after(item, @reach(finding))
-    if first_event == events.size { continue }
-
-    awaited_sealings = @awaited_sealings(item, finding, @turn_of(events[first_event]))
-    alike.get_or_insert(Likeness { item, problem, until, first_event, awaited_sealings }, [])
-      .push(i)
+    if @likeness(finding) is some(likeness) { alike.get_or_insert(likeness, []).push(i) }
   }
 
   alike
     .map((likeness, findings) => (likeness, findings))
     .sorted_by(((likeness, _)) => (likeness.item[..], Int(likeness.problem)))
+}
+
+// This is none if the finding can't reach anything else.
+fn Replay.likeness(self, finding: Finding) -> Likeness? {
+  Finding { item, problem, statements, until, taken_from } = finding
+  if @statements[@packings[item]].act is :intake { return none }
+
+  events = @track(item).events
+  reach = @reach(finding)
+  first_event = events.partition_point(event => @turn_of(event) <= reach)
+  awaited_sealings = @awaited_sealings(item, finding, @turn_of(try events.get(first_event)))
+
+  var taken_since: Turn? = none
+  if taken_from is not none {
+    earlier = events.partition_point(event => statements.any(it => @turn_of(event) < @turn(it)))
+    taken_since = events.get(earlier).map(event => @turn_of(event))
+  }
+
+  Likeness { item, problem, until, taken_from, first_event, taken_since, awaited_sealings }
 }
 
 // The turn that a finding reaches back to.
@@ -75,24 +90,29 @@ fn Replay.turn_of(self, event: Event) -> Turn {
   match event {
     :handover(_, receipt) => @turn(receipt)
     :emptying(emptying) => @turn(emptying.opening)
+    :escape(_, position) => @turn(position)
   }
-}
-
-fn Replay.first_event_after(self, item: Str, turn: Turn) -> Size {
-  @track(item).events.partition_point(event => @turn_of(event) <= turn)
 }
 
 // The doubts that a batch puts on its item, and on all that comes out of that.
 fn Replay.spread(self, likeness: Likeness, batch: Batch) -> List<(Label, Doubt)> {
-  var spread = Spread { replay: self, batch, until: likeness.until }
+  var spread = Spread { replay: self, batch }
   first = @turn_of(@track(likeness.item).events[likeness.first_event])
-  spread.burdens[likeness.item] = Burden { start: batch.start, from: first.0 }
+  spread.burdens[likeness.item] = Burden {
+    start: batch.start,
+    unreleased: batch.start,
+    from: first.0,
+  }
+
   spread.schedule(likeness.item, likeness.first_event)
   while spread.due.pop((a, b) => a.0 < b.0) is some((turn, item, event)) {
     if turn.0 >= likeness.until { break }
+
+    is_taken = likeness.taken_since is some(since) and since <= turn
     match @track(item).events[event] {
       :handover(release, receipt) => spread.settle(item, release, receipt)
-      :emptying(emptying) => spread.pass_on(item, @taken_out(emptying), turn)
+      :emptying(emptying) => spread.pass_on(item, @taken_out(emptying), turn, is_taken)
+      :escape(content, _) => if is_taken { spread.pass_on(item, [content], turn, is_taken) }
     }
 
     if spread.burdens.has(item) { spread.schedule(item, event + 1) }
@@ -125,28 +145,46 @@ fn Spread.note(edit self, item: Label, burden: Burden, end: Size, until: Moment)
   )
 }
 
-fn Spread.settle(edit self, item: Label, release: Size, receipt: Size) {
-  burden = @burdens[item]
-  start = burden.start + @replay.doubts.batched[burden.start..@batch.end].partition_point(
-    i => @replay.is_ended_by(@replay.findings[i], release, receipt)
-  )
-  if start == burden.start { return }
-
-  @note(item, burden, start, @replay.time(receipt))
-  if start < @batch.end { @burdens[item].start = start } else { _ = @burdens.swap_remove(item) }
+// The index of the first finding from `start` on that fails the test. All later ones have to fail.
+fn Spread.skip(self, start: Size, test: fn(Finding) -> Bool) -> Size {
+  start + @replay.doubts.batched[start..@batch.end].partition_point(i => test(@replay.findings[i]))
 }
 
-fn Spread.pass_on(edit self, container: Label, contents: [Label], turn: Turn) {
-  passed = Burden { ..@burdens[container], from: turn.0 }
+fn Spread.settle(edit self, item: Label, release: Size, receipt: Size) {
+  burden = @burdens[item]
+  var start =
+    @skip(burden.start, it => @replay.is_ended_by(it, release, receipt, was_released: true))
+  if start > burden.unreleased {
+    start = @skip(burden.unreleased, it => @replay.is_ended_by(it, release, receipt))
+  }
+
+  if start > burden.start { @note(item, burden, start, @replay.time(receipt)) }
+  if start < @batch.end {
+    @burdens[item] = Burden { ..burden, start, unreleased: max(start, burden.unreleased) }
+  } else {
+    _ = @burdens.swap_remove(item)
+  }
+}
+
+fn Spread.pass_on(edit self, container: Label, contents: [Label], turn: Turn, is_taken: Bool) {
+  start = @burdens[container].start
+  unreleased = @skip(@burdens[container].unreleased, it => {
+    not is_taken or @replay.is_released(container, it, turn)
+  })
+
   for content in contents {
+    var burden = Burden { start, unreleased, from: turn.0 }
     if copy @burdens.get(content) is some(own) {
-      if own.start <= passed.start { continue }
-      @note(content, own, @batch.end, turn.0)
+      if own.start <= start { burden = own } else { @note(content, own, @batch.end, turn.0) }
+      burden.unreleased = min(unreleased, own.unreleased)
     } else {
-      @schedule(content, @replay.first_event_after(content, turn))
+      @schedule(
+        content,
+        @replay.track(content).events.partition_point(it => @replay.turn_of(it) < turn),
+      )
     }
 
-    @burdens[content] = passed
+    @burdens[content] = burden
   }
 }
 

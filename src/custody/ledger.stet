@@ -68,7 +68,8 @@ pub data Finding {
   item: Label,
   problem: Problem,
   statements: List<Size>,
-  until: Moment,  // when it ends by itself, which only an early receipt's dispute ever does
+  until: Moment,      // when it ends by itself, which only an early receipt's dispute ever does
+  taken_from: Text?,  // the holder that a `two_holders` conflict took the item from, if it did
 }
 
 // In a dispute, the statements can't all be true. Otherwise one is just missing.

@@ -36,6 +36,7 @@ type Track {
   // Everyone who has said that they had it and not that they gave it up, and their last word on it.
   claims: Map<Text, Size> = Map(),
 
+  releases: Map<Text, List<Size>> = Map(),  // by author, in the order of their turns
   events: List<Event> = [],
   emptyings: List<Emptying> = [],
   old_seals: Map<Label, Emptying> = Map(),  // the latest of those for each seal number
@@ -207,6 +208,7 @@ fn Replay.release(edit self, said: Statement, to: Str, position: Size) {
   // If nobody says that they received it, whoever else has the item still accounts for it.
   if had_it or is_confirmed { @give(said.item, :released(said.author, to), position) }
   _ = @track(said.item).claims.swap_remove(said.author)
+  @track(said.item).releases.get_or_insert(said.author, []).push(position)
 }
 
 fn Replay.receive(edit self, said: Statement, from: Str, position: Size) {
@@ -218,7 +220,8 @@ fn Replay.receive(edit self, said: Statement, from: Str, position: Size) {
     if @partners[position] is some(release) {
       // Someone has handled the item while both of these people say that it was on its way.
       problem: Problem = if @place(said.item) is :inside(_) { :sealed_inside } else { :two_holders }
-      @report(said.item, problem, [release, @track(said.item).placed_by, position])
+      cited = [release, @track(said.item).placed_by, position]
+      @report(said.item, problem, cited, taken_from: @loser_of(said.item, position))
     } else {
       _ = @check_holder(said.item, from, position)
     }
@@ -345,9 +348,21 @@ fn Replay.move(edit self, item: Str, take place: Place, position: Size) {
 
   claim only_adds_moves(old @histories, @histories, @time(position))
 
+  @note_escape(item, position)
   move = Move { at: @time(position), place }
   @histories.get_or_insert(item, History.new()).add_move(move)
   @track(item).seen_by = position
+}
+
+// If an item is leaving a container that's still sealed, it comes out of all those around that too.
+fn Replay.note_escape(edit self, item: Label, position: Size) {
+  if @statements[position].act is :intake { return }
+
+  var place = @place(item)
+  while place is :inside(container) and container != @statements[position].item {
+    @track(container).events.push(:escape(item, position))
+    place = @place(container)
+  }
 }
 
 // A statement implies that `person` had the item in hand. Returns whether the record allows that.
@@ -361,8 +376,18 @@ fn Replay.check_holder(edit self, item: Str, person: Str, position: Size) -> Boo
   }
 
   own_claim = @track(item).claims.get(person) else position
-  @report(item, problem, [@track(item).placed_by, own_claim, position])
+  cited = [@track(item).placed_by, own_claim, position]
+  @report(item, problem, cited, taken_from: @loser_of(item, position))
   false
+}
+
+// The holder, if any, that a conflicting statement is about to take an item from.
+fn Replay.loser_of(self, item: Str, position: Size) -> Text? {
+  said = @statements[position]
+  if said.act is :release(_) and @partners[position] is none { return none }
+
+  :loose(spot) = @place(item) else return none
+  if spot.keeper is :held(by) and by != said.author { by } else { none }
 }
 
 fn Replay.check_seal(edit self, said: Statement, position: Size) {

@@ -580,3 +580,15 @@ test "an item that leaves a taken box with no opening isn't cleared by the box's
     + handed("12:00", "knife", "cy", "bo")
   expect knife_periods(lines).last() == "12:00 disputed bo lab"
 }
+
+test "what came out of a box before it was taken is cleared by any handover" {
+  lines = handed("12:00", "box", "ann", "di")
+    + [
+      "08:10 ann seal box vault S1 knife",
+      "09:00 bo receive box lab ann",
+      "10:00 bo open box lab S1",
+    ]
+    + handed("11:00", "knife", "bo", "cy")
+    + handed("13:00", "knife", "cy", "di")
+  expect knife_periods(lines).last_items(2) == ["11:00 disputed cy lab", "13:00 confirmed di lab"]
+}
