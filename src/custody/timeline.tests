@@ -592,3 +592,44 @@ test "what came out of a box before it was taken is cleared by any handover" {
     + handed("13:00", "knife", "cy", "di")
   expect knife_periods(lines).last_items(2) == ["11:00 disputed cy lab", "13:00 confirmed di lab"]
 }
+
+// Every order of posting that keeps the order of each list.
+fn interleavings(a: [Str], b: [Str]) -> List<List<Str>> {
+  if a.is_empty() or b.is_empty() { return [a + b] }
+  interleavings(a[1..], b).map(rest => [a[0]] + rest)
+    + interleavings(a, b[1..]).map(rest => [b[0]] + rest)
+}
+
+fn sealed_and_released() -> List<Str> {
+  ["09:00 ann seal box vault S1 knife", "09:00 ann release box vault bo"]
+}
+
+fn received_and_opened() -> List<Str> {
+  ["09:00 bo receive box vault ann S1", "09:00 bo open box vault S1"]
+}
+
+test "a box that's sealed, handed over and opened in one second is unbroken, whoever posts first" {
+  orders = interleavings(sealed_and_released(), received_and_opened())
+  expect orders.size == 6
+  for lines in orders {
+    expect periods("knife", lines) == ["08:00 confirmed ann vault", "09:00 confirmed bo vault"]
+    expect findings("knife", lines).is_empty() and findings("box", lines).is_empty()
+  }
+}
+
+test "an item that's passed along in one second is unbroken, whoever posts first" {
+  bo: List<Str> = ["09:00 bo receive knife vault ann", "09:00 bo release knife vault cy"]
+  orders = interleavings(bo, ["09:00 ann release knife vault bo"])
+    .flat_map(lines => interleavings(lines, ["09:00 cy receive knife vault bo"]))
+  expect orders.size == 12
+  for lines in orders {
+    expect periods("knife", lines) == ["08:00 confirmed ann vault", "09:00 confirmed cy vault"]
+  }
+}
+
+test "a slow watch that puts a receipt before the sealing is still a conflict" {
+  bo: List<Str> = ["08:59 bo receive box vault ann S1", "09:00 bo open box vault S1"]
+  for lines in interleavings(sealed_and_released(), bo) {
+    expect timeline_after("knife", lines, from: "09:00").periods[0].status is :disputed
+  }
+}
