@@ -155,6 +155,42 @@ pub fn unhurried_court(edit rng: random.Rng, step_count: Size) -> (List<Stage>, 
   (stages, intakes() + said)
 }
 
+// ### An honest court where a lot happens in one second
+
+// How things end up, and the statements in any order of posting that keeps each person's own. The
+// second is minute 100, and a handover may be under way as it begins or ends.
+pub fn hurried_court(edit rng: random.Rng) -> (World, List<Statement>) {
+  var world: World = [Fact {}, Fact {}, Fact {}, Fact {}], said = List<Statement>()
+  for n in 0..40 {
+    step: Step = match any_step(edit rng) {
+      :carry(_, _) => :hand(0, Who.all[rng.below(3)], :vault)
+      :hand(thing, who, _) => :hand(thing, who, :vault)
+      other => other
+    }
+
+    said += take_step(edit world, step, n)
+    if step is :witness(thing, _) and world[thing].seal is none {
+      said[said.size - 1].seal_found = :broken
+    }
+  }
+
+  (first, last) = (rng.below(10), rng.between(10, 30))
+  for i in 0..said.size { said[i].at = minute(100 + i - i.clamp(first, last)) }
+
+  // To call a seal broken in the second that someone else opens it is to dispute that.
+  agreed = said.filter(
+    one => one.seal_found != :broken or not said.any(other => {
+      other.act is :open
+        and (other.item, other.at) == (one.item, one.at)
+        and other.author != one.author
+    })
+  )
+
+  var authors = agreed.map(one => one.author), unposted = agreed.group_by(one => one.author)
+  rng.shuffle(edit authors)
+  (world, intakes() + authors.map(author => unposted[author].remove(0)))
+}
+
 // ### A court where two people help themselves to a third's thing
 
 // `stolen` is that thing and all that was in it, which they first speak of having at `since`.

@@ -2,9 +2,9 @@
 import random
 import ./contradictions { contradiction }
 import ./courts {
-  any_statements, any_step, containers_of, honest_court, is_carried_with, name_of, minute,
-  period_at, Robbery, robbed_court, Sayings, split_courts, stated, Step, Thing, unhurried_court,
-  Who,
+  any_statements, any_step, containers_of, honest_court, hurried_court, is_carried_with, name_of,
+  minute, period_at, Robbery, robbed_court, Sayings, split_courts, stated, Step, Thing,
+  unhurried_court, Who,
 }
 import ./stories { at, story }
 import ./timeline { timeline_of }
@@ -37,6 +37,21 @@ test "in an honest court, just the time that a thing is on its way is unaccounte
         expect period.status is :confirmed
         expect period.spot == Spot { room: fact.room.name, keeper: :held(fact.holder.name) }
       }
+    }
+  }
+}
+
+test "honest statements of one second raise no finding, whoever posts first" (seed: u64) {
+  set_time_limit(5m)
+  var rng = random.new(seed)
+  for _ in 0..10 {
+    (world, said) = hurried_court(edit rng)
+    built = ledger_of(said)
+    expect built.findings.is_empty()
+    for thing, fact in world {
+      period = period_at(built, name_of(thing), minute(200))
+      expect period.spot.keeper == :held(fact.holder.name)
+      expect period.containers == containers_of(world, thing)
     }
   }
 }
