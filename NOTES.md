@@ -4,7 +4,7 @@
 
 - **Should there be a limit on what one custodian posts?** There's none, and nothing can be removed, so one account can stop the reports for good. After 20,000 sightings of the cut seal of a box that held 5,000 items, every inventory and audit runs out of memory. With boxes nested 2,300 deep, an audit of all time runs out of time. A quota or a limit on depth would refuse statements that the spec allows.
 - **What if an item is missing when its box is opened?** An opening doesn't list what was found, so under an intact seal the opener has confirmed custody of all that the sealing listed. If it did list them, a difference could be a finding.
-- **Should statements be reordered when another order would fit?** They aren't. If Ann seals a box and releases it in the same second, and Bo posts his receipt first, her sealing applies after the handover. The box is then disputed and shown with Ann. The same happens if his slow watch dates the receipt before her sealing. Looking for an order that fits would spare them, but could explain away a real conflict.
+- **Is a witness's `"broken"` an account of the opening, if the box was first sealed and then opened in that very second?** It may be, or they may have seen the box before it was sealed. Here it's a seal mismatch unless it was posted before the sealing, so this one case still depends on who posts first.
 
 ## Rules that must always hold
 
@@ -21,9 +21,10 @@
 - A statement is refused if it's dated in the future or before its item's intake, names something unregistered, or repeats one of its author's, even with another note or with its contents in another order. It's never refused for contradicting another.
 - There's no deadline for posting. So a backdated statement can explain away a finding, as when a holder adds that they had moved the item. Each statement shows its `recorded_at`.
 - A statement can't be withdrawn, and an exhibit can't leave the court.
-- Stated times are rounded down to the second. Statements of the same second apply in the order of posting, except that the two sides of a handover apply together.
+- Stated times are rounded down to the second. README.md gives the order within a second. Statements with different times are never reordered, so a slow watch can cause a conflict.
+- A sighting of a `"broken"` seal goes before someone else's sealing of that container in the same second, if its author's own order allows that, and unless only others open it then.
 - A release and a receipt match if they name the same item and each other, and the receipt is dated from 15 minutes before the release to 24 hours after it. They name the same room, unless the receipt is later. There's no grace period: even in a confirmed handover, a gap between the two times is unaccounted and an overlap is disputed.
-- Among one item's releases and receipts from one person to another, only neighbors in time are paired, and the closest go first. Within a second they're ordered by room, so a statement about the wrong room may keep two others apart.
+- Among one item's releases and receipts from one person to another, only neighbors in time are paired, and the closest go first. Within a second they're ordered by room, so a statement about the wrong room may keep two others apart. If an item makes the same trip again within a second, each side's statements are paired in the order of posting.
 - An early receipt confirms nothing if the giver says that they received the item, or a container that it had just gone into, between that receipt and their release.
 - If anyone releases, receives, seals or opens an item between a confirmed release and its later receipt, that's a conflict from the release on.
 - A finding affects an item from the earliest statement that it cites. For a conflict that's usually the holder's last word, and for a seal mismatch it's the sealing.

@@ -69,6 +69,8 @@ Each has a `type`, an `item`, a `room`, the time `at` which it happened, and opt
 
 A container's release, receipt or sighting may also give the `seal` that was found. Hand over just the outermost container, and its contents follow.
 
+Within one second, each person's statements apply in the order that they posted them, and a receipt applies together with its release. So if they agree in that order, it doesn't matter who posted first. Where no order keeps everyone's own, because each person's next statement is a receipt that's waiting for its release, the handover that was posted first goes next. Only statements about the same item, or about items that are sealed together as the second begins or during it, wait for each other.
+
 ## What reports say
 
 | A period's status | Means |

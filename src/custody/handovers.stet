@@ -46,7 +46,7 @@ pub fn partners(statements: [Statement]) -> List<Size?> {
 
   index = index_of(statements)
   var found = List<Size?>.filled(statements.size, none)
-  for (release, receipt) in candidates(statements) {
+  for (release, receipt) in candidates(statements, index) {
     are_free = found[release] is none and found[receipt] is none
     if are_free
         and is_match(statements[release], statements[receipt])
@@ -59,27 +59,89 @@ pub fn partners(statements: [Statement]) -> List<Size?> {
   found
 }
 
+// A release or a receipt: its direction, time, room and position.
+type Side = ((Str, Str, Str), Moment, Str, Size)
+
 // Each release and receipt that are next to each other in time, among those of one item from one
 // person to another. The closest come first.
-fn candidates(statements: [Statement]) -> List<(Size, Size)> {
-  var sides = List<((Str, Str, Str), Moment, Str, Size)>()
+fn candidates(statements: [Statement], index: Index) -> List<(Size, Size)> {
+  var sides = List<Side>()
   for position, said in statements {
     if direction(said) is some(way) { sides.push((way, said.at, said.room, position)) }
   }
 
   sides.sort()
-  var pairs = List<(Size, Size)>()
-  for i in 1..sides.size {
-    ((way, _, _, earlier), (next_way, _, _, later)) = (sides[i - 1], sides[i])
-    if way != next_way { continue }
-    match (statements[earlier].act, statements[later].act) {
-      (:release(_), :receive(_)) => pairs.push((earlier, later))
-      (:receive(_), :release(_)) => pairs.push((later, earlier))
-      else => {}
+  sides
+    .chunks_by(side => side.0)
+    .flat_map(one_way => neighbors(statements, index, one_way))
+    .sorted_by(((release, receipt)) => (statements[receipt].at - statements[release].at).abs())
+}
+
+// The sides have one direction. An item may make that trip again within a second, so there the
+// giver's first release goes with the receiver's first receipt, and so on.
+fn neighbors(statements: [Statement], index: Index, sides: [Side]) -> List<(Size, Size)> {
+  occasions = sides
+    .chunks_by(((_, at, room, _)) => (at, room))
+    .map(together => occasion_of(statements, together))
+  var pairs = List<(Size, Size)>(), unreceived = 0
+  for i, now in occasions {
+    before = occasions.get(i - 1)
+    if before?.releases.last() is some(release) and now.receipts.first() is some(receipt) {
+      pairs.push((release, receipt))
+    }
+
+    if now.releases.first() is some(release) and before?.receipts.last() is some(receipt) {
+      pairs.push((release, receipt))
+    }
+
+    skipped = if unreceived > 0 and ends_earlier_trip(statements, index, occasions, i) {
+      1
+    } else {
+      0
+    }
+
+    for trip, release in now.releases {
+      pairs.push((release, now.receipts.get(skipped + trip) else break))
+    }
+
+    unreceived += now.releases.size - now.receipts.size
+  }
+
+  pairs
+}
+
+// The sides that have the same direction, second and room, in the order of posting.
+data Occasion { releases: List<Size> = [], receipts: List<Size> = [] }
+
+fn occasion_of(statements: [Statement], sides: [Side]) -> Occasion {
+  var occasion = Occasion {}
+  for (_, _, _, position) in sides {
+    if statements[position].act is :release(_) {
+      occasion.releases.push(position)
+    } else {
+      occasion.receipts.push(position)
     }
   }
 
-  pairs.sorted_by(((release, receipt)) => (statements[receipt].at - statements[release].at).abs())
+  occasion
+}
+
+// Whether the item arrived, went back and was sent again, all on this occasion. That needs a
+// receipt to spare for its last trip.
+fn ends_earlier_trip(
+  statements: [Statement],
+  index: Index,
+  occasions: [Occasion],
+  i: Size,
+) -> Bool {
+  sent = occasions.get(i - 1)?.releases.last() else return false
+  arrived = occasions[i].receipts.first() else return false
+  sent_again = occasions[i].releases.first() else return false
+  Statement { author, item, at, .. } = statements[sent_again]
+  is_match(statements[sent], statements[arrived])
+    and occasions[i..].first_items(2).any(it => it.receipts.size > it.releases.size)
+    and receipts_between(statements, index, item, at, at)
+      .any(position => statements[position].author == author and position < sent_again)
 }
 
 // The item, giver and receiver that one side of a handover names.

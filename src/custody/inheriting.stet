@@ -80,7 +80,7 @@ fn Replay.reach(self, finding: Finding) -> Turn {
   // Nobody knows the true order within a second, so a lasting dispute about one covers all of it.
   is_about_one_second = finding.statements.all(position => @time(position) == first.0)
   if finding.problem.is_dispute and finding.until == end_of_time and is_about_one_second {
-    return (first.0, 0, false)
+    return (first.0, 0)
   }
 
   first

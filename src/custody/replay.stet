@@ -9,6 +9,7 @@ import ./ledger {
   Batch, Doubt, Doubts, Finding, History, Keeper, Ledger, Move, Place, Problem, Spot,
 }
 import ./moving { Histories, is_placed_by, only_adds_moves, place_of }
+import ./ordering
 import ./span { end_of_time, Span }
 import ./statement { Statement }
 
@@ -17,6 +18,7 @@ part doubting, inheriting
 type Replay {
   statements: [Statement],
   partners: List<Size?>,
+  ranks: List<Size>,  // each statement's rank in its second, once that has begun
   tracks: Map<Label, Track> = Map(),
   packings: Map<Label, Size> = Map(),  // each item's latest sealing or opening, or else its intake
   undoings: Map<Size, Size> = Map(),   // the statement that undid each sealing
@@ -45,8 +47,9 @@ type Track {
 // `opening` is the statement that undid the sealing, which may be another sealing.
 data Emptying { sealing: Size, opening: Size }
 
-// Statements are applied in the order of their turns.
-type Turn = (Moment, Size, Bool)
+// Statements are applied in the order of their turns. A turn is a second, and a rank in it from 1
+// on.
+type Turn = (Moment, Size)
 
 // Only matching statements are paired, any other release or receipt is a finding, and each finding
 // puts its item in doubt for as long as it's open.
@@ -62,10 +65,15 @@ pub spec fn accounts_for(built: Ledger, statements: [Statement]) -> Bool {
 pub fn ledger_of(statements: [Statement]) -> Ledger {
   claim accounts_for(result, statements)
 
-  var replay = Replay { statements, partners: handovers.partners(statements) }
+  var replay = Replay {
+    statements,
+    partners: handovers.partners(statements),
+    ranks: List.filled(statements.size, 0),
+  }
+
   order = List<Size>
     .filled_by(statements.size, position => position)
-    .sorted_by(position => replay.turn(position))
+    .sorted_by(position => replay.posting_order(position))
   seconds = order.chunks_by(position => replay.time(position))
   prove every position in 0..statements.size { order.has(position) }
   prove every position in order {
@@ -77,7 +85,7 @@ pub fn ledger_of(statements: [Statement]) -> Ledger {
       every position in earlier { replay.has_checked(position) }
     }
 
-    replay.apply_together(together)
+    replay.apply_together(replay.in_order(together))
   }
 
   replay.pass_on_doubts()
@@ -96,14 +104,24 @@ fn Replay.time(self, position: Size) -> Moment {
   said.at
 }
 
-// Ties go in the order of posting. But a handover that takes no time is one step, which comes where
-// its first side was posted, so its release applies first even if the receipt was quicker.
-fn Replay.turn(self, position: Size) -> Turn {
+// Ties go in the order of posting, after any intakes. But a handover that takes no time is one
+// step, which comes where its first side was posted.
+fn Replay.posting_order(self, position: Size) -> (Moment, Bool, Size, Bool) {
   time = @time(position)
+  act = @statements[position].act
   partner = @partners[position] else position
   posted = if @time(partner) == time { min(position, partner) } else { position }
-  (time, posted, @statements[position].act is :receive(_))
+  (time, act is not :intake, posted, act is :receive(_))
 }
+
+// The order to apply the next second's statements in.
+fn Replay.in_order(self, together: [Size]) -> List<Size> {
+  ordering.in_order(@statements, @partners, together, item => {
+    if @histories.has(item) { @outermost(item).0 } else { item }
+  })
+}
+
+fn Replay.turn(self, position: Size) -> Turn { (@time(position), @ranks[position]) }
 
 fn Replay.track(self, item: Str) -> edit Track {
   @tracks.get(item) else panic("an item's intake comes before its other statements")
@@ -155,6 +173,7 @@ fn Replay.apply_together(edit self, positions: [Size]) {
   claim @has_only_listed_contents()
   claim every position in positions { @has_checked(position) }
 
+  for i, position in positions { @ranks[position] = i + 1 }
   for position in positions { @apply(position) }
   for position in positions {
     said = @statements[position]

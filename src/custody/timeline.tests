@@ -633,3 +633,51 @@ test "a slow watch that puts a receipt before the sealing is still a conflict" {
     expect timeline_after("knife", lines, from: "09:00").periods[0].status is :disputed
   }
 }
+
+test "an item that's swapped for a box doesn't hold the box up, even if it has been in it" {
+  earlier: List<Str> = [
+    "08:10 ann seal box vault S0 glove",
+    "08:20 ann open box vault S0",
+    "08:30 ann release glove vault bo",
+    "08:30 bo receive glove vault ann",
+  ]
+  ann = ["09:00 ann receive glove vault bo"] + sealed_and_released()
+  bo = received_and_opened() + ["09:00 bo release glove vault ann"]
+  for lines in interleavings(ann, bo) {
+    expect ledger_of(story(whole_story(earlier + lines))).findings.is_empty()
+  }
+}
+
+test "if each person's receipt waits for the other's release, the first to be posted goes first" {
+  ann: List<Str> = ["09:00 ann receive knife vault bo", "09:00 ann release knife vault bo"]
+  bo: List<Str> = ["09:00 bo receive knife vault ann", "09:00 bo release knife vault ann"]
+  for lines in interleavings(ann, bo) {
+    expect timeline_after("knife", lines).is_unbroken() == (lines[0] == bo[0])
+  }
+}
+
+test "a receipt goes with a release that's already posted, even if its author posts it last" {
+  lines = sealed_and_released() + received_and_opened().reversed()
+  expect timeline_after("knife", lines).is_unbroken()
+}
+
+test "an item may arrive, go back and be sent again in one second" {
+  trips: List<Str> = ["08:50 ann release knife vault bo", "09:20 bo receive knife lab ann"]
+  ann: List<Str> = ["09:00 ann receive knife vault bo", "09:00 ann release knife vault bo"]
+  bo: List<Str> = ["09:00 bo receive knife vault ann", "09:00 bo release knife vault ann"]
+  for lines in interleavings(ann, bo) {
+    expect periods("knife", trips + lines)[1..]
+      == ["08:50 unaccounted nobody vault", "09:20 confirmed bo lab"]
+  }
+}
+
+test "a box may be seen with no seal in the second that it's sealed, but not once it's received" {
+  (sighting, receipt) = ("09:00 bo sight box vault broken", "09:00 bo receive box vault ann")
+  for lines in interleavings(sealed_and_released(), [sighting, receipt]) {
+    expect findings("box", lines).is_empty()
+  }
+
+  for lines in interleavings(sealed_and_released(), [receipt, sighting]) {
+    expect timeline_after("knife", lines, from: "09:00").periods[0].status is :disputed
+  }
+}
