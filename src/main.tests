@@ -603,3 +603,70 @@ test "a report answers only if it knows every parameter" (other: Text, value: Te
     }
   })
 }
+
+// At 09:00 Ann seals these contents in the box. The knife and the ring are exhibits.
+fn court_with_a_box(contents: Str) -> Court {
+  court = new_court()
+  for (id, kind) in [("knife", "exhibit"), ("ring", "exhibit"), ("box", "container")] {
+    expect take_in(court.ann, id, kind).status() == 201
+  }
+
+  expect say(court.ann, "09:00 seal box vault", `"seal":"S1","contents":` + contents).status()
+    == 201
+  court
+}
+
+fn open_box(custodian: TestClient, missing: Str) -> Reply {
+  say(custodian, "10:00 open box vault", `"seal":"S1","missing":` + missing)
+}
+
+test "an exhibit that's missing from its box is disputed, and then unaccounted for" with scenarios {
+  with_server(() => {
+    Court { ann, clerk, auditor, .. } = court_with_a_box(`["knife","ring"]`)
+    opening = open_box(ann, `["ring"]`)
+    expect opening.status() == 201
+    expect clerk.get("/items/knife/timeline").json_at("unbroken") == "true"
+
+    until_noon = "until={yesterday("12:00")}"
+    ring = clerk.get("/items/ring/timeline?{until_noon}")
+    expect ring.text_at("periods.0.status") == "confirmed"
+    expect ring.text_at("periods.1.from") == yesterday("09:00")
+    expect ring.text_at("periods.1.status") == "disputed"
+    expect ring.json_at("periods.2")
+      == `{"from":"2027-02-28T10:00:00Z","until":"2027-02-28T12:00:00Z","status":"unaccounted",`
+        + `"last_seen_in":"vault","containers":[]}`
+
+    vault = clerk.get("/rooms/vault/inventory?at={yesterday("11:00")}")
+    expect items_in(vault) == ["box", "knife"] and items_in(vault, "uncertain") == ["ring"]
+
+    morning = auditor.get("/audit?{until_noon}")
+    expect morning.json_at("unmatched_handovers") == "[]"
+      and morning.json_at("seal_mismatches") == "[]"
+    expect morning.int_at("conflicts.size") == 1
+    expect morning.text_at("conflicts.0.problem") == "missing_item"
+    expect morning.json_at("conflicts.0.statements")
+      == "[{ring.json_at("statements.1.id")},{opening.json_at("id")}]"
+    expect morning.json_at("seconds")
+      == `{"confirmed":18000,"unconfirmed":0,"disputed":3600,"unaccounted":7200}`
+
+    _ = take_in(ann, "bag", "container")
+    expect say(ann, "10:30 seal bag vault", `"seal":"S2","contents":["ring"]`).status() == 201
+    found = clerk.get("/items/ring/timeline")
+    expect found.text_at("periods.3.from") == yesterday("10:30")
+    expect found.text_at("periods.3.status") == "disputed"
+      and found.text_at("periods.3.holder") == "ann"
+    expect auditor.get("/audit?{until_noon}").int_at("seconds.unaccounted") == 1_800
+  })
+}
+
+test "an exhibit that's missed in a box that it wasn't in stays where it is, disputed"
+    with scenarios {
+  with_server(() => {
+    Court { ann, clerk, .. } = court_with_a_box(`["knife"]`)
+    expect open_box(ann, `["ring"]`).status() == 201
+    expect clerk.get("/items/knife/timeline").json_at("unbroken") == "true"
+    expect clerk.get("/items/ring/timeline?until={yesterday("12:00")}").json_at("periods")
+      == `[{"from":"2027-02-28T08:00:00Z","until":"2027-02-28T12:00:00Z","status":"disputed",`
+        + `"holder":"ann","room":"vault","containers":[]}]`
+  })
+}
