@@ -18,7 +18,7 @@
 
 ## Other rules
 
-- A statement is refused if it's dated in the future or before its item's intake, names something unregistered, or repeats one of its author's, even with another note or with its contents in another order. It's never refused for contradicting another.
+- A statement is refused if it's dated in the future or before its item's intake, names something unregistered, or repeats one of its author's, even with another note or with its list in another order. It's never refused for contradicting another.
 - There's no deadline for posting. So a backdated statement can explain away a finding, as when a holder adds that they had moved the item. Each statement shows its `recorded_at`.
 - A statement can't be withdrawn, and an exhibit can't leave the court.
 - Stated times are rounded down to the second. README.md gives the order within a second. Statements with different times are never reordered, so a slow watch can cause a conflict.

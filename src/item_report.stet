@@ -108,7 +108,7 @@ pub fn of(dossier: Dossier, item: Label, window: Span) -> ItemReport {
 
 // Whether a statement names the item, or a container that it was in then or until then.
 fn concerns(said: Statement, item: Label, periods: [Period]) -> Bool {
-  if said.item == item or said.contents().has(item) { return true }
+  if said.names(item) { return true }
   around = periods[periods.partition_point(period => period.span.until < said.at)..].first_items(2)
   around.any(period => period.span.from <= said.at and period.containers.has(said.item))
 }

@@ -51,7 +51,7 @@ fn item_reply(state: State, id: Label) -> ItemReply {
   said = ids.map(key => state.statement(key))
   var listed = List<StatementReply>()
   for position, partner in handovers.partners(said) {
-    if said[position].item != id and not said[position].contents().has(id) { continue }
+    if not said[position].names(id) { continue }
     listed.push(statement_reply(ids[position], said[position], partner.map(other => ids[other])))
   }
 

@@ -670,3 +670,33 @@ test "an exhibit that's missed in a box that it wasn't in stays where it is, dis
         + `"holder":"ann","room":"vault","containers":[]}]`
   })
 }
+
+test "an opening's list of what's missing is checked, kept and shown" with scenarios {
+  with_server(() => {
+    Court { ann, bo, clerk, .. } = court_with_a_box(`["knife"]`)
+    _ = take_in(ann, "glove", "exhibit", yesterday("10:01"))
+    for (missing, code) in [
+      (`["spoon"]`, "unknown_item"),
+      (`["glove"]`, "before_intake"),
+      (`["box"]`, "repeated_item"),
+      (`["ring","ring"]`, "repeated_item"),
+    ] {
+      reply = open_box(ann, missing)
+      expect (reply.status(), reply.text_at("error")) == (422, code)
+    }
+
+    expect say(ann, "10:00 sight box vault", `"missing":["ring"]`).status() == 400
+
+    opening = open_box(ann, `["ring","knife"]`)
+    expect opening.json_at("missing") == `["ring","knife"]`
+    expect open_box(ann, `["knife","ring"]`).status() == 409
+    expect open_box(ann, `["knife"]`).status() == 201
+    expect not open_box(bo, "[]").contains("missing")
+    expect say(bo, "10:00 open box vault", `"seal":"S1"`).status() == 409
+
+    kill()
+    start([])
+    ring = clerk.get("/items/ring")
+    expect ring.int_at("statements.size") == 2 and ring.json_at("statements.1") == opening.body
+  })
+}

@@ -19,6 +19,7 @@ pub data StatementReply {
   from: Text? = none,
   seal: SealFound?,
   contents: List<Label>? = none,
+  missing: List<Label>? = none,
   note: Text?,
   recorded_at: Moment,
   confirmed_by: Text?,  // the id of the other side of its handover
@@ -47,7 +48,8 @@ pub fn statement_reply(id: Str, said: Statement, confirmed_by: Text? = none) -> 
       reply.seal = :intact(number)
       reply.contents = contents
     }
-    :intake | :open | :sight => {}
+    :open => if not said.missing.is_empty() { reply.missing = said.missing }
+    :intake | :sight => {}
   }
 
   reply

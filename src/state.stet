@@ -25,7 +25,7 @@ pub data StatementIndexes { item: store.Index<(Text, Moment)> }
 pub StatementIndexes is store.Indexes<Text, Statement> {
   fn add_keys(edit self, _id: Text, said: Statement) {
     @item.add((said.item, said.at))
-    for content in said.contents() { @item.add((content, said.at)) }
+    for other in said.listed() { @item.add((other, said.at)) }
   }
 }
 
@@ -45,7 +45,7 @@ pub const database = saved_state.Database<State>.new()
 pub type Links = containers | containers_and_contents
 
 // The ids of the statements that name an item, or any that a chain of sealings links it to, in the
-// order of posting.
+// order of posting. An opening links what it finds missing, as a sealing does its contents.
 pub fn State.statements_linked_to(self, item: Label, links: Links) -> List<Text> {
   var linked = Set.of([item]), unread: List<Label> = [item], ids = Set<Text>()
   while unread.pop() is some(next) {
@@ -53,7 +53,7 @@ pub fn State.statements_linked_to(self, item: Label, links: Links) -> List<Text>
       if ids.has(id) { continue }
       ids.add(id)
       said = @statement(id)
-      contents = if links is :containers_and_contents { said.contents() } else { [] }
+      contents = if links is :containers_and_contents { said.listed() } else { [] }
       for other in [said.item] + contents {
         if not linked.has(other) { unread.push(other) }
         linked.add(other)
@@ -115,7 +115,7 @@ pub State is saved_state.Stored {
     items_known = statements.all_changes(before.statements, (_, _, now) => {
       said = now else return true
       after.had_item(said.item, said.at)
-        and said.contents().all(content => after.had_item(content, said.at))
+        and said.listed().all(other => after.had_item(other, said.at))
     })
 
     kept_items_known =

@@ -70,6 +70,7 @@ test "a statement names only items that had been taken in" {
     Statement { ..sighting("ann"), item: "spoon" },
     Statement { ..sighting("ann"), at: Moment.epoch() - 1s },
     Statement { ..sighting("ann"), act: :seal("S1", ["spoon"]) },
+    Statement { ..sighting("ann"), act: :open, missing: ["spoon"] },
   )
   expect not is_allowed("ann", state => state.statements.put("2", said))
 }

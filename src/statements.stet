@@ -32,7 +32,7 @@ NewStatement is Json { tag = :member("type") }
 data Release { occasion: Flat<Occasion>, to: Text, seal: SealFound? }
 data Receipt { occasion: Flat<Occasion>, from: Text, seal: SealFound? }
 data Sealing { occasion: Flat<Occasion>, seal: NewSeal, contents: List<Label> }
-data Opening { occasion: Flat<Occasion>, seal: SealFound }
+data Opening { occasion: Flat<Occasion>, seal: SealFound, missing: List<Label> = [] }
 data Sighting { occasion: Flat<Occasion>, seal: SealFound? }
 
 type NewSeal = Label where it != "broken", "can't be \"broken\""
@@ -49,7 +49,8 @@ fn post(caller: SignedIn<Text>, request: Request, new: NewStatement) -> Response
     }
 
     (occasion, act, seal_found) = parts
-    Created(record(edit state, edit tx, occasion.value, act, seal_found)).respond()
+    missing: [Label] = if new is :open(it) { it.missing } else { [] }
+    Created(record(edit state, edit tx, occasion.value, act, seal_found, missing)).respond()
   })
 }
 
@@ -73,6 +74,7 @@ pub fn record(
   occasion: Occasion,
   act: Act,
   seal_found: SealFound?,
+  missing: [Label] = [],
 ) -> StatementReply {
   said = Statement {
     author: access.author(state, tx.user_id) else fail access.refusal(),
@@ -81,6 +83,7 @@ pub fn record(
     room: occasion.room,
     at: occasion.at.round_down(1s),
     seal_found,
+    missing,
     note: occasion.note,
     recorded_at: tx.now,
   }
@@ -108,13 +111,13 @@ fn check_statement(state: State, said: Statement) {
   }
 
   var named = Set.of([said.item])
-  for content in said.contents() {
-    _ = item_at(state, content, said.at, "contents")
-    if named.has(content) {
+  for other in said.listed() {
+    _ = item_at(state, other, said.at, if said.act is :open { "missing" } else { "contents" })
+    if named.has(other) {
       fail error.new(422, "An item is named twice.", code: "repeated_item")
     }
 
-    named.add(content)
+    named.add(other)
   }
 
   // A release that was sent twice would contradict itself, and could never be withdrawn.
@@ -125,19 +128,17 @@ fn check_statement(state: State, said: Statement) {
   }
 }
 
-// Neither a note nor the order of a sealing's contents makes it another statement.
+// Neither a note nor the order of a list makes it another statement.
 fn repeats(said: Statement, earlier: Statement) -> Bool {
-  if said
-      != Statement { ..earlier, act: said.act, note: said.note, recorded_at: said.recorded_at } {
-    return false
+  Statement { act, missing, note, recorded_at, .. } = said
+  if said != Statement { ..earlier, act, missing, note, recorded_at } { return false }
+
+  is_same_act = match (act, earlier.act) {
+    (:seal(number, _), :seal(earlier_number, _)) => number == earlier_number
+    else => act == earlier.act
   }
 
-  if said.act is :seal(number, contents)
-      and earlier.act is :seal(earlier_number, earlier_contents) {
-    return number == earlier_number and contents.sorted() == earlier_contents.sorted()
-  }
-
-  said.act == earlier.act
+  is_same_act and said.listed().sorted() == earlier.listed().sorted()
 }
 
 fn item_at(state: State, id: Label, at: Moment, field: Str) -> Item {

@@ -11,6 +11,7 @@ pub data Statement {
   room: Label,
   at: Moment,
   seal_found: SealFound? = none,
+  missing: List<Label> = [],  // what an opening didn't find in the container
   note: Note? = none,
   recorded_at: Moment,
 }
@@ -48,3 +49,10 @@ pub SealFound is FromText {
 pub fn Statement.contents(self) -> [Label] {
   if @act is :seal(_, contents) { contents } else { [] }
 }
+
+// The items that this statement names besides its own.
+pub fn Statement.listed(self) -> [Label] {
+  if @act is :open { @missing } else { @contents() }
+}
+
+pub fn Statement.names(self, item: Label) -> Bool { @item == item or @listed().has(item) }
