@@ -460,6 +460,9 @@ fn set_up_staff(name: Str) -> Customer {
   expect say(giver, "10:00 release {bag} {room}", "\"to\":\"{name}-taker\"").status() == 201
   expect say(taker, "10:00 receive {bag} {room}", "\"from\":\"{name}\"").status() == 201
   expect say(taker, "11:00 open {bag} {room}", `"seal":"S2"`).status() == 201
+  _ = take_in(giver, "{name}-ring", "exhibit", room: room)
+  missing = "\"seal\":\"broken\",\"missing\":[\"{knife}\",\"{name}-ring\"]"
+  expect say(taker, "11:30 open {bag} {room}", missing).status() == 201
   expect say(giver, "12:00 sight {knife} {room}").status() == 201
 
   // The password stays the same, so that this request still works when it's sent again.
@@ -515,7 +518,10 @@ fn post_statement(custodian: TestClient, said: Statement) -> Reply {
     :receive(from) => body.put("type", "receive").put("from", from)
     :seal(number, contents) =>
       body.put("type", "seal").put("seal", number).put("contents", contents)
-    :open => body.put("type", "open").put("seal", "{said.seal_found else :broken}")
+    :open => body
+      .put("type", "open")
+      .put("seal", "{said.seal_found else :broken}")
+      .put("missing", said.missing)
     :sight => body.put("type", "sight")
   }
 
@@ -546,8 +552,9 @@ test "the server takes both of two stories, and reports what they add up to" (se
     (built, hour) = (ledger_of(posted), Span { from: minute(0), until: minute(60) })
     for thing in 0..4 {
       item = name_of(thing)
-      expect clerk.get("/items/{item}").int_at("statements.size")
-        == posted.count(said => said.item == item or said.contents().has(item))
+      expect clerk.get("/items/{item}").int_at("statements.size") == posted.count(
+        said => said.item == item or said.contents().has(item) or said.missing.has(item)
+      )
 
       expected = timeline_of(built, item, hour)
       report = clerk.get("/items/{item}/timeline?until={yesterday("09:00")}")

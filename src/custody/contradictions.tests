@@ -16,6 +16,7 @@ pub type Objection =
   | sealed_elsewhere
   | not_sealed_there
   | no_handover
+  | found_missing
 
 pub data Contradiction { objection: Objection, item: Label, at: Moment, said: List<Statement> }
 
@@ -52,6 +53,7 @@ fn objection_to(said: [Statement], item: Label, period: Period, at: Moment) -> O
     return :kept_by_another
   }
 
+  if ([item] + period.containers).any(it => is_missed(said, it, at)) { return :found_missing }
   for sealing in said {
     if sealing.act is not :seal(_, _) or period.containers.has(sealing.item) { continue }
     is_intact = sealing.at <= at < max(undone_at(said, sealing), last_found_intact(said, sealing))
@@ -163,7 +165,7 @@ fn lacks_handover(said: [Statement], before: Period, after: Period) -> Bool {
 fn is_packing(one: Statement) -> Bool { one.act is :seal(_, _) | :open }
 
 fn may_unpack(said: [Statement], one: Statement, item: Label) -> Bool {
-  is_packing(one) and said.any(sealing => {
+  is_packing(one) and not one.missing.has(item) and said.any(sealing => {
     sealing.item == one.item and sealing.at <= one.at and sealing.contents().has(item)
   })
 }
@@ -187,5 +189,23 @@ fn encloses(said: [Statement], sealing: Statement, item: Label) -> Bool {
       and sealing.contents().has(inner.item)
       and inner.at < sealing.at < undone_at(said, inner)
       and encloses(said, inner, item)
+  })
+}
+
+// Whether this is between an item's sealing and an opening that finds it missing, or after that
+// opening with no confirmed handover since.
+fn is_missed(said: [Statement], item: Label, at: Moment) -> Bool {
+  said.any(opening => {
+    if not opening.missing.has(item) { return false }
+    if opening.at <= at {
+      return not partners(said).any(partner => {
+        partner is some(i) and takes(said[i], item) and opening.at < said[i].at <= at
+      })
+    }
+
+    sealings = said.filter(one => one.item == opening.item and one.act is :seal(_, _))
+    sealed = latest(sealings, opening.at, _ => true)
+    last = sealings.filter(one => one.at == sealed)
+    sealed <= at and not last.is_empty() and last.all(one => one.contents().has(item))
   })
 }

@@ -20,6 +20,12 @@ pub fn stated(n: Int, author: Str, act: Act, thing: Thing, room: Str) -> Stateme
   Statement { author, act, item: name_of(thing), room, at: minute(n), recorded_at: minute(n) }
 }
 
+// Changes nothing unless the statement is an opening of something else.
+pub fn with_missing(said: Statement, thing: Thing) -> Statement {
+  if said.act is not :open or said.item == name_of(thing) { return said }
+  Statement { ..said, missing: [name_of(thing)] }
+}
+
 fn intakes() -> List<Statement> {
   List.filled_by(4, thing => stated(0, "ann", :intake, thing, "vault"))
 }
@@ -238,7 +244,7 @@ pub type Saying =
   | receive(Who)
   | hand(Who, Minute)
   | seal(Bool, [Bool; 4])
-  | open(Bool)
+  | open(Bool, Thing?)
   | sight
 
 pub type Sayings = List<(Minute, Who, Saying, Thing, Room)>
@@ -254,7 +260,10 @@ pub fn any_statements(sayings: Sayings) -> List<Statement> {
         contents = [0, 1, 2, 3].filter(other => wanted[other] and other != thing)
         Statement { ..base, act: :seal("{number}", contents.map(other => name_of(other))) }
       }
-      :open(number) => Statement { ..base, act: :open, seal_found: :intact("{number}") }
+      :open(number, lost) => {
+        opening = Statement { ..base, act: :open, seal_found: :intact("{number}") }
+        if lost is some(other) { with_missing(opening, other) } else { opening }
+      }
       :sight => base
     })
 
@@ -286,11 +295,12 @@ fn split_court(edit rng: random.Rng, step_count: Int) -> List<Statement> {
     while told.is_empty() { told = take_step(edit worlds[side], any_step(edit rng), n) }
     if i < split { worlds[1 - side] = worlds[side] }
 
-    // Now and then someone forgets to post, or has the time wrong.
+    // Now and then someone forgets to post, has the time wrong, or misses something.
     for one in told {
       if rng.chance(0.05) { continue }
       slip = if rng.chance(0.1) { rng.between(-1, 3) } else { 0 }
-      said.push(Statement { ..one, at: minute(n + slip) })
+      dated = Statement { ..one, at: minute(n + slip) }
+      said.push(if rng.chance(0.2) { with_missing(dated, rng.below(4)) } else { dated })
     }
 
     if rng.chance(0.85) { n += 1 }

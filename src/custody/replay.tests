@@ -4,7 +4,7 @@ import ./contradictions { contradiction }
 import ./courts {
   any_statements, any_step, containers_of, honest_court, hurried_court, is_carried_with, name_of,
   minute, period_at, Robbery, robbed_court, Sayings, split_courts, stated, Step, Thing,
-  unhurried_court, Who,
+  unhurried_court, Who, with_missing,
 }
 import ./stories { at, story }
 import ./timeline { timeline_of }
@@ -251,6 +251,32 @@ test "whatever thieves do, a thing is disputed until its holder gets it back or 
       ] {
         period = period_at(ledger_of(said + ending), item, minute(90))
         expect period.status is :confirmed and period.span.from == minute(90)
+      }
+    }
+  }
+}
+
+test "what an opening misses is in doubt with all that's in it, and nothing else is" (
+  seed: u64,
+  lost: Thing,
+) {
+  set_time_limit(5m)
+  var rng = random.new(seed)
+  (worlds, said) = honest_court(List.filled_by(40, _ => any_step(edit rng)), seed)
+  for n in 1..worlds.size {
+    opening = said.first_where(one => one.at == minute(n) and one.act is :open) else continue
+    if opening.item == name_of(lost) { continue }
+
+    built = ledger_of(said.filter(one => one.at < opening.at) + [with_missing(opening, lost)])
+    expect built.findings.size == 1
+    was_inside = containers_of(worlds[n - 1], lost).first() == opening.item
+    for thing in 0..4 {
+      before = period_at(built, name_of(thing), minute(n - 1)).status
+      after = period_at(built, name_of(thing), minute(n)).status
+      if is_carried_with(worlds[n], thing, lost) {
+        expect before is :disputed and after == if was_inside { :unaccounted } else { :disputed }
+      } else {
+        expect before is :confirmed and after is :confirmed
       }
     }
   }
