@@ -3,7 +3,6 @@
 ## Open questions
 
 - **Should there be a limit on what one custodian posts?** There's none, and nothing can be removed, so one account can stop the reports for good. After 20,000 sightings of the cut seal of a box that held 5,000 items, every inventory and audit runs out of memory. With boxes nested 2,300 deep, an audit of all time runs out of time. A quota or a limit on depth would refuse statements that the spec allows.
-- **What if an item is missing when its box is opened?** An opening doesn't list what was found, so under an intact seal the opener has confirmed custody of all that the sealing listed. If it did list them, a difference could be a finding.
 - **Is a witness's `"broken"` an account of the opening, if the box was first sealed and then opened in that very second?** It may be, or they may have seen the box before it was sealed. Here it's a seal mismatch unless it was posted before the sealing, so this one case still depends on who posts first.
 
 ## Rules that must always hold
@@ -15,6 +14,8 @@
 5. Every second of an exhibit's time at the court is counted once, so no unaccounted time is hidden or counted twice.
 6. Nobody can make a statement in someone else's name.
 7. Others' handovers never end a conflict that took an item from a holder who hasn't released it.
+8. An item is never confirmed between its sealing and an opening that finds it missing, nor afterwards until a confirmed handover.
+9. A timeline, an inventory and an audit agree about every second.
 
 ## Other rules
 
@@ -32,13 +33,15 @@
 - If a `two_holders` conflict takes an item from its holder, only a handover that this holder is a side of can end it, or one that begins after their own later release of it. The holder is whoever the record gave it to, even in a dispute. An unmatched receipt from the holder is no such conflict.
 - The same goes for whatever comes out of a container that was taken that way, even with no opening. The holder's release of the container counts for what comes out of it afterwards, and not for what had come out already.
 - A container's doubts affect what's in it, and stay with whatever is taken out, even if they only come to light after the opening. Handing over a container doesn't end its contents' own doubts.
-- In a conflict, the timeline follows the latest person who says that they received, sealed or opened the item. Someone else's sighting or unmatched release doesn't take it from its holder. Nor does opening a container that it has already turned up outside, which is one more conflict if the seal was intact.
+- In a conflict, the timeline follows the latest person who says that they received, sealed or opened the item. Someone else's sighting or unmatched release doesn't take it from its holder. Nor does opening a container that it has already turned up outside, which is one more conflict if the seal was intact, even if the opening lists it as missing.
 - An item that turns up outside its sealed box can't be cleared until someone says that they opened that box, so if the box is lost, it stays disputed. The rest of the box isn't in doubt.
 - A seal number may be used again, on the same container or another, with no finding.
 - Finding a seal intact after it came off is a seal mismatch from that sealing on, so it disputes all that has come out since. That includes reading the number off a cut seal, instead of saying `"broken"`. But a sighting may give the number of any seal that was on during its second.
 - In the second of an opening, another opening or a wrong seal number is a seal mismatch from the sealing on, whoever posts first. So is someone else's sighting of a broken seal.
 - If all the sides of a conflict about a container are in the second of its opening, it affects what came out. An early receipt's dispute doesn't, if the opening came first.
 - Sealing a container that's already sealed is a seal mismatch. To add or remove an item, open the container and seal it again.
+- A `missing_item` cites the opening and the statement that last placed the item. If the container had already been opened, it also cites the last sealing, if that listed the item and the opening raises no seal mismatch with it. Otherwise rule 8 wouldn't hold.
+- A missing item is treated as one released to nobody, so whoever next releases, receives, seals or opens it raises a `two_holders` conflict, even the opener.
 - A released item stays unaccounted for even if it's sighted or disputed. A sighting only changes where it was last seen.
 - An inventory has an item as uncertain because of a dispute only while a dispute with a side in that room lasts.
 - An audit's totals count exhibits, and not containers. Its findings cover both.

@@ -64,10 +64,12 @@ Each has a `type`, an `item`, a `room`, the time `at` which it happened, and opt
 | `release` | `to` | I gave it to this person |
 | `receive` | `from` | I got it from this person |
 | `seal` | `seal`, `contents` | I put these items or containers in it, under this seal number |
-| `open` | `seal` | I found this seal number, or `"broken"`, and took everything out |
+| `open` | `seal`, and optionally `missing` | I found this seal number, or `"broken"`, and took everything out. The `missing` items weren't in it |
 | `sight` | | I saw it here. This is also how its holder says that they've moved it |
 
 A container's release, receipt or sighting may also give the `seal` that was found. Hand over just the outermost container, and its contents follow.
+
+Each item that an opening lists as `missing` gets a conflict. If the record has it directly inside that container, it's unaccounted for from the opening, with all that's in it. Otherwise it stays where it is, disputed.
 
 Within one second, each person's statements apply in the order that they posted them, and a receipt applies together with its release. So if they agree in that order, it doesn't matter who posted first. Where no order keeps everyone's own, because each person's next statement is a receipt that's waiting for its release, the handover that was posted first goes next. Only statements about the same item, or about items that are sealed together as the second begins or during it, wait for each other.
 
@@ -78,7 +80,7 @@ Within one second, each person's statements apply in the order that they posted 
 | `confirmed` | Someone held it, and nothing puts that in doubt. Only this is unbroken custody |
 | `unconfirmed` | Someone says that they held it, but a handover lacks its other side |
 | `disputed` | Statements about it, or about a container that it was in, contradict each other |
-| `unaccounted` | It was released, and nobody says that they had it |
+| `unaccounted` | It was released or found missing, and nobody says that they had it |
 
 | A finding's problem | Means |
 |-|-|
@@ -87,6 +89,7 @@ Within one second, each person's statements apply in the order that they posted 
 | `two_holders` | Someone is said to have had an item that the record gives to someone else |
 | `two_rooms` | An item is said to be in a room other than the one on record |
 | `sealed_inside` | Someone is said to have handled an item while it was sealed in a container |
+| `missing_item` | An opening says that an item wasn't in the container |
 
 NOTES.md says when statements match, and how long a finding affects an item.
 

@@ -83,7 +83,7 @@ pub fn of(dossier: Dossier, window: Span, is_exhibit: fn(Label) -> Bool) -> Audi
     match finding.problem {
       :unmatched_release | :unmatched_receipt => audit.unmatched_handovers.push(finding)
       :seal_mismatch => audit.seal_mismatches.push(finding)
-      :two_holders | :two_rooms | :sealed_inside => audit.conflicts.push(finding)
+      :two_holders | :two_rooms | :sealed_inside | :missing_item => audit.conflicts.push(finding)
     }
   }
 

@@ -30,7 +30,7 @@ spec fn held_in(periods: [Period], room: Label) -> [Period] {
 spec fn may_be_in(dossier: Dossier, item: Label, period: Period, room: Label, at: Moment) -> Bool {
   period.span.has(at)
     and if period.spot.room == room {
-      period.spot.keeper is :released(_, _)
+      period.spot.keeper is not :held(_)
     } else {
       any affected in [item] + period.containers {
         has_dispute_in(dossier, dossier.ledger.doubts.about(affected), room, at)
@@ -157,7 +157,7 @@ fn uncertain_parts(
   var reasons = List<Span>()
   if period.spot.room != room {
     reasons = ([item] + period.containers).flat_map(it => copy disputes.during(it, period.span))
-  } else if period.spot.keeper is :released(_, _) {
+  } else if period.spot.keeper is not :held(_) {
     reasons.push(period.span)
   }
 

@@ -115,7 +115,8 @@ pub fn cited_statements(
   shown
 }
 
-// A period has a holder and a room, or else the three fields after those.
+// A period has a holder and a room, or else where it was last seen, and any release that it
+// follows.
 pub data PeriodReply {
   from: Timestamp,
   until: Timestamp,
@@ -139,7 +140,7 @@ spec fn shows_period(reply: PeriodReply, period: Period) -> Bool {
     and reply.containers == period.containers
     and match period.spot.keeper {
       :held(by) => reply.holder == by and reply.room == period.spot.room
-      :released(_, _) =>
+      :released(_, _) | :missing =>
         reply.holder is none and reply.room is none and reply.last_seen_in == period.spot.room
     }
 }
@@ -162,5 +163,6 @@ pub fn period_reply(period: Period) -> PeriodReply {
       released_to: to,
       last_seen_in: period.spot.room,
     }
+    :missing => PeriodReply { ..reply, last_seen_in: period.spot.room }
   }
 }

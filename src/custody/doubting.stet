@@ -153,7 +153,7 @@ fn Replay.awaited_sealings(self, item: Str, finding: Finding, turn: Turn) -> Lis
     match finding.problem {
       :seal_mismatch => said.item == item
       :sealed_inside => said.contents().has(finding.item)
-      :unmatched_release | :unmatched_receipt | :two_holders | :two_rooms => false
+      :unmatched_release | :unmatched_receipt | :two_holders | :two_rooms | :missing_item => false
     }
   })
 }

@@ -160,6 +160,7 @@ pub spec fn is_fair_or_found(
     :held(by) => by == handler
     :released(by, to) =>
       to == handler or (said.act is :receive(_) and by == handler and to == said.author)
+    :missing => false
   }
 
   is_fair or has_finding(findings, item, :two_holders, position)

@@ -59,9 +59,9 @@ pub data Move { at: Moment, place: Place }
 // An item in a container has no spot of its own, so it can't help moving when the container does.
 pub type Place = loose(Spot) | inside(container: Label)
 
-// Once an item is released, nobody holds it, and `room` is only where it was last seen.
+// Once an item is released or missing, nobody holds it, and `room` is only where it was last seen.
 pub data Spot { room: Label, keeper: Keeper }
-pub type Keeper = held(by: Text) | released(by: Text, to: Text)
+pub type Keeper = held(by: Text) | released(by: Text, to: Text) | missing
 
 // Something that's wrong in an item's record, and the statements that show it.
 pub data Finding {
@@ -80,6 +80,7 @@ pub table Problem   | is_dispute: Bool {
   two_rooms         | true
   sealed_inside     | true
   seal_mismatch     | true
+  missing_item      | true
 }
 
 // The time for which some of the ledger's findings affect an item.

@@ -27,12 +27,15 @@ pub spec fn is_placed_by(said: Statement, item: Label, before: Place?, after: Pl
     }
     :release(_) => after == before
     :seal(_, contents) if contents.has(item) => after == :inside(said.item)
+    :seal(_, _) | :open
+      if said.missing.has(item) and item != said.item and before == :inside(said.item) =>
+        after == :loose(Spot { room: said.room, keeper: :missing })
     :seal(_, _) | :open => {
       after
         == if item == said.item or before == :inside(said.item) { some(in_hand) } else { before }
     }
     :sight => match before {
-      some(:loose(spot)) if spot.keeper is :released(_, _) => {
+      some(:loose(spot)) if spot.keeper is not :held(_) => {
         after == before or after == :loose(Spot { ..spot, room: said.room })
       }
       some(:loose(spot)) if item == said.item and spot.keeper == :held(said.author) =>

@@ -264,7 +264,7 @@ fn Replay.sight(edit self, said: Statement, position: Size) {
   (outer, spot) = @outermost(said.item)
   match spot.keeper {
     :held(by) => if by == said.author and outer == said.item { @give(outer, spot.keeper, position) }
-    :released(_, _) => @move(outer, :loose(Spot { ..spot, room: said.room }), position)
+    :released(_, _) | :missing => @move(outer, :loose(Spot { ..spot, room: said.room }), position)
   }
 }
 
@@ -284,8 +284,11 @@ fn Replay.repack(edit self, said: Statement, position: Size) {
   _ = @check_holder(said.item, said.author, position)
   @give(said.item, :held(said.author), position)
 
+  @report_missing(said, position)
+
   sealing = @packings[said.item]
   listed = @statements[sealing].contents()
+  missing = Set.of(said.missing)
   spec full = @histories
   for done, content in listed {
     invariant only_adds_moves(old @histories, @histories, @time(position))
@@ -293,13 +296,16 @@ fn Replay.repack(edit self, said: Statement, position: Size) {
     invariant every item: Label {
       place_of(@histories, item)
         == if listed[..done].has(item) and place_of(full, item) == :inside(said.item) {
-          place_of(full, said.item)
+          some(Place.loose(Spot {
+            room: said.room,
+            keeper: if said.missing.has(item) { :missing } else { :held(said.author) },
+          }))
         } else {
           place_of(full, item)
         }
     }
 
-    @unpack(content, sealing, position)
+    @unpack(content, missing.has(content), sealing, position)
   }
 
   if @statements[sealing].act is :seal(number, _) {
@@ -329,6 +335,31 @@ fn Replay.repack(edit self, said: Statement, position: Size) {
   @packings[said.item] = position
 }
 
+fn Replay.report_missing(edit self, said: Statement, position: Size) {
+  claim every item in said.missing { has_finding(@findings, item, :missing_item, position) }
+
+  if said.missing.is_empty() { return }
+
+  reopened = @unchallenged_sealing(said)
+  sealed = Set.of(if reopened is some(sealing) { @statements[sealing].contents() } else { [] })
+  for item in said.missing {
+    var cited: List<Size> = [@track(item).placed_by, position]
+    if reopened is some(sealing) and sealed.has(item) { cited.push(sealing) }
+    @report(item, :missing_item, cited)
+  }
+}
+
+// A container's last sealing, if it was already undone and this opening doesn't dispute it by a
+// seal mismatch. What's missing may still have gone while that seal was on.
+fn Replay.unchallenged_sealing(self, opening: Statement) -> Size? {
+  if @statements[@packings[opening.item]].act is not :open { return none }
+
+  emptying = try @track(opening.item).emptyings.last()
+  finds_it_intact =
+    @statements[emptying.sealing].act is :seal(number, _) and opening.seal_found == :intact(number)
+  if finds_it_intact or @time(emptying.opening) == opening.at { none } else { emptying.sealing }
+}
+
 fn Replay.pack(edit self, content: Str, said: Statement, position: Size) {
   claim if said.act is :seal(_, _) {
     is_fair_or_found(said, position, content, place_of(old @histories, content), @findings)
@@ -340,13 +371,13 @@ fn Replay.pack(edit self, content: Str, said: Statement, position: Size) {
   _ = @track(content).claims.swap_remove(said.author)
 }
 
-fn Replay.unpack(edit self, content: Label, sealing: Size, position: Size) {
+fn Replay.unpack(edit self, content: Label, is_missing: Bool, sealing: Size, position: Size) {
   said = @statements[position]
   if @place(content) == :inside(said.item) {
-    @give(content, :held(said.author), position)
+    @give(content, if is_missing { :missing } else { :held(said.author) }, position)
   } else {
     // It has turned up elsewhere, and stays there. But an intact seal says that it never left.
-    @track(content).claims[said.author] = position
+    if not is_missing { @track(content).claims[said.author] = position }
     if not is_seal_mismatch(@statements[sealing], said) {
       @report(content, :sealed_inside, [sealing, @track(content).placed_by, position])
     }

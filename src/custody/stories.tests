@@ -1,5 +1,6 @@
 // A short way to write statements in tests.
 import time
+import ../label { Label }
 import ./statement { Act, SealFound, Statement }
 
 // A time such as "09:30" or "09:30:15", on the day that stories take place.
@@ -8,7 +9,8 @@ pub fn at(clock: Str) -> Moment {
 }
 
 // Each line is a time, an author, an act, an item and a room. Then comes the other person of a
-// handover, and the seal that was found. A sealing ends with its seal and its contents.
+// handover, and the seal that was found. A sealing ends with its seal and its contents,
+// and an opening with its seal and whatever was missing.
 pub fn story(lines: [Str]) -> List<Statement> { lines.map(line => statement_of(line)) }
 
 fn statement_of(line: Str) -> Statement {
@@ -26,5 +28,15 @@ fn statement_of(line: Str) -> Statement {
   }
 
   seal_found = if said.1 is some(word) { SealFound.read(word) } else { none }
-  Statement { author, act: said.0, item, room, at: at(clock), seal_found, recorded_at: at("23:59") }
+  missing: List<Label> = if verb == "open" { rest[1..].map(word => word) } else { [] }
+  Statement {
+    author,
+    act: said.0,
+    item,
+    room,
+    at: at(clock),
+    seal_found,
+    missing,
+    recorded_at: at("23:59"),
+  }
 }

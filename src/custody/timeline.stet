@@ -8,7 +8,7 @@ pub type Status =
   | confirmed    // someone holds it, and nothing puts that in doubt
   | unconfirmed  // someone says that they hold it, but a handover lacks its other side
   | disputed     // statements about it contradict each other
-  | unaccounted  // it was released, and nobody says that they have it
+  | unaccounted  // it was released or found missing, and nobody says that they have it
 
 // `containers` are those around the item, innermost first, and `spot` is where the outermost is.
 pub data Period { span: Span, containers: List<Label>, spot: Spot, status: Status }
@@ -46,7 +46,7 @@ pub spec fn are_end_to_end(periods: [Period], from: Moment, until: Moment) -> Bo
 // A period is unaccounted just when nobody holds the item. It's confirmed only if no doubt about
 // the item, or about any container around it, touches any moment of it.
 spec fn is_honest(ledger: Ledger, item: Str, period: Period) -> Bool {
-  (period.status is :unaccounted) == (period.spot.keeper is :released(_, _))
+  (period.status is :unaccounted) == (period.spot.keeper is not :held(_))
     and if period.status is :confirmed {
       is_clear(ledger, item, period.span)
         and every container in period.containers { is_clear(ledger, container, period.span) }
@@ -104,7 +104,7 @@ pub spec fn is_true_at(ledger: Ledger, item: Str, period: Period, at: Moment) ->
 }
 
 spec fn due_status(spot: Spot, is_disputed: Bool, is_in_doubt: Bool) -> Status {
-  if spot.keeper is :released(_, _) { return :unaccounted }
+  if spot.keeper is not :held(_) { return :unaccounted }
   if is_disputed { :disputed } else if is_in_doubt { :unconfirmed } else { :confirmed }
 }
 
@@ -213,7 +213,7 @@ fn history_of(ledger: Ledger, item: Str) -> read History {
 // A dispute doesn't account for a released item, so it takes nothing off the unaccounted time.
 fn status_of(spot: Spot, is_disputed: Bool, is_in_doubt: Bool) -> Status {
   match spot.keeper {
-    :released(_, _) => :unaccounted
+    :released(_, _) | :missing => :unaccounted
     :held(_) if is_disputed => :disputed
     :held(_) if is_in_doubt => :unconfirmed
     :held(_) => :confirmed

@@ -681,3 +681,43 @@ test "a box may be seen with no seal in the second that it's sealed, but not onc
     expect timeline_after("knife", lines, from: "09:00").periods[0].status is :disputed
   }
 }
+
+test "a missing bag takes its contents with it, and is then like one released to nobody" {
+  lines = handed("12:00", "bag", "ann", "bo") + handed("13:00", "bag", "bo", "cy") + [
+    "08:30 ann seal bag vault S1 knife",
+    "09:00 ann seal box vault S2 bag",
+    "10:00 ann open box court S2 bag",
+    "11:00 ann sight bag lab",
+  ]
+  expect knife_periods(lines)[1..] == [
+    "08:30 confirmed ann vault in bag",
+    "09:00 disputed ann vault in bag in box",
+    "10:00 unaccounted nobody court in bag",
+    "11:00 unaccounted nobody lab in bag",
+    "12:00 disputed bo lab in bag",
+    "13:00 confirmed cy lab in bag",
+  ]
+}
+
+test "an item that's only missed at a second look is disputed from its sealing" {
+  lines: List<Str> = [
+    "09:00 ann seal box vault S1 knife",
+    "10:00 ann open box vault S1",
+    each(
+      "10:00 ann open box vault S1 knife",
+      "10:05 ann open box vault S1 knife",
+      "10:05 ann open box vault broken knife",
+    ),
+  ]
+  expect periods("knife", lines)[1..]
+    == ["09:00 disputed ann vault in box", "10:00 disputed ann vault"]
+}
+
+test "an item that's missed as its box changes hands doesn't affect the rest, whoever posts first" {
+  ann: List<Str> = ["09:00 ann seal box vault S1 knife glove", "09:00 ann release box vault bo"]
+  bo: List<Str> = ["09:00 bo receive box vault ann", "09:00 bo open box vault S1 glove"]
+  for lines in interleavings(ann, bo) {
+    expect timeline_after("knife", lines).is_unbroken()
+    expect periods("glove", lines).last() == "09:00 unaccounted nobody vault"
+  }
+}
