@@ -138,6 +138,14 @@ def long_quarrel(count=3_000):
     assert len(report("/items/ring/timeline")["findings"]) == 2 * count - 1
 
 
+def endless_resealing(count=10_000):
+    take_in("pouch", "container")
+    take_in("coin", "exhibit")
+    for_each(range(count), lambda n: say(
+        "ann", n + 1, "seal", "pouch", more={"seal": f"S{n}", "contents": ["coin"]}))
+    assert len(report("/items/coin/timeline")["findings"]) == count - 1
+
+
 def cut_seal():
     exhibits = [f"e{n}" for n in range(5_000)]
     take_in("box", "container", 8 * HOUR)
@@ -162,7 +170,7 @@ def cut_seal():
 
 server = start()
 try:
-    for step in [set_up, many_exhibits, fullest_box, deep_nest, long_quarrel]:
+    for step in [set_up, many_exhibits, fullest_box, deep_nest, long_quarrel, endless_resealing]:
         step()
 
     before = report("/audit?until=2021-01-01T00:00:00Z")

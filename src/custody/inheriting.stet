@@ -10,67 +10,75 @@ type Event =
   | emptying(Emptying)
   | escape(content: Label, position: Size)  // something left it while it was still sealed
 
-// Findings that have all this in common reach the same items. If a handover ends one of them, it
-// also ends those that were found before it.
+// If a handover ends one of some findings that have all this in common, it also ends those that
+// were found before it.
 data Likeness {
   item: Label,
   problem: Problem,
   until: Moment,
   taken_from: Text?,
-  first_event: Size,   // among the item's own
-  taken_since: Turn?,  // the first of those since it was taken from its holder
+  taken_since: Turn?,  // the item's first event since it was taken
   awaited_sealings: List<Size>,
 }
 
-// An item has been in doubt since `from`, for the findings of a batch from index `start` on. Those
-// before `unreleased` no longer wait for the holder that they took a container from.
-data Burden { start: Size, unreleased: Size, from: Moment }
+// A finding, and the first of its item's events that it reaches.
+data Onset { finding: Size, turn: Turn }
+
+// An item has been in doubt for part of a batch since `from`. Only the findings from index
+// `unreleased` on still wait for the holder that they took a container from.
+data Burden { findings: Batch, unreleased: Size, from: Moment }
 
 // A batch of findings that are alike, on its way from one item to the next.
 type Spread {
   replay: read Replay,
+  likeness: Likeness,
   batch: Batch,
-  burdens: Map<Label, Burden> = Map(),
-  due: Heap<(Turn, Label, Size)> = Heap(),  // the next event of each item that has a burden
+  burdens: Map<Label, List<Burden>> = Map(),
+  due: Heap<(Turn, Label, Size)> = Heap(),  // the next event of each item that has burdens
   doubts: List<(Label, Doubt)> = [],
 }
 
-fn Replay.pass_on_doubts(edit self) {
-  for (likeness, findings) in @findings_to_pass_on() {
-    batch = @doubts.add_batch(findings)
-    for (item, doubt) in @spread(likeness, batch) { @doubts.merge(item, doubt) }
+fn Replay.pass_on_doubts(edit self, batches: [(Likeness, List<Onset>)]) {
+  for (likeness, onsets) in batches {
+    batch = @doubts.add_batch(onsets.map(onset => onset.finding))
+    for (item, doubt) in @spread(likeness, batch, onsets) { @doubts.merge(item, doubt) }
   }
 }
 
-// They're in an order that lets `Doubts.merge` join one batch to the next.
-fn Replay.findings_to_pass_on(self) -> List<(Likeness, List<Size>)> {
-  var alike = Map<Likeness, List<Size>>()
+// In each batch, the findings are in order and so are their turns. The batches are in an order that
+// lets `Doubts.merge` join one to the next.
+fn Replay.batches(self) -> List<(Likeness, List<Onset>)> {
+  var alike = Map<Likeness, List<List<Onset>>>()
   for i, finding in @findings {
-    if @likeness(finding) is some(likeness) { alike.get_or_insert(likeness, []).push(i) }
+    was_never_sealed = @statements[@packings[finding.item]].act is :intake
+    if was_never_sealed { continue }
+
+    reach = @reach(finding)
+    (_, turn) = @next_event(finding.item, it => it > reach) else continue
+    edit batches = alike.get_or_insert(@likeness(finding, turn), [])
+    fitting = batches.partition_point(onsets => onsets[onsets.size - 1].turn > turn)
+    if fitting == batches.size { batches.push([]) }
+    batches[fitting].push(Onset { finding: i, turn })
   }
 
-  alike
-    .map((likeness, findings) => (likeness, findings))
-    .sorted_by(((likeness, _)) => (likeness.item[..], Int(likeness.problem)))
+  alike.keys()
+    .sorted_by(likeness => (likeness.item[..], Int(likeness.problem)))
+    .flat_map(likeness => alike[likeness].map(onsets => (likeness, onsets)))
 }
 
-// This is none if the finding can't reach anything else.
-fn Replay.likeness(self, finding: Finding) -> Likeness? {
+fn Replay.likeness(self, finding: Finding, onset: Turn) -> Likeness {
   Finding { item, problem, statements, until, taken_from } = finding
-  if @statements[@packings[item]].act is :intake { return none }
+  next = @next_event(item, turn => statements.all(position => @turn(position) <= turn))
+  taken_since = if taken_from is not none and next is some((_, turn)) { some(turn) } else { none }
 
-  events = @track(item).events
-  reach = @reach(finding)
-  first_event = events.partition_point(event => @turn_of(event) <= reach)
-  awaited_sealings = @awaited_sealings(item, finding, @turn_of(try events.get(first_event)))
-
-  var taken_since: Turn? = none
-  if taken_from is not none {
-    earlier = events.partition_point(event => statements.any(it => @turn_of(event) < @turn(it)))
-    taken_since = events.get(earlier).map(event => @turn_of(event))
+  // A seal mismatch always cites the sealing that stands, so it waits as long as any earlier one.
+  awaited_sealings = if problem is :seal_mismatch {
+    List<Size>()
+  } else {
+    @awaited_sealings(item, finding, onset)
   }
 
-  Likeness { item, problem, until, taken_from, first_event, taken_since, awaited_sealings }
+  Likeness { item, problem, until, taken_from, taken_since, awaited_sealings }
 }
 
 // The turn that a finding reaches back to.
@@ -94,98 +102,105 @@ fn Replay.turn_of(self, event: Event) -> Turn {
   }
 }
 
+// The index and the turn of an item's first event that's late enough.
+fn Replay.next_event(self, item: Str, is_late_enough: fn(Turn) -> Bool) -> (Size, Turn)? {
+  events = @track(item).events
+  index = events.partition_point(event => not is_late_enough(@turn_of(event)))
+  (index, @turn_of(try events.get(index)))
+}
+
 // The doubts that a batch puts on its item, and on all that comes out of that.
-fn Replay.spread(self, likeness: Likeness, batch: Batch) -> List<(Label, Doubt)> {
-  var spread = Spread { replay: self, batch }
-  first = @turn_of(@track(likeness.item).events[likeness.first_event])
-  spread.burdens[likeness.item] = Burden {
-    start: batch.start,
-    unreleased: batch.start,
-    from: first.0,
+fn Replay.spread(self, likeness: Likeness, batch: Batch, onsets: [Onset]) -> List<(Label, Doubt)> {
+  var spread = Spread { replay: self, likeness, batch }, start = batch.start
+  for together in onsets.chunks_by(onset => onset.turn) {
+    (turn, findings) = (together[0].turn, Batch { start, end: start + together.size })
+    spread.run_until(turn)
+    spread.add(likeness.item, Burden { findings, unreleased: start, from: turn.0 }, turn)
+    start = findings.end
   }
 
-  spread.schedule(likeness.item, likeness.first_event)
-  while spread.due.pop((a, b) => a.0 < b.0) is some((turn, item, event)) {
-    if turn.0 >= likeness.until { break }
-
-    is_taken = likeness.taken_since is some(since) and since <= turn
-    match @track(item).events[event] {
-      :handover(release, receipt) => spread.settle(item, release, receipt)
-      :emptying(emptying) => spread.pass_on(item, @taken_out(emptying), turn, is_taken)
-      :escape(content, _) => if is_taken { spread.pass_on(item, [content], turn, is_taken) }
-    }
-
-    if spread.burdens.has(item) { spread.schedule(item, event + 1) }
-  }
-
-  for item, burden in replace(edit spread.burdens, Map()) {
-    spread.note(item, burden, batch.end, likeness.until)
+  spread.run_until((likeness.until, 0))
+  for item, burdens in replace(edit spread.burdens, Map()) {
+    for burden in burdens { spread.note(item, burden, likeness.until) }
   }
 
   spread.doubts
 }
 
-fn Spread.schedule(edit self, item: Label, event: Size) {
-  next = @replay.track(item).events.get(event) else return
-  @due.push((@replay.turn_of(next), item, event), (a, b) => a.0 < b.0)
+fn Spread.run_until(edit self, end: Turn) {
+  while @due.peek() is some(first) and first.0 < end {
+    (turn, item, index) = @due.pop((a, b) => a.0 < b.0) else panic("it has a first")
+    is_taken = @likeness.taken_since is some(since) and since <= turn
+    events = @replay.track(item).events
+    match events[index] {
+      :handover(release, receipt) => @settle(item, release, receipt)
+      :emptying(emptying) => @pass_on(item, @replay.taken_out(emptying), turn, is_taken)
+      :escape(content, _) => if is_taken { @pass_on(item, [content], turn, is_taken) }
+    }
+
+    if @burdens.has(item) and events.get(index + 1) is some(next) {
+      @due.push((@replay.turn_of(next), item, index + 1), (a, b) => a.0 < b.0)
+    }
+  }
 }
 
-// Notes how long an item was in doubt for the findings of its burden before index `end`.
-fn Spread.note(edit self, item: Label, burden: Burden, end: Size, until: Moment) {
-  finding = @replay.findings[@replay.doubts.batched[burden.start]]
-  @doubts.push(
-    (
-      item,
-      Doubt {
-        findings: Batch { start: burden.start, end },
-        is_dispute: finding.problem.is_dispute,
-        span: Span { from: burden.from, until },
-      },
-    )
-  )
+fn Spread.note(edit self, item: Label, burden: Burden, until: Moment) {
+  span = Span { from: burden.from, until }
+  doubt = Doubt { findings: burden.findings, is_dispute: @likeness.problem.is_dispute, span }
+  @doubts.push((item, doubt))
+}
+
+// Gives an item a burden, which takes in any of its others that it touches.
+fn Spread.add(edit self, item: Label, take burden: Burden, turn: Turn) {
+  if not @burdens.has(item) and @replay.next_event(item, it => it >= turn) is some((index, next)) {
+    @due.push((next, item, index), (a, b) => a.0 < b.0)
+  }
+
+  var kept = List<Burden>()
+  for own in @burdens.swap_remove(item) else [] {
+    findings = own.findings.joined(burden.findings) else {
+      kept.push(own)
+      continue
+    }
+
+    if findings == own.findings { burden.from = own.from } else { @note(item, own, turn.0) }
+    burden = Burden { ..burden, findings, unreleased: min(own.unreleased, burden.unreleased) }
+  }
+
+  @burdens[item] = kept + [burden]
+}
+
+// What comes out of a container before that's taken doesn't wait for its holder.
+fn Spread.pass_on(edit self, container: Label, contents: [Label], turn: Turn, is_taken: Bool) {
+  for burden in copy @burdens[container] {
+    unreleased =
+      @skip(burden.unreleased, it => not is_taken or @replay.is_released(container, it, turn))
+    for content in contents {
+      @add(content, Burden { ..burden, unreleased, from: turn.0 }, turn)
+    }
+  }
+}
+
+fn Spread.settle(edit self, item: Label, release: Size, receipt: Size) {
+  for burden in @burdens.swap_remove(item) else [] {
+    Batch { start, end } = burden.findings
+    var cut = @skip(start, it => @replay.is_ended_by(it, release, receipt, was_released: true))
+    if cut > burden.unreleased {
+      cut = @skip(burden.unreleased, it => @replay.is_ended_by(it, release, receipt))
+    }
+
+    ended = Burden { ..burden, findings: Batch { start, end: min(cut, end) } }
+    if start < cut { @note(item, ended, @replay.time(receipt)) }
+    if cut < end {
+      (findings, unreleased) = (Batch { start: cut, end }, max(cut, burden.unreleased))
+      @burdens.get_or_insert(item, []).push(Burden { ..burden, findings, unreleased })
+    }
+  }
 }
 
 // The index of the first finding from `start` on that fails the test. All later ones have to fail.
 fn Spread.skip(self, start: Size, test: fn(Finding) -> Bool) -> Size {
   start + @replay.doubts.batched[start..@batch.end].partition_point(i => test(@replay.findings[i]))
-}
-
-fn Spread.settle(edit self, item: Label, release: Size, receipt: Size) {
-  burden = @burdens[item]
-  var start =
-    @skip(burden.start, it => @replay.is_ended_by(it, release, receipt, was_released: true))
-  if start > burden.unreleased {
-    start = @skip(burden.unreleased, it => @replay.is_ended_by(it, release, receipt))
-  }
-
-  if start > burden.start { @note(item, burden, start, @replay.time(receipt)) }
-  if start < @batch.end {
-    @burdens[item] = Burden { ..burden, start, unreleased: max(start, burden.unreleased) }
-  } else {
-    _ = @burdens.swap_remove(item)
-  }
-}
-
-fn Spread.pass_on(edit self, container: Label, contents: [Label], turn: Turn, is_taken: Bool) {
-  start = @burdens[container].start
-  unreleased = @skip(@burdens[container].unreleased, it => {
-    not is_taken or @replay.is_released(container, it, turn)
-  })
-
-  for content in contents {
-    var burden = Burden { start, unreleased, from: turn.0 }
-    if copy @burdens.get(content) is some(own) {
-      if own.start <= start { burden = own } else { @note(content, own, @batch.end, turn.0) }
-      burden.unreleased = min(unreleased, own.unreleased)
-    } else {
-      @schedule(
-        content,
-        @replay.track(content).events.partition_point(it => @replay.turn_of(it) < turn),
-      )
-    }
-
-    @burdens[content] = burden
-  }
 }
 
 // What the sealing listed, and anything that had come out of those items since they went in.

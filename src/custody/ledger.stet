@@ -89,6 +89,12 @@ pub data Doubt { findings: Batch, is_dispute: Bool, span: Span }
 // The findings in `Doubts.batched[start..end]`, which the doubts of many items can share.
 pub data Batch { start: Size, end: Size }
 
+// This is none if there's a gap between them.
+pub fn Batch.joined(self, other: Batch) -> Batch? {
+  if @end < other.start or other.end < @start { return none }
+  Batch { start: min(@start, other.start), end: max(@end, other.end) }
+}
+
 pub spec fn has_doubt_at(doubts: [Doubt], at: Moment, only_disputes: Bool) -> Bool {
   any doubt in doubts {
     doubt.span.has(at) and (doubt.is_dispute or not only_disputes)

@@ -65,6 +65,16 @@ pub spec fn accounts_for(built: Ledger, statements: [Statement]) -> Bool {
 pub fn ledger_of(statements: [Statement]) -> Ledger {
   claim accounts_for(result, statements)
 
+  var replay = replayed(statements)
+  replay.pass_on_doubts(replay.batches())
+  Replay { histories, doubts, findings, partners, .. } = take replay
+  Ledger(histories, doubts, findings, partners)
+}
+
+fn replayed(statements: [Statement]) -> Replay {
+  claim result.statements == statements
+  claim every position in 0..statements.size { result.has_checked(position) }
+
   var replay = Replay {
     statements,
     partners: handovers.partners(statements),
@@ -88,9 +98,7 @@ pub fn ledger_of(statements: [Statement]) -> Ledger {
     replay.apply_together(replay.in_order(together))
   }
 
-  replay.pass_on_doubts()
-  Replay { histories, doubts, findings, partners, .. } = take replay
-  Ledger(histories, doubts, findings, partners)
+  replay
 }
 
 // When a statement takes effect. That's its own time, except for a release whose receipt is

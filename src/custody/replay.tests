@@ -281,3 +281,31 @@ test "what an opening misses is in doubt with all that's in it, and nothing else
     }
   }
 }
+
+// The findings that put each thing in doubt, in each minute.
+fn findings_by_minute(doubts: Doubts) -> List<Set<Size>> {
+  List.filled_by(4 * 50, i => {
+    in_force = doubts.about(name_of(i % 4)).filter(doubt => doubt.span.has(minute(i / 4)))
+    Set.of(
+      in_force.flat_map(doubt => copy doubts.batched[doubt.findings.start..doubt.findings.end])
+    )
+  })
+}
+
+test "findings that are passed on together reach just what each would alone" (seed: u64) {
+  set_time_limit(5m)
+  var rng = random.new(seed)
+  for _ in 0..4 {
+    // Two unrelated stories about the same things conflict again and again.
+    (first, second) = (robbed_court(edit rng) else continue, robbed_court(edit rng) else continue)
+    said = first.said + second.said[4..]
+    var together = replayed(said), alone = replayed(said)
+    batches = together.batches()
+    together.pass_on_doubts(batches)
+    for (likeness, onsets) in batches {
+      for onset in onsets { alone.pass_on_doubts([(likeness, [onset])]) }
+    }
+
+    expect findings_by_minute(together.doubts) == findings_by_minute(alone.doubts)
+  }
+}
