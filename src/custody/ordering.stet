@@ -18,7 +18,7 @@ pub fn in_order(
 ) -> List<Size> {
   claim every position in posted { result.has(position) }
 
-  if is_one_step(partners, posted) { return copy posted }
+  if is_in_order(statements, partners, posted) { return copy posted }
 
   // A group's statements only trade places with each other.
   var places = Map<Size, Size>()
@@ -31,8 +31,18 @@ pub fn in_order(
   posted.sorted_by(position => places[position])
 }
 
-fn is_one_step(partners: [Size?], positions: [Size]) -> Bool {
-  positions.size == 1 or (positions is [first, second] and partners[first] == second)
+// Usually nothing has to wait. That takes two steps, and either a release that's been drawn forward
+// to its receipt or a sighting of a broken seal.
+fn is_in_order(statements: [Statement], partners: [Size?], posted: [Size]) -> Bool {
+  if posted is [release, receipt] and partners[release] == receipt { return true }
+  posted.all(position => {
+    said = statements[position]
+    if said.act is :release(_) and partners[position] is some(receipt) {
+      return (said.at, position) < (statements[receipt].at, receipt)
+    }
+
+    said.act is not :sight or said.seal_found != :broken
+  })
 }
 
 // Groups the indexes of `posted`. Items go together if they're sealed together as the second
@@ -70,7 +80,7 @@ data UnsealedSighting { position: Size, opening: Size? }
 type Wait = nothing | sighting | release
 
 fn merged(statements: [Statement], partners: [Size?], posted: [Size]) -> List<Size> {
-  if is_one_step(partners, posted) { return copy posted }
+  if is_in_order(statements, partners, posted) { return copy posted }
 
   var merge = Merge {
     statements,
