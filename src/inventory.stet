@@ -6,7 +6,7 @@ import ./custody/times { SpansByItem, Times }
 import ./dossier { Dossier }
 import ./label { Label }
 import ./replies { FindingReply, PeriodReply, StatementReply }
-import ./custody/ledger { Doubt }
+import ./custody/ledger { Batch, Doubt }
 
 // `items` are those that someone held in the room. The `uncertain` ones may have been there: they
 // were last seen in it, or one side of a dispute puts them in it.
@@ -40,9 +40,14 @@ spec fn may_be_in(dossier: Dossier, item: Label, period: Period, room: Label, at
 
 spec fn has_dispute_in(dossier: Dossier, doubts: [Doubt], room: Label, at: Moment) -> Bool {
   any doubt in doubts {
-    doubt.span.has(at) and any i in doubt.findings.start..doubt.findings.end {
-      dossier.ledger.doubts.batched.get(i) is some(finding) and has_side_in(dossier, finding, room)
-    }
+    doubt.span.has(at) and has_any_side_in(dossier, doubt.findings, room)
+  }
+}
+
+spec fn has_any_side_in(dossier: Dossier, batch: Batch, room: Label) -> Bool {
+  opaque
+  any i in batch.start..batch.end {
+    dossier.ledger.doubts.batched.get(i) is some(finding) and has_side_in(dossier, finding, room)
   }
 }
 
@@ -176,13 +181,22 @@ spec fn are_disputes_about(dossier: Dossier, room: Label, disputes: Times) -> Bo
 fn disputes_about(dossier: Dossier, room: Label) -> Times {
   claim are_disputes_about(dossier, room, result)
 
-  // Batches may be long, so this has the index of the last such dispute before each index, or -1.
-  var last_before: List<Int> = [-1]
+  var indexes = List<Size>()
   for i, finding in dossier.ledger.doubts.batched {
-    last_before.push(if is_dispute_about(dossier, finding, room) { i } else { last_before[i] })
+    invariant indexes.is_sorted() and every index in indexes { index < i }
+    invariant every index in 0..i {
+      indexes.has(index) == has_side_in(dossier, dossier.ledger.doubts.batched[index], room)
+    }
+
+    if is_dispute_about(dossier, finding, room) { indexes.push(i) }
   }
 
-  dossier.ledger.doubts.times(doubt => doubt.findings.start <= last_before[doubt.findings.end])
+  prove every batch: Batch {
+    (any index in indexes { batch.start <= index < batch.end })
+      == has_any_side_in(dossier, batch, room)
+  }
+
+  dossier.ledger.doubts.times(doubt => doubt.findings.has_any(indexes))
 }
 
 fn is_dispute_about(dossier: Dossier, finding: Size, room: Label) -> Bool {

@@ -1,6 +1,6 @@
 // One item's timeline, with the statements that it rests on.
 import json { Json }
-import ./custody/lasting { is_open, unmatched_stays_open, was_handed_over }
+import ./custody/lasting { gap_stays_open, is_open, leaves_a_gap, was_handed_over }
 import ./custody/ledger { Ledger }
 import ./custody/span { end_of_time, Span }
 import ./custody/statement { Statement }
@@ -51,22 +51,21 @@ pub fn of(dossier: Dossier, item: Label, window: Span) -> ItemReport {
     }
   }
 
-  // One person's word is never enough. After a release or a receipt that nobody confirms, custody
-  // can only be unbroken from a later handover on.
+  // One person's word is never enough. After a release or a receipt that nobody confirms, or an
+  // opening that finds the item missing, custody can only be unbroken from a later handover on.
   claim every position, said in dossier.statements {
     if result.unbroken
-        and said.item == item
-        and said.act is :release(_) | :receive(_)
-        and said.at < window.until <= end_of_time
-        and ledger.partners[position] is none {
+        and leaves_a_gap(said, ledger.partners[position], item)
+        and said.at < window.until <= end_of_time {
       was_handed_over(dossier.statements, ledger.partners, item, after: said.at, by: covered.from)
     }
   } by {
-    unmatched_stays_open(
+    gap_stays_open(
       dossier.statements,
       ledger.partners,
       ledger.findings,
       position,
+      item,
       max(said.at, covered.from),
     )
   }

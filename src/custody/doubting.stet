@@ -12,23 +12,33 @@ fn Replay.report(
 ) {
   proved require until == end_of_time
     or (problem is :two_holders
+      and taken_from is none
       and statements is [release, receipt]
       and @is_early_receipt(release, receipt, item)
       and until == @statements[release].at + 1s)
   claim every position in statements { has_finding(@findings, item, problem, position) }
+  claim if problem is :two_holders and taken_from is some(holder) {
+    every position in statements { has_taking(@findings, item, holder, position) }
+  }
 
-  from = @first_turn(statements).0
-  findings = @doubts.add_batch([@findings.size])
-  @findings.push(Finding {
-    item,
-    problem,
-    statements: Set.of(statements).keys().sorted(),
-    until,
-    taken_from,
-  })
+  span = Span { from: @first_turn(statements).0, until }
+  cited = Set.of(statements).keys().sorted()
+  finding = Finding { item, problem, statements: cited, until, taken_from }
+  prove every position in statements { span.from <= @statements[position].at }
+  prove every position in finding.statements { statements.has(position) }
+  prove every position in statements { finding.statements.has(position) }
+  prove every at: Moment {
+    if until != end_of_time and until <= at {
+      has_closed(@statements, @partners, statements[1], finding, at)
+    }
+  }
 
-  @doubts.add(item, Doubt { findings, is_dispute: problem.is_dispute, span: Span { from, until } })
-  prove every cited in statements { from <= @statements[cited].at }
+  prove every at: Moment {
+    if is_open(@statements, @partners, finding, at) { span.has(at) }
+  }
+
+  @doubts.raise(item, @findings.size, problem.is_dispute, span)
+  @findings.push(finding)
 }
 
 fn Replay.first_turn(self, statements: [Size]) -> Turn {
@@ -44,7 +54,7 @@ spec fn Replay.is_early_receipt(self, release: Size, receipt: Size, item: Str) -
 }
 
 // A handover ends an open doubt whose statements all came before it, unless that's a doubt about a
-// sealing which still stands. It leaves any other doubt as it was.
+// sealing which still stands, or one that waits for a holder. It leaves any other doubt as it was.
 spec fn Replay.after_handover(self, doubt: Doubt, release: Size, receipt: Size) -> Doubt {
   is_ended = doubt.span.until == end_of_time
     and every i in doubt.findings.start..doubt.findings.end {
@@ -62,6 +72,7 @@ spec fn Replay.after_handover(self, doubt: Doubt, release: Size, receipt: Size) 
 }
 
 spec fn Replay.ends(self, finding: Finding, release: Size, receipt: Size) -> Bool {
+  opaque
   giving = @statements.get(release) else return false
   taking = @statements.get(receipt) else return false
   is_earlier = every cited in finding.statements {
@@ -71,6 +82,11 @@ spec fn Replay.ends(self, finding: Finding, release: Size, receipt: Size) -> Boo
   finding.until == end_of_time
     and is_earlier
     and not @awaits_opening(taking.item, finding, @turn(receipt))
+    and if finding.taken_from is some(holder) {
+      holder == giving.author
+        or holder == taking.author
+        or @is_released(taking.item, finding, @turn(release))
+    }
 }
 
 spec fn Replay.awaits_opening(self, item: Str, finding: Finding, turn: Turn) -> Bool {
@@ -99,6 +115,7 @@ fn Replay.settle(edit self, release: Size, receipt: Size) {
 
   item = @statements[receipt].item
   for i in 0..@doubts.about(item).size {
+    invariant doubts_last(@statements, @partners, @findings, @doubts)
     invariant @doubts.about(item).size == before.size
     invariant every j in i..before.size { @doubts.about(item)[j] == before[j] }
     invariant every j in 0..i {
@@ -109,7 +126,17 @@ fn Replay.settle(edit self, release: Size, receipt: Size) {
     if doubt.span.until != end_of_time { continue }
     findings = @doubts.batched[doubt.findings.start..doubt.findings.end]
     if findings.all(finding => @is_ended_by(@findings[finding], release, receipt)) {
-      @doubts.by_item[item][i].span.until = @time(receipt)
+      prove every found, finding in @findings {
+        every at: Moment {
+          if @doubts.is_in(doubt.findings, found)
+              and finding.item == item
+              and @time(receipt) <= at {
+            not is_open(@statements, @partners, finding, at)
+          }
+        }
+      }
+
+      @doubts.end(item, i, @time(receipt))
     }
   }
 }
@@ -123,7 +150,24 @@ fn Replay.is_ended_by(
   receipt: Size,
   was_released: Bool = false,
 ) -> Bool {
-  (giving, taking) = (@statements[release], @statements[receipt])
+  claim if not was_released
+      and @partners.get(receipt) == some(some(release))
+      and @statements[receipt].act is :receive(_) {
+    result == @ends(finding, release, receipt)
+  }
+
+  claim if result
+      and not was_released
+      and @partners.get(receipt) == some(some(release))
+      and @statements[receipt].act is :receive(_)
+      and @statements[receipt].item == finding.item {
+    every at: Moment {
+      if @statements[receipt].at <= at { has_closed(@statements, @partners, receipt, finding, at) }
+    }
+  }
+
+  giving = @statements[release]
+  taking = @statements[receipt]
   finding.until == end_of_time
     and finding.statements.all(position => @time(position) < @time(release))
     and @awaited_sealings(taking.item, finding, @turn(receipt)).is_empty()
@@ -137,8 +181,10 @@ fn Replay.is_ended_by(
 // Whether the holder that a conflict took something from has released this item since, and before
 // this turn.
 fn Replay.is_released(self, item: Str, finding: Finding, turn: Turn) -> Bool {
+  claim if result and item == finding.item { has_released(@statements, @partners, finding, turn.0) }
+
   holder = finding.taken_from else return false
-  releases = @track(item).releases.get(holder) else return false
+  releases = @releases.get(item)?.get(holder) else return false
   releases[..releases.partition_point(it => @turn(it) < turn)].last() is some(latest)
     and finding.statements.all(position => @turn(position) < @turn(latest))
 }
@@ -146,6 +192,8 @@ fn Replay.is_released(self, item: Str, finding: Finding, turn: Turn) -> Bool {
 // A handover can't vouch for what's behind a mismatched seal, nor for an item that someone says is
 // still sealed up. Returns the sealings that would have to be undone first, as of this turn.
 fn Replay.awaited_sealings(self, item: Str, finding: Finding, turn: Turn) -> List<Size> {
+  claim (result.size > 0) == @awaits_opening(item, finding, turn)
+
   finding.statements.filter(position => {
     said = @statements[position]
     if said.act is not :seal(_, _) { return false }

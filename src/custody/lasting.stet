@@ -1,21 +1,24 @@
 // What has to be found, and for how long it has to put an item in doubt. This is the rule that the
 // replay is proved to follow, and none of it runs.
+import ../label { Label }
 import ./ledger { Doubts, Finding, Place, Problem }
 import ./span { end_of_time }
 import ./statement { Statement }
 
-// A release or a receipt either has a partner, or is found to be unmatched.
+// A release or a receipt either has a partner, or is found to be unmatched. Each item that an
+// opening misses is found to be missing.
 pub spec fn is_paired_or_found(
   said: Statement,
   position: Int,
   partners: [Size?],
   findings: [Finding],
 ) -> Bool {
-  if partners.get(position) is some(some(_)) { return true }
+  is_paired = partners.get(position) is some(some(_))
   match said.act {
-    :release(_) => has_finding(findings, said.item, :unmatched_release, position)
-    :receive(_) => has_finding(findings, said.item, :unmatched_receipt, position)
-    :intake | :seal(_, _) | :open | :sight => true
+    :release(_) => is_paired or has_finding(findings, said.item, :unmatched_release, position)
+    :receive(_) => is_paired or has_finding(findings, said.item, :unmatched_receipt, position)
+    :open => every item in said.missing { has_finding(findings, item, :missing_item, position) }
+    :intake | :seal(_, _) | :sight => true
   }
 }
 
@@ -23,6 +26,15 @@ pub spec fn has_finding(findings: [Finding], item: Str, problem: Problem, positi
   any finding in findings {
     finding.item == item
       and finding.problem == problem
+      and any cited in finding.statements { cited == position }
+  }
+}
+
+pub spec fn has_taking(findings: [Finding], item: Str, holder: Text, position: Int) -> Bool {
+  any finding in findings {
+    finding.item == item
+      and finding.problem is :two_holders
+      and finding.taken_from == holder
       and any cited in finding.statements { cited == position }
   }
 }
@@ -37,21 +49,9 @@ pub spec fn doubts_last(
   every i, finding in findings {
     every at: Moment {
       if is_open(statements, partners, finding, at) {
-        is_in_doubt(doubts, finding.item, i, finding.problem.is_dispute, at)
+        doubts.is_in_doubt(finding.item, i, finding.problem.is_dispute, at)
       }
     }
-  }
-}
-
-pub spec fn is_in_doubt(
-  doubts: Doubts,
-  item: Str,
-  finding: Int,
-  is_dispute: Bool,
-  at: Moment,
-) -> Bool {
-  any doubt in doubts.about(item) {
-    doubts.is_in(doubt.findings, finding) and doubt.is_dispute == is_dispute and doubt.span.has(at)
   }
 }
 
@@ -89,24 +89,55 @@ pub spec fn has_closed(
     and finding.problem is :two_holders
     and finding.statements.has(position)
     and every cited in finding.statements { cited == position or cited == partner }
-  (is_overlap and release.at + 1s <= at) or every cited in finding.statements {
-    began_before(statements, partners, cited, min(release.at, receipt.at))
+  if is_overlap and finding.taken_from is none and release.at + 1s <= at { return true }
+
+  start = min(release.at, receipt.at)
+  (every cited in finding.statements { began_before(statements, partners, cited, start) })
+    and if finding.taken_from is some(holder) {
+      holder == release.author
+        or holder == receipt.author
+        or has_released(statements, partners, finding, start)
+    }
+}
+
+// Whether the holder that a conflict took an item from released it after that, and by this moment.
+pub spec fn has_released(
+  statements: [Statement],
+  partners: [Size?],
+  finding: Finding,
+  by: Moment,
+) -> Bool {
+  any position, said in statements {
+    said.act is :release(_)
+      and said.item == finding.item
+      and finding.taken_from == said.author
+      and start_of(statements, partners, position) is some(start)
+      and start <= by
+      and every cited in finding.statements {
+        start_of(statements, partners, cited) is some(earlier) and earlier <= start
+      }
   }
 }
 
 // A release begins with its receipt, if that's earlier.
+pub spec fn start_of(statements: [Statement], partners: [Size?], position: Int) -> Moment? {
+  said = try statements.get(position)
+  if said.act is :release(_)
+      and partners.get(position) is some(some(partner))
+      and statements.get(partner) is some(receipt) {
+    return min(said.at, receipt.at)
+  }
+
+  said.at
+}
+
 pub spec fn began_before(
   statements: [Statement],
   partners: [Size?],
   position: Int,
   at: Moment,
 ) -> Bool {
-  said = statements.get(position) else return false
-  said.at < at
-    or (said.act is :release(_)
-      and partners.get(position) is some(some(partner))
-      and statements.get(partner) is some(receipt)
-      and receipt.at < at)
+  start_of(statements, partners, position) is some(start) and start < at
 }
 
 // Whether the item was received in a confirmed handover after one moment, and by another.
@@ -125,22 +156,33 @@ pub spec fn was_handed_over(
   }
 }
 
-pub proof fn unmatched_stays_open(
+// Whether this is a release or a receipt of the item that nobody confirms, or an opening that
+// misses it.
+pub spec fn leaves_a_gap(said: Statement, partner: Size?, item: Label) -> Bool {
+  match said.act {
+    :release(_) | :receive(_) => said.item == item and partner is none
+    :open => said.missing.has(item)
+    :intake | :seal(_, _) | :sight => false
+  }
+}
+
+pub proof fn gap_stays_open(
   statements: [Statement],
   partners: [Size?],
   findings: [Finding],
   position: Int,
+  item: Label,
   at: Moment,
 ) {
-  require 0 <= position < statements.size == partners.size and partners[position] is none
+  require 0 <= position < statements.size == partners.size
 
   spec said = statements[position]
 
-  require said.act is :release(_) | :receive(_) and said.at <= at < end_of_time
+  require leaves_a_gap(said, partners[position], item) and said.at <= at < end_of_time
   require is_paired_or_found(said, position, partners, findings)
 
-  claim was_handed_over(statements, partners, said.item, said.at, at) or any finding in findings {
-    finding.item == said.item and is_open(statements, partners, finding, at)
+  claim was_handed_over(statements, partners, item, said.at, at) or any finding in findings {
+    finding.item == item and is_open(statements, partners, finding, at)
   }
 }
 
@@ -164,4 +206,22 @@ pub spec fn is_fair_or_found(
   }
 
   is_fair or has_finding(findings, item, :two_holders, position)
+}
+
+// If such a statement takes the item from its holder, the finding says who that was. A release
+// only takes it if it's confirmed.
+pub spec fn names_the_loser(
+  said: Statement,
+  position: Int,
+  is_paired: Bool,
+  item: Str,
+  place: Place?,
+  findings: [Finding],
+) -> Bool {
+  some(:loose(spot)) = place else return true
+  :held(holder) = spot.keeper else return true
+  holder == said.author
+    or said.act == :receive(holder)
+    or (said.act is :release(_) and not is_paired)
+    or has_taking(findings, item, holder, position)
 }

@@ -1,7 +1,7 @@
 // What one statement does to the place of each item. This is the rule that the replay is proved to
 // follow, and none of it runs.
 import ../label { Label }
-import ./ledger { History, Move, Place, Spot }
+import ./ledger { History, Keeper, Move, Place, Spot }
 import ./statement { Statement }
 
 pub type Histories = Map<Label, History>
@@ -27,13 +27,8 @@ pub spec fn is_placed_by(said: Statement, item: Label, before: Place?, after: Pl
     }
     :release(_) => after == before
     :seal(_, contents) if contents.has(item) => after == :inside(said.item)
-    :seal(_, _) | :open
-      if said.missing.has(item) and item != said.item and before == :inside(said.item) =>
-        after == :loose(Spot { room: said.room, keeper: :missing })
-    :seal(_, _) | :open => {
-      after
-        == if item == said.item or before == :inside(said.item) { some(in_hand) } else { before }
-    }
+    :seal(_, _) | :open => after
+      == if item == said.item { some(in_hand) } else { after_emptying(said, item, before) }
     :sight => match before {
       some(:loose(spot)) if spot.keeper is not :held(_) => {
         after == before or after == :loose(Spot { ..spot, room: said.room })
@@ -43,6 +38,14 @@ pub spec fn is_placed_by(said: Statement, item: Label, before: Place?, after: Pl
       else => after == before
     }
   }
+}
+
+// Whoever empties a container has all that was directly in it, but for what they say is missing.
+pub spec fn after_emptying(said: Statement, item: Label, before: Place?) -> Place? {
+  if before != :inside(said.item) { return before }
+
+  keeper: Keeper = if said.missing.has(item) { :missing } else { :held(said.author) }
+  :loose(Spot { room: said.room, keeper })
 }
 
 // No move is taken back, and each new one is dated `at`.

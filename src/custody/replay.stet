@@ -4,11 +4,14 @@
 // who says that they have the item, and the contradiction becomes a finding.
 import ../label { Label }
 import ./handovers { are_pairs }
-import ./lasting { began_before, doubts_last, has_finding, is_fair_or_found, is_paired_or_found }
+import ./lasting {
+  began_before, doubts_last, has_closed, has_finding, is_open, has_released, has_taking,
+  is_fair_or_found, is_paired_or_found, names_the_loser,
+}
 import ./ledger {
   Batch, Doubt, Doubts, Finding, History, Keeper, Ledger, Move, Place, Problem, Spot,
 }
-import ./moving { Histories, is_placed_by, only_adds_moves, place_of }
+import ./moving { after_emptying, Histories, is_placed_by, only_adds_moves, place_of }
 import ./ordering
 import ./span { end_of_time, Span }
 import ./statement { Statement }
@@ -21,13 +24,24 @@ type Replay {
   ranks: List<Size>,  // each statement's rank in its second, once that has begun
   tracks: Map<Label, Track> = Map(),
   packings: Map<Label, Size> = Map(),  // each item's latest sealing or opening, or else its intake
-  undoings: Map<Size, Size> = Map(),   // the statement that undid each sealing
+  undoings: Map<Size, Size> = Map(),  // the statement that undid each sealing
+  releases: Map<Label, Map<Text, List<Size>>> = Map(),  // by item and author, earliest first
   histories: Histories = Map(),
   doubts: Doubts = Doubts {},
   findings: List<Finding> = [],
 }
-  claim are_pairs(@statements, @partners)
+  claim are_pairs(@statements, @partners) and @ranks.size == @statements.size
   claim doubts_last(@statements, @partners, @findings, @doubts)
+  claim every item, by_author in @releases {
+    every author, releases in by_author {
+      every position in releases {
+        @statements.get(position) is some(said)
+          and said.act is :release(_)
+          and said.item == item
+          and said.author == author
+      }
+    }
+  }
   claim every method except [track] { (old @findings).is_prefix_of(@findings) }
 
 // What's known of one item so far.
@@ -38,7 +52,6 @@ type Track {
   // Everyone who has said that they had it and not that they gave it up, and their last word on it.
   claims: Map<Text, Size> = Map(),
 
-  releases: Map<Text, List<Size>> = Map(),  // by author, in the order of their turns
   events: List<Event> = [],
   emptyings: List<Emptying> = [],
   old_seals: Map<Label, Emptying> = Map(),  // the latest of those for each seal number
@@ -171,7 +184,14 @@ spec fn Replay.has_checked(self, position: Int) -> Bool {
 
 spec fn Replay.has_checked_holder(self, position: Int, before: Histories) -> Bool {
   @statements.get(position) is some(said)
-    and is_fair_or_found(said, position, said.item, place_of(before, said.item), @findings)
+    and @has_checked_place(position, said.item, place_of(before, said.item))
+}
+
+spec fn Replay.has_checked_place(self, position: Int, item: Str, place: Place?) -> Bool {
+  is_paired = @partners.get(position) is some(some(_))
+  @statements.get(position) is some(said)
+    and is_fair_or_found(said, position, item, place, @findings)
+    and names_the_loser(said, position, is_paired, item, place, @findings)
 }
 
 // Applies the statements of one second. Rooms and sightings' seal numbers are checked last, because
@@ -235,7 +255,7 @@ fn Replay.release(edit self, said: Statement, to: Str, position: Size) {
   // If nobody says that they received it, whoever else has the item still accounts for it.
   if had_it or is_confirmed { @give(said.item, :released(said.author, to), position) }
   _ = @track(said.item).claims.swap_remove(said.author)
-  @track(said.item).releases.get_or_insert(said.author, []).push(position)
+  @releases.get_or_insert(said.item, Map()).get_or_insert(said.author, []).push(position)
 }
 
 fn Replay.receive(edit self, said: Statement, from: Str, position: Size) {
@@ -286,33 +306,39 @@ fn Replay.repack(edit self, said: Statement, position: Size) {
   }
 
   claim only_adds_moves(old @histories, @histories, @time(position))
-  claim @has_checked_holder(position, old @histories)
+  claim @has_checked(position) and @has_checked_holder(position, old @histories)
 
   // The container comes out of whatever it was in first, so nothing can end up inside itself.
   _ = @check_holder(said.item, said.author, position)
   @give(said.item, :held(said.author), position)
-
   @report_missing(said, position)
+  @empty(said, position)
+  @fill(said, position)
+  @packings[said.item] = position
+}
+
+fn Replay.empty(edit self, said: Statement, position: Size) {
+  proved require @statements.get(position) == said and @has_only_listed_contents()
+  claim only_adds_moves(old @histories, @histories, @time(position))
+  claim every item: Label {
+    place_of(@histories, item) == after_emptying(said, item, place_of(old @histories, item))
+  }
 
   sealing = @packings[said.item]
   listed = @statements[sealing].contents()
   missing = Set.of(said.missing)
-  spec full = @histories
   for done, content in listed {
     invariant only_adds_moves(old @histories, @histories, @time(position))
-    invariant @has_checked_holder(position, old @histories)
     invariant every item: Label {
       place_of(@histories, item)
-        == if listed[..done].has(item) and place_of(full, item) == :inside(said.item) {
-          some(Place.loose(Spot {
-            room: said.room,
-            keeper: if said.missing.has(item) { :missing } else { :held(said.author) },
-          }))
+        == if listed[..done].has(item) {
+          after_emptying(said, item, place_of(old @histories, item))
         } else {
-          place_of(full, item)
+          place_of(old @histories, item)
         }
     }
 
+    prove missing.has(content) == said.missing.has(content)
     @unpack(content, missing.has(content), sealing, position)
   }
 
@@ -323,24 +349,33 @@ fn Replay.repack(edit self, said: Statement, position: Size) {
     if not listed.is_empty() { @track(said.item).events.push(:emptying(emptying)) }
     @undoings[sealing] = position
   }
+}
 
-  spec emptied = @histories
+fn Replay.fill(edit self, said: Statement, position: Size) {
+  proved require @statements.get(position) == said
+  claim only_adds_moves(old @histories, @histories, @time(position))
+  claim every item: Label {
+    place_of(@histories, item)
+      == if said.contents().has(item) {
+        some(Place.inside(said.item))
+      } else {
+        place_of(old @histories, item)
+      }
+  }
+
   for done, content in said.contents() {
     invariant only_adds_moves(old @histories, @histories, @time(position))
-    invariant @has_checked_holder(position, old @histories)
     invariant every item: Label {
       place_of(@histories, item)
         == if said.contents()[..done].has(item) {
           some(Place.inside(said.item))
         } else {
-          place_of(emptied, item)
+          place_of(old @histories, item)
         }
     }
 
     @pack(content, said, position)
   }
-
-  @packings[said.item] = position
 }
 
 fn Replay.report_missing(edit self, said: Statement, position: Size) {
@@ -369,8 +404,8 @@ fn Replay.unchallenged_sealing(self, opening: Statement) -> Size? {
 }
 
 fn Replay.pack(edit self, content: Str, said: Statement, position: Size) {
-  claim if said.act is :seal(_, _) {
-    is_fair_or_found(said, position, content, place_of(old @histories, content), @findings)
+  claim if said.act is :seal(_, _) and @statements.get(position) == said {
+    @has_checked_place(position, content, place_of(old @histories, content))
   }
 
   _ = @check_holder(content, said.author, position)

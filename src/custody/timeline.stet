@@ -21,6 +21,12 @@ pub fn Timeline.is_unbroken(self) -> Bool {
 
 // Those of the ledger's findings that affect any of this item's periods.
 pub fn Timeline.findings(self, ledger: Ledger, item: Label) -> Set<Size> {
+  claim every period in @periods {
+    every at: Moment {
+      if period.span.has(at) { ledger.doubts.are_all_in(result, item, at) }
+    }
+  }
+
   var spans: SpansByItem = Map()
   add_spans(edit spans, item, @periods)
   ledger.doubts.findings_during(Times(spans))
@@ -28,6 +34,8 @@ pub fn Timeline.findings(self, ledger: Ledger, item: Label) -> Set<Size> {
 
 // Adds each period to the time of the item, and of the containers that it was then in.
 pub fn add_spans(edit spans: SpansByItem, item: Label, periods: [Period]) {
+  claim every period in periods { spans.get(item) is some(own) and own.has(period.span) }
+
   for period in periods {
     spans.get_or_insert(item, []).push(period.span)
     for container in period.containers { spans.get_or_insert(container, []).push(period.span) }
@@ -152,16 +160,24 @@ pub fn timeline_of(ledger: Ledger, item: Str, window: Span) -> Timeline {
 fn first_period(ledger: Ledger, item: Str, window: Span) -> Period {
   require window.from < window.until
   claim window.from == result.span.from and window.from < result.span.until <= window.until
-  claim is_honest(ledger, item, result)
   claim every at: Moment {
     if result.span.has(at) { is_true_at(ledger, item, result, at) }
   }
+
+  claim is_honest(ledger, item, result) by { true_is_honest(ledger, item, result) }
 
   var span = window, containers = List<Label>(), is_disputed = false, is_in_doubt = false
   loop {
     invariant window.from == span.from and window.from < span.until <= window.until
     invariant every at: Moment {
       if span.has(at) { is_nested(ledger, item, at, containers) }
+    }
+
+    invariant every at: Moment {
+      if span.has(at) {
+        is_in_doubt == is_doubted_inside(ledger, item, containers, at, false)
+          and is_disputed == is_doubted_inside(ledger, item, containers, at, true)
+      }
     }
 
     outer = containers.last() else item
@@ -182,6 +198,33 @@ fn first_period(ledger: Ledger, item: Str, window: Span) -> Period {
         status: status_of(spot, is_disputed, is_in_doubt),
       }
     }
+  }
+}
+
+// Like `is_doubted`, but leaves out the outermost.
+spec fn is_doubted_inside(
+  ledger: Ledger,
+  item: Str,
+  containers: [Label],
+  at: Moment,
+  only_disputes: Bool,
+) -> Bool {
+  containers.size > 0
+    and is_doubted(ledger, item, containers[..containers.size - 1], at, only_disputes)
+}
+
+proof fn true_is_honest(ledger: Ledger, item: Str, period: Period) {
+  require period.span.from < period.span.until
+  require every at: Moment {
+    if period.span.has(at) { is_true_at(ledger, item, period, at) }
+  }
+
+  claim is_honest(ledger, item, period)
+
+  prove is_true_at(ledger, item, period, period.span.from)
+  prove every span: Span {
+    are_apart(span, period.span)
+      or is_true_at(ledger, item, period, max(span.from, period.span.from))
   }
 }
 

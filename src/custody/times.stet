@@ -38,6 +38,14 @@ pub fn Times.during(self, item: Str, window: Span) -> [Span] {
   unended[..unended.partition_point(span => span.from < window.until)]
 }
 
+pub fn Times.overlaps(self, item: Str, window: Span) -> Bool {
+  claim every at: Moment {
+    if window.has(at) and @has(item, at) { result }
+  }
+
+  not @during(item, window).is_empty()
+}
+
 // Whether an item's time has the window's first moment. Ends the window where that changes.
 pub fn Times.has_start(self, item: Str, edit window: Span) -> Bool {
   require window.from < window.until
