@@ -110,7 +110,6 @@ pub fn cited_statements(
     statement_reply(dossier.ids[position], dossier.statements[position], partner)
   })
 
-  prove every position in positions { in_order.has(position) }
   prove every i, position in in_order { dossier.ids.get(position) == shown[i].id }
   shown
 }

@@ -45,7 +45,6 @@ pub fn merged(spans: [Span]) -> List<Span> {
   var parts = List<Span>()
   for done, span in in_order {
     invariant every at: Moment { covers(parts, at) == covers(in_order[..done], at) }
-    invariant are_in_order(parts)
     invariant if parts.last() is some(last) {
       every later in in_order[done..] { last.from <= later.from }
     }

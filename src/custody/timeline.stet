@@ -221,7 +221,6 @@ proof fn true_is_honest(ledger: Ledger, item: Str, period: Period) {
 
   claim is_honest(ledger, item, period)
 
-  prove is_true_at(ledger, item, period, period.span.from)
   prove every span: Span {
     are_apart(span, period.span)
       or is_true_at(ledger, item, period, max(span.from, period.span.from))
