@@ -17,7 +17,7 @@ pub fn of_court(state: State) -> Dossier {
   replayed(state.statements.all().keys(), state.statements.all().values())
 }
 
-// One item, and all that sealings link it to. Nothing else can affect its timeline.
+// One item, and all that sealings and openings link it to. Nothing else can affect its timeline.
 pub fn of_item(state: State, item: Label) -> Dossier {
   posted = state.statements_linked_to(item, :containers_and_contents)
   replayed(posted, posted.map(id => state.statement(id)))

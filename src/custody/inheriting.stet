@@ -181,6 +181,7 @@ fn Spread.pass_on(edit self, container: Label, contents: [Label], turn: Turn, is
   }
 }
 
+// A handover ends the earlier part of each burden, up to `cut`.
 fn Spread.settle(edit self, item: Label, release: Size, receipt: Size) {
   for burden in @burdens.swap_remove(item) else [] {
     Batch { start, end } = burden.findings

@@ -5,8 +5,8 @@
 import ../label { Label }
 import ./handovers { are_pairs }
 import ./lasting {
-  began_before, doubts_last, has_closed, has_finding, is_open, has_released, has_taking,
-  is_fair_or_found, is_paired_or_found, names_the_loser,
+  began_before, doubts_last, has_closed, has_finding, has_released, has_taking, is_fair_or_found,
+  is_open, is_paired_or_found, names_the_loser,
 }
 import ./ledger {
   Batch, Doubt, Doubts, Finding, History, Keeper, Ledger, Move, Place, Problem, Spot,
@@ -64,8 +64,8 @@ data Emptying { sealing: Size, opening: Size }
 // on.
 type Turn = (Moment, Size)
 
-// Only matching statements are paired, any other release or receipt is a finding, and each finding
-// puts its item in doubt for as long as it's open.
+// Only matching statements are paired, any other release or receipt is a finding, and so is each
+// missing item. Each finding puts its item in doubt for as long as it's open.
 pub spec fn accounts_for(built: Ledger, statements: [Statement]) -> Bool {
   are_pairs(statements, built.partners)
     and (every position, said in statements {
@@ -404,7 +404,8 @@ fn Replay.unchallenged_sealing(self, opening: Statement) -> Size? {
 }
 
 fn Replay.pack(edit self, content: Str, said: Statement, position: Size) {
-  claim if said.act is :seal(_, _) and @statements.get(position) == said {
+  proved require @statements.get(position) == said
+  claim if said.act is :seal(_, _) {
     @has_checked_place(position, content, place_of(old @histories, content))
   }
 
