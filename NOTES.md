@@ -2,7 +2,8 @@
 
 ## Open questions
 
-- **Should there be a limit on what one custodian posts?** There's none, and nothing can be removed, so one account can stop the reports for good. After 20,000 sightings of the cut seal of a box that held 5,000 items, every inventory and audit runs out of memory. With boxes nested 2,300 deep, an audit of all time runs out of time. A quota or a limit on depth would refuse statements that the spec allows.
+- **Should two people be able to clear a third's item in any other way?** Two ways remain, since neither is a `two_holders` conflict. One of them can post an unmatched receipt from the holder, and then hand the item to the other. Or they can pass an item that's sealed in the holder's box, and pass it again once the holder has opened that box.
+- **Is it enough that reports survive tens of thousands of hostile statements?** There's no quota, and nothing can be removed. README.md gives the patterns that still cost far more than their size, and enough of those would stop the reports.
 - **Is a witness's `"broken"` an account of the opening, if the box was first sealed and then opened in that very second?** It may be, or they may have seen the box before it was sealed. Here it's a seal mismatch unless it was posted before the sealing, so this one case still depends on who posts first.
 
 ## Rules that must always hold
@@ -13,7 +14,7 @@
 4. A period that a conflict affects is never reported as unbroken custody.
 5. Every second of an exhibit's time at the court is counted once, so no unaccounted time is hidden or counted twice.
 6. Nobody can make a statement in someone else's name.
-7. Others' handovers never end a conflict that took an item from a holder who hasn't released it.
+7. Others' handovers never end a `two_holders` conflict that took an item from a holder who hasn't released it.
 8. An item is never confirmed between its sealing and an opening that finds it missing, nor afterwards until a confirmed handover.
 9. A timeline, an inventory and an audit agree about every second.
 

@@ -71,7 +71,7 @@ A container's release, receipt or sighting may also give the `seal` that was fou
 
 Each item that an opening lists as `missing` gets a conflict. If the record has it directly inside that container, it's unaccounted for from the opening, with all that's in it. Otherwise it stays where it is, disputed.
 
-Within one second, each person's statements apply in the order that they posted them, and a receipt applies together with its release. So if they agree in that order, it doesn't matter who posted first. Where no order keeps everyone's own, because each person's next statement is a receipt that's waiting for its release, the handover that was posted first goes next. Only statements about the same item, or about items that are sealed together as the second begins or during it, wait for each other.
+Within one second, each person's statements apply in the order that they posted them, so if they agree in that order, it doesn't matter who posted first. A receipt applies as soon as its release does, even ahead of its author's earlier statements. Where no order keeps everyone's own and nothing can go next, the handover that was posted first does. Statements wait for each other only if they're about the same item, or about items that are sealed together as the second begins or during it.
 
 ## What reports say
 
@@ -102,26 +102,35 @@ The rules are numbered as in NOTES.md. A proof covers the calls that return, so 
 - Only tested: that matching statements do get paired, that the right ones are when an item makes the same trip twice, and that unbroken custody never passes to someone else without such a pair.
 
 **Boxes (rule 2)**
-- Proved of each statement as it's applied: a sealing leaves just what it lists in its container, and an opening leaves nothing. Otherwise an item leaves its container only if a statement handles it by name, so handing over or sighting a box changes nothing that's in it.
+- Proved of each statement as it's applied: a sealing leaves just what it lists in its container, and an opening leaves nothing. The opener then holds what was directly inside, except that nobody holds what they list as missing. Otherwise an item leaves its container only if a statement handles it by name, so handing over or sighting a box changes nothing that's in it.
 - Proved of timelines: at every moment an item has the containers that those moves gave it, and the room and holder of the outermost.
-- Only tested: that each statement is applied once and in the right order, so that a timeline begins at its item's intake, and that a timeline is given all the statements that bear on it. Each move is checked at run time to be no earlier than its item's last.
+- Only tested: that each statement is applied once and in the right order, so that a timeline begins at its item's intake and honest statements of one second raise no finding, and that a timeline is given all the statements that bear on it. Each move is checked at run time to be no earlier than its item's last.
 
-**Conflicts (rules 3 and 4)**
-- Proved: a release, receipt, sealing or opening is a conflict if its item was sealed up or the record gave it to someone else.
-- Proved: a finding puts its item in doubt from the earliest statement that it cites, at least until a confirmed handover of that item which began after all of them. The one exception is an early receipt's dispute, which lasts through the second of the release. While a finding is open, that item's timeline isn't `unbroken`, and has each statement that the finding cites.
-- Proved: when a handover is settled, that ends just the earlier doubts about its own item, apart from those that wait for a container to be opened. That each confirmed handover does get settled is only tested.
+**Conflicts (rules 3, 4, 7 and 8)**
+- Proved: a release, receipt, sealing or opening is a conflict if its item was sealed up or the record gave it to someone else. If it takes the item from its holder, the finding names that holder.
+- Proved: each item that an opening lists as missing is a conflict, and from then on its timeline is `unbroken` only after a later confirmed handover. That the dispute reaches back to its sealing is only tested.
+- Proved: a finding puts its item in doubt from the earliest statement that it cites, at least until a confirmed handover of that item which began after all of them. If it took the item from a holder, that holder has to be a side of the handover, or to have released the item between the second of the conflict and that of the handover. The one exception is an early receipt's dispute, which lasts through the second of the release. While a finding is open, that item's timeline isn't `unbroken`, and has each statement that the finding cites.
+- Proved: when a handover is settled, that ends just the earlier findings about the item itself, apart from those that wait for a container to be opened or for a holder. That each confirmed handover does get settled, and that a holder's release is always noticed, is only tested.
 - Proved: each period's status is just what its holder, and the doubts about the item and its containers, make it at every moment. A timeline is `unbroken` just if it has some time in it, and someone held the item with no such doubt for all of that.
-- Only tested: finding every other conflict, such as those over rooms and seals, and which earlier statements a conflict cites. So is passing a container's doubts on to what's taken out. Generated courts tell two stories at once, and no confirmed period may contradict either of them about a room, a holder or a container's contents.
+- Only tested: finding every other conflict, such as those over rooms and seals, and which earlier statements a conflict cites. So are passing a container's doubts on to what's taken out and ending them there, and with those, rule 7 for what comes out of a taken container. Generated courts tell two stories at once, and no confirmed period may contradict either of them about a room, a holder, a container's contents or a missing item.
 
-**Time and totals (rule 5)**
+**Time and totals (rules 5 and 9)**
 - Proved: a timeline's periods cover all the time that was asked about since the item's first move, with no gap or overlap. An audit's totals are those of the exhibits' timelines, and count each of their seconds once.
 - Proved: an inventory has an item under `items` just if its timeline has it held in that room during the window. It has one under `uncertain` just if it was released and last seen there, or was elsewhere during a dispute that has a side there.
-- Only tested: reading the window from a request, telling exhibits from containers, an audit's lists, and the periods and findings in an inventory. So is that each of the three reports agrees with the reports on the parts of its window.
+- Only tested: reading the window from a request and refusing other parameters, telling exhibits from containers, an audit's lists, and the periods and findings in an inventory. So is that each of the three reports agrees with the reports on the parts of its window.
 
 **Stored data (rules 3 and 6)**
 - Proved for every route, and also checked on every write: no statement is changed or removed, and each is made by a custodian, in the name that's stored for their account. It names only items that had been taken in by then. Only an admin appoints people, and nobody is renamed or forgotten. Only a clerk adds a room and only a custodian an item, and neither is ever changed. These proofs take the store library's word for what it does, and start from the account that the sign-in library names.
 - Only tested: that a valid statement is accepted, even if it contradicts another; that a repeat is refused; that each item is stored with one intake; who may read each report; and that acknowledged statements survive crashes and disk failures.
 
-The claims share a few short helpers with the code, which are only tested: `Span.has`, `Span.overlaps`, `Statement.contents`, `Problem.is_dispute`, `Doubts.about` and `Replay.time`.
+The claims share a few short helpers with the code, which are only tested: `Span.has`, `Span.overlaps`, `Statement.contents`, `Statement.listed`, `Problem.is_dispute`, `Doubts.about`, `Replay.time` and `Replay.turn`.
 
-An inventory or an audit replays all of the court's statements, and isn't paged. With a million statements, one took about 5 seconds, and the server used 1.5 GB of memory. Many findings about one full box, or very deep nesting, cost far more: an audit took 10 seconds with 1,000 conflicts over a box of 1,000 items. NOTES.md has the sizes at which reports fail.
+## Limits
+
+An inventory or an audit replays all of the court's statements, and isn't paged. With a million statements, one took about 5 seconds, and the server used 1.5 GB of memory. A report may use 120 seconds and 2 GiB, and gets 504 or 507 beyond that.
+
+Findings that are alike are shared by all that was in their box. After 20,000 sightings of the cut seal of a box that held 5,000 exhibits, each report took about 0.2 seconds. These cost far more:
+
+- **Nesting thousands deep.** With boxes nested 2,300 deep, an audit of all time took 84 seconds, so a little deeper it runs out of time.
+- **Thousands of unlike findings about one full box.** Reports took 15 to 40 seconds after a box of 5,000 was sealed into 10,000 different crates, or 10,000 of its old seals were each found intact, latest first.
+- **A full box that moves thousands of times,** since each move is a period for each thing in it. With 5,000 exhibits and 20,000 moves, an audit of that time took 15 seconds. An inventory of those rooms lists every period, so it has to be asked for in short windows.
