@@ -58,6 +58,7 @@ spec fn has_side_in(dossier: Dossier, finding: Int, room: Label) -> Bool {
 }
 
 spec fn is_uncertain(dossier: Dossier, item: Label, periods: [Period], room: Label) -> Bool {
+  opaque
   any period in periods {
     any at: Moment { may_be_in(dossier, item, period, room, at) }
   }
@@ -170,6 +171,7 @@ fn uncertain_parts(
 }
 
 spec fn are_disputes_about(dossier: Dossier, room: Label, disputes: Times) -> Bool {
+  opaque
   every item: Label {
     every at: Moment {
       disputes.has(item, at) == has_dispute_in(dossier, dossier.ledger.doubts.about(item), room, at)
