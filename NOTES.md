@@ -2,9 +2,7 @@
 
 ## Open questions
 
-- **Should two people be able to clear a third's item in any other way?** Two ways remain, since neither is a `two_holders` conflict. One of them can post an unmatched receipt from the holder, and then hand the item to the other. Or they can pass an item that's sealed in the holder's box, and pass it again once the holder has opened that box.
-- **Is it enough that reports survive tens of thousands of hostile statements?** There's no quota, and nothing can be removed. README.md gives the patterns that still cost far more than their size, and enough of those would stop the reports.
-- **Is a witness's `"broken"` an account of the opening, if the box was first sealed and then opened in that very second?** It may be, or they may have seen the box before it was sealed. Here it's a seal mismatch unless it was posted before the sealing, so this one case still depends on who posts first.
+None.
 
 ## Rules that must always hold
 
@@ -17,25 +15,32 @@
 7. Others' handovers never end a `two_holders` conflict that took an item from a holder who hasn't released it.
 8. An item is never confirmed between its sealing and an opening that finds it missing, nor afterwards until a confirmed handover.
 9. A timeline, an inventory and an audit agree about every second.
+10. A statement is struck only at its author's request, with a different person's approval as clerk. It stays visible as it was posted, and no decision is ever changed.
+11. No second is reported as unbroken custody unless the original and the standing record both confirm it, with the same holder, room and containers.
 
 ## Other rules
 
-- A statement is refused if it's dated in the future or before its item's intake, names something unregistered, or repeats one of its author's, even with another note or with its list in another order. It's never refused for contradicting another.
+- A statement is refused if it's dated in the future or before its item's intake, names something unregistered, or repeats a standing one of its author's, even with another note or with its list in another order. It's never refused for contradicting another.
 - There's no deadline for posting. So a backdated statement can explain away a finding, as when a holder adds that they had moved the item. Each statement shows its `recorded_at`.
-- A statement can't be withdrawn, and an exhibit can't leave the court.
+- An exhibit can't leave the court.
+- A statement stands until its correction is approved, so a replacement that changes only its note is a repeat.
+- A request for a correction gets the first refusal that applies: not a custodian, an unknown statement, someone else's, an intake, one that's already corrected, and then any fault of the replacement. Its author gets 403 for deciding it, even once it's decided.
+- A pending correction can't be taken back, and can still be approved after its author has lost their role.
+- Inside a correction, its two statements never change: neither has `struck_by` or `confirmed_by`, and a replacement has `replaces` from the start.
+- A replacement that's struck in turn is in neither record, so it links no items.
 - Stated times are rounded down to the second. README.md gives the order within a second. Statements with different times are never reordered, so a slow watch can cause a conflict.
-- A sighting of a `"broken"` seal goes before someone else's sealing of that container in the same second, if its author's own order allows that, and unless only others open it then.
+- A sighting of a `"broken"` seal goes before someone else's sealing of that container in the same second, if its author's own order allows that, and unless only others open it then. In that case it's a seal mismatch, unless it was posted before the sealing.
 - A release and a receipt match if they name the same item and each other, and the receipt is dated from 15 minutes before the release to 24 hours after it. They name the same room, unless the receipt is later. There's no grace period: even in a confirmed handover, a gap between the two times is unaccounted and an overlap is disputed.
 - Among one item's releases and receipts from one person to another, only neighbors in time are paired, and the closest go first. Within a second they're ordered by room, so a statement about the wrong room may keep two others apart. If an item makes the same trip again within a second, each side's statements are paired in the order of posting.
 - An early receipt confirms nothing if the giver says that they received the item, or a container that it had just gone into, between that receipt and their release.
 - If anyone releases, receives, seals or opens an item between a confirmed release and its later receipt, that's a conflict from the release on.
 - A finding affects an item from the earliest statement that it cites. For a conflict that's usually the holder's last word, and for a seal mismatch it's the sealing.
 - A doubt ends at the item's next confirmed handover, so its holder can't end one just by saying that all is well. But a handover doesn't end a doubt that it raises itself, nor a seal mismatch on a container that's still sealed, nor a conflict with a sealing whose container hasn't been opened or sealed again since. The dispute over an early receipt ends by itself, after the second of the release.
-- If a `two_holders` conflict takes an item from its holder, only a handover that this holder is a side of can end it, or one that begins after their own later release of it. The holder is whoever the record gave it to, even in a dispute. An unmatched receipt from the holder is no such conflict.
+- If a `two_holders` conflict takes an item from its holder, only a handover that this holder is a side of can end it, or one that begins after their own later release of it. The holder is whoever the record gave it to, even in a dispute. An unmatched receipt from the holder is no such conflict, so anyone's next confirmed handover ends it.
 - The same goes for whatever comes out of a container that was taken that way, even with no opening. The holder's release of the container counts for what comes out of it afterwards, and not for what had come out already.
 - A container's doubts affect what's in it, and stay with whatever is taken out, even if they only come to light after the opening. Handing over a container doesn't end its contents' own doubts.
 - In a conflict, the timeline follows the latest person who says that they received, sealed or opened the item. Someone else's sighting or unmatched release doesn't take it from its holder. Nor does opening a container that it has already turned up outside, which is one more conflict if the seal was intact, even if the opening lists it as missing.
-- An item that turns up outside its sealed box can't be cleared until someone says that they opened that box, so if the box is lost, it stays disputed. The rest of the box isn't in doubt.
+- An item that turns up outside its sealed box can't be cleared until someone says that they opened that box, so if the box is lost, it stays disputed. The rest of the box isn't in doubt. Once its holder has opened the box, two others can clear the item without her, which is a known fault, for a later ticket.
 - A seal number may be used again, on the same container or another, with no finding.
 - Finding a seal intact after it came off is a seal mismatch from that sealing on, so it disputes all that has come out since. That includes reading the number off a cut seal, instead of saying `"broken"`. But a sighting may give the number of any seal that was on during its second.
 - In the second of an opening, another opening or a wrong seal number is a seal mismatch from the sealing on, whoever posts first. So is someone else's sighting of a broken seal.
