@@ -33,7 +33,8 @@ fn register(caller: SignedIn<Text>, request: Request, new: NewItem) -> Response 
     item = Item { kind: new.kind, description: new.description, taken_in: new.at.round_down(1s) }
     state.items.insert(new.id, item)
     occasion = Occasion { item: new.id, room: new.room, at: item.taken_in }
-    _ = statements.record(edit state, edit tx, occasion, :intake, none)
+    intake = statements.stated(state, tx, occasion, :intake, none)
+    state.statements.insert(tx.new_id(), intake)
     Created(item_reply(state, new.id)).respond()
   })
 }

@@ -10,6 +10,7 @@ import server/http
 import server/members
 import server/saved_state
 import ./accounts
+import ./corrections
 import ./people
 import ./reports
 import ./statements
@@ -23,6 +24,7 @@ fn add_routes(edit router: http.Router<Text>) {
   rooms.add_routes(edit router)
   items.add_routes(edit router)
   statements.add_routes(edit router)
+  corrections.add_routes(edit router)
   reports.add_routes(edit router)
   router.health("/healthz", () => true)
 }

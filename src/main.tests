@@ -113,13 +113,14 @@ test "registering an item is its first statement" with scenarios {
 
 // Posts a statement written as "09:00 release knife vault". `more` is its other fields, as JSON.
 fn say(custodian: TestClient, words: Str, more: Str = "") -> Reply {
+  custodian.post("/statements", worded(words, more))
+}
+
+fn worded(words: Str, more: Str = "") -> Text {
   [clock, kind, item, room] = words.words().list() else panic("a statement is four words")
   body = json.object().put("type", kind).put("item", item).put("room", room)
   shared_fields = body.put("at", yesterday(clock)).finish()
-  custodian.post(
-    "/statements",
-    if more == "" { shared_fields } else { "\{{more},{shared_fields[1..]}" },
-  )
+  if more == "" { shared_fields } else { "\{{more},{shared_fields[1..]}" }
 }
 
 test "every kind of statement is kept as it was made" with scenarios {
@@ -463,7 +464,8 @@ fn set_up_staff(name: Str) -> Customer {
   _ = take_in(giver, "{name}-ring", "exhibit", room: room)
   missing = "\"seal\":\"broken\",\"missing\":[\"{knife}\",\"{name}-ring\"]"
   expect say(taker, "11:30 open {bag} {room}", missing).status() == 201
-  expect say(giver, "12:00 sight {knife} {room}").status() == 201
+  sighting = say(giver, "12:00 sight {knife} {room}").text_at("id")
+  expect correct(giver, sighting, worded("12:30 sight {knife} {room}")).status() == 201
 
   // The password stays the same, so that this request still works when it's sent again.
   password = "{name}-spare password"
@@ -478,7 +480,8 @@ fn set_up_staff(name: Str) -> Customer {
     refused: [
       (
         giver,
-        "/* except /items /items/:id /rooms /statements /join /login /logout /password /healthz",
+        "/* except /items /items/:id /rooms /statements /corrections"
+          + " /join /login /logout /password /healthz",
       ),
       (giver, "POST /rooms"),
       (clerk, "/audit"),
@@ -611,13 +614,18 @@ test "a report answers only if it knows every parameter" (other: Text, value: Te
   })
 }
 
-// At 09:00 Ann seals these contents in the box. The knife and the ring are exhibits.
-fn court_with_a_box(contents: Str) -> Court {
+fn court_with_three_items() -> Court {
   court = new_court()
   for (id, kind) in [("knife", "exhibit"), ("ring", "exhibit"), ("box", "container")] {
     expect take_in(court.ann, id, kind).status() == 201
   }
 
+  court
+}
+
+// At 09:00 Ann seals these contents in the box.
+fn court_with_a_box(contents: Str) -> Court {
+  court = court_with_three_items()
   expect say(court.ann, "09:00 seal box vault", `"seal":"S1","contents":` + contents).status()
     == 201
   court
@@ -705,5 +713,73 @@ test "an opening's list of what's missing is checked, kept and shown" with scena
     start([])
     ring = clerk.get("/items/ring")
     expect ring.int_at("statements.size") == 2 and ring.json_at("statements.1") == opening.body
+  })
+}
+
+// ### Corrections
+
+// Without a replacement, this asks to withdraw the statement.
+fn correct(custodian: TestClient, id: Str, replacement: Str = "", reason: Str = "A slip") -> Reply {
+  more = if replacement == "" { "" } else { ",\"replacement\":{replacement}" }
+  custodian.post("/corrections", "\{\"statement\":\"{id}\",\"reason\":\"{reason}\"{more}}")
+}
+
+fn corrections_in(reply: Reply) -> List<Text> {
+  List.filled_by(reply.int_at("corrections.size"), i => reply.json_at("corrections.{i}"))
+}
+
+test "only its author can ask to correct a statement, and only once at a time" with scenarios {
+  with_server(() => {
+    Court { ann, bo, clerk, .. } = court_with_three_items()
+    sighting = say(bo, "10:00 sight knife lab")
+    (id, intake) = (sighting.text_at("id"), ann.get("/items/knife").text_at("statements.0.id"))
+    for other in [ann, clerk] { expect correct(other, id).status() == 403 }
+    expect correct(ann, intake).status() == 422 and correct(bo, intake).status() == 403
+    expect correct(bo, "unknown").status() == 404
+      and correct(bo, "0".repeat(60_000)).status() == 404
+    for size in [0, 2_001] {
+      expect correct(bo, id, reason: "r".repeat(size)).status() == 400
+    }
+
+    for (replacement, status) in [
+      (worded("10:00 sight knife attic"), 422),
+      (worded("07:00 sight ring lab"), 422),
+      (worded("10:00 release knife lab", `"to":"bo"`), 422),
+      (worded("10:00 intake knife lab"), 400),
+      (worded("10:00 sight ring lab", `"author":"ann"`), 400),
+      (worded("10:00 sight knife lab"), 409),
+      (worded("10:00 sight knife lab", `"note":"On the bench"`), 409),
+    ] {
+      expect correct(bo, id, replacement).status() == status
+    }
+
+    asked = correct(bo, id, reason: "r".repeat(2_000))
+    expect asked.status() == 201 and asked.text_at("state") == "pending"
+    expect asked.text_at("author") == "bo" and asked.json_at("statement") == sighting.body
+    expect not asked.contains("replacement") and not asked.contains("decided")
+    expect correct(bo, id).status() == 409
+
+    for path in ["/corrections", "/corrections?state=pending"] {
+      expect corrections_in(ann.get(path)) == [asked.body]
+    }
+
+    for query in ["state=done", "state=", "stat=pending", "state=pending&state=approved"] {
+      expect ann.get("/corrections?{query}").status() == 400
+    }
+  })
+}
+
+test "a pending replacement shows nowhere else, and can't be corrected" with scenarios {
+  with_server(() => {
+    Court { bo, auditor, .. } = court_with_three_items()
+    id = say(bo, "10:00 sight knife lab").text_at("id")
+    paths = report_paths.map(path => "{path}?date=2027-02-28") + ["/items/knife"]
+    before = paths.map(path => auditor.get(path).body)
+
+    asked = correct(bo, id, worded("10:00 sight knife vault"))
+    expect asked.text_at("replacement.room") == "vault" and asked.text_at("replacement.id") != id
+    expect correct(bo, asked.text_at("replacement.id")).status() == 404
+    expect paths.map(path => auditor.get(path).body) == before
+    expect say(bo, "10:00 sight knife vault").status() == 201
   })
 }

@@ -1,6 +1,7 @@
 // The parts that several routes' replies share.
 import json { Json }
 import time { Timestamp }
+import ./correction { Entry, FullCorrection, Stage }
 import ./custody/statement { SealFound, Statement }
 import ./custody/ledger { Finding, Problem }
 import ./custody/timeline { Period, Status }
@@ -22,7 +23,8 @@ pub data StatementReply {
   missing: List<Label>? = none,
   note: Text?,
   recorded_at: Moment,
-  confirmed_by: Text?,  // the id of the other side of its handover
+  confirmed_by: Text?,     // the id of the other side of its handover
+  replaces: Text? = none,  // the id of a statement
 }
 
 pub StatementReply is Json { kind as "type" }
@@ -62,6 +64,42 @@ table name_of(act: statement.Act) -> Str {
   :seal(_, _) => "seal"
   :open       => "open"
   :sight      => "sight"
+}
+
+pub data CorrectionReply {
+  id: Text,
+  author: Text,
+  reason: Text,
+  recorded_at: Moment,
+  state: Stage,
+  statement: StatementReply,
+  replacement: StatementReply?,
+  decided_by: Text?,
+  decided_at: Moment?,
+}
+
+pub CorrectionReply is Json
+
+pub fn correction_reply(full: FullCorrection) -> CorrectionReply {
+  asked = full.correction
+  CorrectionReply {
+    id: full.id,
+    author: asked.author,
+    reason: asked.reason,
+    recorded_at: asked.recorded_at,
+    state: asked.stage(),
+    statement: entry_reply(full.statement),
+    replacement: asked.replacement.map(it => StatementReply {
+      ..statement_reply(it.id, it.said),
+      replaces: asked.statement,
+    }),
+    decided_by: asked.decision?.by,
+    decided_at: asked.decision?.at,
+  }
+}
+
+fn entry_reply(entry: Entry) -> StatementReply {
+  StatementReply { ..statement_reply(entry.id, entry.said), replaces: entry.origin?.replaces }
 }
 
 // A finding gives only ids, since a thousand findings may cite one long list of contents.

@@ -11,12 +11,15 @@ import ./dossier
 import ./inventory { Inventory }
 import ./item_report { ItemReport }
 import ./label { Label }
+import ./query { refuse_unknown_parameters }
 import ./state { database }
-import ./window { all_time, refuse_unknown_parameters, Window }
+import ./window { all_time, Window }
+
+// A report may go through every statement that the court has.
+pub const limits = http.Options { time_limit: 120s, memory: 2 << 30 }
 
 pub fn add_routes(edit router: http.Router<Text>) {
-  // A report may replay every statement that the court has.
-  router.with(http.Options { time_limit: 120s, memory: 2 << 30 }, group => {
+  router.with(limits, group => {
     group.read("GET /items/:id/timeline", show_timeline)
     group.read("GET /rooms/:id/inventory", show_inventory)
     group.read("GET /audit", show_audit)
@@ -24,7 +27,8 @@ pub fn add_routes(edit router: http.Router<Text>) {
 }
 
 fn span_of(request: Request, window: Window) -> Span {
-  refuse_unknown_parameters(request)
+  refusal = error.bad_request("isn't date, at, from or until")
+  refuse_unknown_parameters(request, ["date", "at", "from", "until"], refusal)
   window.span(settings.Given<Zone>.get(), Clock.now())
 }
 

@@ -2,6 +2,7 @@
 import server/saved_state { Tx }
 import server/store
 import ./access
+import ./correction { Correction, Entry, FullCorrection, Origin }
 import ./custody/statement { Statement }
 import ./label { Label }
 
@@ -29,13 +30,26 @@ pub StatementIndexes is store.Indexes<Text, Statement> {
   }
 }
 
+pub data CorrectionIndexes { statement: store.Index<Text>, replacement: store.Index<Text> }
+
+// A rejected correction has no keys, and a replacement has none until it's approved.
+pub CorrectionIndexes is store.Indexes<Text, Correction> {
+  fn add_keys(edit self, _id: Text, asked: Correction) {
+    if asked.stage() is not :rejected { @statement.add_unique(asked.statement) }
+    if asked.stage() is :approved and asked.replacement is some(replacement) {
+      @replacement.add_unique(replacement.id)
+    }
+  }
+}
+
 pub type State {
   pub people: store.Table<Text, Person> = store.Table(),  // by account id
   pub rooms: store.Table<Label, Room> = store.Table(),
   pub items: store.Table<Label, Item> = store.Table(),
 
-  // Their ids sort in the order that they were posted.
+  // The ids of both sort in the order of posting. A replacement is kept only in its correction.
   pub statements: store.Table<Text, Statement, store.InMemory, StatementIndexes> = store.Table(),
+  pub corrections: store.Table<Text, Correction, store.InMemory, CorrectionIndexes> = store.Table(),
 }
 
 pub State is store.Tables
@@ -68,6 +82,30 @@ pub fn State.statement(self, id: Str) -> Statement {
   @statements.get(id) else panic("the id came from the table")
 }
 
+pub fn State.entry(self, id: Str) -> Entry? {
+  struck_by = @struck_by(id)
+  if @statements.get(id) is some(said) { return Entry { id, said, origin: none, struck_by } }
+
+  (source, approved) = try @corrections.find(it => it.replacement, id)
+  origin = Origin { correction: source, replaces: approved.statement, place: approved.place }
+  Entry { id, said: try approved.replacement?.said, origin, struck_by }
+}
+
+fn State.struck_by(self, statement: Str) -> Text? {
+  (id, asked) = try @corrections.find(it => it.statement, statement)
+  if asked.stage() is :approved { id } else { none }
+}
+
+pub fn State.full_correction(self, id: Str) -> FullCorrection {
+  asked = @corrections.get(id) else panic("the id came from the table")
+  entry = @entry(asked.statement) else panic("a correction is about a known statement")
+  FullCorrection { id, correction: asked, statement: entry }
+}
+
+fn State.had_items(self, said: Statement) -> Bool {
+  @had_item(said.item, said.at) and said.listed().all(other => @had_item(other, said.at))
+}
+
 fn State.had_item(self, id: Label, at: Moment) -> Bool {
   @items.get(id) is some(item) and item.taken_in <= at
 }
@@ -77,7 +115,7 @@ pub State is saved_state.Stored {
 
   fn rules(before: State, after: State, edit tx: Tx) {
     // A new table won't compile until it's listed here.
-    State { people, rooms, items, statements } = after
+    State { people, rooms, items, statements, corrections } = after
 
     by_admin = people.all_changes(before.people, (_, _, _) => tx.role >= admin_role)
     kept_by_admin = tx.keeps_rule("only an admin appoints people", by_admin)
@@ -114,12 +152,34 @@ pub State is saved_state.Stored {
     // never removed, one such would stop every inventory and audit for good.
     items_known = statements.all_changes(before.statements, (_, _, now) => {
       said = now else return true
-      after.had_item(said.item, said.at)
-        and said.listed().all(other => after.had_item(other, said.at))
+      after.had_items(said)
     })
 
     kept_items_known =
       tx.keeps_rule("a statement names only items that had been taken in", items_known)
     proved require kept_items_known
+
+    by_author = corrections.all_changes(before.corrections, (_, was, now) => {
+      (none, some(asked)) = (was, now) else return true
+      asked.author == author
+        and asked.decision is none
+        and before.entry(asked.statement) is some(entry)
+        and entry.said.author == author
+        and entry.said.act is not :intake
+        and asked.place == entry.place()
+    })
+
+    kept_by_author =
+      tx.keeps_rule("only its author asks to correct a statement, and never an intake", by_author)
+    proved require kept_by_author
+
+    as_if_posted = corrections.all_changes(before.corrections, (_, was, now) => {
+      (none, some(said)) = (was, now?.replacement?.said) else return true
+      said.author == author and said.act is not :intake and after.had_items(said)
+    })
+
+    kept_as_if_posted =
+      tx.keeps_rule("a replacement is one that its author could have posted", as_if_posted)
+    proved require kept_as_if_posted
   }
 }

@@ -1,5 +1,6 @@
 // These tests break each rule in `State.rules` on purpose. The routes never do, so nothing else
 // would notice if a rule were weakened.
+import ./correction { Replacement }
 
 const room = Room { description: "A room" }
 const exhibit = Item { kind: :exhibit, description: "An exhibit", taken_in: Moment.epoch() }
@@ -17,6 +18,8 @@ fn is_allowed(name: Str, make_edit: fn(edit State)) -> Bool {
   before.rooms.put("vault", room)
   before.items.put("knife", exhibit)
   before.statements.put("1", sighting("ann"))
+  before.statements.put("by-cy", sighting("cy"))
+  before.statements.put("intake", Statement { ..sighting("ann"), act: :intake })
 
   account_role = if name == "root" { admin_role } else { 0 }
   var after = copy before, tx = saved_state.fake_tx("id-{name}", Moment.epoch(), account_role)
@@ -73,4 +76,45 @@ test "a statement names only items that had been taken in" {
     Statement { ..sighting("ann"), act: :open, missing: ["spoon"] },
   )
   expect not is_allowed("ann", state => state.statements.put("2", said))
+}
+
+fn withdrawal(author: Str, id: Str) -> Correction {
+  Correction {
+    author,
+    reason: "A slip",
+    recorded_at: Moment.epoch(),
+    statement: id,
+    place: id,
+    replacement: none,
+  }
+}
+
+test "only its author asks to correct a statement, and never an intake" {
+  expect is_allowed("ann", state => state.corrections.put("2", withdrawal("ann", "1")))
+  (name, asked) = each(
+    ("ann", withdrawal("ann", "by-cy")),
+    ("ann", withdrawal("cy", "by-cy")),
+    ("ann", withdrawal("cy", "1")),
+    ("cy", withdrawal("cy", "by-cy")),
+    ("ann", withdrawal("ann", "intake")),
+    ("ann", withdrawal("ann", "unknown")),
+    ("ann", Correction { ..withdrawal("ann", "1"), place: "by-cy" }),
+  )
+  expect not is_allowed(name, state => state.corrections.put("2", asked))
+}
+
+fn may_replace_with(said: Statement) -> Bool {
+  asked = Correction { ..withdrawal("ann", "1"), replacement: Replacement { id: "3", said } }
+  is_allowed("ann", state => state.corrections.put("2", asked))
+}
+
+test "a replacement is one that its author could have posted" {
+  expect may_replace_with(sighting("ann"))
+  expect not may_replace_with(
+    each(
+      sighting("cy"),
+      Statement { ..sighting("ann"), act: :intake },
+      Statement { ..sighting("ann"), item: "spoon" },
+    )
+  )
 }

@@ -10,7 +10,7 @@ import server/verbs { Verbs }
 import ./access
 import ./custody/statement { Act, Note, SealFound, Statement }
 import ./label { Label }
-import ./replies { StatementReply, statement_reply }
+import ./replies { statement_reply }
 import ./state { database, Item, State }
 
 pub fn add_routes(edit router: http.Router<Text>) { router.write("POST /statements", post) }
@@ -20,14 +20,14 @@ pub data Occasion { item: Label, room: Label, at: Moment, note: Note? = none }
 
 pub Occasion is Json
 
-type NewStatement =
+pub type NewStatement =
   | release(Release)
   | receive(Receipt)
   | seal(Sealing)
   | open(Opening)
   | sight(Sighting)
 
-NewStatement is Json { tag = :member("type") }
+pub NewStatement is Json { tag = :member("type") }
 
 data Release { occasion: Flat<Occasion>, to: Text, seal: SealFound? }
 data Receipt { occasion: Flat<Occasion>, from: Text, seal: SealFound? }
@@ -40,18 +40,25 @@ type NewSeal = Label where it != "broken", "can't be \"broken\""
 fn post(caller: SignedIn<Text>, request: Request, new: NewStatement) -> Response {
   database.write(request, caller, (state, tx) => {
     access.permit(state, tx.user_id, :make_statement)
-    parts: (Flat<Occasion>, Act, SealFound?) = match new {
-      :release(it) => (it.occasion, :release(other_person(state, tx, it.to)), it.seal)
-      :receive(it) => (it.occasion, :receive(other_person(state, tx, it.from)), it.seal)
-      :seal(it) => (it.occasion, :seal(it.seal, it.contents), none)
-      :open(it) => (it.occasion, :open, it.seal)
-      :sight(it) => (it.occasion, :sight, it.seal)
-    }
-
-    (occasion, act, seal_found) = parts
-    missing: [Label] = if new is :open(it) { it.missing } else { [] }
-    Created(record(edit state, edit tx, occasion.value, act, seal_found, missing)).respond()
+    (id, said) = (tx.new_id(), checked(state, tx, new))
+    state.statements.insert(id, said)
+    Created(statement_reply(id, said)).respond()
   })
+}
+
+// Fails if the statement has to be refused.
+pub fn checked(state: State, tx: Tx, new: NewStatement) -> Statement {
+  parts: (Flat<Occasion>, Act, SealFound?) = match new {
+    :release(it) => (it.occasion, :release(other_person(state, tx, it.to)), it.seal)
+    :receive(it) => (it.occasion, :receive(other_person(state, tx, it.from)), it.seal)
+    :seal(it) => (it.occasion, :seal(it.seal, it.contents), none)
+    :open(it) => (it.occasion, :open, it.seal)
+    :sight(it) => (it.occasion, :sight, it.seal)
+  }
+
+  (occasion, act, seal_found) = parts
+  missing: [Label] = if new is :open(it) { it.missing } else { [] }
+  stated(state, tx, occasion.value, act, seal_found, missing)
 }
 
 // The other side of a handover, spelled as their account is. They may have left the court since.
@@ -67,15 +74,15 @@ fn other_person(state: State, tx: Tx, name: Str) -> Text {
   fail error.new(422, "Nobody of that name has been appointed.", code: "unknown_person")
 }
 
-// Saves a statement in the name of whoever is making the change.
-pub fn record(
-  edit state: State,
-  edit tx: Tx,
+// Makes and checks a statement, in the name of whoever is making the change.
+pub fn stated(
+  state: State,
+  tx: Tx,
   occasion: Occasion,
   act: Act,
   seal_found: SealFound?,
   missing: [Label] = [],
-) -> StatementReply {
+) -> Statement {
   said = Statement {
     author: access.author(state, tx.user_id) else fail access.refusal(),
     act,
@@ -89,9 +96,7 @@ pub fn record(
   }
 
   check_statement(state, said)
-  id = tx.new_id()
-  state.statements.insert(id, said)
-  statement_reply(id, said)
+  said
 }
 
 fn check_statement(state: State, said: Statement) {
@@ -120,7 +125,7 @@ fn check_statement(state: State, said: Statement) {
     named.add(other)
   }
 
-  // A release that was sent twice would contradict itself, and could never be withdrawn.
+  // A release that was sent twice would contradict itself.
   for row in state.statements.all_with_key(it => it.item, (said.item, said.at)) {
     if repeats(said, row.value()) {
       fail error.conflict("You've already stated that.", code: "already_stated")

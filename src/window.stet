@@ -1,7 +1,6 @@
 // The time that a report is asked about.
 import error
 import time
-import url
 import zone { Zone }
 import server/http
 import ./custody/span { end_of_time, Span, start_of_time }
@@ -13,17 +12,6 @@ pub const all_time = Window { date: none, at: none, from: none, until: none }
 
 // A blank `date=` is refused, and not taken for all time.
 pub Window is http.Query { null_is_none = false }
-
-// The library skips any parameter that isn't a Window's, so a misspelled one would change the
-// question.
-pub fn refuse_unknown_parameters(request: http.Request) {
-  query = request.target().cut('?').1 else return
-  for parameter in url.parse_query(query) {
-    if parameter.name is not "date" | "at" | "from" | "until" {
-      fail error.with_field(error.bad_request("isn't date, at, from or until"), parameter.name)
-    }
-  }
-}
 
 // The whole seconds that the window touches. Nobody can vouch for the future, so the last of them
 // is at most the current one.

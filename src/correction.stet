@@ -1,0 +1,37 @@
+// An author's request to strike one of their statements, and what a clerk made of it.
+import ./custody/statement { Statement }
+
+pub type Reason = Text where 1 <= it.size <= 2_000
+
+pub data Correction {
+  author: Text,
+  reason: Reason,
+  recorded_at: Moment,
+  statement: Text,            // the id of the one to strike
+  place: Text,                // the id of the directly posted statement whose place that one has
+  replacement: Replacement?,  // none in a withdrawal
+  decision: Decision? = none,
+}
+
+pub data Replacement { id: Text, said: Statement }
+pub data Decision { is_approval: Bool, by: Text, at: Moment }
+
+pub type Stage = pending | approved | rejected
+
+pub fn Correction.stage(self) -> Stage {
+  decision = @decision else return :pending
+  if decision.is_approval { :approved } else { :rejected }
+}
+
+// A correction, with the statement that it's about.
+pub data FullCorrection { id: Text, correction: Correction, statement: Entry }
+
+// A statement that was posted directly, or else an approved replacement, which has an `origin`.
+pub data Entry { id: Text, said: Statement, origin: Origin?, struck_by: Text? }
+
+pub data Origin { correction: Text, replaces: Text, place: Text }
+
+// Places sort in the order of posting.
+pub fn Entry.place(self) -> Str {
+  if @origin is some(origin) { origin.place } else { @id }
+}

@@ -1,0 +1,77 @@
+// The routes for corrections. An author strikes a statement through, and a clerk countersigns.
+import error
+import json { Json }
+import server/http { Created, Reply, Request, Response, SignedIn }
+import server/verbs { Verbs }
+import ./access
+import ./correction { Correction, Entry, Reason, Replacement, Stage }
+import ./query { refuse_unknown_parameters }
+import ./replies { CorrectionReply, correction_reply }
+import ./reports
+import ./state { database, State }
+import ./statements { NewStatement }
+
+pub fn add_routes(edit router: http.Router<Text>) {
+  router.write("POST /corrections", ask)
+  router.with(reports.limits, group => group.read("GET /corrections", list))
+}
+
+data NewCorrection is Json { statement: Text, reason: Reason, replacement: NewStatement? }
+
+fn ask(caller: SignedIn<Text>, request: Request, new: NewCorrection) -> Response {
+  database.write(request, caller, (state, tx) => {
+    author = access.author(state, tx.user_id) else fail access.refusal()
+    entry = error.found(state.entry(new.statement))
+    check_correctable(state, entry, author)
+
+    var replacement: Replacement? = none
+    if new.replacement is some(wanted) {
+      replacement = Replacement { id: tx.new_id(), said: statements.checked(state, tx, wanted) }
+    }
+
+    id = tx.new_id()
+    state.corrections.insert(id, Correction {
+      author,
+      reason: new.reason,
+      recorded_at: tx.now,
+      statement: new.statement,
+      place: entry.place(),
+      replacement,
+    })
+
+    Created(correction_reply(state.full_correction(id))).respond()
+  })
+}
+
+fn check_correctable(state: State, entry: Entry, author: Str) {
+  if entry.said.author != author {
+    fail error.forbidden("Only its author can correct a statement.", code: "not_author")
+  }
+
+  if entry.said.act is :intake {
+    fail error.new(422, "An intake can't be corrected.", code: "is_intake")
+  }
+
+  if state.corrections.count_by(it => it.statement, entry.id) > 0 {
+    fail error.conflict("It has a pending or approved correction.", code: "already_corrected")
+  }
+}
+
+data Filter { state: Stage? }
+Filter is http.Query { null_is_none = false }
+
+data CorrectionList is Json { corrections: List<CorrectionReply> }
+
+fn list(caller: SignedIn<Text>, request: Request, filter: Filter) -> CorrectionList {
+  refuse_unknown_parameters(request, ["state"], error.bad_request("isn't state"))
+  database.read(request, state => {
+    access.permit(state, caller.id, :look_up)
+    var corrections = List<CorrectionReply>()
+    for row in state.corrections.all() {
+      if filter.state is some(wanted) and row.value().stage() != wanted { continue }
+      corrections.push(correction_reply(state.full_correction(row.key())))
+    }
+
+    CorrectionList { corrections }
+  })
+}
