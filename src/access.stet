@@ -2,12 +2,13 @@
 import error
 import ./state { Person, Role, State }
 
-pub type Action = look_up | add_room | make_statement | locate | audit
+pub type Action = look_up | add_room | make_statement | decide | locate | audit
 
 table may(role: Role, action: Action) -> Bool {
   _                  | :look_up        => true
   :clerk             | :add_room       => true
   :custodian         | :make_statement => true
+  :clerk             | :decide         => true
   :clerk or :auditor | :locate         => true
   :auditor           | :audit          => true
   _                  | _               => false
@@ -17,8 +18,8 @@ spec fn has_role(state: State, account_id: Str, role: Role) -> Bool {
   state.people.row(account_id) is some(person) and person.roles.has(role)
 }
 
-// The store's rules call this and `author` just as the routes do, so a slip in either would get
-// past the rules' proofs. Their own claims are there to catch it.
+// The store's rules call this, `author` and `decider` just as the routes do, so a slip in one would
+// get past the rules' proofs. Their own claims are there to catch it.
 pub fn is_allowed(state: State, account_id: Str, action: Action) -> Bool {
   claim if action is :add_room { result == has_role(state, account_id, :clerk) }
 
@@ -44,4 +45,12 @@ pub fn author(state: State, account_id: Str) -> Text? {
   } else {
     none
   }
+}
+
+// The name that this account decides corrections in, or none if it may not decide any.
+pub fn decider(state: State, account_id: Str) -> Text? {
+  claim (result is not none) == has_role(state, account_id, :clerk)
+  claim if result is some(name) { state.people.row(account_id)?.name == name }
+
+  if is_allowed(state, account_id, :decide) { state.people.get(account_id)?.name } else { none }
 }

@@ -35,3 +35,7 @@ pub data Origin { correction: Text, replaces: Text, place: Text }
 pub fn Entry.place(self) -> Str {
   if @origin is some(origin) { origin.place } else { @id }
 }
+
+pub fn Entry.is_original(self) -> Bool { @origin is none }
+pub fn Entry.is_standing(self) -> Bool { @struck_by is none }
+pub fn Entry.is_in_a_record(self) -> Bool { @is_original() or @is_standing() }

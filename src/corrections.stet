@@ -4,7 +4,7 @@ import json { Json }
 import server/http { Created, Reply, Request, Response, SignedIn }
 import server/verbs { Verbs }
 import ./access
-import ./correction { Correction, Entry, Reason, Replacement, Stage }
+import ./correction { Correction, Decision, Entry, Reason, Replacement, Stage }
 import ./query { refuse_unknown_parameters }
 import ./replies { CorrectionReply, correction_reply }
 import ./reports
@@ -13,6 +13,8 @@ import ./statements { NewStatement }
 
 pub fn add_routes(edit router: http.Router<Text>) {
   router.write("POST /corrections", ask)
+  router.write("POST /corrections/:id/approve", approve)
+  router.write("POST /corrections/:id/reject", reject)
   router.with(reports.limits, group => group.read("GET /corrections", list))
 }
 
@@ -55,6 +57,36 @@ fn check_correctable(state: State, entry: Entry, author: Str) {
   if state.corrections.count_by(it => it.statement, entry.id) > 0 {
     fail error.conflict("It has a pending or approved correction.", code: "already_corrected")
   }
+}
+
+fn approve(caller: SignedIn<Text>, request: Request, id: Str) -> Response {
+  decide(caller, request, id, is_approval: true)
+}
+
+fn reject(caller: SignedIn<Text>, request: Request, id: Str) -> Response {
+  decide(caller, request, id, is_approval: false)
+}
+
+fn decide(caller: SignedIn<Text>, request: Request, id: Str, is_approval: Bool) -> Response {
+  database.write(request, caller, (state, tx) => {
+    clerk = access.decider(state, tx.user_id) else fail access.refusal()
+    asked = error.found(state.corrections.get(id))
+    if asked.author == clerk {
+      fail error.forbidden("Another clerk has to decide your correction.", code: "own_correction")
+    }
+
+    if asked.decision is not none {
+      fail error.conflict("That has been decided.", code: "already_decided")
+    }
+
+    if is_approval and asked.replacement is some(new) and statements.is_repeat(state, new.said) {
+      fail error.conflict("Its author has since stated that.", code: "already_stated")
+    }
+
+    decision = Decision { is_approval, by: clerk, at: tx.now }
+    state.corrections.put(id, Correction { ..asked, decision })
+    http.json_of(200, correction_reply(state.full_correction(id)))
+  })
 }
 
 data Filter { state: Stage? }

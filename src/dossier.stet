@@ -19,8 +19,8 @@ pub fn of_court(state: State) -> Dossier {
 
 // One item, and all that sealings and openings link it to. Nothing else can affect its timeline.
 pub fn of_item(state: State, item: Label) -> Dossier {
-  posted = state.statements_linked_to(item, :containers_and_contents)
-  replayed(posted, posted.map(id => state.statement(id)))
+  posted = state.linked_to(item, :containers_and_contents).entries.filter(it => it.is_original())
+  replayed(posted.map(entry => entry.id), posted.map(entry => entry.said))
 }
 
 fn replayed(take ids: List<Text>, take statements: List<Statement>) -> Dossier {

@@ -4,9 +4,11 @@ import json { Json }
 import server/http { Created, Reply, Request, Response, SignedIn }
 import server/verbs { Verbs }
 import ./access
+import ./correction { Entry }
 import ./custody/handovers
+import ./custody/statement { Statement }
 import ./label { Label }
-import ./replies { StatementReply, statement_reply }
+import ./replies { entry_reply, StatementReply }
 import ./state { database, Description, Item, Kind, State }
 import ./statements { Occasion }
 
@@ -48,14 +50,31 @@ fn show(caller: SignedIn<Text>, request: Request, id: Label) -> ItemReply {
 
 fn item_reply(state: State, id: Label) -> ItemReply {
   item = error.found(state.items.get(id))
-  ids = state.statements_linked_to(id, :containers)
-  said = ids.map(key => state.statement(key))
+  entries = state.linked_to(id, :containers).entries
+  confirmations = confirmations_among(entries)
   var listed = List<StatementReply>()
-  for position, partner in handovers.partners(said) {
-    if not said[position].names(id) { continue }
-    listed.push(statement_reply(ids[position], said[position], partner.map(other => ids[other])))
+  for entry in entries {
+    if not entry.said.names(id) { continue }
+    confirmed_by = confirmations.get(entry.id)
+    listed.push(StatementReply { ..entry_reply(entry), confirmed_by, struck_by: entry.struck_by })
   }
 
   listed.sort_by(reply => reply.at)
   ItemReply { id, kind: item.kind, description: item.description, statements: listed }
+}
+
+// The id of the other side of each confirmed handover in the standing record.
+fn confirmations_among(entries: [Entry]) -> Map<Text, Text> {
+  var ids = List<Str>(), standing = List<Statement>(), confirmations = Map<Text, Text>()
+  for entry in entries {
+    if not entry.is_standing() { continue }
+    ids.push(entry.id)
+    standing.push(entry.said)
+  }
+
+  for position, partner in handovers.partners(standing) {
+    if partner is some(other) { confirmations[ids[position]] = ids[other] }
+  }
+
+  confirmations
 }

@@ -465,7 +465,10 @@ fn set_up_staff(name: Str) -> Customer {
   missing = "\"seal\":\"broken\",\"missing\":[\"{knife}\",\"{name}-ring\"]"
   expect say(taker, "11:30 open {bag} {room}", missing).status() == 201
   sighting = say(giver, "12:00 sight {knife} {room}").text_at("id")
-  expect correct(giver, sighting, worded("12:30 sight {knife} {room}")).status() == 201
+  expect decide(clerk, correct(giver, sighting), "reject").status() == 200
+  replaced = decide(clerk, correct(giver, sighting, worded("12:30 sight {knife} {room}")))
+  reading = worded("12:30 sight {bag} {room}", `"seal":"S1","note":"Cut"`)
+  expect correct(giver, replaced.text_at("replacement.id"), reading).status() == 201
 
   // The password stays the same, so that this request still works when it's sent again.
   password = "{name}-spare password"
@@ -485,7 +488,7 @@ fn set_up_staff(name: Str) -> Customer {
       ),
       (giver, "POST /rooms"),
       (clerk, "/audit"),
-      (clerk, "POST /* except /rooms /join /login /logout /password"),
+      (clerk, "POST /* except /rooms /corrections/:id/* /join /login /logout /password"),
       (auditor, "POST /* except /join /login /logout /password"),
       (stranger, "/* except /join /login /logout /password /healthz"),
     ],
@@ -724,6 +727,10 @@ fn correct(custodian: TestClient, id: Str, replacement: Str = "", reason: Str = 
   custodian.post("/corrections", "\{\"statement\":\"{id}\",\"reason\":\"{reason}\"{more}}")
 }
 
+fn decide(clerk: TestClient, asked: Reply, verdict: Str = "approve") -> Reply {
+  clerk.post("/corrections/{asked.text_at("id")}/{verdict}", "")
+}
+
 fn corrections_in(reply: Reply) -> List<Text> {
   List.filled_by(reply.int_at("corrections.size"), i => reply.json_at("corrections.{i}"))
 }
@@ -781,5 +788,111 @@ test "a pending replacement shows nowhere else, and can't be corrected" with sce
     expect correct(bo, asked.text_at("replacement.id")).status() == 404
     expect paths.map(path => auditor.get(path).body) == before
     expect say(bo, "10:00 sight knife vault").status() == 201
+  })
+}
+
+test "a correction is decided once, by a clerk who isn't its author" with scenarios {
+  with_server(() => {
+    Court { ann, bo, clerk, auditor } = court_with_three_items()
+    expect admin().put("/people/bo", `{"roles":["custodian","clerk"]}`).status() == 200
+    id = say(bo, "10:00 sight knife lab").text_at("id")
+    first = correct(bo, id)
+    for verdict in ["approve", "reject"] {
+      for who in [bo, ann, auditor, admin()] { expect decide(who, first, verdict).status() == 403 }
+      expect clerk.post("/corrections/{id}/{verdict}", "").status() == 404
+    }
+
+    wait(1h)
+    rejected = decide(clerk, first, "reject")
+    expect rejected.status() == 200 and rejected.text_at("state") == "rejected"
+    expect rejected.text_at("decided_by") == "clerk"
+    expect rejected.text_at("decided_at") > rejected.text_at("recorded_at")
+    for verdict in ["approve", "reject"] { expect decide(clerk, first, verdict).status() == 409 }
+    expect clerk.get("/items/knife/timeline").text_at("periods.0.status") == "disputed"
+    expect not ann.get("/items/knife").contains("struck_by")
+
+    second = correct(bo, id)
+    expect corrections_in(ann.get("/corrections")) == [rejected.body, second.body]
+    expect corrections_in(ann.get("/corrections?state=pending")) == [second.body]
+
+    expect admin().put("/people/bo", `{"roles":[]}`).status() == 200
+    approved = decide(clerk, second)
+    expect approved.text_at("state") == "approved"
+    expect corrections_in(auditor.get("/corrections?state=approved")) == [approved.body]
+    for verdict in ["approve", "reject"] { expect decide(clerk, second, verdict).status() == 409 }
+  })
+}
+
+test "a struck statement stays in view, and its replacement pairs in its stead" with scenarios {
+  with_server(() => {
+    Court { ann, bo, clerk, .. } = court_with_three_items()
+    slip = say(ann, "09:00 release ring vault", `"to":"bo"`)
+    receipt = say(bo, "09:20 receive knife lab", `"from":"ann"`).text_at("id")
+    asked = correct(ann, slip.text_at("id"), worded("09:00 release knife vault", `"to":"bo"`))
+    expect decide(clerk, asked).status() == 200
+    expect correct(ann, slip.text_at("id")).status() == 409
+
+    (ring, knife) = (ann.get("/items/ring"), ann.get("/items/knife"))
+    expect (ring.int_at("statements.size"), knife.int_at("statements.size")) == (2, 3)
+    expect ring.json_at("statements.1")
+      == "{slip.body.trim_suffix("}")},\"struck_by\":{asked.json_at("id")}}"
+    expect knife.text_at("statements.1.replaces") == slip.text_at("id")
+    expect knife.text_at("statements.1.confirmed_by") == receipt
+    expect knife.text_at("statements.2.confirmed_by") == asked.text_at("replacement.id")
+  })
+}
+
+test "only a standing statement makes another a repeat" with scenarios {
+  with_server(() => {
+    Court { bo, clerk, .. } = court_with_three_items()
+    (wrong, right) = ("10:00 sight knife lab", "10:00 sight knife vault")
+    first = correct(bo, say(bo, wrong).text_at("id"), worded(right))
+    second = correct(bo, say(bo, "11:00 sight ring lab").text_at("id"), worded(right))
+    expect decide(clerk, first).status() == 200
+    expect decide(clerk, second).status() == 409 and say(bo, right).status() == 409
+    expect corrections_in(bo.get("/corrections?state=pending")) == [second.body]
+    expect say(bo, wrong).status() == 201
+
+    expect decide(clerk, correct(bo, first.text_at("replacement.id"))).status() == 200
+    expect decide(clerk, second).status() == 200
+  })
+}
+
+test "when people ask and decide at once, one request and one decision count" with scenarios {
+  with_server(() => {
+    Court { bo, clerk, .. } = court_with_three_items()
+    (cy, id) = (appointed("cy", "clerk"), say(bo, "10:00 sight knife lab").text_at("id"))
+    right = "10:00 sight knife vault"
+    simulate(only: [], () => {
+      asked = tasks.map_index(2, _ => correct(bo, id, worded(right))).sorted_by(it => it.status())
+      expect asked.map(it => it.status()) == [201, 409]
+
+      statuses = tasks.map_index(3, i => match i {
+        0 => decide(clerk, asked[0]).status()
+        1 => decide(cy, asked[0], "reject").status()
+        else => say(bo, right).status()
+      })
+
+      expect statuses == [200, 409, 409] or statuses == [409, 200, 201]
+      expect bo.get("/corrections").text_at("corrections.0.state")
+        == if statuses[0] == 200 { "approved" } else { "rejected" }
+    })
+  })
+}
+
+test "whatever fails, an approval strikes and replaces together, or does neither" with scenarios {
+  set_time_limit(5m)
+  with_server(() => {
+    Court { bo, clerk, .. } = court_with_three_items()
+    id = say(bo, "10:00 sight knife lab").text_at("id")
+    asked = correct(bo, id, worded("10:00 sight ring lab"))
+    retrying = clerk.with_header("idempotency-key", "key")
+    reply = simulate(() => decide(retrying, asked))
+
+    is_approved = bo.get("/corrections").text_at("corrections.0.state") == "approved"
+    expect is_approved or reply.end is not :status(200)
+    expect bo.get("/items/knife").contains("struck_by") == is_approved
+    expect bo.get("/items/ring").contains("replaces") == is_approved
+    expect decide(retrying, asked).status() == 200
   })
 }

@@ -23,8 +23,9 @@ pub data StatementReply {
   missing: List<Label>? = none,
   note: Text?,
   recorded_at: Moment,
-  confirmed_by: Text?,     // the id of the other side of its handover
-  replaces: Text? = none,  // the id of a statement
+  confirmed_by: Text?,      // the id of the other side of its handover
+  replaces: Text? = none,   // the id of a statement
+  struck_by: Text? = none,  // the id of a correction
 }
 
 pub StatementReply is Json { kind as "type" }
@@ -98,7 +99,7 @@ pub fn correction_reply(full: FullCorrection) -> CorrectionReply {
   }
 }
 
-fn entry_reply(entry: Entry) -> StatementReply {
+pub fn entry_reply(entry: Entry) -> StatementReply {
   StatementReply { ..statement_reply(entry.id, entry.said), replaces: entry.origin?.replaces }
 }
 

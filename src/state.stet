@@ -30,14 +30,20 @@ pub StatementIndexes is store.Indexes<Text, Statement> {
   }
 }
 
-pub data CorrectionIndexes { statement: store.Index<Text>, replacement: store.Index<Text> }
+pub data CorrectionIndexes {
+  statement: store.Index<Text>,
+  replacement: store.Index<Text>,
+  item: store.Index<(Text, Moment)>,  // what the replacement names
+}
 
 // A rejected correction has no keys, and a replacement has none until it's approved.
 pub CorrectionIndexes is store.Indexes<Text, Correction> {
   fn add_keys(edit self, _id: Text, asked: Correction) {
     if asked.stage() is not :rejected { @statement.add_unique(asked.statement) }
     if asked.stage() is :approved and asked.replacement is some(replacement) {
+      said = replacement.said
       @replacement.add_unique(replacement.id)
+      for item in [said.item] + said.listed() { @item.add((item, said.at)) }
     }
   }
 }
@@ -58,28 +64,50 @@ pub const database = saved_state.Database<State>.new()
 
 pub type Links = containers | containers_and_contents
 
-// The ids of the statements that name an item, or any that a chain of sealings links it to, in the
-// order of posting. An opening links what it finds missing, as a sealing does its contents.
-pub fn State.statements_linked_to(self, item: Label, links: Links) -> List<Text> {
-  var linked = Set.of([item]), unread: List<Label> = [item], ids = Set<Text>()
+// Some items, and the statements that name any of them, in the order of their places.
+pub data Linked { items: Set<Label>, entries: List<Entry> }
+
+// An item, and any that a chain of sealings in either record links it to. An opening links what it
+// finds missing, as a sealing does its contents.
+pub fn State.linked_to(self, item: Label, links: Links) -> Linked {
+  var items = Set.of([item]), unread: List<Label> = [item]
+  var ids = Set<Text>(), entries = List<Entry>()
   while unread.pop() is some(next) {
-    for id in @statements.all_by(it => it.item).under(next).keys() {
+    for id in @ids_naming(next) {
       if ids.has(id) { continue }
       ids.add(id)
-      said = @statement(id)
-      contents = if links is :containers_and_contents { said.listed() } else { [] }
-      for other in [said.item] + contents {
-        if not linked.has(other) { unread.push(other) }
-        linked.add(other)
+      entry = @entry(id) else panic("the id came from an index")
+      contents = if links is :containers_and_contents { entry.said.listed() } else { [] }
+      for other in [entry.said.item] + contents {
+        if items.has(other) or not entry.is_in_a_record() { continue }
+        unread.push(other)
+        items.add(other)
       }
+
+      entries.push(entry)
     }
   }
 
-  ids.keys().sorted()
+  entries.sort_by(entry => (entry.place(), entry.id[..]))
+  Linked { items, entries }
 }
 
-pub fn State.statement(self, id: Str) -> Statement {
-  @statements.get(id) else panic("the id came from the table")
+fn State.ids_naming(self, item: Label) -> List<Text> {
+  approved = @corrections.all_by(it => it.item).under(item).values()
+  @statements.all_by(it => it.item).under(item).keys()
+    + approved.filter_map(it => it.replacement?.id)
+}
+
+// Whether a standing statement of this second names the item, and passes the test.
+pub fn State.has_standing(self, item: Label, at: Moment, test: fn(Statement) -> Bool) -> Bool {
+  for row in @statements.all_with_key(it => it.item, (item, at)) {
+    if test(row.value()) and @struck_by(row.key()) is none { return true }
+  }
+
+  @corrections
+    .all_with_key(it => it.item, (item, at))
+    .values()
+    .any(it => it.replacement is some(new) and test(new.said) and @struck_by(new.id) is none)
 }
 
 pub fn State.entry(self, id: Str) -> Entry? {
@@ -181,5 +209,19 @@ pub State is saved_state.Stored {
     kept_as_if_posted =
       tx.keeps_rule("a replacement is one that its author could have posted", as_if_posted)
     proved require kept_as_if_posted
+
+    decider = access.decider(before, tx.user_id)
+    decided_once = corrections.all_changes(before.corrections, (_, was, now) => {
+      asked = was else return true
+      decision = now?.decision else return false
+      asked.decision is none
+        and now == Correction { ..asked, decision }
+        and decision.by == decider
+        and decision.by != asked.author
+    })
+
+    kept_decided_once =
+      tx.keeps_rule("a correction changes only once, as a different clerk decides it", decided_once)
+    proved require kept_decided_once
   }
 }

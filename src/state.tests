@@ -1,6 +1,6 @@
 // These tests break each rule in `State.rules` on purpose. The routes never do, so nothing else
 // would notice if a rule were weakened.
-import ./correction { Replacement }
+import ./correction { Decision, Replacement }
 
 const room = Room { description: "A room" }
 const exhibit = Item { kind: :exhibit, description: "An exhibit", taken_in: Moment.epoch() }
@@ -20,6 +20,9 @@ fn is_allowed(name: Str, make_edit: fn(edit State)) -> Bool {
   before.statements.put("1", sighting("ann"))
   before.statements.put("by-cy", sighting("cy"))
   before.statements.put("intake", Statement { ..sighting("ann"), act: :intake })
+  before.corrections.put("pending", withdrawal("ann", "a"))
+  before.corrections.put("pending-by-cy", withdrawal("cy", "b"))
+  before.corrections.put("rejected", decided(withdrawal("ann", "c"), "cy", false))
 
   account_role = if name == "root" { admin_role } else { 0 }
   var after = copy before, tx = saved_state.fake_tx("id-{name}", Moment.epoch(), account_role)
@@ -98,6 +101,7 @@ test "only its author asks to correct a statement, and never an intake" {
     ("cy", withdrawal("cy", "by-cy")),
     ("ann", withdrawal("ann", "intake")),
     ("ann", withdrawal("ann", "unknown")),
+    ("ann", decided(withdrawal("ann", "1"), "cy")),
     ("ann", Correction { ..withdrawal("ann", "1"), place: "by-cy" }),
   )
   expect not is_allowed(name, state => state.corrections.put("2", asked))
@@ -117,4 +121,24 @@ test "a replacement is one that its author could have posted" {
       Statement { ..sighting("ann"), item: "spoon" },
     )
   )
+}
+
+fn decided(asked: Correction, by: Str, is_approval: Bool = true) -> Correction {
+  Correction { ..asked, decision: Decision { is_approval, by, at: Moment.epoch() } }
+}
+
+test "a correction changes only once, as a different clerk decides it" {
+  pending = withdrawal("ann", "a")
+  expect is_allowed("cy", state => state.corrections.put("pending", decided(pending, "cy")))
+  expect not is_allowed("cy", state => state.corrections.remove("pending"))
+  (name, id, changed) = each(
+    ("ann", "pending", decided(pending, "cy")),
+    ("cy", "pending", decided(pending, "di")),
+    ("cy", "pending", decided(Correction { ..pending, statement: "1" }, "cy")),
+    ("cy", "pending-by-cy", decided(withdrawal("cy", "b"), "cy")),
+    ("ann", "pending-by-cy", decided(withdrawal("cy", "b"), "ann")),
+    ("cy", "rejected", decided(withdrawal("ann", "c"), "cy")),
+    ("cy", "rejected", withdrawal("ann", "c")),
+  )
+  expect not is_allowed(name, state => state.corrections.put(id, changed))
 }

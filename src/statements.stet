@@ -126,11 +126,13 @@ fn check_statement(state: State, said: Statement) {
   }
 
   // A release that was sent twice would contradict itself.
-  for row in state.statements.all_with_key(it => it.item, (said.item, said.at)) {
-    if repeats(said, row.value()) {
-      fail error.conflict("You've already stated that.", code: "already_stated")
-    }
+  if is_repeat(state, said) {
+    fail error.conflict("You've already stated that.", code: "already_stated")
   }
+}
+
+pub fn is_repeat(state: State, said: Statement) -> Bool {
+  state.has_standing(said.item, said.at, earlier => repeats(said, earlier))
 }
 
 // Neither a note nor the order of a list makes it another statement.
