@@ -394,7 +394,7 @@ test "an audit totals the exhibits' time, and doesn't count a bag as well" with 
     // minutes.
     day = auditor.get("/audit?date=2027-02-28")
     expect day.json_at("seconds")
-      == `{"confirmed":114000,"unconfirmed":0,"disputed":0,"unaccounted":1200}`
+      == `{"confirmed":114000,"unconfirmed":0,"disputed":0,"unaccounted":1200,"corrected":0}`
     expect items_in(day, "exhibits") == ["knife"]
     expect day.int_at("exhibits.0.seconds.unaccounted") == 1_200
     expect auditor.get("/audit?from={yesterday("10:15")}").int_at("seconds.unaccounted") == 300
@@ -433,7 +433,7 @@ test "an audit lists seal mismatches and conflicts, with both sides of each" wit
     expect day.text_at("conflicts.0.statements.1") == sighting
     expect day.text_at("statements.1.seal") == "S1" and day.text_at("statements.2.seal") == "S9"
     expect day.json_at("seconds")
-      == `{"confirmed":3600,"unconfirmed":0,"disputed":110400,"unaccounted":1200}`
+      == `{"confirmed":3600,"unconfirmed":0,"disputed":110400,"unaccounted":1200,"corrected":0}`
   })
 }
 
@@ -665,7 +665,7 @@ test "an exhibit that's missing from its box is disputed, and then unaccounted f
     expect morning.json_at("conflicts.0.statements")
       == "[{ring.json_at("statements.1.id")},{opening.json_at("id")}]"
     expect morning.json_at("seconds")
-      == `{"confirmed":18000,"unconfirmed":0,"disputed":3600,"unaccounted":7200}`
+      == `{"confirmed":18000,"unconfirmed":0,"disputed":3600,"unaccounted":7200,"corrected":0}`
 
     _ = take_in(ann, "bag", "container")
     expect say(ann, "10:30 seal bag vault", `"seal":"S2","contents":["ring"]`).status() == 201

@@ -98,6 +98,7 @@ test "an audit is made of the audits of its parts" (seed: u64) {
         unconfirmed: first.seconds.unconfirmed + second.seconds.unconfirmed,
         disputed: first.seconds.disputed + second.seconds.disputed,
         unaccounted: first.seconds.unaccounted + second.seconds.unaccounted,
+        corrected: first.seconds.corrected + second.seconds.corrected,
       }
 
       expect is_union(
@@ -184,7 +185,8 @@ fn has_all_sides(shown: [StatementReply], findings: [FindingReply]) -> Bool {
 }
 
 fn length(totals: Totals) -> Duration {
-  1s * (totals.confirmed + totals.unconfirmed + totals.disputed + totals.unaccounted)
+  Totals { confirmed, unconfirmed, disputed, unaccounted, corrected } = totals
+  1s * (confirmed + unconfirmed + disputed + unaccounted + corrected)
 }
 
 test "an audit has every finding, and just the exhibits whose custody is broken" (

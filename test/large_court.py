@@ -165,7 +165,8 @@ def cut_seal():
     audit = report("/audit?date=2020-01-01")
     assert len(audit["seal_mismatches"]) == 20_000
     assert audit["seconds"] == {
-        "confirmed": 18_000_000, "unconfirmed": 0, "disputed": 270_000_000, "unaccounted": 0}
+        "confirmed": 18_000_000, "unconfirmed": 0, "disputed": 270_000_000, "unaccounted": 0,
+        "corrected": 0}
 
 
 server = start()

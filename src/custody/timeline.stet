@@ -4,11 +4,14 @@ import ./ledger { has_doubt_at, History, Ledger, Spot }
 import ./span { Span }
 import ./times { spans_have, SpansByItem, Times }
 
+part comparing
+
 pub type Status =
   | confirmed    // someone holds it, and nothing puts that in doubt
   | unconfirmed  // someone says that they hold it, but a handover lacks its other side
   | disputed     // statements about it contradict each other
   | unaccounted  // it was released or found missing, and nobody says that they have it
+  | corrected    // the standing record confirms it, but the original doesn't confirm the same
 
 // `containers` are those around the item, innermost first, and `spot` is where the outermost is.
 pub data Period { span: Span, containers: List<Label>, spot: Spot, status: Status }

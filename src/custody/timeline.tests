@@ -13,9 +13,11 @@ fn timeline_after(item: Str, lines: [Str], from: Str = "00:00", until: Str = "20
   timeline_of(ledger_of(story(whole_story(lines))), item, Span { from: at(from), until: at(until) })
 }
 
+fn periods(item: Str, lines: [Str]) -> List<Text> { described(timeline_after(item, lines)) }
+
 // Each period's start, status, holder, room and containers.
-fn periods(item: Str, lines: [Str]) -> List<Text> {
-  timeline_after(item, lines).periods.map(period => {
+fn described(timeline: Timeline) -> List<Text> {
+  timeline.periods.map(period => {
     holder = if period.spot.keeper is :held(by) { by } else { "nobody" }
     place = period.spot.room + period.containers.map(container => " in {container}").join("")
     "{time.format(period.span.from)[11..16]} {period.status.name} {holder} {place}"
@@ -720,4 +722,38 @@ test "an item that's missed as its box changes hands doesn't affect the rest, wh
     expect timeline_after("knife", lines).is_unbroken()
     expect periods("glove", lines).last() == "09:00 unaccounted nobody vault"
   }
+}
+
+// The knife's periods, if the two records have these statements.
+fn compared(original: [Str], standing: [Str]) -> List<Text> {
+  described(
+    compared_timeline(
+      ledger_of(story(whole_story(standing))),
+      ledger_of(story(whole_story(original))),
+      "knife",
+      Span { from: at("00:00"), until: at("20:00") },
+    )
+  )
+}
+
+test "a period is corrected only for as long as the original record doubts it" {
+  handover: List<Str> = ["12:00 ann release knife vault bo", "12:00 bo receive knife vault ann"]
+  expect compared(handover + ["10:00 cy sight knife lab"], handover)
+    == ["08:00 corrected ann vault", "12:00 confirmed bo vault"]
+  expect compared(handover, handover + ["10:00 cy sight knife lab"])
+    == ["08:00 disputed ann vault", "12:00 confirmed bo vault"]
+}
+
+test "a period is corrected if both records confirm it, but with another holder, room or box" {
+  expect compared(["10:00 ann sight knife lab"], ["11:00 ann sight knife lab"])
+    == ["08:00 confirmed ann vault", "10:00 corrected ann vault", "11:00 confirmed ann lab"]
+  expect compared(["10:00 ann release knife vault bo", "10:00 bo receive knife vault ann"], [])
+    == ["08:00 confirmed ann vault", "10:00 corrected ann vault"]
+  expect compared(["10:00 ann seal bag vault S1 knife"], ["10:00 ann seal box vault S1 knife"])
+    == ["08:00 confirmed ann vault", "10:00 corrected ann vault in box"]
+}
+
+test "a corrected period isn't cut up by changes in the original record" {
+  expect compared(["10:00 ann sight knife lab", "11:00 ann release knife lab bo"], [])
+    == ["08:00 confirmed ann vault", "10:00 corrected ann vault"]
 }

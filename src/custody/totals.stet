@@ -7,6 +7,7 @@ pub data Totals {
   unconfirmed: Int = 0,
   disputed: Int = 0,
   unaccounted: Int = 0,
+  corrected: Int = 0,
 }
 
 pub spec fn Totals.under(self, status: Status) -> Int {
@@ -15,10 +16,13 @@ pub spec fn Totals.under(self, status: Status) -> Int {
     :unconfirmed => @unconfirmed
     :disputed => @disputed
     :unaccounted => @unaccounted
+    :corrected => @corrected
   }
 }
 
-pub spec fn Totals.in_all(self) -> Int { @confirmed + @unconfirmed + @disputed + @unaccounted }
+pub spec fn Totals.in_all(self) -> Int {
+  @confirmed + @unconfirmed + @disputed + @unaccounted + @corrected
+}
 
 pub spec fn seconds_with(periods: [Period], status: Status) -> Int {
   periods.sum(period => if period.status == status {
@@ -33,6 +37,7 @@ pub fn Totals.add(edit self, periods: [Period]) {
   claim @unconfirmed == old @unconfirmed + seconds_with(periods, :unconfirmed)
   claim @disputed == old @disputed + seconds_with(periods, :disputed)
   claim @unaccounted == old @unaccounted + seconds_with(periods, :unaccounted)
+  claim @corrected == old @corrected + seconds_with(periods, :corrected)
 
   for period in periods {
     seconds = period.span.seconds()
@@ -41,6 +46,7 @@ pub fn Totals.add(edit self, periods: [Period]) {
       :unconfirmed => @unconfirmed += seconds
       :disputed => @disputed += seconds
       :unaccounted => @unaccounted += seconds
+      :corrected => @corrected += seconds
     }
   }
 }
@@ -51,6 +57,7 @@ pub proof fn each_second_has_one_status(periods: [Period], from: Moment, until: 
       + seconds_with(periods, :unconfirmed)
       + seconds_with(periods, :disputed)
       + seconds_with(periods, :unaccounted)
+      + seconds_with(periods, :corrected)
     == until.seconds() - from.seconds()
 
   if periods.last() is some(last) {
