@@ -2,7 +2,7 @@
 import json { Json }
 import ./custody/ledger { Ledger }
 import ./custody/span { Span }
-import ./custody/timeline { Status, time_at_court, timeline_of }
+import ./custody/timeline { Status, time_at_court }
 import ./custody/times { SpansByItem, Times }
 import ./custody/totals { each_second_has_one_status, seconds_with, Totals }
 import ./dossier { Dossier }
@@ -25,8 +25,8 @@ pub Audit is Json
 pub data ExhibitTotals { item: Label, seconds: Totals }
 
 // How long an item's own timeline has this status.
-spec fn seconds_of(ledger: Ledger, item: Label, window: Span, status: Status) -> Int {
-  seconds_with(timeline_of(ledger, item, window).periods, status)
+spec fn seconds_of(dossier: Dossier, item: Label, window: Span, status: Status) -> Int {
+  seconds_with(dossier.timeline(item, window).periods, status)
 }
 
 spec fn seconds_at_court(ledger: Ledger, item: Label, window: Span) -> Int {
@@ -35,12 +35,12 @@ spec fn seconds_at_court(ledger: Ledger, item: Label, window: Span) -> Int {
 }
 
 pub fn of(dossier: Dossier, window: Span, is_exhibit: fn(Label) -> Bool) -> Audit {
-  spec ledger = dossier.ledger
+  spec ledger = dossier.standing.ledger
 
   // Each total is that of the exhibits' own timelines.
   claim every status: Status {
     result.seconds.under(status) == ledger.histories.keys()
-      .sum(item => if is_exhibit(item) { seconds_of(ledger, item, window, status) } else { 0 })
+      .sum(item => if is_exhibit(item) { seconds_of(dossier, item, window, status) } else { 0 })
   }
 
   // No second of any exhibit's time is left out, or counted twice.
@@ -48,11 +48,11 @@ pub fn of(dossier: Dossier, window: Span, is_exhibit: fn(Label) -> Bool) -> Audi
     .sum(item => if is_exhibit(item) { seconds_at_court(ledger, item, window) } else { 0 })
 
   var audit = Audit {}, spans: SpansByItem = Map()
-  items = dossier.ledger.histories.keys().sorted()
+  items = dossier.standing.ledger.histories.keys().sorted()
   for done, item in items {
     invariant every status: Status {
       audit.seconds.under(status) == items[..done].sum(it => if is_exhibit(it) {
-        seconds_of(ledger, it, window, status)
+        seconds_of(dossier, it, window, status)
       } else {
         0
       })
@@ -64,7 +64,7 @@ pub fn of(dossier: Dossier, window: Span, is_exhibit: fn(Label) -> Bool) -> Audi
       0
     })
 
-    timeline = timeline_of(dossier.ledger, item, window)
+    timeline = dossier.timeline(item, window)
     spec covered = time_at_court(ledger, item, window)
     proof each_second_has_one_status(timeline.periods, covered.from, covered.until)
     spans[item] = [window]
@@ -78,8 +78,8 @@ pub fn of(dossier: Dossier, window: Span, is_exhibit: fn(Label) -> Bool) -> Audi
     }
   }
 
-  findings = dossier.ledger.doubts.findings_during(Times(spans))
-  for finding in replies.finding_replies(dossier, findings) {
+  findings = dossier.standing.ledger.doubts.findings_during(Times(spans))
+  for finding in replies.finding_replies(dossier.standing, findings) {
     match finding.problem {
       :unmatched_release | :unmatched_receipt => audit.unmatched_handovers.push(finding)
       :seal_mismatch => audit.seal_mismatches.push(finding)

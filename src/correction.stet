@@ -1,5 +1,6 @@
 // An author's request to strike one of their statements, and what a clerk made of it.
 import ./custody/statement { Statement }
+import ./label { Label }
 
 pub type Reason = Text where 1 <= it.size <= 2_000
 
@@ -26,16 +27,26 @@ pub fn Correction.stage(self) -> Stage {
 // A correction, with the statement that it's about.
 pub data FullCorrection { id: Text, correction: Correction, statement: Entry }
 
+// All that its statement or its replacement names.
+pub fn FullCorrection.items(self) -> List<Label> {
+  struck = @statement.said.items()
+  if @correction.replacement is some(new) { struck + new.said.items() } else { struck }
+}
+
 // A statement that was posted directly, or else an approved replacement, which has an `origin`.
 pub data Entry { id: Text, said: Statement, origin: Origin?, struck_by: Text? }
 
-pub data Origin { correction: Text, replaces: Text, place: Text }
+pub data Origin { replaces: Text, place: Text }
 
-// Places sort in the order of posting.
 pub fn Entry.place(self) -> Str {
   if @origin is some(origin) { origin.place } else { @id }
 }
 
 pub fn Entry.is_original(self) -> Bool { @origin is none }
 pub fn Entry.is_standing(self) -> Bool { @struck_by is none }
-pub fn Entry.is_in_a_record(self) -> Bool { @is_original() or @is_standing() }
+
+// A replacement comes right after what it replaces.
+pub fn in_order_of_posting(take entries: List<Entry>) -> List<Entry> {
+  entries.sort_by(entry => (entry.place(), entry.id[..]))
+  entries
+}

@@ -1,7 +1,6 @@
 import ./custody/courts { name_of, split_courts }
 import ./custody/span { Span }
 import ./custody/stories { at, story }
-import ./custody/timeline { timeline_of }
 import ./item_report
 
 test "an item's own dossier gives the timeline that the whole court's does" {
@@ -18,11 +17,11 @@ test "an item's own dossier gives the timeline that the whole court's does" {
 
   day = Span { from: at("00:00"), until: at("20:00") }
   for item in items {
-    alone = timeline_of(of_item(state, item).ledger, item, day)
-    expect alone.periods == timeline_of(of_court(state).ledger, item, day).periods
+    alone = of_item(state, item).timeline(item, day)
+    expect alone.periods == of_court(state).timeline(item, day).periods
   }
 
-  expect of_item(state, "ring").ids == ["02"]
+  expect of_item(state, "ring").standing.ids == ["02"]
 }
 
 test "whatever is said, an item's own dossier gives the report that the whole court's does" (

@@ -1,9 +1,9 @@
 // What was in a room, including all that was inside containers there.
 import json { Json }
 import ./custody/span { covers, Span }
-import ./custody/timeline { add_spans, Period, timeline_of }
+import ./custody/timeline { add_spans, Period }
 import ./custody/times { SpansByItem, Times }
-import ./dossier { Dossier }
+import ./dossier { Dossier, Record }
 import ./label { Label }
 import ./replies { FindingReply, PeriodReply, StatementReply }
 import ./custody/ledger { Batch, Doubt }
@@ -27,40 +27,40 @@ spec fn held_in(periods: [Period], room: Label) -> [Period] {
 }
 
 // Whether an item that nobody holds in the room was last seen there, or a dispute puts it there.
-spec fn may_be_in(dossier: Dossier, item: Label, period: Period, room: Label, at: Moment) -> Bool {
+spec fn may_be_in(record: Record, item: Label, period: Period, room: Label, at: Moment) -> Bool {
   period.span.has(at)
     and if period.spot.room == room {
       period.spot.keeper is not :held(_)
     } else {
       any affected in [item] + period.containers {
-        has_dispute_in(dossier, dossier.ledger.doubts.about(affected), room, at)
+        has_dispute_in(record, record.ledger.doubts.about(affected), room, at)
       }
     }
 }
 
-spec fn has_dispute_in(dossier: Dossier, doubts: [Doubt], room: Label, at: Moment) -> Bool {
+spec fn has_dispute_in(record: Record, doubts: [Doubt], room: Label, at: Moment) -> Bool {
   any doubt in doubts {
-    doubt.span.has(at) and has_any_side_in(dossier, doubt.findings, room)
+    doubt.span.has(at) and has_any_side_in(record, doubt.findings, room)
   }
 }
 
-spec fn has_any_side_in(dossier: Dossier, batch: Batch, room: Label) -> Bool {
+spec fn has_any_side_in(record: Record, batch: Batch, room: Label) -> Bool {
   opaque
   any i in batch.start..batch.end {
-    dossier.ledger.doubts.batched.get(i) is some(finding) and has_side_in(dossier, finding, room)
+    record.ledger.doubts.batched.get(i) is some(finding) and has_side_in(record, finding, room)
   }
 }
 
-spec fn has_side_in(dossier: Dossier, finding: Int, room: Label) -> Bool {
-  dossier.ledger.findings.get(finding) is some(found)
+spec fn has_side_in(record: Record, finding: Int, room: Label) -> Bool {
+  record.ledger.findings.get(finding) is some(found)
     and found.problem.is_dispute
-    and any position in found.statements { dossier.statements.get(position)?.room == room }
+    and any position in found.statements { record.statements.get(position)?.room == room }
 }
 
-spec fn is_uncertain(dossier: Dossier, item: Label, periods: [Period], room: Label) -> Bool {
+spec fn is_uncertain(record: Record, item: Label, periods: [Period], room: Label) -> Bool {
   opaque
   any period in periods {
-    any at: Moment { may_be_in(dossier, item, period, room, at) }
+    any at: Moment { may_be_in(record, item, period, room, at) }
   }
 }
 
@@ -77,22 +77,24 @@ spec fn is_listed_rightly(
   items: [Entry],
   uncertain: [Entry],
 ) -> Bool {
-  if timeline_of(dossier.ledger, item, window) returns timeline {
+  if dossier.timeline(item, window) returns timeline {
     lists(items, item) == (held_in(timeline.periods, room).size > 0)
-      and lists(uncertain, item) == is_uncertain(dossier, item, timeline.periods, room)
+      and lists(uncertain, item) == is_uncertain(dossier.standing, item, timeline.periods, room)
   }
 }
 
 pub fn of(dossier: Dossier, room: Label, window: Span) -> Inventory {
-  claim every item, _ in dossier.ledger.histories {
+  claim every item, _ in dossier.standing.ledger.histories {
     is_listed_rightly(dossier, item, room, window, result.items, result.uncertain)
   }
 
-  claim every entry in result.items + result.uncertain { dossier.ledger.histories.has(entry.item) }
+  claim every entry in result.items + result.uncertain {
+    dossier.standing.ledger.histories.has(entry.item)
+  }
 
-  disputes = disputes_about(dossier, room)
+  disputes = disputes_about(dossier.standing, room)
   var items = List<Entry>(), uncertain = List<Entry>(), listed: SpansByItem = Map()
-  known = dossier.ledger.histories.keys().sorted()
+  known = dossier.standing.ledger.histories.keys().sorted()
   for done, item in known {
     invariant every earlier in known[..done] {
       is_listed_rightly(dossier, earlier, room, window, items, uncertain)
@@ -101,9 +103,9 @@ pub fn of(dossier: Dossier, room: Label, window: Span) -> Inventory {
     invariant every entry in items { known[..done].has(entry.item) }
     invariant every entry in uncertain { known[..done].has(entry.item) }
 
-    periods = timeline_of(dossier.ledger, item, window).periods
+    periods = dossier.timeline(item, window).periods
     here = periods.filter(period => period.spot.room == room and period.spot.keeper is :held(_))
-    perhaps = uncertain_periods(dossier, disputes, item, periods, room)
+    perhaps = uncertain_periods(dossier.standing, disputes, item, periods, room)
     add_spans(edit listed, item, here)
     add_spans(edit listed, item, perhaps)
 
@@ -111,12 +113,12 @@ pub fn of(dossier: Dossier, room: Label, window: Span) -> Inventory {
     if not perhaps.is_empty() { uncertain.push(entry_of(item, perhaps)) }
   }
 
-  findings = dossier.ledger.doubts.findings_during(Times(listed))
+  findings = dossier.standing.ledger.doubts.findings_during(Times(listed))
   Inventory {
     room,
     items,
     uncertain,
-    findings: replies.finding_replies(dossier, findings),
+    findings: replies.finding_replies(dossier.standing, findings),
     statements: replies.cited_statements(dossier, findings),
   }
 }
@@ -126,19 +128,19 @@ fn entry_of(item: Label, periods: [Period]) -> Entry {
 }
 
 fn uncertain_periods(
-  dossier: Dossier,
+  record: Record,
   disputes: Times,
   item: Label,
   periods: [Period],
   room: Label,
 ) -> List<Period> {
-  proved require are_disputes_about(dossier, room, disputes)
-  claim (result.size > 0) == is_uncertain(dossier, item, periods, room)
+  proved require are_disputes_about(record, room, disputes)
+  claim (result.size > 0) == is_uncertain(record, item, periods, room)
 
   var found = List<Period>()
   for period in periods {
-    parts = uncertain_parts(dossier, disputes, item, period, room)
-    prove if parts.first() is some(part) { may_be_in(dossier, item, period, room, part.from) }
+    parts = uncertain_parts(record, disputes, item, period, room)
+    prove if parts.first() is some(part) { may_be_in(record, item, period, room, part.from) }
     found += parts.map(span => Period { ..period, span })
   }
 
@@ -147,15 +149,15 @@ fn uncertain_periods(
 
 // One disputed period may be made of several disputes, and only some of them about this room.
 fn uncertain_parts(
-  dossier: Dossier,
+  record: Record,
   disputes: Times,
   item: Label,
   period: Period,
   room: Label,
 ) -> List<Span> {
-  proved require are_disputes_about(dossier, room, disputes)
+  proved require are_disputes_about(record, room, disputes)
   claim every at: Moment {
-    covers(result, at) == may_be_in(dossier, item, period, room, at)
+    covers(result, at) == may_be_in(record, item, period, room, at)
   }
 
   claim every part in result { part.from < part.until }
@@ -170,41 +172,41 @@ fn uncertain_parts(
   period.span.parts_in(reasons)
 }
 
-spec fn are_disputes_about(dossier: Dossier, room: Label, disputes: Times) -> Bool {
+spec fn are_disputes_about(record: Record, room: Label, disputes: Times) -> Bool {
   opaque
   every item: Label {
     every at: Moment {
-      disputes.has(item, at) == has_dispute_in(dossier, dossier.ledger.doubts.about(item), room, at)
+      disputes.has(item, at) == has_dispute_in(record, record.ledger.doubts.about(item), room, at)
     }
   }
 }
 
 // When each item is in a dispute that has a side in the room.
-fn disputes_about(dossier: Dossier, room: Label) -> Times {
-  claim are_disputes_about(dossier, room, result)
+fn disputes_about(record: Record, room: Label) -> Times {
+  claim are_disputes_about(record, room, result)
 
   var indexes = List<Size>()
-  for i, finding in dossier.ledger.doubts.batched {
+  for i, finding in record.ledger.doubts.batched {
     invariant indexes.is_sorted() and every index in indexes { index < i }
     invariant every index in 0..i {
-      indexes.has(index) == has_side_in(dossier, dossier.ledger.doubts.batched[index], room)
+      indexes.has(index) == has_side_in(record, record.ledger.doubts.batched[index], room)
     }
 
-    if is_dispute_about(dossier, finding, room) { indexes.push(i) }
+    if is_dispute_about(record, finding, room) { indexes.push(i) }
   }
 
   prove every batch: Batch {
     (any index in indexes { batch.start <= index < batch.end })
-      == has_any_side_in(dossier, batch, room)
+      == has_any_side_in(record, batch, room)
   }
 
-  dossier.ledger.doubts.times(doubt => doubt.findings.has_any(indexes))
+  record.ledger.doubts.times(doubt => doubt.findings.has_any(indexes))
 }
 
-fn is_dispute_about(dossier: Dossier, finding: Size, room: Label) -> Bool {
-  claim result == has_side_in(dossier, finding, room)
+fn is_dispute_about(record: Record, finding: Size, room: Label) -> Bool {
+  claim result == has_side_in(record, finding, room)
 
-  found = dossier.ledger.findings[finding]
+  found = record.ledger.findings[finding]
   found.problem.is_dispute
-    and found.statements.any(position => dossier.statements[position].room == room)
+    and found.statements.any(position => record.statements[position].room == room)
 }

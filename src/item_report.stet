@@ -1,10 +1,9 @@
 // One item's timeline, with the statements that it rests on.
 import json { Json }
 import ./custody/lasting { gap_stays_open, is_open, leaves_a_gap, was_handed_over }
-import ./custody/ledger { Ledger }
 import ./custody/span { end_of_time, Span }
 import ./custody/statement { Statement }
-import ./custody/timeline { is_doubted, is_true_at, Period, time_at_court, timeline_of }
+import ./custody/timeline { confirms, is_true_of_both, is_upheld, Period, time_at_court }
 import ./dossier { Dossier }
 import ./label { Label }
 import ./replies { FindingReply, PeriodReply, StatementReply }
@@ -19,25 +18,27 @@ pub data ItemReport {
 
 pub ItemReport is Json
 
-spec fn is_held_beyond_doubt(ledger: Ledger, item: Label, period: Period) -> Bool {
-  period.spot.keeper is :held(_) and every at: Moment {
+spec fn is_held_beyond_doubt(dossier: Dossier, item: Label, period: Period) -> Bool {
+  every at: Moment {
     if period.span.has(at) {
-      not is_doubted(ledger, item, period.containers, at, only_disputes: false)
+      confirms(dossier.standing.ledger, item, period, at)
+        and is_upheld(dossier.original.ledger, item, period, at)
     }
   }
 }
 
 pub fn of(dossier: Dossier, item: Label, window: Span) -> ItemReport {
-  spec ledger = dossier.ledger
+  spec ledger = dossier.standing.ledger
+  spec statements = dossier.standing.statements
   spec covered = time_at_court(ledger, item, window)
 
   // Custody is unbroken just if someone held the item at every moment, with no doubt about it or
-  // about any container that it was in.
-  claim if timeline_of(ledger, item, window) returns timeline {
+  // about any container that it was in, and both records agree on that, and on who and where.
+  claim if dossier.timeline(item, window) returns timeline {
     replies.shows_periods(result.periods, timeline.periods)
       and result.unbroken
         == (covered.from < covered.until
-          and every period in timeline.periods { is_held_beyond_doubt(ledger, item, period) })
+          and every period in timeline.periods { is_held_beyond_doubt(dossier, item, period) })
   }
 
   // A finding that's open at any moment of the window breaks custody, and all of its sides show.
@@ -45,23 +46,24 @@ pub fn of(dossier: Dossier, item: Label, window: Span) -> ItemReport {
     every at: Moment {
       if finding.item == item
           and covered.has(at)
-          and is_open(dossier.statements, ledger.partners, finding, at) {
-        not result.unbroken and replies.shows_all_sides(result.statements, dossier, finding)
+          and is_open(statements, ledger.partners, finding, at) {
+        not result.unbroken
+          and replies.shows_all_sides(result.statements, dossier.standing, finding)
       }
     }
   }
 
   // One person's word is never enough. After a release or a receipt that nobody confirms, or an
   // opening that finds the item missing, custody can only be unbroken from a later handover on.
-  claim every position, said in dossier.statements {
+  claim every position, said in statements {
     if result.unbroken
         and leaves_a_gap(said, ledger.partners[position], item)
         and said.at < window.until <= end_of_time {
-      was_handed_over(dossier.statements, ledger.partners, item, after: said.at, by: covered.from)
+      was_handed_over(statements, ledger.partners, item, after: said.at, by: covered.from)
     }
   } by {
     gap_stays_open(
-      dossier.statements,
+      statements,
       ledger.partners,
       ledger.findings,
       position,
@@ -70,19 +72,19 @@ pub fn of(dossier: Dossier, item: Label, window: Span) -> ItemReport {
     )
   }
 
-  timeline = timeline_of(dossier.ledger, item, window)
-  findings = timeline.findings(dossier.ledger, item)
+  timeline = dossier.timeline(item, window)
+  findings = timeline.findings(dossier.standing.ledger, item)
   prove every period in timeline.periods {
-    (period.status is :confirmed) == is_held_beyond_doubt(ledger, item, period)
+    (period.status is :confirmed) == is_held_beyond_doubt(dossier, item, period)
   } by {
-    prove is_true_at(ledger, item, period, period.span.from)
+    prove is_true_of_both(ledger, dossier.original.ledger, item, period, period.span.from)
   }
 
   prove every i, finding in ledger.findings {
     every at: Moment {
       if finding.item == item
           and covered.has(at)
-          and is_open(dossier.statements, ledger.partners, finding, at) {
+          and is_open(statements, ledger.partners, finding, at) {
         findings.has(i) and not timeline.is_unbroken()
       }
     }
@@ -90,9 +92,9 @@ pub fn of(dossier: Dossier, item: Label, window: Span) -> ItemReport {
 
   // The item may come out of a container just as the window begins.
   second_before = Span { from: window.from - 1s, until: window.from }
-  nearby = timeline_of(dossier.ledger, item, second_before).periods + timeline.periods
+  nearby = dossier.timeline(item, second_before).periods + timeline.periods
   var relevant = List<Size>()
-  for position, said in dossier.statements {
+  for position, said in dossier.standing.statements {
     if window.has(said.at) and concerns(said, item, nearby) { relevant.push(position) }
   }
 
@@ -100,7 +102,7 @@ pub fn of(dossier: Dossier, item: Label, window: Span) -> ItemReport {
     item,
     unbroken: timeline.is_unbroken(),
     periods: timeline.periods.map(period => replies.period_reply(period)),
-    findings: replies.finding_replies(dossier, findings),
+    findings: replies.finding_replies(dossier.standing, findings),
     statements: replies.cited_statements(dossier, findings, relevant),
   }
 }

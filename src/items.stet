@@ -4,7 +4,7 @@ import json { Json }
 import server/http { Created, Reply, Request, Response, SignedIn }
 import server/verbs { Verbs }
 import ./access
-import ./correction { Entry }
+import ./correction { Entry, in_order_of_posting }
 import ./custody/handovers
 import ./custody/statement { Statement }
 import ./label { Label }
@@ -50,7 +50,9 @@ fn show(caller: SignedIn<Text>, request: Request, id: Label) -> ItemReply {
 
 fn item_reply(state: State, id: Label) -> ItemReply {
   item = error.found(state.items.get(id))
-  entries = state.linked_to(id, :containers).entries
+  linked = state.linked_to(id, :containers)
+  superseded = linked.superseded.map(key => state.known_entry(key))
+  entries = in_order_of_posting((take linked.entries) + superseded)
   confirmations = confirmations_among(entries)
   var listed = List<StatementReply>()
   for entry in entries {

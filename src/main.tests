@@ -896,3 +896,185 @@ test "whatever fails, an approval strikes and replaces together, or does neither
     expect decide(retrying, asked).status() == 200
   })
 }
+
+// Asks for a correction, has it approved, and returns it.
+fn Court.strike(self, author: TestClient, id: Str, replacement: Str = "") -> Reply {
+  approved = decide(@clerk, correct(author, id, replacement))
+  expect approved.status() == 200
+  approved
+}
+
+fn Court.timeline(self, item: Str) -> Reply {
+  @clerk.get("/items/{item}/timeline?until={yesterday("12:00")}")
+}
+
+fn Court.audit(self) -> Reply { @auditor.get("/audit?until={yesterday("12:00")}") }
+
+fn Court.inventory(self, room: Str) -> Reply {
+  @clerk.get("/rooms/{room}/inventory?at={yesterday("11:00")}")
+}
+
+// Each period's start and status, and then any holder, room and containers.
+fn periods_in(timeline: Reply) -> List<Text> {
+  List.filled_by(timeline.int_at("periods.size"), i => {
+    var fields: List<Text> = ["status"]
+    if timeline.text_at("periods.{i}.status") != "unaccounted" { fields += ["holder", "room"] }
+    for n in 0..timeline.int_at("periods.{i}.containers.size") { fields.push("containers.{n}") }
+    words = fields.map(field => timeline.text_at("periods.{i}.{field}"))
+    "{timeline.text_at("periods.{i}.from")[11..16]} {words.join(" ")}"
+  })
+}
+
+// The totals that aren't 0.
+fn totals_in(audit: Reply) -> Text {
+  ["confirmed", "unconfirmed", "disputed", "unaccounted", "corrected"]
+    .filter(status => audit.int_at("seconds.{status}") != 0)
+    .map(status => "{audit.int_at("seconds.{status}")} {status}")
+    .join(", ")
+}
+
+fn problems_in(audit: Reply) -> List<Text> {
+  ["unmatched_handovers", "seal_mismatches", "conflicts"].flat_map(list => {
+    List.filled_by(audit.int_at("{list}.size"), i => audit.text_at("{list}.{i}.problem"))
+  })
+}
+
+test "a mistyped seal number is corrected, and its time isn't unbroken" with scenarios {
+  with_server(() => {
+    court = court_with_a_box(`["knife"]`)
+    slip = say(court.bo, "10:00 sight box vault", `"seal":"S11"`).text_at("id")
+    asked = correct(court.bo, slip, worded("10:00 sight box vault", `"seal":"S1"`))
+    expect periods_in(court.timeline("knife"))[1] == "09:00 disputed ann vault box"
+    expect problems_in(court.audit()) == ["seal_mismatch"]
+    expect totals_in(court.audit()) == "18000 confirmed, 10800 disputed"
+
+    expect decide(court.clerk, asked).status() == 200
+    (knife, audit) = (court.timeline("knife"), court.audit())
+    expect periods_in(knife) == ["08:00 confirmed ann vault", "09:00 corrected ann vault box"]
+    expect knife.json_at("unbroken") == "false" and knife.json_at("findings") == "[]"
+    expect knife.int_at("statements.size") == 3 and knife.text_at("statements.2.replaces") == slip
+    expect court.timeline("ring").json_at("unbroken") == "true"
+    expect problems_in(audit).is_empty() and items_in(audit, "exhibits") == ["knife"]
+    expect totals_in(audit) == "18000 confirmed, 10800 corrected"
+
+    box = court.ann.get("/items/box")
+    expect box.int_at("statements.size") == 4
+    expect box.body.count("struck_by") == 1 and box.body.count("replaces") == 1
+  })
+}
+
+test "a release of the wrong item is corrected for both items" with scenarios {
+  with_server(() => {
+    court = court_with_three_items()
+    slip = say(court.ann, "09:00 release ring vault", `"to":"bo"`).text_at("id")
+    _ = say(court.bo, "09:20 receive knife lab", `"from":"ann"`)
+    expect problems_in(court.audit()) == ["unmatched_release", "unmatched_receipt"]
+    expect totals_in(court.audit()) == "8400 confirmed, 9600 unconfirmed, 10800 unaccounted"
+
+    _ = court.strike(court.ann, slip, worded("09:00 release knife vault", `"to":"bo"`))
+    (knife, ring) = (court.timeline("knife"), court.timeline("ring"))
+    expect periods_in(knife)
+      == ["08:00 confirmed ann vault", "09:00 unaccounted", "09:20 corrected bo lab"]
+    expect knife.text_at("statements.1.confirmed_by") == knife.text_at("statements.2.id")
+    expect periods_in(ring) == ["08:00 confirmed ann vault", "09:00 corrected ann vault"]
+
+    vault = court.inventory("vault")
+    expect items_in(vault) == ["box", "ring"] and items_in(vault, "uncertain").is_empty()
+    expect vault.text_at("items.1.periods.0.status") == "corrected"
+    expect problems_in(court.audit()).is_empty()
+    expect totals_in(court.audit()) == "7200 confirmed, 1200 unaccounted, 20400 corrected"
+  })
+}
+
+test "a withdrawn receipt confirms nothing, and posting it again doesn't hide that" with scenarios {
+  with_server(() => {
+    court = court_with_three_items()
+    _ = say(court.ann, "09:00 release knife vault", `"to":"bo"`)
+    receipt = say(court.bo, "09:00 receive knife vault", `"from":"ann"`)
+    _ = court.strike(court.bo, receipt.text_at("id"))
+    expect periods_in(court.timeline("knife"))[1..] == ["09:00 unaccounted"]
+    expect problems_in(court.audit()) == ["unmatched_release"]
+    knife = court.ann.get("/items/knife")
+    expect knife.int_at("statements.size") == 3 and not knife.contains("confirmed_by")
+
+    again = say(court.bo, "09:00 receive knife vault", `"from":"ann"`).text_at("id")
+    expect court.ann.get("/items/knife").text_at("statements.1.confirmed_by") == again
+    expect problems_in(court.audit()).is_empty()
+    expect periods_in(court.timeline("knife"))[1..] == ["09:00 corrected bo vault"]
+  })
+}
+
+test "a replacement takes its statement's place in the order of posting" with scenarios {
+  with_server(() => {
+    court = court_with_a_box(`["knife"]`)
+    _ = say(court.ann, "09:00 release box vault", `"to":"bo"`)
+    _ = say(court.bo, "09:00 receive box vault", `"from":"ann"`)
+    _ = say(court.bo, "10:00 sight box lab")
+    sealing = court.ann.get("/items/box").text_at("statements.1.id")
+    fuller = worded("09:00 seal box vault", `"seal":"S1","contents":["knife","ring"]`)
+    _ = court.strike(court.ann, sealing, fuller)
+
+    expect problems_in(court.audit()).is_empty()
+    expect court.timeline("knife").json_at("unbroken") == "true"
+    expect periods_in(court.timeline("ring"))
+      == ["08:00 confirmed ann vault", "09:00 corrected bo vault box", "10:00 corrected bo lab box"]
+    expect items_in(court.inventory("lab")) == ["box", "knife", "ring"]
+    expect items_in(court.inventory("vault")).is_empty()
+  })
+}
+
+test "withdrawing one of two objections leaves the dispute" with scenarios {
+  with_server(() => {
+    court = court_with_a_box(`["knife"]`)
+    sealing = court.ann.get("/items/box").json_at("statements.1.id")
+    slip = say(court.bo, "10:00 sight box vault", `"seal":"S7"`).text_at("id")
+    other = say(appointed("di", "custodian"), "11:00 sight box vault", `"seal":"broken"`)
+    _ = court.strike(court.bo, slip)
+
+    audit = court.audit()
+    expect periods_in(court.timeline("knife"))[1..] == ["09:00 disputed ann vault box"]
+    expect problems_in(audit) == ["seal_mismatch"]
+    expect audit.json_at("seal_mismatches.0.statements") == "[{sealing},{other.json_at("id")}]"
+    expect totals_in(audit) == "18000 confirmed, 10800 disputed"
+  })
+}
+
+test "a replacement that has become a repeat is rejected, and its statement withdrawn"
+    with scenarios {
+  with_server(() => {
+    court = court_with_three_items()
+    slip = say(court.bo, "10:00 sight knife lab").text_at("id")
+    asked = correct(court.bo, slip, worded("10:00 sight knife vault"))
+    expect say(court.bo, "10:00 sight knife vault").status() == 201
+    expect decide(court.clerk, asked).status() == 409
+    expect periods_in(court.timeline("knife")) == ["08:00 disputed ann vault"]
+
+    expect decide(court.clerk, asked, "reject").status() == 200
+    expect correct(court.bo, asked.text_at("replacement.id")).status() == 404
+    _ = court.strike(court.bo, slip)
+    expect periods_in(court.timeline("knife")) == ["08:00 corrected ann vault"]
+  })
+}
+
+test "custody is unbroken again once a second correction undoes the first" with scenarios {
+  with_server(() => {
+    (court, sighting) = (court_with_a_box(`["knife"]`), "10:00 sight box vault")
+    right = say(court.bo, sighting, `"seal":"S1"`).text_at("id")
+    first = court.strike(court.bo, right, worded(sighting, `"seal":"S7"`))
+    wrong = first.text_at("replacement.id")
+    expect periods_in(court.timeline("knife"))[1..] == ["09:00 disputed ann vault box"]
+    expect court.audit().text_at("seal_mismatches.0.statements.1") == wrong
+    expect court.audit().text_at("statements.1.replaces") == right
+
+    second = court.strike(court.bo, wrong, worded(sighting, `"seal":"S1"`))
+    expect second.json_at("statement") == first.json_at("replacement")
+    for _ in 0..2 {
+      (knife, box) = (court.timeline("knife"), court.ann.get("/items/box"))
+      expect knife.json_at("unbroken") == "true"
+      expect box.body.count(`"sight"`) == 3 and box.body.count("struck_by") == 2
+      expect box.text_at("statements.3.struck_by") == second.text_at("id")
+      kill()
+      start([])
+    }
+  })
+}

@@ -5,7 +5,7 @@ import ./correction { Entry, FullCorrection, Stage }
 import ./custody/statement { SealFound, Statement }
 import ./custody/ledger { Finding, Problem }
 import ./custody/timeline { Period, Status }
-import ./dossier { Dossier }
+import ./dossier { Dossier, Record }
 import ./label { Label }
 
 // This has the fields that the statement was posted with.
@@ -106,19 +106,19 @@ pub fn entry_reply(entry: Entry) -> StatementReply {
 // A finding gives only ids, since a thousand findings may cite one long list of contents.
 pub data FindingReply { problem: Problem, statements: List<Text> }
 
-pub fn finding_replies(dossier: Dossier, findings: Set<Size>) -> List<FindingReply> {
+pub fn finding_replies(record: Record, findings: Set<Size>) -> List<FindingReply> {
   findings.keys().sorted().map(i => {
-    finding = dossier.ledger.findings[i]
+    finding = record.ledger.findings[i]
     FindingReply {
       problem: finding.problem,
-      statements: finding.statements.map(position => dossier.ids[position]),
+      statements: finding.statements.map(position => record.ids[position]),
     }
   })
 }
 
-pub spec fn shows_all_sides(shown: [StatementReply], dossier: Dossier, finding: Finding) -> Bool {
+pub spec fn shows_all_sides(shown: [StatementReply], record: Record, finding: Finding) -> Bool {
   every position in finding.statements {
-    any reply in shown { dossier.ids.get(position) == reply.id }
+    any reply in shown { record.ids.get(position) == reply.id }
   }
 }
 
@@ -129,27 +129,30 @@ pub fn cited_statements(
   others: [Size] = [],
 ) -> List<StatementReply> {
   claim every i in findings {
-    dossier.ledger.findings.get(i) is some(finding) and shows_all_sides(result, dossier, finding)
+    dossier.standing.ledger.findings.get(i) is some(finding)
+      and shows_all_sides(result, dossier.standing, finding)
   }
 
+  record = dossier.standing
   var positions = Set.of(others)
   for i in findings {
     invariant every done in findings {
       _rest.has(done)
-        or (dossier.ledger.findings.get(done) is some(finding)
+        or (record.ledger.findings.get(done) is some(finding)
           and every position in finding.statements { positions.has(position) })
     }
 
-    positions.extend(dossier.ledger.findings[i].statements)
+    positions.extend(record.ledger.findings[i].statements)
   }
 
-  in_order = positions.keys().sorted_by(position => (dossier.statements[position].at, position))
+  in_order = positions.keys().sorted_by(position => (record.statements[position].at, position))
   shown = in_order.map(position => {
-    partner = dossier.ledger.partners[position].map(other => dossier.ids[other])
-    statement_reply(dossier.ids[position], dossier.statements[position], partner)
+    partner = record.ledger.partners[position].map(other => record.ids[other])
+    reply = statement_reply(record.ids[position], record.statements[position], partner)
+    StatementReply { ..reply, replaces: dossier.replaces.get(record.ids[position]) }
   })
 
-  prove every i, position in in_order { dossier.ids.get(position) == shown[i].id }
+  prove every i, position in in_order { record.ids.get(position) == shown[i].id }
   shown
 }
 

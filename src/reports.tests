@@ -72,7 +72,7 @@ test "an inventory is made of the inventories of its parts" (seed: u64, room: co
       whole = inventory.of(court, room.name, cut.whole)
       first = inventory.of(court, room.name, cut.first)
       second = inventory.of(court, room.name, cut.second)
-      for item in court.ledger.histories.keys() {
+      for item in court.standing.ledger.histories.keys() {
         expect listed(whole.items, item)
           == joined(listed(first.items, item), listed(second.items, item))
         expect listed(whole.uncertain, item)
@@ -157,7 +157,7 @@ test "an inventory lists just what the timelines put in its room" (seed: u64, ro
       second = Span { from: cut.second.from, until: cut.second.from + 1s }
       stock = inventory.of(court, room.name, second)
       var findings = List<FindingReply>()
-      for item in court.ledger.histories.keys() {
+      for item in court.standing.ledger.histories.keys() {
         report = item_report.of(court, item, second)
         [period] = report.periods else panic("a second is one period")
         is_here = period.room == room.name
@@ -208,13 +208,15 @@ test "an audit has every finding, and just the exhibits whose custody is broken"
     expect report.exhibits.sum(exhibit => exhibit.seconds.unaccounted) == report.seconds.unaccounted
 
     findings = report.unmatched_handovers + report.seal_mismatches + report.conflicts
-    expect findings.size == court.ledger.findings.size
+    expect findings.size == court.standing.ledger.findings.size
       and has_all_sides(report.statements, findings)
     expect (report.seal_mismatches + report.conflicts).all(finding => finding.statements.size >= 2)
     for i, one in said {
-      is_unmatched = one.act is :release(_) | :receive(_) and court.ledger.partners[i] is none
-      expect report.unmatched_handovers.any(finding => finding.statements == [court.ids[i]])
-        == is_unmatched
+      is_unmatched =
+        one.act is :release(_) | :receive(_) and court.standing.ledger.partners[i] is none
+      expect report.unmatched_handovers.any(
+        finding => finding.statements == [court.standing.ids[i]]
+      ) == is_unmatched
     }
   }
 }

@@ -41,9 +41,8 @@ pub CorrectionIndexes is store.Indexes<Text, Correction> {
   fn add_keys(edit self, _id: Text, asked: Correction) {
     if asked.stage() is not :rejected { @statement.add_unique(asked.statement) }
     if asked.stage() is :approved and asked.replacement is some(replacement) {
-      said = replacement.said
       @replacement.add_unique(replacement.id)
-      for item in [said.item] + said.listed() { @item.add((item, said.at)) }
+      for item in replacement.said.items() { @item.add((item, replacement.said.at)) }
     }
   }
 }
@@ -64,38 +63,47 @@ pub const database = saved_state.Database<State>.new()
 
 pub type Links = containers | containers_and_contents
 
-// Some items, and the statements that name any of them, in the order of their places.
-pub data Linked { items: Set<Label>, entries: List<Entry> }
+// Some items, and the statements that name any of them.
+pub data Linked {
+  items: Set<Label>,
+  entries: List<Entry> = [],    // those in either record
+  superseded: List<Text> = [],  // the ids of replacements that were struck in turn
+}
 
 // An item, and any that a chain of sealings in either record links it to. An opening links what it
 // finds missing, as a sealing does its contents.
 pub fn State.linked_to(self, item: Label, links: Links) -> Linked {
-  var items = Set.of([item]), unread: List<Label> = [item]
-  var ids = Set<Text>(), entries = List<Entry>()
+  var linked = Linked { items: Set.of([item]) }, unread: List<Label> = [item], ids = Set<Text>()
   while unread.pop() is some(next) {
     for id in @ids_naming(next) {
       if ids.has(id) { continue }
       ids.add(id)
-      entry = @entry(id) else panic("the id came from an index")
-      contents = if links is :containers_and_contents { entry.said.listed() } else { [] }
-      for other in [entry.said.item] + contents {
-        if items.has(other) or not entry.is_in_a_record() { continue }
-        unread.push(other)
-        items.add(other)
+      if @struck_by(id) is not none and not @statements.has(id) {
+        linked.superseded.push(id)
+        continue
       }
 
-      entries.push(entry)
+      entry = @known_entry(id)
+      contents = if links is :containers_and_contents { entry.said.listed() } else { [] }
+      for other in [entry.said.item] + contents {
+        if not linked.items.has(other) { unread.push(other) }
+        linked.items.add(other)
+      }
+
+      linked.entries.push(entry)
     }
   }
 
-  entries.sort_by(entry => (entry.place(), entry.id[..]))
-  Linked { items, entries }
+  linked
 }
 
 fn State.ids_naming(self, item: Label) -> List<Text> {
-  approved = @corrections.all_by(it => it.item).under(item).values()
-  @statements.all_by(it => it.item).under(item).keys()
-    + approved.filter_map(it => it.replacement?.id)
+  var ids = @statements.all_by(it => it.item).under(item).keys()
+  for row in @corrections.all_by(it => it.item).under(item) {
+    if row.value().replacement is some(new) { ids.push(new.id) }
+  }
+
+  ids
 }
 
 // Whether a standing statement of this second names the item, and passes the test.
@@ -114,9 +122,13 @@ pub fn State.entry(self, id: Str) -> Entry? {
   struck_by = @struck_by(id)
   if @statements.get(id) is some(said) { return Entry { id, said, origin: none, struck_by } }
 
-  (source, approved) = try @corrections.find(it => it.replacement, id)
-  origin = Origin { correction: source, replaces: approved.statement, place: approved.place }
+  (_, approved) = try @corrections.find(it => it.replacement, id)
+  origin = Origin { replaces: approved.statement, place: approved.place }
   Entry { id, said: try approved.replacement?.said, origin, struck_by }
+}
+
+pub fn State.known_entry(self, id: Str) -> Entry {
+  @entry(id) else panic("the id came from the store")
 }
 
 fn State.struck_by(self, statement: Str) -> Text? {
@@ -126,8 +138,7 @@ fn State.struck_by(self, statement: Str) -> Text? {
 
 pub fn State.full_correction(self, id: Str) -> FullCorrection {
   asked = @corrections.get(id) else panic("the id came from the table")
-  entry = @entry(asked.statement) else panic("a correction is about a known statement")
-  FullCorrection { id, correction: asked, statement: entry }
+  FullCorrection { id, correction: asked, statement: @known_entry(asked.statement) }
 }
 
 fn State.had_items(self, said: Statement) -> Bool {

@@ -55,4 +55,6 @@ pub fn Statement.listed(self) -> [Label] {
   if @act is :open { @missing } else { @contents() }
 }
 
+pub fn Statement.items(self) -> List<Label> { [@item] + @listed() }
+
 pub fn Statement.names(self, item: Label) -> Bool { @item == item or @listed().has(item) }
