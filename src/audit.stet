@@ -7,7 +7,7 @@ import ./custody/times { SpansByItem, Times }
 import ./custody/totals { each_second_has_one_status, seconds_with, Totals }
 import ./dossier { Dossier }
 import ./label { Label }
-import ./replies { FindingReply, StatementReply }
+import ./replies { correction_reply, CorrectionReply, FindingReply, StatementReply }
 
 // `seconds` is for all exhibits. Containers aren't counted, or one lost knife would count again for
 // its bag and its box. `exhibits` has those whose custody wasn't unbroken.
@@ -18,6 +18,7 @@ pub data Audit {
   seal_mismatches: List<FindingReply> = [],
   conflicts: List<FindingReply> = [],
   statements: List<StatementReply> = [],
+  corrections: List<CorrectionReply> = [],
 }
 
 pub Audit is Json
@@ -88,5 +89,8 @@ pub fn of(dossier: Dossier, window: Span, is_exhibit: fn(Label) -> Bool) -> Audi
   }
 
   audit.statements = replies.cited_statements(dossier, findings)
+  audit.corrections = dossier
+    .corrections_for(item => dossier.standing.ledger.histories[item].moves[0].at < window.until)
+    .map(correction_reply)
   audit
 }

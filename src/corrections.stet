@@ -98,12 +98,6 @@ fn list(caller: SignedIn<Text>, request: Request, filter: Filter) -> CorrectionL
   refuse_unknown_parameters(request, ["state"], error.bad_request("isn't state"))
   database.read(request, state => {
     access.permit(state, caller.id, :look_up)
-    var corrections = List<CorrectionReply>()
-    for row in state.corrections.all() {
-      if filter.state is some(wanted) and row.value().stage() != wanted { continue }
-      corrections.push(correction_reply(state.full_correction(row.key())))
-    }
-
-    CorrectionList { corrections }
+    CorrectionList { corrections: state.corrections_at(filter.state).map(correction_reply) }
   })
 }

@@ -1,5 +1,5 @@
 // The two records that a report is made from, and the ledgers that they add up to.
-import ./correction { Entry, in_order_of_posting }
+import ./correction { Entry, FullCorrection, in_order_of_posting }
 import ./custody/ledger { Ledger }
 import ./custody/replay
 import ./custody/span { Span }
@@ -22,46 +22,59 @@ pub type Dossier {
   pub readonly standing: Record,
   pub readonly original: Record,
   pub readonly replaces: Map<Text, Text>,  // what each standing replacement took the place of
+  corrections: List<FullCorrection>,       // the approved ones, oldest first
+  groups: Map<Label, Label>,               // items that are linked all map to the same one
 }
 
 pub fn Dossier.timeline(self, item: Str, window: Span) -> Timeline {
   compared_timeline(@standing.ledger, @original.ledger, item, window)
 }
 
+// The corrections that bear on a report: each that names one of its items, or one linked to that.
+pub fn Dossier.corrections_for(self, is_reported: fn(Label) -> Bool) -> List<FullCorrection> {
+  var reported = Set<Label>()
+  for item, group in @groups {
+    if not reported.has(group) and is_reported(item) { reported.add(group) }
+  }
+
+  @corrections.filter(approved => {
+    approved.items().any(item => @groups.get(item) is some(group) and reported.has(group))
+  })
+}
+
 pub fn of_court(state: State) -> Dossier {
-  var entries = List<Entry>()
-  for linked in take linked_to_corrections(state) { entries.append(take linked.entries) }
+  corrections = state.corrections_at(:approved)
+  var groups = Map<Label, Label>(), entries = List<Entry>()
+  for approved in corrections {
+    for item in approved.items() {
+      if groups.has(item) { continue }
+      linked = state.linked_to(item, :containers_and_contents)
+      for other in linked.items { groups[other] = item }
+      entries.append(take linked.entries)
+    }
+  }
+
   Dossier {
     standing: standing_record(state, entries),
     replaces: replaced_ids(entries),
     original: record_of(entries, entry => entry.is_original()),
+    corrections,
+    groups,
   }
 }
 
 // One item, and all that sealings and openings link it to. Nothing else can affect its timeline.
 pub fn of_item(state: State, item: Label) -> Dossier {
-  Linked { entries, .. } = take state.linked_to(item, :containers_and_contents)
-  is_corrected = entries.any(entry => entry.is_original() != entry.is_standing())
+  linked = state.linked_to(item, :containers_and_contents)
+  corrections = state.corrections_of(linked)
+  Linked { items, entries, .. } = take linked
   Dossier {
     replaces: replaced_ids(entries),
-    original: record_of(if is_corrected { entries } else { [] }, entry => entry.is_original()),
-    standing: record_of(entries, entry => entry.is_standing()),
+    original: record_of(if corrections.is_empty() { [] } else { entries }, it => it.is_original()),
+    standing: record_of(entries, it => it.is_standing()),
+    corrections,
+    groups: Map.of(items.keys(), other => (other, item)),
   }
-}
-
-fn linked_to_corrections(state: State) -> List<Linked> {
-  var found = List<Linked>(), seen = Set<Label>()
-  for row in state.corrections.all() {
-    if row.value().stage() is not :approved { continue }
-    for item in state.full_correction(row.key()).items() {
-      if seen.has(item) { continue }
-      linked = state.linked_to(item, :containers_and_contents)
-      seen.add_all(linked.items)
-      found.push(linked)
-    }
-  }
-
-  found
 }
 
 // `corrected` includes every statement that's in only one of the court's two records.

@@ -1,11 +1,12 @@
 // What was in a room, including all that was inside containers there.
 import json { Json }
+import ./correction { FullCorrection }
 import ./custody/span { covers, Span }
-import ./custody/timeline { add_spans, Period }
+import ./custody/timeline { add_spans, Period, timeline_of }
 import ./custody/times { SpansByItem, Times }
 import ./dossier { Dossier, Record }
 import ./label { Label }
-import ./replies { FindingReply, PeriodReply, StatementReply }
+import ./replies { correction_reply, CorrectionReply, FindingReply, PeriodReply, StatementReply }
 import ./custody/ledger { Batch, Doubt }
 
 // `items` are those that someone held in the room. The `uncertain` ones may have been there: they
@@ -16,6 +17,7 @@ pub data Inventory {
   uncertain: List<Entry>,
   findings: List<FindingReply>,
   statements: List<StatementReply>,
+  corrections: List<CorrectionReply>,
 }
 
 pub Inventory is Json
@@ -114,13 +116,32 @@ pub fn of(dossier: Dossier, room: Label, window: Span) -> Inventory {
   }
 
   findings = dossier.standing.ledger.doubts.findings_during(Times(listed))
+  corrections = corrections_for(dossier, room, window, listed)
   Inventory {
     room,
     items,
     uncertain,
     findings: replies.finding_replies(dossier.standing, findings),
     statements: replies.cited_statements(dossier, findings),
+    corrections: corrections.map(correction_reply),
   }
+}
+
+// A correction may have taken an item off the inventory, so the original record's items count too.
+fn corrections_for(
+  dossier: Dossier,
+  room: Label,
+  window: Span,
+  listed: SpansByItem,
+) -> List<FullCorrection> {
+  original = dossier.original
+  disputes = disputes_about(original, room)
+  dossier.corrections_for(item => {
+    if listed.has(item) { return true }
+    periods = timeline_of(original.ledger, item, window).periods
+    periods.any(period => period.spot.room == room)
+      or not uncertain_periods(original, disputes, item, periods, room).is_empty()
+  })
 }
 
 fn entry_of(item: Label, periods: [Period]) -> Entry {

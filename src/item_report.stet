@@ -6,7 +6,7 @@ import ./custody/statement { Statement }
 import ./custody/timeline { confirms, is_true_of_both, is_upheld, Period, time_at_court }
 import ./dossier { Dossier }
 import ./label { Label }
-import ./replies { FindingReply, PeriodReply, StatementReply }
+import ./replies { correction_reply, CorrectionReply, FindingReply, PeriodReply, StatementReply }
 
 pub data ItemReport {
   item: Label,
@@ -14,6 +14,7 @@ pub data ItemReport {
   periods: List<PeriodReply>,
   findings: List<FindingReply>,
   statements: List<StatementReply>,
+  corrections: List<CorrectionReply>,
 }
 
 pub ItemReport is Json
@@ -104,6 +105,9 @@ pub fn of(dossier: Dossier, item: Label, window: Span) -> ItemReport {
     periods: timeline.periods.map(period => replies.period_reply(period)),
     findings: replies.finding_replies(dossier.standing, findings),
     statements: replies.cited_statements(dossier, findings, relevant),
+    corrections: dossier
+      .corrections_for(_ => not timeline.periods.is_empty())
+      .map(correction_reply),
   }
 }
 

@@ -947,9 +947,12 @@ test "a mistyped seal number is corrected, and its time isn't unbroken" with sce
     expect periods_in(court.timeline("knife"))[1] == "09:00 disputed ann vault box"
     expect problems_in(court.audit()) == ["seal_mismatch"]
     expect totals_in(court.audit()) == "18000 confirmed, 10800 disputed"
+    expect corrections_in(court.audit()).is_empty()
 
-    expect decide(court.clerk, asked).status() == 200
+    approved = decide(court.clerk, asked)
     (knife, audit) = (court.timeline("knife"), court.audit())
+    expect approved.status() == 200 and corrections_in(court.timeline("ring")).is_empty()
+    for report in [knife, audit] { expect corrections_in(report) == [approved.body] }
     expect periods_in(knife) == ["08:00 confirmed ann vault", "09:00 corrected ann vault box"]
     expect knife.json_at("unbroken") == "false" and knife.json_at("findings") == "[]"
     expect knife.int_at("statements.size") == 3 and knife.text_at("statements.2.replaces") == slip
@@ -971,8 +974,9 @@ test "a release of the wrong item is corrected for both items" with scenarios {
     expect problems_in(court.audit()) == ["unmatched_release", "unmatched_receipt"]
     expect totals_in(court.audit()) == "8400 confirmed, 9600 unconfirmed, 10800 unaccounted"
 
-    _ = court.strike(court.ann, slip, worded("09:00 release knife vault", `"to":"bo"`))
+    approved = court.strike(court.ann, slip, worded("09:00 release knife vault", `"to":"bo"`))
     (knife, ring) = (court.timeline("knife"), court.timeline("ring"))
+    for report in [knife, ring] { expect corrections_in(report) == [approved.body] }
     expect periods_in(knife)
       == ["08:00 confirmed ann vault", "09:00 unaccounted", "09:20 corrected bo lab"]
     expect knife.text_at("statements.1.confirmed_by") == knife.text_at("statements.2.id")
@@ -1012,7 +1016,7 @@ test "a replacement takes its statement's place in the order of posting" with sc
     _ = say(court.bo, "10:00 sight box lab")
     sealing = court.ann.get("/items/box").text_at("statements.1.id")
     fuller = worded("09:00 seal box vault", `"seal":"S1","contents":["knife","ring"]`)
-    _ = court.strike(court.ann, sealing, fuller)
+    approved = court.strike(court.ann, sealing, fuller)
 
     expect problems_in(court.audit()).is_empty()
     expect court.timeline("knife").json_at("unbroken") == "true"
@@ -1020,6 +1024,15 @@ test "a replacement takes its statement's place in the order of posting" with sc
       == ["08:00 confirmed ann vault", "09:00 corrected bo vault box", "10:00 corrected bo lab box"]
     expect items_in(court.inventory("lab")) == ["box", "knife", "ring"]
     expect items_in(court.inventory("vault")).is_empty()
+    for room in ["lab", "vault"] {
+      expect corrections_in(court.inventory(room)) == [approved.body]
+    }
+
+    // Neither record has anything in these reports.
+    for path in report_paths.map(it => "{it}?date=2027-02-27")
+        + ["/rooms/lab/inventory?at={yesterday("09:30")}"] {
+      expect corrections_in(court.auditor.get(path)).is_empty()
+    }
   })
 }
 
@@ -1071,6 +1084,7 @@ test "custody is unbroken again once a second correction undoes the first" with 
     for _ in 0..2 {
       (knife, box) = (court.timeline("knife"), court.ann.get("/items/box"))
       expect knife.json_at("unbroken") == "true"
+      expect corrections_in(knife) == [first.body, second.body]
       expect box.body.count(`"sight"`) == 3 and box.body.count("struck_by") == 2
       expect box.text_at("statements.3.struck_by") == second.text_at("id")
       kill()

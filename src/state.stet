@@ -2,7 +2,7 @@
 import server/saved_state { Tx }
 import server/store
 import ./access
-import ./correction { Correction, Entry, FullCorrection, Origin }
+import ./correction { Correction, Entry, FullCorrection, Origin, Stage }
 import ./custody/statement { Statement }
 import ./label { Label }
 
@@ -134,6 +134,31 @@ pub fn State.known_entry(self, id: Str) -> Entry {
 fn State.struck_by(self, statement: Str) -> Text? {
   (id, asked) = try @corrections.find(it => it.statement, statement)
   if asked.stage() is :approved { id } else { none }
+}
+
+// The approved corrections that struck or brought in any of the linked statements, oldest first.
+pub fn State.corrections_of(self, linked: Linked) -> List<FullCorrection> {
+  var statements = copy linked.superseded, ids = Set<Text>()
+  for entry in linked.entries {
+    if entry.is_original() != entry.is_standing() { statements.push(entry.id) }
+  }
+
+  for statement in statements {
+    if @struck_by(statement) is some(id) { ids.add(id) }
+    if @corrections.find(it => it.replacement, statement) is some((id, _)) { ids.add(id) }
+  }
+
+  ids.keys().sorted().map(id => @full_correction(id))
+}
+
+// Those at this stage, or else all of them, oldest first.
+pub fn State.corrections_at(self, stage: Stage?) -> List<FullCorrection> {
+  var found = List<FullCorrection>()
+  for row in @corrections.all() {
+    if stage is none or stage == row.value().stage() { found.push(@full_correction(row.key())) }
+  }
+
+  found
 }
 
 pub fn State.full_correction(self, id: Str) -> FullCorrection {
