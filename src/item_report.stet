@@ -106,7 +106,7 @@ pub fn of(dossier: Dossier, item: Label, window: Span) -> ItemReport {
     findings: replies.finding_replies(dossier.standing, findings),
     statements: replies.cited_statements(dossier, findings, relevant),
     corrections: dossier
-      .corrections_for(_ => not timeline.periods.is_empty())
+      .corrections_for(it => it == item and not timeline.periods.is_empty())
       .map(correction_reply),
   }
 }

@@ -6,11 +6,18 @@ import ./custody/stories { at, story }
 import ./custody/totals { Totals }
 import ./inventory { Entry }
 import ./replies { FindingReply, PeriodReply, StatementReply }
+import ./slips { corrected_courts }
 
 fn dossier_of(said: [Statement]) -> dossier.Dossier {
   var stored = state.State {}
   for i, one in said { stored.statements.insert(i.zero_pad(4), one) }
   dossier.of_court(stored)
+}
+
+// This many courts with no corrections, and as many with some.
+fn dossiers(seed: u64, count: Size) -> List<dossier.Dossier> {
+  split_courts(seed, count).map(said => dossier_of(said))
+    + corrected_courts(seed, count).map(model => dossier.of_court(model.state))
 }
 
 // ### A window and its parts
@@ -50,9 +57,9 @@ fn listed(entries: [Entry], item: Label) -> List<PeriodReply> {
 
 test "a timeline is made of the timelines of its parts" (seed: u64, thing: courts.Thing) {
   set_time_limit(5m)
-  for said in split_courts(seed, 4) {
-    (court, item) = (dossier_of(said), name_of(thing))
-    for cut in cuts(said) {
+  item = name_of(thing)
+  for court in dossiers(seed, 4) {
+    for cut in cuts(court.standing.statements) {
       whole = item_report.of(court, item, cut.whole)
       first = item_report.of(court, item, cut.first)
       second = item_report.of(court, item, cut.second)
@@ -66,9 +73,8 @@ test "a timeline is made of the timelines of its parts" (seed: u64, thing: court
 
 test "an inventory is made of the inventories of its parts" (seed: u64, room: courts.Room) {
   set_time_limit(5m)
-  for said in split_courts(seed, 4) {
-    court = dossier_of(said)
-    for cut in cuts(said) {
+  for court in dossiers(seed, 4) {
+    for cut in cuts(court.standing.statements) {
       whole = inventory.of(court, room.name, cut.whole)
       first = inventory.of(court, room.name, cut.first)
       second = inventory.of(court, room.name, cut.second)
@@ -87,9 +93,8 @@ test "an inventory is made of the inventories of its parts" (seed: u64, room: co
 
 test "an audit is made of the audits of its parts" (seed: u64) {
   set_time_limit(5m)
-  for said in split_courts(seed, 4) {
-    court = dossier_of(said)
-    for cut in cuts(said) {
+  for court in dossiers(seed, 4) {
+    for cut in cuts(court.standing.statements) {
       whole = audit.of(court, cut.whole, _ => true)
       first = audit.of(court, cut.first, _ => true)
       second = audit.of(court, cut.second, _ => true)
@@ -151,9 +156,8 @@ test "an item that two others pass between them stays in its holder's inventory,
 
 test "an inventory lists just what the timelines put in its room" (seed: u64, room: courts.Room) {
   set_time_limit(5m)
-  for said in split_courts(seed, 4) {
-    court = dossier_of(said)
-    for cut in cuts(said) {
+  for court in dossiers(seed, 4) {
+    for cut in cuts(court.standing.statements) {
       second = Span { from: cut.second.from, until: cut.second.from + 1s }
       stock = inventory.of(court, room.name, second)
       var findings = List<FindingReply>()
@@ -196,8 +200,7 @@ test "an audit has every finding, and just the exhibits whose custody is broken"
   set_time_limit(5m)
   day = Span { from: at("00:00"), until: at("20:00") }
   exhibits = [0, 1, 2, 3].filter(thing => are_exhibits[thing]).map(thing => name_of(thing))
-  for said in split_courts(seed, 8) {
-    court = dossier_of(said)
+  for court in dossiers(seed, 8) {
     report = audit.of(court, day, item => exhibits.has(item))
     expect report.exhibits.map(exhibit => exhibit.item)
       == exhibits.filter(item => not item_report.of(court, item, day).unbroken)
@@ -211,7 +214,7 @@ test "an audit has every finding, and just the exhibits whose custody is broken"
     expect findings.size == court.standing.ledger.findings.size
       and has_all_sides(report.statements, findings)
     expect (report.seal_mismatches + report.conflicts).all(finding => finding.statements.size >= 2)
-    for i, one in said {
+    for i, one in court.standing.statements {
       is_unmatched =
         one.act is :release(_) | :receive(_) and court.standing.ledger.partners[i] is none
       expect report.unmatched_handovers.any(
