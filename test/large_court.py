@@ -77,6 +77,12 @@ def say(who, second, kind, item, room="vault", more={}):
     call(who, "POST", "/statements", statement(second, kind, item, room, more))
 
 
+def correct(who, struck, replacement=None):
+    body = {"statement": struck["id"], "reason": "r" * 2_000, "replacement": replacement}
+    asked = call(who, "POST", "/corrections", body)
+    return call("clerk", "POST", f"/corrections/{asked['id']}/approve")
+
+
 def set_up():
     def sign_in(path, name):
         login = {"name": name, "password": f"{name} password"}
@@ -112,6 +118,31 @@ def many_exhibits():
     assert audit["unmatched_handovers"] == audit["conflicts"] == []
     assert len(report("/rooms/vault/inventory")["items"]) == 2 * EXHIBITS
     assert len(report("/items/exhibit-1/timeline")["periods"]) == 7
+
+
+def many_corrections():
+    def shorten_the_trip(n):
+        said = call("bo", "GET", f"/items/bag-{n}")["statements"]
+        correct("bo", said[3], statement(n + 10, "receive", f"bag-{n}", "vault", {"from": "ann"}))
+
+    for_each(range(EXHIBITS), shorten_the_trip)
+    audit = report("/audit")
+    mismatches = len(audit["seal_mismatches"])
+    assert audit["seconds"]["unaccounted"] == 0
+    assert audit["seconds"]["corrected"] == 70 * (EXHIBITS - mismatches)
+    assert len(audit["corrections"]) == EXHIBITS
+    assert report("/corrections")["corrections"] == audit["corrections"]
+    assert len(report("/rooms/vault/inventory")["corrections"]) == EXHIBITS
+    assert len(report("/items/exhibit-1/timeline")["corrections"]) == 1
+
+
+def endless_second_thoughts(count=500):
+    take_in("pen", "exhibit")
+    said = call("ann", "POST", "/statements", statement(1, "sight", "pen", "vault", {}))
+    for n in range(count):
+        said = correct("ann", said, statement(n + 2, "sight", "pen", "vault", {}))["replacement"]
+    timeline = report("/items/pen/timeline")
+    assert timeline["unbroken"] and len(timeline["corrections"]) == count
 
 
 def fullest_box():
@@ -169,9 +200,20 @@ def cut_seal():
         "corrected": 0}
 
 
+def corrected_full_box():
+    sealing = report("/items/box")["statements"][1]
+    fewer = {"seal": "S1", "contents": sealing["contents"][1:]}
+    approved = correct("ann", sealing, statement(9 * HOUR, "seal", "box", "vault", fewer))
+    assert report("/rooms/lab/inventory")["corrections"] == []
+    assert report("/rooms/vault/inventory")["corrections"] == [approved]
+    assert report("/items/e0/timeline")["periods"][1]["status"] == "corrected"
+    assert report("/audit?date=2020-01-01")["seconds"]["corrected"] == 15 * HOUR
+
+
 server = start()
 try:
-    for step in [set_up, many_exhibits, fullest_box, deep_nest, long_quarrel, endless_resealing]:
+    for step in [set_up, many_exhibits, many_corrections, endless_second_thoughts, fullest_box,
+                 deep_nest, long_quarrel, endless_resealing]:
         step()
 
     before = report("/audit?until=2021-01-01T00:00:00Z")
@@ -184,11 +226,12 @@ try:
     server.terminate()
     assert server.wait(30) == 0
 
-    # This one needs an empty court.
+    # These need an empty court.
     pool = ThreadPoolExecutor(32)
     connections.own.close()
     server = start("other-data")
     set_up()
     cut_seal()
+    corrected_full_box()
 finally:
     server.kill()
