@@ -166,7 +166,7 @@ pub fn State.full_correction(self, id: Str) -> FullCorrection {
   FullCorrection { id, correction: asked, statement: @known_entry(asked.statement) }
 }
 
-fn State.had_items(self, said: Statement) -> Bool {
+pub fn State.had_items(self, said: Statement) -> Bool {
   @had_item(said.item, said.at) and said.listed().all(other => @had_item(other, said.at))
 }
 

@@ -100,6 +100,8 @@ pub fn stated(
 }
 
 fn check_statement(state: State, said: Statement) {
+  claim if succeeds { state.had_items(said) }
+
   // An offset can reach back before the year 0, which a reply couldn't show.
   error.check(said.at.ms() >= time.min_millis, "That time is before the year 0.")
   if said.at > said.recorded_at {

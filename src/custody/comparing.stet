@@ -70,6 +70,22 @@ fn first_compared_period(standing: Ledger, original: Ledger, item: Str, window: 
 
   uncorrected = first_period(original, item, period.span)
   period.span = uncorrected.span
+  prove every at: Moment {
+    if period.span.has(at) and confirms(original, item, period, at) { period == uncorrected }
+  } by {
+    has_one_location(original, item, period, uncorrected, at)
+  }
+
   if period != uncorrected { period.status = :corrected }
   period
+}
+
+proof fn has_one_location(ledger: Ledger, item: Str, a: Period, b: Period, at: Moment) {
+  require is_located(ledger, item, at, a.containers, a.spot)
+  require is_located(ledger, item, at, b.containers, b.spot)
+  claim a.spot == b.spot and a.containers == b.containers
+
+  prove every i in 0..min(a.containers.size, b.containers.size) {
+    a.containers[i] == b.containers[i]
+  }
 }

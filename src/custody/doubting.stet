@@ -58,9 +58,7 @@ spec fn Replay.is_early_receipt(self, release: Size, receipt: Size, item: Str) -
 spec fn Replay.after_handover(self, doubt: Doubt, release: Size, receipt: Size) -> Doubt {
   is_ended = doubt.span.until == end_of_time
     and every i in doubt.findings.start..doubt.findings.end {
-      @doubts.batched.get(i) is some(found)
-        and @findings.get(found) is some(finding)
-        and @ends(finding, release, receipt)
+      @ends_batched(i, release, receipt, false)
     }
 
   taking = @statements.get(receipt) else return doubt
@@ -71,7 +69,33 @@ spec fn Replay.after_handover(self, doubt: Doubt, release: Size, receipt: Size) 
   }
 }
 
-spec fn Replay.ends(self, finding: Finding, release: Size, receipt: Size) -> Bool {
+spec fn Replay.ends_batched(
+  self,
+  index: Int,
+  release: Size,
+  receipt: Size,
+  was_released: Bool,
+) -> Bool {
+  @doubts.batched.get(index) is some(found) and @ends_finding(found, release, receipt, was_released)
+}
+
+spec fn Replay.ends_finding(
+  self,
+  found: Size,
+  release: Size,
+  receipt: Size,
+  was_released: Bool,
+) -> Bool {
+  @findings.get(found) is some(finding) and @ends(finding, release, receipt, was_released)
+}
+
+spec fn Replay.ends(
+  self,
+  finding: Finding,
+  release: Size,
+  receipt: Size,
+  was_released: Bool,
+) -> Bool {
   opaque
   giving = @statements.get(release) else return false
   taking = @statements.get(receipt) else return false
@@ -85,8 +109,14 @@ spec fn Replay.ends(self, finding: Finding, release: Size, receipt: Size) -> Boo
     and if finding.taken_from is some(holder) {
       holder == giving.author
         or holder == taking.author
-        or @is_released(taking.item, finding, @turn(release))
+        or was_released
+        or (@last_release(taking.item, holder, @turn(release)) is some(latest)
+          and @is_found_before(finding, latest))
     }
+}
+
+spec fn Replay.is_found_before(self, finding: Finding, turn: Turn) -> Bool {
+  every cited in finding.statements { cited < @statements.size and @turn(cited) < turn }
 }
 
 spec fn Replay.awaits_opening(self, item: Str, finding: Finding, turn: Turn) -> Bool {
@@ -125,7 +155,12 @@ fn Replay.settle(edit self, release: Size, receipt: Size) {
     doubt = @doubts.about(item)[i]
     if doubt.span.until != end_of_time { continue }
     findings = @doubts.batched[doubt.findings.start..doubt.findings.end]
-    if findings.all(finding => @is_ended_by(@findings[finding], release, receipt)) {
+    is_ended = findings.all(finding => @is_ended_by(@findings[finding], release, receipt))
+    prove is_ended == every index in doubt.findings.start..doubt.findings.end {
+      (old self).ends_batched(index, release, receipt, false)
+    }
+
+    if is_ended {
       prove every found, finding in @findings {
         every at: Moment {
           if @doubts.is_in(doubt.findings, found)
@@ -150,10 +185,9 @@ fn Replay.is_ended_by(
   receipt: Size,
   was_released: Bool = false,
 ) -> Bool {
-  claim if not was_released
-      and @partners.get(receipt) == some(some(release))
+  claim if @partners.get(receipt) == some(some(release))
       and @statements[receipt].act is :receive(_) {
-    result == @ends(finding, release, receipt)
+    result == @ends(finding, release, receipt, was_released)
   }
 
   claim if result
@@ -184,9 +218,13 @@ fn Replay.is_released(self, item: Str, finding: Finding, turn: Turn) -> Bool {
   claim if result and item == finding.item { has_released(@statements, @partners, finding, turn.0) }
 
   holder = finding.taken_from else return false
-  releases = @releases.get(item)?.get(holder) else return false
-  releases[..releases.partition_point(it => @turn(it) < turn)].last() is some(latest)
-    and finding.statements.all(position => @turn(position) < @turn(latest))
+  @last_release(item, holder, turn) is some(latest)
+    and finding.statements.all(position => @turn(position) < latest)
+}
+
+fn Replay.last_release(self, item: Str, by: Str, before: Turn) -> Turn? {
+  releases = try @releases.get(item)?.get(by)
+  @turn(try releases[..releases.partition_point(it => @turn(it) < before)].last())
 }
 
 // A handover can't vouch for what's behind a mismatched seal, nor for an item that someone says is
@@ -195,13 +233,20 @@ fn Replay.awaited_sealings(self, item: Str, finding: Finding, turn: Turn) -> Lis
   claim (result.size > 0) == @awaits_opening(item, finding, turn)
 
   finding.statements.filter(position => {
-    said = @statements[position]
-    if said.act is not :seal(_, _) { return false }
-    if @undoings.get(position) is some(undoing) and @turn(undoing) <= turn { return false }
-    match finding.problem {
-      :seal_mismatch => said.item == item
-      :sealed_inside => said.contents().has(finding.item)
-      :unmatched_release | :unmatched_receipt | :two_holders | :two_rooms | :missing_item => false
-    }
+    not @is_undone_by(position, turn) and depends_on(item, finding, @statements[position])
   })
+}
+
+fn Replay.is_undone_by(self, sealing: Size, turn: Turn) -> Bool {
+  @undoings.get(sealing) is some(undoing) and @turn(undoing) <= turn
+}
+
+// Whether this is a sealing that keeps the finding open on an item, for as long as it stands.
+fn depends_on(item: Str, finding: Finding, cited: Statement) -> Bool {
+  if cited.act is not :seal(_, _) { return false }
+  match finding.problem {
+    :seal_mismatch => cited.item == item
+    :sealed_inside => cited.contents().has(finding.item)
+    :unmatched_release | :unmatched_receipt | :two_holders | :two_rooms | :missing_item => false
+  }
 }

@@ -10,8 +10,8 @@ type Event =
   | emptying(Emptying)
   | escape(content: Label, position: Size)  // something left it while it was still sealed
 
-// If a handover ends one of some findings that have all this in common, it also ends those that
-// were found before it.
+// Findings that have all this in common should be in line, in the order that they were found. If
+// they aren't, that only costs time.
 data Likeness {
   item: Label,
   problem: Problem,
@@ -33,9 +33,17 @@ type Spread {
   replay: read Replay,
   likeness: Likeness,
   batch: Batch,
+  onsets: [Onset],
   burdens: Map<Label, List<Burden>> = Map(),
   due: Heap<(Turn, Label, Size)> = Heap(),  // the next event of each item that has burdens
   doubts: List<(Label, Doubt)> = [],
+}
+  claim @replay.is_batch_of(@batch, @onsets) and @replay.are_in_line(@onsets)
+
+spec fn Replay.is_batch_of(self, batch: Batch, onsets: [Onset]) -> Bool {
+  batch.end == batch.start + onsets.size and every i in batch.start..batch.end {
+    @doubts.batched.get(i) == onsets[i - batch.start].finding
+  }
 }
 
 fn Replay.pass_on_doubts(edit self, batches: [(Likeness, List<Onset>)]) {
@@ -111,7 +119,28 @@ fn Replay.next_event(self, item: Str, is_late_enough: fn(Turn) -> Bool) -> (Size
 
 // The doubts that a batch puts on its item, and on all that comes out of that.
 fn Replay.spread(self, likeness: Likeness, batch: Batch, onsets: [Onset]) -> List<(Label, Doubt)> {
-  var spread = Spread { replay: self, likeness, batch }, start = batch.start
+  proved require @is_batch_of(batch, onsets)
+
+  var doubts = List<(Label, Doubt)>(), done: Size = 0
+  while done < onsets.size {
+    end = done + @count_in_line(onsets[done..])
+    line = Batch { start: batch.start + done, end: batch.start + end }
+    doubts.append(@spread_line(likeness, line, onsets[done..end]))
+    done = end
+  }
+
+  doubts
+}
+
+fn Replay.spread_line(
+  self,
+  likeness: Likeness,
+  batch: Batch,
+  onsets: [Onset],
+) -> List<(Label, Doubt)> {
+  proved require @is_batch_of(batch, onsets) and @are_in_line(onsets)
+
+  var spread = Spread { replay: self, likeness, batch, onsets }, start = batch.start
   for together in onsets.chunks_by(onset => onset.turn) {
     (turn, findings) = (together[0].turn, Batch { start, end: start + together.size })
     spread.run_until(turn)
@@ -181,22 +210,100 @@ fn Spread.pass_on(edit self, container: Label, contents: [Label], turn: Turn, is
   }
 }
 
-// A handover ends the earlier part of each burden, up to `cut`.
+spec fn Spread.burdens_of(self, item: Label) -> [Burden] {
+  if @burdens.get(item) is some(burdens) { burdens } else { [] }
+}
+
+// Whether these burdens have had the finding at this index since `from`.
+spec fn bears(burdens: [Burden], index: Int, was_released: Bool, from: Moment) -> Bool {
+  any burden in burdens {
+    burden.findings.start <= index < burden.findings.end
+      and (index < burden.unreleased) == was_released
+      and burden.from == from
+  }
+}
+
+spec fn has_noted(doubts: [(Label, Doubt)], index: Int, from: Moment) -> Bool {
+  any noted in doubts {
+    noted.1.findings.start <= index < noted.1.findings.end and noted.1.span.from == from
+  }
+}
+
+// Each finding that a handover ends is noted as a doubt, and each other is borne as it was.
+spec fn Replay.is_settled(
+  self,
+  before: [Burden],
+  release: Size,
+  receipt: Size,
+  kept: [Burden],
+  ended: [(Label, Doubt)],
+) -> Bool {
+  every index: Int {
+    every from: Moment {
+      (every was_released: Bool {
+        bears(kept, index, was_released, from)
+          == (bears(before, index, was_released, from)
+            and not @ends_batched(index, release, receipt, was_released))
+      })
+        and has_noted(ended, index, from) == any was_released: Bool {
+          bears(before, index, was_released, from)
+            and @ends_batched(index, release, receipt, was_released)
+        }
+    }
+  }
+}
+
+// A handover ends the doubts that an item took from a container by the same rule as its own.
 fn Spread.settle(edit self, item: Label, release: Size, receipt: Size) {
-  for burden in @burdens.swap_remove(item) else [] {
-    Batch { start, end } = burden.findings
-    var cut = @skip(start, it => @replay.is_ended_by(it, release, receipt, was_released: true))
-    if cut > burden.unreleased {
-      cut = @skip(burden.unreleased, it => @replay.is_ended_by(it, release, receipt))
+  require @replay.statements[receipt].item == item
+  spec before = (old self).burdens_of(item)
+  spec known = (old @doubts).size
+  claim every other: Label {
+    other == item or @burdens_of(other) == (old self).burdens_of(other)
+  }
+
+  claim (old @doubts).is_prefix_of(@doubts)
+  claim @replay.is_settled(before, release, receipt, @burdens_of(item), @doubts[known..])
+  claim every noted in @doubts[known..] {
+    noted.0 == item and noted.1.span.until == @replay.statements[receipt].at
+  }
+
+  for done, burden in @burdens.swap_remove(item) else [] {
+    invariant (old @doubts).is_prefix_of(@doubts)
+    invariant every noted in @doubts[known..] {
+      noted.0 == item and noted.1.span.until == @replay.statements[receipt].at
     }
 
-    ended = Burden { ..burden, findings: Batch { start, end: min(cut, end) } }
+    invariant @replay.is_settled(
+      before[..done],
+      release,
+      receipt,
+      @burdens_of(item),
+      @doubts[known..],
+    )
+
+    Batch { start, end } = burden.findings
+    cut = @cut(burden, release, receipt)
+    ended = Burden { ..burden, findings: Batch { start, end: cut } }
     if start < cut { @note(item, ended, @replay.time(receipt)) }
     if cut < end {
       (findings, unreleased) = (Batch { start: cut, end }, max(cut, burden.unreleased))
       @burdens.get_or_insert(item, []).push(Burden { ..burden, findings, unreleased })
     }
   }
+}
+
+// A handover ends the earlier part of a burden, up to this index.
+fn Spread.cut(self, burden: Burden, release: Size, receipt: Size) -> Size {
+  claim burden.findings.start <= result <= burden.findings.end
+  claim @replay.is_handover(release, receipt)
+  claim every i in burden.findings.start..burden.findings.end {
+    (i < result) == @replay.ends_batched(i, release, receipt, i < burden.unreleased)
+  }
+
+  Batch { start, end } = burden.findings
+  onsets = @onsets[start - @batch.start..end - @batch.start]
+  start + @replay.count_ended(onsets, burden.unreleased - start, release, receipt)
 }
 
 // The index of the first finding from `start` on that fails the test. All later ones have to fail.

@@ -16,7 +16,7 @@ import ./ordering
 import ./span { end_of_time, Span }
 import ./statement { Statement }
 
-part doubting, inheriting
+part doubting, inheriting, outlasting
 
 type Replay {
   statements: [Statement],

@@ -294,11 +294,7 @@ fn findings_by_minute(doubts: Doubts) -> List<Set<Size>> {
 
 test "findings that are passed on together reach just what each would alone" (seed: u64) {
   set_time_limit(5m)
-  var rng = random.new(seed)
-  for _ in 0..4 {
-    // Two unrelated stories about the same things conflict again and again.
-    (first, second) = (robbed_court(edit rng) else continue, robbed_court(edit rng) else continue)
-    said = first.said + second.said[4..]
+  for said in quarreling_courts(seed) {
     var together = replayed(said), alone = replayed(said)
     batches = together.batches()
     together.pass_on_doubts(batches)
@@ -308,4 +304,40 @@ test "findings that are passed on together reach just what each would alone" (se
 
     expect findings_by_minute(together.doubts) == findings_by_minute(alone.doubts)
   }
+}
+
+// Two unrelated stories about the same things conflict again and again.
+fn quarreling_courts(seed: u64) -> List<List<Statement>> {
+  var rng = random.new(seed), found = split_courts(seed, 4)
+  for _ in 0..4 {
+    (first, second) = (robbed_court(edit rng) else continue, robbed_court(edit rng) else continue)
+    found.push(first.said + second.said[4..])
+  }
+
+  found + [hurried_court(edit rng).1 + hurried_court(edit rng).1[4..]]
+}
+
+test "findings that are alike are in line, so no batch has to be split" (seed: u64) {
+  set_time_limit(5m)
+  for said in quarreling_courts(seed) {
+    replay = replayed(said)
+    for (_, onsets) in replay.batches() { expect replay.count_in_line(onsets) == onsets.size }
+  }
+}
+
+test "a batch that isn't in line is split, and a handover still ends just the earlier finding" {
+  var replay = replayed(story([
+    "08:00 ann intake item-0 vault",
+    "08:00 ann intake box vault",
+    "08:10 ann seal box vault S1 item-0",
+    "08:15 cy sight box vault S7",
+    "08:20 ann open box vault S1",
+    "08:30 ann release item-0 vault bo",
+    "08:30 bo receive item-0 vault ann",
+    "08:40 cy sight box vault S1",
+  ]))
+  [(likeness, onsets)] = replay.batches() else panic("the two mismatches are alike")
+  replay.pass_on_doubts([(likeness, onsets.reversed())])
+  in_force = findings_by_minute(replay.doubts)
+  expect in_force[4 * 29].keys().sorted() == [0, 1] and in_force[4 * 30].keys() == [1]
 }
