@@ -39,6 +39,18 @@ pub data CorrectionIndexes {
 // A rejected correction has no keys, and a replacement has none until it's approved.
 pub CorrectionIndexes is store.Indexes<Text, Correction> {
   fn add_keys(edit self, _id: Text, asked: Correction) {
+    claim every key: Text {
+      @statement.has(key)
+        == ((old @statement).has(key)
+          or (key == asked.statement and asked.stage() is not :rejected))
+    }
+
+    claim every key: Text {
+      @replacement.has(key)
+        == ((old @replacement).has(key)
+          or (asked.replacement?.id == key and asked.stage() is :approved))
+    }
+
     if asked.stage() is not :rejected { @statement.add_unique(asked.statement) }
     if asked.stage() is :approved and asked.replacement is some(replacement) {
       @replacement.add_unique(replacement.id)
@@ -119,6 +131,16 @@ pub fn State.has_standing(self, item: Label, at: Moment, test: fn(Statement) -> 
 }
 
 pub fn State.entry(self, id: Str) -> Entry? {
+  // The store's rules call this just as the routes do, so it has a claim of its own.
+  claim if result is some(entry) {
+    @statements.row(id) == entry.said or any key: Text {
+      @corrections.row(key) is some(row)
+        and row.decision?.is_approval == true
+        and row.replacement?.id == id
+        and row.replacement?.said == entry.said
+    }
+  }
+
   struck_by = @struck_by(id)
   if @statements.get(id) is some(said) { return Entry { id, said, origin: none, struck_by } }
 
@@ -132,6 +154,13 @@ pub fn State.known_entry(self, id: Str) -> Entry {
 }
 
 fn State.struck_by(self, statement: Str) -> Text? {
+  // Nothing but an approved correction of that very statement strikes it.
+  claim if result is some(by) {
+    @corrections.row(by) is some(row)
+      and row.statement == statement
+      and row.decision?.is_approval == true
+  }
+
   (id, asked) = try @corrections.find(it => it.statement, statement)
   if asked.stage() is :approved { id } else { none }
 }
