@@ -94,10 +94,11 @@ Filter is http.Query { null_is_none = false }
 
 data CorrectionList is Json { corrections: List<CorrectionReply> }
 
-fn list(caller: SignedIn<Text>, request: Request, filter: Filter) -> CorrectionList {
+fn list(caller: SignedIn<Text>, request: Request, filter: Filter) -> Response {
   refuse_unknown_parameters(request, ["state"], error.bad_request("isn't state"))
   database.read(request, state => {
     access.permit(state, caller.id, :look_up)
-    CorrectionList { corrections: state.corrections_at(filter.state).map(correction_reply) }
+    corrections = state.corrections_at(filter.state).map(correction_reply)
+    http.json_of(200, CorrectionList { corrections })
   })
 }

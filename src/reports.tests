@@ -5,6 +5,7 @@ import ./custody/statement { Statement }
 import ./custody/stories { at, story }
 import ./custody/totals { Totals }
 import ./inventory { Entry }
+import ./item_report { ItemReport }
 import ./replies { FindingReply, PeriodReply, StatementReply }
 import ./slips { corrected_courts }
 

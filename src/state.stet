@@ -85,11 +85,9 @@ pub data Linked {
 // An item, and any that a chain of sealings in either record links it to. An opening links what it
 // finds missing, as a sealing does its contents.
 pub fn State.linked_to(self, item: Label, links: Links) -> Linked {
-  var linked = Linked { items: Set.of([item]) }, unread: List<Label> = [item], ids = Set<Text>()
+  var linked = Linked { items: Set.of([item]) }, unread: List<Label> = [item], seen = Set<Text>()
   while unread.pop() is some(next) {
-    for id in @ids_naming(next) {
-      if ids.has(id) { continue }
-      ids.add(id)
+    for id in @unseen_ids_naming(next, edit seen) {
       if @struck_by(id) is not none and not @statements.has(id) {
         linked.superseded.push(id)
         continue
@@ -109,10 +107,15 @@ pub fn State.linked_to(self, item: Label, links: Links) -> Linked {
   linked
 }
 
-fn State.ids_naming(self, item: Label) -> List<Text> {
+// `seen` has the keys of both tables. A row may name thousands of items, so it's read only once.
+fn State.unseen_ids_naming(self, item: Label, edit seen: Set<Text>) -> List<Text> {
   var ids = @statements.all_by(it => it.item).under(item).keys()
-  for row in @corrections.all_by(it => it.item).under(item) {
-    if row.value().replacement is some(new) { ids.push(new.id) }
+  ids.retain(id => not seen.has(id))
+  seen.extend(ids)
+  for key in @corrections.all_by(it => it.item).under(item).keys() {
+    if seen.has(key) { continue }
+    seen.add(key)
+    ids.push(@corrections.get(key)?.replacement?.id else panic("its replacement names the item"))
   }
 
   ids
@@ -124,10 +127,13 @@ pub fn State.has_standing(self, item: Label, at: Moment, test: fn(Statement) -> 
     if test(row.value()) and @struck_by(row.key()) is none { return true }
   }
 
-  @corrections
-    .all_with_key(it => it.item, (item, at))
-    .values()
-    .any(it => it.replacement is some(new) and test(new.said) and @struck_by(new.id) is none)
+  for row in @corrections.all_with_key(it => it.item, (item, at)) {
+    if row.value().replacement is some(new) and test(new.said) and @struck_by(new.id) is none {
+      return true
+    }
+  }
+
+  false
 }
 
 pub fn State.entry(self, id: Str) -> Entry? {

@@ -1,7 +1,8 @@
 #!/usr/bin/env python3
 """Runs the built server on a large court, and on the largest requests that it allows.
 
-The optional argument is the number of exhibits, each of which gets ten statements.
+The optional arguments are the number of exhibits, each of which gets ten statements, and how often
+a full box's sealing is corrected.
 """
 import http.client
 import json
@@ -13,6 +14,7 @@ import time
 from concurrent.futures import ThreadPoolExecutor
 
 EXHIBITS = int(sys.argv[1]) if len(sys.argv) > 1 else 1_000
+RESEALINGS = int(sys.argv[2]) if len(sys.argv) > 2 else 20
 MAX_BODY = 65_536
 START = 1_577_836_800  # 2020-01-01
 HOUR = 3_600
@@ -210,6 +212,16 @@ def corrected_full_box():
     assert report("/audit?date=2020-01-01")["seconds"]["corrected"] == 15 * HOUR
 
 
+def longest_corrections(count=RESEALINGS):
+    sealing = report("/corrections")["corrections"][0]["replacement"]
+    for n in range(count):
+        renumbered = {"seal": f"T{n}", "contents": sealing["contents"]}
+        replacement = statement(9 * HOUR, "seal", "box", "vault", renumbered)
+        sealing = correct("ann", sealing, replacement)["replacement"]
+    for path in ["/corrections", "/audit", "/items/e7/timeline"]:
+        assert len(report(path)["corrections"]) == count + 1
+
+
 server = start()
 try:
     for step in [set_up, many_exhibits, many_corrections, endless_second_thoughts, fullest_box,
@@ -233,5 +245,6 @@ try:
     set_up()
     cut_seal()
     corrected_full_box()
+    longest_corrections()
 finally:
     server.kill()
