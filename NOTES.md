@@ -2,7 +2,7 @@
 
 ## Open questions
 
-None.
+- **Should an inventory list a correction that takes an item off it, if only an earlier replacement had put it there?** Say that a holder's sighting is corrected from the vault to the lab, and then back. The second correction changes the lab's inventory, but neither record puts the item there. Here the lab's lists neither, and the item's timeline lists both.
 
 ## Rules that must always hold
 

@@ -48,6 +48,9 @@ as cy GET /audit                                  # "unaccounted":1200
 | `POST /rooms` | clerk | Registers a room |
 | `POST /items` | custodian | Registers an `exhibit` or a `container`, with the caller as its first holder |
 | `POST /statements` | custodian | See below |
+| `POST /corrections` | custodian | Asks to withdraw or replace one of their own statements |
+| `POST /corrections/:id/approve`, `/reject` | clerk | Decides someone else's correction, once |
+| `GET /corrections` | any role | The `corrections`, oldest first. It takes only `?state=`, which is `pending`, `approved` or `rejected` |
 | `GET /rooms`, `/items/:id` | any role | The rooms, or an item with every statement that names it |
 | `GET /items/:id/timeline` | clerk, auditor | Its `periods`, and whether custody was `unbroken` in all of them |
 | `GET /rooms/:id/inventory` | clerk, auditor | The `items` held there, and `uncertain` ones, which were last seen there or which one side of a dispute puts there |
@@ -73,6 +76,21 @@ Each item that an opening lists as `missing` gets a conflict. If the record has 
 
 Within one second, each person's statements apply in the order that they posted them, so if they agree in that order, it doesn't matter who posted first. A receipt applies as soon as its release does, even ahead of its author's earlier statements. Where no order keeps everyone's own and nothing can go next, the handover that was posted first does. Statements wait for each other only if they're about the same item, or about items that are sealed together as the second begins or during it.
 
+## Corrections
+
+A custodian asks with `statement` (an id), a `reason` of 1 to 2,000 bytes, and optionally a `replacement`, which is a whole statement about any item and is checked as a posted one is. Without one, it's a withdrawal. The correction has its `id`, `author`, `reason`, `recorded_at` and `state`, both statements in full, and later `decided_by` and `decided_at`.
+
+An unknown statement gets 404, as does a replacement that hasn't been approved. Someone else's gets 403, an intake 422, and one with a pending or approved correction 409. A second decision gets 409. So does approving a replacement that has come to repeat a standing statement, and that correction stays pending.
+
+Only approval has any effect. It strikes the statement, and there are then two records:
+
+- The **original** record has every statement that was posted directly, struck or not, and no replacements.
+- The **standing** record drops struck statements, and has each approved replacement in its statement's place in the order of posting.
+
+Reports come from the standing record. But a second is `confirmed` only if the original record confirms it too, with the same holder, room and containers. `GET /items/:id` keeps each struck statement, with `struck_by`. An approved replacement appears wherever a statement would, with `replaces`.
+
+**A report's `corrections` are the approved ones that name an item which either record puts in the report, or an item linked to one,** oldest first. A correction names the items of both its statements. Items are linked by any chain of sealings and openings in either record, whatever their dates. A timeline has its own item and an audit has every item, if they had been taken in before the window's end. An inventory has those under `items` and `uncertain`.
+
 ## What reports say
 
 | A period's status | Means |
@@ -81,6 +99,7 @@ Within one second, each person's statements apply in the order that they posted 
 | `unconfirmed` | Someone says that they held it, but a handover lacks its other side |
 | `disputed` | Statements about it, or about a container that it was in, contradict each other |
 | `unaccounted` | It was released or found missing, and nobody says that they had it |
+| `corrected` | The standing record confirms it, but the original doesn't, or has another holder, room or containers |
 
 | A finding's problem | Means |
 |-|-|
@@ -95,7 +114,7 @@ NOTES.md says when statements match, and how long a finding affects an item.
 
 ## What's proved, and what's only tested
 
-The rules are numbered as in NOTES.md. A proof covers the calls that return, so that no request panics or hangs is only tested.
+The rules are numbered as in NOTES.md. A proof covers the calls that return, so that no request panics or hangs is only tested. What's said of pairs, findings and whereabouts is about the standing record.
 
 **Handovers (rule 1)**
 - Proved: statements are paired only if they're a release and a receipt of the same item, by two different people who name each other, within the limits on time and room. No statement is in two pairs, and every release or receipt that's in none is a finding. After such a statement, its item's timeline is `unbroken` only from a later confirmed handover on.
@@ -110,24 +129,32 @@ The rules are numbered as in NOTES.md. A proof covers the calls that return, so 
 - Proved: a release, receipt, sealing or opening is a conflict if its item was sealed up or the record gave it to someone else. If it takes the item from its holder, the finding names that holder.
 - Proved: each item that an opening lists as missing is a conflict, and from then on its timeline is `unbroken` only after a later confirmed handover. That the dispute reaches back to its sealing is only tested.
 - Proved: a finding puts its item in doubt from the earliest statement that it cites, at least until a confirmed handover of that item which began after all of them. If it took the item from a holder, that holder has to be a side of the handover, or to have released the item between the second of the conflict and that of the handover. The one exception is an early receipt's dispute, which lasts through the second of the release. While a finding is open, that item's timeline isn't `unbroken`, and has each statement that the finding cites.
-- Proved: when a handover is settled, that ends just the earlier findings about the item itself, apart from those that wait for a container to be opened or for a holder. That each confirmed handover does get settled, and that a holder's release is always noticed, is only tested.
-- Proved: each period's status is just what its holder, and the doubts about the item and its containers, make it at every moment. A timeline is `unbroken` just if it has some time in it, and someone held the item with no such doubt for all of that.
-- Only tested: finding every other conflict, such as those over rooms and seals, and which earlier statements a conflict cites. So are passing a container's doubts on to what's taken out and ending them there, and with those, rule 7 for what comes out of a taken container. Generated courts tell two stories at once, and no confirmed period may contradict either of them about a room, a holder, a container's contents or a missing item.
+- Proved: when a handover is settled, that ends just its item's earlier doubts, both its own and those that it took from a container, apart from those that wait for a container to be opened or for a holder. It ends no other item's. For a container's doubts, it's checked at run time that the handover is a confirmed one of that item, and no earlier than they began to spread. That each confirmed handover does get settled, and that a holder's release is always noticed, is only tested.
+- Proved: each period's status is just what its holder, and the doubts about the item and its containers, make it at every moment, except that a confirmed one may be `corrected`, as below. A timeline is `unbroken` just if it has some time in it, someone held the item with no such doubt for all of that, and none of it is corrected.
+- Only tested: finding every other conflict, such as those over rooms and seals, and which earlier statements a conflict cites. So are passing a container's doubts on to what's taken out, which of those still wait for its holder, and entering them in the ledger. Rule 7 rests on those for what comes out of a taken container. Generated courts tell two stories at once, and no confirmed period may contradict either of them about a room, a holder, a container's contents or a missing item.
 
 **Time and totals (rules 5 and 9)**
 - Proved: a timeline's periods cover all the time that was asked about since the item's first move, with no gap or overlap. An audit's totals are those of the exhibits' timelines, and count each of their seconds once.
 - Proved: an inventory has an item under `items` just if its timeline has it held in that room during the window. It has one under `uncertain` just if it was released and last seen there, or was elsewhere during a dispute that has a side there.
 - Only tested: reading the window from a request and refusing other parameters, telling exhibits from containers, an audit's lists, and the periods and findings in an inventory. So is that each of the three reports agrees with the reports on the parts of its window.
 
+**Corrections (rules 10 and 11)**
+- Proved for every route, and also checked on every write: a correction is asked for only by the custodian who made its statement, and never of an intake. Its replacement is in that custodian's name. It starts out pending, is never removed, and changes only once, when a clerk of another name decides it. These proofs rest on the same libraries as those under Stored data.
+- Proved: a statement is looked up as struck only if a correction of it was approved, and a replacement is found only once it's approved.
+- Proved: where the standing record confirms a second, a timeline has it `confirmed` just if the original record that it's given confirms it too, with the same holder, room and containers, and otherwise `corrected`. Inventories and audits are made of those timelines, so the proofs under Time and totals cover corrected time.
+- Only tested: building the two records, against a plain model that replays both in full. The service replays the original only for items that a correction is linked to, and takes any other item's two records to be the same. Also only tested are which corrections a report lists, the refusals, and that a struck statement is shown.
+
 **Stored data (rules 3 and 6)**
 - Proved for every route, and also checked on every write: no statement is changed or removed, and each is made by a custodian, in the name that's stored for their account. It names only items that had been taken in by then. Only an admin appoints people, and nobody is renamed or forgotten. Only a clerk adds a room and only a custodian an item, and neither is ever changed. These proofs take the store library's word for what it does, and start from the account that the sign-in library names.
 - Only tested: that a valid statement is accepted, even if it contradicts another; that a repeat is refused; that each item is stored with one intake; who may read each report; and that acknowledged statements survive crashes and disk failures.
 
-The claims share a few short helpers with the code, which are only tested: `Span.has`, `Span.overlaps`, `Statement.contents`, `Statement.listed`, `Problem.is_dispute`, `Doubts.about`, `Replay.time` and `Replay.turn`.
+The claims share a few short helpers with the code, which are only tested: `Span.has`, `Span.overlaps`, `Statement.contents`, `Statement.listed`, `Problem.is_dispute`, `Doubts.about`, `Entry.place`, `State.had_items`, `Replay.is_handover`, `Replay.last_release`, `Replay.time` and `Replay.turn`.
 
 ## Limits
 
 An inventory or an audit replays all of the court's statements, and isn't paged. With a million statements, one took about 5 seconds, and the server used 1.5 GB of memory. A report may use 120 seconds and 2 GiB, and gets 504 or 507 beyond that.
+
+Items that a correction is linked to are replayed twice. When sealings linked all of a million statements to one, a report took about 15 seconds. Corrections aren't paged either. With 100,000 of them among 200,000 statements, listing them took 2 seconds, and a report 5.
 
 Findings that are alike are shared by all that was in their box. After 20,000 sightings of the cut seal of a box that held 5,000 exhibits, each report took about 0.2 seconds. These cost far more:
 
