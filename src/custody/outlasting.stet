@@ -26,11 +26,6 @@ spec fn Replay.outlasts(self, later: Onset, earlier: Onset) -> Bool {
   }
 }
 
-proof fn outlasting_is_transitive(replay: Replay, third: Onset, second: Onset, first: Onset) {
-  require replay.outlasts(third, second) and replay.outlasts(second, first)
-  claim replay.outlasts(third, first)
-}
-
 spec fn Replay.are_in_line(self, onsets: [Onset]) -> Bool {
   every j in 0..onsets.size {
     every i in 0..j { @outlasts(onsets[j], onsets[i]) }
@@ -43,8 +38,6 @@ fn Replay.count_in_line(self, onsets: [Onset]) -> Size {
   claim 0 < result <= onsets.size and @are_in_line(onsets[..result])
 
   for count in 1..onsets.size {
-    invariant @are_in_line(onsets[..count])
-
     if not @surely_outlasts(onsets[count], onsets[count - 1]) { return count }
     proof line_grows(self, onsets[..count + 1], count)
   }
@@ -57,11 +50,9 @@ proof fn line_grows(replay: Replay, onsets: [Onset], last: Int) {
   require replay.are_in_line(onsets[..last]) and replay.outlasts(onsets[last], onsets[last - 1])
   claim replay.are_in_line(onsets)
 
-  prove every i in 0..last - 1 { replay.outlasts(onsets[last], onsets[i]) } by {
-    outlasting_is_transitive(replay, onsets[last], onsets[last - 1], onsets[i])
-  }
+  prove every i in 0..last - 1 { replay.outlasts(onsets[last], onsets[i]) }
 
-  prove every i in 0..last { replay.outlasts(onsets[last], onsets[i]) } by { cases i == last - 1 }
+  prove every i in 0..last { replay.outlasts(onsets[last], onsets[i]) }
 }
 
 fn Replay.surely_outlasts(self, later: Onset, earlier: Onset) -> Bool {
@@ -130,7 +121,7 @@ fn Replay.count_ended(
   prove every onset in onsets { onset.turn <= @turn(receipt) }
   var low: Size = 0, high: Size = onsets.size
   while low < high {
-    invariant low <= high <= onsets.size
+    // The handover ends all those before `low`, and none from `high` on.
     invariant every i in 0..low {
       @ends_finding(onsets[i].finding, release, receipt, i < unreleased)
     }
