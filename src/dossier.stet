@@ -27,6 +27,8 @@ pub type Dossier {
 }
 
 pub fn Dossier.timeline(self, item: Str, window: Span) -> Timeline {
+  require @standing.ledger.histories.has(item)
+
   compared_timeline(@standing.ledger, @original.ledger, item, window)
 }
 

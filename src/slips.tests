@@ -101,28 +101,31 @@ test "a second is as the standing record has it, and confirmed just if both reco
     expect court.standing.ids == model.standing.map(line => line.id)
     expect court.standing.ledger.findings == standing.findings
 
-    var corrected_minutes = 0
+    var corrected_seconds = 0
     for item in things {
       report = item_report.of(of_item(model.state, item), item, half_hour())
       expect report == item_report.of(court, item, half_hour())
       expect report.unbroken == report.periods.all(period => period.status is :confirmed)
-      for n in 0..30 {
-        var due = period_at(standing, item, minute(n))
-        before = period_at(original, item, minute(n))
+
+      // An early receipt's dispute ends one second into a minute. All else changes on the minute.
+      for n in 0..60 {
+        (when, seconds) = if n % 2 == 0 { (minute(n / 2), 1) } else { (minute(n / 2) + 1s, 59) }
+        var due = period_at(standing, item, when)
+        before = period_at(original, item, when)
         agrees = before.status is :confirmed
           and (before.spot, before.containers) == (due.spot, due.containers)
         if due.status is :confirmed and not agrees {
           due.status = :corrected
-          corrected_minutes += 1
+          corrected_seconds += seconds
         }
 
-        shown = report.periods.last_where(period => period.from <= Timestamp.of(minute(n)))
+        shown = report.periods.last_where(period => period.from <= Timestamp.of(when))
           else panic("the periods begin at the intake")
         expect shown == PeriodReply { ..period_reply(due), from: shown.from, until: shown.until }
       }
     }
 
-    expect audit.of(court, half_hour(), _ => true).seconds.corrected == 60 * corrected_minutes
+    expect audit.of(court, half_hour(), _ => true).seconds.corrected == corrected_seconds
   }
 }
 
