@@ -2,7 +2,7 @@
 
 ## Open questions
 
-- **Should an inventory list a correction that takes an item off it, if only an earlier replacement had put it there?** Say that a holder's sighting is corrected from the vault to the lab, and then back. The second correction changes the lab's inventory, but neither record puts the item there. Here the lab's lists neither, and the item's timeline lists both.
+- **Should the custody form also show that someone came by an item properly, when part of their time is in doubt?** The ticket for `holders` calls such an entry `unbroken`, but rules 4 and 11 forbid that. Say that Ann takes in a knife, and Bo says that he saw it in another room. Here the rules win, and her entry isn't `unbroken`. A field of another name could say just how she came by it.
 
 ## Rules that must always hold
 
@@ -17,6 +17,7 @@
 9. A timeline, an inventory and an audit agree about every second.
 10. A statement is struck only at its author's request, with a different person's approval as clerk. It stays visible as it was posted, and no decision is ever changed.
 11. No second is reported as unbroken custody unless the original and the standing record both confirm it, with the same holder, room and containers.
+12. A timeline's `holders` never overlap, and agree with its periods about who held the item in every second.
 
 ## Other rules
 
@@ -28,6 +29,7 @@
 - A pending correction can't be taken back, and can still be approved after its author has lost their role.
 - Inside a correction, its two statements never change: neither has `struck_by` or `confirmed_by`, and a replacement has `replaces` from the start.
 - A replacement that's struck in turn is in neither record, so it links no items.
+- An inventory leaves out a correction if only a replacement that was struck in turn had put its item in that room. So if a sighting is corrected from the vault to the lab and back, the lab's inventory lists neither correction, and the item's timeline lists both.
 - Stated times are rounded down to the second. README.md gives the order within a second. Statements with different times are never reordered, so a slow watch can cause a conflict.
 - A sighting of a `"broken"` seal goes before someone else's sealing of that container in the same second, if its author's own order allows that, and unless only others open it then. In that case it's a seal mismatch, unless it was posted before the sealing.
 - A release and a receipt match if they name the same item and each other, and the receipt is dated from 15 minutes before the release to 24 hours after it. They name the same room, unless the receipt is later. There's no grace period: even in a confirmed handover, a gap between the two times is unaccounted and an overlap is disputed.
@@ -49,6 +51,8 @@
 - A `missing_item` cites the opening and the statement that last placed the item. If the container had already been opened, it also cites the last sealing, if that listed the item and the opening raises no seal mismatch with it. Otherwise rule 8 wouldn't hold.
 - A missing item is treated as one released to nobody, so whoever next releases, receives, seals or opens it raises a `two_holders` conflict, even the opener.
 - A released item stays unaccounted for even if it's sighted or disputed. A sighting only changes where it was last seen.
+- An entry in `holders` is `unbroken` just if it began with the item's intake, or a confirmed handover of it or of a container that it was then in, and all of its periods are `confirmed`. How it began is read from the standing record, even before the window. Only its periods in the window count.
+- If an item leaves someone and is back in the same second, their entry goes on, and is still judged by how it began. If that's the entry's first second, the last way that they came by it counts.
 - An inventory has an item as uncertain because of a dispute only while a dispute with a side in that room lasts.
 - An audit's totals count exhibits, and not containers. Its findings cover both.
 - Reports end with the current second, and a window that's wholly in the future is refused.
