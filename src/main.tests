@@ -1092,3 +1092,18 @@ test "custody is unbroken again once a second correction undoes the first" with 
     }
   })
 }
+
+test "an inventory leaves out a correction if only a struck replacement put its item there"
+    with scenarios {
+  with_server(() => {
+    court = court_with_three_items()
+    right = say(court.ann, "10:00 sight knife vault").text_at("id")
+    first = court.strike(court.ann, right, worded("10:00 sight knife lab"))
+    expect corrections_in(court.inventory("lab")) == [first.body]
+
+    wrong = first.text_at("replacement.id")
+    second = court.strike(court.ann, wrong, worded("10:00 sight knife vault"))
+    expect corrections_in(court.inventory("lab")).is_empty()
+    expect corrections_in(court.timeline("knife")) == [first.body, second.body]
+  })
+}
