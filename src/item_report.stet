@@ -1,5 +1,7 @@
 // One item's timeline, with the statements that it rests on.
 import json { Json }
+import time { Timestamp }
+import ./custody/holders { Stretch, stretches_of }
 import ./custody/lasting { gap_stays_open, is_open, leaves_a_gap, was_handed_over }
 import ./custody/span { end_of_time, Span }
 import ./custody/statement { Statement }
@@ -12,12 +14,15 @@ pub data ItemReport {
   item: Label,
   unbroken: Bool,
   periods: List<PeriodReply>,
+  holders: List<HolderReply>,
   findings: List<FindingReply>,
   statements: List<StatementReply>,
   corrections: List<CorrectionReply>,
 }
 
 pub ItemReport is Json
+
+pub data HolderReply { holder: Text, from: Timestamp, until: Timestamp }
 
 spec fn is_held_beyond_doubt(dossier: Dossier, item: Label, period: Period) -> Bool {
   every at: Moment {
@@ -103,11 +108,20 @@ pub fn of(dossier: Dossier, item: Label, window: Span) -> ItemReport {
     item,
     unbroken: timeline.is_unbroken(),
     periods: timeline.periods.map(period => replies.period_reply(period)),
+    holders: stretches_of(timeline.periods).map(holder_reply),
     findings: replies.finding_replies(dossier.standing, findings),
     statements: replies.cited_statements(dossier, findings, relevant),
     corrections: dossier
       .corrections_for(it => it == item and not timeline.periods.is_empty())
       .map(correction_reply),
+  }
+}
+
+fn holder_reply(stretch: Stretch) -> HolderReply {
+  HolderReply {
+    holder: stretch.holder,
+    from: Timestamp.of(stretch.span.from),
+    until: Timestamp.of(stretch.span.until),
   }
 }
 

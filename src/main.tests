@@ -1107,3 +1107,87 @@ test "an inventory leaves out a correction if only a struck replacement put its 
     expect corrections_in(court.timeline("knife")) == [first.body, second.body]
   })
 }
+
+// ### Holders
+
+fn holders_in(timeline: Reply) -> List<Text> {
+  List.filled_by(timeline.int_at("holders.size"), i => {
+    ends = ["from", "until"].map(field => copy timeline.text_at("holders.{i}.{field}")[11..16])
+    "{timeline.text_at("holders.{i}.holder")} {ends.join("-")}"
+  })
+}
+
+fn Court.knife_holders(self, window: Str = "until=2027-02-28T12:00:00Z") -> List<Text> {
+  holders_in(@clerk.get("/items/knife/timeline?{window}"))
+}
+
+fn until_noon_from(clock: Str) -> Text { "from={yesterday(clock)}&until={yesterday("12:00")}" }
+
+fn release_knife(giver: TestClient, clock: Str, to: Str) {
+  expect say(giver, "{clock} release knife vault", "\"to\":\"{to}\"").status() == 201
+}
+
+fn receive_knife(taker: TestClient, clock: Str, from: Str) {
+  expect say(taker, "{clock} receive knife vault", "\"from\":\"{from}\"").status() == 201
+}
+
+test "a change of room or of containers doesn't begin a holder's entry" with scenarios {
+  with_server(() => {
+    court = court_with_a_box(`["knife"]`)
+    _ = say(court.ann, "10:00 sight box lab")
+    _ = say(court.ann, "11:00 open box lab", `"seal":"S1"`)
+    knife = court.timeline("knife")
+    expect knife.int_at("periods.size") == 4
+    expect knife.json_at("holders")
+      == `[{"holder":"ann","from":"2027-02-28T08:00:00Z","until":"2027-02-28T12:00:00Z"}]`
+  })
+}
+
+test "unaccounted time is in no holder's entry, and the window cuts entries short" with scenarios {
+  with_server(() => {
+    court = court_with_a_box(`["knife"]`)
+    _ = say(court.ann, "10:00 release box vault", `"to":"bo"`)
+    _ = say(court.bo, "10:20 receive box lab", `"from":"ann"`)
+    expect court.knife_holders() == ["ann 08:00-10:00", "bo 10:20-12:00"]
+    expect holders_in(court.timeline("box")) == court.knife_holders()
+    expect court.timeline("knife").json_at("unbroken") == "false"
+
+    expect court.knife_holders(until_noon_from("11:00")) == ["bo 11:00-12:00"]
+    expect court.knife_holders("at={yesterday("10:10")}").is_empty()
+    expect court.knife_holders("date=2027-02-27").is_empty()
+  })
+}
+
+test "someone who gets an item back has a new entry" with scenarios {
+  with_server(() => {
+    court = court_with_three_items()
+    release_knife(court.ann, "09:00", to: "bo")
+    receive_knife(court.bo, "09:00", from: "ann")
+    release_knife(court.bo, "10:00", to: "ann")
+    receive_knife(court.ann, "10:00", from: "bo")
+    expect court.knife_holders() == ["ann 08:00-09:00", "bo 09:00-10:00", "ann 10:00-12:00"]
+  })
+}
+
+test "someone who passes an item on in the same second has no entry" with scenarios {
+  with_server(() => {
+    (court, di) = (court_with_three_items(), appointed("di", "custodian"))
+    release_knife(court.ann, "09:00", to: "bo")
+    receive_knife(court.bo, "09:00", from: "ann")
+    release_knife(court.bo, "09:00", to: "di")
+    receive_knife(di, "09:00", from: "bo")
+    expect court.knife_holders() == ["ann 08:00-09:00", "di 09:00-12:00"]
+  })
+}
+
+test "a withdrawn receipt takes away its holder's entry, once that's approved" with scenarios {
+  with_server(() => {
+    court = court_with_three_items()
+    release_knife(court.ann, "09:00", to: "bo")
+    receipt = say(court.bo, "09:00 receive knife vault", `"from":"ann"`)
+    asked = correct(court.bo, receipt.text_at("id"))
+    expect court.knife_holders() == ["ann 08:00-09:00", "bo 09:00-12:00"]
+    expect decide(court.clerk, asked).status() == 200
+    expect court.knife_holders() == ["ann 08:00-09:00"]
+  })
+}
