@@ -22,7 +22,7 @@ pub data ItemReport {
 
 pub ItemReport is Json
 
-pub data HolderReply { holder: Text, from: Timestamp, until: Timestamp }
+pub data HolderReply { holder: Text, from: Timestamp, until: Timestamp, unbroken: Bool }
 
 spec fn is_held_beyond_doubt(dossier: Dossier, item: Label, period: Period) -> Bool {
   every at: Moment {
@@ -108,7 +108,7 @@ pub fn of(dossier: Dossier, item: Label, window: Span) -> ItemReport {
     item,
     unbroken: timeline.is_unbroken(),
     periods: timeline.periods.map(period => replies.period_reply(period)),
-    holders: stretches_of(timeline.periods).map(holder_reply),
+    holders: stretches_of(dossier.standing.ledger, item, timeline.periods).map(holder_reply),
     findings: replies.finding_replies(dossier.standing, findings),
     statements: replies.cited_statements(dossier, findings, relevant),
     corrections: dossier
@@ -122,6 +122,7 @@ fn holder_reply(stretch: Stretch) -> HolderReply {
     holder: stretch.holder,
     from: Timestamp.of(stretch.span.from),
     until: Timestamp.of(stretch.span.until),
+    unbroken: stretch.is_unbroken,
   }
 }
 

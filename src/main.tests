@@ -1113,7 +1113,8 @@ test "an inventory leaves out a correction if only a struck replacement put its 
 fn holders_in(timeline: Reply) -> List<Text> {
   List.filled_by(timeline.int_at("holders.size"), i => {
     ends = ["from", "until"].map(field => copy timeline.text_at("holders.{i}.{field}")[11..16])
-    "{timeline.text_at("holders.{i}.holder")} {ends.join("-")}"
+    custody = if timeline.json_at("holders.{i}.unbroken") == "true" { "unbroken" } else { "broken" }
+    "{timeline.text_at("holders.{i}.holder")} {ends.join("-")} {custody}"
   })
 }
 
@@ -1139,7 +1140,8 @@ test "a change of room or of containers doesn't begin a holder's entry" with sce
     knife = court.timeline("knife")
     expect knife.int_at("periods.size") == 4
     expect knife.json_at("holders")
-      == `[{"holder":"ann","from":"2027-02-28T08:00:00Z","until":"2027-02-28T12:00:00Z"}]`
+      == `[{"holder":"ann","from":"2027-02-28T08:00:00Z","until":"2027-02-28T12:00:00Z",`
+        + `"unbroken":true}]`
   })
 }
 
@@ -1148,11 +1150,11 @@ test "unaccounted time is in no holder's entry, and the window cuts entries shor
     court = court_with_a_box(`["knife"]`)
     _ = say(court.ann, "10:00 release box vault", `"to":"bo"`)
     _ = say(court.bo, "10:20 receive box lab", `"from":"ann"`)
-    expect court.knife_holders() == ["ann 08:00-10:00", "bo 10:20-12:00"]
+    expect court.knife_holders() == ["ann 08:00-10:00 unbroken", "bo 10:20-12:00 unbroken"]
     expect holders_in(court.timeline("box")) == court.knife_holders()
     expect court.timeline("knife").json_at("unbroken") == "false"
 
-    expect court.knife_holders(until_noon_from("11:00")) == ["bo 11:00-12:00"]
+    expect court.knife_holders(until_noon_from("11:00")) == ["bo 11:00-12:00 unbroken"]
     expect court.knife_holders("at={yesterday("10:10")}").is_empty()
     expect court.knife_holders("date=2027-02-27").is_empty()
   })
@@ -1165,7 +1167,8 @@ test "someone who gets an item back has a new entry" with scenarios {
     receive_knife(court.bo, "09:00", from: "ann")
     release_knife(court.bo, "10:00", to: "ann")
     receive_knife(court.ann, "10:00", from: "bo")
-    expect court.knife_holders() == ["ann 08:00-09:00", "bo 09:00-10:00", "ann 10:00-12:00"]
+    expect court.knife_holders()
+      == ["ann 08:00-09:00 unbroken", "bo 09:00-10:00 unbroken", "ann 10:00-12:00 unbroken"]
   })
 }
 
@@ -1176,7 +1179,7 @@ test "someone who passes an item on in the same second has no entry" with scenar
     receive_knife(court.bo, "09:00", from: "ann")
     release_knife(court.bo, "09:00", to: "di")
     receive_knife(di, "09:00", from: "bo")
-    expect court.knife_holders() == ["ann 08:00-09:00", "di 09:00-12:00"]
+    expect court.knife_holders() == ["ann 08:00-09:00 unbroken", "di 09:00-12:00 unbroken"]
   })
 }
 
@@ -1186,8 +1189,40 @@ test "a withdrawn receipt takes away its holder's entry, once that's approved" w
     release_knife(court.ann, "09:00", to: "bo")
     receipt = say(court.bo, "09:00 receive knife vault", `"from":"ann"`)
     asked = correct(court.bo, receipt.text_at("id"))
-    expect court.knife_holders() == ["ann 08:00-09:00", "bo 09:00-12:00"]
+    expect court.knife_holders() == ["ann 08:00-09:00 unbroken", "bo 09:00-12:00 unbroken"]
     expect decide(court.clerk, asked).status() == 200
-    expect court.knife_holders() == ["ann 08:00-09:00"]
+    expect court.knife_holders() == ["ann 08:00-09:00 unbroken"]
+  })
+}
+
+test "an entry that begins with an unmatched receipt isn't unbroken, in any window" with scenarios {
+  with_server(() => {
+    (court, di) = (court_with_three_items(), appointed("di", "custodian"))
+    receive_knife(court.bo, "09:00", from: "ann")
+    release_knife(court.bo, "10:00", to: "di")
+    receive_knife(di, "10:00", from: "bo")
+    expect court.knife_holders()
+      == ["ann 08:00-09:00 unbroken", "bo 09:00-10:00 broken", "di 10:00-12:00 unbroken"]
+    expect court.knife_holders(until_noon_from("09:30"))
+      == ["bo 09:30-10:00 broken", "di 10:00-12:00 unbroken"]
+
+    release_knife(court.ann, "09:00", to: "bo")
+    expect court.knife_holders()
+      == ["ann 08:00-09:00 unbroken", "bo 09:00-10:00 unbroken", "di 10:00-12:00 unbroken"]
+  })
+}
+
+test "an entry with disputed or corrected time isn't unbroken, though it began properly"
+    with scenarios {
+  with_server(() => {
+    court = court_with_a_box(`["knife"]`)
+    sighting = say(court.bo, "10:00 sight box lab")
+    expect periods_in(court.timeline("knife"))[1..] == ["09:00 disputed ann vault box"]
+    expect court.knife_holders() == ["ann 08:00-12:00 broken"]
+    expect court.knife_holders("until={yesterday("09:00")}") == ["ann 08:00-09:00 unbroken"]
+
+    _ = court.strike(court.bo, sighting.text_at("id"))
+    expect periods_in(court.timeline("knife"))[1..] == ["09:00 corrected ann vault box"]
+    expect court.knife_holders() == ["ann 08:00-12:00 broken"]
   })
 }

@@ -48,13 +48,24 @@ pub fn History.add_move(edit self, take move: Move) {
   @moves.push(move)
 }
 
+pub fn History.last_before(self, turn: Turn) -> read Move? {
+  @moves.get(@moves.partition_point(move => move.turn() < turn) - 1)
+}
+
 // Where an item's latest move had put it.
 pub spec fn Ledger.place_at(self, item: Str, at: Moment) -> Place? {
   history = try @histories.get(item)
   history.moves[try history.moves.find_last_where(move => move.at <= at)].place
 }
 
-pub data Move { at: Moment, place: Place }
+// Statements are applied in the order of their turns. A turn is a second, and a rank in it from 1
+// on.
+pub type Turn = (Moment, Size)
+
+// A move is proper if it was made by an intake, or by the receipt of a confirmed handover.
+pub data Move { at: Moment, rank: Size, place: Place, is_proper: Bool }
+
+pub fn Move.turn(self) -> Turn { (@at, @rank) }
 
 // An item in a container has no spot of its own, so it can't help moving when the container does.
 pub type Place = loose(Spot) | inside(container: Label)

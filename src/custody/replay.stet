@@ -9,7 +9,7 @@ import ./lasting {
   is_open, is_paired_or_found, names_the_loser,
 }
 import ./ledger {
-  Batch, Doubt, Doubts, Finding, History, Keeper, Ledger, Move, Place, Problem, Spot,
+  Batch, Doubt, Doubts, Finding, History, Keeper, Ledger, Move, Place, Problem, Spot, Turn,
 }
 import ./moving { after_emptying, Histories, is_placed_by, only_adds_moves, place_of }
 import ./ordering
@@ -59,10 +59,6 @@ type Track {
 
 // `opening` is the statement that undid the sealing, which may be another sealing.
 data Emptying { sealing: Size, opening: Size }
-
-// Statements are applied in the order of their turns. A turn is a second, and a rank in it from 1
-// on.
-type Turn = (Moment, Size)
 
 // Only matching statements are paired, any other release or receipt is a finding, and so is each
 // missing item. Each finding puts its item in doubt for as long as it's open.
@@ -443,9 +439,20 @@ fn Replay.move(edit self, item: Str, take place: Place, position: Size) {
   claim only_adds_moves(old @histories, @histories, @time(position))
 
   @note_escape(item, position)
-  move = Move { at: @time(position), place }
+  move = Move {
+    at: @time(position),
+    rank: @ranks[position],
+    place,
+    is_proper: @is_proper(position),
+  }
+
   @histories.get_or_insert(item, History.new()).add_move(move)
   @track(item).seen_by = position
+}
+
+fn Replay.is_proper(self, position: Size) -> Bool {
+  act = @statements[position].act
+  act is :intake or (act is :receive(_) and @partners[position] is not none)
 }
 
 // If an item is leaving a container that's still sealed, it comes out of all those around that too.
