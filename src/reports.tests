@@ -5,7 +5,7 @@ import ./custody/statement { Statement }
 import ./custody/stories { at, story }
 import ./custody/totals { Totals }
 import ./inventory { Entry }
-import ./item_report { ItemReport }
+import ./item_report { HolderReply, ItemReport }
 import ./replies { FindingReply, PeriodReply, StatementReply }
 import ./slips { corrected_courts }
 
@@ -46,6 +46,18 @@ fn joined(first: [PeriodReply], second: [PeriodReply]) -> List<PeriodReply> {
   first + second
 }
 
+// The same for holders. An entry that was cut in two is unbroken if both parts are.
+fn joined_holders(first: [HolderReply], second: [HolderReply]) -> List<HolderReply> {
+  if first.last() is some(last)
+      and second.first() is some(next)
+      and (last.holder, last.until) == (next.holder, next.from) {
+    mended = HolderReply { ..last, until: next.until, unbroken: last.unbroken and next.unbroken }
+    return first[..first.size - 1] + [mended] + second[1..]
+  }
+
+  first + second
+}
+
 fn is_union<T: Equal>(whole: [T], first: [T], second: [T]) -> Bool {
   whole.all(it => first.has(it) or second.has(it))
     and first.all(it => whole.has(it))
@@ -65,6 +77,7 @@ test "a timeline is made of the timelines of its parts" (seed: u64, thing: court
       first = item_report.of(court, item, cut.first)
       second = item_report.of(court, item, cut.second)
       expect whole.periods == joined(first.periods, second.periods)
+      expect whole.holders == joined_holders(first.holders, second.holders)
       expect whole.unbroken == ((first.unbroken or first.periods.is_empty()) and second.unbroken)
       expect is_union(whole.findings, first.findings, second.findings)
       expect is_union(whole.statements, first.statements, second.statements)

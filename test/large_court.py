@@ -179,6 +179,23 @@ def endless_resealing(count=10_000):
     assert len(report("/items/coin/timeline")["findings"]) == count - 1
 
 
+def long_custody(count=5_000):
+    def hand_over(n):
+        giver, taker = ("bo", "ann") if n % 2 else ("ann", "bo")
+        say(giver, n + 1, "release", "key", more={"to": taker})
+        say(taker, n + 1, "receive", "key", more={"from": giver})
+
+    take_in("key", "exhibit")
+    for_each(range(count), hand_over)
+    for_each(range(count), lambda n: say(
+        "ann", count + n + 1, "sight", "key", "vault" if n % 2 else "lab"))
+    holders = report("/items/key/timeline")["holders"]
+    assert [entry["from"] for entry in holders] == [at(n) for n in range(count + 1)]
+    assert all(entry["unbroken"] for entry in holders)
+    assert report(f"/items/key/timeline?at={at(3 * count)}")["holders"] == [
+        {"holder": "ann", "from": at(3 * count), "until": at(3 * count + 1), "unbroken": True}]
+
+
 def cut_seal():
     exhibits = [f"e{n}" for n in range(5_000)]
     take_in("box", "container", 8 * HOUR)
@@ -225,7 +242,7 @@ def longest_corrections(count=RESEALINGS):
 server = start()
 try:
     for step in [set_up, many_exhibits, many_corrections, endless_second_thoughts, fullest_box,
-                 deep_nest, long_quarrel, endless_resealing]:
+                 deep_nest, long_quarrel, endless_resealing, long_custody]:
         step()
 
     before = report("/audit?until=2021-01-01T00:00:00Z")

@@ -1,4 +1,5 @@
 // Joins a timeline's periods into the stretches for which one person held the item.
+import ../label { Label }
 import ./ledger { Ledger, Move, Turn }
 import ./span { Span }
 import ./timeline { Period }
@@ -7,7 +8,9 @@ pub data Stretch { holder: Text, span: Span, is_unbroken: Bool }
 
 // It isn't enough that a stretch began properly, since only a confirmed period may ever be reported
 // as unbroken custody.
-pub fn stretches_of(ledger: Ledger, item: Str, periods: [Period]) -> List<Stretch> {
+pub fn stretches_of(ledger: Ledger, item: Label, periods: [Period]) -> List<Stretch> {
+  require ledger.histories.has(item)
+
   joined(periods).map(stretch => Stretch {
     ..stretch,
     is_unbroken: stretch.is_unbroken
@@ -41,7 +44,7 @@ fn add_stretch(edit stretches: List<Stretch>, take next: Stretch) {
 // Whether the holder's stretch that has this second began with an intake or a confirmed handover.
 // That may be before the window, and periods don't show what happened within a second, such as that
 // a box was received and then opened. So this goes back through the moves.
-fn began_properly(ledger: Ledger, item: Str, holder: Str, second: Moment) -> Bool {
+fn began_properly(ledger: Ledger, item: Label, holder: Str, second: Moment) -> Bool {
   var is_proper = false, turn: Turn = (second + 1s, 0)
   loop {
     // A stretch goes on if the item leaves and is back in the same second.
@@ -54,7 +57,7 @@ fn began_properly(ledger: Ledger, item: Str, holder: Str, second: Moment) -> Boo
 }
 
 // The latest move of the item or of a container around it, if `holder` had it just before a turn.
-fn move_while_held(ledger: Ledger, item: Str, holder: Str, before: Turn) -> read Move? {
+fn move_while_held(ledger: Ledger, item: Label, holder: Str, before: Turn) -> read Move? {
   from ledger
 
   var outer: read Move = try ledger.histories[item].last_before(before)

@@ -1,5 +1,9 @@
+import random
 import time
+import ./courts { hurried_court, minute, split_courts, unhurried_court }
 import ./replay { ledger_of }
+import ./span { end_of_time }
+import ./statement { Statement }
 import ./stories { at, story }
 import ./timeline { timeline_of }
 
@@ -65,4 +69,56 @@ test "a box's handover doesn't count for what went into it later in that second"
   ]
 
   expect holders(lines + there_and_back, from: "13:00") == ["13:00 bo broken"]
+}
+
+// ### Generated courts
+
+fn all_periods(built: Ledger, item: Str) -> List<Period> {
+  timeline_of(built, item, Span { from: minute(0), until: end_of_time }).periods
+}
+
+test "in an honest court every stretch is unbroken, however fast or slow its handovers" (
+  seed: u64,
+) {
+  set_time_limit(5m)
+  var rng = random.new(seed)
+  for said in [hurried_court(edit rng).1, unhurried_court(edit rng, 40).1] {
+    built = ledger_of(said)
+    for item, _ in built.histories {
+      expect stretches_of(built, item, all_periods(built, item)).all(it => it.is_unbroken)
+    }
+  }
+}
+
+// The items that someone took in at this second, or got by a confirmed handover.
+fn properly_got(said: [Statement], built: Ledger, holder: Str, second: Moment) -> List<Text> {
+  var items = List<Text>()
+  for position, one in said {
+    is_handover = one.act is :receive(_) and built.partners[position] is not none
+    if one.author == holder and one.at == second and (is_handover or one.act is :intake) {
+      items.push(one.item)
+    }
+  }
+
+  items
+}
+
+test "whatever is said, how a stretch began depends only on its first second" (seed: u64) {
+  set_time_limit(5m)
+  for said in split_courts(seed, 20) {
+    built = ledger_of(said)
+    for item, _ in built.histories {
+      periods = all_periods(built, item)
+      for stretch in joined(periods) {
+        own = periods.filter(period => period.span.overlaps(stretch.span))
+        got = properly_got(said, built, stretch.holder, stretch.span.from)
+        is_proper = began_properly(built, item, stretch.holder, stretch.span.from)
+        if got.is_empty() { expect not is_proper }
+        if own[0].status is :confirmed { expect is_proper }
+        for period in own {
+          expect began_properly(built, item, stretch.holder, period.span.until - 1s) == is_proper
+        }
+      }
+    }
+  }
 }

@@ -492,7 +492,8 @@ fn Replay.loser_of(self, item: Str, position: Size) -> Text? {
 }
 
 fn Replay.check_seal(edit self, said: Statement, position: Size) {
-  packing = @packings[said.item]
+  packing =
+    @packings.get(said.item) else panic("an item's intake comes before its other statements")
   just_emptied = @first_emptying_at(said.item, @time(position))
   is_retold = just_emptied is not none and retells_opening(@statements[packing], said)
   if not is_retold and not is_seal_mismatch(@statements[packing], said) { return }
