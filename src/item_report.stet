@@ -1,7 +1,7 @@
 // One item's timeline, with the statements that it rests on.
 import json { Json }
 import time { Timestamp }
-import ./custody/holders { Stretch, stretches_of }
+import ./custody/holders { are_true_to, Stretch, stretches_of }
 import ./custody/lasting { gap_stays_open, is_open, leaves_a_gap, was_handed_over }
 import ./custody/span { end_of_time, Span }
 import ./custody/statement { Statement }
@@ -33,6 +33,15 @@ spec fn is_held_beyond_doubt(dossier: Dossier, item: Label, period: Period) -> B
   }
 }
 
+spec fn shows_stretches(shown: [HolderReply], stretches: [Stretch]) -> Bool {
+  shown.size == stretches.size and every i, stretch in stretches {
+    shown[i].holder == stretch.holder
+      and shown[i].from == Timestamp.of(stretch.span.from)
+      and shown[i].until == Timestamp.of(stretch.span.until)
+      and shown[i].unbroken == stretch.is_unbroken
+  }
+}
+
 pub fn of(dossier: Dossier, item: Label, window: Span) -> ItemReport {
   spec ledger = dossier.standing.ledger
   spec statements = dossier.standing.statements
@@ -45,6 +54,14 @@ pub fn of(dossier: Dossier, item: Label, window: Span) -> ItemReport {
       and result.unbroken
         == (covered.from < covered.until
           and every period in timeline.periods { is_held_beyond_doubt(dossier, item, period) })
+  }
+
+  // The holders' entries never overlap, and agree with the periods about every moment. An unbroken
+  // one has only confirmed time in it.
+  claim if dossier.timeline(item, window) returns timeline {
+    if stretches_of(ledger, item, timeline.periods) returns stretches {
+      shows_stretches(result.holders, stretches) and are_true_to(stretches, timeline.periods)
+    }
   }
 
   // A finding that's open at any moment of the window breaks custody, and all of its sides show.

@@ -6,10 +6,58 @@ import ./timeline { Period }
 
 pub data Stretch { holder: Text, span: Span, is_unbroken: Bool }
 
+pub spec fn are_true_to(stretches: [Stretch], periods: [Period]) -> Bool {
+  are_separate(stretches) and agree(stretches, periods) and hide_no_doubt(stretches, periods)
+}
+
+// None is empty or overlaps another, and two that meet have different holders.
+spec fn are_separate(stretches: [Stretch]) -> Bool {
+  every j, later in stretches {
+    later.span.from < later.span.until and every i in 0..j {
+      stretches[i].span.until < later.span.from
+        or (stretches[i].span.until == later.span.from and stretches[i].holder != later.holder)
+    }
+  }
+}
+
+spec fn is_held_by(periods: [Period], holder: Str, at: Moment) -> Bool {
+  any period in periods {
+    period.span.has(at) and period.spot.keeper is :held(by) and by == holder
+  }
+}
+
+spec fn is_confirmed_at(periods: [Period], at: Moment) -> Bool {
+  any period in periods { period.span.has(at) and period.status is :confirmed }
+}
+
+spec fn agree(stretches: [Stretch], periods: [Period]) -> Bool {
+  every holder: Text {
+    every at: Moment {
+      is_held_by(periods, holder, at)
+        == any stretch in stretches { stretch.span.has(at) and stretch.holder == holder }
+    }
+  }
+}
+
+spec fn hide_no_doubt(stretches: [Stretch], periods: [Period]) -> Bool {
+  every stretch in stretches {
+    every at: Moment {
+      if stretch.is_unbroken and stretch.span.has(at) { is_confirmed_at(periods, at) }
+    }
+  }
+}
+
+spec fn are_consecutive(periods: [Period]) -> Bool {
+  (every period in periods { period.span.from < period.span.until })
+    and every i in 1..periods.size { periods[i - 1].span.until == periods[i].span.from }
+}
+
 // It isn't enough that a stretch began properly, since only a confirmed period may ever be reported
 // as unbroken custody.
 pub fn stretches_of(ledger: Ledger, item: Label, periods: [Period]) -> List<Stretch> {
   require ledger.histories.has(item)
+  proved require are_consecutive(periods)
+  claim are_true_to(result, periods)
 
   joined(periods).map(stretch => Stretch {
     ..stretch,
@@ -19,8 +67,16 @@ pub fn stretches_of(ledger: Ledger, item: Label, periods: [Period]) -> List<Stre
 }
 
 fn joined(periods: [Period]) -> List<Stretch> {
+  proved require are_consecutive(periods)
+  claim are_true_to(result, periods)
+
   var stretches = List<Stretch>()
-  for period in periods {
+  for done, period in periods {
+    invariant are_true_to(stretches, periods[..done])
+    invariant every stretch in stretches {
+      done > 0 and stretch.span.until <= periods[done - 1].span.until
+    }
+
     :held(holder) = period.spot.keeper else continue
     is_unbroken = period.status is :confirmed
     add_stretch(edit stretches, Stretch { holder, span: period.span, is_unbroken })
