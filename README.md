@@ -52,7 +52,7 @@ as cy GET /audit                                  # "unaccounted":1200
 | `POST /corrections/:id/approve`, `/reject` | clerk | Decides someone else's correction, once |
 | `GET /corrections` | any role | The `corrections`, oldest first. It takes only `?state=`, which is `pending`, `approved` or `rejected` |
 | `GET /rooms`, `/items/:id` | any role | The rooms, or an item with every statement that names it |
-| `GET /items/:id/timeline` | clerk, auditor | Its `periods`, and whether custody was `unbroken` in all of them |
+| `GET /items/:id/timeline` | clerk, auditor | Its `periods`, whether custody was `unbroken` in all of them, and its `holders` |
 | `GET /rooms/:id/inventory` | clerk, auditor | The `items` held there, and `uncertain` ones, which were last seen there or which one side of a dispute puts there |
 | `GET /audit` | auditor | `unmatched_handovers`, `seal_mismatches`, `conflicts`, and the exhibits' `seconds` in each status |
 
@@ -112,6 +112,15 @@ Reports come from the standing record. But a second is `confirmed` only if the o
 
 NOTES.md says when statements match, and how long a finding affects an item.
 
+## Holders
+
+A timeline's `holders` are the lines of a custody form, oldest first. There's one entry for each stretch of time in which the same person held the item, loose or in a container, with `holder`, `from`, `until` and `unbroken`. Containers have the list too.
+
+- A change of room or of containers doesn't begin a new entry. Unaccounted time is in no entry, and someone who gets the item back later has a new one.
+- **Someone who receives the item and passes it on in the same second has no period, and so no entry.**
+- An entry is `unbroken` if that person came by the item properly, and all of its periods are `confirmed`. Properly means by its intake, or by a confirmed handover of it or of a container that it was in.
+- The window cuts entries short. How the person came by the item counts even if that was before the window, but periods outside it don't. If nobody held the item during the window, the list is empty.
+
 ## What's proved, and what's only tested
 
 The rules are numbered as in NOTES.md. A proof covers the calls that return, so that no request panics or hangs is only tested. What's said of pairs, findings and whereabouts is about the standing record.
@@ -138,6 +147,10 @@ The rules are numbered as in NOTES.md. A proof covers the calls that return, so 
 - Proved: an inventory has an item under `items` just if its timeline has it held in that room during the window. It has one under `uncertain` just if it was released and last seen there, or was elsewhere during a dispute that has a side there.
 - Only tested: reading the window from a request and refusing other parameters, telling exhibits from containers, an audit's lists, and the periods and findings in an inventory. So is that each of the three reports agrees with the reports on the parts of its window.
 
+**Holders (rules 4, 11 and 12)**
+- Proved: a timeline's entries are in order, none is empty or overlaps another, and two that meet have different holders. At every moment, an entry names a person just if a period has them as its holder. All the time in an `unbroken` entry is in `confirmed` periods.
+- Only tested: how an entry began, including before the window, and that one which began properly and has only confirmed time is `unbroken`.
+
 **Corrections (rules 10 and 11)**
 - Proved for every route, and also checked on every write: a correction is asked for only by the custodian who made its statement, and never of an intake. Its replacement is in that custodian's name. It starts out pending, is never removed, and changes only once, when a clerk of another name decides it. These proofs rest on the same libraries as those under Stored data.
 - Proved: a statement is looked up as struck only if a correction of it was approved, and a replacement is found only once it's approved.
@@ -158,6 +171,6 @@ Items that a correction is linked to are replayed twice. When sealings linked al
 
 Findings that are alike are shared by all that was in their box. After 20,000 sightings of the cut seal of a box that held 5,000 exhibits, each report took about 0.2 seconds. These cost far more:
 
-- **Nesting thousands deep.** With boxes nested 2,300 deep, an audit of all time took 84 seconds, so a little deeper it runs out of time.
+- **Nesting thousands deep.** With boxes nested 2,300 deep, an audit of all time took 84 seconds, so a little deeper it runs out of time. After 20,000 moves of such a nest by one holder, the innermost box's timeline for one second took 1.3 seconds, since its entry is traced back to where it began.
 - **Thousands of unlike findings about one full box.** Reports took 15 to 40 seconds after a box of 5,000 was sealed into 10,000 different crates, or 10,000 of its old seals were each found intact, latest first.
 - **A full box that moves thousands of times,** since each move is a period for each thing in it. With 5,000 exhibits and 20,000 moves, an audit of that time took 15 seconds. An inventory of those rooms lists every period, so it has to be asked for in short windows.
