@@ -123,28 +123,33 @@ A timeline's `holders` are the lines of a custody form, oldest first. There's on
 
 ## What's proved, and what's only tested
 
-The rules are numbered as in NOTES.md. A proof covers the calls that return, so that no request panics or hangs is only tested. What's said of pairs, findings and whereabouts is about the standing record.
+The rules are numbered as in NOTES.md. What's said of pairs, findings and whereabouts is about the standing record. An item is *in doubt* for as long as a finding affects it.
+
+Two gaps apply throughout:
+- The proofs are about the answers that are given. That a request gets one, without a panic and within its time and memory, is only tested.
+- Each report is proved from the statements that it's given. That it's given all those that bear on it, and so that separate reports agree (rule 9), is only tested.
 
 **Handovers (rule 1)**
 - Proved: statements are paired only if they're a release and a receipt of the same item, by two different people who name each other, within the limits on time and room. No statement is in two pairs, and every release or receipt that's in none is a finding. After such a statement, its item's timeline is `unbroken` only from a later confirmed handover on.
-- Only tested: that matching statements do get paired, that the right ones are when an item makes the same trip twice, and that unbroken custody never passes to someone else without such a pair.
+- Only tested: that matching statements do get paired, that the right ones are when an item makes the same trip twice, and that unbroken custody never passes to someone else without such a pair. A wrong pair can hide unaccounted time, as in bug 2 of REVIEWS.md.
 
 **Boxes (rule 2)**
 - Proved of each statement as it's applied: a sealing leaves just what it lists in its container, and an opening leaves nothing. The opener then holds what was directly inside, except that nobody holds what they list as missing. Otherwise an item leaves its container only if a statement handles it by name, so handing over or sighting a box changes nothing that's in it.
 - Proved of timelines: at every moment an item has the containers that those moves gave it, and the room and holder of the outermost.
-- Only tested: that each statement is applied once and in the right order, so that a timeline begins at its item's intake and honest statements of one second raise no finding, and that a timeline is given all the statements that bear on it. Each move is checked at run time to be no earlier than its item's last.
+- Only tested: that each statement is applied once and in the right order, so that a timeline begins at its item's intake and honest statements of one second raise no finding. Each move is checked at run time to be no earlier than its item's last.
 
 **Conflicts (rules 3, 4, 7 and 8)**
-- Proved: a release, receipt, sealing or opening is a conflict if its item was sealed up or the record gave it to someone else. If it takes the item from its holder, the finding names that holder.
+- Proved: a release, sealing or opening is a conflict if its item was sealed up or missing, or was held by or released to someone else. So is a receipt, unless it names as giver the item's holder or the person it was released to, or that giver had released it to the receiver. A receipt that names the holder is no conflict even if they posted no release. It's just unmatched.
 - Proved: each item that an opening lists as missing is a conflict, and from then on its timeline is `unbroken` only after a later confirmed handover. That the dispute reaches back to its sealing is only tested.
-- Proved: a finding puts its item in doubt from the earliest statement that it cites, at least until a confirmed handover of that item which began after all of them. If it took the item from a holder, that holder has to be a side of the handover, or to have released the item between the second of the conflict and that of the handover. The one exception is an early receipt's dispute, which lasts through the second of the release. While a finding is open, that item's timeline isn't `unbroken`, and has each statement that the finding cites.
-- Proved: when a handover is settled, that ends just its item's earlier doubts, both its own and those that it took from a container, apart from those that wait for a container to be opened or for a holder. It ends no other item's. For a container's doubts, it's checked at run time that the handover is a confirmed one of that item, and no earlier than they began to spread. That each confirmed handover does get settled, and that a holder's release is always noticed, is only tested.
-- Proved: each period's status is just what its holder, and the doubts about the item and its containers, make it at every moment, except that a confirmed one may be `corrected`, as below. A timeline is `unbroken` just if it has some time in it, someone held the item with no such doubt for all of that, and none of it is corrected.
+- Proved: a finding puts its item in doubt from the earliest statement that it cites, at least until a confirmed handover of that item which began after all of them. The one exception is an early receipt's dispute, which lasts through the second of the release. The item's timeline for any of that time isn't `unbroken`, and has each statement that the finding cites.
+- Proved: if a conflict takes a loose item from its holder, a handover ends the doubt only if that holder is a side of it, or has released the item since the conflict. This doesn't cover an item that was sealed up, missing or already released. Two other people can clear that one, once any box that it was in has been opened.
+- Proved: when a confirmed handover is applied, it ends its item's earlier doubts, including those that came from a container. It leaves those that wait for a container to be opened or for a holder, and every other item's. For a container's doubts, it's checked at run time that the handover is a confirmed one of that item, and isn't from before them. That every confirmed handover is applied in this way, and that a holder's release is always noticed, is only tested.
+- Proved: at every moment, a period's status follows from whether anyone holds the item, and from the doubts about it and its containers. A confirmed one may become `corrected`, as below. A timeline is `unbroken` just if it has some time in it, someone held the item with no such doubt for all of that, and none of it is corrected.
 - Only tested: finding every other conflict, such as those over rooms and seals, and which earlier statements a conflict cites. So are passing a container's doubts on to what's taken out, which of those still wait for its holder, and entering them in the ledger. Rule 7 rests on those for what comes out of a taken container. Generated courts tell two stories at once, and no confirmed period may contradict either of them about a room, a holder, a container's contents or a missing item.
 
 **Time and totals (rules 5 and 9)**
 - Proved: a timeline's periods cover all the time that was asked about since the item's first move, with no gap or overlap. An audit's totals are those of the exhibits' timelines, and count each of their seconds once.
-- Proved: an inventory has an item under `items` just if its timeline has it held in that room during the window. It has one under `uncertain` just if it was released and last seen there, or was elsewhere during a dispute that has a side there.
+- Proved: an inventory has an item under `items` just if its timeline has it held in that room during the window. It has one under `uncertain` just if it was released or missing and last seen there, or was elsewhere during a dispute that has a side there.
 - Only tested: reading the window from a request and refusing other parameters, telling exhibits from containers, an audit's lists, and the periods and findings in an inventory. So is that each of the three reports agrees with the reports on the parts of its window.
 
 **Holders (rules 4, 11 and 12)**
