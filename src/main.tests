@@ -1226,3 +1226,30 @@ test "an entry with disputed or corrected time isn't unbroken, though it began p
     expect court.knife_holders() == ["ann 08:00-12:00 broken"]
   })
 }
+
+fn start_with_admin(name: Str) {
+  start(["ADMIN_NAME={name}", "ADMIN_PASSWORD={name} password"])
+}
+
+test "a new admin replaces the old one, who keeps his roles until she removes them" with scenarios {
+  with_server(() => {
+    (ann, root) = (appointed("ann", "custodian"), admin())
+    expect root.put("/people/root", `{"roles":["auditor"]}`).status() == 200
+
+    start_with_admin("eve")
+    for client in [root, admin()] {
+      expect client.get("/people").status() == 403
+      expect client.put("/people/ann", `{"roles":[]}`).status() == 403
+      expect client.get("/audit").status() == 200
+    }
+
+    eve = sign_in_at("/login", "eve")
+    expect eve.put("/people/root", `{"roles":[]}`).status() == 200
+    expect root.get("/audit").status() == 403
+
+    for name in ["root", "ann", ""] {
+      if name == "" { start(["TIME_ZONE=UTC"]) } else { start_with_admin(name) }
+      expect [eve, root, ann].map(client => client.get("/people").status()) == [200, 403, 403]
+    }
+  })
+}
