@@ -1253,3 +1253,31 @@ test "a new admin replaces the old one, who keeps his roles until she removes th
     }
   })
 }
+
+type AdminName = root | eve | fay | ann
+type Starts = List<AdminName?> where it.size <= 5
+
+test "whatever it's started with, only the admin who was added last can change roles" (
+  starts: Starts,
+) with scenarios {
+  set_time_limit(5m)
+  with_server(() => {
+    var clients =
+      Map.of_pairs([(AdminName.ann, appointed("ann", "clerk")), (AdminName.root, admin())])
+    var in_office = AdminName.root
+    for wanted in starts {
+      kill()
+      if wanted is some(who) { start_with_admin(who.name) } else { start(["TIME_ZONE=UTC"]) }
+      if wanted is some(who) and not clients.has(who) {
+        clients[who] = sign_in_at("/login", who.name)
+        in_office = who
+      }
+
+      for who, client in clients {
+        status = if who == in_office { 200 } else { 403 }
+        expect client.put("/people/{who.name}", `{"roles":["auditor"]}`).status() == status
+        expect client.get("/people").status() == status
+      }
+    }
+  })
+}
