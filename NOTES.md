@@ -18,6 +18,7 @@
 10. A statement is struck only at its author's request, with a different person's approval as clerk. It stays visible as it was posted, and no decision is ever changed.
 11. No second is reported as unbroken custody unless the original and the standing record both confirm it, with the same holder, room and containers.
 12. A timeline's `holders` never overlap, and agree with its periods about who held the item in every second.
+13. A replaced admin can never again change anyone's roles.
 
 ## Other rules
 
@@ -56,5 +57,6 @@
 - An inventory has an item as uncertain because of a dispute only while a dispute with a side in that room lasts.
 - An audit's totals count exhibits, and not containers. Its findings cover both.
 - Reports end with the current second, and a window that's wholly in the future is refused.
+- Several admins whom an earlier release added all stay until a start adds a new one.
 - Before giving out roles, the admin has to check that two accounts are two people, and watch for a name that only looks like another, as with a Cyrillic "а". A forgotten password can't be reset, since whoever reset it could then speak for that person.
 - Ids of items and rooms, and seal numbers, are 1 to 64 letters, digits, hyphens or underscores, and their case matters. A description may have 1,000 bytes, a note 2,000, and a request 64 KiB.

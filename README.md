@@ -38,6 +38,8 @@ as cy GET '/rooms/lab/inventory?date=2026-03-02'  # the bag, and the knife in it
 as cy GET /audit                                  # "unaccounted":1200
 ```
 
+**To replace the admin,** start the service on the same data with an `ADMIN_NAME` that no account has, and their `ADMIN_PASSWORD`. Every earlier admin then gets 403 for listing people and setting roles, for good, even with a token from before. They keep their account, statements and roles, so have the new admin put `{"roles":[]}` for them to end their access. A start with no `ADMIN_NAME`, or with an existing account's, changes nothing.
+
 ## Routes
 
 | Route | Who | What |
@@ -162,9 +164,9 @@ Two gaps apply throughout:
 - Proved: where the standing record confirms a second, a timeline has it `confirmed` just if the original record that it's given confirms it too, with the same holder, room and containers, and otherwise `corrected`. Inventories and audits are made of those timelines, so the proofs under Time and totals cover corrected time.
 - Only tested: building the two records, against a plain model that replays both in full. The service replays the original only for items that a correction is linked to, and takes any other item's two records to be the same. Also only tested are which corrections a report lists, the refusals, and that a struck statement is shown.
 
-**Stored data (rules 3 and 6)**
+**Stored data (rules 3, 6 and 13)**
 - Proved for every route, and also checked on every write: no statement is changed or removed, and each is made by a custodian, in the name that's stored for their account. It names only items that had been taken in by then. Only an admin appoints people, and nobody is renamed or forgotten. Only a clerk adds a room and only a custodian an item, and neither is ever changed. These proofs take the store library's word for what it does, and start from the account that the sign-in library names.
-- Only tested: that a valid statement is accepted, even if it contradicts another; that a repeat is refused; that each item is stored with one intake; who may read each report; and that acknowledged statements survive crashes and disk failures.
+- Only tested: that a valid statement is accepted, even if it contradicts another; that a repeat is refused; that each item is stored with one intake; who may read each report; that a new admin replaces the earlier ones (rule 13); and that acknowledged statements survive crashes and disk failures.
 
 The claims share a few short helpers with the code, which are only tested: `Span.has`, `Span.overlaps`, `Statement.contents`, `Statement.listed`, `Problem.is_dispute`, `Doubts.about`, `Entry.place`, `State.had_items`, `Replay.is_handover`, `Replay.last_release`, `Replay.time` and `Replay.turn`.
 

@@ -47,7 +47,7 @@ fn main() {
   // Check the settings first, since opening the data may upgrade it, and that can't be undone.
   http_config.validate(host)
   with saved_state.Store = database.open(), settings.Given = settings.give(court_zone) {
-    members.add_admin_from_env("ADMIN_NAME", "ADMIN_PASSWORD", database, admin_role)
+    people.add_admin()
     cores.each(config.core_count(port), _ => {
       http.serve(
         host,

@@ -2,8 +2,27 @@
 import error
 import json { Json }
 import server/http { Request, Response, Staff }
+import server/members
 import server/verbs { Verbs }
-import ./state { database, Person, Role }
+import ./state { admin_role, database, Person, Role }
+
+// Adds the admin that the environment names, unless that name is taken. They replace every earlier
+// admin in the same change, and nothing ever makes an existing account an admin.
+pub fn add_admin() {
+  members.add_admin_from_env_with(
+    "ADMIN_NAME",
+    "ADMIN_PASSWORD",
+    database,
+    admin_role,
+    (draft, admin) => {
+      for member in draft.tx.members.list().items {
+        if member.role >= admin_role and member.id != admin.id {
+          members.set_role(edit draft.tx, member.id, 0, members.allowed_by_app(), database)
+        }
+      }
+    },
+  )
+}
 
 pub fn add_routes(edit router: http.Router<Text>) {
   router.write("PUT /people/:name", appoint)
