@@ -1281,3 +1281,41 @@ test "whatever it's started with, only the admin who was added last can change r
     }
   })
 }
+
+fn Court.timeline_until_one(self) -> Reply {
+  @clerk.get("/items/knife/timeline?until={yesterday("13:00")}")
+}
+
+// Ann has taken in a knife and a box.
+fn court_with_a_knife() -> Court {
+  court = new_court()
+  _ = (take_in(court.ann, "knife", "exhibit"), take_in(court.ann, "box", "container"))
+  court
+}
+
+test "an item may come back and leave again within one stated time, again and again"
+    with scenarios {
+  returns: List<Str> = ["10:00", "11:00", "11:30"]
+  count = each(2, 3)
+  with_server(() => {
+    court = court_with_a_knife()
+    release_knife(court.ann, "09:00", to: "bo")
+    for clock in returns[..count] {
+      receive_knife(court.bo, clock, from: "ann")
+      release_knife(court.bo, clock, to: "ann")
+      receive_knife(court.ann, clock, from: "bo")
+      release_knife(court.ann, clock, to: "bo")
+    }
+
+    receive_knife(court.bo, "12:00", from: "ann")
+    (knife, audit) =
+      (court.timeline_until_one(), court.auditor.get("/audit?until={yesterday("13:00")}"))
+    expect problems_in(audit).is_empty()
+    expect totals_in(audit) == "7200 confirmed, 10800 unaccounted"
+    expect periods_in(knife)
+      == ["08:00 confirmed ann vault", "09:00 unaccounted", "12:00 confirmed bo vault"]
+    expect holders_in(knife) == ["ann 08:00-09:00 unbroken", "bo 12:00-13:00 unbroken"]
+    expect court.clerk.get("/items/knife/timeline?at={yesterday("11:15")}").json_at("unbroken")
+      == "false"
+  })
+}
