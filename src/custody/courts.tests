@@ -192,9 +192,52 @@ pub fn hurried_court(edit rng: random.Rng) -> (World, List<Statement>) {
     })
   )
 
-  var authors = agreed.map(one => one.author), unposted = agreed.group_by(one => one.author)
+  (world, intakes() + interleaved(edit rng, agreed))
+}
+
+// Any order of posting that keeps each person's own.
+fn interleaved(edit rng: random.Rng, said: [Statement]) -> List<Statement> {
+  var authors = said.map(one => one.author), unposted = said.group_by(one => one.author)
   rng.shuffle(edit authors)
-  (world, intakes() + authors.map(author => unposted[author].remove(0)))
+  authors.map(author => unposted[author].remove(0))
+}
+
+// ### An honest court with many busy seconds
+
+// A stage for the end of each second, and the statements. Time mostly passes while something is on
+// its way, and it may still be at the end.
+pub fn bustling_court(edit rng: random.Rng, step_count: Size) -> (List<Stage>, List<Statement>) {
+  var world: World = [Fact {}, Fact {}, Fact {}, Fact {}]
+  var stages = List<Stage>(), said = List<Statement>(), now = minute(1)
+  (people, handovers_only) = (rng.between(2, 3), rng.float())
+  for n in 0..step_count {
+    step: Step = match any_step(edit rng) {
+      _ if rng.chance(handovers_only) => :hand(0, Who.all[rng.below(people)], :vault)
+      :carry(_, _) | :witness(_, _) => continue
+      :hand(thing, _, _) => :hand(thing, Who.all[rng.below(people)], :vault)
+      other => other
+    }
+
+    for one in take_step(edit world, step, n) {
+      said.push(Statement { ..one, at: now })
+      on_its_way: Thing? = if one.act is :release(_) and step is :hand(thing, _, _) {
+        thing
+      } else {
+        none
+      }
+
+      stages.retain(stage => stage.at < now)
+      stages.push(Stage { at: now, world, on_its_way })
+      if rng.chance(if on_its_way is none { 0.1 } else { 0.4 }) {
+        now += if rng.chance(0.5) { 1s * rng.between(1, 60) } else { 1m * rng.between(1, 600) }
+      }
+    }
+  }
+
+  // The story breaks off before its last second.
+  if stages.size > 1 { _ = stages.pop() }
+  posted = said.filter(one => stages.any(stage => one.at <= stage.at))
+  (stages, intakes() + interleaved(edit rng, posted))
 }
 
 // ### A court where two people help themselves to a third's thing

@@ -2,9 +2,9 @@
 import random
 import ./contradictions { contradiction }
 import ./courts {
-  any_statements, any_step, containers_of, honest_court, hurried_court, is_carried_with, name_of,
-  minute, period_at, Robbery, robbed_court, Sayings, split_courts, stated, Step, Thing,
-  unhurried_court, Who, with_missing,
+  any_statements, any_step, bustling_court, Stage, containers_of, honest_court, hurried_court,
+  is_carried_with, name_of, minute, period_at, Robbery, robbed_court, Sayings, split_courts, stated,
+  Step, Thing, unhurried_court, Who, with_missing,
 }
 import ./stories { at, story }
 import ./timeline { timeline_of }
@@ -28,6 +28,26 @@ test "in an honest court, just the time that a thing is on its way is unaccounte
   (stages, said) = unhurried_court(edit rng, 80)
   built = ledger_of(said)
   expect built.findings.is_empty()
+  expect_stages(built, stages)
+}
+
+test "however many seconds are busy, just the time that a thing is on its way is unaccounted for" (
+  seed: u64,
+) {
+  set_time_limit(5m)
+  var rng = random.new(seed)
+  for size in 1..=12 {
+    (stages, said) = bustling_court(edit rng, 5 * size)
+    built = ledger_of(said)
+    expect_stages(built, stages)
+    expect built.findings.map(found => (found.problem, said[found.statements[0]].at))
+      == stages.last_items(1)
+        .filter(last => last.on_its_way is not none)
+        .map(last => (Problem.unmatched_release, last.at))
+  }
+}
+
+fn expect_stages(built: Ledger, stages: [Stage]) {
   for stage in stages {
     for thing, fact in stage.world {
       period = period_at(built, name_of(thing), stage.at)
