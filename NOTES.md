@@ -19,6 +19,7 @@
 11. No second is reported as unbroken custody unless the original and the standing record both confirm it, with the same holder, room and containers.
 12. A timeline's `holders` never overlap, and agree with its periods about who held the item in every second.
 13. A replaced admin can never again change anyone's roles.
+14. Where everyone's statements are true and complete, no unaccounted time is reported as custody.
 
 ## Other rules
 
@@ -35,6 +36,7 @@
 - A sighting of a `"broken"` seal goes before someone else's sealing of that container in the same second, if its author's own order allows that, and unless only others open it then. In that case it's a seal mismatch, unless it was posted before the sealing.
 - A release and a receipt match if they name the same item and each other, and the receipt is dated from 15 minutes before the release to 24 hours after it. They name the same room, unless the receipt is later. There's no grace period: even in a confirmed handover, a gap between the two times is unaccounted and an overlap is disputed.
 - Among one item's releases and receipts from one person to another, only neighbors in time are paired, and the closest go first. Within a second they're ordered by room, so a statement about the wrong room may keep two others apart. If an item makes the same trip again within a second, each side's statements are paired in the order of posting.
+- If an item arrives, goes back and is sent again within a second, that receipt ends the earlier trip, and the item is on its way again. That's so if nobody had handled it since it was sent and the receiver posted the receipt before giving it up, or if there's a receipt to spare on that occasion or the next.
 - An early receipt confirms nothing if the giver says that they received the item, or a container that it had just gone into, between that receipt and their release.
 - If anyone releases, receives, seals or opens an item between a confirmed release and its later receipt, that's a conflict from the release on.
 - A finding affects an item from the earliest statement that it cites. For a conflict that's usually the holder's last word, and for a seal mismatch it's the sealing.

@@ -131,9 +131,9 @@ Two gaps apply throughout:
 - The proofs are about the answers that are given. That a request gets one, without a panic and within its time and memory, is only tested.
 - Each report is proved from the statements that it's given. That it's given all those that bear on it, and so that separate reports agree (rule 9), is only tested.
 
-**Handovers (rule 1)**
+**Handovers (rules 1 and 14)**
 - Proved: statements are paired only if they're a release and a receipt of the same item, by two different people who name each other, within the limits on time and room. No statement is in two pairs, and every release or receipt that's in none is a finding. After such a statement, its item's timeline is `unbroken` only from a later confirmed handover on.
-- Only tested: that matching statements do get paired, that the right ones are when an item makes the same trip twice, and that unbroken custody never passes to someone else without such a pair. A wrong pair can hide unaccounted time, as in bug 2 of REVIEWS.md.
+- Only tested: that matching statements do get paired, that the right ones are when an item makes the same trip twice, and that unbroken custody never passes to someone else without such a pair. A wrong pair can hide unaccounted time, so rule 14 rests on generated honest courts, every second of which has to be reported as it really was.
 
 **Boxes (rule 2)**
 - Proved of each statement as it's applied: a sealing leaves just what it lists in its container, and an opening leaves nothing. The opener then holds what was directly inside, except that nobody holds what they list as missing. Otherwise an item leaves its container only if a statement handles it by name, so handing over or sighting a box changes nothing that's in it.

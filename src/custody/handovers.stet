@@ -83,7 +83,7 @@ fn neighbors(statements: [Statement], index: Index, sides: [Side]) -> List<(Size
   occasions = sides
     .chunks_by(((_, at, room, _)) => (at, room))
     .map(together => occasion_of(statements, together))
-  var pairs = List<(Size, Size)>(), unreceived = 0
+  var pairs = List<(Size, Size)>(), unreceived = 0, is_one_left = false
   for i, now in occasions {
     before = occasions.get(i - 1)
     if before?.releases.last() is some(release) and now.receipts.first() is some(receipt) {
@@ -94,17 +94,20 @@ fn neighbors(statements: [Statement], index: Index, sides: [Side]) -> List<(Size
       pairs.push((release, receipt))
     }
 
-    skipped = if unreceived > 0 and ends_earlier_trip(statements, index, occasions, i) {
-      1
-    } else {
-      0
-    }
-
+    // The first receipt may end an earlier trip instead. That shows in a receipt to spare for the
+    // last trip, or in the receiver's own account.
+    has_spare = unreceived > 0
+      and occasions[i..].first_items(2).any(it => it.receipts.size > it.releases.size)
+    ends_earlier_trip = before?.releases.last() is some(sent)
+      and (has_spare or (is_one_left and arrives_and_leaves(statements, index, sent, now)))
+      and is_sent_again(statements, index, sent, now)
+    skipped = if ends_earlier_trip { 1 } else { 0 }
     for trip, release in now.releases {
       pairs.push((release, now.receipts.get(skipped + trip) else break))
     }
 
     unreceived += now.releases.size - now.receipts.size
+    is_one_left = skipped + now.releases.size > now.receipts.size
   }
 
   pairs
@@ -126,22 +129,38 @@ fn occasion_of(statements: [Statement], sides: [Side]) -> Occasion {
   occasion
 }
 
-// Whether the item arrived, went back and was sent again, all on this occasion. That needs a
-// receipt to spare for its last trip.
-fn ends_earlier_trip(
-  statements: [Statement],
-  index: Index,
-  occasions: [Occasion],
-  i: Size,
-) -> Bool {
-  sent = occasions.get(i - 1)?.releases.last() else return false
-  arrived = occasions[i].receipts.first() else return false
-  sent_again = occasions[i].releases.first() else return false
+// Whether the item may have arrived on this occasion, and its giver got it back before they
+// released it again.
+fn is_sent_again(statements: [Statement], index: Index, sent: Size, now: Occasion) -> Bool {
+  arrived = now.receipts.first() else return false
+  sent_again = now.releases.first() else return false
   Statement { author, item, at, .. } = statements[sent_again]
   is_match(statements[sent], statements[arrived])
-    and occasions[i..].first_items(2).any(it => it.receipts.size > it.releases.size)
     and receipts_between(statements, index, item, at, at)
       .any(position => statements[position].author == author and position < sent_again)
+}
+
+// Whether the item was still on its way, and its receiver says that they got it on this occasion
+// before they gave it up. If they had just forgotten a receipt, they'd begin by giving it up.
+fn arrives_and_leaves(statements: [Statement], index: Index, sent: Size, now: Occasion) -> Bool {
+  arrived = now.receipts.first() else return false
+  Statement { author, item, at, .. } = statements[arrived]
+  if now.releases.is_empty() or not is_last_word(statements, index, sent, at) { return false }
+
+  own = handlings(index, item, at, at).map(it => it.2).filter(it => statements[it].author == author)
+  own.first() == arrived and own.any(position => statements[position].act is not :receive(_))
+}
+
+// Whether nothing was done with an item between a release and a later second. In the release's own
+// second, it has to be its author's last word, and each of the others has to have arrived.
+fn is_last_word(statements: [Statement], index: Index, release: Size, later: Moment) -> Bool {
+  Statement { author, item, at, .. } = statements[release]
+  if not handlings(index, item, at + 1s, later - 1s).is_empty() { return false }
+
+  then = handlings(index, item, at, at).map(it => it.2)
+  given = then.count(it => statements[it].act is :release(_) and statements[it].author != author)
+  got = then.count(it => statements[it].act is :receive(from) and from != author)
+  given <= got and then.last_where(it => statements[it].author == author) == release
 }
 
 // The item, giver and receiver that one side of a handover names.
@@ -172,18 +191,28 @@ fn is_stale(statements: [Statement], index: Index, release: Size, receipt: Size)
   })
 }
 
-// The position of each receipt, and of each sealing for every item that it lists, by item and time.
-type Index = List<(Str, Moment, Size)>
+// The position of each release and receipt, and of each sealing for every item that it lists, by
+// item and time.
+type Index = List<Handling>
+type Handling = (Str, Moment, Size)
 
 fn index_of(statements: [Statement]) -> Index {
   var index: Index = []
   for position, said in statements {
-    if said.act is :receive(_) { index.push((said.item, said.at, position)) }
+    if said.act is :release(_) | :receive(_) { index.push((said.item, said.at, position)) }
     for content in said.contents() { index.push((content, said.at, position)) }
   }
 
   index.sort()
   index
+}
+
+// An item's handlings from `first` through `last`.
+fn handlings(index: Index, item: Str, first: Moment, last: Moment) -> [Handling] {
+  from index
+
+  later = index[index.partition_point(((name, at, _)) => (name, at) < (item, first))..]
+  later[..later.partition_point(((name, at, _)) => (name, at) <= (item, last))]
 }
 
 // The receipts from `first` through `last` of an item, and of any container that it went into then.
@@ -199,11 +228,10 @@ fn receipts_between(
     if seen.has(next) { continue }
     seen.add(next)
 
-    start = index.partition_point(((name, at, _)) => (name, at) < (next[..], first))
-    for (name, at, position) in index[start..] {
-      if name != next or at > last { break }
+    for (_, _, position) in handlings(index, next, first, last) {
       said = statements[position]
-      if said.act is :receive(_) { receipts.push(position) } else { unread.push(said.item) }
+      if said.act is :receive(_) { receipts.push(position) }
+      if said.act is :seal(_, _) { unread.push(said.item) }
     }
   }
 
