@@ -8,6 +8,7 @@ import ./courts {
 }
 import ./stories { at, story }
 import ./timeline { timeline_of }
+import ./trips { reusing_court }
 
 test "an honest court's timelines are true and unbroken" (steps: List<Step>, seed: u64) {
   (worlds, said) = honest_court(steps, seed)
@@ -240,6 +241,16 @@ test "however often lies about a box are repeated, each thing that was in it get
   built = ledger_of(said)
   expect built.findings.size >= 200 or lies.has(:opened_it)
   for item in ["bag", "knife"] { expect built.doubts.about(item).size <= 20 }
+}
+
+fn doubt_count(said: [Statement]) -> Int {
+  ledger_of(said).doubts.by_item.values().sum(doubts => doubts.size)
+}
+
+test "whatever slips are made with reused containers, a trip adds only a few doubts" (seed: u64) {
+  set_time_limit(5m)
+  said = reusing_court(seed, 400)
+  expect doubt_count(said) <= 8 * said.size
 }
 
 fn handover(n: Int, thing: Thing, giver: Who, receiver: Who) -> List<Statement> {
