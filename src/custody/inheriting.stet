@@ -35,7 +35,7 @@ type Spread {
   batch: Batch,
   onsets: [Onset],
   burdens: Map<Label, List<Burden>> = Map(),
-  due: Heap<(Turn, Label, Size)> = Heap(),  // the next event of each item that has burdens
+  due: Heap<Size> = Heap(),  // the next event of each item that has burdens
   doubts: List<(Label, Doubt)> = [],
 }
   claim @replay.is_batch_of(@batch, @onsets) and @replay.are_in_line(@onsets)
@@ -102,8 +102,8 @@ fn Replay.reach(self, finding: Finding) -> Turn {
   first
 }
 
-fn Replay.turn_of(self, event: Event) -> Turn {
-  match event {
+fn Replay.turn_of(self, event: Size) -> Turn {
+  match @events[event].1 {
     :handover(_, receipt) => @turn(receipt)
     :emptying(emptying) => @turn(emptying.opening)
     :escape(_, position) => @turn(position)
@@ -113,8 +113,8 @@ fn Replay.turn_of(self, event: Event) -> Turn {
 // The index and the turn of an item's first event that's late enough.
 fn Replay.next_event(self, item: Str, is_late_enough: fn(Turn) -> Bool) -> (Size, Turn)? {
   events = @track(item).events
-  index = events.partition_point(event => not is_late_enough(@turn_of(event)))
-  (index, @turn_of(try events.get(index)))
+  event = try events.get(events.partition_point(it => not is_late_enough(@turn_of(it))))
+  (event, @turn_of(event))
 }
 
 // The doubts that a batch puts on its item, and on all that comes out of that.
@@ -157,18 +157,20 @@ fn Replay.spread_line(
 }
 
 fn Spread.run_until(edit self, end: Turn) {
-  while @due.peek() is some(first) and first.0 < end {
-    (turn, item, index) = @due.pop((a, b) => a.0 < b.0) else panic("it has a first")
+  while @due.peek() is some(first) and @replay.turn_of(first) < end {
+    index = @due.pop((a, b) => a < b) else panic("it has a first")
+    (item, event) = @replay.events[index]
+    turn = @replay.turn_of(index)
     is_taken = @likeness.taken_since is some(since) and since <= turn
     events = @replay.track(item).events
-    match events[index] {
+    match event {
       :handover(release, receipt) => @settle(item, release, receipt)
       :emptying(emptying) => @pass_on(item, @replay.taken_out(emptying), turn, is_taken)
       :escape(content, _) => if is_taken { @pass_on(item, [content], turn, is_taken) }
     }
 
-    if @burdens.has(item) and events.get(index + 1) is some(next) {
-      @due.push((@replay.turn_of(next), item, index + 1), (a, b) => a.0 < b.0)
+    if @burdens.has(item) and events.get(events.partition_point(it => it <= index)) is some(next) {
+      @due.push(next, (a, b) => a < b)
     }
   }
 }
@@ -181,8 +183,8 @@ fn Spread.note(edit self, item: Label, burden: Burden, until: Moment) {
 
 // Gives an item a burden, which takes in any of its others that it touches.
 fn Spread.add(edit self, item: Label, take burden: Burden, turn: Turn) {
-  if not @burdens.has(item) and @replay.next_event(item, it => it >= turn) is some((index, next)) {
-    @due.push((next, item, index), (a, b) => a.0 < b.0)
+  if not @burdens.has(item) and @replay.next_event(item, it => it >= turn) is some((next, _)) {
+    @due.push(next, (a, b) => a < b)
   }
 
   var kept = List<Burden>()

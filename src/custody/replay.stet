@@ -26,6 +26,7 @@ type Replay {
   packings: Map<Label, Size> = Map(),  // each item's latest sealing or opening, or else its intake
   undoings: Map<Size, Size> = Map(),  // the statement that undid each sealing
   releases: Map<Label, Map<Text, List<Size>>> = Map(),  // by item and author, earliest first
+  events: List<(Label, Event)> = [],  // in the order that they were applied
   histories: Histories = Map(),
   doubts: Doubts = Doubts {},
   findings: List<Finding> = [],
@@ -52,7 +53,7 @@ type Track {
   // Everyone who has said that they had it and not that they gave it up, and their last word on it.
   claims: Map<Text, Size> = Map(),
 
-  events: List<Event> = [],
+  events: List<Size> = [],  // its own, as indexes in the replay's
   emptyings: List<Emptying> = [],
   old_seals: Map<Label, Emptying> = Map(),  // the latest of those for each seal number
 }
@@ -274,7 +275,7 @@ fn Replay.receive(edit self, said: Statement, from: Str, position: Size) {
 
   release = @partners[position] else return @report(said.item, :unmatched_receipt, [position])
   @settle(release, position)
-  @track(said.item).events.push(:handover(release, position))
+  @add_event(said.item, :handover(release, position))
 
   // Up to and including the second of the release, both of them say that they had it.
   released_at = @statements[release].at
@@ -342,7 +343,7 @@ fn Replay.empty(edit self, said: Statement, position: Size) {
     emptying = Emptying { sealing, opening: position }
     @track(said.item).emptyings.push(emptying)
     @track(said.item).old_seals[number] = emptying
-    if not listed.is_empty() { @track(said.item).events.push(:emptying(emptying)) }
+    if not listed.is_empty() { @add_event(said.item, :emptying(emptying)) }
     @undoings[sealing] = position
   }
 }
@@ -450,6 +451,11 @@ fn Replay.move(edit self, item: Str, take place: Place, position: Size) {
   @track(item).seen_by = position
 }
 
+fn Replay.add_event(edit self, item: Label, take event: Event) {
+  @track(item).events.push(@events.size)
+  @events.push((item, event))
+}
+
 fn Replay.is_proper(self, position: Size) -> Bool {
   act = @statements[position].act
   act is :intake or (act is :receive(_) and @partners[position] is not none)
@@ -461,7 +467,7 @@ fn Replay.note_escape(edit self, item: Label, position: Size) {
 
   var place = @place(item)
   while place is :inside(container) and container != @statements[position].item {
-    @track(container).events.push(:escape(item, position))
+    @add_event(container, :escape(item, position))
     place = @place(container)
   }
 }

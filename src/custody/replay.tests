@@ -8,6 +8,7 @@ import ./courts {
 }
 import ./stories { at, story }
 import ./timeline { timeline_of }
+import ./times { Times }
 import ./trips { reusing_court }
 
 test "an honest court's timelines are true and unbroken" (steps: List<Step>, seed: u64) {
@@ -313,27 +314,100 @@ test "what an opening misses is in doubt with all that's in it, and nothing else
   }
 }
 
-// The findings that put each thing in doubt, in each minute.
-fn findings_by_minute(doubts: Doubts) -> List<Set<Size>> {
-  List.filled_by(4 * 50, i => {
-    in_force = doubts.about(name_of(i % 4)).filter(doubt => doubt.span.has(minute(i / 4)))
-    Set.of(
-      in_force.flat_map(doubt => copy doubts.batched[doubt.findings.start..doubt.findings.end])
-    )
-  })
+// ### A plain model of how far each finding reaches
+
+// An item that a finding affects. It may be waiting for the holder that the finding names.
+data Bearer { since: Moment, is_waiting: Bool }
+
+// The items that one finding affects, and when. This follows it alone through every event.
+fn Replay.spans_alone(self, finding: Finding) -> List<(Label, Span)> {
+  turns = finding.statements.map(position => @turn(position)).sorted()
+  var bearers = Map.of_pairs([(finding.item, Bearer { since: turns[0].0, is_waiting: true })])
+  var spans = List<(Label, Span)>(), is_taken = false
+  for index, (item, event) in @events {
+    turn = @turn_of(index)
+    if turn <= @reach(finding) or turn.0 >= finding.until { continue }
+    if item == finding.item and turns.all(it => it <= turn) and finding.taken_from is not none {
+      is_taken = true
+    }
+
+    bearer = copy (bearers.get(item) else continue)
+    var contents = List<Label>()
+    match event {
+      :emptying(emptying) => contents = @taken_out(emptying)
+      :escape(content, _) => if is_taken { contents = [content] }
+      :handover(release, receipt) => if @plainly_ends(finding, bearer, release, receipt) {
+        spans.push((item, Span { from: bearer.since, until: turn.0 }))
+        _ = bearers.swap_remove(item)
+      }
+    }
+
+    is_waiting = is_taken and bearer.is_waiting and not @was_let_go(finding, item, turn)
+    for content in contents {
+      edit heir = bearers.get_or_insert(content, Bearer { since: turn.0, is_waiting })
+      heir.is_waiting = heir.is_waiting or is_waiting
+    }
+  }
+
+  spans + bearers.map((item, it) => (item, Span { from: it.since, until: finding.until }))
+}
+
+fn Replay.plainly_ends(
+  self,
+  finding: Finding,
+  bearer: Bearer,
+  release: Size,
+  receipt: Size,
+) -> Bool {
+  (giving, taking) = (@statements[release], @statements[receipt])
+  if finding.until != end_of_time { return false }
+  for cited in finding.statements {
+    if @time(cited) >= min(giving.at, taking.at) { return false }
+
+    said = @statements[cited]
+    is_undone = @undoings.get(cited) is some(undoing) and @turn(undoing) <= @turn(receipt)
+    if said.act is not :seal(_, _) or is_undone { continue }
+    if finding.problem is :seal_mismatch and said.item == taking.item { return false }
+    if finding.problem is :sealed_inside and said.contents().has(finding.item) { return false }
+  }
+
+  holder = finding.taken_from else return true
+  not bearer.is_waiting
+    or holder == giving.author
+    or holder == taking.author
+    or @was_let_go(finding, taking.item, @turn(release))
+}
+
+fn Replay.was_let_go(self, finding: Finding, item: Label, before: Turn) -> Bool {
+  for position, said in @statements {
+    if said.act is :release(_) and said.item == item and said.author == finding.taken_from {
+      turn = @turn(position)
+      if turn < before and finding.statements.all(cited => @turn(cited) < turn) { return true }
+    }
+  }
+
+  false
 }
 
 test "findings that are passed on together reach just what each would alone" (seed: u64) {
   set_time_limit(5m)
-  for said in quarreling_courts(seed) {
-    var together = replayed(said), alone = replayed(said)
-    batches = together.batches()
-    together.pass_on_doubts(batches)
-    for (likeness, onsets) in batches {
-      for onset in onsets { alone.pass_on_doubts([(likeness, [onset])]) }
+  for said in quarreling_courts(seed) + [reusing_court(seed, 6)] {
+    (replay, built) = (replayed(said), ledger_of(said))
+    var spans = Map<Label, List<(Size, Span)>>()
+    for i, finding in replay.findings {
+      for (item, span) in replay.spans_alone(finding) {
+        spans.get_or_insert(item, []).push((i, span))
+      }
     }
 
-    expect findings_by_minute(together.doubts) == findings_by_minute(alone.doubts)
+    for item, _ in built.histories {
+      for when in Set.of(said.flat_map(one => [one.at, one.at + 1s])) {
+        due = Set.of((spans.get(item) else []).filter(it => it.1.has(when)).map(it => it.0))
+        second = Times(Map.of_pairs([(item, [Span { from: when, until: when + 1s }])]))
+        expect built.doubts.findings_during(second) == due
+        expect built.doubted.overlaps(item, Span { from: when, until: when + 1s }) != due.is_empty()
+      }
+    }
   }
 }
 
@@ -354,6 +428,16 @@ test "findings that are alike are in line, so no batch has to be split" (seed: u
     replay = replayed(said)
     for (_, onsets) in replay.batches() { expect replay.count_in_line(onsets) == onsets.size }
   }
+}
+
+// The findings that put each thing in doubt, in each minute.
+fn findings_by_minute(doubts: Doubts) -> List<Set<Size>> {
+  List.filled_by(4 * 50, i => {
+    in_force = doubts.about(name_of(i % 4)).filter(doubt => doubt.span.has(minute(i / 4)))
+    Set.of(
+      in_force.flat_map(doubt => copy doubts.batched[doubt.findings.start..doubt.findings.end])
+    )
+  })
 }
 
 test "a batch that isn't in line is split, and a handover still ends just the earlier finding" {
