@@ -21,28 +21,21 @@ fn Replay.report(
     every position in statements { has_taking(@findings, item, holder, position) }
   }
 
-  span = Span { from: @first_turn(statements).0, until }
   cited = Set.of(statements).keys().sorted()
-  finding = Finding { item, problem, statements: cited, until, taken_from }
-  prove every position in statements { span.from <= @statements[position].at }
-  prove every position in finding.statements { statements.has(position) }
-  prove every position in statements { finding.statements.has(position) }
-  prove every at: Moment {
-    if until != end_of_time and until <= at {
-      has_closed(@statements, @partners, statements[1], finding, at)
-    }
-  }
-
-  prove every at: Moment {
-    if is_open(@statements, @partners, finding, at) { span.has(at) }
-  }
-
-  @doubts.raise(item, @findings.size, problem.is_dispute, span)
-  @findings.push(finding)
+  @findings.push(Finding { item, problem, statements: cited, until, taken_from })
 }
 
 fn Replay.first_turn(self, statements: [Size]) -> Turn {
   statements.map(position => @turn(position)).min() else panic("a finding has a statement")
+}
+
+// A finding has an end of its own only if it's an early receipt's dispute.
+spec fn may_end_then(statements: [Statement], partners: [Size?], finding: Finding) -> Bool {
+  finding.until == end_of_time or any receipt in 0..statements.size {
+    every at: Moment {
+      if finding.until <= at { has_closed(statements, partners, receipt, finding, at) }
+    }
+  }
 }
 
 spec fn Replay.is_early_receipt(self, release: Size, receipt: Size, item: Str) -> Bool {
@@ -51,22 +44,6 @@ spec fn Replay.is_early_receipt(self, release: Size, receipt: Size, item: Str) -
     and said.item == item
     and @partners[receipt] == release
     and said.at < @statements[release].at
-}
-
-// A handover ends an open doubt whose statements all came before it, unless that's a doubt about a
-// sealing which still stands, or one that waits for a holder. It leaves any other doubt as it was.
-spec fn Replay.after_handover(self, doubt: Doubt, release: Size, receipt: Size) -> Doubt {
-  is_ended = doubt.span.until == end_of_time
-    and every i in doubt.findings.start..doubt.findings.end {
-      @ends_batched(i, release, receipt, false)
-    }
-
-  taking = @statements.get(receipt) else return doubt
-  if is_ended {
-    Doubt { ..doubt, span: Span { ..doubt.span, until: taking.at } }
-  } else {
-    doubt
-  }
 }
 
 spec fn Replay.ends_batched(
@@ -129,50 +106,69 @@ spec fn Replay.awaits_opening(self, item: Str, finding: Finding, turn: Turn) -> 
   }
 }
 
-// Two people agree on who has the item, which ends the doubts that arose before their handover.
-fn Replay.settle(edit self, release: Size, receipt: Size) {
-  proved require @statements.get(receipt)?.act is some(:receive(_))
-    and @partners[receipt] == release
-  spec handed = (old @statements)[receipt].item
-  spec before = (old @doubts).about(handed)
-  claim every other: Label {
-    other == handed or @doubts.about(other) == (old @doubts).about(other)
-  }
-
-  claim @doubts.about(handed).size == before.size and every i in 0..before.size {
-    @doubts.about(handed)[i] == (old self).after_handover(before[i], release, receipt)
-  }
-
-  item = @statements[receipt].item
-  for i in 0..@doubts.about(item).size {
-    invariant doubts_last(@statements, @partners, @findings, @doubts)
-    invariant @doubts.about(item).size == before.size
-    invariant every j in i..before.size { @doubts.about(item)[j] == before[j] }
-    invariant every j in 0..i {
-      @doubts.about(item)[j] == (old self).after_handover(before[j], release, receipt)
+// Puts each finding's item in doubt, from its earliest statement until the first handover that ends
+// it.
+fn Replay.add_own_doubts(self, edit doubts: Doubts) {
+  for line in lines_of(List.filled_by(@findings.size, i => @wait_of(i, is_own: true))) {
+    for i, ending in @endings(line) {
+      finding = @findings[line[i].finding]
+      span = Span { from: @first_turn(finding.statements).0, until: ending }
+      doubts.raise(finding.item, line[i].finding, finding.problem.is_dispute, span)
     }
+  }
+}
 
-    doubt = @doubts.about(item)[i]
-    if doubt.span.until != end_of_time { continue }
-    findings = @doubts.batched[doubt.findings.start..doubt.findings.end]
-    is_ended = findings.all(finding => @is_ended_by(@findings[finding], release, receipt))
-    prove is_ended == every index in doubt.findings.start..doubt.findings.end {
-      (old self).ends_batched(index, release, receipt, false)
-    }
-
-    if is_ended {
-      prove every found, finding in @findings {
-        every at: Moment {
-          if @doubts.is_in(doubt.findings, found)
-              and finding.item == item
-              and @time(receipt) <= at {
-            not is_open(@statements, @partners, finding, at)
-          }
-        }
+// When each of a line of one item's findings ends.
+fn Replay.endings(self, line: [Wait]) -> List<Moment> {
+  var endings = List<Moment>()
+  likeness = line[0].likeness
+  if likeness.until == end_of_time and likeness.item is some(item) {
+    for event in @track(item).events {
+      :handover(release, receipt) = @events[event].1 else continue
+      handover = @handover_for(likeness.taken_from, release, receipt)
+      while line.get(endings.size) is some(wait) and wait.is_ended_by(handover, false) {
+        endings.push(@time(receipt))
       }
-
-      @doubts.end(item, i, @time(receipt))
     }
+  }
+
+  endings.grow_to(line.size, likeness.until)
+  endings
+}
+
+fn Replay.wait_of(self, found: Size, is_own: Bool) -> Wait {
+  finding = @findings[found]
+  Finding { item, problem, statements, until, taken_from } = finding
+
+  // Only a holder's release is compared with a finding within its second.
+  last = @last_turn(finding)
+  turn: Turn = if taken_from is none { (last.0, 0) } else { last }
+  var opened: Turn? = turn
+  for cited in statements {
+    if not depends_on(if is_own { item } else { "" }, finding, @statements[cited]) { continue }
+    opened = if (opened, @undoings.get(cited)) is (some(so_far), some(undoing)) {
+      max(so_far, @turn(undoing))
+    } else {
+      none
+    }
+  }
+
+  own: Label? = if is_own { item } else { none }
+  likeness = waiting.Likeness { item: own, is_dispute: problem.is_dispute, until, taken_from }
+  Wait { finding: found, likeness, found: turn, opened }
+}
+
+fn Replay.handover_for(self, holder: Text?, release: Size, receipt: Size) -> Handover {
+  (giving, taking) = (@statements[release], @statements[receipt])
+  Handover {
+    began: @time(release),
+    received: @turn(receipt),
+    is_with_holder: holder == giving.author or holder == taking.author,
+    holder_released: if holder is some(by) {
+      @last_release(taking.item, by, @turn(release))
+    } else {
+      none
+    },
   }
 }
 

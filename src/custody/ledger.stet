@@ -195,24 +195,6 @@ pub fn Doubts.raise(edit self, item: Label, finding: Size, is_dispute: Bool, spa
   @add(item, Doubt { findings, is_dispute, span })
 }
 
-pub fn Doubts.end(edit self, item: Label, index: Size, until: Moment) {
-  spec ended = (old self).about(item)[index].findings
-  claim every other: Label {
-    every finding: Int {
-      every is_dispute: Bool {
-        every at: Moment {
-          if (old self).is_in_doubt(other, finding, is_dispute, at) {
-            @is_in_doubt(other, finding, is_dispute, at)
-              or (other == item and until <= at and (old self).is_in(ended, finding))
-          }
-        }
-      }
-    }
-  }
-
-  @by_item[item][index].span.until = until
-}
-
 // Adds a doubt, or else its findings to the item's last doubt, if that differs in nothing else.
 pub fn Doubts.merge(edit self, item: Label, doubt: Doubt) {
   claim @keeps_all(old self)

@@ -15,6 +15,7 @@ import ./moving { after_emptying, Histories, is_placed_by, only_adds_moves, plac
 import ./ordering
 import ./span { end_of_time, Span }
 import ./statement { Statement }
+import ./waiting { Handover, is_line, lines_of, Wait }
 
 part doubting, inheriting, outlasting
 
@@ -32,7 +33,7 @@ type Replay {
   findings: List<Finding> = [],
 }
   claim are_pairs(@statements, @partners) and @ranks.size == @statements.size
-  claim doubts_last(@statements, @partners, @findings, @doubts)
+  claim every finding in @findings { may_end_then(@statements, @partners, finding) }
   claim every item, by_author in @releases {
     every author, releases in by_author {
       every position in releases {
@@ -77,7 +78,9 @@ pub fn ledger_of(statements: [Statement]) -> Ledger {
 
   var replay = replayed(statements)
   replay.pass_on_doubts(replay.batches())
-  Replay { histories, doubts, findings, partners, .. } = take replay
+  var doubts = replace(edit replay.doubts, Doubts {})
+  replay.add_own_doubts(edit doubts)
+  Replay { histories, findings, partners, .. } = take replay
   Ledger(histories, doubts, findings, partners)
 }
 
@@ -274,7 +277,6 @@ fn Replay.receive(edit self, said: Statement, from: Str, position: Size) {
   @give(said.item, :held(said.author), position)
 
   release = @partners[position] else return @report(said.item, :unmatched_receipt, [position])
-  @settle(release, position)
   @add_event(said.item, :handover(release, position))
 
   // Up to and including the second of the release, both of them say that they had it.
