@@ -1,13 +1,14 @@
 // What was in a room, including all that was inside containers there.
 import json { Json }
 import ./correction { FullCorrection }
+import ./custody/bundles { Bundle }
+import ./custody/ledger { Doubt }
 import ./custody/span { covers, Span }
 import ./custody/timeline { add_spans, Period, timeline_of }
 import ./custody/times { SpansByItem, Times }
 import ./dossier { Dossier, Record }
 import ./label { Label }
 import ./replies { correction_reply, CorrectionReply, FindingReply, PeriodReply, StatementReply }
-import ./custody/ledger { Batch, Doubt }
 
 // `items` are those that someone held in the room. The `uncertain` ones may have been there: they
 // were last seen in it, or one side of a dispute puts them in it.
@@ -46,10 +47,10 @@ spec fn has_dispute_in(record: Record, doubts: [Doubt], room: Label, at: Moment)
   }
 }
 
-spec fn has_any_side_in(record: Record, batch: Batch, room: Label) -> Bool {
+spec fn has_any_side_in(record: Record, bundle: Bundle, room: Label) -> Bool {
   opaque
-  any i in batch.start..batch.end {
-    record.ledger.doubts.batched.get(i) is some(finding) and has_side_in(record, finding, room)
+  any finding: Size {
+    record.ledger.doubts.bundles.has(bundle, finding) and has_side_in(record, finding, room)
   }
 }
 
@@ -206,22 +207,13 @@ spec fn are_disputes_about(record: Record, room: Label, disputes: Times) -> Bool
 fn disputes_about(record: Record, room: Label) -> Times {
   claim are_disputes_about(record, room, result)
 
-  var indexes = List<Size>()
-  for i, finding in record.ledger.doubts.batched {
-    invariant indexes.is_sorted() and every index in indexes { index < i }
-    invariant every index in 0..i {
-      indexes.has(index) == has_side_in(record, record.ledger.doubts.batched[index], room)
-    }
-
-    if is_dispute_about(record, finding, room) { indexes.push(i) }
+  var disputes = Set<Size>()
+  for finding in 0..record.ledger.findings.size {
+    if is_dispute_about(record, finding, room) { disputes.add(finding) }
   }
 
-  prove every batch: Batch {
-    (any index in indexes { batch.start <= index < batch.end })
-      == has_any_side_in(record, batch, room)
-  }
-
-  record.ledger.doubts.times(doubt => doubt.findings.has_any(indexes))
+  marks = record.ledger.doubts.bundles.marked(disputes)
+  record.ledger.doubts.times(doubt => marks.latest_in(doubt.findings) is not none)
 }
 
 fn is_dispute_about(record: Record, finding: Size, room: Label) -> Bool {

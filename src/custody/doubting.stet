@@ -29,6 +29,13 @@ fn Replay.first_turn(self, statements: [Size]) -> Turn {
   statements.map(position => @turn(position)).min() else panic("a finding has a statement")
 }
 
+fn Replay.last_turn(self, finding: Finding) -> Turn {
+  claim every cited in finding.statements { cited < @statements.size and @turn(cited) <= result }
+  claim any cited in finding.statements { @turn(cited) == result }
+
+  finding.statements.map(position => @turn(position)).max() else panic("a finding has a statement")
+}
+
 // A finding has an end of its own only if it's an early receipt's dispute.
 spec fn may_end_then(statements: [Statement], partners: [Size?], finding: Finding) -> Bool {
   finding.until == end_of_time or any receipt in 0..statements.size {
@@ -44,26 +51,6 @@ spec fn Replay.is_early_receipt(self, release: Size, receipt: Size, item: Str) -
     and said.item == item
     and @partners[receipt] == release
     and said.at < @statements[release].at
-}
-
-spec fn Replay.ends_batched(
-  self,
-  index: Int,
-  release: Size,
-  receipt: Size,
-  was_released: Bool,
-) -> Bool {
-  @doubts.batched.get(index) is some(found) and @ends_finding(found, release, receipt, was_released)
-}
-
-spec fn Replay.ends_finding(
-  self,
-  found: Size,
-  release: Size,
-  receipt: Size,
-  was_released: Bool,
-) -> Bool {
-  @findings.get(found) is some(finding) and @ends(finding, release, receipt, was_released)
 }
 
 spec fn Replay.ends(
@@ -113,7 +100,8 @@ fn Replay.add_own_doubts(self, edit doubts: Doubts) {
     for i, ending in @endings(line) {
       finding = @findings[line[i].finding]
       span = Span { from: @first_turn(finding.statements).0, until: ending }
-      doubts.raise(finding.item, line[i].finding, finding.problem.is_dispute, span)
+      is_dispute = finding.problem.is_dispute
+      doubts.add(finding.item, Doubt { findings: :one(line[i].finding), is_dispute, span })
     }
   }
 }
@@ -154,7 +142,7 @@ fn Replay.wait_of(self, found: Size, is_own: Bool) -> Wait {
   }
 
   own: Label? = if is_own { item } else { none }
-  likeness = waiting.Likeness { item: own, is_dispute: problem.is_dispute, until, taken_from }
+  likeness = Likeness { item: own, is_dispute: problem.is_dispute, until, taken_from }
   Wait { finding: found, likeness, found: turn, opened }
 }
 
@@ -172,69 +160,9 @@ fn Replay.handover_for(self, holder: Text?, release: Size, receipt: Size) -> Han
   }
 }
 
-// Whether a handover ends the doubt that a finding puts on the item that's handed over. If it came
-// out of a taken container, `was_released` says whether its holder had released that by then.
-fn Replay.is_ended_by(
-  self,
-  finding: Finding,
-  release: Size,
-  receipt: Size,
-  was_released: Bool = false,
-) -> Bool {
-  claim if @partners.get(receipt) == some(some(release))
-      and @statements[receipt].act is :receive(_) {
-    result == @ends(finding, release, receipt, was_released)
-  }
-
-  claim if result
-      and not was_released
-      and @partners.get(receipt) == some(some(release))
-      and @statements[receipt].act is :receive(_)
-      and @statements[receipt].item == finding.item {
-    every at: Moment {
-      if @statements[receipt].at <= at { has_closed(@statements, @partners, receipt, finding, at) }
-    }
-  }
-
-  giving = @statements[release]
-  taking = @statements[receipt]
-  finding.until == end_of_time
-    and finding.statements.all(position => @time(position) < @time(release))
-    and @awaited_sealings(taking.item, finding, @turn(receipt)).is_empty()
-    and (finding.taken_from is none
-      or finding.taken_from == giving.author
-      or finding.taken_from == taking.author
-      or was_released
-      or @is_released(taking.item, finding, @turn(release)))
-}
-
-// Whether the holder that a conflict took something from has released this item since, and before
-// this turn.
-fn Replay.is_released(self, item: Str, finding: Finding, turn: Turn) -> Bool {
-  claim if result and item == finding.item { has_released(@statements, @partners, finding, turn.0) }
-
-  holder = finding.taken_from else return false
-  @last_release(item, holder, turn) is some(latest)
-    and finding.statements.all(position => @turn(position) < latest)
-}
-
 fn Replay.last_release(self, item: Str, by: Str, before: Turn) -> Turn? {
   releases = try @releases.get(item)?.get(by)
   @turn(try releases[..releases.partition_point(it => @turn(it) < before)].last())
-}
-
-// A handover can't vouch for what's behind a mismatched seal, nor for an item that someone says is
-// still sealed up. Returns the sealings that would have to be undone first, as of this turn.
-fn Replay.awaited_sealings(self, item: Str, finding: Finding, turn: Turn) -> List<Size> {
-  claim (result.size > 0) == @awaits_opening(item, finding, turn)
-
-  finding.statements.filter(position => {
-    not @is_undone_by(position, turn) and depends_on(item, finding, @statements[position])
-  })
-}
-
-fn Replay.is_undone_by(self, sealing: Size, turn: Turn) -> Bool {
-  @undoings.get(sealing) is some(undoing) and @turn(undoing) <= turn
 }
 
 // Whether this is a sealing that keeps the finding open on an item, for as long as it stands.

@@ -1,7 +1,7 @@
 // Coming out of a container doesn't clear an item of the container's doubts. They're passed on once
 // all the statements have been applied, since a finding may reach back over an opening.
 //
-// Thousands of findings may reach thousands of items, so those that are alike go together.
+// Thousands of findings may reach thousands of items, so those that are in line go together.
 part of replay
 
 // Something that may end an item's doubts, or pass them on.
@@ -10,83 +10,60 @@ type Event =
   | emptying(Emptying)
   | escape(content: Label, position: Size)  // something left it while it was still sealed
 
-// Findings that have all this in common should be in line, in the order that they were found. If
-// they aren't, that only costs time.
-data Likeness {
-  item: Label,
-  problem: Problem,
-  until: Moment,
-  taken_from: Text?,
-  taken_since: Turn?,  // the item's first event since it was taken
-  awaited_sealings: List<Size>,
-}
+// An item has been in doubt for some of a line's findings since `from`.
+data Burden { findings: Bundle, terms: Terms, from: Moment }
 
-// A finding, and the first of its item's events that it reaches.
-data Onset { finding: Size, turn: Turn }
+// `taken_since` is the first event of the findings' own item since they took it from its holder.
+// `was_released` says whether they've stopped waiting for that holder.
+data Terms { taken_since: Turn, was_released: Bool }
 
-// An item has been in doubt for part of a batch since `from`. Only the findings from index
-// `unreleased` on still wait for the holder that they took a container from.
-data Burden { findings: Batch, unreleased: Size, from: Moment }
+Terms is Ordered
 
-// A batch of findings that are alike, on its way from one item to the next.
+const already: Turn = (start_of_time, 0)
+const not_ever: Turn = (end_of_time, 0)
+
+// A line of findings, on its way from one item to the next.
 type Spread {
   replay: read Replay,
-  likeness: Likeness,
-  batch: Batch,
-  onsets: [Onset],
-  burdens: Map<Label, List<Burden>> = Map(),
-  due: Heap<Size> = Heap(),  // the next event of each item that has burdens
+  line: [Wait],
+  bundles: Bundles,
+  burdens: Map<Label, List<Burden>> = Map(),  // in the order of their terms, which all differ
+  due: Heap<Size> = Heap(),                   // the next event of each item that has burdens
   doubts: List<(Label, Doubt)> = [],
 }
-  claim @replay.is_batch_of(@batch, @onsets) and @replay.are_in_line(@onsets)
 
-spec fn Replay.is_batch_of(self, batch: Batch, onsets: [Onset]) -> Bool {
-  batch.end == batch.start + onsets.size and every i in batch.start..batch.end {
-    @doubts.batched.get(i) == onsets[i - batch.start].finding
-  }
-}
-
-fn Replay.pass_on_doubts(edit self, batches: [(Likeness, List<Onset>)]) {
-  for (likeness, onsets) in batches {
-    batch = @doubts.add_batch(onsets.map(onset => onset.finding))
-    for (item, doubt) in @spread(likeness, batch, onsets) { @doubts.merge(item, doubt) }
-  }
-}
-
-// In each batch, the findings are in order and so are their turns. The batches are in an order that
-// lets `Doubts.merge` join one to the next.
-fn Replay.batches(self) -> List<(Likeness, List<Onset>)> {
-  var alike = Map<Likeness, List<List<Onset>>>()
+// The doubts that findings put on all that comes out of their items.
+fn Replay.inherited_doubts(self) -> Doubts {
+  var waits = List<Wait>(), doubts = Doubts {}
   for i, finding in @findings {
     was_never_sealed = @statements[@packings[finding.item]].act is :intake
-    if was_never_sealed { continue }
-
-    reach = @reach(finding)
-    (_, turn) = @next_event(finding.item, it => it > reach) else continue
-    edit batches = alike.get_or_insert(@likeness(finding, turn), [])
-    fitting = batches.partition_point(onsets => onsets[onsets.size - 1].turn > turn)
-    if fitting == batches.size { batches.push([]) }
-    batches[fitting].push(Onset { finding: i, turn })
+    if not was_never_sealed { waits.push(@wait_of(i, is_own: false)) }
   }
 
-  alike.keys()
-    .sorted_by(likeness => (likeness.item[..], Int(likeness.problem)))
-    .flat_map(likeness => alike[likeness].map(onsets => (likeness, onsets)))
+  for line in lines_of(waits) {
+    var spread = Spread { replay: self, line, bundles: replace(edit doubts.bundles, Bundles()) }
+    spread.run()
+    doubts.bundles = take spread.bundles
+    for (item, doubt) in take spread.doubts { doubts.merge(item, doubt) }
+  }
+
+  doubts
 }
 
-fn Replay.likeness(self, finding: Finding, onset: Turn) -> Likeness {
-  Finding { item, problem, statements, until, taken_from } = finding
-  next = @next_event(item, turn => statements.all(position => @turn(position) <= turn))
-  taken_since = if taken_from is not none and next is some((_, turn)) { some(turn) } else { none }
-
-  // A seal mismatch always cites the sealing that stands, so it waits as long as any earlier one.
-  awaited_sealings = if problem is :seal_mismatch {
-    List<Size>()
-  } else {
-    @awaited_sealings(item, finding, onset)
+// The events at which a finding's own item takes it up. No handover ends a seal mismatch until its
+// container is opened, so that's taken up again then.
+fn Replay.onsets(self, found: Size) -> List<Size> {
+  finding = @findings[found]
+  reach = @reach(finding)
+  var onsets: List<Size> = [@next_event(finding.item, it => @turn_of(it) > reach) else return []]
+  if finding.problem is :seal_mismatch
+      and @wait_of(found, is_own: true).opened is some(opened)
+      and @next_event(finding.item, it => @turn_of(it) >= opened) is some(again)
+      and again > onsets[0] {
+    onsets.push(again)
   }
 
-  Likeness { item, problem, until, taken_from, taken_since, awaited_sealings }
+  onsets
 }
 
 // The turn that a finding reaches back to.
@@ -110,207 +87,148 @@ fn Replay.turn_of(self, event: Size) -> Turn {
   }
 }
 
-// The index and the turn of an item's first event that's late enough.
-fn Replay.next_event(self, item: Str, is_late_enough: fn(Turn) -> Bool) -> (Size, Turn)? {
+// An item's first event that's late enough.
+fn Replay.next_event(self, item: Str, is_late_enough: fn(Size) -> Bool) -> Size? {
   events = @track(item).events
-  event = try events.get(events.partition_point(it => not is_late_enough(@turn_of(it))))
-  (event, @turn_of(event))
+  events.get(events.partition_point(event => not is_late_enough(event)))
 }
 
-// The doubts that a batch puts on its item, and on all that comes out of that.
-fn Replay.spread(self, likeness: Likeness, batch: Batch, onsets: [Onset]) -> List<(Label, Doubt)> {
-  proved require @is_batch_of(batch, onsets)
-
-  var doubts = List<(Label, Doubt)>(), done: Size = 0
-  while done < onsets.size {
-    end = done + @count_in_line(onsets[done..])
-    line = Batch { start: batch.start + done, end: batch.start + end }
-    doubts.append(@spread_line(likeness, line, onsets[done..end]))
-    done = end
+fn Replay.terms_of(self, wait: Wait) -> Terms {
+  item = @findings[wait.finding].item
+  if wait.likeness.taken_from is not none
+      and @next_event(item, it => @turn_of(it) >= wait.found) is some(event) {
+    return Terms { taken_since: @turn_of(event), was_released: false }
   }
 
-  doubts
+  Terms { taken_since: not_ever, was_released: true }
 }
 
-fn Replay.spread_line(
-  self,
-  likeness: Likeness,
-  batch: Batch,
-  onsets: [Onset],
-) -> List<(Label, Doubt)> {
-  proved require @is_batch_of(batch, onsets) and @are_in_line(onsets)
-
-  var spread = Spread { replay: self, likeness, batch, onsets }, start = batch.start
-  for together in onsets.chunks_by(onset => onset.turn) {
-    (turn, findings) = (together[0].turn, Batch { start, end: start + together.size })
-    spread.run_until(turn)
-    spread.add(likeness.item, Burden { findings, unreleased: start, from: turn.0 }, turn)
-    start = findings.end
+fn Spread.run(edit self) {
+  var onsets = List<(Size, Size)>()
+  for i, wait in @line {
+    for event in @replay.onsets(wait.finding) { onsets.push((event, i)) }
   }
 
-  spread.run_until((likeness.until, 0))
-  for item, burdens in replace(edit spread.burdens, Map()) {
-    for burden in burdens { spread.note(item, burden, likeness.until) }
+  for (event, i) in onsets.sorted() {
+    @run_until(event)
+    (findings, terms) = (Bundle.one(@line[i].finding), @replay.terms_of(@line[i]))
+    @add(@replay.events[event].0, Burden { findings, terms, from: @replay.turn_of(event).0 }, event)
   }
 
-  spread.doubts
+  @run_until(@replay.events.size)
+  for item, burdens in replace(edit @burdens, Map()) {
+    for burden in burdens { @note(item, burden, end_of_time) }
+  }
 }
 
-fn Spread.run_until(edit self, end: Turn) {
-  while @due.peek() is some(first) and @replay.turn_of(first) < end {
+fn Spread.run_until(edit self, end: Size) {
+  while @due.peek() is some(first) and first < end {
     index = @due.pop((a, b) => a < b) else panic("it has a first")
     (item, event) = @replay.events[index]
     turn = @replay.turn_of(index)
-    is_taken = @likeness.taken_since is some(since) and since <= turn
-    events = @replay.track(item).events
+    if turn.0 >= @line[0].likeness.until { continue }
+
+    @join_taken(item, turn)
     match event {
       :handover(release, receipt) => @settle(item, release, receipt)
-      :emptying(emptying) => @pass_on(item, @replay.taken_out(emptying), turn, is_taken)
-      :escape(content, _) => if is_taken { @pass_on(item, [content], turn, is_taken) }
+      :emptying(emptying) => @pass_on(item, @replay.taken_out(emptying), index)
+      :escape(content, _) => @pass_on(item, [content], index)
     }
 
-    if @burdens.has(item) and events.get(events.partition_point(it => it <= index)) is some(next) {
-      @due.push(next, (a, b) => a < b)
-    }
+    if @burdens.has(item) { @look_out(item, index + 1) }
   }
+}
+
+fn Spread.look_out(edit self, item: Str, first: Size) {
+  next = @replay.next_event(item, event => event >= first) else return
+  @due.push(next, (a, b) => a < b)
 }
 
 fn Spread.note(edit self, item: Label, burden: Burden, until: Moment) {
-  span = Span { from: burden.from, until }
-  doubt = Doubt { findings: burden.findings, is_dispute: @likeness.problem.is_dispute, span }
-  @doubts.push((item, doubt))
+  likeness = @line[0].likeness
+  span = Span { from: burden.from, until: min(until, likeness.until) }
+  doubt = Doubt { findings: burden.findings, is_dispute: likeness.is_dispute, span }
+  if span.from < span.until { @doubts.push((item, doubt)) }
 }
 
-// Gives an item a burden, which takes in any of its others that it touches.
-fn Spread.add(edit self, item: Label, take burden: Burden, turn: Turn) {
-  if not @burdens.has(item) and @replay.next_event(item, it => it >= turn) is some((next, _)) {
-    @due.push(next, (a, b) => a < b)
-  }
+// Gives an item a burden as of this event.
+fn Spread.add(edit self, item: Label, burden: Burden, event: Size) {
+  if not @burdens.has(item) { @look_out(item, event) }
 
-  var kept = List<Burden>()
-  for own in @burdens.swap_remove(item) else [] {
-    findings = own.findings.joined(burden.findings) else {
-      kept.push(own)
-      continue
-    }
+  edit burdens = @burdens.get_or_insert(item, [])
+  place = burdens.partition_point(it => it.terms < burden.terms)
+  if burdens.get(place)?.terms != burden.terms { return burdens.insert(place, burden) }
 
-    if findings == own.findings { burden.from = own.from } else { @note(item, own, turn.0) }
-    burden = Burden { ..burden, findings, unreleased: min(own.unreleased, burden.unreleased) }
-  }
-
-  @burdens[item] = kept + [burden]
+  own = copy burdens[place]
+  findings = @bundles.join(own.findings, burden.findings)
+  if findings == own.findings { return }
+  burdens[place] = Burden { ..burden, findings }
+  @note(item, own, burden.from)
 }
 
-// What comes out of a container before that's taken doesn't wait for its holder.
-fn Spread.pass_on(edit self, container: Label, contents: [Label], turn: Turn, is_taken: Bool) {
+// Once findings have taken their items, it no longer matters when, so they can share a burden.
+fn Spread.join_taken(edit self, item: Label, turn: Turn) {
+  while @burdens[item].find_where(it => already < it.terms.taken_since <= turn) is some(place) {
+    burden = @burdens[item].remove(place)
+    @note(item, burden, turn.0)
+    terms = Terms { ..burden.terms, taken_since: already }
+    @add(item, Burden { ..burden, terms, from: turn.0 }, @replay.events.size)
+  }
+}
+
+// What comes out of a container before that's taken doesn't wait for its holder, and gets nothing
+// if there was no opening.
+fn Spread.pass_on(edit self, container: Label, contents: [Label], event: Size) {
+  turn = @replay.turn_of(event)
   for burden in copy @burdens[container] {
-    unreleased =
-      @skip(burden.unreleased, it => not is_taken or @replay.is_released(container, it, turn))
+    is_taken = burden.terms.taken_since <= turn
+    if not is_taken and @replay.events[event].1 is :escape(_, _) { continue }
+
+    waiting = if is_taken and not burden.terms.was_released {
+      @unreleased(container, burden.findings, turn)
+    } else {
+      none
+    }
+
+    released = Burden {
+      ..burden,
+      terms: Terms { ..burden.terms, was_released: true },
+      from: turn.0,
+    }
+
     for content in contents {
-      @add(content, Burden { ..burden, unreleased, from: turn.0 }, turn)
+      if waiting != burden.findings { @add(content, released, event + 1) }
+      if waiting is some(findings) {
+        @add(content, Burden { ..burden, findings, from: turn.0 }, event + 1)
+      }
     }
   }
 }
 
-spec fn Spread.burdens_of(self, item: Label) -> [Burden] {
-  if @burdens.get(item) is some(burdens) { burdens } else { [] }
+// Those of the findings that came after their holder's last release of the container.
+fn Spread.unreleased(self, container: Label, findings: Bundle, turn: Turn) -> Bundle? {
+  holder = @line[0].likeness.taken_from else return none
+  release = @replay.last_release(container, holder, turn)
+  @without_first(@line.partition_point(wait => wait.is_found_before(release)), findings)
 }
 
-// Whether these burdens have had the finding at this index since `from`.
-spec fn bears(burdens: [Burden], index: Int, was_released: Bool, from: Moment) -> Bool {
-  any burden in burdens {
-    burden.findings.start <= index < burden.findings.end
-      and (index < burden.unreleased) == was_released
-      and burden.from == from
-  }
-}
-
-spec fn has_noted(doubts: [(Label, Doubt)], index: Int, from: Moment) -> Bool {
-  any noted in doubts {
-    noted.1.findings.start <= index < noted.1.findings.end and noted.1.span.from == from
-  }
-}
-
-// Each finding that a handover ends is noted as a doubt, and each other is borne as it was.
-spec fn Replay.is_settled(
-  self,
-  before: [Burden],
-  release: Size,
-  receipt: Size,
-  kept: [Burden],
-  ended: [(Label, Doubt)],
-) -> Bool {
-  every index: Int {
-    every from: Moment {
-      (every was_released: Bool {
-        bears(kept, index, was_released, from)
-          == (bears(before, index, was_released, from)
-            and not @ends_batched(index, release, receipt, was_released))
-      })
-        and has_noted(ended, index, from) == any was_released: Bool {
-          bears(before, index, was_released, from)
-            and @ends_batched(index, release, receipt, was_released)
-        }
-    }
-  }
+// A bundle without the first so many of the line.
+fn Spread.without_first(self, count: Size, findings: Bundle) -> Bundle? {
+  @bundles.rest_of(findings, (try @line.get(count)).finding)
 }
 
 // A handover ends the doubts that an item took from a container by the same rule as its own.
 fn Spread.settle(edit self, item: Label, release: Size, receipt: Size) {
-  require @replay.statements[receipt].item == item
-  spec before = (old self).burdens_of(item)
-  spec known = (old @doubts).size
-  claim every other: Label {
-    other == item or @burdens_of(other) == (old self).burdens_of(other)
-  }
-
-  claim (old @doubts).is_prefix_of(@doubts)
-  claim @replay.is_settled(before, release, receipt, @burdens_of(item), @doubts[known..])
-  claim every noted in @doubts[known..] {
-    noted.0 == item and noted.1.span.until == @replay.statements[receipt].at
-  }
-
-  for done, burden in @burdens.swap_remove(item) else [] {
-    invariant (old @doubts).is_prefix_of(@doubts)
-    invariant every noted in @doubts[known..] {
-      noted.0 == item and noted.1.span.until == @replay.statements[receipt].at
-    }
-
-    invariant @replay.is_settled(
-      before[..done],
-      release,
-      receipt,
-      @burdens_of(item),
-      @doubts[known..],
-    )
-
-    Batch { start, end } = burden.findings
-    cut = @cut(burden, release, receipt)
-    ended = Burden { ..burden, findings: Batch { start, end: cut } }
-    if start < cut { @note(item, ended, @replay.time(receipt)) }
-    if cut < end {
-      (findings, unreleased) = (Batch { start: cut, end }, max(cut, burden.unreleased))
-      @burdens.get_or_insert(item, []).push(Burden { ..burden, findings, unreleased })
+  handover = @replay.handover_for(@line[0].likeness.taken_from, release, receipt)
+  now = handover.received.0
+  for burden in @burdens.swap_remove(item) else [] {
+    kept = @without_first(count_ended(@line, handover, burden.terms.was_released), burden.findings)
+    from = if kept == burden.findings { burden.from } else { now }
+    @note(item, burden, from)
+    if kept is some(findings) {
+      @burdens.get_or_insert(item, []).push(Burden { ..burden, findings, from })
     }
   }
-}
-
-// A handover ends the earlier part of a burden, up to this index.
-fn Spread.cut(self, burden: Burden, release: Size, receipt: Size) -> Size {
-  claim burden.findings.start <= result <= burden.findings.end
-  claim @replay.is_handover(release, receipt)
-  claim every i in burden.findings.start..burden.findings.end {
-    (i < result) == @replay.ends_batched(i, release, receipt, i < burden.unreleased)
-  }
-
-  Batch { start, end } = burden.findings
-  onsets = @onsets[start - @batch.start..end - @batch.start]
-  start + @replay.count_ended(onsets, burden.unreleased - start, release, receipt)
-}
-
-// The index of the first finding from `start` on that fails the test. All later ones have to fail.
-fn Spread.skip(self, start: Size, test: fn(Finding) -> Bool) -> Size {
-  start + @replay.doubts.batched[start..@batch.end].partition_point(i => test(@replay.findings[i]))
 }
 
 // What the sealing listed, and anything that had come out of those items since they went in.

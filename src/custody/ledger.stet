@@ -1,6 +1,7 @@
 // What a list of statements adds up to. It's never stored, since a statement that arrives late can
 // change any part of it. It refers to each statement by its position in that list.
 import ../label { Label }
+import ./bundles { Bundle, Bundles }
 import ./span { covers, Span }
 import ./times { spans_have, SpansByItem, Times }
 
@@ -95,25 +96,7 @@ pub table Problem   | is_dispute: Bool {
 }
 
 // The time for which some of the ledger's findings affect an item.
-pub data Doubt { findings: Batch, is_dispute: Bool, span: Span }
-
-// The findings in `Doubts.batched[start..end]`, which the doubts of many items can share.
-pub data Batch { start: Size, end: Size }
-
-pub fn Batch.has_any(self, sorted_indexes: [Size]) -> Bool {
-  claim if sorted_indexes.is_sorted() {
-    result == any index in sorted_indexes { @start <= index < @end }
-  }
-
-  first = sorted_indexes.get(sorted_indexes.partition_point(index => index < @start))
-  first is some(index) and index < @end
-}
-
-// This is none if there's a gap between them.
-pub fn Batch.joined(self, other: Batch) -> Batch? {
-  if @end < other.start or other.end < @start { return none }
-  Batch { start: min(@start, other.start), end: max(@end, other.end) }
-}
+pub data Doubt { findings: Bundle, is_dispute: Bool, span: Span }
 
 pub spec fn has_doubt_at(doubts: [Doubt], at: Moment, only_disputes: Bool) -> Bool {
   any doubt in doubts {
@@ -121,12 +104,7 @@ pub spec fn has_doubt_at(doubts: [Doubt], at: Moment, only_disputes: Bool) -> Bo
   }
 }
 
-pub data Doubts { by_item: Map<Label, List<Doubt>> = Map(), batched: List<Size> = [] }
-
-pub spec fn Doubts.is_in(self, batch: Batch, finding: Int) -> Bool {
-  opaque
-  any i in batch.start..batch.end { @batched.get(i) == finding }
-}
+pub data Doubts { by_item: Map<Label, List<Doubt>> = Map(), bundles: Bundles = Bundles() }
 
 pub spec fn Doubts.is_in_doubt(
   self,
@@ -137,36 +115,8 @@ pub spec fn Doubts.is_in_doubt(
 ) -> Bool {
   opaque
   any doubt in @about(item) {
-    @is_in(doubt.findings, finding) and doubt.is_dispute == is_dispute and doubt.span.has(at)
+    @bundles.has(doubt.findings, finding) and doubt.is_dispute == is_dispute and doubt.span.has(at)
   }
-}
-
-pub spec fn Doubts.keeps_all(self, before: Doubts) -> Bool {
-  every item: Label {
-    every finding: Int {
-      every is_dispute: Bool {
-        every at: Moment {
-          if before.is_in_doubt(item, finding, is_dispute, at) {
-            @is_in_doubt(item, finding, is_dispute, at)
-          }
-        }
-      }
-    }
-  }
-}
-
-pub fn Doubts.add_batch(edit self, findings: [Size]) -> Batch {
-  claim every finding in findings { @is_in(result, finding) }
-  claim every batch: Batch {
-    every finding: Int {
-      if (old self).is_in(batch, finding) { @is_in(batch, finding) }
-    }
-  }
-
-  claim @keeps_all(old self)
-
-  @batched.extend(findings)
-  Batch { start: @batched.size - findings.size, end: @batched.size }
 }
 
 pub fn Doubts.about(self, item: Str) -> [Doubt] {
@@ -184,26 +134,12 @@ pub fn Doubts.add(edit self, item: Label, doubt: Doubt) {
   @by_item.get_or_insert(item, []).push(doubt)
 }
 
-// Adds a doubt for one finding.
-pub fn Doubts.raise(edit self, item: Label, finding: Size, is_dispute: Bool, span: Span) {
-  claim @keeps_all(old self)
-  claim every at: Moment {
-    if span.has(at) { @is_in_doubt(item, finding, is_dispute, at) }
-  }
-
-  findings = @add_batch([finding])
-  @add(item, Doubt { findings, is_dispute, span })
-}
-
 // Adds a doubt, or else its findings to the item's last doubt, if that differs in nothing else.
 pub fn Doubts.merge(edit self, item: Label, doubt: Doubt) {
-  claim @keeps_all(old self)
-
-  if @about(item).last() is some(last)
-      and last.findings.end == doubt.findings.start <= doubt.findings.end
+  if edit @by_item.get(item) is some(doubts)
+      and edit doubts.last() is some(last)
       and last == Doubt { ..doubt, findings: last.findings } {
-    edit doubts = @by_item[item]
-    doubts[doubts.size - 1].findings.end = doubt.findings.end
+    last.findings = @bundles.join(last.findings, doubt.findings)
   } else {
     @add(item, doubt)
   }
@@ -249,19 +185,19 @@ pub fn Doubts.findings_during(self, times: Times) -> Set<Size> {
     }
   }
 
-  @findings_in(@batches_during(times))
+  @bundles.findings_in(@bundles_during(times))
 }
 
 // Whether these findings have all those that put the item in doubt at this moment.
 pub spec fn Doubts.are_all_in(self, found: Set<Size>, item: Str, at: Moment) -> Bool {
   every doubt in @about(item) {
     every finding: Size {
-      if doubt.span.has(at) and @is_in(doubt.findings, finding) { found.has(finding) }
+      if doubt.span.has(at) and @bundles.has(doubt.findings, finding) { found.has(finding) }
     }
   }
 }
 
-fn Doubts.batches_during(self, times: Times) -> List<Batch> {
+fn Doubts.bundles_during(self, times: Times) -> List<Bundle> {
   claim every item, doubts in @by_item {
     every doubt in doubts {
       every at: Moment {
@@ -273,30 +209,4 @@ fn Doubts.batches_during(self, times: Times) -> List<Batch> {
   @by_item.keys().flat_map(item => {
     @about(item).filter(doubt => times.overlaps(item, doubt.span)).map(doubt => doubt.findings)
   })
-}
-
-// Where batches overlap, their findings are only read once.
-fn Doubts.findings_in(self, batches: [Batch]) -> Set<Size> {
-  claim every batch in batches {
-    every finding: Size {
-      if @is_in(batch, finding) { result.has(finding) }
-    }
-  }
-
-  in_order = batches.sorted_by(batch => batch.start)
-  var found = Set<Size>(), end: Size = 0
-  for done, batch in in_order {
-    invariant every earlier in in_order[..done] { earlier.end <= end }
-    invariant every other in in_order {
-      every i in other.start..min(other.end, end) {
-        @batched.get(i) is some(finding) and found.has(finding)
-      }
-    }
-
-    if batch.end <= end { continue }
-    found.extend(@batched[max(batch.start, end)..batch.end])
-    end = batch.end
-  }
-
-  found
 }

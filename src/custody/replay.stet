@@ -3,21 +3,22 @@
 // A statement that contradicts the record is never dropped. The record follows the latest person
 // who says that they have the item, and the contradiction becomes a finding.
 import ../label { Label }
+import ./bundles { Bundle, Bundles }
 import ./handovers { are_pairs }
 import ./lasting {
   began_before, doubts_last, has_closed, has_finding, has_released, has_taking, is_fair_or_found,
   is_open, is_paired_or_found, names_the_loser,
 }
 import ./ledger {
-  Batch, Doubt, Doubts, Finding, History, Keeper, Ledger, Move, Place, Problem, Spot, Turn,
+  Doubt, Doubts, Finding, History, Keeper, Ledger, Move, Place, Problem, Spot, Turn,
 }
 import ./moving { after_emptying, Histories, is_placed_by, only_adds_moves, place_of }
 import ./ordering
-import ./span { end_of_time, Span }
+import ./span { end_of_time, Span, start_of_time }
 import ./statement { Statement }
-import ./waiting { Handover, is_line, lines_of, Wait }
+import ./waiting { count_ended, Likeness, Handover, is_line, lines_of, Wait }
 
-part doubting, inheriting, outlasting
+part doubting, inheriting
 
 type Replay {
   statements: [Statement],
@@ -29,7 +30,6 @@ type Replay {
   releases: Map<Label, Map<Text, List<Size>>> = Map(),  // by item and author, earliest first
   events: List<(Label, Event)> = [],  // in the order that they were applied
   histories: Histories = Map(),
-  doubts: Doubts = Doubts {},
   findings: List<Finding> = [],
 }
   claim are_pairs(@statements, @partners) and @ranks.size == @statements.size
@@ -76,9 +76,8 @@ pub spec fn accounts_for(built: Ledger, statements: [Statement]) -> Bool {
 pub fn ledger_of(statements: [Statement]) -> Ledger {
   claim accounts_for(result, statements)
 
-  var replay = replayed(statements)
-  replay.pass_on_doubts(replay.batches())
-  var doubts = replace(edit replay.doubts, Doubts {})
+  replay = replayed(statements)
+  var doubts = replay.inherited_doubts()
   replay.add_own_doubts(edit doubts)
   Replay { histories, findings, partners, .. } = take replay
   Ledger(histories, doubts, findings, partners)

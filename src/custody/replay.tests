@@ -422,37 +422,33 @@ fn quarreling_courts(seed: u64) -> List<List<Statement>> {
   found + [hurried_court(edit rng).1 + hurried_court(edit rng).1[4..]]
 }
 
-test "findings that are alike are in line, so no batch has to be split" (seed: u64) {
+test "findings that are alike share a line, unless they wait for a sealing" (seed: u64) {
   set_time_limit(5m)
   for said in quarreling_courts(seed) {
     replay = replayed(said)
-    for (_, onsets) in replay.batches() { expect replay.count_in_line(onsets) == onsets.size }
+    waits = List
+      .filled_by(replay.findings.size, i => replay.wait_of(i, is_own: false))
+      .filter(wait => replay.findings[wait.finding].problem is not :sealed_inside)
+    expect lines_of(waits).size == Set.of(waits.map(wait => wait.likeness)).size
   }
 }
 
-// The findings that put each thing in doubt, in each minute.
-fn findings_by_minute(doubts: Doubts) -> List<Set<Size>> {
-  List.filled_by(4 * 50, i => {
-    in_force = doubts.about(name_of(i % 4)).filter(doubt => doubt.span.has(minute(i / 4)))
-    Set.of(
-      in_force.flat_map(doubt => copy doubts.batched[doubt.findings.start..doubt.findings.end])
-    )
-  })
-}
-
-test "a batch that isn't in line is split, and a handover still ends just the earlier finding" {
-  var replay = replayed(story([
-    "08:00 ann intake item-0 vault",
+test "a line that's out of order is split, and a handover ends just the earlier finding" {
+  said = story([
+    "08:00 ann intake knife vault",
     "08:00 ann intake box vault",
-    "08:10 ann seal box vault S1 item-0",
+    "08:10 ann seal box vault S1 knife",
     "08:15 cy sight box vault S7",
     "08:20 ann open box vault S1",
-    "08:30 ann release item-0 vault bo",
-    "08:30 bo receive item-0 vault ann",
+    "08:30 ann release knife vault bo",
+    "08:30 bo receive knife vault ann",
     "08:40 cy sight box vault S1",
-  ]))
-  [(likeness, onsets)] = replay.batches() else panic("the two mismatches are alike")
-  replay.pass_on_doubts([(likeness, onsets.reversed())])
-  in_force = findings_by_minute(replay.doubts)
-  expect in_force[4 * 29].keys().sorted() == [0, 1] and in_force[4 * 30].keys() == [1]
+  ])
+  (replay, built) = (replayed(said), ledger_of(said))
+  waits = [0, 1].map(i => replay.wait_of(i, is_own: false))
+  expect lines_of(waits).size == 1 and lines_of(waits.reversed()).size == 2
+  for (n, due) in [(29, [0, 1][..]), (30, [1][..])] {
+    timeline = timeline_of(built, "knife", Span { from: minute(n), until: minute(n + 1) })
+    expect timeline.findings(built, "knife").keys().sorted() == due
+  }
 }
