@@ -1319,3 +1319,73 @@ test "an item may come back and leave again within one stated time, again and ag
       == "false"
   })
 }
+
+fn hand(clock: Str, item: Str, room: Str, giver: TestClient, taker: TestClient) {
+  expect say(giver, "{clock} release {item} {room}", "\"to\":\"{taker.name}\"").status() == 201
+  expect say(taker, "{clock} receive {item} {room}", "\"from\":\"{giver.name}\"").status() == 201
+}
+
+// Ann has sealed the knife in the box. Returns Di too.
+fn court_with_a_sealed_knife() -> (Court, TestClient) {
+  court = court_with_a_knife()
+  expect say(court.ann, "09:00 seal box vault", `"seal":"S1","contents":["knife"]`).status() == 201
+  (court, appointed("di", "custodian"))
+}
+
+fn disputed_with_bo() -> List<Text> {
+  [
+    "08:00 confirmed ann vault",
+    "09:00 disputed ann vault box",
+    "09:30 disputed di lab",
+    "10:30 disputed bo lab",
+  ]
+}
+
+test "two people can't clear an item from someone else's sealed box" with scenarios {
+  with_server(() => {
+    (court, di) = court_with_a_sealed_knife()
+    hand("09:30", "knife", "lab", court.bo, di)
+    _ = say(court.ann, "10:00 open box vault", `"seal":"S1"`)
+    hand("10:30", "knife", "lab", di, court.bo)
+    expect periods_in(court.timeline_until_one()) == disputed_with_bo()
+    expect holders_in(court.timeline_until_one()).last() == "bo 10:30-13:00 broken"
+
+    inventory = "inventory?at={yesterday("10:45")}"
+    expect items_in(court.clerk.get("/rooms/lab/{inventory}")) == ["knife"]
+    expect items_in(court.clerk.get("/rooms/vault/{inventory}"), "uncertain") == ["knife"]
+
+    hand("11:00", "knife", "lab", court.bo, court.ann)
+    expect periods_in(court.timeline_until_one())
+      == disputed_with_bo() + ["11:00 confirmed ann lab"]
+    expect holders_in(court.timeline_until_one()).last() == "ann 11:00-13:00 unbroken"
+  })
+}
+
+test "they can't clear it whatever the opening finds, or whoever makes it" with scenarios {
+  (found, by_cy) = each(
+    (`"seal":"S1","missing":["knife"]`, false),
+    (`"seal":"broken"`, false),
+    (`"seal":"S1"`, true),
+  )
+  with_server(() => {
+    (court, di) = court_with_a_sealed_knife()
+    hand("09:30", "knife", "lab", court.bo, di)
+    opener = if by_cy { appointed("cy", "custodian") } else { court.ann }
+    if by_cy { hand("09:45", "box", "vault", court.ann, opener) }
+    expect say(opener, "10:00 open box vault", found).status() == 201
+    hand("10:30", "knife", "lab", di, court.bo)
+    expect periods_in(court.timeline_until_one()) == disputed_with_bo()
+  })
+}
+
+test "an item that its holder hands out of her sealed box is cleared as before" with scenarios {
+  with_server(() => {
+    (court, di) = court_with_a_sealed_knife()
+    hand("09:30", "knife", "vault", court.ann, di)
+    _ = say(court.ann, "10:00 open box vault", `"seal":"S1"`)
+    hand("10:30", "knife", "vault", di, court.bo)
+    expect periods_in(court.timeline_until_one())[1..]
+      == ["09:00 disputed ann vault box", "09:30 disputed di vault", "10:30 confirmed bo vault"]
+    expect holders_in(court.timeline_until_one()).last() == "bo 10:30-13:00 unbroken"
+  })
+}
