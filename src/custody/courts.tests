@@ -243,23 +243,28 @@ pub fn bustling_court(edit rng: random.Rng, step_count: Size) -> (List<Stage>, L
 // ### A court where two people help themselves to a third's thing
 
 // `stolen` is that thing and all that was in it, which they first speak of having at `since`.
-// `world` is how things end up.
+// `world` is how things end up. `is_still_sealed` if it came out of a container that nobody has opened.
 pub data Robbery {
   victim: Who,
   stolen: List<Thing>,
   since: Moment,
   world: World,
+  is_still_sealed: Bool,
   said: List<Statement>,
 }
 
-// All that's said is true, but nobody mentions the theft, and the victim is given nothing again.
+// All that's said is true, but nobody mentions the theft, and the victim is given nothing again. The
+// thing may have been sealed up at any depth, and an opening may or may not show that it's gone.
 pub fn robbed_court(edit rng: random.Rng) -> Robbery? {
   var world: World = [Fact {}, Fact {}, Fact {}, Fact {}], said = intakes()
-  for n in 1..10 { said += take_step(edit world, any_step(edit rng), n) }
+  for n in 1..10 {
+    step: Step = if rng.chance(0.3) { :seal(rng.below(4), any_contents(edit rng)) } else { any_step(edit rng) }
+    said += take_step(edit world, step, n)
+  }
 
   outer: Thing = rng.below(4)
-  if world[outer].parent is not none { return none }
-  victim = world[outer].holder
+  (victim, containers) = (world[outer].holder, containers_of(world, outer))
+  world[outer].parent = none
   things: List<Thing> = [0, 1, 2, 3]
   stolen = things.filter(thing => is_carried_with(world, thing, outer))
   carry(edit world, outer, Who.all.filter(who => who != victim)[rng.below(2)], :lab)
@@ -275,7 +280,24 @@ pub fn robbed_court(edit rng: random.Rng) -> Robbery? {
       and (one.item == name_of(outer) or one.contents().has(name_of(outer)))
   })
 
-  Robbery { victim, stolen, since: first.at, world, said }
+  // Until it turns up, the record has it wherever its container goes.
+  if not containers.is_empty() and said.any(one => {
+    minute(10) <= one.at <= first.at and one.author == victim.name and one.act is :release(_)
+  }) {
+    return none
+  }
+
+  opening = said.find_where(one => {
+    one.at >= minute(10) and one.act is :open and one.item == containers.first()
+  })
+
+  if opening is some(i) and said[i].at > first.at {
+    if rng.chance(0.3) { said[i] = with_missing(said[i], outer) }
+    if rng.chance(0.3) { said[i].seal_found = :broken }
+  }
+
+  is_still_sealed = not containers.is_empty() and opening is none
+  Robbery { victim, stolen, since: first.at, world, is_still_sealed, said }
 }
 
 // ### A court where people say anything, often at the same time
@@ -358,8 +380,12 @@ pub fn any_step(edit rng: random.Rng) -> Step {
   match rng.below(10) {
     0 => :carry(thing, room)
     1 => :witness(thing, who)
-    2 | 3 => :seal(thing, [rng.chance(0.4), rng.chance(0.4), rng.chance(0.4), rng.chance(0.4)])
+    2 | 3 => :seal(thing, any_contents(edit rng))
     4..=6 => :hand(thing, who, room)
     else => :open(thing)
   }
+}
+
+fn any_contents(edit rng: random.Rng) -> [Bool; 4] {
+  [rng.chance(0.4), rng.chance(0.4), rng.chance(0.4), rng.chance(0.4)]
 }

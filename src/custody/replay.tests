@@ -266,8 +266,9 @@ test "whatever thieves do, a thing is disputed until its holder gets it back or 
 ) {
   set_time_limit(5m)
   var rng = random.new(seed)
-  for _ in 0..10 {
-    Robbery { victim, stolen, since, world, said } = robbed_court(edit rng) else continue
+  for _ in 0..30 {
+    Robbery { victim, stolen, since, world, is_still_sealed, said } =
+      robbed_court(edit rng) else continue
     built = ledger_of(said)
     for thing in stolen {
       (item, thief) = (name_of(thing), world[thing].holder)
@@ -282,7 +283,8 @@ test "whatever thieves do, a thing is disputed until its holder gets it back or 
         handover(90, thing, thief, accomplice) + [release],
       ] {
         period = period_at(ledger_of(said + ending), item, minute(90))
-        expect period.status is :confirmed and period.span.from == minute(90)
+        expect period.status == if is_still_sealed { :disputed } else { :confirmed }
+        expect is_still_sealed or period.span.from == minute(90)
       }
     }
   }
