@@ -2,7 +2,7 @@
 
 ## Open questions
 
-- **Should the custody form also show that someone came by an item properly, when part of their time is in doubt?** The ticket for `holders` calls such an entry `unbroken`, but rules 4 and 11 forbid that. Say that Ann takes in a knife, and Bo says that he saw it in another room. Here the rules win, and her entry isn't `unbroken`. A field of another name could say just how she came by it.
+- **Does the holder of a sealed box get a say when someone merely says that they received one of its items from her?** For a loose item she doesn't, since such a receipt is just unmatched. For a sealed-up one it's a conflict, and the ticket gives her a say whenever an item turns up outside her container. Here she has it, which is the safer reading.
 
 ## Rules that must always hold
 
@@ -12,7 +12,7 @@
 4. A period that a conflict affects is never reported as unbroken custody.
 5. Every second of an exhibit's time at the court is counted once, so no unaccounted time is hidden or counted twice.
 6. Nobody can make a statement in someone else's name.
-7. Others' handovers never end a `two_holders` conflict that took an item from a holder who hasn't released it.
+7. Others' handovers never clear an item that was taken from a holder who hasn't released it, loose or sealed up.
 8. An item is never confirmed between its sealing and an opening that finds it missing, nor afterwards until a confirmed handover.
 9. A timeline, an inventory and an audit agree about every second.
 10. A statement is struck only at its author's request, with a different person's approval as clerk. It stays visible as it was posted, and no decision is ever changed.
@@ -45,7 +45,8 @@
 - The same goes for whatever comes out of a container that was taken that way, even with no opening. The holder's release of the container counts for what comes out of it afterwards, and not for what had come out already.
 - A container's doubts affect what's in it, and stay with whatever is taken out, even if they only come to light after the opening. Handing over a container doesn't end its contents' own doubts.
 - In a conflict, the timeline follows the latest person who says that they received, sealed or opened the item. Someone else's sighting or unmatched release doesn't take it from its holder. Nor does opening a container that it has already turned up outside, which is one more conflict if the seal was intact, even if the opening lists it as missing.
-- An item that turns up outside its sealed box can't be cleared until someone says that they opened that box, so if the box is lost, it stays disputed. The rest of the box isn't in doubt. Once its holder has opened the box, two others can clear the item without her, which is a known fault, for a later ticket.
+- An item that turns up outside its sealed box can't be cleared until someone says that they opened that box, so if the box is lost, it stays disputed. The rest of the box isn't in doubt.
+- If someone held the outermost container when the item turned up, they have the same say as for a loose item, whatever the opening finds and whoever has the container by then. They have none if they took the item out themselves, or if they had already released it, or a container between, while they held it sealed up. Nobody has a say if the container was on its way or missing.
 - A seal number may be used again, on the same container or another, with no finding.
 - Finding a seal intact after it came off is a seal mismatch from that sealing on, so it disputes all that has come out since. That includes reading the number off a cut seal, instead of saying `"broken"`. But a sighting may give the number of any seal that was on during its second.
 - In the second of an opening, another opening or a wrong seal number is a seal mismatch from the sealing on, whoever posts first. So is someone else's sighting of a broken seal.
@@ -54,7 +55,7 @@
 - A `missing_item` cites the opening and the statement that last placed the item. If the container had already been opened, it also cites the last sealing, if that listed the item and the opening raises no seal mismatch with it. Otherwise rule 8 wouldn't hold.
 - A missing item is treated as one released to nobody, so whoever next releases, receives, seals or opens it raises a `two_holders` conflict, even the opener.
 - A released item stays unaccounted for even if it's sighted or disputed. A sighting only changes where it was last seen.
-- An entry in `holders` is `unbroken` just if it began with the item's intake, or a confirmed handover of it or of a container that it was then in, and all of its periods are `confirmed`. How it began is read from the standing record, even before the window. Only its periods in the window count.
+- An entry in `holders` is `unbroken` just if it began with the item's intake, or a confirmed handover of it or of a container that it was then in, and all of its periods are `confirmed`. It has no field for just how it began. That is read from the standing record, even before the window. Only its periods in the window count.
 - If an item leaves someone and is back in the same second, their entry goes on, and is still judged by how it began. If that's the entry's first second, the last way that they came by it counts.
 - An inventory has an item as uncertain because of a dispute only while a dispute with a side in that room lasts.
 - An audit's totals count exhibits, and not containers. Its findings cover both.

@@ -243,7 +243,8 @@ pub fn bustling_court(edit rng: random.Rng, step_count: Size) -> (List<Stage>, L
 // ### A court where two people help themselves to a third's thing
 
 // `stolen` is that thing and all that was in it, which they first speak of having at `since`.
-// `world` is how things end up. `is_still_sealed` if it came out of a container that nobody has opened.
+// `world` is how things end up. `is_still_sealed` if a conflict about it still waits for an
+// opening.
 pub data Robbery {
   victim: Who,
   stolen: List<Thing>,
@@ -253,12 +254,18 @@ pub data Robbery {
   said: List<Statement>,
 }
 
-// All that's said is true, but nobody mentions the theft, and the victim is given nothing again. The
-// thing may have been sealed up at any depth, and an opening may or may not show that it's gone.
+// All that's said is true, but nobody mentions the theft, and the victim is given nothing again.
+// The thing may have been sealed up at any depth, and an opening may or may not show that it's
+// gone.
 pub fn robbed_court(edit rng: random.Rng) -> Robbery? {
   var world: World = [Fact {}, Fact {}, Fact {}, Fact {}], said = intakes()
   for n in 1..10 {
-    step: Step = if rng.chance(0.3) { :seal(rng.below(4), any_contents(edit rng)) } else { any_step(edit rng) }
+    step: Step = if rng.chance(0.3) {
+      :seal(rng.below(4), any_contents(edit rng))
+    } else {
+      any_step(edit rng)
+    }
+
     said += take_step(edit world, step, n)
   }
 
@@ -296,7 +303,17 @@ pub fn robbed_court(edit rng: random.Rng) -> Robbery? {
     if rng.chance(0.3) { said[i].seal_found = :broken }
   }
 
-  is_still_sealed = not containers.is_empty() and opening is none
+  // An intact seal also conflicts with a thief's sealing of the thing, for as long as that stands.
+  last_sealing = said.find_last_where(one => one.contents().has(name_of(outer)))
+  is_still_sealed = if opening is some(i) {
+    world[outer].parent is not none
+      and last_sealing is some(j)
+      and j < i
+      and said[i].seal_found != :broken
+  } else {
+    not containers.is_empty()
+  }
+
   Robbery { victim, stolen, since: first.at, world, is_still_sealed, said }
 }
 

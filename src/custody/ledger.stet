@@ -81,7 +81,7 @@ pub data Finding {
   problem: Problem,
   statements: List<Size>,
   until: Moment,      // when it ends by itself, which only an early receipt's dispute ever does
-  taken_from: Text?,  // the holder that a `two_holders` conflict took the item from, if it did
+  taken_from: Text?,  // the holder that a conflict took the item from, loose or sealed up
 }
 
 // In a dispute, the statements can't all be true. Otherwise one is just missing.

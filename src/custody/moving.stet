@@ -14,6 +14,36 @@ pub spec fn place_of(histories: Histories, item: Str) -> Place? {
   moves_of(histories, item).last()?.place
 }
 
+// A release that nobody confirms leaves a sealed-up item where it is. This has each such item that
+// its own holder released, and who that was.
+pub type Releasers = Map<Label, Text>
+
+// Whether someone holds an item, loose or at any depth, and hasn't released it.
+pub spec fn is_held_by(
+  histories: Histories,
+  releasers: Releasers,
+  item: Str,
+  holder: Text,
+) -> Bool {
+  any depth: Int { is_held_at(histories, releasers, item, holder, depth) }
+}
+
+spec fn is_held_at(
+  histories: Histories,
+  releasers: Releasers,
+  item: Str,
+  holder: Text,
+  depth: Int,
+) -> Bool {
+  place = place_of(histories, item) else return false
+  match place {
+    :loose(spot) => spot.keeper == :held(holder)
+    :inside(container) => depth > 0
+      and releasers.get(item) != holder
+      and is_held_at(histories, releasers, container, holder, depth - 1)
+  }
+}
+
 // Only a sealing puts an item in a container. It stays there, whatever is said of the container,
 // until that's opened or sealed again, or a statement handles the item by name.
 pub spec fn is_placed_by(said: Statement, item: Label, before: Place?, after: Place?) -> Bool {

@@ -12,7 +12,9 @@ import ./lasting {
 import ./ledger {
   Doubt, Doubts, Finding, History, Keeper, Ledger, Move, Place, Problem, Spot, Turn,
 }
-import ./moving { after_emptying, Histories, is_placed_by, only_adds_moves, place_of }
+import ./moving {
+  after_emptying, Histories, is_held_by, is_placed_by, only_adds_moves, place_of, Releasers,
+}
 import ./ordering
 import ./span { end_of_time, Span, start_of_time }
 import ./statement { Statement }
@@ -28,6 +30,7 @@ type Replay {
   packings: Map<Label, Size> = Map(),  // each item's latest sealing or opening, or else its intake
   undoings: Map<Size, Size> = Map(),  // the statement that undid each sealing
   releases: Map<Label, Map<Text, List<Size>>> = Map(),  // by item and author, earliest first
+  releasers: Releasers = Map(),
   events: List<(Label, Event)> = [],  // in the order that they were applied
   histories: Histories = Map(),
   findings: List<Finding> = [],
@@ -252,7 +255,12 @@ fn Replay.release(edit self, said: Statement, to: Str, position: Size) {
   if not is_confirmed { @report(said.item, :unmatched_release, [position]) }
 
   // If nobody says that they received it, whoever else has the item still accounts for it.
-  if had_it or is_confirmed { @give(said.item, :released(said.author, to), position) }
+  if had_it or is_confirmed {
+    @give(said.item, :released(said.author, to), position)
+  } else if @holder_of(said.item) == said.author {
+    @releasers[said.item] = said.author
+  }
+
   _ = @track(said.item).claims.swap_remove(said.author)
   @releases.get_or_insert(said.item, Map()).get_or_insert(said.author, []).push(position)
 }
@@ -450,6 +458,7 @@ fn Replay.move(edit self, item: Str, take place: Place, position: Size) {
 
   @histories.get_or_insert(item, History.new()).add_move(move)
   @track(item).seen_by = position
+  _ = @releasers.swap_remove(item)
 }
 
 fn Replay.add_event(edit self, item: Label, take event: Event) {
@@ -494,8 +503,26 @@ fn Replay.loser_of(self, item: Str, position: Size) -> Text? {
   said = @statements[position]
   if said.act is :release(_) and @partners[position] is none { return none }
 
-  :loose(spot) = @place(item) else return none
-  if spot.keeper is :held(by) and by != said.author { by } else { none }
+  holder = @holder_of(item)
+  if holder != said.author { holder } else { none }
+}
+
+// Whoever holds an item or its outermost container, unless they've released it from inside that.
+fn Replay.holder_of(self, item: Str) -> Text? {
+  var inner: Text = item, releasers = List<Text>()
+  loop {
+    match @place(inner) {
+      :inside(container) => {
+        if @releasers.get(inner) is some(by) { releasers.push(by) }
+        inner = container
+      }
+      :loose(spot) => return if spot.keeper is :held(by) and not releasers.has(by) {
+        by
+      } else {
+        none
+      }
+    }
+  }
 }
 
 fn Replay.check_seal(edit self, said: Statement, position: Size) {

@@ -238,7 +238,7 @@ test "no handover clears an item while its box is still sealed" {
     == ["09:00 disputed ann vault in box", "10:00 disputed cy lab", "11:00 disputed bo lab"]
 }
 
-test "an item that turned up outside its box is cleared by a handover after the opening" {
+test "an item that turned up outside its box is cleared by a handover to its holder, once it's open" {
   seal = each("S1", "broken")
   opening = "18:00 ann open box vault {seal}"
   lines = there_and_back() + [
@@ -246,8 +246,11 @@ test "an item that turned up outside its box is cleared by a handover after the 
     opening,
     "19:00 bo release knife lab cy",
     "19:00 cy receive knife lab bo",
+    "19:30 cy release knife lab ann",
+    "19:30 ann receive knife lab cy",
   ]
-  expect periods("knife", lines)[3..] == ["11:00 disputed bo lab", "19:00 confirmed cy lab"]
+  expect periods("knife", lines)[3..]
+    == ["11:00 disputed bo lab", "19:00 disputed cy lab", "19:30 confirmed ann lab"]
   expect findings("knife", lines).last()
     == if seal == "S1" {
       "sealed_inside: 11:00 bo, 09:00 ann, 18:00 ann"
@@ -593,6 +596,46 @@ test "what came out of a box before it was taken is cleared by any handover" {
     + handed("11:00", "knife", "bo", "cy")
     + handed("13:00", "knife", "cy", "di")
   expect knife_periods(lines).last_items(2) == ["11:00 disputed cy lab", "13:00 confirmed di lab"]
+}
+
+// The knife's status at the end. It's in a bag in Ann's box when Bo hands it to Cy, and she opens
+// both before Cy hands it to Di.
+fn status_after_pilfering(more: [Text]) -> Text {
+  lines = more
+    + ["08:10 ann seal bag vault S1 knife", "08:20 ann seal box vault S2 bag"]
+    + handed("10:00", "knife", "bo", "cy")
+    + ["11:00 ann open box vault S2", "11:10 ann open bag vault S1"]
+    + handed("12:00", "knife", "cy", "di")
+  (knife_periods(lines).last() else "").words().list()[1]
+}
+
+test "the holder's release of a sealed-up item lets others clear it, even before it turns up" {
+  expect status_after_pilfering([]) == "disputed"
+  release = each("09:00 ann release knife", "09:00 ann release bag", "10:30 ann release knife")
+  expect status_after_pilfering(["{release} vault bo"]) == "confirmed"
+}
+
+test "no other release does, nor a receipt that only names the holder" {
+  other: List<Text> = each(
+    handed("08:01", "knife", "ann", "di") + handed("08:02", "knife", "di", "ann"),
+    [
+      "08:03 ann seal box vault S0 knife",
+      "08:04 ann release knife vault bo",
+      "08:05 ann open box vault S0",
+    ],
+    ["09:00 bo release knife vault di"],
+    ["09:00 bo receive knife lab ann"],
+    handed("10:30", "box", "ann", "di") + handed("10:40", "box", "di", "ann"),
+    handed("08:30", "box", "ann", "di")
+      + ["08:40 ann release knife lab bo"]
+      + handed("08:50", "box", "di", "ann"),
+  )
+  expect status_after_pilfering(other) == "disputed"
+}
+
+test "an item that turns up while its box is on its way is cleared by any handover" {
+  on_its_way: List<Text> = ["09:00 ann release box vault di", "10:30 di receive box vault ann"]
+  expect status_after_pilfering(on_its_way + handed("10:40", "box", "di", "ann")) == "confirmed"
 }
 
 // Every order of posting that keeps the order of each list.
