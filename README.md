@@ -144,10 +144,10 @@ Two gaps apply throughout:
 - Proved: a release, sealing or opening is a conflict if its item was sealed up or missing, or was held by or released to someone else. So is a receipt, unless it names as giver the item's holder or the person it was released to, or that giver had released it to the receiver. A receipt that names the holder is no conflict even if they posted no release. It's just unmatched.
 - Proved: each item that an opening lists as missing is a conflict, and from then on its timeline is `unbroken` only after a later confirmed handover. That the dispute reaches back to its sealing is only tested.
 - Proved: a finding puts its item in doubt from the earliest statement that it cites, at least until a confirmed handover of that item which began after all of them. The one exception is an early receipt's dispute, which lasts through the second of the release. The item's timeline for any of that time isn't `unbroken`, and has each statement that the finding cites.
-- Proved: if a conflict takes a loose item from its holder, a handover ends the doubt only if that holder is a side of it, or has released the item since the conflict. This doesn't cover an item that was sealed up, missing or already released. Two other people can clear that one, once any box that it was in has been opened.
-- Proved: when a confirmed handover is applied, it ends its item's earlier doubts, including those that came from a container. It leaves those that wait for a container to be opened or for a holder, and every other item's. For a container's doubts, it's checked at run time that the handover is a confirmed one of that item, and isn't from before them. That every confirmed handover is applied in this way, and that a holder's release is always noticed, is only tested.
+- Proved: if a conflict takes an item from whoever holds it, loose or sealed up at any depth, a handover ends the doubt only if that holder is a side of it, or has released the item since the conflict. This doesn't cover an item that was missing or already released, or in a container that was. Two other people can clear that one, once any box that it was in has been opened. Which sealed-up items count as already released is only tested.
+- Proved: a finding's doubt about its own item ends at the first of that item's confirmed handovers that began after it, unless it's then waiting for a container to be opened or for a holder. A handover ends the doubts that came from a container by the same rule, and leaves every other item's. It's checked at run time that each handover is a confirmed one of that item. That every confirmed handover is taken into account, in order, and that a holder's release is always noticed, is only tested.
 - Proved: at every moment, a period's status follows from whether anyone holds the item, and from the doubts about it and its containers. A confirmed one may become `corrected`, as below. A timeline is `unbroken` just if it has some time in it, someone held the item with no such doubt for all of that, and none of it is corrected.
-- Only tested: finding every other conflict, such as those over rooms and seals, and which earlier statements a conflict cites. So are passing a container's doubts on to what's taken out, which of those still wait for its holder, and entering them in the ledger. Rule 7 rests on those for what comes out of a taken container. Generated courts tell two stories at once, and no confirmed period may contradict either of them about a room, a holder, a container's contents or a missing item.
+- Only tested: finding every other conflict, such as those over rooms and seals, and which earlier statements a conflict cites. So are passing a container's doubts on to what's taken out, which of those still wait for its holder, and entering them in the ledger, against a plain model that follows each finding alone. Rule 7 rests on those for what comes out of a taken container. Generated courts tell two stories at once, and no confirmed period may contradict either of them about a room, a holder, a container's contents or a missing item.
 
 **Time and totals (rules 5 and 9)**
 - Proved: a timeline's periods cover all the time that was asked about since the item's first move, with no gap or overlap. An audit's totals are those of the exhibits' timelines, and count each of their seconds once.

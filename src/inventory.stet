@@ -209,10 +209,18 @@ fn disputes_about(record: Record, room: Label) -> Times {
 
   var disputes = Set<Size>()
   for finding in 0..record.ledger.findings.size {
+    invariant every other: Size {
+      disputes.has(other) == (other < finding and has_side_in(record, other, room))
+    }
+
     if is_dispute_about(record, finding, room) { disputes.add(finding) }
   }
 
   marks = record.ledger.doubts.bundles.marked(disputes)
+  prove every bundle: Bundle {
+    (marks.latest_in(bundle) is not none) == has_any_side_in(record, bundle, room)
+  }
+
   record.ledger.doubts.times(doubt => marks.latest_in(doubt.findings) is not none)
 }
 

@@ -8,6 +8,21 @@ pub type Bundle = one(finding: Size) | joined(pair: Size, start: Size)
 data Pair { halves: (Bundle, Bundle), last: Size }
 
 pub type Bundles { pairs: List<Pair> = [] }
+  claim are_built_up(@pairs)
+
+// A pair's halves are made of earlier pairs.
+spec fn are_built_up(pairs: [Pair]) -> Bool {
+  every i, pair in pairs {
+    is_half(pairs, i, pair.halves.0, pair.last) and is_half(pairs, i, pair.halves.1, pair.last)
+  }
+}
+
+spec fn is_half(pairs: [Pair], count: Int, half: Bundle, last: Size) -> Bool {
+  match half {
+    :one(only) => only <= last
+    :joined(i, _) => i < count and pairs.get(i) is some(pair) and pair.last <= last
+  }
+}
 
 pub fn Bundles.new() -> Bundles { Bundles {} }
 
@@ -15,14 +30,26 @@ pub spec fn Bundles.has(self, bundle: Bundle, finding: Int) -> Bool {
   holds(@pairs, @pairs.size, bundle, finding)
 }
 
-// A pair's halves are made of earlier pairs.
 spec fn holds(pairs: [Pair], count: Int, bundle: Bundle, finding: Int) -> Bool {
+  decreases count
+
   match bundle {
     :one(only) => finding == only
     :joined(i, start) => start <= finding
       and i < count
       and pairs.get(i) is some(pair)
       and (holds(pairs, i, pair.halves.0, finding) or holds(pairs, i, pair.halves.1, finding))
+  }
+}
+
+proof fn ends_at_last(pairs: [Pair], count: Int, bundle: Bundle, last: Size, finding: Int) {
+  require are_built_up(pairs) and is_half(pairs, count, bundle, last)
+  claim if holds(pairs, count, bundle, finding) { finding <= last }
+  decreases count
+
+  if bundle is :joined(i, _) {
+    ends_at_last(pairs, i, pairs[i].halves.0, pairs[i].last, finding)
+    ends_at_last(pairs, i, pairs[i].halves.1, pairs[i].last, finding)
   }
 }
 
@@ -33,6 +60,12 @@ fn start_of(bundle: Bundle) -> Size {
 }
 
 fn Bundles.last_of(self, bundle: Bundle) -> Size {
+  claim every finding: Int {
+    if @has(bundle, finding) { finding <= result }
+  } by {
+    ends_at_last(@pairs, @pairs.size, bundle, result, finding)
+  }
+
   match bundle {
     :one(only) => only
     :joined(i, _) => @pairs[i].last
@@ -41,6 +74,10 @@ fn Bundles.last_of(self, bundle: Bundle) -> Size {
 
 // The findings that are in either. All that was in one box asks for the same pair in turn.
 pub fn Bundles.join(edit self, a: Bundle, b: Bundle) -> Bundle {
+  claim every finding: Int {
+    @has(result, finding) == (@has(a, finding) or @has(b, finding))
+  }
+
   if @plainly_includes(a, b) { return a }
   if @plainly_includes(b, a) { return b }
   if @pairs.last()?.halves != (a, b) {
@@ -58,15 +95,36 @@ fn Bundles.plainly_includes(self, whole: Bundle, part: Bundle) -> Bool {
 
 // A bundle's findings from `start` on, if it has any.
 pub fn Bundles.rest_of(self, bundle: Bundle, start: Size) -> Bundle? {
+  claim every finding: Int {
+    (result is some(rest) and @has(rest, finding)) == (@has(bundle, finding) and start <= finding)
+  }
+
   if @last_of(bundle) < start { return none }
   if bundle is :joined(i, own) { :joined(i, max(own, start)) } else { bundle }
 }
 
 // The findings in any of these bundles. Each pair is read only once.
 pub fn Bundles.findings_in(self, bundles: [Bundle]) -> Set<Size> {
+  claim every finding: Size {
+    result.has(finding) == any bundle in bundles { @has(bundle, finding) }
+  }
+
   var wanted = Wanted { starts: List.filled(@pairs.size, none) }
-  for bundle in bundles { wanted.add(bundle, 0) }
+  for done, bundle in bundles {
+    invariant wanted.starts.size == @pairs.size
+    invariant every finding: Size {
+      wanted.has(self, @pairs.size, finding) == any it in bundles[..done] { @has(it, finding) }
+    }
+
+    wanted.add(bundle, 0)
+  }
+
   for i, pair in reverse @pairs {
+    invariant wanted.starts.size == @pairs.size
+    invariant every finding: Size {
+      wanted.has(self, i, finding) == any bundle in bundles { @has(bundle, finding) }
+    }
+
     start = wanted.starts[i] else continue
     wanted.add(pair.halves.0, start)
     wanted.add(pair.halves.1, start)
@@ -78,7 +136,27 @@ pub fn Bundles.findings_in(self, bundles: [Bundle]) -> Set<Size> {
 // `starts` says from which finding on each pair is wanted.
 type Wanted { findings: Set<Size> = Set(), starts: List<Size?> }
 
+// This leaves out the pairs from `count` on.
+spec fn Wanted.has(self, bundles: Bundles, count: Int, finding: Size) -> Bool {
+  @findings.has(finding) or any i in 0..count {
+    @starts.get(i) is some(some(start)) and bundles.has(:joined(i, start), finding)
+  }
+}
+
 fn Wanted.add(edit self, bundle: Bundle, from: Size) {
+  claim @starts.size == old @starts.size
+  claim every bundles: Bundles {
+    every count: Size {
+      every finding: Size {
+        if bundle is not :joined(i, _) or i < count {
+          @has(bundles, count, finding)
+            == ((old self).has(bundles, count, finding)
+              or (from <= finding and bundles.has(bundle, finding)))
+        }
+      }
+    }
+  }
+
   start = max(from, start_of(bundle))
   match bundle {
     :one(only) => if start <= only { @findings.add(only) }
@@ -89,10 +167,28 @@ fn Wanted.add(edit self, bundle: Bundle, from: Size) {
 // Some findings, and the latest of them in each pair.
 pub type Marks { findings: Set<Size>, latest: List<Size?> = [] }
 
-pub fn Bundles.marked(self, take findings: Set<Size>) -> Marks {
+pub spec fn Bundles.has_any(self, bundle: Bundle, findings: Set<Size>) -> Bool {
+  any finding: Size { @has(bundle, finding) and findings.has(finding) }
+}
+
+spec fn Bundles.is_latest(self, latest: Size?, bundle: Bundle, findings: Set<Size>) -> Bool {
+  (if latest is some(last) { @has(bundle, last) and findings.has(last) }) and every finding: Size {
+    if @has(bundle, finding) and findings.has(finding) { latest is some(last) and finding <= last }
+  }
+}
+
+pub fn Bundles.marked(self, findings: Set<Size>) -> Marks {
+  claim every bundle: Bundle {
+    (result.latest_in(bundle) is not none) == @has_any(bundle, findings)
+  }
+
   var marks = Marks { findings }
-  for pair in @pairs {
+  for done, pair in @pairs {
+    invariant marks.latest.size == done and marks.findings == findings
+    invariant every i in 0..done { @is_latest(marks.latest[i], :joined(i, 0), findings) }
+
     (a, b) = (marks.latest_in(pair.halves.0), marks.latest_in(pair.halves.1))
+    prove @is_latest(a, pair.halves.0, findings) and @is_latest(b, pair.halves.1, findings)
     marks.latest.push(if (a, b) is (some(x), some(y)) { max(x, y) } else { a else b })
   }
 
@@ -102,6 +198,10 @@ pub fn Bundles.marked(self, take findings: Set<Size>) -> Marks {
 pub fn Marks.latest_in(self, bundle: Bundle) -> Size? {
   match bundle {
     :one(only) => if @findings.has(only) { only } else { none }
-    :joined(i, start) => if @latest[i] is some(latest) and start <= latest { latest } else { none }
+    :joined(i, start) => if @latest.get(i) is some(some(latest)) and start <= latest {
+      latest
+    } else {
+      none
+    }
   }
 }

@@ -1,4 +1,4 @@
-// How the replay raises a doubt about an item, and ends it.
+// How the replay raises a finding, and which handovers can end it.
 part of replay
 
 // Puts an item in doubt from the earliest of the statements that show the problem.
@@ -17,15 +17,28 @@ fn Replay.report(
       and @is_early_receipt(release, receipt, item)
       and until == @statements[release].at + 1s)
   claim every position in statements { has_finding(@findings, item, problem, position) }
-  claim if problem is :two_holders and taken_from is some(holder) {
+  claim if taken_from is some(holder) {
     every position in statements { has_taking(@findings, item, holder, position) }
   }
 
   cited = Set.of(statements).keys().sorted()
-  @findings.push(Finding { item, problem, statements: cited, until, taken_from })
+  finding = Finding { item, problem, statements: cited, until, taken_from }
+  prove every position in finding.statements { statements.has(position) }
+  prove every position in statements { finding.statements.has(position) }
+  prove every at: Moment {
+    if until != end_of_time and until <= at {
+      has_closed(@statements, @partners, statements[1], finding, at)
+    }
+  }
+
+  @findings.push(finding)
 }
 
 fn Replay.first_turn(self, statements: [Size]) -> Turn {
+  claim every cited in statements {
+    cited < @statements.size and result.0 <= @statements[cited].at
+  }
+
   statements.map(position => @turn(position)).min() else panic("a finding has a statement")
 }
 
@@ -53,9 +66,19 @@ spec fn Replay.is_early_receipt(self, release: Size, receipt: Size, item: Str) -
     and said.at < @statements[release].at
 }
 
+fn Replay.is_handover(self, release: Size, receipt: Size) -> Bool {
+  @statements.get(receipt) is some(said)
+    and said.act is :receive(_)
+    and @partners.get(receipt) == some(some(release))
+}
+
+// A handover ends a doubt whose statements all came before it, unless that's a doubt about a
+// sealing which still stands, or one that waits for a holder. `own` is the finding's item, unless
+// the doubt has been passed on.
 spec fn Replay.ends(
   self,
   finding: Finding,
+  own: Label?,
   release: Size,
   receipt: Size,
   was_released: Bool,
@@ -69,7 +92,7 @@ spec fn Replay.ends(
 
   finding.until == end_of_time
     and is_earlier
-    and not @awaits_opening(taking.item, finding, @turn(receipt))
+    and not @awaits_opening(own, finding, @turn(receipt))
     and if finding.taken_from is some(holder) {
       holder == giving.author
         or holder == taking.author
@@ -83,70 +106,96 @@ spec fn Replay.is_found_before(self, finding: Finding, turn: Turn) -> Bool {
   every cited in finding.statements { cited < @statements.size and @turn(cited) < turn }
 }
 
-spec fn Replay.awaits_opening(self, item: Str, finding: Finding, turn: Turn) -> Bool {
+spec fn Replay.awaits_opening(self, own: Label?, finding: Finding, turn: Turn) -> Bool {
   any cited in finding.statements {
     @statements.get(cited) is some(sealing)
       and sealing.act is :seal(_, contents)
-      and (if @undoings.get(cited) is some(undoing) { turn < @turn(undoing) })
-      and ((finding.problem is :seal_mismatch and sealing.item == item)
+      and (if @undoings.get(cited) is some(undoing) {
+        undoing < @statements.size and turn < @turn(undoing)
+      })
+      and ((finding.problem is :seal_mismatch and sealing.item == own)
         or (finding.problem is :sealed_inside and contents.has(finding.item)))
   }
 }
 
-// Puts each finding's item in doubt, from its earliest statement until the first handover that ends
-// it.
-fn Replay.add_own_doubts(self, edit doubts: Doubts) {
-  for line in lines_of(List.filled_by(@findings.size, i => @wait_of(i, is_own: true))) {
-    for i, ending in @endings(line) {
-      finding = @findings[line[i].finding]
-      span = Span { from: @first_turn(finding.statements).0, until: ending }
-      is_dispute = finding.problem.is_dispute
-      doubts.add(finding.item, Doubt { findings: :one(line[i].finding), is_dispute, span })
+// ### Waits
+
+// A wait has all that decides which handovers end its finding.
+spec fn Replay.is_wait(self, wait: Wait) -> Bool {
+  finding = @findings.get(wait.finding) else return false
+  wait.likeness.until == finding.until
+    and wait.likeness.taken_from == finding.taken_from
+    and (every cited in finding.statements {
+      cited < @statements.size and @time(cited) <= wait.found.0
+    })
+    and (any cited in finding.statements { @time(cited) == wait.found.0 })
+    and (every turn: Turn {
+      if finding.taken_from is not none { @is_found_before(finding, turn) == (wait.found < turn) }
+    })
+    and every turn: Turn {
+      if wait.found <= turn {
+        @awaits_opening(wait.likeness.item, finding, turn)
+          != (wait.opened is some(opened) and opened <= turn)
+      }
     }
-  }
 }
 
-// When each of a line of one item's findings ends.
-fn Replay.endings(self, line: [Wait]) -> List<Moment> {
-  var endings = List<Moment>()
-  likeness = line[0].likeness
-  if likeness.until == end_of_time and likeness.item is some(item) {
-    for event in @track(item).events {
-      :handover(release, receipt) = @events[event].1 else continue
-      handover = @handover_for(likeness.taken_from, release, receipt)
-      while line.get(endings.size) is some(wait) and wait.is_ended_by(handover, false) {
-        endings.push(@time(receipt))
+fn Replay.wait_of(self, index: Size, is_own: Bool) -> Wait {
+  claim @is_wait(result) and result.finding == index
+  claim result.likeness.item == if is_own { some(@findings[index].item) } else { none }
+
+  finding = @findings[index]
+  own: Label? = if is_own { finding.item } else { none }
+  Finding { problem, until, taken_from, .. } = finding
+  likeness = Likeness { item: own, is_dispute: problem.is_dispute, until, taken_from }
+
+  // Only a holder's release is compared with a finding within its second.
+  last = @last_turn(finding)
+  found: Turn = if taken_from is none { (last.0, 0) } else { last }
+  Wait { finding: index, likeness, found, opened: @last_opening(own, finding, found) }
+}
+
+// When the last sealing that a finding depends on is undone, but no earlier than `found`.
+fn Replay.last_opening(self, own: Label?, finding: Finding, found: Turn) -> Turn? {
+  claim every turn: Turn {
+    if found <= turn {
+      @awaits_opening(own, finding, turn) != (result is some(opened) and opened <= turn)
+    }
+  }
+
+  var opened = found
+  for cited in finding.statements {
+    if depends_on(own, finding, @statements[cited]) {
+      opened = max(opened, @turn(try @undoings.get(cited)))
+    }
+  }
+
+  opened
+}
+
+spec fn Replay.ends_wait(
+  self,
+  wait: Wait,
+  release: Size,
+  receipt: Size,
+  was_released: Bool,
+) -> Bool {
+  @findings.get(wait.finding) is some(finding)
+    and @ends(finding, wait.likeness.item, release, receipt, was_released)
+}
+
+// A handover as it bears on the findings that took something from this holder, or from nobody.
+fn Replay.handover_for(self, holder: Text?, release: Size, receipt: Size) -> Handover {
+  require @is_handover(release, receipt)
+  claim result.received.0 == @statements[receipt].at
+  claim every wait: Wait {
+    every was_released: Bool {
+      if @is_wait(wait) and wait.likeness.taken_from == holder {
+        wait.is_ended_by(result, was_released) == @ends_wait(wait, release, receipt, was_released)
       }
     }
   }
 
-  endings.grow_to(line.size, likeness.until)
-  endings
-}
-
-fn Replay.wait_of(self, found: Size, is_own: Bool) -> Wait {
-  finding = @findings[found]
-  Finding { item, problem, statements, until, taken_from } = finding
-
-  // Only a holder's release is compared with a finding within its second.
-  last = @last_turn(finding)
-  turn: Turn = if taken_from is none { (last.0, 0) } else { last }
-  var opened: Turn? = turn
-  for cited in statements {
-    if not depends_on(if is_own { item } else { "" }, finding, @statements[cited]) { continue }
-    opened = if (opened, @undoings.get(cited)) is (some(so_far), some(undoing)) {
-      max(so_far, @turn(undoing))
-    } else {
-      none
-    }
-  }
-
-  own: Label? = if is_own { item } else { none }
-  likeness = Likeness { item: own, is_dispute: problem.is_dispute, until, taken_from }
-  Wait { finding: found, likeness, found: turn, opened }
-}
-
-fn Replay.handover_for(self, holder: Text?, release: Size, receipt: Size) -> Handover {
   (giving, taking) = (@statements[release], @statements[receipt])
   Handover {
     began: @time(release),
@@ -165,11 +214,12 @@ fn Replay.last_release(self, item: Str, by: Str, before: Turn) -> Turn? {
   @turn(try releases[..releases.partition_point(it => @turn(it) < before)].last())
 }
 
-// Whether this is a sealing that keeps the finding open on an item, for as long as it stands.
-fn depends_on(item: Str, finding: Finding, cited: Statement) -> Bool {
+// Whether this is a sealing that keeps the finding open, for as long as it stands. A handover can't
+// vouch for what's behind a mismatched seal, nor for an item that someone says is still sealed up.
+fn depends_on(own: Label?, finding: Finding, cited: Statement) -> Bool {
   if cited.act is not :seal(_, _) { return false }
   match finding.problem {
-    :seal_mismatch => cited.item == item
+    :seal_mismatch => cited.item == own
     :sealed_inside => cited.contents().has(finding.item)
     :unmatched_release | :unmatched_receipt | :two_holders | :two_rooms | :missing_item => false
   }

@@ -31,11 +31,14 @@ type Spread {
   due: Heap<Size> = Heap(),                   // the next event of each item that has burdens
   doubts: List<(Label, Doubt)> = [],
 }
+  claim is_line(@line) and every wait in @line { @replay.is_wait(wait) }
 
 // The doubts that findings put on all that comes out of their items.
 fn Replay.inherited_doubts(self) -> Doubts {
   var waits = List<Wait>(), doubts = Doubts {}
   for i, finding in @findings {
+    invariant every wait in waits { @is_wait(wait) }
+
     was_never_sealed = @statements[@packings[finding.item]].act is :intake
     if not was_never_sealed { waits.push(@wait_of(i, is_own: false)) }
   }
@@ -214,21 +217,101 @@ fn Spread.unreleased(self, container: Label, findings: Bundle, turn: Turn) -> Bu
 
 // A bundle without the first so many of the line.
 fn Spread.without_first(self, count: Size, findings: Bundle) -> Bundle? {
+  claim every i, wait in @line {
+    (result is some(rest) and @bundles.has(rest, wait.finding))
+      == (count <= i and @bundles.has(findings, wait.finding))
+  }
+
   @bundles.rest_of(findings, (try @line.get(count)).finding)
+}
+
+spec fn Spread.burdens_of(self, item: Label) -> [Burden] {
+  if @burdens.get(item) is some(burdens) { burdens } else { [] }
+}
+
+spec fn Spread.bears(self, burdens: [Burden], wait: Wait, terms: Terms) -> Bool {
+  any burden in burdens {
+    burden.terms == terms and @bundles.has(burden.findings, wait.finding)
+  }
+}
+
+// Whether these burdens have had a finding since this moment.
+spec fn Spread.has_borne(self, burdens: [Burden], wait: Wait, at: Moment) -> Bool {
+  any burden in burdens {
+    burden.from <= at and @bundles.has(burden.findings, wait.finding)
+  }
+}
+
+spec fn Spread.has_noted(self, doubts: [(Label, Doubt)], wait: Wait, at: Moment) -> Bool {
+  any noted in doubts {
+    noted.1.span.has(at) and @bundles.has(noted.1.findings, wait.finding)
+  }
+}
+
+// Just the findings that a handover doesn't end are still borne, and the time before it is in doubt
+// just as it was.
+spec fn Spread.is_settled(
+  self,
+  before: [Burden],
+  release: Size,
+  receipt: Size,
+  kept: [Burden],
+  noted: [(Label, Doubt)],
+) -> Bool {
+  taking = @replay.statements.get(receipt) else return false
+  every wait in @line {
+    (every terms: Terms {
+      @bears(kept, wait, terms)
+        == (@bears(before, wait, terms)
+          and not @replay.ends_wait(wait, release, receipt, terms.was_released))
+    })
+      and every at: Moment {
+        if at < taking.at and at < wait.likeness.until {
+          @has_borne(before, wait, at)
+            == (@has_borne(kept, wait, at) or @has_noted(noted, wait, at))
+        }
+      }
+  }
 }
 
 // A handover ends the doubts that an item took from a container by the same rule as its own.
 fn Spread.settle(edit self, item: Label, release: Size, receipt: Size) {
-  handover = @replay.handover_for(@line[0].likeness.taken_from, release, receipt)
-  now = handover.received.0
-  for burden in @burdens.swap_remove(item) else [] {
-    kept = @without_first(count_ended(@line, handover, burden.terms.was_released), burden.findings)
-    from = if kept == burden.findings { burden.from } else { now }
-    @note(item, burden, from)
-    if kept is some(findings) {
-      @burdens.get_or_insert(item, []).push(Burden { ..burden, findings, from })
-    }
+  require @replay.statements[receipt].item == item
+  spec before = (old self).burdens_of(item)
+  spec known = (old @doubts).size
+  claim every other: Label {
+    other == item or @burdens_of(other) == (old self).burdens_of(other)
   }
+
+  claim (old @doubts).is_prefix_of(@doubts)
+  claim @is_settled(before, release, receipt, @burdens_of(item), @doubts[known..])
+  claim every noted in @doubts[known..] {
+    noted.0 == item and noted.1.span.until <= @replay.statements[receipt].at
+  }
+
+  now = @replay.statements[receipt].at
+  for done, burden in @burdens.swap_remove(item) else [] {
+    invariant (old @doubts).is_prefix_of(@doubts)
+    invariant every noted in @doubts[known..] { noted.0 == item and noted.1.span.until <= now }
+    invariant @is_settled(before[..done], release, receipt, @burdens_of(item), @doubts[known..])
+
+    kept = @unended(burden, release, receipt)
+    if kept != burden.findings { @note(item, burden, now) }
+    findings = kept else continue
+    from = if findings == burden.findings { burden.from } else { now }
+    @burdens.get_or_insert(item, []).push(Burden { ..burden, findings, from })
+  }
+}
+
+fn Spread.unended(self, burden: Burden, release: Size, receipt: Size) -> Bundle? {
+  claim every wait in @line {
+    (result is some(rest) and @bundles.has(rest, wait.finding))
+      == (@bundles.has(burden.findings, wait.finding)
+        and not @replay.ends_wait(wait, release, receipt, burden.terms.was_released))
+  }
+
+  handover = @replay.handover_for(@line[0].likeness.taken_from, release, receipt)
+  @without_first(count_ended(@line, handover, burden.terms.was_released), burden.findings)
 }
 
 // What the sealing listed, and anything that had come out of those items since they went in.

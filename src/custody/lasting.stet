@@ -33,7 +33,6 @@ pub spec fn has_finding(findings: [Finding], item: Str, problem: Problem, positi
 pub spec fn has_taking(findings: [Finding], item: Str, holder: Text, position: Int) -> Bool {
   any finding in findings {
     finding.item == item
-      and finding.problem is :two_holders
       and finding.taken_from == holder
       and any cited in finding.statements { cited == position }
   }
@@ -208,20 +207,20 @@ pub spec fn is_fair_or_found(
   is_fair or has_finding(findings, item, :two_holders, position)
 }
 
-// If such a statement takes the item from its holder, the finding says who that was. A release
-// only takes it if it's confirmed.
+// If such a statement takes the item from its holder, loose or sealed up, the finding says who that
+// was. A release only takes it if it's confirmed, and a receipt of a loose item only if it names
+// someone else. `holder` and `place` are from just before.
 pub spec fn names_the_loser(
   said: Statement,
   position: Int,
   is_paired: Bool,
   item: Str,
   place: Place?,
+  holder: Text,
   findings: [Finding],
 ) -> Bool {
-  some(:loose(spot)) = place else return true
-  :held(holder) = spot.keeper else return true
   holder == said.author
-    or said.act == :receive(holder)
+    or (said.act == :receive(holder) and place is some(:loose(_)))
     or (said.act is :release(_) and not is_paired)
     or has_taking(findings, item, holder, position)
 }

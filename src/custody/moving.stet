@@ -25,8 +25,10 @@ pub spec fn is_held_by(
   item: Str,
   holder: Text,
 ) -> Bool {
-  any depth: Int { is_held_at(histories, releasers, item, holder, depth) }
+  any depth: Depth { is_held_at(histories, releasers, item, holder, depth.boxes) }
 }
+
+spec data Depth { boxes: Int }
 
 spec fn is_held_at(
   histories: Histories,
@@ -37,10 +39,46 @@ spec fn is_held_at(
 ) -> Bool {
   place = place_of(histories, item) else return false
   match place {
-    :loose(spot) => spot.keeper == :held(holder)
+    :loose(spot) => depth == 0 and spot.keeper == :held(holder)
     :inside(container) => depth > 0
       and releasers.get(item) != holder
       and is_held_at(histories, releasers, container, holder, depth - 1)
+  }
+}
+
+pub proof fn is_held_with_container(
+  histories: Histories,
+  releasers: Releasers,
+  item: Str,
+  container: Str,
+) {
+  require place_of(histories, item) is some(:inside(around)) and around == container
+  claim every holder: Text {
+    is_held_by(histories, releasers, item, holder)
+      == (releasers.get(item) != holder and is_held_by(histories, releasers, container, holder))
+  }
+
+  prove every holder: Text {
+    every depth: Depth {
+      if releasers.get(item) != holder
+          and is_held_at(histories, releasers, container, holder, depth.boxes) {
+        is_held_by(histories, releasers, item, holder)
+      }
+    }
+  } by {
+    spec deeper = Depth { boxes: depth.boxes + 1 }
+    prove is_held_at(histories, releasers, item, holder, deeper.boxes)
+  }
+
+  prove every holder: Text {
+    every depth: Depth {
+      if is_held_at(histories, releasers, item, holder, depth.boxes) {
+        is_held_by(histories, releasers, container, holder)
+      }
+    }
+  } by {
+    spec shallower = Depth { boxes: depth.boxes - 1 }
+    prove is_held_at(histories, releasers, container, holder, shallower.boxes)
   }
 }
 

@@ -13,14 +13,15 @@ import ./ledger {
   Doubt, Doubts, Finding, History, Keeper, Ledger, Move, Place, Problem, Spot, Turn,
 }
 import ./moving {
-  after_emptying, Histories, is_held_by, is_placed_by, only_adds_moves, place_of, Releasers,
+  after_emptying, Histories, is_held_by, is_held_with_container, is_placed_by, only_adds_moves,
+  place_of, Releasers,
 }
 import ./ordering
 import ./span { end_of_time, Span, start_of_time }
 import ./statement { Statement }
 import ./waiting { count_ended, Likeness, Handover, is_line, lines_of, Wait }
 
-part doubting, inheriting
+part doubting, ending, inheriting
 
 type Replay {
   statements: [Statement],
@@ -184,16 +185,16 @@ spec fn Replay.has_checked(self, position: Int) -> Bool {
     and is_paired_or_found(said, position, @partners, @findings)
 }
 
-spec fn Replay.has_checked_holder(self, position: Int, before: Histories) -> Bool {
-  @statements.get(position) is some(said)
-    and @has_checked_place(position, said.item, place_of(before, said.item))
-}
-
-spec fn Replay.has_checked_place(self, position: Int, item: Str, place: Place?) -> Bool {
+// `before` is the replay as it was just before the statement handled the item.
+spec fn Replay.has_checked_holder(self, position: Int, item: Str, before: Replay) -> Bool {
+  said = @statements.get(position) else return false
   is_paired = @partners.get(position) is some(some(_))
-  @statements.get(position) is some(said)
-    and is_fair_or_found(said, position, item, place, @findings)
-    and names_the_loser(said, position, is_paired, item, place, @findings)
+  place = place_of(before.histories, item)
+  is_fair_or_found(said, position, item, place, @findings) and every holder: Text {
+    if is_held_by(before.histories, before.releasers, item, holder) {
+      names_the_loser(said, position, is_paired, item, place, holder, @findings)
+    }
+  }
 }
 
 // Applies the statements of one second. Rooms and sightings' seal numbers are checked last, because
@@ -228,7 +229,7 @@ fn Replay.apply(edit self, position: Size) {
   claim only_adds_moves(old @histories, @histories, @time(position))
   claim @has_checked(position)
   claim @statements[position].act is :intake | :sight
-    or @has_checked_holder(position, old @histories)
+    or @has_checked_holder(position, @statements[position].item, old self)
 
   said = @statements[position]
   if said.act is not :intake and not is_seal_reading(said) { @check_seal(said, position) }
@@ -248,7 +249,7 @@ fn Replay.apply(edit self, position: Size) {
 
 fn Replay.release(edit self, said: Statement, to: Str, position: Size) {
   proved require @statements.get(position) == said and said.act == :release(to)
-  claim @has_checked(position) and @has_checked_holder(position, old @histories)
+  claim @has_checked(position) and @has_checked_holder(position, said.item, old self)
 
   had_it = @check_holder(said.item, said.author, position)
   is_confirmed = @partners[position] is not none
@@ -267,7 +268,7 @@ fn Replay.release(edit self, said: Statement, to: Str, position: Size) {
 
 fn Replay.receive(edit self, said: Statement, from: Str, position: Size) {
   proved require @statements.get(position) == said and said.act == :receive(from)
-  claim @has_checked(position) and @has_checked_holder(position, old @histories)
+  claim @has_checked(position) and @has_checked_holder(position, said.item, old self)
 
   was_expected = @place(said.item) is :loose(spot) and spot.keeper == :released(from, said.author)
   if not was_expected {
@@ -312,7 +313,7 @@ fn Replay.repack(edit self, said: Statement, position: Size) {
   }
 
   claim only_adds_moves(old @histories, @histories, @time(position))
-  claim @has_checked(position) and @has_checked_holder(position, old @histories)
+  claim @has_checked(position) and @has_checked_holder(position, said.item, old self)
 
   // The container comes out of whatever it was in first, so nothing can end up inside itself.
   _ = @check_holder(said.item, said.author, position)
@@ -411,9 +412,7 @@ fn Replay.unchallenged_sealing(self, opening: Statement) -> Size? {
 
 fn Replay.pack(edit self, content: Str, said: Statement, position: Size) {
   proved require @statements.get(position) == said
-  claim if said.act is :seal(_, _) {
-    @has_checked_place(position, content, place_of(old @histories, content))
-  }
+  claim if said.act is :seal(_, _) { @has_checked_holder(position, content, old self) }
 
   _ = @check_holder(content, said.author, position)
   @move(content, :inside(said.item), position)
@@ -509,10 +508,20 @@ fn Replay.loser_of(self, item: Str, position: Size) -> Text? {
 
 // Whoever holds an item or its outermost container, unless they've released it from inside that.
 fn Replay.holder_of(self, item: Str) -> Text? {
+  claim every holder: Text {
+    (result == holder) == is_held_by(@histories, @releasers, item, holder)
+  }
+
   var inner: Text = item, releasers = List<Text>()
   loop {
+    invariant every holder: Text {
+      is_held_by(@histories, @releasers, item, holder)
+        == (is_held_by(@histories, @releasers, inner, holder) and not releasers.has(holder))
+    }
+
     match @place(inner) {
       :inside(container) => {
+        proof is_held_with_container(@histories, @releasers, inner, container)
         if @releasers.get(inner) is some(by) { releasers.push(by) }
         inner = container
       }

@@ -38,7 +38,7 @@ pub fn Wait.is_found_before(self, release: Turn?) -> Bool {
   release is some(turn) and @found < turn
 }
 
-fn Wait.outlasts(self, earlier: Wait) -> Bool {
+pub fn Wait.outlasts(self, earlier: Wait) -> Bool {
   @likeness == earlier.likeness
     and earlier.finding < @finding
     and earlier.found <= @found
