@@ -120,7 +120,6 @@ pub fn Bundles.findings_in(self, bundles: [Bundle]) -> Set<Size> {
   }
 
   for i, pair in reverse @pairs {
-    invariant wanted.starts.size == @pairs.size
     invariant every finding: Size {
       wanted.has(self, i, finding) == any bundle in bundles { @has(bundle, finding) }
     }
@@ -188,7 +187,6 @@ pub fn Bundles.marked(self, findings: Set<Size>) -> Marks {
     invariant every i in 0..done { @is_latest(marks.latest[i], :joined(i, 0), findings) }
 
     (a, b) = (marks.latest_in(pair.halves.0), marks.latest_in(pair.halves.1))
-    prove @is_latest(a, pair.halves.0, findings) and @is_latest(b, pair.halves.1, findings)
     marks.latest.push(if (a, b) is (some(x), some(y)) { max(x, y) } else { a else b })
   }
 

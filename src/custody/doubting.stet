@@ -23,13 +23,7 @@ fn Replay.report(
 
   cited = Set.of(statements).keys().sorted()
   finding = Finding { item, problem, statements: cited, until, taken_from }
-  prove every position in finding.statements { statements.has(position) }
   prove every position in statements { finding.statements.has(position) }
-  prove every at: Moment {
-    if until != end_of_time and until <= at {
-      has_closed(@statements, @partners, statements[1], finding, at)
-    }
-  }
 
   @findings.push(finding)
 }

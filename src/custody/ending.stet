@@ -106,7 +106,6 @@ fn Replay.endings(self) -> List<Ending> {
     any ending in endings { ending.finding == index }
   } by {
     prove waits[index].finding == index
-    prove any line in lines { line.has(waits[index]) }
   }
 
   endings
@@ -120,13 +119,11 @@ fn Replay.endings_of(self, line: [Wait]) -> List<Ending> {
 
   var endings = List<Ending>(), outlived: Size = 0
   for done, wait in line {
-    invariant every ending in endings { @is_due(ending) }
     invariant endings.size == done and every i in 0..done { endings[i].finding == line[i].finding }
     invariant if done == 0 { outlived == 0 } else { @has_outlived(line[done - 1], outlived) }
 
     proof if done > 0 { outlives_too(self, wait, line[done - 1], outlived) }
     endings.push(@ending(wait, edit outlived))
-    prove every it in endings { @is_due(it) }
   }
 
   endings

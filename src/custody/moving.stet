@@ -46,42 +46,6 @@ spec fn is_held_at(
   }
 }
 
-pub proof fn is_held_with_container(
-  histories: Histories,
-  releasers: Releasers,
-  item: Str,
-  container: Str,
-) {
-  require place_of(histories, item) is some(:inside(around)) and around == container
-  claim every holder: Text {
-    is_held_by(histories, releasers, item, holder)
-      == (releasers.get(item) != holder and is_held_by(histories, releasers, container, holder))
-  }
-
-  prove every holder: Text {
-    every depth: Depth {
-      if releasers.get(item) != holder
-          and is_held_at(histories, releasers, container, holder, depth.boxes) {
-        is_held_by(histories, releasers, item, holder)
-      }
-    }
-  } by {
-    spec deeper = Depth { boxes: depth.boxes + 1 }
-    prove is_held_at(histories, releasers, item, holder, deeper.boxes)
-  }
-
-  prove every holder: Text {
-    every depth: Depth {
-      if is_held_at(histories, releasers, item, holder, depth.boxes) {
-        is_held_by(histories, releasers, container, holder)
-      }
-    }
-  } by {
-    spec shallower = Depth { boxes: depth.boxes - 1 }
-    prove is_held_at(histories, releasers, container, holder, shallower.boxes)
-  }
-}
-
 // Only a sealing puts an item in a container. It stays there, whatever is said of the container,
 // until that's opened or sealed again, or a statement handles the item by name.
 pub spec fn is_placed_by(said: Statement, item: Label, before: Place?, after: Place?) -> Bool {

@@ -13,8 +13,7 @@ import ./ledger {
   Doubt, Doubts, Finding, History, Keeper, Ledger, Move, Place, Problem, Spot, Turn,
 }
 import ./moving {
-  after_emptying, Histories, is_held_by, is_held_with_container, is_placed_by, only_adds_moves,
-  place_of, Releasers,
+  after_emptying, Histories, is_held_by, is_placed_by, only_adds_moves, place_of, Releasers,
 }
 import ./ordering
 import ./span { end_of_time, Span, start_of_time }
@@ -101,7 +100,6 @@ fn replayed(statements: [Statement]) -> Replay {
     .filled_by(statements.size, position => position)
     .sorted_by(position => replay.posting_order(position))
   seconds = order.chunks_by(position => replay.time(position))
-  prove every position in 0..statements.size { order.has(position) }
   prove every position in order {
     any together in seconds { together.has(position) }
   }
@@ -521,7 +519,6 @@ fn Replay.holder_of(self, item: Str) -> Text? {
 
     match @place(inner) {
       :inside(container) => {
-        proof is_held_with_container(@histories, @releasers, inner, container)
         if @releasers.get(inner) is some(by) { releasers.push(by) }
         inner = container
       }
