@@ -145,7 +145,7 @@ Two gaps apply throughout:
 - Proved: each item that an opening lists as missing is a conflict, and from then on its timeline is `unbroken` only after a later confirmed handover. That the dispute reaches back to its sealing is only tested.
 - Proved: a finding puts its item in doubt from the earliest statement that it cites, at least until a confirmed handover of that item which began after all of them. The one exception is an early receipt's dispute, which lasts through the second of the release. The item's timeline for any of that time isn't `unbroken`, and has each statement that the finding cites.
 - Proved: if a conflict takes an item from whoever holds it, loose or sealed up at any depth, a handover ends the doubt only if that holder is a side of it, or has released the item since the conflict. This doesn't cover an item that was missing or already released, or in a container that was. Two other people can clear that one, once any box that it was in has been opened. Which sealed-up items count as already released is only tested.
-- Proved: a finding's doubt about its own item ends at the first of that item's confirmed handovers that began after it, unless it's then waiting for a container to be opened or for a holder. A handover ends the doubts that came from a container by the same rule, and leaves every other item's. It's checked at run time that each handover is a confirmed one of that item. That every confirmed handover is taken into account, in order, and that a holder's release is always noticed, is only tested.
+- Proved: but for an early receipt's, a finding's doubt about its own item ends at the first of that item's confirmed handovers that began after it, and at which it isn't waiting for a container to be opened or for a holder. A handover ends the doubts that came from a container by the same rule, and leaves every other item's. It's checked at run time that each handover is a confirmed one of that item. That every confirmed handover is taken into account, in order, and that a holder's release is always noticed, is only tested.
 - Proved: at every moment, a period's status follows from whether anyone holds the item, and from the doubts about it and its containers. A confirmed one may become `corrected`, as below. A timeline is `unbroken` just if it has some time in it, someone held the item with no such doubt for all of that, and none of it is corrected.
 - Only tested: finding every other conflict, such as those over rooms and seals, and which earlier statements a conflict cites. So are passing a container's doubts on to what's taken out, which of those still wait for its holder, and entering them in the ledger, against a plain model that follows each finding alone. Rule 7 rests on those for what comes out of a taken container. Generated courts tell two stories at once, and no confirmed period may contradict either of them about a room, a holder, a container's contents or a missing item.
 
@@ -176,8 +176,8 @@ An inventory or an audit replays all of the court's statements, and isn't paged.
 
 Items that a correction is linked to are replayed twice. When sealings linked all of a million statements to one, a report took about 15 seconds. Corrections aren't paged either. With 100,000 of them among 200,000 statements, listing them took 2 seconds, and a report 5.
 
-Findings that are alike are shared by all that was in their box. After 20,000 sightings of the cut seal of a box that held 5,000 exhibits, each report took about 0.2 seconds. These cost far more:
+Findings that are alike are shared by all that was in their box. After 20,000 sightings of the cut seal of a box that held 5,000 exhibits, each report took about 0.2 seconds. Slips with a reused container cost little more than its trips do. After 70,000 trips of a tote with a slow watch on each, a report took 1 or 2 seconds. The cost does grow with the number of people whom a container is taken from: 20,000 uses of a locker that 50 people shared with no handovers took about 2 seconds, against 0.3 for two people. These cost far more:
 
 - **Nesting thousands deep.** With boxes nested 2,300 deep, an audit of all time took 84 seconds, so a little deeper it runs out of time. After 20,000 moves of such a nest by one holder, the innermost box's timeline for one second took 1.3 seconds, since its entry is traced back to where it began.
-- **Thousands of unlike findings about one full box.** Reports took 15 to 40 seconds after a box of 5,000 was sealed into 10,000 different crates, or 10,000 of its old seals were each found intact, latest first.
+- **Thousands of unlike findings about one full box.** When a box of 5,000 was sealed into 3,000 different crates, which were then found broken, latest first, the replay took 7 seconds and over a gigabyte.
 - **A full box that moves thousands of times,** since each move is a period for each thing in it. With 5,000 exhibits and 20,000 moves, an audit of that time took 15 seconds. An inventory of those rooms lists every period, so it has to be asked for in short windows.

@@ -19,6 +19,7 @@ data Terms { taken_since: Turn, was_released: Bool }
 
 Terms is Ordered
 
+// For `taken_since`, these are before and after every event.
 const already: Turn = (start_of_time, 0)
 const not_ever: Turn = (end_of_time, 0)
 
@@ -131,18 +132,19 @@ fn Spread.run_until(edit self, end: Size) {
     turn = @replay.turn_of(index)
     if turn.0 >= @line[0].likeness.until { continue }
 
-    @join_taken(item, turn)
+    @join_taken(item, index)
     match event {
       :handover(release, receipt) => @settle(item, release, receipt)
       :emptying(emptying) => @pass_on(item, @replay.taken_out(emptying), index)
       :escape(content, _) => @pass_on(item, [content], index)
     }
 
-    if @burdens.has(item) { @look_out(item, index + 1) }
+    if @burdens.has(item) { @schedule(item, index + 1) }
   }
 }
 
-fn Spread.look_out(edit self, item: Str, first: Size) {
+// Makes an item's next event due, from this one on.
+fn Spread.schedule(edit self, item: Str, first: Size) {
   next = @replay.next_event(item, event => event >= first) else return
   @due.push(next, (a, b) => a < b)
 }
@@ -156,7 +158,7 @@ fn Spread.note(edit self, item: Label, burden: Burden, until: Moment) {
 
 // Gives an item a burden as of this event.
 fn Spread.add(edit self, item: Label, burden: Burden, event: Size) {
-  if not @burdens.has(item) { @look_out(item, event) }
+  if not @burdens.has(item) { @schedule(item, event) }
 
   edit burdens = @burdens.get_or_insert(item, [])
   place = burdens.partition_point(it => it.terms < burden.terms)
@@ -170,12 +172,13 @@ fn Spread.add(edit self, item: Label, burden: Burden, event: Size) {
 }
 
 // Once findings have taken their items, it no longer matters when, so they can share a burden.
-fn Spread.join_taken(edit self, item: Label, turn: Turn) {
+fn Spread.join_taken(edit self, item: Label, event: Size) {
+  turn = @replay.turn_of(event)
   while @burdens[item].find_where(it => already < it.terms.taken_since <= turn) is some(place) {
     burden = @burdens[item].remove(place)
     @note(item, burden, turn.0)
     terms = Terms { ..burden.terms, taken_since: already }
-    @add(item, Burden { ..burden, terms, from: turn.0 }, @replay.events.size)
+    @add(item, Burden { ..burden, terms, from: turn.0 }, event)
   }
 }
 
