@@ -55,7 +55,7 @@
 - A `missing_item` cites the opening and the statement that last placed the item. If the container had already been opened, it also cites the last sealing, if that listed the item and the opening raises no seal mismatch with it. Otherwise rule 8 wouldn't hold.
 - A missing item is treated as one released to nobody, so whoever next releases, receives, seals or opens it raises a `two_holders` conflict, even the opener.
 - A released item stays unaccounted for even if it's sighted or disputed. A sighting only changes where it was last seen.
-- An entry in `holders` is `unbroken` just if it began with the item's intake, or a confirmed handover of it or of a container that it was then in, and all of its periods are `confirmed`. It has no field for just how it began. That is read from the standing record, even before the window. Only its periods in the window count.
+- An entry in `holders` is `unbroken` just if it began with the item's intake, or a confirmed handover of it or of a container that it was then in, and all of its periods are `confirmed`. How it began is read from the standing record, even before the window, and has no field of its own. Only its periods in the window count.
 - If an item leaves someone and is back in the same second, their entry goes on, and is still judged by how it began. If that's the entry's first second, the last way that they came by it counts.
 - An inventory has an item as uncertain because of a dispute only while a dispute with a side in that room lasts.
 - An audit's totals count exhibits, and not containers. Its findings cover both.

@@ -176,7 +176,7 @@ An inventory or an audit replays all of the court's statements, and isn't paged.
 
 Items that a correction is linked to are replayed twice. When sealings linked all of a million statements to one, a report took about 15 seconds. Corrections aren't paged either. With 100,000 of them among 200,000 statements, listing them took 2 seconds, and a report 5.
 
-Findings that are alike are shared by all that was in their box. After 20,000 sightings of the cut seal of a box that held 5,000 exhibits, each report took about 0.2 seconds. Slips with a reused container cost little more than its trips do. After 70,000 trips of a tote with a slow watch on each, a report took 1 or 2 seconds. The cost does grow with the number of people whom a container is taken from: 20,000 uses of a locker that 50 people shared with no handovers took about 2 seconds, against 0.3 for two people. These cost far more:
+Findings that are alike are shared by all that was in their box. After 20,000 sightings of the cut seal of a box that held 5,000 exhibits, each report took about 0.2 seconds. Slips with a reused container cost little more than its trips do. After 70,000 trips of a tote with a slow watch on each, a report took 1 or 2 seconds. The cost does grow with the number of people whom a container is taken from: replaying 20,000 uses of a locker that 50 people shared with no handovers took about 2 seconds, against 0.3 for two people. These cost far more:
 
 - **Nesting thousands deep.** With boxes nested 2,300 deep, an audit of all time took 84 seconds, so a little deeper it runs out of time. After 20,000 moves of such a nest by one holder, the innermost box's timeline for one second took 1.3 seconds, since its entry is traced back to where it began.
 - **Thousands of unlike findings about one full box.** When a box of 5,000 was sealed into 3,000 different crates, which were then found broken, latest first, the replay took 7 seconds and over a gigabyte.
