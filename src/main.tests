@@ -268,11 +268,7 @@ test "whatever fails, an acknowledged statement is kept, and a retry doesn't rep
 // The knife is sealed in the bag, which takes 20 minutes to get from Ann in the vault to Bo in the
 // lab. The glove stays in the vault.
 fn court_with_a_handover() -> Court {
-  court = new_court()
-  for (id, kind) in [("knife", "exhibit"), ("glove", "exhibit"), ("bag", "container")] {
-    expect take_in(court.ann, id, kind).status() == 201
-  }
-
+  court = court_with(["knife", "glove", "bag"])
   expect say(court.ann, "09:00 seal bag vault", `"seal":"S1","contents":["knife"]`).status() == 201
   expect say(court.ann, "10:00 release bag vault", `"to":"bo"`).status() == 201
   expect say(court.bo, "10:20 receive bag lab", `"from":"ann"`).status() == 201
@@ -406,9 +402,9 @@ test "an audit totals the exhibits' time, and doesn't count a bag as well" with 
 test "an unmatched release adds unaccounted time until its receipt is posted" with scenarios {
   with_server(() => {
     Court { ann, bo, auditor, .. } = court_with_a_handover()
-    release = say(ann, "12:00 release glove vault", `"to":"bo"`).text_at("id")
+    released = say(ann, "12:00 release glove vault", `"to":"bo"`).text_at("id")
     first = auditor.get("/audit")
-    expect first.text_at("unmatched_handovers.0.statements.0") == release
+    expect first.text_at("unmatched_handovers.0.statements.0") == released
 
     wait(1h)
     expect auditor.get("/audit").int_at("seconds.unaccounted")
@@ -617,20 +613,22 @@ test "a report answers only if it knows every parameter" (other: Text, value: Te
   })
 }
 
-fn court_with_three_items() -> Court {
+// At 08:00 Ann takes these into the vault. A bag, a box or a pouch is a container.
+fn court_with(items: [Str]) -> Court {
   court = new_court()
-  for (id, kind) in [("knife", "exhibit"), ("ring", "exhibit"), ("box", "container")] {
+  for id in items {
+    kind = if id is "bag" | "box" | "pouch" { "container" } else { "exhibit" }
     expect take_in(court.ann, id, kind).status() == 201
   }
 
   court
 }
 
-// At 09:00 Ann seals these contents in the box.
-fn court_with_a_box(contents: Str) -> Court {
-  court = court_with_three_items()
-  expect say(court.ann, "09:00 seal box vault", `"seal":"S1","contents":` + contents).status()
-    == 201
+// Ann also takes in a box, and at 09:00 she seals the contents in it under S1.
+fn court_with_a_sealed_box(contents: [Str], loose: [Str] = []) -> Court {
+  court = court_with(contents + loose + ["box"])
+  sealing = "\"seal\":\"S1\",\"contents\":{json.encode(contents)}"
+  expect say(court.ann, "09:00 seal box vault", sealing).status() == 201
   court
 }
 
@@ -640,7 +638,7 @@ fn open_box(custodian: TestClient, missing: Str) -> Reply {
 
 test "an exhibit that's missing from its box is disputed, and then unaccounted for" with scenarios {
   with_server(() => {
-    Court { ann, clerk, auditor, .. } = court_with_a_box(`["knife","ring"]`)
+    Court { ann, clerk, auditor, .. } = court_with_a_sealed_box(["knife", "ring"])
     opening = open_box(ann, `["ring"]`)
     expect opening.status() == 201
     expect clerk.get("/items/knife/timeline").json_at("unbroken") == "true"
@@ -680,7 +678,7 @@ test "an exhibit that's missing from its box is disputed, and then unaccounted f
 test "an exhibit that's missed in a box that it wasn't in stays where it is, disputed"
     with scenarios {
   with_server(() => {
-    Court { ann, clerk, .. } = court_with_a_box(`["knife"]`)
+    Court { ann, clerk, .. } = court_with_a_sealed_box(["knife"], loose: ["ring"])
     expect open_box(ann, `["ring"]`).status() == 201
     expect clerk.get("/items/knife/timeline").json_at("unbroken") == "true"
     expect clerk.get("/items/ring/timeline?until={yesterday("12:00")}").json_at("periods")
@@ -691,7 +689,7 @@ test "an exhibit that's missed in a box that it wasn't in stays where it is, dis
 
 test "an opening's list of what's missing is checked, kept and shown" with scenarios {
   with_server(() => {
-    Court { ann, bo, clerk, .. } = court_with_a_box(`["knife"]`)
+    Court { ann, bo, clerk, .. } = court_with_a_sealed_box(["knife"], loose: ["ring"])
     _ = take_in(ann, "glove", "exhibit", yesterday("10:01"))
     for (missing, code) in [
       (`["spoon"]`, "unknown_item"),
@@ -737,7 +735,7 @@ fn corrections_in(reply: Reply) -> List<Text> {
 
 test "only its author can ask to correct a statement, and only once at a time" with scenarios {
   with_server(() => {
-    Court { ann, bo, clerk, .. } = court_with_three_items()
+    Court { ann, bo, clerk, .. } = court_with(["knife", "ring", "box"])
     sighting = say(bo, "10:00 sight knife lab")
     (id, intake) = (sighting.text_at("id"), ann.get("/items/knife").text_at("statements.0.id"))
     for other in [ann, clerk] { expect correct(other, id).status() == 403 }
@@ -778,7 +776,7 @@ test "only its author can ask to correct a statement, and only once at a time" w
 
 test "a pending replacement shows nowhere else, and can't be corrected" with scenarios {
   with_server(() => {
-    Court { bo, auditor, .. } = court_with_three_items()
+    Court { bo, auditor, .. } = court_with(["knife", "ring", "box"])
     id = say(bo, "10:00 sight knife lab").text_at("id")
     paths = report_paths.map(path => "{path}?date=2027-02-28") + ["/items/knife"]
     before = paths.map(path => auditor.get(path).body)
@@ -793,7 +791,7 @@ test "a pending replacement shows nowhere else, and can't be corrected" with sce
 
 test "a correction is decided once, by a clerk who isn't its author" with scenarios {
   with_server(() => {
-    Court { ann, bo, clerk, auditor } = court_with_three_items()
+    Court { ann, bo, clerk, auditor } = court_with(["knife", "ring", "box"])
     expect admin().put("/people/bo", `{"roles":["custodian","clerk"]}`).status() == 200
     id = say(bo, "10:00 sight knife lab").text_at("id")
     first = correct(bo, id)
@@ -825,7 +823,7 @@ test "a correction is decided once, by a clerk who isn't its author" with scenar
 
 test "a struck statement stays in view, and its replacement pairs in its stead" with scenarios {
   with_server(() => {
-    Court { ann, bo, clerk, .. } = court_with_three_items()
+    Court { ann, bo, clerk, .. } = court_with(["knife", "ring", "box"])
     slip = say(ann, "09:00 release ring vault", `"to":"bo"`)
     receipt = say(bo, "09:20 receive knife lab", `"from":"ann"`).text_at("id")
     asked = correct(ann, slip.text_at("id"), worded("09:00 release knife vault", `"to":"bo"`))
@@ -844,7 +842,7 @@ test "a struck statement stays in view, and its replacement pairs in its stead" 
 
 test "only a standing statement makes another a repeat" with scenarios {
   with_server(() => {
-    Court { bo, clerk, .. } = court_with_three_items()
+    Court { bo, clerk, .. } = court_with(["knife", "ring", "box"])
     (wrong, right) = ("10:00 sight knife lab", "10:00 sight knife vault")
     first = correct(bo, say(bo, wrong).text_at("id"), worded(right))
     second = correct(bo, say(bo, "11:00 sight ring lab").text_at("id"), worded(right))
@@ -860,7 +858,7 @@ test "only a standing statement makes another a repeat" with scenarios {
 
 test "when people ask and decide at once, one request and one decision count" with scenarios {
   with_server(() => {
-    Court { bo, clerk, .. } = court_with_three_items()
+    Court { bo, clerk, .. } = court_with(["knife", "ring", "box"])
     (cy, id) = (appointed("cy", "clerk"), say(bo, "10:00 sight knife lab").text_at("id"))
     right = "10:00 sight knife vault"
     simulate(only: [], () => {
@@ -883,7 +881,7 @@ test "when people ask and decide at once, one request and one decision count" wi
 test "whatever fails, an approval strikes and replaces together, or does neither" with scenarios {
   set_time_limit(5m)
   with_server(() => {
-    Court { bo, clerk, .. } = court_with_three_items()
+    Court { bo, clerk, .. } = court_with(["knife", "ring", "box"])
     id = say(bo, "10:00 sight knife lab").text_at("id")
     asked = correct(bo, id, worded("10:00 sight ring lab"))
     retrying = clerk.with_header("idempotency-key", "key")
@@ -904,11 +902,13 @@ fn Court.strike(self, author: TestClient, id: Str, replacement: Str = "") -> Rep
   approved
 }
 
-fn Court.timeline(self, item: Str) -> Reply {
-  @clerk.get("/items/{item}/timeline?until={yesterday("12:00")}")
+fn Court.timeline(self, item: Str, until: Str = "12:00") -> Reply {
+  @clerk.get("/items/{item}/timeline?until={yesterday(until)}")
 }
 
-fn Court.audit(self) -> Reply { @auditor.get("/audit?until={yesterday("12:00")}") }
+fn Court.audit(self, until: Str = "12:00") -> Reply {
+  @auditor.get("/audit?until={yesterday(until)}")
+}
 
 fn Court.inventory(self, room: Str) -> Reply {
   @clerk.get("/rooms/{room}/inventory?at={yesterday("11:00")}")
@@ -941,7 +941,7 @@ fn problems_in(audit: Reply) -> List<Text> {
 
 test "a mistyped seal number is corrected, and its time isn't unbroken" with scenarios {
   with_server(() => {
-    court = court_with_a_box(`["knife"]`)
+    court = court_with_a_sealed_box(["knife"], loose: ["ring"])
     slip = say(court.bo, "10:00 sight box vault", `"seal":"S11"`).text_at("id")
     asked = correct(court.bo, slip, worded("10:00 sight box vault", `"seal":"S1"`))
     expect periods_in(court.timeline("knife"))[1] == "09:00 disputed ann vault box"
@@ -968,7 +968,7 @@ test "a mistyped seal number is corrected, and its time isn't unbroken" with sce
 
 test "a release of the wrong item is corrected for both items" with scenarios {
   with_server(() => {
-    court = court_with_three_items()
+    court = court_with(["knife", "ring", "box"])
     slip = say(court.ann, "09:00 release ring vault", `"to":"bo"`).text_at("id")
     _ = say(court.bo, "09:20 receive knife lab", `"from":"ann"`)
     expect problems_in(court.audit()) == ["unmatched_release", "unmatched_receipt"]
@@ -992,7 +992,7 @@ test "a release of the wrong item is corrected for both items" with scenarios {
 
 test "a withdrawn receipt confirms nothing, and posting it again doesn't hide that" with scenarios {
   with_server(() => {
-    court = court_with_three_items()
+    court = court_with(["knife", "ring", "box"])
     _ = say(court.ann, "09:00 release knife vault", `"to":"bo"`)
     receipt = say(court.bo, "09:00 receive knife vault", `"from":"ann"`)
     _ = court.strike(court.bo, receipt.text_at("id"))
@@ -1010,7 +1010,7 @@ test "a withdrawn receipt confirms nothing, and posting it again doesn't hide th
 
 test "a replacement takes its statement's place in the order of posting" with scenarios {
   with_server(() => {
-    court = court_with_a_box(`["knife"]`)
+    court = court_with_a_sealed_box(["knife"], loose: ["ring"])
     _ = say(court.ann, "09:00 release box vault", `"to":"bo"`)
     _ = say(court.bo, "09:00 receive box vault", `"from":"ann"`)
     _ = say(court.bo, "10:00 sight box lab")
@@ -1038,7 +1038,7 @@ test "a replacement takes its statement's place in the order of posting" with sc
 
 test "withdrawing one of two objections leaves the dispute" with scenarios {
   with_server(() => {
-    court = court_with_a_box(`["knife"]`)
+    court = court_with_a_sealed_box(["knife"], loose: ["ring"])
     sealing = court.ann.get("/items/box").json_at("statements.1.id")
     slip = say(court.bo, "10:00 sight box vault", `"seal":"S7"`).text_at("id")
     other = say(appointed("di", "custodian"), "11:00 sight box vault", `"seal":"broken"`)
@@ -1055,7 +1055,7 @@ test "withdrawing one of two objections leaves the dispute" with scenarios {
 test "a replacement that has become a repeat is rejected, and its statement withdrawn"
     with scenarios {
   with_server(() => {
-    court = court_with_three_items()
+    court = court_with(["knife", "ring", "box"])
     slip = say(court.bo, "10:00 sight knife lab").text_at("id")
     asked = correct(court.bo, slip, worded("10:00 sight knife vault"))
     expect say(court.bo, "10:00 sight knife vault").status() == 201
@@ -1071,7 +1071,8 @@ test "a replacement that has become a repeat is rejected, and its statement with
 
 test "custody is unbroken again once a second correction undoes the first" with scenarios {
   with_server(() => {
-    (court, sighting) = (court_with_a_box(`["knife"]`), "10:00 sight box vault")
+    (court, sighting) =
+      (court_with_a_sealed_box(["knife"], loose: ["ring"]), "10:00 sight box vault")
     right = say(court.bo, sighting, `"seal":"S1"`).text_at("id")
     first = court.strike(court.bo, right, worded(sighting, `"seal":"S7"`))
     wrong = first.text_at("replacement.id")
@@ -1096,7 +1097,7 @@ test "custody is unbroken again once a second correction undoes the first" with 
 test "an inventory leaves out a correction if only a struck replacement put its item there"
     with scenarios {
   with_server(() => {
-    court = court_with_three_items()
+    court = court_with(["knife", "ring", "box"])
     right = say(court.ann, "10:00 sight knife vault").text_at("id")
     first = court.strike(court.ann, right, worded("10:00 sight knife lab"))
     expect corrections_in(court.inventory("lab")) == [first.body]
@@ -1124,17 +1125,23 @@ fn Court.knife_holders(self, window: Str = "until=2027-02-28T12:00:00Z") -> List
 
 fn until_noon_from(clock: Str) -> Text { "from={yesterday(clock)}&until={yesterday("12:00")}" }
 
-fn release_knife(giver: TestClient, clock: Str, to: Str) {
-  expect say(giver, "{clock} release knife vault", "\"to\":\"{to}\"").status() == 201
+fn release(giver: TestClient, clock: Str, item: Str, to: TestClient, room: Str = "vault") {
+  expect say(giver, "{clock} release {item} {room}", "\"to\":\"{to.name}\"").status() == 201
 }
 
-fn receive_knife(taker: TestClient, clock: Str, from: Str) {
-  expect say(taker, "{clock} receive knife vault", "\"from\":\"{from}\"").status() == 201
+fn receive(taker: TestClient, clock: Str, item: Str, from: TestClient, room: Str = "vault") {
+  expect say(taker, "{clock} receive {item} {room}", "\"from\":\"{from.name}\"").status() == 201
+}
+
+// Both sides of a handover that takes no time.
+fn hand(giver: TestClient, clock: Str, item: Str, to: TestClient, room: Str = "vault") {
+  release(giver, clock, item, to, room)
+  receive(to, clock, item, giver, room)
 }
 
 test "a change of room or of containers doesn't begin a holder's entry" with scenarios {
   with_server(() => {
-    court = court_with_a_box(`["knife"]`)
+    court = court_with_a_sealed_box(["knife"], loose: ["ring"])
     _ = say(court.ann, "10:00 sight box lab")
     _ = say(court.ann, "11:00 open box lab", `"seal":"S1"`)
     knife = court.timeline("knife")
@@ -1147,7 +1154,7 @@ test "a change of room or of containers doesn't begin a holder's entry" with sce
 
 test "unaccounted time is in no holder's entry, and the window cuts entries short" with scenarios {
   with_server(() => {
-    court = court_with_a_box(`["knife"]`)
+    court = court_with_a_sealed_box(["knife"], loose: ["ring"])
     _ = say(court.ann, "10:00 release box vault", `"to":"bo"`)
     _ = say(court.bo, "10:20 receive box lab", `"from":"ann"`)
     expect court.knife_holders() == ["ann 08:00-10:00 unbroken", "bo 10:20-12:00 unbroken"]
@@ -1162,11 +1169,9 @@ test "unaccounted time is in no holder's entry, and the window cuts entries shor
 
 test "someone who gets an item back has a new entry" with scenarios {
   with_server(() => {
-    court = court_with_three_items()
-    release_knife(court.ann, "09:00", to: "bo")
-    receive_knife(court.bo, "09:00", from: "ann")
-    release_knife(court.bo, "10:00", to: "ann")
-    receive_knife(court.ann, "10:00", from: "bo")
+    court = court_with(["knife", "ring", "box"])
+    hand(court.ann, "09:00", "knife", to: court.bo)
+    hand(court.bo, "10:00", "knife", to: court.ann)
     expect court.knife_holders()
       == ["ann 08:00-09:00 unbroken", "bo 09:00-10:00 unbroken", "ann 10:00-12:00 unbroken"]
   })
@@ -1174,19 +1179,17 @@ test "someone who gets an item back has a new entry" with scenarios {
 
 test "someone who passes an item on in the same second has no entry" with scenarios {
   with_server(() => {
-    (court, di) = (court_with_three_items(), appointed("di", "custodian"))
-    release_knife(court.ann, "09:00", to: "bo")
-    receive_knife(court.bo, "09:00", from: "ann")
-    release_knife(court.bo, "09:00", to: "di")
-    receive_knife(di, "09:00", from: "bo")
+    (court, di) = (court_with(["knife", "ring", "box"]), appointed("di", "custodian"))
+    hand(court.ann, "09:00", "knife", to: court.bo)
+    hand(court.bo, "09:00", "knife", to: di)
     expect court.knife_holders() == ["ann 08:00-09:00 unbroken", "di 09:00-12:00 unbroken"]
   })
 }
 
 test "a withdrawn receipt takes away its holder's entry, once that's approved" with scenarios {
   with_server(() => {
-    court = court_with_three_items()
-    release_knife(court.ann, "09:00", to: "bo")
+    court = court_with(["knife", "ring", "box"])
+    release(court.ann, "09:00", "knife", to: court.bo)
     receipt = say(court.bo, "09:00 receive knife vault", `"from":"ann"`)
     asked = correct(court.bo, receipt.text_at("id"))
     expect court.knife_holders() == ["ann 08:00-09:00 unbroken", "bo 09:00-12:00 unbroken"]
@@ -1197,16 +1200,15 @@ test "a withdrawn receipt takes away its holder's entry, once that's approved" w
 
 test "an entry that begins with an unmatched receipt isn't unbroken, in any window" with scenarios {
   with_server(() => {
-    (court, di) = (court_with_three_items(), appointed("di", "custodian"))
-    receive_knife(court.bo, "09:00", from: "ann")
-    release_knife(court.bo, "10:00", to: "di")
-    receive_knife(di, "10:00", from: "bo")
+    (court, di) = (court_with(["knife", "ring", "box"]), appointed("di", "custodian"))
+    receive(court.bo, "09:00", "knife", from: court.ann)
+    hand(court.bo, "10:00", "knife", to: di)
     expect court.knife_holders()
       == ["ann 08:00-09:00 unbroken", "bo 09:00-10:00 broken", "di 10:00-12:00 unbroken"]
     expect court.knife_holders(until_noon_from("09:30"))
       == ["bo 09:30-10:00 broken", "di 10:00-12:00 unbroken"]
 
-    release_knife(court.ann, "09:00", to: "bo")
+    release(court.ann, "09:00", "knife", to: court.bo)
     expect court.knife_holders()
       == ["ann 08:00-09:00 unbroken", "bo 09:00-10:00 unbroken", "di 10:00-12:00 unbroken"]
   })
@@ -1215,7 +1217,7 @@ test "an entry that begins with an unmatched receipt isn't unbroken, in any wind
 test "an entry with disputed or corrected time isn't unbroken, though it began properly"
     with scenarios {
   with_server(() => {
-    court = court_with_a_box(`["knife"]`)
+    court = court_with_a_sealed_box(["knife"], loose: ["ring"])
     sighting = say(court.bo, "10:00 sight box lab")
     expect periods_in(court.timeline("knife"))[1..] == ["09:00 disputed ann vault box"]
     expect court.knife_holders() == ["ann 08:00-12:00 broken"]
@@ -1282,34 +1284,21 @@ test "whatever it's started with, only the admin who was added last can change r
   })
 }
 
-fn Court.timeline_until_one(self) -> Reply {
-  @clerk.get("/items/knife/timeline?until={yesterday("13:00")}")
-}
-
-// Ann has taken in a knife and a box.
-fn court_with_a_knife() -> Court {
-  court = new_court()
-  _ = (take_in(court.ann, "knife", "exhibit"), take_in(court.ann, "box", "container"))
-  court
-}
-
 test "an item may come back and leave again within one stated time, again and again"
     with scenarios {
   returns: List<Str> = ["10:00", "11:00", "11:30"]
   count = each(2, 3)
   with_server(() => {
-    court = court_with_a_knife()
-    release_knife(court.ann, "09:00", to: "bo")
+    court = court_with(["knife", "box"])
+    release(court.ann, "09:00", "knife", to: court.bo)
     for clock in returns[..count] {
-      receive_knife(court.bo, clock, from: "ann")
-      release_knife(court.bo, clock, to: "ann")
-      receive_knife(court.ann, clock, from: "bo")
-      release_knife(court.ann, clock, to: "bo")
+      receive(court.bo, clock, "knife", from: court.ann)
+      hand(court.bo, clock, "knife", to: court.ann)
+      release(court.ann, clock, "knife", to: court.bo)
     }
 
-    receive_knife(court.bo, "12:00", from: "ann")
-    (knife, audit) =
-      (court.timeline_until_one(), court.auditor.get("/audit?until={yesterday("13:00")}"))
+    receive(court.bo, "12:00", "knife", from: court.ann)
+    (knife, audit) = (court.timeline("knife", until: "13:00"), court.audit(until: "13:00"))
     expect problems_in(audit).is_empty()
     expect totals_in(audit) == "7200 confirmed, 10800 unaccounted"
     expect periods_in(knife)
@@ -1318,18 +1307,6 @@ test "an item may come back and leave again within one stated time, again and ag
     expect court.clerk.get("/items/knife/timeline?at={yesterday("11:15")}").json_at("unbroken")
       == "false"
   })
-}
-
-fn hand(clock: Str, item: Str, room: Str, giver: TestClient, taker: TestClient) {
-  expect say(giver, "{clock} release {item} {room}", "\"to\":\"{taker.name}\"").status() == 201
-  expect say(taker, "{clock} receive {item} {room}", "\"from\":\"{giver.name}\"").status() == 201
-}
-
-// Ann has sealed the knife in the box. Returns Di too.
-fn court_with_a_sealed_knife() -> (Court, TestClient) {
-  court = court_with_a_knife()
-  expect say(court.ann, "09:00 seal box vault", `"seal":"S1","contents":["knife"]`).status() == 201
-  (court, appointed("di", "custodian"))
 }
 
 fn disputed_with_bo() -> List<Text> {
@@ -1343,21 +1320,21 @@ fn disputed_with_bo() -> List<Text> {
 
 test "two people can't clear an item from someone else's sealed box" with scenarios {
   with_server(() => {
-    (court, di) = court_with_a_sealed_knife()
-    hand("09:30", "knife", "lab", court.bo, di)
+    (court, di) = (court_with_a_sealed_box(["knife"]), appointed("di", "custodian"))
+    hand(court.bo, "09:30", "knife", to: di, room: "lab")
     _ = say(court.ann, "10:00 open box vault", `"seal":"S1"`)
-    hand("10:30", "knife", "lab", di, court.bo)
-    expect periods_in(court.timeline_until_one()) == disputed_with_bo()
-    expect holders_in(court.timeline_until_one()).last() == "bo 10:30-13:00 broken"
+    hand(di, "10:30", "knife", to: court.bo, room: "lab")
+    expect periods_in(court.timeline("knife", until: "13:00")) == disputed_with_bo()
+    expect holders_in(court.timeline("knife", until: "13:00")).last() == "bo 10:30-13:00 broken"
 
     inventory = "inventory?at={yesterday("10:45")}"
     expect items_in(court.clerk.get("/rooms/lab/{inventory}")) == ["knife"]
     expect items_in(court.clerk.get("/rooms/vault/{inventory}"), "uncertain") == ["knife"]
 
-    hand("11:00", "knife", "lab", court.bo, court.ann)
-    expect periods_in(court.timeline_until_one())
+    hand(court.bo, "11:00", "knife", to: court.ann, room: "lab")
+    expect periods_in(court.timeline("knife", until: "13:00"))
       == disputed_with_bo() + ["11:00 confirmed ann lab"]
-    expect holders_in(court.timeline_until_one()).last() == "ann 11:00-13:00 unbroken"
+    expect holders_in(court.timeline("knife", until: "13:00")).last() == "ann 11:00-13:00 unbroken"
   })
 }
 
@@ -1368,24 +1345,24 @@ test "they can't clear it whatever the opening finds, or whoever makes it" with 
     (`"seal":"S1"`, true),
   )
   with_server(() => {
-    (court, di) = court_with_a_sealed_knife()
-    hand("09:30", "knife", "lab", court.bo, di)
+    (court, di) = (court_with_a_sealed_box(["knife"]), appointed("di", "custodian"))
+    hand(court.bo, "09:30", "knife", to: di, room: "lab")
     opener = if by_cy { appointed("cy", "custodian") } else { court.ann }
-    if by_cy { hand("09:45", "box", "vault", court.ann, opener) }
+    if by_cy { hand(court.ann, "09:45", "box", to: opener) }
     expect say(opener, "10:00 open box vault", found).status() == 201
-    hand("10:30", "knife", "lab", di, court.bo)
-    expect periods_in(court.timeline_until_one()) == disputed_with_bo()
+    hand(di, "10:30", "knife", to: court.bo, room: "lab")
+    expect periods_in(court.timeline("knife", until: "13:00")) == disputed_with_bo()
   })
 }
 
-test "an item that its holder hands out of her sealed box is cleared as before" with scenarios {
+test "an item that its holder hands out of her sealed box needs no say of hers" with scenarios {
   with_server(() => {
-    (court, di) = court_with_a_sealed_knife()
-    hand("09:30", "knife", "vault", court.ann, di)
+    (court, di) = (court_with_a_sealed_box(["knife"]), appointed("di", "custodian"))
+    hand(court.ann, "09:30", "knife", to: di)
     _ = say(court.ann, "10:00 open box vault", `"seal":"S1"`)
-    hand("10:30", "knife", "vault", di, court.bo)
-    expect periods_in(court.timeline_until_one())[1..]
+    hand(di, "10:30", "knife", to: court.bo)
+    expect periods_in(court.timeline("knife", until: "13:00"))[1..]
       == ["09:00 disputed ann vault box", "09:30 disputed di vault", "10:30 confirmed bo vault"]
-    expect holders_in(court.timeline_until_one()).last() == "bo 10:30-13:00 unbroken"
+    expect holders_in(court.timeline("knife", until: "13:00")).last() == "bo 10:30-13:00 unbroken"
   })
 }
