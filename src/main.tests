@@ -13,21 +13,14 @@ import ./custody/replay { ledger_of }
 import ./custody/span { Span }
 import ./custody/statement { Statement }
 import ./custody/timeline { timeline_of }
+import ./scenes/court {
+  admin, appointed, correct, Court, court_with, court_with_a_handover, court_with_a_sealed_box,
+  decide, hand, holders_in, items_in, new_court, periods_in, problems_in, receive, release,
+  report_paths, say, sign_in_at, take_in, totals_in, worded, yesterday,
+}
 
-fn with_server(scene: fn()) {
+pub fn with_server(scene: fn()) {
   scenarios.run(main, settings: ["ADMIN_NAME=root", "ADMIN_PASSWORD=root password"], scene)
-}
-
-fn sign_in_at(path: Str, name: Str) -> TestClient {
-  as_user(name).with_login(anonymous().post(path, "name={name}&password={name}+password", :form))
-}
-
-fn admin() -> TestClient { sign_in_at("/login", "root") }
-
-fn appointed(name: Str, role: Str) -> TestClient {
-  client = sign_in_at("/join", name)
-  expect admin().put("/people/{name}", "\{\"roles\":[{json.quote(role)}]}").status() == 200
-  client
 }
 
 test "only an admin gives out roles, and only to those who have joined" with scenarios {
@@ -61,38 +54,6 @@ test "a clerk registers each room once, and any of the staff can list them" with
   })
 }
 
-data Court { ann: TestClient, bo: TestClient, clerk: TestClient, auditor: TestClient }
-
-// Ann and Bo are custodians, and there's a vault and a lab.
-fn new_court() -> Court {
-  clerk = appointed("clerk", "clerk")
-  for room in ["vault", "lab"] {
-    body = json.object().put("id", room).put("description", "The {room}").finish()
-    expect clerk.post("/rooms", body).status() == 201
-  }
-
-  Court {
-    ann: appointed("ann", "custodian"),
-    bo: appointed("bo", "custodian"),
-    clerk,
-    auditor: appointed("auditor", "auditor"),
-  }
-}
-
-// A time of day, such as "09:30", on the day before the scene.
-fn yesterday(clock: Str) -> Text { "2027-02-28T{clock}:00Z" }
-
-fn take_in(
-  custodian: TestClient,
-  id: Str,
-  kind: Str,
-  at: Str = "2027-02-28T08:00:00Z",
-  room: Str = "vault",
-) -> Reply {
-  body = json.object().put("id", id).put("kind", kind).put("description", "A {id}")
-  custodian.post("/items", body.put("room", room).put("at", at).finish())
-}
-
 test "registering an item is its first statement" with scenarios {
   with_server(() => {
     Court { ann, bo, clerk, .. } = new_court()
@@ -109,18 +70,6 @@ test "registering an item is its first statement" with scenarios {
     expect knife.text_at("statements.0.author") == "ann"
     expect knife.text_at("statements.0.at") == yesterday("08:00")
   })
-}
-
-// Posts a statement written as "09:00 release knife vault". `more` is its other fields, as JSON.
-fn say(custodian: TestClient, words: Str, more: Str = "") -> Reply {
-  custodian.post("/statements", worded(words, more))
-}
-
-fn worded(words: Str, more: Str = "") -> Text {
-  [clock, kind, item, room] = words.words().list() else panic("a statement is four words")
-  body = json.object().put("type", kind).put("item", item).put("room", room)
-  shared_fields = body.put("at", yesterday(clock)).finish()
-  if more == "" { shared_fields } else { "\{{more},{shared_fields[1..]}" }
 }
 
 test "every kind of statement is kept as it was made" with scenarios {
@@ -265,16 +214,6 @@ test "whatever fails, an acknowledged statement is kept, and a retry doesn't rep
   })
 }
 
-// The knife is sealed in the bag, which takes 20 minutes to get from Ann in the vault to Bo in the
-// lab. The glove stays in the vault.
-fn court_with_a_handover() -> Court {
-  court = court_with(["knife", "glove", "bag"])
-  expect say(court.ann, "09:00 seal bag vault", `"seal":"S1","contents":["knife"]`).status() == 201
-  expect say(court.ann, "10:00 release bag vault", `"to":"bo"`).status() == 201
-  expect say(court.bo, "10:20 receive bag lab", `"from":"ann"`).status() == 201
-  court
-}
-
 test "a clerk gets an exhibit's timeline, with its container's statements" with scenarios {
   with_server(() => {
     Court { ann, clerk, .. } = court_with_a_handover()
@@ -332,11 +271,6 @@ test "an item that came back in a bag has the same pairs in its record and its t
       expect glove.text_at("statements.3.type") == "seal"
     }
   })
-}
-
-// The items in one of a report's lists.
-fn items_in(report: Reply, list: Str = "items") -> List<Text> {
-  List.filled_by(report.int_at("{list}.size"), i => report.text_at("{list}.{i}.item"))
 }
 
 test "an inventory has what was in the room, even inside a bag" with scenarios {
@@ -572,8 +506,6 @@ test "the server takes both of two stories, and reports what they add up to" (se
   })
 }
 
-const report_paths: List<Text> = ["/items/knife/timeline", "/rooms/vault/inventory", "/audit"]
-
 test "a report refuses a misspelled query parameter, and names it" with scenarios {
   with_server(() => {
     Court { auditor, .. } = court_with_a_handover()
@@ -611,25 +543,6 @@ test "a report answers only if it knows every parameter" (other: Text, value: Te
       }
     }
   })
-}
-
-// At 08:00 Ann takes these into the vault. A bag, a box or a pouch is a container.
-fn court_with(items: [Str]) -> Court {
-  court = new_court()
-  for id in items {
-    kind = if id is "bag" | "box" | "pouch" { "container" } else { "exhibit" }
-    expect take_in(court.ann, id, kind).status() == 201
-  }
-
-  court
-}
-
-// Ann also takes in a box, and at 09:00 she seals the contents in it under S1.
-fn court_with_a_sealed_box(contents: [Str], loose: [Str] = []) -> Court {
-  court = court_with(contents + loose + ["box"])
-  sealing = "\"seal\":\"S1\",\"contents\":{json.encode(contents)}"
-  expect say(court.ann, "09:00 seal box vault", sealing).status() == 201
-  court
 }
 
 fn open_box(custodian: TestClient, missing: Str) -> Reply {
@@ -718,16 +631,6 @@ test "an opening's list of what's missing is checked, kept and shown" with scena
 }
 
 // ### Corrections
-
-// Without a replacement, this asks to withdraw the statement.
-fn correct(custodian: TestClient, id: Str, replacement: Str = "", reason: Str = "A slip") -> Reply {
-  more = if replacement == "" { "" } else { ",\"replacement\":{replacement}" }
-  custodian.post("/corrections", "\{\"statement\":\"{id}\",\"reason\":\"{reason}\"{more}}")
-}
-
-fn decide(clerk: TestClient, asked: Reply, verdict: Str = "approve") -> Reply {
-  clerk.post("/corrections/{asked.text_at("id")}/{verdict}", "")
-}
 
 fn corrections_in(reply: Reply) -> List<Text> {
   List.filled_by(reply.int_at("corrections.size"), i => reply.json_at("corrections.{i}"))
@@ -892,50 +795,6 @@ test "whatever fails, an approval strikes and replaces together, or does neither
     expect bo.get("/items/knife").contains("struck_by") == is_approved
     expect bo.get("/items/ring").contains("replaces") == is_approved
     expect decide(retrying, asked).status() == 200
-  })
-}
-
-// Asks for a correction, has it approved, and returns it.
-fn Court.strike(self, author: TestClient, id: Str, replacement: Str = "") -> Reply {
-  approved = decide(@clerk, correct(author, id, replacement))
-  expect approved.status() == 200
-  approved
-}
-
-fn Court.timeline(self, item: Str, until: Str = "12:00") -> Reply {
-  @clerk.get("/items/{item}/timeline?until={yesterday(until)}")
-}
-
-fn Court.audit(self, until: Str = "12:00") -> Reply {
-  @auditor.get("/audit?until={yesterday(until)}")
-}
-
-fn Court.inventory(self, room: Str) -> Reply {
-  @clerk.get("/rooms/{room}/inventory?at={yesterday("11:00")}")
-}
-
-// Each period's start and status, and then any holder, room and containers.
-fn periods_in(timeline: Reply) -> List<Text> {
-  List.filled_by(timeline.int_at("periods.size"), i => {
-    var fields: List<Text> = ["status"]
-    if timeline.text_at("periods.{i}.status") != "unaccounted" { fields += ["holder", "room"] }
-    for n in 0..timeline.int_at("periods.{i}.containers.size") { fields.push("containers.{n}") }
-    words = fields.map(field => timeline.text_at("periods.{i}.{field}"))
-    "{timeline.text_at("periods.{i}.from")[11..16]} {words.join(" ")}"
-  })
-}
-
-// The totals that aren't 0.
-fn totals_in(audit: Reply) -> Text {
-  ["confirmed", "unconfirmed", "disputed", "unaccounted", "corrected"]
-    .filter(status => audit.int_at("seconds.{status}") != 0)
-    .map(status => "{audit.int_at("seconds.{status}")} {status}")
-    .join(", ")
-}
-
-fn problems_in(audit: Reply) -> List<Text> {
-  ["unmatched_handovers", "seal_mismatches", "conflicts"].flat_map(list => {
-    List.filled_by(audit.int_at("{list}.size"), i => audit.text_at("{list}.{i}.problem"))
   })
 }
 
@@ -1111,33 +970,11 @@ test "an inventory leaves out a correction if only a struck replacement put its 
 
 // ### Holders
 
-fn holders_in(timeline: Reply) -> List<Text> {
-  List.filled_by(timeline.int_at("holders.size"), i => {
-    ends = ["from", "until"].map(field => copy timeline.text_at("holders.{i}.{field}")[11..16])
-    custody = if timeline.json_at("holders.{i}.unbroken") == "true" { "unbroken" } else { "broken" }
-    "{timeline.text_at("holders.{i}.holder")} {ends.join("-")} {custody}"
-  })
-}
-
 fn Court.knife_holders(self, window: Str = "until=2027-02-28T12:00:00Z") -> List<Text> {
   holders_in(@clerk.get("/items/knife/timeline?{window}"))
 }
 
 fn until_noon_from(clock: Str) -> Text { "from={yesterday(clock)}&until={yesterday("12:00")}" }
-
-fn release(giver: TestClient, clock: Str, item: Str, to: TestClient, room: Str = "vault") {
-  expect say(giver, "{clock} release {item} {room}", "\"to\":\"{to.name}\"").status() == 201
-}
-
-fn receive(taker: TestClient, clock: Str, item: Str, from: TestClient, room: Str = "vault") {
-  expect say(taker, "{clock} receive {item} {room}", "\"from\":\"{from.name}\"").status() == 201
-}
-
-// Both sides of a handover that takes no time.
-fn hand(giver: TestClient, clock: Str, item: Str, to: TestClient, room: Str = "vault") {
-  release(giver, clock, item, to, room)
-  receive(to, clock, item, giver, room)
-}
 
 test "a change of room or of containers doesn't begin a holder's entry" with scenarios {
   with_server(() => {
