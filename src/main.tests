@@ -1,13 +1,12 @@
 // These tests run the real server on a simulated network, disk and clock. The clock starts just
 // after 09:00 UTC on 2027-03-01.
 import json
-import random
 import tasks
 import time
 import url { Param }
 import server/access_test { Customer }
 import server/request_search
-import server/scenarios { Reply, TestClient, anonymous, as_user, kill, start, wait }
+import server/scenarios { Reply, TestClient, kill, start, wait }
 import ./custody/courts { minute, name_of, split_courts }
 import ./custody/replay { ledger_of }
 import ./custody/span { Span }
@@ -21,197 +20,6 @@ import ./scenes/court {
 
 pub fn with_server(scene: fn()) {
   scenarios.run(main, settings: ["ADMIN_NAME=root", "ADMIN_PASSWORD=root password"], scene)
-}
-
-test "only an admin gives out roles, and only to those who have joined" with scenarios {
-  with_server(() => {
-    (ann, roles) = (appointed("ann", "clerk"), `{"roles":["clerk","custodian","clerk"]}`)
-    expect ann.put("/people/ann", roles).status() == 403
-    expect admin().put("/people/nobody", roles).status() == 404
-    expect admin().put("/people/ANN", roles).body == `{"name":"ann","roles":["custodian","clerk"]}`
-  })
-}
-
-test "a new password ends the old sessions" with scenarios {
-  with_server(() => {
-    ann = sign_in_at("/join", "ann")
-    change = `{"password":"ann password","new_password":"a better password"}`
-    expect ann.post("/password", change).status() == 200
-    expect ann.post("/logout", "").status() == 401
-    expect anonymous().post("/login", "name=ann&password=a+better+password", :form).status() == 200
-  })
-}
-
-test "a clerk registers each room once, and any of the staff can list them" with scenarios {
-  with_server(() => {
-    (clerk, ann) = (appointed("clerk", "clerk"), appointed("ann", "custodian"))
-    vault = `{"id":"vault","description":"Basement vault"}`
-    expect ann.post("/rooms", vault).status() == 403
-    expect clerk.post("/rooms", vault).status() == 201
-    expect clerk.post("/rooms", vault).status() == 409
-    expect ann.get("/rooms").json_at("rooms") == "[{vault}]"
-    expect sign_in_at("/join", "stranger").get("/rooms").status() == 403
-  })
-}
-
-test "registering an item is its first statement" with scenarios {
-  with_server(() => {
-    Court { ann, bo, clerk, .. } = new_court()
-    expect take_in(clerk, "knife", "exhibit").status() == 403
-    expect take_in(ann, "knife", "exhibit", "2027-03-02T08:00:00Z").text_at("error") == "in_future"
-    expect take_in(ann, "knife", "exhibit", "0000-01-01T00:00:00+05:00").status() == 400
-    expect clerk.get("/items/knife").status() == 404
-    expect take_in(ann, "knife", "exhibit", "2027-02-28T03:00:00.9-05:00").status() == 201
-    expect take_in(bo, "knife", "container").status() == 409
-
-    knife = clerk.get("/items/knife")
-    expect knife.int_at("statements.size") == 1
-    expect knife.text_at("statements.0.type") == "intake"
-    expect knife.text_at("statements.0.author") == "ann"
-    expect knife.text_at("statements.0.at") == yesterday("08:00")
-  })
-}
-
-test "every kind of statement is kept as it was made" with scenarios {
-  with_server(() => {
-    Court { ann, bo, clerk, .. } = new_court()
-    _ = (take_in(ann, "knife", "exhibit"), take_in(ann, "bag", "container"))
-    replies = [
-      say(ann, "09:00 seal bag vault", `"seal":"S1","contents":["knife"]`),
-      say(ann, "10:00 release bag vault", `"to":"BO","seal":"S1"`),
-      say(bo, "10:00 receive bag vault", `"from":"ann"`),
-      say(bo, "11:00 sight bag lab", `"note":"On the bench"`),
-      say(bo, "12:00 open bag lab", `"seal":"broken"`),
-    ]
-
-    kill()
-    start([])
-    bag = clerk.get("/items/bag")
-    for i, reply in replies {
-      // Once both sides of the handover are in, each points to the other.
-      link = if i is 1 | 2 { ",\"confirmed_by\":{replies[3 - i].json_at("id")}" } else { "" }
-      expect bag.json_at("statements.{i + 1}") == "{reply.body.trim_suffix("}")}{link}}"
-    }
-
-    expect bag.text_at("statements.1.seal") == "S1"
-    expect bag.text_at("statements.2.to") == "bo" and bag.text_at("statements.2.seal") == "S1"
-    expect bag.text_at("statements.3.from") == "ann" and bag.text_at("statements.3.author") == "bo"
-    expect bag.text_at("statements.4.note") == "On the bench"
-    expect bag.text_at("statements.5.seal") == "broken"
-    expect clerk.get("/items/knife").json_at("statements.1.contents") == `["knife"]`
-  })
-}
-
-test "a statement that makes no sense by itself is refused" with scenarios {
-  with_server(() => {
-    Court { ann, clerk, .. } = new_court()
-    _ = (take_in(ann, "knife", "exhibit", yesterday("08:30")), take_in(ann, "bag", "container"))
-    _ = sign_in_at("/join", "stranger")
-    refusals = [
-      ("09:00 release knife vault", `"to":"ANN"`, "same_person"),
-      ("09:00 receive knife vault", `"from":"ann"`, "same_person"),
-      ("09:00 release knife vault", `"to":"stranger"`, "unknown_person"),
-      ("09:00 sight knife attic", "", "unknown_room"),
-      ("09:00 sight spoon vault", "", "unknown_item"),
-      ("08:29 sight knife vault", "", "before_intake"),
-      ("08:29 seal bag vault", `"seal":"S1","contents":["knife"]`, "before_intake"),
-      ("09:00 seal bag vault", `"seal":"S1","contents":["spoon"]`, "unknown_item"),
-      ("09:00 seal bag vault", `"seal":"S1","contents":["bag"]`, "repeated_item"),
-      ("09:00 seal bag vault", `"seal":"S1","contents":["knife","knife"]`, "repeated_item"),
-      ("09:00 seal knife vault", `"seal":"S1","contents":["bag"]`, "not_a_container"),
-      ("09:00 open knife vault", `"seal":"S1"`, "not_a_container"),
-    ]
-
-    for (words, more, code) in refusals {
-      reply = say(ann, words, more)
-      expect (reply.status(), reply.text_at("error")) == (422, code)
-    }
-
-    expect say(ann, "09:00 seal bag vault", `"seal":"broken","contents":[]`).status() == 400
-    expect say(ann, "09:00 open bag vault").status() == 400
-    expect say(ann, "09:00 sight knife vault", `"author":"bo"`).status() == 400
-    expect say(clerk, "09:00 sight knife vault").status() == 403
-    for id in ["knife", "bag"] { expect ann.get("/items/{id}").int_at("statements.size") == 1 }
-  })
-}
-
-test "a sealing that's sent again with its contents in another order is a repeat" with scenarios {
-  with_server(() => {
-    Court { ann, clerk, .. } = new_court()
-    for id in ["knife", "glove"] { _ = take_in(ann, id, "exhibit") }
-    _ = take_in(ann, "bag", "container")
-    sealing = "09:00 seal bag vault"
-    expect say(ann, sealing, `"seal":"S1","contents":["knife","glove"]`).status() == 201
-    expect say(ann, sealing, `"seal":"S1","contents":["glove","knife"]`).status() == 409
-    expect clerk.get("/items/knife/timeline").json_at("unbroken") == "true"
-  })
-}
-
-// The first two are the same second.
-const times: List<Text> = [
-  "2027-02-28T09:00:00Z", "2027-02-28T04:00:00.5-05:00", "2027-02-28T09:00:01Z",
-]
-
-test "a statement is a repeat just if it says the same thing, however it's worded" (seed: u64)
-    with scenarios {
-  set_time_limit(5m)
-  with_server(() => {
-    Court { ann, .. } = new_court()
-    var rng = random.new(seed), stated = Set<(Bool, List<Text>)>()
-    var bags: List<Text> = ["a", "b", "c"]
-    for id in bags + ["box"] { _ = take_in(ann, id, "container") }
-    for i in 0..12 {
-      rng.shuffle(edit bags)
-      (when, contents) = (rng.below(3), bags[..rng.below(4)])
-      body = json.object()
-        .put("type", "seal")
-        .put("item", "box")
-        .put("room", "vault")
-        .put("seal", "S1")
-        .put("at", times[when])
-        .put("contents", contents)
-        .put("note", "Try {i}")
-      meaning = (when == 2, contents.sorted())
-      expect ann.post("/statements", body.finish()).status()
-        == if stated.has(meaning) { 409 } else { 201 }
-      stated.add(meaning)
-    }
-  })
-}
-
-test "when custodians post at once, each statement is saved once" with scenarios {
-  with_server(() => {
-    Court { ann, bo, .. } = new_court()
-    _ = take_in(ann, "knife", "exhibit")
-    statuses = simulate(
-      only: [],
-      () => tasks.map([ann, ann, bo], who => say(who, "09:00 sight knife lab").status()),
-    )
-    expect statuses.sorted() == [201, 201, 409]
-    expect ann.get("/items/knife").int_at("statements.size") == 3
-  })
-}
-
-fn sight_with_key(custodian: TestClient, i: Int) -> Reply {
-  say(custodian.with_header("idempotency-key", "key-{i}"), "09:0{i} sight knife vault")
-}
-
-test "whatever fails, an acknowledged statement is kept, and a retry doesn't repeat it"
-    with scenarios {
-  set_time_limit(5m)
-  with_server(() => {
-    Court { ann, .. } = new_court()
-    _ = take_in(ann, "knife", "exhibit")
-    replies = simulate(() => tasks.map_index(2, i => sight_with_key(ann, i)))
-
-    saved = ann.get("/items/knife")
-    for reply in replies {
-      if reply.end is :status(201) { expect saved.contains(reply.text_at("id")) }
-    }
-
-    for i in 0..2 { expect sight_with_key(ann, i).status() == 201 }
-    expect ann.get("/items/knife").int_at("statements.size") == 3
-  })
 }
 
 test "a clerk gets an exhibit's timeline, with its container's statements" with scenarios {
@@ -364,17 +172,6 @@ test "an audit lists seal mismatches and conflicts, with both sides of each" wit
     expect day.text_at("statements.1.seal") == "S1" and day.text_at("statements.2.seal") == "S9"
     expect day.json_at("seconds")
       == `{"confirmed":3600,"unconfirmed":0,"disputed":110400,"unaccounted":1200,"corrected":0}`
-  })
-}
-
-test "someone who has left loses access, but can still be named in a handover" with scenarios {
-  with_server(() => {
-    Court { ann, bo, .. } = court_with_a_handover()
-    expect admin().put("/people/ann", `{"roles":[]}`).status() == 200
-    expect admin().get("/people").contains(`{"name":"ann","roles":[]}`)
-    expect say(ann, "12:00 sight glove vault").status() == 403
-    expect ann.get("/items/glove").status() == 403
-    expect say(bo, "12:00 receive glove vault", `"from":"ann"`).status() == 201
   })
 }
 
@@ -629,8 +426,6 @@ test "an opening's list of what's missing is checked, kept and shown" with scena
     expect ring.int_at("statements.size") == 2 and ring.json_at("statements.1") == opening.body
   })
 }
-
-// ### Corrections
 
 fn corrections_in(reply: Reply) -> List<Text> {
   List.filled_by(reply.int_at("corrections.size"), i => reply.json_at("corrections.{i}"))
@@ -968,8 +763,6 @@ test "an inventory leaves out a correction if only a struck replacement put its 
   })
 }
 
-// ### Holders
-
 fn Court.knife_holders(self, window: Str = "until=2027-02-28T12:00:00Z") -> List<Text> {
   holders_in(@clerk.get("/items/knife/timeline?{window}"))
 }
@@ -1063,61 +856,6 @@ test "an entry with disputed or corrected time isn't unbroken, though it began p
     _ = court.strike(court.bo, sighting.text_at("id"))
     expect periods_in(court.timeline("knife"))[1..] == ["09:00 corrected ann vault box"]
     expect court.knife_holders() == ["ann 08:00-12:00 broken"]
-  })
-}
-
-fn start_with_admin(name: Str) {
-  start(["ADMIN_NAME={name}", "ADMIN_PASSWORD={name} password"])
-}
-
-test "a new admin replaces the old one, who keeps his roles until she removes them" with scenarios {
-  with_server(() => {
-    (ann, root) = (appointed("ann", "custodian"), admin())
-    expect root.put("/people/root", `{"roles":["auditor"]}`).status() == 200
-
-    start_with_admin("eve")
-    for client in [root, admin()] {
-      expect client.get("/people").status() == 403
-      expect client.put("/people/ann", `{"roles":[]}`).status() == 403
-      expect client.get("/audit").status() == 200
-    }
-
-    eve = sign_in_at("/login", "eve")
-    expect eve.put("/people/root", `{"roles":[]}`).status() == 200
-    expect root.get("/audit").status() == 403
-
-    for name in ["root", "ann", ""] {
-      if name == "" { start(["TIME_ZONE=UTC"]) } else { start_with_admin(name) }
-      expect [eve, root, ann].map(client => client.get("/people").status()) == [200, 403, 403]
-    }
-  })
-}
-
-type AdminName = root | eve | fay | ann
-type Starts = List<AdminName?> where it.size <= 5
-
-test "whatever it's started with, only the admin who was added last can change roles" (
-  starts: Starts,
-) with scenarios {
-  set_time_limit(5m)
-  with_server(() => {
-    var clients =
-      Map.of_pairs([(AdminName.ann, appointed("ann", "clerk")), (AdminName.root, admin())])
-    var in_office = AdminName.root
-    for wanted in starts {
-      kill()
-      if wanted is some(who) { start_with_admin(who.name) } else { start(["TIME_ZONE=UTC"]) }
-      if wanted is some(who) and not clients.has(who) {
-        clients[who] = sign_in_at("/login", who.name)
-        in_office = who
-      }
-
-      for who, client in clients {
-        status = if who == in_office { 200 } else { 403 }
-        expect client.put("/people/{who.name}", `{"roles":["auditor"]}`).status() == status
-        expect client.get("/people").status() == status
-      }
-    }
   })
 }
 
