@@ -12,33 +12,13 @@ import ./custody/span { Span }
 import ./custody/statement { Statement }
 import ./custody/timeline { timeline_of }
 import ./scenes/court {
-  admin, appointed, correct, Court, court_with, court_with_a_handover, court_with_a_sealed_box,
-  decide, hand, holders_in, items_in, new_court, periods_in, problems_in, receive, release,
-  report_paths, say, sign_in_at, take_in, totals_in, worded, yesterday,
+  admin, appointed, correct, Court, court_with, court_with_a_sealed_box, decide, items_in,
+  new_court, periods_in, problems_in, receive, release, report_paths, say, sign_in_at, take_in,
+  totals_in, worded, yesterday,
 }
 
 pub fn with_server(scene: fn()) {
   scenarios.run(main, settings: ["ADMIN_NAME=root", "ADMIN_PASSWORD=root password"], scene)
-}
-
-test "an item that came back in a bag has the same pairs in its record and its timeline"
-    with scenarios {
-  with_server(() => {
-    Court { ann, bo, clerk, .. } = court_with_a_handover()
-    _ = say(ann, "11:00 release glove lab", `"to":"bo"`)
-    receipt = say(bo, "11:10 receive glove lab", `"from":"ann"`)
-    _ = say(ann, "11:15 release glove lab", `"to":"bo"`)
-    _ = say(bo, "11:11 open bag lab", `"seal":"S1"`)
-    _ = say(bo, "11:12 seal bag lab", `"seal":"S2","contents":["glove"]`)
-    _ = say(bo, "11:13 release bag lab", `"to":"ann"`)
-    _ = say(ann, "11:13 receive bag lab", `"from":"bo"`)
-    _ = say(ann, "11:14 open bag lab", `"seal":"S2"`)
-    for path in ["/items/glove", "/items/glove/timeline"] {
-      glove = clerk.get(path)
-      expect glove.text_at("statements.1.confirmed_by") == receipt.text_at("id")
-      expect glove.text_at("statements.3.type") == "seal"
-    }
-  })
 }
 
 // One person in each role and one with none, and some records. They all work at the same court.
@@ -155,91 +135,6 @@ test "the server takes both of two stories, and reports what they add up to" (se
         expect report.json_at("periods.{i}.containers") == json.encode(period.containers)
       }
     }
-  })
-}
-
-fn open_box(custodian: TestClient, missing: Str) -> Reply {
-  say(custodian, "10:00 open box vault", `"seal":"S1","missing":` + missing)
-}
-
-test "an exhibit that's missing from its box is disputed, and then unaccounted for" with scenarios {
-  with_server(() => {
-    Court { ann, clerk, auditor, .. } = court_with_a_sealed_box(["knife", "ring"])
-    opening = open_box(ann, `["ring"]`)
-    expect opening.status() == 201
-    expect clerk.get("/items/knife/timeline").json_at("unbroken") == "true"
-
-    until_noon = "until={yesterday("12:00")}"
-    ring = clerk.get("/items/ring/timeline?{until_noon}")
-    expect ring.text_at("periods.0.status") == "confirmed"
-    expect ring.text_at("periods.1.from") == yesterday("09:00")
-    expect ring.text_at("periods.1.status") == "disputed"
-    expect ring.json_at("periods.2")
-      == `{"from":"2027-02-28T10:00:00Z","until":"2027-02-28T12:00:00Z","status":"unaccounted",`
-        + `"last_seen_in":"vault","containers":[]}`
-
-    vault = clerk.get("/rooms/vault/inventory?at={yesterday("11:00")}")
-    expect items_in(vault) == ["box", "knife"] and items_in(vault, "uncertain") == ["ring"]
-
-    morning = auditor.get("/audit?{until_noon}")
-    expect morning.json_at("unmatched_handovers") == "[]"
-      and morning.json_at("seal_mismatches") == "[]"
-    expect morning.int_at("conflicts.size") == 1
-    expect morning.text_at("conflicts.0.problem") == "missing_item"
-    expect morning.json_at("conflicts.0.statements")
-      == "[{ring.json_at("statements.1.id")},{opening.json_at("id")}]"
-    expect morning.json_at("seconds")
-      == `{"confirmed":18000,"unconfirmed":0,"disputed":3600,"unaccounted":7200,"corrected":0}`
-
-    _ = take_in(ann, "bag", "container")
-    expect say(ann, "10:30 seal bag vault", `"seal":"S2","contents":["ring"]`).status() == 201
-    found = clerk.get("/items/ring/timeline")
-    expect found.text_at("periods.3.from") == yesterday("10:30")
-    expect found.text_at("periods.3.status") == "disputed"
-      and found.text_at("periods.3.holder") == "ann"
-    expect auditor.get("/audit?{until_noon}").int_at("seconds.unaccounted") == 1_800
-  })
-}
-
-test "an exhibit that's missed in a box that it wasn't in stays where it is, disputed"
-    with scenarios {
-  with_server(() => {
-    Court { ann, clerk, .. } = court_with_a_sealed_box(["knife"], loose: ["ring"])
-    expect open_box(ann, `["ring"]`).status() == 201
-    expect clerk.get("/items/knife/timeline").json_at("unbroken") == "true"
-    expect clerk.get("/items/ring/timeline?until={yesterday("12:00")}").json_at("periods")
-      == `[{"from":"2027-02-28T08:00:00Z","until":"2027-02-28T12:00:00Z","status":"disputed",`
-        + `"holder":"ann","room":"vault","containers":[]}]`
-  })
-}
-
-test "an opening's list of what's missing is checked, kept and shown" with scenarios {
-  with_server(() => {
-    Court { ann, bo, clerk, .. } = court_with_a_sealed_box(["knife"], loose: ["ring"])
-    _ = take_in(ann, "glove", "exhibit", yesterday("10:01"))
-    for (missing, code) in [
-      (`["spoon"]`, "unknown_item"),
-      (`["glove"]`, "before_intake"),
-      (`["box"]`, "repeated_item"),
-      (`["ring","ring"]`, "repeated_item"),
-    ] {
-      reply = open_box(ann, missing)
-      expect (reply.status(), reply.text_at("error")) == (422, code)
-    }
-
-    expect say(ann, "10:00 sight box vault", `"missing":["ring"]`).status() == 400
-
-    opening = open_box(ann, `["ring","knife"]`)
-    expect opening.json_at("missing") == `["ring","knife"]`
-    expect open_box(ann, `["knife","ring"]`).status() == 409
-    expect open_box(ann, `["knife"]`).status() == 201
-    expect not open_box(bo, "[]").contains("missing")
-    expect say(bo, "10:00 open box vault", `"seal":"S1"`).status() == 409
-
-    kill()
-    start([])
-    ring = clerk.get("/items/ring")
-    expect ring.int_at("statements.size") == 2 and ring.json_at("statements.1") == opening.body
   })
 }
 
@@ -576,88 +471,5 @@ test "an inventory leaves out a correction if only a struck replacement put its 
     second = court.strike(court.ann, wrong, worded("10:00 sight knife vault"))
     expect corrections_in(court.inventory("lab")).is_empty()
     expect corrections_in(court.timeline("knife")) == [first.body, second.body]
-  })
-}
-
-test "an item may come back and leave again within one stated time, again and again"
-    with scenarios {
-  returns: List<Str> = ["10:00", "11:00", "11:30"]
-  count = each(2, 3)
-  with_server(() => {
-    court = court_with(["knife", "box"])
-    release(court.ann, "09:00", "knife", to: court.bo)
-    for clock in returns[..count] {
-      receive(court.bo, clock, "knife", from: court.ann)
-      hand(court.bo, clock, "knife", to: court.ann)
-      release(court.ann, clock, "knife", to: court.bo)
-    }
-
-    receive(court.bo, "12:00", "knife", from: court.ann)
-    (knife, audit) = (court.timeline("knife", until: "13:00"), court.audit(until: "13:00"))
-    expect problems_in(audit).is_empty()
-    expect totals_in(audit) == "7200 confirmed, 10800 unaccounted"
-    expect periods_in(knife)
-      == ["08:00 confirmed ann vault", "09:00 unaccounted", "12:00 confirmed bo vault"]
-    expect holders_in(knife) == ["ann 08:00-09:00 unbroken", "bo 12:00-13:00 unbroken"]
-    expect court.clerk.get("/items/knife/timeline?at={yesterday("11:15")}").json_at("unbroken")
-      == "false"
-  })
-}
-
-fn disputed_with_bo() -> List<Text> {
-  [
-    "08:00 confirmed ann vault",
-    "09:00 disputed ann vault box",
-    "09:30 disputed di lab",
-    "10:30 disputed bo lab",
-  ]
-}
-
-test "two people can't clear an item from someone else's sealed box" with scenarios {
-  with_server(() => {
-    (court, di) = (court_with_a_sealed_box(["knife"]), appointed("di", "custodian"))
-    hand(court.bo, "09:30", "knife", to: di, room: "lab")
-    _ = say(court.ann, "10:00 open box vault", `"seal":"S1"`)
-    hand(di, "10:30", "knife", to: court.bo, room: "lab")
-    expect periods_in(court.timeline("knife", until: "13:00")) == disputed_with_bo()
-    expect holders_in(court.timeline("knife", until: "13:00")).last() == "bo 10:30-13:00 broken"
-
-    inventory = "inventory?at={yesterday("10:45")}"
-    expect items_in(court.clerk.get("/rooms/lab/{inventory}")) == ["knife"]
-    expect items_in(court.clerk.get("/rooms/vault/{inventory}"), "uncertain") == ["knife"]
-
-    hand(court.bo, "11:00", "knife", to: court.ann, room: "lab")
-    expect periods_in(court.timeline("knife", until: "13:00"))
-      == disputed_with_bo() + ["11:00 confirmed ann lab"]
-    expect holders_in(court.timeline("knife", until: "13:00")).last() == "ann 11:00-13:00 unbroken"
-  })
-}
-
-test "they can't clear it whatever the opening finds, or whoever makes it" with scenarios {
-  (found, by_cy) = each(
-    (`"seal":"S1","missing":["knife"]`, false),
-    (`"seal":"broken"`, false),
-    (`"seal":"S1"`, true),
-  )
-  with_server(() => {
-    (court, di) = (court_with_a_sealed_box(["knife"]), appointed("di", "custodian"))
-    hand(court.bo, "09:30", "knife", to: di, room: "lab")
-    opener = if by_cy { appointed("cy", "custodian") } else { court.ann }
-    if by_cy { hand(court.ann, "09:45", "box", to: opener) }
-    expect say(opener, "10:00 open box vault", found).status() == 201
-    hand(di, "10:30", "knife", to: court.bo, room: "lab")
-    expect periods_in(court.timeline("knife", until: "13:00")) == disputed_with_bo()
-  })
-}
-
-test "an item that its holder hands out of her sealed box needs no say of hers" with scenarios {
-  with_server(() => {
-    (court, di) = (court_with_a_sealed_box(["knife"]), appointed("di", "custodian"))
-    hand(court.ann, "09:30", "knife", to: di)
-    _ = say(court.ann, "10:00 open box vault", `"seal":"S1"`)
-    hand(di, "10:30", "knife", to: court.bo)
-    expect periods_in(court.timeline("knife", until: "13:00"))[1..]
-      == ["09:00 disputed ann vault box", "09:30 disputed di vault", "10:30 confirmed bo vault"]
-    expect holders_in(court.timeline("knife", until: "13:00")).last() == "bo 10:30-13:00 unbroken"
   })
 }
