@@ -11,8 +11,7 @@ import ./custody/span { Span }
 import ./custody/statement { Statement }
 import ./custody/timeline { timeline_of }
 import ./scenes/court {
-  admin, appointed, correct, Court, decide, new_court, receive, release, say, sign_in_at, take_in,
-  worded, yesterday,
+  admin, appointed, correct, Court, decide, new_court, say, sign_in_at, take_in, worded, yesterday,
 }
 
 pub fn with_server(scene: fn()) {

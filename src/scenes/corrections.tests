@@ -3,8 +3,8 @@ import tasks
 import server/scenarios { Reply, kill, start, wait }
 import ../main { with_server }
 import ./court {
-  admin, appointed, correct, Court, court_with, court_with_a_sealed_box, decide, items_in,
-  periods_in, problems_in, report_paths, say, totals_in, worded, yesterday,
+  admin, appointed, correct, Court, court_with, court_with_a_sealed_box, decide, hand, holders_in,
+  items_in, periods_in, problems_in, release, report_paths, say, totals_in, worded, yesterday,
 }
 
 fn corrections_in(reply: Reply) -> List<Text> {
@@ -98,6 +98,20 @@ test "a correction is decided once, by a clerk who isn't its author" with scenar
     expect approved.text_at("state") == "approved"
     expect corrections_in(auditor.get("/corrections?state=approved")) == [approved.body]
     for verdict in ["approve", "reject"] { expect decide(clerk, second, verdict).status() == 409 }
+  })
+}
+
+test "the path alone decides a correction, whatever the body says" with scenarios {
+  (verdict, body, state, status) = each(
+    ("approve", `{"approve":false}`, "approved", "corrected"),
+    ("reject", `{"approve":true}`, "rejected", "disputed"),
+  )
+  with_server(() => {
+    court = court_with(["knife"])
+    asked = correct(court.bo, say(court.bo, "10:00 sight knife lab").text_at("id"))
+    decided = court.clerk.post("/corrections/{asked.text_at("id")}/{verdict}", body)
+    expect decided.status() == 200 and decided.text_at("state") == state
+    expect periods_in(court.timeline("knife", until: "13:00")) == ["08:00 {status} ann vault"]
   })
 }
 
@@ -225,6 +239,26 @@ test "a release of the wrong item is corrected for both items" with scenarios {
     expect vault.text_at("items.1.periods.0.status") == "corrected"
     expect problems_in(court.audit()).is_empty()
     expect totals_in(court.audit()) == "7200 confirmed, 1200 unaccounted, 20400 corrected"
+  })
+}
+
+test "an exhibit that was received by mistake is corrected until whoever slipped is handed it"
+    with scenarios {
+  with_server(() => {
+    (court, di) = (court_with(["knife", "gun"]), appointed("di", "custodian"))
+    release(court.ann, "09:00", "gun", to: court.bo)
+    slip = say(court.bo, "09:00 receive knife vault", `"from":"ann"`).text_at("id")
+    _ = court.strike(court.bo, slip, worded("09:00 receive gun vault", `"from":"ann"`))
+    hand(court.ann, "10:00", "knife", to: di)
+    corrected: List<Text> = ["08:00 corrected ann vault", "10:00 corrected di vault"]
+    expect problems_in(court.audit(until: "13:00")).is_empty()
+    expect periods_in(court.timeline("knife", until: "13:00")) == corrected
+
+    hand(di, "11:00", "knife", to: court.bo)
+    knife = court.timeline("knife", until: "13:00")
+    expect periods_in(knife) == corrected + ["11:00 confirmed bo vault"]
+    expect holders_in(knife).last() == "bo 11:00-13:00 unbroken"
+    expect totals_in(court.audit(until: "13:00")) == "10800 confirmed, 25200 corrected"
   })
 }
 

@@ -50,3 +50,15 @@ test "an item may come back and leave again within one stated time, again and ag
       == "false"
   })
 }
+
+test "a release to someone who isn't a custodian stays unmatched" with scenarios {
+  with_server(() => {
+    court = court_with(["knife"])
+    release(court.ann, "09:00", "knife", to: court.auditor)
+    expect say(court.auditor, "09:00 receive knife vault", `"from":"ann"`).status() == 403
+
+    audit = court.audit(until: "13:00")
+    expect problems_in(audit) == ["unmatched_release"]
+    expect totals_in(audit) == "3600 confirmed, 14400 unaccounted"
+  })
+}
