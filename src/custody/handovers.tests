@@ -74,17 +74,15 @@ fn bounced(clock: Str) -> List<Text> {
   ]
 }
 
-fn partners_of(lines: [Text]) -> List<Size?> { partners(story(lines.map(line => line[..]))) }
-
 test "an item that's sent again is on its way, even with no later receipt or after an earlier slip" {
   slip = each("08:00 ann sight knife vault", "08:00 bo receive knife vault ann")
-  expect partners_of([release] + bounced("11:00") + bounced("12:00") + [slip])
+  expect partners(story([release] + bounced("11:00") + bounced("12:00") + [slip]))
     == [1, 0, 3, 2, 5, 4, 7, 6, none, none]
 }
 
 test "a forgotten receipt doesn't shift the pairs of later trips that take no time" {
   there_and_back = bounced("11:00")[1..] + bounced("11:00")[..1]
-  expect partners_of([release] + there_and_back) == [none, 2, 1, 4, 3]
+  expect partners(story([release] + there_and_back)) == [none, 2, 1, 4, 3]
 
   passed_on: List<Text> = [
     "{each("10:00", "10:30")} bo release knife vault cy",
@@ -95,5 +93,5 @@ test "a forgotten receipt doesn't shift the pairs of later trips that take no ti
     "11:00 bo receive knife vault ann",
     "11:00 bo release knife vault di",
   ]
-  expect partners_of([release] + passed_on) == [none, 2, 1, 4, 3, 6, 5, none]
+  expect partners(story([release] + passed_on)) == [none, 2, 1, 4, 3, 6, 5, none]
 }

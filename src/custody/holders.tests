@@ -8,7 +8,7 @@ import ./stories { at, story }
 import ./timeline { timeline_of }
 
 // The knife's stretches until 20:00. Ann takes it into the vault at 08:00, with a bag and a box.
-fn holders(lines: [Str], from: Str = "00:00") -> List<Text> {
+fn holders(lines: [Text], from: Str = "00:00") -> List<Text> {
   intakes = ["knife", "bag", "box"].flat_map(item => story(["08:00 ann intake {item} vault"]))
   built = ledger_of(intakes + story(lines))
   periods = timeline_of(built, "knife", Span { from: at(from), until: at("20:00") }).periods
@@ -30,7 +30,7 @@ test "a box's handover counts for a bag's contents, even if they're in it for le
 }
 
 test "an early receipt is a proper beginning, but its dispute isn't unbroken custody" {
-  lines: List<Str> = ["10:00 ann release knife vault bo", "09:55 bo receive knife vault ann"]
+  lines: List<Text> = ["10:00 ann release knife vault bo", "09:55 bo receive knife vault ann"]
   expect holders(lines) == ["08:00 ann unbroken", "09:55 bo broken"]
   expect holders(lines, from: "10:00") == ["10:00 bo broken"]
   expect holders(lines, from: "10:00:01") == ["10:00 bo unbroken"]
@@ -44,7 +44,7 @@ test "someone who finds what she had missed has a new stretch, which isn't unbro
   ]) == ["08:00 ann broken", "11:00 ann broken"]
 }
 
-const there_and_back: List<Str> = [
+const there_and_back: List<Text> = [
   "12:00 bo release knife vault di",
   "12:00 di receive knife vault bo",
   "12:00 di release knife vault bo",
@@ -53,14 +53,14 @@ const there_and_back: List<Str> = [
 
 test "a trip there and back in one second doesn't change how a stretch began" {
   receipt = "09:00 bo receive knife vault ann"
-  expect holders([receipt[..]] + there_and_back) == ["08:00 ann unbroken", "09:00 bo broken"]
-  expect holders([receipt[..]] + there_and_back, from: "13:00") == ["13:00 bo broken"]
-  expect holders([receipt[..], "09:00 ann release knife vault bo"] + there_and_back)
+  expect holders([receipt] + there_and_back) == ["08:00 ann unbroken", "09:00 bo broken"]
+  expect holders([receipt] + there_and_back, from: "13:00") == ["13:00 bo broken"]
+  expect holders([receipt, "09:00 ann release knife vault bo"] + there_and_back)
     == ["08:00 ann unbroken", "09:00 bo unbroken"]
 }
 
 test "a box's handover doesn't count for what went into it later in that second" {
-  lines: List<Str> = [
+  lines: List<Text> = [
     "09:00 ann release box vault bo",
     "09:00 bo receive box vault ann",
     "09:00 bo receive knife vault ann",

@@ -11,7 +11,7 @@ pub fn at(clock: Str) -> Moment {
 // Each line is a time, an author, an act, an item and a room. Then comes the other person of a
 // handover, and the seal that was found. A sealing ends with its seal and its contents,
 // and an opening with its seal and whatever was missing.
-pub fn story(lines: [Str]) -> List<Statement> { lines.map(line => statement_of(line)) }
+pub fn story(lines: [Text]) -> List<Statement> { lines.map(line => statement_of(line)) }
 
 fn statement_of(line: Str) -> Statement {
   words = line.words().list()

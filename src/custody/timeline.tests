@@ -7,13 +7,13 @@ import ./stories { at, story }
 const intakes: List<Text> =
   ["knife", "glove", "bag", "box"].map(item => "08:00 ann intake {item} vault")
 
-fn whole_story(lines: [Str]) -> List<Str> { intakes.map(line => line[..]) + lines }
+fn whole_story(lines: [Text]) -> List<Text> { intakes + lines }
 
-fn timeline_after(item: Str, lines: [Str], from: Str = "00:00", until: Str = "20:00") -> Timeline {
+fn timeline_after(item: Str, lines: [Text], from: Str = "00:00", until: Str = "20:00") -> Timeline {
   timeline_of(ledger_of(story(whole_story(lines))), item, Span { from: at(from), until: at(until) })
 }
 
-fn periods(item: Str, lines: [Str]) -> List<Text> { described(timeline_after(item, lines)) }
+fn periods(item: Str, lines: [Text]) -> List<Text> { described(timeline_after(item, lines)) }
 
 // Each period's start, status, holder, room and containers.
 fn described(timeline: Timeline) -> List<Text> {
@@ -25,7 +25,7 @@ fn described(timeline: Timeline) -> List<Text> {
 }
 
 // Each finding that affects the item, with the time and author of its statements.
-fn findings(item: Label, lines: [Str], from: Str = "00:00") -> List<Text> {
+fn findings(item: Label, lines: [Text], from: Str = "00:00") -> List<Text> {
   whole = whole_story(lines)
   ledger = ledger_of(story(whole))
   timeline_after(item, lines, from).findings(ledger, item).keys().sorted().map(i => {
@@ -37,13 +37,13 @@ fn findings(item: Label, lines: [Str], from: Str = "00:00") -> List<Text> {
 
 test "a confirmed handover leaves custody unbroken, whoever posts first" {
   (release, receipt) = ("10:00 ann release knife lab bo", "10:00 bo receive knife lab ann")
-  lines: [Str; 2] = each([release[..], receipt], [receipt[..], release])
+  lines: List<Text> = each([release, receipt], [receipt, release])
   expect periods("knife", lines) == ["08:00 confirmed ann vault", "10:00 confirmed bo lab"]
   expect timeline_after("knife", lines).is_unbroken() and findings("knife", lines).is_empty()
 }
 
 test "nobody accounts for the time between a release and its receipt" {
-  lines: List<Str> = ["10:00 ann release knife vault bo", "10:20 bo receive knife lab ann"]
+  lines: List<Text> = ["10:00 ann release knife vault bo", "10:20 bo receive knife lab ann"]
   expect periods("knife", lines)
     == ["08:00 confirmed ann vault", "10:00 unaccounted nobody vault", "10:20 confirmed bo lab"]
   expect findings("knife", lines).is_empty()
@@ -54,13 +54,13 @@ test "nobody accounts for the time between a release and its receipt" {
 }
 
 test "an item that nobody receives stays unaccounted for" {
-  lines: List<Str> = ["10:00 ann release knife vault bo"]
+  lines: List<Text> = ["10:00 ann release knife vault bo"]
   expect periods("knife", lines) == ["08:00 confirmed ann vault", "10:00 unaccounted nobody vault"]
   expect findings("knife", lines) == ["unmatched_release: 10:00 ann"]
 }
 
 test "a receipt with no release is unconfirmed until the next confirmed handover" {
-  lines: List<Str> = [
+  lines: List<Text> = [
     "10:00 bo receive knife lab ann",
     "12:00 bo release knife lab cy",
     "12:00 cy receive knife lab bo",
@@ -77,7 +77,7 @@ test "the time before an intake isn't called unbroken custody" {
 }
 
 test "a holder's sighting moves an item, and a witness who agrees changes nothing" {
-  lines: List<Str> = [
+  lines: List<Text> = [
     "09:00 bo sight knife vault",
     "10:00 bo sight knife lab",
     "10:00 ann sight knife lab",
@@ -86,7 +86,7 @@ test "a holder's sighting moves an item, and a witness who agrees changes nothin
 }
 
 test "a sighting elsewhere disputes the time since the holder's last word, and she can't end that" {
-  lines: List<Str> = [
+  lines: List<Text> = [
     "09:00 ann sight knife vault",
     "10:00 bo sight knife lab",
     "11:00 ann sight knife vault",
@@ -99,38 +99,38 @@ test "a sighting elsewhere disputes the time since the holder's last word, and s
 }
 
 test "not even its holder can have an item in two rooms at once" {
-  lines: List<Str> = ["10:00 ann sight knife vault", "10:00 ann sight knife lab"]
+  lines: List<Text> = ["10:00 ann sight knife vault", "10:00 ann sight knife lab"]
   expect periods("knife", lines) == ["08:00 confirmed ann vault", "10:00 disputed ann lab"]
 }
 
 test "a receipt before its release is disputed while both say that they had the item" {
-  lines: List<Str> = ["10:05 ann release knife vault bo", "10:00 bo receive knife vault ann"]
+  lines: List<Text> = ["10:05 ann release knife vault bo", "10:00 bo receive knife vault ann"]
   expect periods("knife", lines)
     == ["08:00 confirmed ann vault", "10:00 disputed bo vault", "10:05 confirmed bo vault"]
   expect findings("knife", lines) == ["two_holders: 10:05 ann, 10:00 bo"]
 }
 
 test "two people who agree can't make a clean handover of someone else's item" {
-  lines: List<Str> = ["10:00 bo release knife vault cy", "10:00 cy receive knife vault bo"]
+  lines: List<Text> = ["10:00 bo release knife vault cy", "10:00 cy receive knife vault bo"]
   expect periods("knife", lines) == ["08:00 disputed ann vault", "10:00 disputed cy vault"]
   expect findings("knife", lines) == ["two_holders: 08:00 ann, 10:00 bo"]
 }
 
 test "a lone release of someone else's item leaves it with them, in dispute" {
-  lines: List<Str> = ["10:00 bo release knife vault cy"]
+  lines: List<Text> = ["10:00 bo release knife vault cy"]
   expect periods("knife", lines) == ["08:00 disputed ann vault"]
   expect findings("knife", lines)
     == ["two_holders: 08:00 ann, 10:00 bo", "unmatched_release: 10:00 bo"]
 }
 
 test "a receipt by someone that the release didn't name conflicts with it" {
-  lines: List<Str> = ["10:00 ann release knife vault bo", "10:00 cy receive knife vault ann"]
+  lines: List<Text> = ["10:00 ann release knife vault bo", "10:00 cy receive knife vault ann"]
   expect periods("knife", lines) == ["08:00 confirmed ann vault", "10:00 disputed cy vault"]
   expect findings("knife", lines).has("two_holders: 10:00 ann, 10:00 cy")
 }
 
 test "a chain that forks is disputed for as long as both branches claim the item" {
-  lines: List<Str> = [
+  lines: List<Text> = [
     "09:00 ann release knife vault bo",
     "09:00 bo receive knife vault ann",
     "10:00 ann release knife vault cy",
@@ -149,13 +149,13 @@ test "a chain that forks is disputed for as long as both branches claim the item
 }
 
 test "seeing a released item doesn't account for it" {
-  lines: List<Str> = ["10:00 ann release knife vault bo", "11:00 bo sight knife lab"]
+  lines: List<Text> = ["10:00 ann release knife vault bo", "11:00 bo sight knife lab"]
   expect periods("knife", lines)[1..]
     == ["10:00 unaccounted nobody vault", "11:00 unaccounted nobody lab"]
 }
 
 test "a box moves exactly what's inside it at the time" {
-  lines: List<Str> = [
+  lines: List<Text> = [
     "08:30 ann sight box court",
     "09:00 ann seal bag vault S1 knife",
     "09:30 ann seal box vault S2 bag",
@@ -178,13 +178,13 @@ test "a box moves exactly what's inside it at the time" {
 }
 
 test "a box that goes missing takes its contents with it" {
-  lines: List<Str> = ["09:00 ann seal box vault S1 knife", "10:00 ann release box vault bo"]
+  lines: List<Text> = ["09:00 ann seal box vault S1 knife", "10:00 ann release box vault bo"]
   expect periods("knife", lines)[2..] == ["10:00 unaccounted nobody vault in box"]
   expect findings("knife", lines) == ["unmatched_release: 10:00 ann"]
 }
 
 test "a dispute about a box reaches what's in it, and outlasts the opening" {
-  lines: List<Str> = [
+  lines: List<Text> = [
     "08:30 ann seal box vault S1 glove",
     "08:45 ann open box vault S1",
     "09:00 ann seal box vault S2 knife",
@@ -197,7 +197,7 @@ test "a dispute about a box reaches what's in it, and outlasts the opening" {
 }
 
 test "an item that's seen outside its box stays disputed when the box changes hands" {
-  lines: List<Str> = [
+  lines: List<Text> = [
     "09:00 ann seal box vault S1 knife glove",
     "10:00 bo sight knife lab",
     "11:00 ann release box vault cy",
@@ -210,7 +210,7 @@ test "an item that's seen outside its box stays disputed when the box changes ha
 }
 
 test "handing over an item conflicts with its being sealed in a box" {
-  lines: List<Str> = [
+  lines: List<Text> = [
     "09:00 ann seal box vault S1 knife",
     "10:00 ann release knife vault bo",
     "10:00 bo receive knife vault ann",
@@ -223,7 +223,7 @@ test "handing over an item conflicts with its being sealed in a box" {
 }
 
 // Bo hands the knife to Cy, and Cy hands it back.
-fn there_and_back() -> List<Str> {
+fn there_and_back() -> List<Text> {
   [
     "10:00 bo release knife lab cy",
     "10:00 cy receive knife lab bo",
@@ -269,18 +269,18 @@ test "no handover clears an item while the box around its bag is still sealed" {
 }
 
 test "an item can't be in two containers, nor two containers in each other" {
-  twice: List<Str> = ["09:00 ann seal bag vault S1 knife", "10:00 ann seal box vault S2 knife"]
+  twice: List<Text> = ["09:00 ann seal bag vault S1 knife", "10:00 ann seal box vault S2 knife"]
   expect periods("knife", twice)[1..]
     == ["09:00 disputed ann vault in bag", "10:00 disputed ann vault in box"]
 
-  circle: List<Str> = ["09:00 ann seal bag vault S1 box", "10:00 ann seal box vault S2 bag"]
+  circle: List<Text> = ["09:00 ann seal bag vault S1 box", "10:00 ann seal box vault S2 bag"]
   expect periods("box", circle)[1..]
     == ["09:00 disputed ann vault in bag", "10:00 disputed ann vault"]
   expect periods("bag", circle)[1..] == ["10:00 disputed ann vault in box"]
 }
 
 test "a wrong, broken or second seal disputes the contents from the sealing on" {
-  lines: List<Str> = [
+  lines: List<Text> = [
     "09:00 ann seal bag vault S1 knife",
     "09:30 ann sight bag vault S1",
     each(
@@ -297,7 +297,7 @@ test "a wrong, broken or second seal disputes the contents from the sealing on" 
 }
 
 test "an opened container has no seal to find" {
-  opened: List<Str> = ["09:00 ann seal bag vault S1", "10:00 ann open bag vault S1"]
+  opened: List<Text> = ["09:00 ann seal bag vault S1", "10:00 ann open bag vault S1"]
   expect findings("bag", opened + ["11:00 bo sight bag vault broken"]).is_empty()
   expect findings("bag", opened + ["11:00 bo sight bag vault S1"])
     == ["seal_mismatch: 09:00 ann, 10:00 ann, 11:00 bo"]
@@ -306,7 +306,7 @@ test "an opened container has no seal to find" {
 }
 
 test "after a seal mismatch, an exhibit has to come out and change hands itself" {
-  lines: List<Str> = [
+  lines: List<Text> = [
     "09:00 ann seal bag vault S1 knife",
     "10:00 ann release bag vault bo S1",
     "10:00 bo receive bag vault ann S2",
@@ -326,7 +326,7 @@ test "after a seal mismatch, an exhibit has to come out and change hands itself"
 }
 
 test "an early receipt's dispute includes the second of the release" {
-  lines: List<Str> = [
+  lines: List<Text> = [
     "10:05 ann release knife lab bo",
     "10:00 bo receive knife lab ann",
     "10:05 bo sight knife vault",
@@ -336,7 +336,7 @@ test "an early receipt's dispute includes the second of the release" {
 }
 
 test "a box that's seen elsewhere at the moment it's opened disputes what came out" {
-  lines: List<Str> = [
+  lines: List<Text> = [
     "09:00 ann seal box vault S1 knife",
     "10:00 bo sight box lab",
     "10:00 ann open box vault S1",
@@ -345,7 +345,7 @@ test "a box that's seen elsewhere at the moment it's opened disputes what came o
 }
 
 test "a box that's lost as soon as it's emptied takes nothing with it" {
-  lines: List<Str> = [
+  lines: List<Text> = [
     "09:00 ann seal box vault S1 knife",
     "10:00 ann open box vault S1",
     "10:00 ann release box vault bo",
@@ -354,7 +354,7 @@ test "a box that's lost as soon as it's emptied takes nothing with it" {
 }
 
 test "a box that's seen elsewhere after it's emptied takes nothing with it" {
-  lines: List<Str> = [
+  lines: List<Text> = [
     "09:00 ann seal box vault S1 knife",
     "10:00 ann open box vault S1",
     "11:00 bo sight box lab",
@@ -363,7 +363,7 @@ test "a box that's seen elsewhere after it's emptied takes nothing with it" {
 }
 
 test "a seal that's found intact after its opening disputes all that's said to have come out" {
-  opened: List<Str> = [
+  opened: List<Text> = [
     "08:10 ann seal bag vault S0 glove",
     "08:20 ann open bag vault S0",
     "08:30 ann seal bag vault S1 knife",
@@ -382,7 +382,7 @@ test "a seal that's found intact after its opening disputes all that's said to h
 }
 
 test "a dispute that reaches back over a box's opening stays with what came out" {
-  lines: List<Str> = [
+  lines: List<Text> = [
     "09:00 ann seal box vault S1 knife",
     "10:00 bo receive box lab ann",
     "11:00 bo release box lab cy",
@@ -396,7 +396,7 @@ test "a dispute that reaches back over a box's opening stays with what came out"
 }
 
 test "handling an item on its way is disputed from the release on" {
-  on_its_way: List<Str> = ["10:00 ann release bag vault bo", "12:00 bo receive bag vault ann"]
+  on_its_way: List<Text> = ["10:00 ann release bag vault bo", "12:00 bo receive bag vault ann"]
   used_early = on_its_way + ["10:00 bo seal bag vault S1", "11:00 bo sight bag vault"]
   expect periods("bag", used_early) == ["08:00 confirmed ann vault", "10:00 disputed bo vault"]
 
@@ -428,7 +428,7 @@ test "opening a box is a claim to what it listed, even if that had turned up els
 }
 
 test "an item that's seen away from its box conflicts with the sealing and the box's last move" {
-  lines: List<Str> = [
+  lines: List<Text> = [
     "09:00 ann seal box vault S1 knife",
     "10:00 ann sight box lab",
     "11:00 bo sight knife vault",
@@ -437,7 +437,7 @@ test "an item that's seen away from its box conflicts with the sealing and the b
 }
 
 test "an old seal that's found intact disputes an item from the first time that it came out" {
-  lines: List<Str> = [
+  lines: List<Text> = [
     "09:00 ann seal box vault S1 knife",
     "10:00 ann open box vault S1",
     "11:00 ann seal box vault S2 knife",
@@ -449,7 +449,7 @@ test "an old seal that's found intact disputes an item from the first time that 
 }
 
 test "a dispute about a box spares what left a bag before the bag went in" {
-  lines: List<Str> = [
+  lines: List<Text> = [
     "08:10 bo receive box vault ann",
     "08:20 ann seal bag vault S1 glove",
     "08:30 ann open bag vault S1",
@@ -464,9 +464,9 @@ test "a dispute about a box spares what left a bag before the bag went in" {
 }
 
 // Bo gets the knife from Ann and gives it straight back, and then she sends it to him again.
-fn sent_again() -> List<Str> {
-  returned: List<Str> = ["10:11 bo release knife vault ann", "10:11 ann receive knife vault bo"]
-  returned_in_a_case: List<Str> = [
+fn sent_again() -> List<Text> {
+  returned: List<Text> = ["10:11 bo release knife vault ann", "10:11 ann receive knife vault bo"]
+  returned_in_a_case: List<Text> = [
     "08:00 bo intake case vault",
     "10:10:30 bo seal case vault S1 knife",
     "10:11 bo release case vault ann",
@@ -499,14 +499,14 @@ test "a second account of an opening disputes what came out, whoever posts first
     "10:00 bo receive box vault ann S1",
   )
   opening = "10:00 ann open box vault S1"
-  both: List<Str> = each([opening[..], other], [other[..], opening])
+  both: List<Text> = each([opening, other], [other, opening])
   lines = both + ["09:00 ann seal box vault S1 knife"]
   expect timeline_after("knife", lines, from: "09:00").periods
     .all(period => period.status is :disputed)
 }
 
 test "a witness who agrees about a seal changes nothing, whoever posts first" {
-  var lines: List<Str> = [
+  var lines: List<Text> = [
     "09:00 ann seal box vault S1 knife",
     "10:00 ann open box vault S1",
     "10:00 ann seal box vault S2 knife",
@@ -525,23 +525,21 @@ fn handed(clock: Str, item: Str, giver: Str, receiver: Str) -> List<Text> {
   ["{clock} {giver} release {item} lab {receiver}", "{clock} {receiver} receive {item} lab {giver}"]
 }
 
-fn knife_periods(lines: [Text]) -> List<Text> { periods("knife", lines.map(line => line[..])) }
-
 test "an item that's taken from its holder is disputed until she's a side of a handover" {
   taken = taken_from_ann("knife")
-  expect knife_periods(taken)
+  expect periods("knife", taken)
     == ["08:00 disputed ann vault", "09:00 disputed cy lab", "09:01 disputed bo lab"]
-  expect knife_periods(taken + handed("11:30", "knife", "bo", "ann"))
-    == knife_periods(taken) + ["11:30 confirmed ann lab"]
+  expect periods("knife", taken + handed("11:30", "knife", "bo", "ann"))
+    == periods("knife", taken) + ["11:30 confirmed ann lab"]
 }
 
 test "others can clear a taken item only after its holder has released it" {
   taken = taken_from_ann("knife") + handed("11:00", "knife", "bo", "cy")
-  expect knife_periods(taken + ["10:00 ann release knife lab bo"])[2..]
+  expect periods("knife", taken + ["10:00 ann release knife lab bo"])[2..]
     == ["09:01 disputed bo lab", "11:00 confirmed cy lab"]
 
   lent_before = handed("08:10", "knife", "ann", "di") + handed("08:30", "knife", "di", "ann")
-  expect knife_periods(taken + lent_before).last() == "11:00 disputed cy lab"
+  expect periods("knife", taken + lent_before).last() == "11:00 disputed cy lab"
 }
 
 fn box_taken_and_opened() -> List<Text> {
@@ -551,7 +549,7 @@ fn box_taken_and_opened() -> List<Text> {
 }
 
 test "what comes out of a taken box stays disputed" {
-  expect knife_periods(box_taken_and_opened()) == [
+  expect periods("knife", box_taken_and_opened()) == [
     "08:00 confirmed ann vault",
     "08:10 disputed ann vault in box",
     "09:00 disputed cy lab in box",
@@ -559,7 +557,7 @@ test "what comes out of a taken box stays disputed" {
     "10:00 disputed bo lab",
     "10:30 disputed cy lab",
   ]
-  expect knife_periods(box_taken_and_opened() + ["08:30 ann release box vault bo"])[1..] == [
+  expect periods("knife", box_taken_and_opened() + ["08:30 ann release box vault bo"])[1..] == [
     "08:10 confirmed ann vault in box",
     "08:30 unaccounted nobody vault in box",
     "09:00 confirmed cy lab in box",
@@ -571,10 +569,10 @@ test "what comes out of a taken box stays disputed" {
 
 test "a holder releases what's in her taken box with it, but not what has already come out" {
   release: Text = each("09:30 ann release box lab bo", "09:30 ann release knife lab bo")
-  expect knife_periods(box_taken_and_opened() + [release]).last() == "10:30 confirmed cy lab"
+  expect periods("knife", box_taken_and_opened() + [release]).last() == "10:30 confirmed cy lab"
 
   empty_box = handed("10:10", "box", "bo", "ann") + handed("10:20", "box", "ann", "di")
-  expect knife_periods(box_taken_and_opened() + empty_box).last() == "10:30 disputed cy lab"
+  expect periods("knife", box_taken_and_opened() + empty_box).last() == "10:30 disputed cy lab"
 }
 
 test "an item that leaves a taken box with no opening isn't cleared by the box's return" {
@@ -583,7 +581,7 @@ test "an item that leaves a taken box with no opening isn't cleared by the box's
     + handed("10:00", "knife", "bo", "cy")
     + handed("10:30", "box", "bo", "ann")
     + handed("12:00", "knife", "cy", "bo")
-  expect knife_periods(lines).last() == "12:00 disputed bo lab"
+  expect periods("knife", lines).last() == "12:00 disputed bo lab"
 }
 
 test "what came out of a box before it was taken is cleared by any handover" {
@@ -595,7 +593,8 @@ test "what came out of a box before it was taken is cleared by any handover" {
     ]
     + handed("11:00", "knife", "bo", "cy")
     + handed("13:00", "knife", "cy", "di")
-  expect knife_periods(lines).last_items(2) == ["11:00 disputed cy lab", "13:00 confirmed di lab"]
+  expect periods("knife", lines).last_items(2)
+    == ["11:00 disputed cy lab", "13:00 confirmed di lab"]
 }
 
 // The knife's status at the end. It's in a bag in Ann's box when Bo hands it to Cy, and she opens
@@ -606,7 +605,7 @@ fn status_after_pilfering(more: [Text]) -> Text {
     + handed("10:00", "knife", "bo", "cy")
     + ["11:00 ann open box vault S2", "11:10 ann open bag vault S1"]
     + handed("12:00", "knife", "cy", "di")
-  (knife_periods(lines).last() else "").words().list()[1]
+  (periods("knife", lines).last() else "").words().list()[1]
 }
 
 test "the holder's release of a sealed-up item lets others clear it, even before it turns up" {
@@ -639,17 +638,17 @@ test "an item that turns up while its box is on its way is cleared by any handov
 }
 
 // Every order of posting that keeps the order of each list.
-fn interleavings(a: [Str], b: [Str]) -> List<List<Str>> {
+fn interleavings(a: [Text], b: [Text]) -> List<List<Text>> {
   if a.is_empty() or b.is_empty() { return [a + b] }
   interleavings(a[1..], b).map(rest => [a[0]] + rest)
     + interleavings(a, b[1..]).map(rest => [b[0]] + rest)
 }
 
-fn sealed_and_released() -> List<Str> {
+fn sealed_and_released() -> List<Text> {
   ["09:00 ann seal box vault S1 knife", "09:00 ann release box vault bo"]
 }
 
-fn received_and_opened() -> List<Str> {
+fn received_and_opened() -> List<Text> {
   ["09:00 bo receive box vault ann S1", "09:00 bo open box vault S1"]
 }
 
@@ -663,7 +662,7 @@ test "a box that's sealed, handed over and opened in one second is unbroken, who
 }
 
 test "an item that's passed along in one second is unbroken, whoever posts first" {
-  bo: List<Str> = ["09:00 bo receive knife vault ann", "09:00 bo release knife vault cy"]
+  bo: List<Text> = ["09:00 bo receive knife vault ann", "09:00 bo release knife vault cy"]
   orders = interleavings(bo, ["09:00 ann release knife vault bo"])
     .flat_map(lines => interleavings(lines, ["09:00 cy receive knife vault bo"]))
   expect orders.size == 12
@@ -673,14 +672,14 @@ test "an item that's passed along in one second is unbroken, whoever posts first
 }
 
 test "a slow watch that puts a receipt before the sealing is still a conflict" {
-  bo: List<Str> = ["08:59 bo receive box vault ann S1", "09:00 bo open box vault S1"]
+  bo: List<Text> = ["08:59 bo receive box vault ann S1", "09:00 bo open box vault S1"]
   for lines in interleavings(sealed_and_released(), bo) {
     expect timeline_after("knife", lines, from: "09:00").periods[0].status is :disputed
   }
 }
 
 test "an item that's swapped for a box doesn't hold the box up, even if it has been in it" {
-  earlier: List<Str> = [
+  earlier: List<Text> = [
     "08:10 ann seal box vault S0 glove",
     "08:20 ann open box vault S0",
     "08:30 ann release glove vault bo",
@@ -694,8 +693,8 @@ test "an item that's swapped for a box doesn't hold the box up, even if it has b
 }
 
 test "if each person's receipt waits for the other's release, the first to be posted goes first" {
-  ann: List<Str> = ["09:00 ann receive knife vault bo", "09:00 ann release knife vault bo"]
-  bo: List<Str> = ["09:00 bo receive knife vault ann", "09:00 bo release knife vault ann"]
+  ann: List<Text> = ["09:00 ann receive knife vault bo", "09:00 ann release knife vault bo"]
+  bo: List<Text> = ["09:00 bo receive knife vault ann", "09:00 bo release knife vault ann"]
   for lines in interleavings(ann, bo) {
     expect timeline_after("knife", lines).is_unbroken() == (lines[0] == bo[0])
   }
@@ -707,9 +706,9 @@ test "a receipt goes with a release that's already posted, even if its author po
 }
 
 test "an item may arrive, go back and be sent again in one second" {
-  trips: List<Str> = ["08:50 ann release knife vault bo", "09:20 bo receive knife lab ann"]
-  ann: List<Str> = ["09:00 ann receive knife vault bo", "09:00 ann release knife vault bo"]
-  bo: List<Str> = ["09:00 bo receive knife vault ann", "09:00 bo release knife vault ann"]
+  trips: List<Text> = ["08:50 ann release knife vault bo", "09:20 bo receive knife lab ann"]
+  ann: List<Text> = ["09:00 ann receive knife vault bo", "09:00 ann release knife vault bo"]
+  bo: List<Text> = ["09:00 bo receive knife vault ann", "09:00 bo release knife vault ann"]
   for lines in interleavings(ann, bo) {
     expect periods("knife", trips + lines)[1..]
       == ["08:50 unaccounted nobody vault", "09:20 confirmed bo lab"]
@@ -734,7 +733,7 @@ test "a missing bag takes its contents with it, and is then like one released to
     "10:00 ann open box court S2 bag",
     "11:00 ann sight bag lab",
   ]
-  expect knife_periods(lines)[1..] == [
+  expect periods("knife", lines)[1..] == [
     "08:30 confirmed ann vault in bag",
     "09:00 disputed ann vault in bag in box",
     "10:00 unaccounted nobody court in bag",
@@ -745,7 +744,7 @@ test "a missing bag takes its contents with it, and is then like one released to
 }
 
 test "an item that's only missed at a second look is disputed from its sealing" {
-  lines: List<Str> = [
+  lines: List<Text> = [
     "09:00 ann seal box vault S1 knife",
     "10:00 ann open box vault S1",
     each(
@@ -759,8 +758,8 @@ test "an item that's only missed at a second look is disputed from its sealing" 
 }
 
 test "an item that's missed as its box changes hands doesn't affect the rest, whoever posts first" {
-  ann: List<Str> = ["09:00 ann seal box vault S1 knife glove", "09:00 ann release box vault bo"]
-  bo: List<Str> = ["09:00 bo receive box vault ann", "09:00 bo open box vault S1 glove"]
+  ann: List<Text> = ["09:00 ann seal box vault S1 knife glove", "09:00 ann release box vault bo"]
+  bo: List<Text> = ["09:00 bo receive box vault ann", "09:00 bo open box vault S1 glove"]
   for lines in interleavings(ann, bo) {
     expect timeline_after("knife", lines).is_unbroken()
     expect periods("glove", lines).last() == "09:00 unaccounted nobody vault"
@@ -768,7 +767,7 @@ test "an item that's missed as its box changes hands doesn't affect the rest, wh
 }
 
 // The knife's periods, if the two records have these statements.
-fn compared(original: [Str], standing: [Str]) -> List<Text> {
+fn compared(original: [Text], standing: [Text]) -> List<Text> {
   described(
     compared_timeline(
       ledger_of(story(whole_story(standing))),
@@ -780,7 +779,7 @@ fn compared(original: [Str], standing: [Str]) -> List<Text> {
 }
 
 test "a period is corrected only for as long as the original record doubts it" {
-  handover: List<Str> = ["12:00 ann release knife vault bo", "12:00 bo receive knife vault ann"]
+  handover: List<Text> = ["12:00 ann release knife vault bo", "12:00 bo receive knife vault ann"]
   expect compared(handover + ["10:00 cy sight knife lab"], handover)
     == ["08:00 corrected ann vault", "12:00 confirmed bo vault"]
   expect compared(handover, handover + ["10:00 cy sight knife lab"])
