@@ -35,6 +35,29 @@ fn findings(item: Label, lines: [Text], from: Str = "00:00") -> List<Text> {
   })
 }
 
+fn handed(clock: Str, item: Str, giver: Str, receiver: Str) -> List<Text> {
+  ["{clock} {giver} release {item} lab {receiver}", "{clock} {receiver} receive {item} lab {giver}"]
+}
+
+// Bo hands the knife to Cy, and Cy hands it back.
+fn there_and_back() -> List<Text> {
+  [
+    "10:00 bo release knife lab cy",
+    "10:00 cy receive knife lab bo",
+    "11:00 cy release knife lab bo",
+    "11:00 bo receive knife lab cy",
+  ]
+}
+
+// Every order of posting that keeps the order of each list.
+fn interleavings(a: [Text], b: [Text]) -> List<List<Text>> {
+  if a.is_empty() or b.is_empty() { return [a + b] }
+  interleavings(a[1..], b).map(rest => [a[0]] + rest)
+    + interleavings(a, b[1..]).map(rest => [b[0]] + rest)
+}
+
+// ### Handovers
+
 test "a confirmed handover leaves custody unbroken, whoever posts first" {
   (release, receipt) = ("10:00 ann release knife lab bo", "10:00 bo receive knife lab ann")
   lines: List<Text> = each([release, receipt], [receipt, release])
@@ -76,6 +99,61 @@ test "the time before an intake isn't called unbroken custody" {
   expect before.periods.is_empty() and not before.is_unbroken()
 }
 
+test "a receipt before its release is disputed while both say that they had the item" {
+  lines: List<Text> = ["10:05 ann release knife vault bo", "10:00 bo receive knife vault ann"]
+  expect periods("knife", lines)
+    == ["08:00 confirmed ann vault", "10:00 disputed bo vault", "10:05 confirmed bo vault"]
+  expect findings("knife", lines) == ["two_holders: 10:05 ann, 10:00 bo"]
+}
+
+test "an early receipt's dispute includes the second of the release" {
+  lines: List<Text> = [
+    "10:05 ann release knife lab bo",
+    "10:00 bo receive knife lab ann",
+    "10:05 bo sight knife vault",
+  ]
+  expect not timeline_after("knife", lines, from: "10:05").is_unbroken()
+  expect timeline_after("knife", lines, from: "10:05:01").is_unbroken()
+}
+
+test "handling an item on its way is disputed from the release on" {
+  on_its_way: List<Text> = ["10:00 ann release bag vault bo", "12:00 bo receive bag vault ann"]
+  used_early = on_its_way + ["10:00 bo seal bag vault S1", "11:00 bo sight bag vault"]
+  expect periods("bag", used_early) == ["08:00 confirmed ann vault", "10:00 disputed bo vault"]
+
+  returned = on_its_way + ["11:00 bo release bag vault ann", "11:00 ann receive bag vault bo"]
+  expect periods("bag", returned)[2..] == ["11:00 disputed ann vault", "12:00 disputed bo vault"]
+  expect findings("bag", returned) == ["two_holders: 10:00 ann, 12:00 bo, 11:00 ann"]
+}
+
+// Bo gets the knife from Ann and gives it straight back, and then she sends it to him again.
+fn sent_again() -> List<Text> {
+  returned: List<Text> = ["10:11 bo release knife vault ann", "10:11 ann receive knife vault bo"]
+  returned_in_a_case: List<Text> = [
+    "08:00 bo intake case vault",
+    "10:10:30 bo seal case vault S1 knife",
+    "10:11 bo release case vault ann",
+    "10:11 ann receive case vault bo",
+    "10:12 ann open case vault S1",
+  ]
+  each(returned, returned_in_a_case)
+    + ["10:10 bo receive knife vault ann", "10:13 ann release knife vault bo"]
+}
+
+test "an item that's returned and sent again is unaccounted for on both of its trips" {
+  lines = sent_again() + ["10:00 ann release knife vault bo", "18:00 bo receive knife lab ann"]
+  expect findings("knife", lines).is_empty()
+  expect periods("knife", lines)[1] == "10:00 unaccounted nobody vault"
+  expect periods("knife", lines).last_items(2)
+    == ["10:13 unaccounted nobody vault", "18:00 confirmed bo lab"]
+}
+
+test "a receipt from before an item came back doesn't confirm its next release" {
+  expect periods("knife", sent_again()).last() == "10:13 unaccounted nobody vault"
+}
+
+// ### Sightings
+
 test "a holder's sighting moves an item, and a witness who agrees changes nothing" {
   lines: List<Text> = [
     "09:00 bo sight knife vault",
@@ -103,12 +181,13 @@ test "not even its holder can have an item in two rooms at once" {
   expect periods("knife", lines) == ["08:00 confirmed ann vault", "10:00 disputed ann lab"]
 }
 
-test "a receipt before its release is disputed while both say that they had the item" {
-  lines: List<Text> = ["10:05 ann release knife vault bo", "10:00 bo receive knife vault ann"]
-  expect periods("knife", lines)
-    == ["08:00 confirmed ann vault", "10:00 disputed bo vault", "10:05 confirmed bo vault"]
-  expect findings("knife", lines) == ["two_holders: 10:05 ann, 10:00 bo"]
+test "seeing a released item doesn't account for it" {
+  lines: List<Text> = ["10:00 ann release knife vault bo", "11:00 bo sight knife lab"]
+  expect periods("knife", lines)[1..]
+    == ["10:00 unaccounted nobody vault", "11:00 unaccounted nobody lab"]
 }
+
+// ### Two holders
 
 test "two people who agree can't make a clean handover of someone else's item" {
   lines: List<Text> = ["10:00 bo release knife vault cy", "10:00 cy receive knife vault bo"]
@@ -148,11 +227,7 @@ test "a chain that forks is disputed for as long as both branches claim the item
   ]
 }
 
-test "seeing a released item doesn't account for it" {
-  lines: List<Text> = ["10:00 ann release knife vault bo", "11:00 bo sight knife lab"]
-  expect periods("knife", lines)[1..]
-    == ["10:00 unaccounted nobody vault", "11:00 unaccounted nobody lab"]
-}
+// ### What a container moves
 
 test "a box moves exactly what's inside it at the time" {
   lines: List<Text> = [
@@ -183,18 +258,18 @@ test "a box that goes missing takes its contents with it" {
   expect findings("knife", lines) == ["unmatched_release: 10:00 ann"]
 }
 
-test "a dispute about a box reaches what's in it, and outlasts the opening" {
-  lines: List<Text> = [
-    "08:30 ann seal box vault S1 glove",
-    "08:45 ann open box vault S1",
-    "09:00 ann seal box vault S2 knife",
-    "10:00 bo sight box lab",
-    "11:00 ann open box vault S2",
-  ]
-  expect periods("knife", lines)[1..]
-    == ["09:00 disputed ann vault in box", "11:00 disputed ann vault"]
-  expect timeline_after("glove", lines).is_unbroken()
+test "an item can't be in two containers, nor two containers in each other" {
+  twice: List<Text> = ["09:00 ann seal bag vault S1 knife", "10:00 ann seal box vault S2 knife"]
+  expect periods("knife", twice)[1..]
+    == ["09:00 disputed ann vault in bag", "10:00 disputed ann vault in box"]
+
+  circle: List<Text> = ["09:00 ann seal bag vault S1 box", "10:00 ann seal box vault S2 bag"]
+  expect periods("box", circle)[1..]
+    == ["09:00 disputed ann vault in bag", "10:00 disputed ann vault"]
+  expect periods("bag", circle)[1..] == ["10:00 disputed ann vault in box"]
 }
+
+// ### Items that turn up outside their container
 
 test "an item that's seen outside its box stays disputed when the box changes hands" {
   lines: List<Text> = [
@@ -209,6 +284,15 @@ test "an item that's seen outside its box stays disputed when the box changes ha
   expect timeline_after("glove", lines).is_unbroken()
 }
 
+test "an item that's seen away from its box conflicts with the sealing and the box's last move" {
+  lines: List<Text> = [
+    "09:00 ann seal box vault S1 knife",
+    "10:00 ann sight box lab",
+    "11:00 bo sight knife vault",
+  ]
+  expect findings("knife", lines) == ["two_rooms: 09:00 ann, 10:00 ann, 11:00 bo"]
+}
+
 test "handing over an item conflicts with its being sealed in a box" {
   lines: List<Text> = [
     "09:00 ann seal box vault S1 knife",
@@ -220,16 +304,6 @@ test "handing over an item conflicts with its being sealed in a box" {
     == ["09:00 disputed ann vault in box", "10:00 disputed bo vault"]
   expect findings("knife", lines)
     == ["sealed_inside: 09:00 ann, 10:00 ann", "sealed_inside: 09:00 ann, 10:00 bo, 11:00 ann"]
-}
-
-// Bo hands the knife to Cy, and Cy hands it back.
-fn there_and_back() -> List<Text> {
-  [
-    "10:00 bo release knife lab cy",
-    "10:00 cy receive knife lab bo",
-    "11:00 cy release knife lab bo",
-    "11:00 bo receive knife lab cy",
-  ]
 }
 
 test "no handover clears an item while its box is still sealed" {
@@ -268,16 +342,17 @@ test "no handover clears an item while the box around its bag is still sealed" {
   expect periods("knife", lines).last() == "11:00 disputed bo lab"
 }
 
-test "an item can't be in two containers, nor two containers in each other" {
-  twice: List<Text> = ["09:00 ann seal bag vault S1 knife", "10:00 ann seal box vault S2 knife"]
-  expect periods("knife", twice)[1..]
-    == ["09:00 disputed ann vault in bag", "10:00 disputed ann vault in box"]
-
-  circle: List<Text> = ["09:00 ann seal bag vault S1 box", "10:00 ann seal box vault S2 bag"]
-  expect periods("box", circle)[1..]
-    == ["09:00 disputed ann vault in bag", "10:00 disputed ann vault"]
-  expect periods("bag", circle)[1..] == ["10:00 disputed ann vault in box"]
+test "opening a box is a claim to what it listed, even if that had turned up elsewhere" {
+  lines = there_and_back() + [
+    "08:30 ann seal box vault S1 knife",
+    "09:00 bo receive knife lab ann",
+    "09:30 ann open box vault S1",
+    "15:00 ann release knife vault di",
+  ]
+  expect periods("knife", lines)[3..] == ["10:00 disputed cy lab", "11:00 disputed bo lab"]
 }
+
+// ### Seals
 
 test "a wrong, broken or second seal disputes the contents from the sealing on" {
   lines: List<Text> = [
@@ -325,43 +400,6 @@ test "after a seal mismatch, an exhibit has to come out and change hands itself"
   ]
 }
 
-test "an early receipt's dispute includes the second of the release" {
-  lines: List<Text> = [
-    "10:05 ann release knife lab bo",
-    "10:00 bo receive knife lab ann",
-    "10:05 bo sight knife vault",
-  ]
-  expect not timeline_after("knife", lines, from: "10:05").is_unbroken()
-  expect timeline_after("knife", lines, from: "10:05:01").is_unbroken()
-}
-
-test "a box that's seen elsewhere at the moment it's opened disputes what came out" {
-  lines: List<Text> = [
-    "09:00 ann seal box vault S1 knife",
-    "10:00 bo sight box lab",
-    "10:00 ann open box vault S1",
-  ]
-  expect periods("knife", lines).last() == "10:00 disputed ann vault"
-}
-
-test "a box that's lost as soon as it's emptied takes nothing with it" {
-  lines: List<Text> = [
-    "09:00 ann seal box vault S1 knife",
-    "10:00 ann open box vault S1",
-    "10:00 ann release box vault bo",
-  ]
-  expect timeline_after("knife", lines).is_unbroken()
-}
-
-test "a box that's seen elsewhere after it's emptied takes nothing with it" {
-  lines: List<Text> = [
-    "09:00 ann seal box vault S1 knife",
-    "10:00 ann open box vault S1",
-    "11:00 bo sight box lab",
-  ]
-  expect timeline_after("knife", lines).is_unbroken()
-}
-
 test "a seal that's found intact after its opening disputes all that's said to have come out" {
   opened: List<Text> = [
     "08:10 ann seal bag vault S0 glove",
@@ -381,61 +419,6 @@ test "a seal that's found intact after its opening disputes all that's said to h
   expect timeline_after("knife", opened + ["10:00 bo sight box vault S2"]).is_unbroken()
 }
 
-test "a dispute that reaches back over a box's opening stays with what came out" {
-  lines: List<Text> = [
-    "09:00 ann seal box vault S1 knife",
-    "10:00 bo receive box lab ann",
-    "11:00 bo release box lab cy",
-    "11:00 cy receive box lab bo",
-    "12:00 cy open box lab S1",
-    "13:00 ann release box vault di",
-    "14:00 cy release knife lab bo",
-    "14:00 bo receive knife lab cy",
-  ]
-  expect periods("knife", lines)[4..] == ["12:00 disputed cy lab", "14:00 confirmed bo lab"]
-}
-
-test "handling an item on its way is disputed from the release on" {
-  on_its_way: List<Text> = ["10:00 ann release bag vault bo", "12:00 bo receive bag vault ann"]
-  used_early = on_its_way + ["10:00 bo seal bag vault S1", "11:00 bo sight bag vault"]
-  expect periods("bag", used_early) == ["08:00 confirmed ann vault", "10:00 disputed bo vault"]
-
-  returned = on_its_way + ["11:00 bo release bag vault ann", "11:00 ann receive bag vault bo"]
-  expect periods("bag", returned)[2..] == ["11:00 disputed ann vault", "12:00 disputed bo vault"]
-  expect findings("bag", returned) == ["two_holders: 10:00 ann, 12:00 bo, 11:00 ann"]
-}
-
-test "a box's doubts reach an item that had already come out of the bag that the box lists" {
-  lines = there_and_back() + [
-    "08:00 ann intake crate vault",
-    "08:10 ann seal bag vault S1 knife",
-    "08:20 ann seal box vault S2 bag",
-    "08:30 bo open bag lab S1",
-    "08:40 ann seal crate vault S3 box",
-    "08:50 bo open box lab S2",
-  ]
-  expect periods("knife", lines).last() == "11:00 disputed bo lab"
-}
-
-test "opening a box is a claim to what it listed, even if that had turned up elsewhere" {
-  lines = there_and_back() + [
-    "08:30 ann seal box vault S1 knife",
-    "09:00 bo receive knife lab ann",
-    "09:30 ann open box vault S1",
-    "15:00 ann release knife vault di",
-  ]
-  expect periods("knife", lines)[3..] == ["10:00 disputed cy lab", "11:00 disputed bo lab"]
-}
-
-test "an item that's seen away from its box conflicts with the sealing and the box's last move" {
-  lines: List<Text> = [
-    "09:00 ann seal box vault S1 knife",
-    "10:00 ann sight box lab",
-    "11:00 bo sight knife vault",
-  ]
-  expect findings("knife", lines) == ["two_rooms: 09:00 ann, 10:00 ann, 11:00 bo"]
-}
-
 test "an old seal that's found intact disputes an item from the first time that it came out" {
   lines: List<Text> = [
     "09:00 ann seal box vault S1 knife",
@@ -446,47 +429,6 @@ test "an old seal that's found intact disputes an item from the first time that 
   ]
   expect periods("knife", lines)[2] == "10:00 disputed ann vault"
   expect findings("knife", lines) == ["seal_mismatch: 09:00 ann, 10:00 ann, 12:00 ann, 13:00 bo"]
-}
-
-test "a dispute about a box spares what left a bag before the bag went in" {
-  lines: List<Text> = [
-    "08:10 bo receive box vault ann",
-    "08:20 ann seal bag vault S1 glove",
-    "08:30 ann open bag vault S1",
-    "09:00 ann release bag vault bo",
-    "09:00 bo receive bag vault ann",
-    "10:00 bo seal box vault S2 bag",
-    "11:00 bo open box vault S2",
-    "12:00 ann release box vault cy",
-  ]
-  expect periods("bag", lines).last() == "11:00 disputed bo vault"
-  expect timeline_after("glove", lines).is_unbroken()
-}
-
-// Bo gets the knife from Ann and gives it straight back, and then she sends it to him again.
-fn sent_again() -> List<Text> {
-  returned: List<Text> = ["10:11 bo release knife vault ann", "10:11 ann receive knife vault bo"]
-  returned_in_a_case: List<Text> = [
-    "08:00 bo intake case vault",
-    "10:10:30 bo seal case vault S1 knife",
-    "10:11 bo release case vault ann",
-    "10:11 ann receive case vault bo",
-    "10:12 ann open case vault S1",
-  ]
-  each(returned, returned_in_a_case)
-    + ["10:10 bo receive knife vault ann", "10:13 ann release knife vault bo"]
-}
-
-test "an item that's returned and sent again is unaccounted for on both of its trips" {
-  lines = sent_again() + ["10:00 ann release knife vault bo", "18:00 bo receive knife lab ann"]
-  expect findings("knife", lines).is_empty()
-  expect periods("knife", lines)[1] == "10:00 unaccounted nobody vault"
-  expect periods("knife", lines).last_items(2)
-    == ["10:13 unaccounted nobody vault", "18:00 confirmed bo lab"]
-}
-
-test "a receipt from before an item came back doesn't confirm its next release" {
-  expect periods("knife", sent_again()).last() == "10:13 unaccounted nobody vault"
 }
 
 test "a second account of an opening disputes what came out, whoever posts first" {
@@ -516,13 +458,94 @@ test "a witness who agrees about a seal changes nothing, whoever posts first" {
   expect findings("box", lines).is_empty() and timeline_after("knife", lines).is_unbroken()
 }
 
+// ### A container's doubts, and what comes out of it
+
+test "a dispute about a box reaches what's in it, and outlasts the opening" {
+  lines: List<Text> = [
+    "08:30 ann seal box vault S1 glove",
+    "08:45 ann open box vault S1",
+    "09:00 ann seal box vault S2 knife",
+    "10:00 bo sight box lab",
+    "11:00 ann open box vault S2",
+  ]
+  expect periods("knife", lines)[1..]
+    == ["09:00 disputed ann vault in box", "11:00 disputed ann vault"]
+  expect timeline_after("glove", lines).is_unbroken()
+}
+
+test "a box that's seen elsewhere at the moment it's opened disputes what came out" {
+  lines: List<Text> = [
+    "09:00 ann seal box vault S1 knife",
+    "10:00 bo sight box lab",
+    "10:00 ann open box vault S1",
+  ]
+  expect periods("knife", lines).last() == "10:00 disputed ann vault"
+}
+
+test "a box that's lost as soon as it's emptied takes nothing with it" {
+  lines: List<Text> = [
+    "09:00 ann seal box vault S1 knife",
+    "10:00 ann open box vault S1",
+    "10:00 ann release box vault bo",
+  ]
+  expect timeline_after("knife", lines).is_unbroken()
+}
+
+test "a box that's seen elsewhere after it's emptied takes nothing with it" {
+  lines: List<Text> = [
+    "09:00 ann seal box vault S1 knife",
+    "10:00 ann open box vault S1",
+    "11:00 bo sight box lab",
+  ]
+  expect timeline_after("knife", lines).is_unbroken()
+}
+
+test "a dispute that reaches back over a box's opening stays with what came out" {
+  lines: List<Text> = [
+    "09:00 ann seal box vault S1 knife",
+    "10:00 bo receive box lab ann",
+    "11:00 bo release box lab cy",
+    "11:00 cy receive box lab bo",
+    "12:00 cy open box lab S1",
+    "13:00 ann release box vault di",
+    "14:00 cy release knife lab bo",
+    "14:00 bo receive knife lab cy",
+  ]
+  expect periods("knife", lines)[4..] == ["12:00 disputed cy lab", "14:00 confirmed bo lab"]
+}
+
+test "a box's doubts reach an item that had already come out of the bag that the box lists" {
+  lines = there_and_back() + [
+    "08:00 ann intake crate vault",
+    "08:10 ann seal bag vault S1 knife",
+    "08:20 ann seal box vault S2 bag",
+    "08:30 bo open bag lab S1",
+    "08:40 ann seal crate vault S3 box",
+    "08:50 bo open box lab S2",
+  ]
+  expect periods("knife", lines).last() == "11:00 disputed bo lab"
+}
+
+test "a dispute about a box spares what left a bag before the bag went in" {
+  lines: List<Text> = [
+    "08:10 bo receive box vault ann",
+    "08:20 ann seal bag vault S1 glove",
+    "08:30 ann open bag vault S1",
+    "09:00 ann release bag vault bo",
+    "09:00 bo receive bag vault ann",
+    "10:00 bo seal box vault S2 bag",
+    "11:00 bo open box vault S2",
+    "12:00 ann release box vault cy",
+  ]
+  expect periods("bag", lines).last() == "11:00 disputed bo vault"
+  expect timeline_after("glove", lines).is_unbroken()
+}
+
+// ### The say of a holder whose item is taken
+
 // In the lab, Bo hands Ann's item to Cy, and Cy hands it back.
 fn taken_from_ann(item: Str) -> List<Text> {
   handed("09:00", item, "bo", "cy") + handed("09:01", item, "cy", "bo")
-}
-
-fn handed(clock: Str, item: Str, giver: Str, receiver: Str) -> List<Text> {
-  ["{clock} {giver} release {item} lab {receiver}", "{clock} {receiver} receive {item} lab {giver}"]
 }
 
 test "an item that's taken from its holder is disputed until she's a side of a handover" {
@@ -637,12 +660,7 @@ test "an item that turns up while its box is on its way is cleared by any handov
   expect status_after_pilfering(on_its_way + handed("10:40", "box", "di", "ann")) == "confirmed"
 }
 
-// Every order of posting that keeps the order of each list.
-fn interleavings(a: [Text], b: [Text]) -> List<List<Text>> {
-  if a.is_empty() or b.is_empty() { return [a + b] }
-  interleavings(a[1..], b).map(rest => [a[0]] + rest)
-    + interleavings(a, b[1..]).map(rest => [b[0]] + rest)
-}
+// ### Many statements in one second
 
 fn sealed_and_released() -> List<Text> {
   ["09:00 ann seal box vault S1 knife", "09:00 ann release box vault bo"]
@@ -726,6 +744,8 @@ test "a box may be seen with no seal in the second that it's sealed, but not onc
   }
 }
 
+// ### Missing items
+
 test "a missing bag takes its contents with it, and is then like one released to nobody" {
   lines = handed("12:00", "bag", "ann", "bo") + handed("13:00", "bag", "bo", "cy") + [
     "08:30 ann seal bag vault S1 knife",
@@ -765,6 +785,8 @@ test "an item that's missed as its box changes hands doesn't affect the rest, wh
     expect periods("glove", lines).last() == "09:00 unaccounted nobody vault"
   }
 }
+
+// ### The original and the standing record
 
 // The knife's periods, if the two records have these statements.
 fn compared(original: [Text], standing: [Text]) -> List<Text> {
