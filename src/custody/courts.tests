@@ -47,6 +47,9 @@ pub data Fact {
 
 pub type World = [Fact; 4]
 
+// As the intakes leave things.
+const first_world: World = [Fact {}, Fact {}, Fact {}, Fact {}]
+
 pub type Step =
   | carry(Thing, Room)
   | hand(Thing, Who, Room)
@@ -116,7 +119,7 @@ fn take_step(edit world: World, step: Step, n: Int) -> List<Statement> {
 
 // The world after each minute, and the statements in a shuffled order of posting.
 pub fn honest_court(steps: [Step], seed: u64) -> (List<World>, List<Statement>) {
-  var world: World = [Fact {}, Fact {}, Fact {}, Fact {}]
+  var world = first_world
   var worlds: List<World> = [world], said = List<Statement>(), rng = random.new(seed)
   for i, step in steps {
     said += take_step(edit world, step, i + 1)
@@ -132,9 +135,31 @@ pub fn honest_court(steps: [Step], seed: u64) -> (List<World>, List<Statement>) 
 // From `at` on, things are as `world` has them, but nobody holds what's `on_its_way`.
 pub data Stage { at: Moment, world: World, on_its_way: Thing? = none }
 
-// The stages in order, and the statements in a shuffled order of posting.
-pub fn unhurried_court(edit rng: random.Rng, step_count: Size) -> (List<Stage>, List<Statement>) {
-  var world: World = [Fact {}, Fact {}, Fact {}, Fact {}]
+// Records how things stand once a statement about this step is made. A second has just one stage,
+// which is how it ends.
+fn add_stage(edit stages: List<Stage>, world: World, step: Step, said: Statement) {
+  on_its_way: Thing? = if said.act is :release(_) and step is :hand(thing, _, _) {
+    thing
+  } else {
+    none
+  }
+
+  stages.retain(stage => stage.at < said.at)
+  stages.push(Stage { at: said.at, world, on_its_way })
+}
+
+// A short delay is up to a minute, and a long one up to ten hours.
+fn any_delay(edit rng: random.Rng, short_chance: F64) -> Duration {
+  if rng.chance(short_chance) { 1s * rng.between(1, 60) } else { 1m * rng.between(1, 600) }
+}
+
+// The stages in order, and the statements in a shuffled order of posting. Each statement has a
+// second to itself.
+pub fn slow_handovers_court(
+  edit rng: random.Rng,
+  step_count: Size,
+) -> (List<Stage>, List<Statement>) {
+  var world = first_world
   var stages = List<Stage>(), said = List<Statement>(), now = minute(0)
   for n in 0..step_count {
     // One thing changes hands often, so that it often comes back.
@@ -145,15 +170,10 @@ pub fn unhurried_court(edit rng: random.Rng, step_count: Size) -> (List<Stage>, 
     }
 
     for one in take_step(edit world, step, n) {
-      now += if rng.chance(0.7) { 1s * rng.between(1, 60) } else { 1m * rng.between(1, 600) }
-      said.push(Statement { ..one, at: now })
-      on_its_way: Thing? = if one.act is :release(_) and step is :hand(thing, _, _) {
-        thing
-      } else {
-        none
-      }
-
-      stages.push(Stage { at: now, world, on_its_way })
+      now += any_delay(edit rng, short_chance: 0.7)
+      dated = Statement { ..one, at: now }
+      add_stage(edit stages, world, step, dated)
+      said.push(dated)
     }
   }
 
@@ -161,12 +181,12 @@ pub fn unhurried_court(edit rng: random.Rng, step_count: Size) -> (List<Stage>, 
   (stages, intakes() + said)
 }
 
-// ### An honest court where a lot happens in one second
+// ### An honest court with one busy second
 
 // How things end up, and the statements in any order of posting that keeps each person's own. The
 // second is minute 100, and a handover may be under way as it begins or ends.
-pub fn hurried_court(edit rng: random.Rng) -> (World, List<Statement>) {
-  var world: World = [Fact {}, Fact {}, Fact {}, Fact {}], said = List<Statement>()
+pub fn one_busy_second_court(edit rng: random.Rng) -> (World, List<Statement>) {
+  var world = first_world, said = List<Statement>()
   for n in 0..40 {
     step: Step = match any_step(edit rng) {
       :carry(_, _) => :hand(0, Who.all[rng.below(3)], :vault)
@@ -206,8 +226,11 @@ fn interleaved(edit rng: random.Rng, said: [Statement]) -> List<Statement> {
 
 // A stage for the end of each second, and the statements. Time mostly passes while something is on
 // its way, and it may still be at the end.
-pub fn bustling_court(edit rng: random.Rng, step_count: Size) -> (List<Stage>, List<Statement>) {
-  var world: World = [Fact {}, Fact {}, Fact {}, Fact {}]
+pub fn many_busy_seconds_court(
+  edit rng: random.Rng,
+  step_count: Size,
+) -> (List<Stage>, List<Statement>) {
+  var world = first_world
   var stages = List<Stage>(), said = List<Statement>(), now = minute(1)
   (people, handovers_only) = (rng.between(2, 3), rng.float())
   for n in 0..step_count {
@@ -219,17 +242,11 @@ pub fn bustling_court(edit rng: random.Rng, step_count: Size) -> (List<Stage>, L
     }
 
     for one in take_step(edit world, step, n) {
-      said.push(Statement { ..one, at: now })
-      on_its_way: Thing? = if one.act is :release(_) and step is :hand(thing, _, _) {
-        thing
-      } else {
-        none
-      }
-
-      stages.retain(stage => stage.at < now)
-      stages.push(Stage { at: now, world, on_its_way })
-      if rng.chance(if on_its_way is none { 0.1 } else { 0.4 }) {
-        now += if rng.chance(0.5) { 1s * rng.between(1, 60) } else { 1m * rng.between(1, 600) }
+      dated = Statement { ..one, at: now }
+      add_stage(edit stages, world, step, dated)
+      said.push(dated)
+      if rng.chance(if one.act is :release(_) { 0.4 } else { 0.1 }) {
+        now += any_delay(edit rng, short_chance: 0.5)
       }
     }
   }
@@ -258,7 +275,7 @@ pub data Robbery {
 // The thing may have been sealed up at any depth, and an opening may or may not show that it's
 // gone.
 pub fn robbed_court(edit rng: random.Rng) -> Robbery? {
-  var world: World = [Fact {}, Fact {}, Fact {}, Fact {}], said = intakes()
+  var world = first_world, said = intakes()
   for n in 1..10 {
     step: Step = if rng.chance(0.3) {
       :seal(rng.below(4), any_contents(edit rng))
@@ -368,8 +385,7 @@ pub fn split_courts(seed: u64, count: Size) -> List<List<Statement>> {
 }
 
 fn split_court(edit rng: random.Rng, step_count: Int) -> List<Statement> {
-  start: World = [Fact {}, Fact {}, Fact {}, Fact {}]
-  var worlds: List<World> = [start, start], said = List<Statement>(), n = 1
+  var worlds: List<World> = [first_world, first_world], said = List<Statement>(), n = 1
   split = rng.below(step_count)
   for i in 0..step_count {
     side = rng.below(2)

@@ -1,6 +1,6 @@
 import random
 import time
-import ./courts { hurried_court, minute, split_courts, unhurried_court }
+import ./courts { one_busy_second_court, minute, split_courts, slow_handovers_court }
 import ./replay { ledger_of }
 import ./span { end_of_time }
 import ./statement { Statement }
@@ -82,7 +82,7 @@ test "in an honest court every stretch is unbroken, however fast or slow its han
 ) {
   set_time_limit(5m)
   var rng = random.new(seed)
-  for said in [hurried_court(edit rng).1, unhurried_court(edit rng, 40).1] {
+  for said in [one_busy_second_court(edit rng).1, slow_handovers_court(edit rng, 40).1] {
     built = ledger_of(said)
     for item, _ in built.histories {
       expect stretches_of(built, item, all_periods(built, item)).all(it => it.is_unbroken)

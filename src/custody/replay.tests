@@ -2,9 +2,9 @@
 import random
 import ./contradictions { contradiction }
 import ./courts {
-  any_statements, any_step, bustling_court, Stage, containers_of, honest_court, hurried_court,
-  is_carried_with, name_of, minute, period_at, Robbery, robbed_court, Sayings, split_courts, stated,
-  Step, Thing, unhurried_court, Who, with_missing,
+  any_statements, any_step, many_busy_seconds_court, Stage, containers_of, honest_court,
+  one_busy_second_court, is_carried_with, name_of, minute, period_at, Robbery, robbed_court,
+  Sayings, split_courts, stated, Step, Thing, slow_handovers_court, Who, with_missing,
 }
 import ./stories { at, story }
 import ./timeline { timeline_of }
@@ -27,7 +27,7 @@ test "an honest court's timelines are true and unbroken" (steps: List<Step>, see
 test "in an honest court, just the time that a thing is on its way is unaccounted for" (seed: u64) {
   set_time_limit(5m)
   var rng = random.new(seed)
-  (stages, said) = unhurried_court(edit rng, 80)
+  (stages, said) = slow_handovers_court(edit rng, 80)
   built = ledger_of(said)
   expect built.findings.is_empty()
   expect_stages(built, stages)
@@ -39,7 +39,7 @@ test "however many seconds are busy, just the time that a thing is on its way is
   set_time_limit(5m)
   var rng = random.new(seed)
   for size in 1..=12 {
-    (stages, said) = bustling_court(edit rng, 5 * size)
+    (stages, said) = many_busy_seconds_court(edit rng, 5 * size)
     built = ledger_of(said)
     expect_stages(built, stages)
     expect built.findings.map(found => (found.problem, said[found.statements[0]].at))
@@ -67,7 +67,7 @@ test "honest statements of one second raise no finding, whoever posts first" (se
   set_time_limit(5m)
   var rng = random.new(seed)
   for _ in 0..10 {
-    (world, said) = hurried_court(edit rng)
+    (world, said) = one_busy_second_court(edit rng)
     built = ledger_of(said)
     expect built.findings.is_empty()
     for thing, fact in world {
@@ -83,7 +83,7 @@ test "when honest people forget to post, confirmed custody contradicts nobody" (
   var rng = random.new(seed)
   for _ in 0..3 {
     var posted = List<Statement>()
-    for one in unhurried_court(edit rng, 60).1 {
+    for one in slow_handovers_court(edit rng, 60).1 {
       if one.act is :intake or rng.chance(0.8) { posted.push(one) }
     }
 
@@ -421,7 +421,7 @@ fn quarreling_courts(seed: u64) -> List<List<Statement>> {
     found.push(first.said + second.said[4..])
   }
 
-  found + [hurried_court(edit rng).1 + hurried_court(edit rng).1[4..]]
+  found + [one_busy_second_court(edit rng).1 + one_busy_second_court(edit rng).1[4..]]
 }
 
 test "findings that are alike share a line, unless they wait for a sealing" (seed: u64) {
