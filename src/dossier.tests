@@ -2,10 +2,11 @@ import ./custody/courts { name_of, split_courts }
 import ./custody/span { Span }
 import ./custody/stories { at, story }
 import ./item_report
+import ./state { id_at, state_of }
 
 test "an item's own dossier gives the timeline that the whole court's does" {
   items: List<Label> = ["knife", "glove", "ring", "bag", "box"]
-  var state = State {}, said = List<Statement>()
+  var said = List<Statement>()
   for item in items { said += story(["08:00 ann intake {item} vault"]) }
   said += story([
     "09:30 ann seal box vault S2 bag glove",
@@ -13,15 +14,15 @@ test "an item's own dossier gives the timeline that the whole court's does" {
     "10:00 ann release box vault bo",
     "11:00 cy sight glove lab",
   ])
-  for i, one in said { state.statements.insert(i.zero_pad(2), one) }
 
+  state = state_of(said)
   day = Span { from: at("00:00"), until: at("20:00") }
   for item in items {
     alone = of_item(state, item).timeline(item, day)
     expect alone.periods == of_court(state).timeline(item, day).periods
   }
 
-  expect of_item(state, "ring").standing.ids == ["02"]
+  expect of_item(state, "ring").standing.ids == [id_at(2)]
 }
 
 test "whatever is said, an item's own dossier gives the report that the whole court's does" (
@@ -30,8 +31,7 @@ test "whatever is said, an item's own dossier gives the report that the whole co
   set_time_limit(5m)
   day = Span { from: at("00:00"), until: at("20:00") }
   for said in split_courts(seed, 8) {
-    var state = State {}
-    for i, one in said { state.statements.insert(i.zero_pad(3), one) }
+    state = state_of(said)
     for thing in 0..4 {
       item = name_of(thing)
       expect item_report.of(of_item(state, item), item, day)

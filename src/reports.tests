@@ -8,12 +8,9 @@ import ./inventory { Entry }
 import ./item_report { HolderReply, ItemReport }
 import ./replies { FindingReply, PeriodReply, StatementReply }
 import ./slips { corrected_courts }
+import ./state { state_of }
 
-fn dossier_of(said: [Statement]) -> dossier.Dossier {
-  var stored = state.State {}
-  for i, one in said { stored.statements.insert(i.zero_pad(4), one) }
-  dossier.of_court(stored)
-}
+fn dossier_of(said: [Statement]) -> dossier.Dossier { dossier.of_court(state_of(said)) }
 
 // This many courts with no corrections, and as many with some.
 fn dossiers(seed: u64, count: Size) -> List<dossier.Dossier> {

@@ -3,7 +3,7 @@ import random
 import time { Timestamp }
 import ./audit
 import ./correction { Correction, Decision, Replacement }
-import ./custody/courts { minute, name_of, period_at, Room, split_courts }
+import ./custody/courts { intakes, minute, name_of, period_at, Room, split_courts, without_intakes }
 import ./custody/replay { ledger_of }
 import ./custody/span { Span }
 import ./custody/statement { Statement }
@@ -12,7 +12,7 @@ import ./inventory
 import ./item_report
 import ./label { Label }
 import ./replies { CorrectionReply, period_reply, PeriodReply }
-import ./state { State }
+import ./state { id_at, State, state_of }
 
 pub data Line { id: Text, place: Text, said: Statement }
 
@@ -24,28 +24,18 @@ pub data Model {
   approved: List<(Text, List<Label>)> = [],
 }
 
-// These lines, as if each had been posted directly.
-fn state_of(lines: [Line]) -> State {
-  var state = State {}
-  for line in lines { state.statements.insert(line.place, line.said) }
-  state
-}
+fn said_in(lines: [Line]) -> List<Statement> { lines.map(line => line.said) }
 
 // Each court has this many requests. Most are approved, and some correct an earlier replacement.
 pub fn corrected_courts(seed: u64, count: Size, requests: Size = 5) -> List<Model> {
   var rng = random.new(seed), models = List<Model>()
-  spare = split_courts(~seed, 4).flat_map(said => copy said[4..])
+  spare = split_courts(~seed, 4).flat_map(without_intakes)
   for told in split_courts(seed, count) {
     // A replacement may name an item that was registered after the statement that it replaces.
-    said = if rng.chance(0.5) { told[4..] + told[..4] } else { told }
-    lines = List.filled_by(said.size, i => Line {
-      id: i.zero_pad(3),
-      place: i.zero_pad(3),
-      said: said[i],
-    })
-
-    var model = Model { state: state_of(lines), original: lines, standing: lines }
-    for n in 0..requests { model.correct(edit rng, n, spare + told[4..]) }
+    said = if rng.chance(0.5) { without_intakes(told) + intakes() } else { told }
+    lines = List.filled_by(said.size, i => Line { id: id_at(i), place: id_at(i), said: said[i] })
+    var model = Model { state: state_of(said), original: lines, standing: lines }
+    for n in 0..requests { model.correct(edit rng, n, spare + without_intakes(told)) }
     models.push(model)
   }
 
@@ -95,8 +85,8 @@ test "a second is as the standing record has it, and confirmed just if both reco
 ) {
   set_time_limit(5m)
   for model in corrected_courts(seed, 8) {
-    original = ledger_of(model.original.map(line => line.said))
-    standing = ledger_of(model.standing.map(line => line.said))
+    original = ledger_of(said_in(model.original))
+    standing = ledger_of(said_in(model.standing))
     court = of_court(model.state)
     expect court.standing.ids == model.standing.map(line => line.id)
     expect court.standing.ledger.findings == standing.findings
@@ -155,7 +145,10 @@ test "a report lists just the corrections linked to what either record puts in i
   set_time_limit(5m)
   for model in corrected_courts(seed, 8) {
     court = of_court(model.state)
-    records = [of_court(state_of(model.original)), of_court(state_of(model.standing))]
+    records = [
+      of_court(state_of(said_in(model.original))),
+      of_court(state_of(said_in(model.standing))),
+    ]
     for window in windows() {
       stocked = records
         .map(record => inventory.of(record, room.name, window))
@@ -178,7 +171,7 @@ test "a report that doesn't list a correction is just what it would be without i
 ) {
   set_time_limit(5m)
   for model in corrected_courts(seed, 8, requests: 1) {
-    (before, after) = (of_court(state_of(model.original)), of_court(model.state))
+    (before, after) = (of_court(state_of(said_in(model.original))), of_court(model.state))
     for window in windows() {
       stock = inventory.of(after, room.name, window)
       expect stock.corrections.size == 1 or stock == inventory.of(before, room.name, window)

@@ -1,6 +1,18 @@
+import ./correction { Decision, Replacement }
+
+// A state that has just these statements, as if each had been posted directly.
+pub fn state_of(said: [Statement]) -> State {
+  var state = State {}
+  for position, one in said { state.statements.insert(id_at(position), one) }
+  state
+}
+
+// The id that `state_of` gives to the statement at this position.
+pub fn id_at(position: Size) -> Text { position.zero_pad(4) }
+
+// ### The store's rules
 // These tests break each rule in `State.rules` on purpose. The routes never do, so nothing else
 // would notice if a rule were weakened.
-import ./correction { Decision, Replacement }
 
 const room = Room { description: "A room" }
 const exhibit = Item { kind: :exhibit, description: "An exhibit", taken_in: Moment.epoch() }

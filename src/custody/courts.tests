@@ -26,8 +26,13 @@ pub fn with_missing(said: Statement, thing: Thing) -> Statement {
   Statement { ..said, missing: [name_of(thing)] }
 }
 
-fn intakes() -> List<Statement> {
+// Every generated court begins with these: Ann takes each thing into the vault.
+pub fn intakes() -> List<Statement> {
   List.filled_by(4, thing => stated(0, "ann", :intake, thing, "vault"))
+}
+
+pub fn without_intakes(said: [Statement]) -> List<Statement> {
+  said.filter(one => one.act is not :intake)
 }
 
 pub fn period_at(built: Ledger, item: Str, when: Moment) -> Period {

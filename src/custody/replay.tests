@@ -2,9 +2,10 @@
 import random
 import ./contradictions { contradiction }
 import ./courts {
-  any_statements, any_step, many_busy_seconds_court, Stage, containers_of, honest_court,
-  one_busy_second_court, is_carried_with, name_of, minute, period_at, Robbery, robbed_court,
-  Sayings, split_courts, stated, Step, Thing, slow_handovers_court, Who, with_missing,
+  any_statements, any_step, containers_of, honest_court, intakes, is_carried_with,
+  many_busy_seconds_court, minute, name_of, one_busy_second_court, period_at, robbed_court, Robbery,
+  Sayings, slow_handovers_court, split_courts, Stage, stated, Step, Thing, Who, with_missing,
+  without_intakes,
 }
 import ./stories { at, story }
 import ./timeline { timeline_of }
@@ -128,9 +129,9 @@ test "one false statement disputes its item and all inside it, and both sides ar
   }
 }
 
-// The statements with one more, which is posted first after the four intakes, or last.
+// The statements with one more, which is posted first after the intakes, or last.
 fn with_posted(said: [Statement], one: Statement, is_first: Bool) -> List<Statement> {
-  if is_first { said[..4] + [one] + said[4..] } else { said + [one] }
+  if is_first { intakes() + [one] + without_intakes(said) } else { said + [one] }
 }
 
 test "a lie in the second of a step disputes all that was inside before or after it" (
@@ -418,10 +419,11 @@ fn quarreling_courts(seed: u64) -> List<List<Statement>> {
   var rng = random.new(seed), found = split_courts(seed, 4)
   for _ in 0..4 {
     (first, second) = (robbed_court(edit rng) else continue, robbed_court(edit rng) else continue)
-    found.push(first.said + second.said[4..])
+    found.push(first.said + without_intakes(second.said))
   }
 
-  found + [one_busy_second_court(edit rng).1 + one_busy_second_court(edit rng).1[4..]]
+  (busy, other) = (one_busy_second_court(edit rng).1, one_busy_second_court(edit rng).1)
+  found + [busy + without_intakes(other)]
 }
 
 test "findings that are alike share a line, unless they wait for a sealing" (seed: u64) {
