@@ -1,65 +1,6 @@
 // How the replay raises a finding, and which handovers can end it.
 part of replay
 
-// Puts an item in doubt from the earliest of the statements that show the problem.
-fn Replay.report(
-  edit self,
-  item: Str,
-  problem: Problem,
-  statements: [Size],
-  until: Moment = end_of_time,
-  taken_from: Text? = none,
-) {
-  proved require until == end_of_time
-    or (problem is :two_holders
-      and taken_from is none
-      and statements is [release, receipt]
-      and @is_early_receipt(release, receipt, item)
-      and until == @statements[release].at + 1s)
-  claim every position in statements { has_finding(@findings, item, problem, position) }
-  claim if taken_from is some(holder) {
-    every position in statements { has_taking(@findings, item, holder, position) }
-  }
-
-  cited = Set.of(statements).keys().sorted()
-  finding = Finding { item, problem, statements: cited, until, taken_from }
-  prove every position in statements { finding.statements.has(position) }
-
-  @findings.push(finding)
-}
-
-fn Replay.first_turn(self, statements: [Size]) -> Turn {
-  claim every cited in statements {
-    cited < @statements.size and result.0 <= @statements[cited].at
-  }
-
-  statements.map(position => @turn(position)).min() else panic("a finding has a statement")
-}
-
-fn Replay.last_turn(self, finding: Finding) -> Turn {
-  claim every cited in finding.statements { cited < @statements.size and @turn(cited) <= result }
-  claim any cited in finding.statements { @turn(cited) == result }
-
-  finding.statements.map(position => @turn(position)).max() else panic("a finding has a statement")
-}
-
-// A finding has an end of its own only if it's an early receipt's dispute.
-spec fn may_end_then(statements: [Statement], partners: [Size?], finding: Finding) -> Bool {
-  finding.until == end_of_time or any receipt in 0..statements.size {
-    every at: Moment {
-      if finding.until <= at { has_closed(statements, partners, receipt, finding, at) }
-    }
-  }
-}
-
-spec fn Replay.is_early_receipt(self, release: Size, receipt: Size, item: Str) -> Bool {
-  @statements.get(receipt) is some(said)
-    and said.act is :receive(_)
-    and said.item == item
-    and @partners[receipt] == release
-    and said.at < @statements[release].at
-}
-
 fn Replay.is_handover(self, release: Size, receipt: Size) -> Bool {
   @statements.get(receipt) is some(said)
     and said.act is :receive(_)

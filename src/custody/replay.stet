@@ -20,6 +20,7 @@ import ./span { end_of_time, Span, start_of_time }
 import ./statement { Statement }
 import ./waiting { count_ended, Likeness, Handover, is_line, lines_of, Wait }
 
+part replay/turns, replay/checks
 part doubting, ending, inheriting
 
 type Replay {
@@ -115,36 +116,6 @@ fn replayed(statements: [Statement]) -> Replay {
   replay
 }
 
-// When a statement takes effect. That's its own time, except for a release whose receipt is
-// earlier.
-fn Replay.time(self, position: Size) -> Moment {
-  said = @statements[position]
-  if said.act is :release(_) and @partners[position] is some(receipt) {
-    return min(said.at, @statements[receipt].at)
-  }
-
-  said.at
-}
-
-// Ties go in the order of posting, after any intakes. But a handover that takes no time is one
-// step, which comes where its first side was posted.
-fn Replay.posting_order(self, position: Size) -> (Moment, Bool, Size, Bool) {
-  time = @time(position)
-  act = @statements[position].act
-  partner = @partners[position] else position
-  posted = if @time(partner) == time { min(position, partner) } else { position }
-  (time, act is not :intake, posted, act is :receive(_))
-}
-
-// The order to apply the next second's statements in.
-fn Replay.in_order(self, together: [Size]) -> List<Size> {
-  ordering.in_order(@statements, @partners, together, item => {
-    if @histories.has(item) { @outermost(item).0 } else { item }
-  })
-}
-
-fn Replay.turn(self, position: Size) -> Turn { (@time(position), @ranks[position]) }
-
 fn Replay.track(self, item: Str) -> edit Track {
   @tracks.get(item) else panic("an item's intake comes before its other statements")
 }
@@ -181,18 +152,6 @@ spec fn Replay.has_only_listed_contents(self) -> Bool {
 spec fn Replay.has_checked(self, position: Int) -> Bool {
   @statements.get(position) is some(said)
     and is_paired_or_found(said, position, @partners, @findings)
-}
-
-// `before` is the replay as it was just before the statement handled the item.
-spec fn Replay.has_checked_holder(self, position: Int, item: Str, before: Replay) -> Bool {
-  said = @statements.get(position) else return false
-  is_paired = @partners.get(position) is some(some(_))
-  place = place_of(before.histories, item)
-  is_fair_or_found(said, position, item, place, @findings) and every holder: Text {
-    if is_held_by(before.histories, before.releasers, item, holder) {
-      names_the_loser(said, position, is_paired, item, place, holder, @findings)
-    }
-  }
 }
 
 // Applies the statements of one second. Rooms and sightings' seal numbers are checked last, because
@@ -383,31 +342,6 @@ fn Replay.fill(edit self, said: Statement, position: Size) {
   }
 }
 
-fn Replay.report_missing(edit self, said: Statement, position: Size) {
-  claim every item in said.missing { has_finding(@findings, item, :missing_item, position) }
-
-  if said.missing.is_empty() { return }
-
-  reopened = @unchallenged_sealing(said)
-  sealed = Set.of(if reopened is some(sealing) { @statements[sealing].contents() } else { [] })
-  for item in said.missing {
-    var cited: List<Size> = [@track(item).placed_by, position]
-    if reopened is some(sealing) and sealed.has(item) { cited.push(sealing) }
-    @report(item, :missing_item, cited)
-  }
-}
-
-// A container's last sealing, if it was already undone and this opening doesn't dispute it by a
-// seal mismatch. What's missing may still have gone while that seal was on.
-fn Replay.unchallenged_sealing(self, opening: Statement) -> Size? {
-  if @statements[@packings[opening.item]].act is not :open { return none }
-
-  emptying = try @track(opening.item).emptyings.last()
-  finds_it_intact =
-    @statements[emptying.sealing].act is :seal(number, _) and opening.seal_found == :intact(number)
-  if finds_it_intact or @time(emptying.opening) == opening.at { none } else { emptying.sealing }
-}
-
 fn Replay.pack(edit self, content: Str, said: Statement, position: Size) {
   proved require @statements.get(position) == said
   claim if said.act is :seal(_, _) { @has_checked_holder(position, content, old self) }
@@ -476,111 +410,5 @@ fn Replay.note_escape(edit self, item: Label, position: Size) {
   while place is :inside(container) and container != @statements[position].item {
     @add_event(container, :escape(item, position))
     place = @place(container)
-  }
-}
-
-// A statement implies that `person` had the item in hand. Returns whether the record allows that.
-fn Replay.check_holder(edit self, item: Str, person: Str, position: Size) -> Bool {
-  problem: Problem = match @place(item) {
-    :inside(_) => :sealed_inside
-    :loose(spot) => match spot.keeper {
-      :held(holder) | :released(_, holder) if holder == person => return true
-      else => :two_holders
-    }
-  }
-
-  own_claim = @track(item).claims.get(person) else position
-  cited = [@track(item).placed_by, own_claim, position]
-  @report(item, problem, cited, taken_from: @loser_of(item, position))
-  false
-}
-
-// The holder, if any, that a conflicting statement is about to take an item from.
-fn Replay.loser_of(self, item: Str, position: Size) -> Text? {
-  said = @statements[position]
-  if said.act is :release(_) and @partners[position] is none { return none }
-
-  holder = @holder_of(item)
-  if holder != said.author { holder } else { none }
-}
-
-// Whoever holds an item or its outermost container, unless they've released it from inside that.
-fn Replay.holder_of(self, item: Str) -> Text? {
-  claim every holder: Text {
-    (result == holder) == is_held_by(@histories, @releasers, item, holder)
-  }
-
-  var inner: Text = item, releasers = List<Text>()
-  loop {
-    invariant every holder: Text {
-      is_held_by(@histories, @releasers, item, holder)
-        == (is_held_by(@histories, @releasers, inner, holder) and not releasers.has(holder))
-    }
-
-    match @place(inner) {
-      :inside(container) => {
-        if @releasers.get(inner) is some(by) { releasers.push(by) }
-        inner = container
-      }
-      :loose(spot) => return if spot.keeper is :held(by) and not releasers.has(by) {
-        by
-      } else {
-        none
-      }
-    }
-  }
-}
-
-fn Replay.check_seal(edit self, said: Statement, position: Size) {
-  packing =
-    @packings.get(said.item) else panic("an item's intake comes before its other statements")
-  just_emptied = @first_emptying_at(said.item, @time(position))
-  is_retold = just_emptied is not none and retells_opening(@statements[packing], said)
-  if not is_retold and not is_seal_mismatch(@statements[packing], said) { return }
-
-  // To find a seal intact after it came off is to deny that anything has come out since it was put
-  // on. But a witness may have read it earlier in the same second.
-  var cited: List<Size> = [packing, position]
-  if said.seal_found is some(:intact(number))
-      and @track(said.item).old_seals.get(number) is some(emptying) {
-    if said.act is :sight and @time(emptying.opening) == said.at { return }
-    cited += [emptying.sealing, emptying.opening]
-  }
-
-  // What's said in the second that a seal came off may be about that seal, whoever posted first.
-  if just_emptied is some(emptying) { cited += [emptying.sealing, emptying.opening] }
-  @report(said.item, :seal_mismatch, cited)
-}
-
-// `now` is the second that's being applied.
-fn Replay.first_emptying_at(self, container: Str, now: Moment) -> Emptying? {
-  emptyings = @track(container).emptyings
-  emptyings.get(emptyings.partition_point(it => @time(it.opening) < now))
-}
-
-// Whether `said` is another account of an opening in the same second. The opener may go on to see
-// the seal that they've just cut, but anyone else may mean that it was broken already.
-fn retells_opening(opening: Statement, said: Statement) -> Bool {
-  saw_it_broken = said.act is :sight and said.seal_found == :broken
-  opening.act is :open and (said.act is :open or (saw_it_broken and said.author != opening.author))
-}
-
-fn is_seal_reading(said: Statement) -> Bool {
-  said.act is :sight and said.seal_found is some(:intact(_))
-}
-
-// `packing` is the container's latest sealing or opening before `said`.
-fn is_seal_mismatch(packing: Statement, said: Statement) -> Bool {
-  :seal(number, _) = packing.act else return said.seal_found is some(:intact(_))
-
-  // A second sealing means that the first seal came off, though nobody says that they opened it.
-  said.act is :seal(_, _) or (said.seal_found is some(found) and found != :intact(number))
-}
-
-fn Replay.check_room(edit self, position: Size) {
-  said = @statements[position]
-  (outer, spot) = @outermost(said.item)
-  if spot.room != said.room {
-    @report(said.item, :two_rooms, [@track(said.item).seen_by, @track(outer).seen_by, position])
   }
 }
