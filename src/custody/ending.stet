@@ -4,10 +4,6 @@ part of replay
 
 data Ending { finding: Size, until: Moment }
 
-spec fn Replay.events_of(self, item: Str) -> [Size] {
-  if @tracks.get(item) is some(track) { track.events } else { [] }
-}
-
 // When an event ends the doubt that a finding puts on its own item, if it's a handover that does.
 spec fn Replay.ending_at(self, event: Size, finding: Finding) -> Moment? {
   some((_, :handover(release, receipt))) = @events.get(event) else return none

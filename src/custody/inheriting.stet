@@ -4,12 +4,6 @@
 // Thousands of findings may reach thousands of items, so those that are in line go together.
 part of replay
 
-// Something that may end an item's doubts, or pass them on.
-type Event =
-  | handover(release: Size, receipt: Size)
-  | emptying(Emptying)
-  | escape(content: Label, position: Size)  // something left it while it was still sealed
-
 // An item has been in doubt for some of a line's findings since `from`.
 data Burden { findings: Bundle, terms: Terms, from: Moment }
 
@@ -81,20 +75,6 @@ fn Replay.reach(self, finding: Finding) -> Turn {
   }
 
   first
-}
-
-fn Replay.turn_of(self, event: Size) -> Turn {
-  match @events[event].1 {
-    :handover(_, receipt) => @turn(receipt)
-    :emptying(emptying) => @turn(emptying.opening)
-    :escape(_, position) => @turn(position)
-  }
-}
-
-// An item's first event that's late enough.
-fn Replay.next_event(self, item: Str, is_late_enough: fn(Size) -> Bool) -> Size? {
-  events = @track(item).events
-  events.get(events.partition_point(event => not is_late_enough(event)))
 }
 
 fn Replay.terms_of(self, wait: Wait) -> Terms {
@@ -315,26 +295,4 @@ fn Spread.unended(self, burden: Burden, release: Size, receipt: Size) -> Bundle?
 
   handover = @replay.handover_for(@line[0].likeness.taken_from, release, receipt)
   @without_first(count_ended(@line, handover, burden.terms.was_released), burden.findings)
-}
-
-// What the sealing listed, and anything that had come out of those items since they went in.
-fn Replay.taken_out(self, emptying: Emptying) -> List<Label> {
-  end = @turn(emptying.opening)
-  var found = List<Label>(), searched_since = Map<Size, Turn>(), to_search = Deque<(Size, Turn)>()
-  to_search.push_back((emptying.sealing, @turn(emptying.sealing)))
-  while to_search.pop_front() is some((sealing, start)) {
-    if searched_since.get(sealing) is some(earlier) and earlier <= start { continue }
-    searched_since[sealing] = start
-
-    for content in @statements[sealing].contents() {
-      found.push(content)
-      emptyings = @track(content).emptyings
-      for inner in emptyings[emptyings.partition_point(it => @turn(it.opening) <= start)..] {
-        if @turn(inner.opening) >= end { break }
-        to_search.push_back((inner.sealing, max(start, @turn(inner.sealing))))
-      }
-    }
-  }
-
-  found
 }
