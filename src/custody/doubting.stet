@@ -145,7 +145,7 @@ fn Replay.handover_for(self, holder: Text?, release: Size, receipt: Size) -> Han
 }
 
 fn Replay.last_release(self, item: Str, by: Str, before: Turn) -> Turn? {
-  releases = try @releases.get(item)?.get(by)
+  releases = try @release_log.get(item)?.get(by)
   @turn(try releases[..releases.partition_point(it => @turn(it) < before)].last())
 }
 

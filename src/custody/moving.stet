@@ -16,23 +16,25 @@ pub spec fn place_of(histories: Histories, item: Str) -> Place? {
 
 // A release that nobody confirms leaves a sealed-up item where it is. This has each such item that
 // its own holder released, and who that was.
-pub type Releasers = Map<Label, Text>
+pub type SealedReleases = Map<Label, Text>
 
 // Whether someone holds an item, loose or at any depth, and hasn't released it.
 pub spec fn is_held_by(
   histories: Histories,
-  releasers: Releasers,
+  sealed_releases: SealedReleases,
   item: Str,
   holder: Text,
 ) -> Bool {
-  any depth: Depth { is_held_at(histories, releasers, item, holder, depth.boxes) }
+  any depth: Depth {
+    is_held_at(histories, sealed_releases, item, holder, depth.boxes)
+  }
 }
 
 spec data Depth { boxes: Int }
 
 spec fn is_held_at(
   histories: Histories,
-  releasers: Releasers,
+  sealed_releases: SealedReleases,
   item: Str,
   holder: Text,
   depth: Int,
@@ -41,8 +43,8 @@ spec fn is_held_at(
   match place {
     :loose(spot) => depth == 0 and spot.keeper == :held(holder)
     :inside(container) => depth > 0
-      and releasers.get(item) != holder
-      and is_held_at(histories, releasers, container, holder, depth - 1)
+      and sealed_releases.get(item) != holder
+      and is_held_at(histories, sealed_releases, container, holder, depth - 1)
   }
 }
 

@@ -19,7 +19,7 @@ import ./ledger {
   Doubt, Doubts, Finding, History, Keeper, Ledger, Move, Place, Problem, Spot, Turn,
 }
 import ./moving {
-  after_emptying, Histories, is_held_by, is_placed_by, only_adds_moves, place_of, Releasers,
+  after_emptying, Histories, is_held_by, is_placed_by, only_adds_moves, place_of, SealedReleases,
 }
 import ./ordering
 import ./span { end_of_time, Span, start_of_time }
@@ -35,16 +35,22 @@ type Replay {
   ranks: List<Size>,  // each statement's rank in its second, once that has begun
   tracks: Map<Label, Track> = Map(),
   packings: Map<Label, Size> = Map(),  // each item's latest sealing or opening, or else its intake
-  undoings: Map<Size, Size> = Map(),  // the statement that undid each sealing
-  releases: Map<Label, Map<Text, List<Size>>> = Map(),  // by item and author, earliest first
-  releasers: Releasers = Map(),
-  events: List<(Label, Event)> = [],  // in the order that they were applied
+  undoings: Map<Size, Size> = Map(),   // the statement that undid each sealing
+  events: List<(Label, Event)> = [],   // in the order that they were applied
   histories: Histories = Map(),
   findings: List<Finding> = [],
+
+  // Every release so far, by item and author, earliest first. A holder gives up their say in a
+  // conflict by a release that comes after it.
+  release_log: Map<Label, Map<Text, List<Size>>> = Map(),
+
+  // The items that are still in a container though their holder has released them. That holder has
+  // no say in a conflict that comes later.
+  sealed_releases: SealedReleases = Map(),
 }
   claim are_pairs(@statements, @partners) and @ranks.size == @statements.size
   claim every finding in @findings { may_end_then(@statements, @partners, finding) }
-  claim every item, by_author in @releases {
+  claim every item, by_author in @release_log {
     every author, releases in by_author {
       every position in releases {
         @statements.get(position) is some(said)
@@ -62,7 +68,8 @@ type Track {
   seen_by: Size,    // the latest statement of where it is
 
   // Everyone who has said that they had it and not that they gave it up, and their last word on it.
-  claims: Map<Text, Size> = Map(),
+  // If one of them handles it while the record has it elsewhere, the conflict reaches back to that.
+  claimants: Map<Text, Size> = Map(),
 
   events: List<Size> = [],  // its own, as indexes in the replay's
   emptyings: List<Emptying> = [],

@@ -1,8 +1,8 @@
 // Compares each statement with the record so far. What doesn't agree becomes a finding.
 part of replay
 
-// Puts an item in doubt from the earliest of the statements that show the problem.
-fn Replay.report(
+// Records a problem, and the statements that show it. Its doubts are worked out after the replay.
+fn Replay.add_finding(
   edit self,
   item: Str,
   problem: Problem,
@@ -53,7 +53,7 @@ spec fn Replay.has_checked_holder(self, position: Int, item: Str, before: Replay
   is_paired = @partners.get(position) is some(some(_))
   place = place_of(before.histories, item)
   is_fair_or_found(said, position, item, place, @findings) and every holder: Text {
-    if is_held_by(before.histories, before.releasers, item, holder) {
+    if is_held_by(before.histories, before.sealed_releases, item, holder) {
       names_the_loser(said, position, is_paired, item, place, holder, @findings)
     }
   }
@@ -69,9 +69,9 @@ fn Replay.check_holder(edit self, item: Str, person: Str, position: Size) -> Boo
     }
   }
 
-  own_claim = @track(item).claims.get(person) else position
-  cited = [@track(item).placed_by, own_claim, position]
-  @report(item, problem, cited, taken_from: @loser_of(item, position))
+  last_word = @track(item).claimants.get(person) else position
+  cited = [@track(item).placed_by, last_word, position]
+  @add_finding(item, problem, cited, taken_from: @loser_of(item, position))
   false
 }
 
@@ -87,19 +87,19 @@ fn Replay.loser_of(self, item: Str, position: Size) -> Text? {
 // Whoever holds an item or its outermost container, unless they've released it from inside that.
 fn Replay.holder_of(self, item: Str) -> Text? {
   claim every holder: Text {
-    (result == holder) == is_held_by(@histories, @releasers, item, holder)
+    (result == holder) == is_held_by(@histories, @sealed_releases, item, holder)
   }
 
   var inner: Text = item, releasers = List<Text>()
   loop {
     invariant every holder: Text {
-      is_held_by(@histories, @releasers, item, holder)
-        == (is_held_by(@histories, @releasers, inner, holder) and not releasers.has(holder))
+      is_held_by(@histories, @sealed_releases, item, holder)
+        == (is_held_by(@histories, @sealed_releases, inner, holder) and not releasers.has(holder))
     }
 
     match @place(inner) {
       :inside(container) => {
-        if @releasers.get(inner) is some(by) { releasers.push(by) }
+        if @sealed_releases.get(inner) is some(by) { releasers.push(by) }
         inner = container
       }
       :loose(spot) => return if spot.keeper is :held(by) and not releasers.has(by) {
@@ -131,7 +131,7 @@ fn Replay.check_seal(edit self, said: Statement, position: Size) {
 
   // What's said in the second that a seal came off may be about that seal, whoever posted first.
   if just_emptied is some(emptying) { cited += [emptying.sealing, emptying.opening] }
-  @report(said.item, :seal_mismatch, cited)
+  @add_finding(said.item, :seal_mismatch, cited)
 }
 
 // `now` is the second that's being applied.
@@ -161,7 +161,7 @@ fn is_seal_mismatch(packing: Statement, said: Statement) -> Bool {
 
 // ### Missing items
 
-fn Replay.report_missing(edit self, said: Statement, position: Size) {
+fn Replay.check_missing(edit self, said: Statement, position: Size) {
   claim every item in said.missing { has_finding(@findings, item, :missing_item, position) }
 
   if said.missing.is_empty() { return }
@@ -171,7 +171,7 @@ fn Replay.report_missing(edit self, said: Statement, position: Size) {
   for item in said.missing {
     var cited: List<Size> = [@track(item).placed_by, position]
     if reopened is some(sealing) and sealed.has(item) { cited.push(sealing) }
-    @report(item, :missing_item, cited)
+    @add_finding(item, :missing_item, cited)
   }
 }
 
@@ -192,6 +192,7 @@ fn Replay.check_room(edit self, position: Size) {
   said = @statements[position]
   (outer, spot) = @outermost(said.item)
   if spot.room != said.room {
-    @report(said.item, :two_rooms, [@track(said.item).seen_by, @track(outer).seen_by, position])
+    cited = [@track(said.item).seen_by, @track(outer).seen_by, position]
+    @add_finding(said.item, :two_rooms, cited)
   }
 }

@@ -25,17 +25,19 @@ fn Replay.release(edit self, said: Statement, to: Str, position: Size) {
 
   had_it = @check_holder(said.item, said.author, position)
   is_confirmed = @partners[position] is not none
-  if not is_confirmed { @report(said.item, :unmatched_release, [position]) }
+  if not is_confirmed { @add_finding(said.item, :unmatched_release, [position]) }
 
   // If nobody says that they received it, whoever else has the item still accounts for it.
   if had_it or is_confirmed {
     @give(said.item, :released(said.author, to), position)
   } else if @holder_of(said.item) == said.author {
-    @releasers[said.item] = said.author
+    // It's sealed up, so it stays in its container. But if it turns up elsewhere now, it hasn't
+    // been taken from this holder.
+    @sealed_releases[said.item] = said.author
   }
 
-  _ = @track(said.item).claims.swap_remove(said.author)
-  @releases.get_or_insert(said.item, Map()).get_or_insert(said.author, []).push(position)
+  _ = @track(said.item).claimants.swap_remove(said.author)
+  @release_log.get_or_insert(said.item, Map()).get_or_insert(said.author, []).push(position)
 }
 
 fn Replay.receive(edit self, said: Statement, from: Str, position: Size) {
@@ -48,7 +50,7 @@ fn Replay.receive(edit self, said: Statement, from: Str, position: Size) {
       // Someone has handled the item while both of these people say that it was on its way.
       problem: Problem = if @place(said.item) is :inside(_) { :sealed_inside } else { :two_holders }
       cited = [release, @track(said.item).placed_by, position]
-      @report(said.item, problem, cited, taken_from: @loser_of(said.item, position))
+      @add_finding(said.item, problem, cited, taken_from: @loser_of(said.item, position))
     } else {
       _ = @check_holder(said.item, from, position)
     }
@@ -56,13 +58,13 @@ fn Replay.receive(edit self, said: Statement, from: Str, position: Size) {
 
   @give(said.item, :held(said.author), position)
 
-  release = @partners[position] else return @report(said.item, :unmatched_receipt, [position])
+  release = @partners[position] else return @add_finding(said.item, :unmatched_receipt, [position])
   @add_event(said.item, :handover(release, position))
 
   // Up to and including the second of the release, both of them say that they had it.
   released_at = @statements[release].at
   if said.at < released_at {
-    @report(said.item, :two_holders, [release, position], until: released_at + 1s)
+    @add_finding(said.item, :two_holders, [release, position], until: released_at + 1s)
   }
 }
 
@@ -78,7 +80,7 @@ fn Replay.sight(edit self, said: Statement, position: Size) {
 fn Replay.give(edit self, item: Str, keeper: Keeper, position: Size) {
   @move(item, :loose(Spot { room: @statements[position].room, keeper }), position)
   @track(item).placed_by = position
-  if keeper is :held(by) { @track(item).claims[by] = position }
+  if keeper is :held(by) { @track(item).claimants[by] = position }
 }
 
 fn Replay.move(edit self, item: Str, take place: Place, position: Size) {
@@ -99,7 +101,10 @@ fn Replay.move(edit self, item: Str, take place: Place, position: Size) {
 
   @histories.get_or_insert(item, History.new()).add_move(move)
   @track(item).seen_by = position
-  _ = @releasers.swap_remove(item)
+
+  // A release from inside a container lapses once the item comes out, so that whoever holds it from
+  // then on has their say again.
+  _ = @sealed_releases.swap_remove(item)
 }
 
 fn Replay.is_proper(self, position: Size) -> Bool {

@@ -27,7 +27,7 @@ fn Replay.repack(edit self, said: Statement, position: Size) {
   // The container comes out of whatever it was in first, so nothing can end up inside itself.
   _ = @check_holder(said.item, said.author, position)
   @give(said.item, :held(said.author), position)
-  @report_missing(said, position)
+  @check_missing(said, position)
   @empty(said, position)
   @fill(said, position)
   @packings[said.item] = position
@@ -73,9 +73,9 @@ fn Replay.unpack(edit self, content: Label, is_missing: Bool, sealing: Size, pos
     @give(content, if is_missing { :missing } else { :held(said.author) }, position)
   } else {
     // It has turned up elsewhere, and stays there. But an intact seal says that it never left.
-    if not is_missing { @track(content).claims[said.author] = position }
+    if not is_missing { @track(content).claimants[said.author] = position }
     if not is_seal_mismatch(@statements[sealing], said) {
-      @report(content, :sealed_inside, [sealing, @track(content).placed_by, position])
+      @add_finding(content, :sealed_inside, [sealing, @track(content).placed_by, position])
     }
   }
 }
@@ -114,5 +114,5 @@ fn Replay.pack(edit self, content: Str, said: Statement, position: Size) {
   _ = @check_holder(content, said.author, position)
   @move(content, :inside(said.item), position)
   @track(content).placed_by = position
-  _ = @track(content).claims.swap_remove(said.author)
+  _ = @track(content).claimants.swap_remove(said.author)
 }
