@@ -45,7 +45,7 @@ spec fn Replay.awaits_opening(self, own: Label?, finding: Finding, turn: Turn) -
   any cited in finding.statements {
     @statements.get(cited) is some(sealing)
       and sealing.act is :seal(_, contents)
-      and (if @undoings.get(cited) is some(undoing) {
+      and (if @sealings.undoing_of(cited) is some(undoing) {
         undoing < @statements.size and turn < @turn(undoing)
       })
       and ((finding.problem is :seal_mismatch and sealing.item == own)
@@ -101,7 +101,7 @@ fn Replay.last_opening(self, own: Label?, finding: Finding, found: Turn) -> Turn
   var opened = found
   for cited in finding.statements {
     if depends_on(own, finding, @statements[cited]) {
-      opened = max(opened, @turn(try @undoings.get(cited)))
+      opened = max(opened, @turn(try @sealings.undoing_of(cited)))
     }
   }
 

@@ -34,7 +34,7 @@ fn Replay.inherited_doubts(self) -> Doubts {
   for i, finding in @findings {
     invariant every wait in waits { @is_wait(wait) }
 
-    was_never_sealed = @statements[@packings[finding.item]].act is :intake
+    was_never_sealed = @statements[@sealings.last_packing(finding.item)].act is :intake
     if not was_never_sealed { waits.push(@wait_of(i, is_own: false)) }
   }
 

@@ -22,6 +22,7 @@ import ./moving {
   after_emptying, Histories, is_held_by, is_placed_by, only_adds_moves, place_of, SealedReleases,
 }
 import ./ordering
+import ./sealings { Emptying, Sealings }
 import ./span { end_of_time, Span, start_of_time }
 import ./statement { Statement }
 import ./waiting { count_ended, Likeness, Handover, is_line, lines_of, Wait }
@@ -34,9 +35,8 @@ type Replay {
   partners: List<Size?>,
   ranks: List<Size>,  // each statement's rank in its second, once that has begun
   tracks: Map<Label, Track> = Map(),
-  packings: Map<Label, Size> = Map(),  // each item's latest sealing or opening, or else its intake
-  undoings: Map<Size, Size> = Map(),   // the statement that undid each sealing
-  events: List<(Label, Event)> = [],   // in the order that they were applied
+  sealings: Sealings = Sealings(),
+  events: List<(Label, Event)> = [],  // in the order that they were applied
   histories: Histories = Map(),
   findings: List<Finding> = [],
 
@@ -72,12 +72,7 @@ type Track {
   claimants: Map<Text, Size> = Map(),
 
   events: List<Size> = [],  // its own, as indexes in the replay's
-  emptyings: List<Emptying> = [],
-  old_seals: Map<Label, Emptying> = Map(),  // the latest of those for each seal number
 }
-
-// `opening` is the statement that undid the sealing, which may be another sealing.
-data Emptying { sealing: Size, opening: Size }
 
 // Only matching statements are paired, any other release or receipt is a finding, and so is each
 // missing item. Each finding puts its item in doubt for as long as it's open.
@@ -176,8 +171,7 @@ fn Replay.apply(edit self, position: Size) {
   if said.act is not :intake and not is_seal_reading(said) { @check_seal(said, position) }
   match said.act {
     :intake => {
-      if @packings.has(said.item) { panic("an item is taken in only once") }
-      @packings[said.item] = position
+      @sealings.add_intake(said.item, position)
       @tracks[said.item] = Track { placed_by: position, seen_by: position }
       @give(said.item, :held(said.author), position)
     }

@@ -368,7 +368,7 @@ fn Replay.plainly_ends(
     if @time(cited) >= min(giving.at, taking.at) { return false }
 
     said = @statements[cited]
-    is_undone = @undoings.get(cited) is some(undoing) and @turn(undoing) <= @turn(receipt)
+    is_undone = @sealings.undoing_of(cited) is some(undoing) and @turn(undoing) <= @turn(receipt)
     if said.act is not :seal(_, _) or is_undone { continue }
     if finding.problem is :seal_mismatch and said.item == taking.item { return false }
     if finding.problem is :sealed_inside and said.contents().has(finding.item) { return false }

@@ -114,8 +114,7 @@ fn Replay.holder_of(self, item: Str) -> Text? {
 // ### Seals
 
 fn Replay.check_seal(edit self, said: Statement, position: Size) {
-  packing =
-    @packings.get(said.item) else panic("an item's intake comes before its other statements")
+  packing = @sealings.last_packing(said.item)
   just_emptied = @first_emptying_at(said.item, @time(position))
   is_retold = just_emptied is not none and retells_opening(@statements[packing], said)
   if not is_retold and not is_seal_mismatch(@statements[packing], said) { return }
@@ -124,7 +123,7 @@ fn Replay.check_seal(edit self, said: Statement, position: Size) {
   // on. But a witness may have read it earlier in the same second.
   var cited: List<Size> = [packing, position]
   if said.seal_found is some(:intact(number))
-      and @track(said.item).old_seals.get(number) is some(emptying) {
+      and @sealings.last_emptying_under(said.item, number) is some(emptying) {
     if said.act is :sight and @time(emptying.opening) == said.at { return }
     cited += [emptying.sealing, emptying.opening]
   }
@@ -136,7 +135,7 @@ fn Replay.check_seal(edit self, said: Statement, position: Size) {
 
 // `now` is the second that's being applied.
 fn Replay.first_emptying_at(self, container: Str, now: Moment) -> Emptying? {
-  emptyings = @track(container).emptyings
+  emptyings = @sealings.emptyings_of(container)
   emptyings.get(emptyings.partition_point(it => @time(it.opening) < now))
 }
 
@@ -178,9 +177,9 @@ fn Replay.check_missing(edit self, said: Statement, position: Size) {
 // A container's last sealing, if it was already undone and this opening doesn't dispute it by a
 // seal mismatch. What's missing may still have gone while that seal was on.
 fn Replay.unchallenged_sealing(self, opening: Statement) -> Size? {
-  if @statements[@packings[opening.item]].act is not :open { return none }
+  if @statements[@sealings.last_packing(opening.item)].act is not :open { return none }
 
-  emptying = try @track(opening.item).emptyings.last()
+  emptying = try @sealings.emptyings_of(opening.item).last()
   finds_it_intact =
     @statements[emptying.sealing].act is :seal(number, _) and opening.seal_found == :intact(number)
   if finds_it_intact or @time(emptying.opening) == opening.at { none } else { emptying.sealing }

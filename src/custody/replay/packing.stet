@@ -5,7 +5,7 @@ part of replay
 spec fn Replay.has_only_listed_contents(self) -> Bool {
   every item: Label {
     if place_of(@histories, item) is some(:inside(container)) {
-      @packings.get(container) is some(packing)
+      @sealings.packing_of(container) is some(packing)
         and @statements.get(packing) is some(sealing)
         and sealing.contents().has(item)
     }
@@ -30,7 +30,7 @@ fn Replay.repack(edit self, said: Statement, position: Size) {
   @check_missing(said, position)
   @empty(said, position)
   @fill(said, position)
-  @packings[said.item] = position
+  @sealings.add_packing(said, position)
 }
 
 fn Replay.empty(edit self, said: Statement, position: Size) {
@@ -40,7 +40,7 @@ fn Replay.empty(edit self, said: Statement, position: Size) {
     place_of(@histories, item) == after_emptying(said, item, place_of(old @histories, item))
   }
 
-  sealing = @packings[said.item]
+  sealing = @sealings.last_packing(said.item)
   listed = @statements[sealing].contents()
   missing = Set.of(said.missing)
   for done, content in listed {
@@ -58,12 +58,8 @@ fn Replay.empty(edit self, said: Statement, position: Size) {
     @unpack(content, missing.has(content), sealing, position)
   }
 
-  if @statements[sealing].act is :seal(number, _) {
-    emptying = Emptying { sealing, opening: position }
-    @track(said.item).emptyings.push(emptying)
-    @track(said.item).old_seals[number] = emptying
-    if not listed.is_empty() { @add_event(said.item, :emptying(emptying)) }
-    @undoings[sealing] = position
+  if not listed.is_empty() {
+    @add_event(said.item, :emptying(Emptying { sealing, opening: position }))
   }
 }
 
