@@ -1,7 +1,7 @@
 // What was in a room, including all that was inside containers there.
 import json { Json }
 import ./correction { FullCorrection }
-import ./custody/bundles { Bundle }
+import ./custody/doubts/bundles { Bundle }
 import ./custody/ledger { Doubt }
 import ./custody/span { covers, Span }
 import ./custody/timeline { add_spans, Period, timeline_of }

@@ -1,7 +1,7 @@
 // What a list of statements adds up to. It's never stored, since a statement that arrives late can
 // change any part of it. It refers to each statement by its position in that list.
 import ../label { Label }
-import ./bundles { Bundle, Bundles }
+import ./doubts/bundles { Bundle, Bundles }
 import ./span { covers, Span }
 import ./times { spans_have, SpansByItem, Times }
 

@@ -8,8 +8,11 @@
 // - moves.stet and packing.stet move the items.
 // - checks.stet makes the findings.
 // - events.stet notes the handovers and openings that decide how far a finding reaches.
+//
+// The findings then become doubts. doubts/doubting.stet says how.
 import ../label { Label }
-import ./bundles { Bundle, Bundles }
+import ./doubts/bundles { Bundle, Bundles }
+import ./doubts/waiting { count_ended, Handover, is_line, Likeness, lines_of, Wait }
 import ./handovers { are_pairs }
 import ./lasting {
   began_before, doubts_last, has_closed, has_finding, has_released, has_taking, is_fair_or_found,
@@ -25,10 +28,9 @@ import ./ordering
 import ./sealings { Emptying, Sealings }
 import ./span { end_of_time, Span, start_of_time }
 import ./statement { Statement }
-import ./waiting { count_ended, Likeness, Handover, is_line, lines_of, Wait }
 
 part replay/turns, replay/moves, replay/packing, replay/checks, replay/events
-part doubting, ending, inheriting
+part doubts/doubting, doubts/own, doubts/inherited
 
 type Replay {
   statements: [Statement],
@@ -89,8 +91,7 @@ pub fn ledger_of(statements: [Statement]) -> Ledger {
   claim accounts_for(result, statements)
 
   replay = replayed(statements)
-  var doubts = replay.inherited_doubts()
-  replay.add_own_doubts(edit doubts)
+  doubts = replay.doubts()
   Replay { histories, findings, partners, .. } = take replay
   Ledger(histories, doubts, findings, partners)
 }

@@ -1,5 +1,5 @@
-// How long each finding puts its own item in doubt. This is worked out once all the statements have
-// been applied, in one pass over the item's events for each line of findings.
+// How long each finding puts its own item in doubt. This takes one pass over the item's events for
+// each line of findings. doubting.stet explains how this fits in.
 part of replay
 
 data Ending { finding: Size, until: Moment }

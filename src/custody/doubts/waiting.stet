@@ -2,9 +2,9 @@
 //
 // Findings are in line if a handover that ends one of them ends all the earlier ones too. So
 // however many there are, a handover only has to be tried on a few.
-import ../label { Label }
-import ./ledger { Turn }
-import ./span { end_of_time }
+import ../../label { Label }
+import ../ledger { Turn }
+import ../span { end_of_time }
 
 // `item` is the finding's own, or none where it has been passed on to others.
 pub data Likeness { item: Label?, is_dispute: Bool, until: Moment, taken_from: Text? }

@@ -2,6 +2,7 @@
 // all the statements have been applied, since a finding may reach back over an opening.
 //
 // Thousands of findings may reach thousands of items, so those that are in line go together.
+// doubting.stet explains how.
 part of replay
 
 // An item has been in doubt for some of a line's findings since `from`.

@@ -1,5 +1,42 @@
-// How the replay raises a finding, and which handovers can end it.
+// How a finding becomes a doubt. Read this before the rest of the folder.
+//
+// A finding is something wrong in one item's record, and a doubt is the time for which it affects
+// an item. A finding gives its own item one doubt (own.stet). If that's a container, all that comes
+// out of it inherits a doubt too (inherited.stet). Either kind lasts until a handover ends it, and
+// `Replay.ends` below is the whole rule for that.
+//
+// Say that Bo and Cy hand Ann's sealed box between them, and Cy opens it and takes out a knife. The
+// finding is about the box, whose own doubt lasts until Ann is a side of its handover or releases
+// it. The knife inherits a doubt at the opening, and that awaits Ann in the same way.
+//
+// It would be enough to follow each finding alone through the replay's events, as the plain model
+// in replay.tests does. But a reused box may have thousands of findings and thousands of events, so
+// the rest is there to follow many findings at once:
+// 1. Each finding is boiled down to a *wait*, which is all that `Replay.ends` needs to know of it.
+// 2. Waits with the same *likeness* differ only in their times. They're put in a *line*, where a
+//    handover that ends one ends all those before it (waiting.stet).
+// 3. For own doubts, each line makes one pass over its item's events (own.stet).
+// 4. For inherited doubts, each line *spreads* from item to item (inherited.stet). A finding joins
+//    in at its *onset*, which is the first event of its own item that it affects. From then on it's
+//    part of a *burden*: some of the line's findings, which one item has borne since some moment.
+//    Their *terms* say what they have to do with a holder. An opening copies a container's burdens
+//    to its contents, and a handover drops the findings that it ends. Each stretch of time for
+//    which an item bore a burden becomes a doubt.
+// 5. A burden or a doubt has its findings as a *bundle*, which is a set that's cheap to copy and to
+//    join with another (bundles.stet).
+//
+// lasting.stet says how long an own doubt has to last, and `Replay.doubts` is proved to follow it.
 part of replay
+
+fn Replay.doubts(self) -> Doubts {
+  claim doubts_last(@statements, @partners, @findings, result)
+
+  var doubts = @inherited_doubts()
+  @add_own_doubts(edit doubts)
+  doubts
+}
+
+// ### Which handovers end a doubt
 
 fn Replay.is_handover(self, release: Size, receipt: Size) -> Bool {
   @statements.get(receipt) is some(said)
