@@ -12,7 +12,7 @@
 // The findings then become doubts. doubts/doubting.stet says how.
 import ../label { Label }
 import ./doubts/bundles { Bundle, Bundles }
-import ./doubts/waiting { count_ended, Handover, is_line, Likeness, lines_of, Wait }
+import ./doubts/waiting { count_ended, Handover, is_line, Likeness, lines_of, Subject, Wait }
 import ./handovers { are_pairs }
 import ./lasting {
   began_before, doubts_last, has_closed, has_finding, has_released, has_taking, is_fair_or_found,
@@ -26,7 +26,7 @@ import ./moving {
 }
 import ./ordering
 import ./sealings { Emptying, Sealings }
-import ./span { end_of_time, Span, start_of_time }
+import ./span { end_of_time, Span }
 import ./statement { Statement }
 
 part replay/turns, replay/moves, replay/packing, replay/checks, replay/events

@@ -45,15 +45,15 @@ fn Replay.is_handover(self, release: Size, receipt: Size) -> Bool {
 }
 
 // A handover ends a doubt whose statements all came before it, unless that's a doubt about a
-// sealing which still stands, or one that waits for a holder. `own` is the finding's item, unless
-// the doubt has been passed on.
+// sealing which still stands, or one that awaits a holder. A finding that names a holder always
+// awaits them for its own item. `Terms` says when it does for an item that inherited the doubt.
 spec fn Replay.ends(
   self,
   finding: Finding,
-  own: Label?,
+  subject: Subject,
   release: Size,
   receipt: Size,
-  was_released: Bool,
+  awaits_holder: Bool,
 ) -> Bool {
   opaque
   giving = @statements.get(release) else return false
@@ -64,11 +64,11 @@ spec fn Replay.ends(
 
   finding.until == end_of_time
     and is_earlier
-    and not @awaits_opening(own, finding, @turn(receipt))
+    and not @awaits_opening(subject, finding, @turn(receipt))
     and if finding.taken_from is some(holder) {
-      holder == giving.author
+      not awaits_holder
+        or holder == giving.author
         or holder == taking.author
-        or was_released
         or (@last_release(taking.item, holder, @turn(release)) is some(latest)
           and @is_found_before(finding, latest))
     }
@@ -78,14 +78,14 @@ spec fn Replay.is_found_before(self, finding: Finding, turn: Turn) -> Bool {
   every cited in finding.statements { cited < @statements.size and @turn(cited) < turn }
 }
 
-spec fn Replay.awaits_opening(self, own: Label?, finding: Finding, turn: Turn) -> Bool {
+spec fn Replay.awaits_opening(self, subject: Subject, finding: Finding, turn: Turn) -> Bool {
   any cited in finding.statements {
     @statements.get(cited) is some(sealing)
       and sealing.act is :seal(_, contents)
       and (if @sealings.undoing_of(cited) is some(undoing) {
         undoing < @statements.size and turn < @turn(undoing)
       })
-      and ((finding.problem is :seal_mismatch and sealing.item == own)
+      and ((finding.problem is :seal_mismatch and subject == :own(sealing.item))
         or (finding.problem is :sealed_inside and contents.has(finding.item)))
   }
 }
@@ -106,7 +106,7 @@ spec fn Replay.is_wait(self, wait: Wait) -> Bool {
     })
     and every turn: Turn {
       if wait.found <= turn {
-        @awaits_opening(wait.likeness.item, finding, turn)
+        @awaits_opening(wait.likeness.subject, finding, turn)
           != (wait.opened is some(opened) and opened <= turn)
       }
     }
@@ -114,30 +114,30 @@ spec fn Replay.is_wait(self, wait: Wait) -> Bool {
 
 fn Replay.wait_of(self, index: Size, is_own: Bool) -> Wait {
   claim @is_wait(result) and result.finding == index
-  claim result.likeness.item == if is_own { some(@findings[index].item) } else { none }
+  claim result.likeness.subject == if is_own { Subject.own(@findings[index].item) } else { :heirs }
 
   finding = @findings[index]
-  own: Label? = if is_own { finding.item } else { none }
+  subject: Subject = if is_own { :own(finding.item) } else { :heirs }
   Finding { problem, until, taken_from, .. } = finding
-  likeness = Likeness { item: own, is_dispute: problem.is_dispute, until, taken_from }
+  likeness = Likeness { subject, is_dispute: problem.is_dispute, until, taken_from }
 
   // Only a holder's release is compared with a finding within its second.
   last = @last_turn(finding)
   found: Turn = if taken_from is none { (last.0, 0) } else { last }
-  Wait { finding: index, likeness, found, opened: @last_opening(own, finding, found) }
+  Wait { finding: index, likeness, found, opened: @last_opening(subject, finding, found) }
 }
 
 // When the last sealing that a finding depends on is undone, but no earlier than `found`.
-fn Replay.last_opening(self, own: Label?, finding: Finding, found: Turn) -> Turn? {
+fn Replay.last_opening(self, subject: Subject, finding: Finding, found: Turn) -> Turn? {
   claim every turn: Turn {
     if found <= turn {
-      @awaits_opening(own, finding, turn) != (result is some(opened) and opened <= turn)
+      @awaits_opening(subject, finding, turn) != (result is some(opened) and opened <= turn)
     }
   }
 
   var opened = found
   for cited in finding.statements {
-    if depends_on(own, finding, @statements[cited]) {
+    if depends_on(subject, finding, @statements[cited]) {
       opened = max(opened, @turn(try @sealings.undoing_of(cited)))
     }
   }
@@ -150,10 +150,10 @@ spec fn Replay.ends_wait(
   wait: Wait,
   release: Size,
   receipt: Size,
-  was_released: Bool,
+  awaits_holder: Bool,
 ) -> Bool {
   @findings.get(wait.finding) is some(finding)
-    and @ends(finding, wait.likeness.item, release, receipt, was_released)
+    and @ends(finding, wait.likeness.subject, release, receipt, awaits_holder)
 }
 
 // A handover as it bears on the findings that took something from this holder, or from nobody.
@@ -161,9 +161,9 @@ fn Replay.handover_for(self, holder: Text?, release: Size, receipt: Size) -> Han
   require @is_handover(release, receipt)
   claim result.received.0 == @statements[receipt].at
   claim every wait: Wait {
-    every was_released: Bool {
+    every awaits_holder: Bool {
       if @is_wait(wait) and wait.likeness.taken_from == holder {
-        wait.is_ended_by(result, was_released) == @ends_wait(wait, release, receipt, was_released)
+        wait.is_ended_by(result, awaits_holder) == @ends_wait(wait, release, receipt, awaits_holder)
       }
     }
   }
@@ -188,10 +188,10 @@ fn Replay.last_release(self, item: Str, by: Str, before: Turn) -> Turn? {
 
 // Whether this is a sealing that keeps the finding open, for as long as it stands. A handover can't
 // vouch for what's behind a mismatched seal, nor for an item that someone says is still sealed up.
-fn depends_on(own: Label?, finding: Finding, cited: Statement) -> Bool {
+fn depends_on(subject: Subject, finding: Finding, cited: Statement) -> Bool {
   if cited.act is not :seal(_, _) { return false }
   match finding.problem {
-    :seal_mismatch => cited.item == own
+    :seal_mismatch => subject is :own(item) and item == cited.item
     :sealed_inside => cited.contents().has(finding.item)
     :unmatched_release | :unmatched_receipt | :two_holders | :two_rooms | :missing_item => false
   }

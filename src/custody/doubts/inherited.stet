@@ -8,15 +8,27 @@ part of replay
 // An item has been in doubt for some of a line's findings since `from`.
 data Burden { findings: Bundle, terms: Terms, from: Moment }
 
-// `taken_since` is the first event of the findings' own item since they took it from its holder.
-// `was_released` says whether they've stopped waiting for that holder.
-data Terms { taken_since: Turn, was_released: Bool }
+// What a burden's findings have to do with a holder. An item awaits the holder if it's the one that
+// they take, or came out of that after it was taken and before the holder released it.
+data Terms { taking: Taking, awaits_holder: Bool }
 
-Terms is Ordered
+// When the findings take their own item from its holder. A doubt reaches back before its conflict,
+// so that may still be to come.
+type Taking =
+  | done
+  | due(Turn)  // at the item's first event since the conflict
+  | not_due    // they name no holder, or nothing happens to the item afterwards
 
-// For `taken_since`, these are before and after every event.
-const already: Turn = (start_of_time, 0)
-const not_ever: Turn = (end_of_time, 0)
+fn Terms.comes_before(self, other: Terms) -> Bool {
+  if @taking == other.taking { return @awaits_holder and not other.awaits_holder }
+  match (@taking, other.taking) {
+    (:due(own), :due(others)) => own < others
+    (:done, _) | (_, :not_due) => true
+    else => false
+  }
+}
+
+fn Terms.is_due_by(self, turn: Turn) -> Bool { @taking is :due(at) and at <= turn }
 
 // A line of findings, on its way from one item to the next.
 type Spread {
@@ -49,8 +61,10 @@ fn Replay.inherited_doubts(self) -> Doubts {
   doubts
 }
 
-// The events at which a finding's own item takes it up. No handover ends a seal mismatch until its
-// container is opened, so that's taken up again then.
+// ### Where a finding joins in
+
+// The events from which a finding's own item bears it. No handover ends a seal mismatch until its
+// container is opened, so that has a second onset then.
 fn Replay.onsets(self, found: Size) -> List<Size> {
   finding = @findings[found]
   reach = @reach(finding)
@@ -78,16 +92,20 @@ fn Replay.reach(self, finding: Finding) -> Turn {
   first
 }
 
+// The terms that a finding has at its onset.
 fn Replay.terms_of(self, wait: Wait) -> Terms {
   item = @findings[wait.finding].item
   if wait.likeness.taken_from is not none
       and @next_event(item, it => @turn_of(it) >= wait.found) is some(event) {
-    return Terms { taken_since: @turn_of(event), was_released: false }
+    return Terms { taking: :due(@turn_of(event)), awaits_holder: true }
   }
 
-  Terms { taken_since: not_ever, was_released: true }
+  Terms { taking: :not_due, awaits_holder: false }
 }
 
+// ### From one item to the next
+
+// Goes through the events of just those items that have a burden, in the order that they happened.
 fn Spread.run(edit self) {
   var onsets = List<(Size, Size)>()
   for i, wait in @line {
@@ -113,6 +131,7 @@ fn Spread.run_until(edit self, end: Size) {
     turn = @replay.turn_of(index)
     if turn.0 >= @line[0].likeness.until { continue }
 
+    // This comes first, so that what follows sees each taking that's due by now as done.
     @join_taken(item, index)
     match event {
       :handover(release, receipt) => @settle(item, release, receipt)
@@ -130,6 +149,7 @@ fn Spread.schedule(edit self, item: Str, first: Size) {
   @due.push(next, (a, b) => a < b)
 }
 
+// Makes a doubt of the time for which an item has borne a burden.
 fn Spread.note(edit self, item: Label, burden: Burden, until: Moment) {
   likeness = @line[0].likeness
   span = Span { from: burden.from, until: min(until, likeness.until) }
@@ -142,50 +162,50 @@ fn Spread.add(edit self, item: Label, burden: Burden, event: Size) {
   if not @burdens.has(item) { @schedule(item, event) }
 
   edit burdens = @burdens.get_or_insert(item, [])
-  place = burdens.partition_point(it => it.terms < burden.terms)
-  if burdens.get(place)?.terms != burden.terms { return burdens.insert(place, burden) }
+  i = burdens.partition_point(it => it.terms.comes_before(burden.terms))
+  if burdens.get(i)?.terms != burden.terms { return burdens.insert(i, burden) }
 
-  own = copy burdens[place]
+  own = copy burdens[i]
   findings = @bundles.join(own.findings, burden.findings)
   if findings == own.findings { return }
-  burdens[place] = Burden { ..burden, findings }
+  burdens[i] = Burden { ..burden, findings }
   @note(item, own, burden.from)
 }
 
 // Once findings have taken their items, it no longer matters when, so they can share a burden.
 fn Spread.join_taken(edit self, item: Label, event: Size) {
   turn = @replay.turn_of(event)
-  while @burdens[item].find_where(it => already < it.terms.taken_since <= turn) is some(place) {
-    burden = @burdens[item].remove(place)
+  while @burdens[item].find_where(it => it.terms.is_due_by(turn)) is some(i) {
+    burden = @burdens[item].remove(i)
     @note(item, burden, turn.0)
-    terms = Terms { ..burden.terms, taken_since: already }
+    terms = Terms { ..burden.terms, taking: :done }
     @add(item, Burden { ..burden, terms, from: turn.0 }, event)
   }
 }
 
-// What comes out of a container before that's taken doesn't wait for its holder, and gets nothing
+// What comes out of a container before that's taken doesn't await its holder, and gets nothing
 // if there was no opening.
 fn Spread.pass_on(edit self, container: Label, contents: [Label], event: Size) {
   turn = @replay.turn_of(event)
   for burden in copy @burdens[container] {
-    is_taken = burden.terms.taken_since <= turn
+    is_taken = burden.terms.taking is :done
     if not is_taken and @replay.events[event].1 is :escape(_, _) { continue }
 
-    waiting = if is_taken and not burden.terms.was_released {
+    awaiting = if is_taken and burden.terms.awaits_holder {
       @unreleased(container, burden.findings, turn)
     } else {
       none
     }
 
-    released = Burden {
+    without_say = Burden {
       ..burden,
-      terms: Terms { ..burden.terms, was_released: true },
+      terms: Terms { ..burden.terms, awaits_holder: false },
       from: turn.0,
     }
 
     for content in contents {
-      if waiting != burden.findings { @add(content, released, event + 1) }
-      if waiting is some(findings) {
+      if awaiting != burden.findings { @add(content, without_say, event + 1) }
+      if awaiting is some(findings) {
         @add(content, Burden { ..burden, findings, from: turn.0 }, event + 1)
       }
     }
@@ -208,6 +228,8 @@ fn Spread.without_first(self, count: Size, findings: Bundle) -> Bundle? {
 
   @bundles.rest_of(findings, (try @line.get(count)).finding)
 }
+
+// ### What a handover does to an item's burdens
 
 spec fn Spread.burdens_of(self, item: Label) -> [Burden] {
   if @burdens.get(item) is some(burdens) { burdens } else { [] }
@@ -247,7 +269,7 @@ spec fn Spread.is_settled(
     (every terms: Terms {
       @bears(kept, wait, terms)
         == (@bears(before, wait, terms)
-          and not @replay.ends_wait(wait, release, receipt, terms.was_released))
+          and not @replay.ends_wait(wait, release, receipt, terms.awaits_holder))
     })
       and every at: Moment {
         if at < taking.at and at < wait.likeness.until {
@@ -291,9 +313,9 @@ fn Spread.unended(self, burden: Burden, release: Size, receipt: Size) -> Bundle?
   claim every wait in @line {
     (result is some(rest) and @bundles.has(rest, wait.finding))
       == (@bundles.has(burden.findings, wait.finding)
-        and not @replay.ends_wait(wait, release, receipt, burden.terms.was_released))
+        and not @replay.ends_wait(wait, release, receipt, burden.terms.awaits_holder))
   }
 
   handover = @replay.handover_for(@line[0].likeness.taken_from, release, receipt)
-  @without_first(count_ended(@line, handover, burden.terms.was_released), burden.findings)
+  @without_first(count_ended(@line, handover, burden.terms.awaits_holder), burden.findings)
 }

@@ -4,13 +4,18 @@ part of replay
 
 data Ending { finding: Size, until: Moment }
 
+// A finding's own item awaits whichever holder it names.
+spec fn Replay.ends_own(self, finding: Finding, release: Size, receipt: Size) -> Bool {
+  @ends(finding, :own(finding.item), release, receipt, finding.taken_from is not none)
+}
+
 // When an event ends the doubt that a finding puts on its own item, if it's a handover that does.
 spec fn Replay.ending_at(self, event: Size, finding: Finding) -> Moment? {
   some((_, :handover(release, receipt))) = @events.get(event) else return none
   taking = try @statements.get(receipt)
   is_ended = @is_handover(release, receipt)
     and taking.item == finding.item
-    and @ends(finding, finding.item, release, receipt, false)
+    and @ends_own(finding, release, receipt)
   if is_ended { taking.at } else { none }
 }
 
@@ -127,7 +132,8 @@ fn Replay.endings_of(self, line: [Wait]) -> List<Ending> {
 
 spec fn Replay.is_own_wait(self, wait: Wait) -> Bool {
   opaque
-  @is_wait(wait) and wait.likeness.item == @findings.get(wait.finding)?.item
+  finding = @findings.get(wait.finding) else return false
+  @is_wait(wait) and wait.likeness.subject == :own(finding.item)
 }
 
 spec fn Replay.has_outlived(self, wait: Wait, count: Size) -> Bool {
@@ -151,7 +157,7 @@ fn Replay.ending(self, wait: Wait, edit outlived: Size) -> Ending {
     if @events[events[outlived]].1 is :handover(release, receipt) {
       if @statements[receipt].item != finding.item { panic("an item's events are about it") }
       handover = @handover_for(finding.taken_from, release, receipt)
-      if wait.is_ended_by(handover, false) {
+      if wait.is_ended_by(handover, awaits_holder: finding.taken_from is not none) {
         return Ending { ..unended, until: handover.received.0 }
       }
     }
@@ -167,10 +173,12 @@ proof fn outlives_too(replay: Replay, later: Wait, earlier: Wait, count: Size) {
   require replay.has_outlived(earlier, count)
   claim replay.has_outlived(later, count)
 
+  spec awaits_holder = later.likeness.taken_from is not none
   prove every release: Size {
     every receipt: Size {
-      if replay.is_handover(release, receipt) and replay.ends_wait(later, release, receipt, false) {
-        replay.ends_wait(earlier, release, receipt, false)
+      if replay.is_handover(release, receipt)
+          and replay.ends_wait(later, release, receipt, awaits_holder) {
+        replay.ends_wait(earlier, release, receipt, awaits_holder)
       }
     }
   }
@@ -190,7 +198,7 @@ proof fn lasts_while_open(replay: Replay, ending: Ending) {
         if replay.is_handover(release, receipt)
             and replay.statements[receipt].item == finding.item
             and replay.statements[receipt].at <= at
-            and replay.ends(finding, finding.item, release, receipt, false) {
+            and replay.ends_own(finding, release, receipt) {
           has_closed(replay.statements, replay.partners, receipt, finding, at)
         }
       }

@@ -6,8 +6,11 @@ import ../../label { Label }
 import ../ledger { Turn }
 import ../span { end_of_time }
 
-// `item` is the finding's own, or none where it has been passed on to others.
-pub data Likeness { item: Label?, is_dispute: Bool, until: Moment, taken_from: Text? }
+// Whose doubt it is: the finding's own item's, or that of whatever has come out of that item.
+pub type Subject = own(item: Label) | heirs
+
+// All that decides when a doubt ends, apart from its times, and whether it's a dispute.
+pub data Likeness { subject: Subject, is_dispute: Bool, until: Moment, taken_from: Text? }
 
 // `found` is when the finding's last statement was applied. `opened` is when the last sealing that
 // it waits for is undone, but no earlier than that, and none if that never happens.
@@ -21,16 +24,15 @@ pub data Handover {
   holder_released: Turn?,  // their last release of the item before this one
 }
 
-// If the item came out of a taken container, `was_released` says whether the holder had released
-// that by then.
-pub fn Wait.is_ended_by(self, handover: Handover, was_released: Bool) -> Bool {
+// `awaits_holder` says whether a holder has a say in this doubt, as it does for `Replay.ends`.
+pub fn Wait.is_ended_by(self, handover: Handover, awaits_holder: Bool) -> Bool {
   @likeness.until == end_of_time
     and @found.0 < handover.began
     and @opened is some(turn)
     and turn <= handover.received
     and (@likeness.taken_from is none
+      or not awaits_holder
       or handover.is_with_holder
-      or was_released
       or @is_found_before(handover.holder_released))
 }
 
@@ -80,10 +82,10 @@ pub fn lines_of(waits: [Wait]) -> List<List<Wait>> {
 fn fits(wait: Wait, line: [Wait]) -> Bool { wait.outlasts(line[line.size - 1]) }
 
 // How many of a line's findings a handover ends, which are the first ones.
-pub fn count_ended(line: [Wait], handover: Handover, was_released: Bool) -> Size {
+pub fn count_ended(line: [Wait], handover: Handover, awaits_holder: Bool) -> Size {
   proved require is_line(line)
   claim result <= line.size
-  claim every i, wait in line { (i < result) == wait.is_ended_by(handover, was_released) }
+  claim every i, wait in line { (i < result) == wait.is_ended_by(handover, awaits_holder) }
 
-  line.partition_point(wait => wait.is_ended_by(handover, was_released))
+  line.partition_point(wait => wait.is_ended_by(handover, awaits_holder))
 }
