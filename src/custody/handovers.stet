@@ -1,4 +1,5 @@
 // Pairs each release with the receipt that confirms it.
+import ./handlings { Handlings }
 import ./statement { Statement }
 
 // Two people's watches may disagree a little, and an item may wait overnight in a drop box.
@@ -44,7 +45,7 @@ pub spec fn are_pairs(statements: [Statement], pairs: [Size?]) -> Bool {
 pub fn partners(statements: [Statement]) -> List<Size?> {
   claim are_pairs(statements, result)
 
-  index = index_of(statements)
+  index = Handlings(statements)
   var found = List<Size?>.filled(statements.size, none)
   for (release, receipt) in candidates(statements, index) {
     are_free = found[release] is none and found[receipt] is none
@@ -59,30 +60,43 @@ pub fn partners(statements: [Statement]) -> List<Size?> {
   found
 }
 
-// A release or a receipt: its direction, time, room and position.
-type Side = ((Str, Str, Str), Moment, Str, Size)
+data Direction { item: Str, giver: Str, receiver: Str }
+
+// A release or a receipt.
+data Side { direction: Direction, at: Moment, room: Str, position: Size }
+
+Direction is Ordered
+Side is Ordered
+
+fn direction_of(said: Statement) -> Direction? {
+  match said.act {
+    :release(to) => Direction { item: said.item, giver: said.author, receiver: to }
+    :receive(from) => Direction { item: said.item, giver: from, receiver: said.author }
+    else => none
+  }
+}
 
 // Each release and receipt that are next to each other in time, among those of one item from one
 // person to another. The closest come first.
-fn candidates(statements: [Statement], index: Index) -> List<(Size, Size)> {
+fn candidates(statements: [Statement], index: Handlings) -> List<(Size, Size)> {
   var sides = List<Side>()
   for position, said in statements {
-    if direction(said) is some(way) { sides.push((way, said.at, said.room, position)) }
+    direction = direction_of(said) else continue
+    sides.push(Side { direction, at: said.at, room: said.room, position })
   }
 
   sides.sort()
   sides
-    .chunks_by(side => side.0)
+    .chunks_by(side => side.direction)
     .flat_map(one_way => neighbors(statements, index, one_way))
     .sorted_by(((release, receipt)) => (statements[receipt].at - statements[release].at).abs())
 }
 
 // The sides have one direction. An item may make that trip again within a second, so there the
 // giver's first release goes with the receiver's first receipt, and so on.
-fn neighbors(statements: [Statement], index: Index, sides: [Side]) -> List<(Size, Size)> {
-  occasions = sides
-    .chunks_by(((_, at, room, _)) => (at, room))
-    .map(together => occasion_of(statements, together))
+fn neighbors(statements: [Statement], index: Handlings, sides: [Side]) -> List<(Size, Size)> {
+  occasions =
+    sides.chunks_by(side => (side.at, side.room)).map(together => occasion_of(statements, together))
   var pairs = List<(Size, Size)>(), unreceived = 0, is_one_left = false
   for i, now in occasions {
     before = occasions.get(i - 1)
@@ -118,11 +132,11 @@ data Occasion { releases: List<Size> = [], receipts: List<Size> = [] }
 
 fn occasion_of(statements: [Statement], sides: [Side]) -> Occasion {
   var occasion = Occasion {}
-  for (_, _, _, position) in sides {
-    if statements[position].act is :release(_) {
-      occasion.releases.push(position)
+  for side in sides {
+    if statements[side.position].act is :release(_) {
+      occasion.releases.push(side.position)
     } else {
-      occasion.receipts.push(position)
+      occasion.receipts.push(side.position)
     }
   }
 
@@ -131,54 +145,50 @@ fn occasion_of(statements: [Statement], sides: [Side]) -> Occasion {
 
 // Whether the item may have arrived on this occasion, and its giver got it back before they
 // released it again.
-fn is_sent_again(statements: [Statement], index: Index, sent: Size, now: Occasion) -> Bool {
+fn is_sent_again(statements: [Statement], index: Handlings, sent: Size, now: Occasion) -> Bool {
   arrived = now.receipts.first() else return false
   sent_again = now.releases.first() else return false
   Statement { author, item, at, .. } = statements[sent_again]
   is_match(statements[sent], statements[arrived])
-    and receipts_between(statements, index, item, at, at)
+    and index.receipts_between(item, at, at)
       .any(position => statements[position].author == author and position < sent_again)
 }
 
 // Whether the item was still on its way, and its receiver says that they got it on this occasion
 // before they gave it up. If they had just forgotten a receipt, they'd begin by giving it up.
-fn arrives_and_leaves(statements: [Statement], index: Index, sent: Size, now: Occasion) -> Bool {
+fn arrives_and_leaves(
+  statements: [Statement],
+  index: Handlings,
+  sent: Size,
+  now: Occasion,
+) -> Bool {
   arrived = now.receipts.first() else return false
   Statement { author, item, at, .. } = statements[arrived]
   if now.releases.is_empty() or not is_last_word(statements, index, sent, at) { return false }
 
-  own = handlings(index, item, at, at).map(it => it.2).filter(it => statements[it].author == author)
+  own = index.positions_at(item, at).filter(it => statements[it].author == author)
   own.first() == arrived and own.any(position => statements[position].act is not :receive(_))
 }
 
 // Whether nothing was done with an item between a release and a later second. In the release's own
 // second, it has to be its author's last word, and each of the others has to have arrived.
-fn is_last_word(statements: [Statement], index: Index, release: Size, later: Moment) -> Bool {
+fn is_last_word(statements: [Statement], index: Handlings, release: Size, later: Moment) -> Bool {
   Statement { author, item, at, .. } = statements[release]
-  if not handlings(index, item, at + 1s, later - 1s).is_empty() { return false }
+  if not index.between(item, at + 1s, later - 1s).is_empty() { return false }
 
-  then = handlings(index, item, at, at).map(it => it.2)
+  then = index.positions_at(item, at)
   given = then.count(it => statements[it].act is :release(_) and statements[it].author != author)
   got = then.count(it => statements[it].act is :receive(from) and from != author)
   given <= got and then.last_where(it => statements[it].author == author) == release
 }
 
-// The item, giver and receiver that one side of a handover names.
-fn direction(said: Statement) -> (Str, Str, Str)? {
-  match said.act {
-    :release(to) => (said.item, said.author, to)
-    :receive(from) => (said.item, from, said.author)
-    else => none
-  }
-}
-
 // Whether an early receipt is from before the giver last got the item. A slow watch isn't taken to
 // explain that, since the item may have come back and been sent again.
-fn is_stale(statements: [Statement], index: Index, release: Size, receipt: Size) -> Bool {
+fn is_stale(statements: [Statement], index: Handlings, release: Size, receipt: Size) -> Bool {
   (giving, taking) = (statements[release], statements[receipt])
   if giving.at <= taking.at { return false }
 
-  between = receipts_between(statements, index, giving.item, taking.at, giving.at)
+  between = index.receipts_between(giving.item, taking.at, giving.at)
 
   // In the receipt's own second the giver may just be passing the item along, unless it has already
   // left the receiver.
@@ -189,51 +199,4 @@ fn is_stale(statements: [Statement], index: Index, release: Size, receipt: Size)
       and (said.at, position) < (giving.at, release)
       and (said.at > taking.at or has_left)
   })
-}
-
-// The position of each release and receipt, and of each sealing for every item that it lists, by
-// item and time.
-type Index = List<Handling>
-type Handling = (Str, Moment, Size)
-
-fn index_of(statements: [Statement]) -> Index {
-  var index: Index = []
-  for position, said in statements {
-    if said.act is :release(_) | :receive(_) { index.push((said.item, said.at, position)) }
-    for content in said.contents() { index.push((content, said.at, position)) }
-  }
-
-  index.sort()
-  index
-}
-
-// An item's handlings from `first` through `last`.
-fn handlings(index: Index, item: Str, first: Moment, last: Moment) -> [Handling] {
-  from index
-
-  later = index[index.partition_point(((name, at, _)) => (name, at) < (item, first))..]
-  later[..later.partition_point(((name, at, _)) => (name, at) <= (item, last))]
-}
-
-// The receipts from `first` through `last` of an item, and of any container that it went into then.
-fn receipts_between(
-  statements: [Statement],
-  index: Index,
-  item: Str,
-  first: Moment,
-  last: Moment,
-) -> List<Size> {
-  var receipts = List<Size>(), seen = Set<Text>(), unread: List<Text> = [item]
-  while unread.pop() is some(next) {
-    if seen.has(next) { continue }
-    seen.add(next)
-
-    for (_, _, position) in handlings(index, next, first, last) {
-      said = statements[position]
-      if said.act is :receive(_) { receipts.push(position) }
-      if said.act is :seal(_, _) { unread.push(said.item) }
-    }
-  }
-
-  receipts
 }
