@@ -60,6 +60,27 @@ pub fn partners(statements: [Statement]) -> List<Size?> {
   found
 }
 
+// Whether an early receipt is from before the giver last got the item. A slow watch isn't taken to
+// explain that, since the item may have come back and been sent again.
+fn is_stale(statements: [Statement], index: Handlings, release: Size, receipt: Size) -> Bool {
+  (giving, taking) = (statements[release], statements[receipt])
+  if giving.at <= taking.at { return false }
+
+  between = index.receipts_between(giving.item, taking.at, giving.at)
+
+  // In the receipt's own second the giver may just be passing the item along, unless it has already
+  // left the receiver.
+  has_left = between.any(position => statements[position].act == :receive(taking.author))
+  between.any(position => {
+    said = statements[position]
+    said.author == giving.author
+      and (said.at, position) < (giving.at, release)
+      and (said.at > taking.at or has_left)
+  })
+}
+
+// ### Which statements may be paired
+
 data Direction { item: Str, giver: Str, receiver: Str }
 
 // A release or a receipt.
@@ -92,41 +113,6 @@ fn candidates(statements: [Statement], index: Handlings) -> List<(Size, Size)> {
     .sorted_by(((release, receipt)) => (statements[receipt].at - statements[release].at).abs())
 }
 
-// The sides have one direction. An item may make that trip again within a second, so there the
-// giver's first release goes with the receiver's first receipt, and so on.
-fn neighbors(statements: [Statement], index: Handlings, sides: [Side]) -> List<(Size, Size)> {
-  occasions =
-    sides.chunks_by(side => (side.at, side.room)).map(together => occasion_of(statements, together))
-  var pairs = List<(Size, Size)>(), unreceived = 0, is_one_left = false
-  for i, now in occasions {
-    before = occasions.get(i - 1)
-    if before?.releases.last() is some(release) and now.receipts.first() is some(receipt) {
-      pairs.push((release, receipt))
-    }
-
-    if now.releases.first() is some(release) and before?.receipts.last() is some(receipt) {
-      pairs.push((release, receipt))
-    }
-
-    // The first receipt may end an earlier trip instead. That shows in a receipt to spare for the
-    // last trip, or in the receiver's own account.
-    has_spare = unreceived > 0
-      and occasions[i..].first_items(2).any(it => it.receipts.size > it.releases.size)
-    ends_earlier_trip = before?.releases.last() is some(sent)
-      and (has_spare or (is_one_left and arrives_and_leaves(statements, index, sent, now)))
-      and is_sent_again(statements, index, sent, now)
-    skipped = if ends_earlier_trip { 1 } else { 0 }
-    for trip, release in now.releases {
-      pairs.push((release, now.receipts.get(skipped + trip) else break))
-    }
-
-    unreceived += now.releases.size - now.receipts.size
-    is_one_left = skipped + now.releases.size > now.receipts.size
-  }
-
-  pairs
-}
-
 // The sides that have the same direction, second and room, in the order of posting.
 data Occasion { releases: List<Size> = [], receipts: List<Size> = [] }
 
@@ -143,38 +129,87 @@ fn occasion_of(statements: [Statement], sides: [Side]) -> Occasion {
   occasion
 }
 
-// Whether the item may have arrived on this occasion, and its giver got it back before they
-// released it again.
-fn is_sent_again(statements: [Statement], index: Handlings, sent: Size, now: Occasion) -> Bool {
-  arrived = now.receipts.first() else return false
-  sent_again = now.releases.first() else return false
-  Statement { author, item, at, .. } = statements[sent_again]
-  is_match(statements[sent], statements[arrived])
-    and index.receipts_between(item, at, at)
-      .any(position => statements[position].author == author and position < sent_again)
+// The sides have one direction. An item may make that trip again within a second, so there the
+// giver's first release goes with the receiver's first receipt, and so on.
+fn neighbors(statements: [Statement], index: Handlings, sides: [Side]) -> List<(Size, Size)> {
+  occasions =
+    sides.chunks_by(side => (side.at, side.room)).map(together => occasion_of(statements, together))
+  var pairs = List<(Size, Size)>(), earlier = EarlierTrips {}
+  for i, now in occasions {
+    if earlier.last_release is some(release) and now.receipts.first() is some(receipt) {
+      pairs.push((release, receipt))
+    }
+
+    // A slow watch puts a receipt before its release.
+    if now.releases.first() is some(release)
+        and occasions.get(i - 1)?.receipts.last() is some(receipt) {
+      pairs.push((release, receipt))
+    }
+
+    is_first_taken = ends_earlier_trip(statements, index, earlier, occasions[i..])
+    receipts = now.receipts[if is_first_taken { 1 } else { 0 }..]
+    for trip, release in now.releases { pairs.push((release, receipts.get(trip) else break)) }
+
+    earlier = EarlierTrips {
+      last_release: now.releases.last(),
+      is_last_unreceived: now.releases.size > receipts.size,
+      receipts_owed: earlier.receipts_owed + now.releases.size - now.receipts.size,
+    }
+  }
+
+  pairs
 }
 
-// Whether the item was still on its way, and its receiver says that they got it on this occasion
-// before they gave it up. If they had just forgotten a receipt, they'd begin by giving it up.
-fn arrives_and_leaves(
+// ### An item that arrives, goes back and is sent again on one occasion
+
+// What the occasions so far leave for the next one.
+data EarlierTrips {
+  last_release: Size? = none,        // of the latest occasion
+  is_last_unreceived: Bool = false,  // whether that occasion had no receipt left for it
+  receipts_owed: Int = 0,            // all their releases, less all their receipts
+}
+
+// Whether the first receipt of the first of these occasions is for the release before it, and not
+// for that occasion's own first release. It takes both of these:
+// - There's a sign that the earlier trip ends here. Either the count of receipts shows that, or the
+//   item was still on its way and the receiver's own account begins with getting it.
+// - The receipt matches the earlier release, and the giver got the item back to send it again.
+fn ends_earlier_trip(
   statements: [Statement],
   index: Handlings,
-  sent: Size,
-  now: Occasion,
+  earlier: EarlierTrips,
+  occasions: [Occasion],
 ) -> Bool {
-  arrived = now.receipts.first() else return false
-  Statement { author, item, at, .. } = statements[arrived]
-  if now.releases.is_empty() or not is_last_word(statements, index, sent, at) { return false }
+  sent = earlier.last_release else return false
+  arrived = occasions[0].receipts.first() else return false
+  sent_again = occasions[0].releases.first() else return false
 
-  own = index.positions_at(item, at).filter(it => statements[it].author == author)
-  own.first() == arrived and own.any(position => statements[position].act is not :receive(_))
+  has_sign = has_receipt_to_spare(earlier, occasions)
+    or (earlier.is_last_unreceived
+      and is_untouched_since(statements, index, sent, until: statements[arrived].at)
+      and got_it_before_giving_it_up(statements, index, arrived))
+  has_sign
+    and is_match(statements[sent], statements[arrived])
+    and got_it_back_before(statements, index, sent_again)
+}
+
+// Whether a receipt is owed, and this occasion or the next has one more than its own releases need.
+fn has_receipt_to_spare(earlier: EarlierTrips, occasions: [Occasion]) -> Bool {
+  earlier.receipts_owed > 0
+    and occasions.first_items(2).any(it => it.receipts.size > it.releases.size)
 }
 
 // Whether nothing was done with an item between a release and a later second. In the release's own
-// second, it has to be its author's last word, and each of the others has to have arrived.
-fn is_last_word(statements: [Statement], index: Handlings, release: Size, later: Moment) -> Bool {
+// second, it has to be its author's last word, and each of the others' releases has to have
+// arrived.
+fn is_untouched_since(
+  statements: [Statement],
+  index: Handlings,
+  release: Size,
+  until: Moment,
+) -> Bool {
   Statement { author, item, at, .. } = statements[release]
-  if not index.between(item, at + 1s, later - 1s).is_empty() { return false }
+  if not index.between(item, at + 1s, until - 1s).is_empty() { return false }
 
   then = index.positions_at(item, at)
   given = then.count(it => statements[it].act is :release(_) and statements[it].author != author)
@@ -182,21 +217,16 @@ fn is_last_word(statements: [Statement], index: Handlings, release: Size, later:
   given <= got and then.last_where(it => statements[it].author == author) == release
 }
 
-// Whether an early receipt is from before the giver last got the item. A slow watch isn't taken to
-// explain that, since the item may have come back and been sent again.
-fn is_stale(statements: [Statement], index: Handlings, release: Size, receipt: Size) -> Bool {
-  (giving, taking) = (statements[release], statements[receipt])
-  if giving.at <= taking.at { return false }
+// Whether a receipt is its author's first word on the item in that second, and they go on to give
+// it up. If they had just forgotten an earlier receipt, they'd begin by giving it up.
+fn got_it_before_giving_it_up(statements: [Statement], index: Handlings, receipt: Size) -> Bool {
+  Statement { author, item, at, .. } = statements[receipt]
+  own = index.positions_at(item, at).filter(it => statements[it].author == author)
+  own.first() == receipt and own.any(it => statements[it].act is not :receive(_))
+}
 
-  between = index.receipts_between(giving.item, taking.at, giving.at)
-
-  // In the receipt's own second the giver may just be passing the item along, unless it has already
-  // left the receiver.
-  has_left = between.any(position => statements[position].act == :receive(taking.author))
-  between.any(position => {
-    said = statements[position]
-    said.author == giving.author
-      and (said.at, position) < (giving.at, release)
-      and (said.at > taking.at or has_left)
-  })
+// Whether a release's author had already received the item in that second, loose or in a container.
+fn got_it_back_before(statements: [Statement], index: Handlings, release: Size) -> Bool {
+  Statement { author, item, at, .. } = statements[release]
+  index.receipts_between(item, at, at).any(it => statements[it].author == author and it < release)
 }
