@@ -9,7 +9,7 @@ pub data Correction {
   reason: Reason,
   recorded_at: Moment,
   statement: Text,            // the id of the one to strike
-  place: Text,                // the id of the directly posted statement whose place that one has
+  place: Text,                // that one's `Entry.slot`, under the name that it's stored by
   replacement: Replacement?,  // none in a withdrawal
   decision: Decision? = none,
 }
@@ -36,10 +36,12 @@ pub fn FullCorrection.items(self) -> List<Label> {
 // A statement that was posted directly, or else an approved replacement, which has an `origin`.
 pub data Entry { id: Text, said: Statement, origin: Origin?, struck_by: Text? }
 
-pub data Origin { replaces: Text, place: Text }
+pub data Origin { replaces: Text, slot: Text }
 
-pub fn Entry.place(self) -> Str {
-  if @origin is some(origin) { origin.place } else { @id }
+// Where it comes in the order of posting, as the id of a directly posted statement. A replacement
+// has the slot of what it replaces.
+pub fn Entry.slot(self) -> Str {
+  if @origin is some(origin) { origin.slot } else { @id }
 }
 
 pub fn Entry.is_original(self) -> Bool { @origin is none }
@@ -47,6 +49,6 @@ pub fn Entry.is_standing(self) -> Bool { @struck_by is none }
 
 // A replacement comes right after what it replaces.
 pub fn in_order_of_posting(take entries: List<Entry>) -> List<Entry> {
-  entries.sort_by(entry => (entry.place(), entry.id[..]))
+  entries.sort_by(entry => (entry.slot(), entry.id[..]))
   entries
 }

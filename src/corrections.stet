@@ -28,7 +28,10 @@ fn ask(caller: SignedIn<Text>, request: Request, new: NewCorrection) -> Response
 
     var replacement: Replacement? = none
     if new.replacement is some(wanted) {
-      replacement = Replacement { id: tx.new_id(), said: statements.checked(state, tx, wanted) }
+      replacement = Replacement {
+        id: tx.new_id(),
+        said: statements.from_request(state, tx, wanted),
+      }
     }
 
     id = tx.new_id()
@@ -37,7 +40,7 @@ fn ask(caller: SignedIn<Text>, request: Request, new: NewCorrection) -> Response
       reason: new.reason,
       recorded_at: tx.now,
       statement: new.statement,
-      place: entry.place(),
+      place: entry.slot(),
       replacement,
     })
 

@@ -84,7 +84,7 @@ fn standing_record(state: State, corrected: [Entry]) -> Record {
   var struck = Set<Text>(), replacements = Map<Text, Size>()
   for i, entry in corrected {
     if not entry.is_standing() { struck.add(entry.id) }
-    if not entry.is_original() { replacements[entry.place()] = i }
+    if not entry.is_original() { replacements[entry.slot()] = i }
   }
 
   var ids = List<Text>(), statements = List<Statement>()

@@ -14,8 +14,8 @@ import ./replies { correction_reply, CorrectionReply, FindingReply, PeriodReply,
 // were last seen in it, or one side of a dispute puts them in it.
 pub data Inventory {
   room: Label,
-  items: List<Entry>,
-  uncertain: List<Entry>,
+  items: List<Listing>,
+  uncertain: List<Listing>,
   findings: List<FindingReply>,
   statements: List<StatementReply>,
   corrections: List<CorrectionReply>,
@@ -23,7 +23,7 @@ pub data Inventory {
 
 pub Inventory is Json
 
-pub data Entry { item: Label, periods: List<PeriodReply> }
+pub data Listing { item: Label, periods: List<PeriodReply> }
 
 spec fn held_in(periods: [Period], room: Label) -> [Period] {
   periods.filter(period => period.spot.room == room and period.spot.keeper is :held(_))
@@ -67,8 +67,8 @@ spec fn is_uncertain(record: Record, item: Label, periods: [Period], room: Label
   }
 }
 
-spec fn lists(entries: [Entry], item: Label) -> Bool {
-  any entry in entries { entry.item == item }
+spec fn lists(listings: [Listing], item: Label) -> Bool {
+  any listing in listings { listing.item == item }
 }
 
 // Each list has an item just if its own timeline puts it there.
@@ -77,8 +77,8 @@ spec fn is_listed_rightly(
   item: Label,
   room: Label,
   window: Span,
-  items: [Entry],
-  uncertain: [Entry],
+  items: [Listing],
+  uncertain: [Listing],
 ) -> Bool {
   if dossier.timeline(item, window) returns timeline {
     lists(items, item) == (held_in(timeline.periods, room).size > 0)
@@ -91,20 +91,20 @@ pub fn of(dossier: Dossier, room: Label, window: Span) -> Inventory {
     is_listed_rightly(dossier, item, room, window, result.items, result.uncertain)
   }
 
-  claim every entry in result.items + result.uncertain {
-    dossier.standing.ledger.histories.has(entry.item)
+  claim every listing in result.items + result.uncertain {
+    dossier.standing.ledger.histories.has(listing.item)
   }
 
   disputes = disputes_about(dossier.standing, room)
-  var items = List<Entry>(), uncertain = List<Entry>(), listed: SpansByItem = Map()
+  var items = List<Listing>(), uncertain = List<Listing>(), listed: SpansByItem = Map()
   known = dossier.standing.ledger.histories.keys().sorted()
   for done, item in known {
     invariant every earlier in known[..done] {
       is_listed_rightly(dossier, earlier, room, window, items, uncertain)
     }
 
-    invariant every entry in items { known[..done].has(entry.item) }
-    invariant every entry in uncertain { known[..done].has(entry.item) }
+    invariant every listing in items { known[..done].has(listing.item) }
+    invariant every listing in uncertain { known[..done].has(listing.item) }
 
     periods = dossier.timeline(item, window).periods
     here = periods.filter(period => period.spot.room == room and period.spot.keeper is :held(_))
@@ -112,8 +112,8 @@ pub fn of(dossier: Dossier, room: Label, window: Span) -> Inventory {
     add_spans(edit listed, item, here)
     add_spans(edit listed, item, perhaps)
 
-    if not here.is_empty() { items.push(entry_of(item, here)) }
-    if not perhaps.is_empty() { uncertain.push(entry_of(item, perhaps)) }
+    if not here.is_empty() { items.push(listing_of(item, here)) }
+    if not perhaps.is_empty() { uncertain.push(listing_of(item, perhaps)) }
   }
 
   findings = dossier.standing.ledger.doubts.findings_during(Times(listed))
@@ -145,8 +145,8 @@ fn corrections_for(
   })
 }
 
-fn entry_of(item: Label, periods: [Period]) -> Entry {
-  Entry { item, periods: periods.map(period => replies.period_reply(period)) }
+fn listing_of(item: Label, periods: [Period]) -> Listing {
+  Listing { item, periods: periods.map(period => replies.period_reply(period)) }
 }
 
 fn uncertain_periods(

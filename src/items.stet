@@ -10,7 +10,7 @@ import ./custody/statement { Statement }
 import ./label { Label }
 import ./replies { entry_reply, StatementReply }
 import ./state { database, Description, Item, Kind, State }
-import ./statements { Occasion }
+import ./statements { Particulars }
 
 pub fn add_routes(edit router: http.Router<Text>) {
   router.write("POST /items", register)
@@ -34,8 +34,8 @@ fn register(caller: SignedIn<Text>, request: Request, new: NewItem) -> Response 
 
     item = Item { kind: new.kind, description: new.description, taken_in: new.at.round_down(1s) }
     state.items.insert(new.id, item)
-    occasion = Occasion { item: new.id, room: new.room, at: item.taken_in }
-    intake = statements.stated(state, tx, occasion, :intake, none)
+    particulars = Particulars { item: new.id, room: new.room, at: item.taken_in }
+    intake = statements.from_parts(state, tx, particulars, :intake, none)
     state.statements.insert(tx.new_id(), intake)
     Created(item_reply(state, new.id)).respond()
   })

@@ -4,7 +4,7 @@ import ./custody/courts { minute, name_of, split_courts }
 import ./custody/statement { Statement }
 import ./custody/stories { at, story }
 import ./custody/totals { Totals }
-import ./inventory { Entry }
+import ./inventory { Listing }
 import ./item_report { HolderReply, ItemReport }
 import ./replies { FindingReply, PeriodReply, StatementReply }
 import ./slips { corrected_courts }
@@ -61,8 +61,8 @@ fn is_union<T: Equal>(whole: [T], first: [T], second: [T]) -> Bool {
     and second.all(it => whole.has(it))
 }
 
-fn listed(entries: [Entry], item: Label) -> List<PeriodReply> {
-  entries.filter(entry => entry.item == item).flat_map(entry => entry.periods)
+fn listed(listings: [Listing], item: Label) -> List<PeriodReply> {
+  listings.filter(listing => listing.item == item).flat_map(listing => listing.periods)
 }
 
 test "a timeline is made of the timelines of its parts" (seed: u64, thing: courts.Thing) {

@@ -14,7 +14,7 @@ import ./label { Label }
 import ./replies { CorrectionReply, period_reply, PeriodReply }
 import ./state { id_at, State, state_of }
 
-pub data Line { id: Text, place: Text, said: Statement }
+pub data Line { id: Text, slot: Text, said: Statement }
 
 // `approved` has each approved correction's id, and the items that it names.
 pub data Model {
@@ -33,7 +33,7 @@ pub fn corrected_courts(seed: u64, count: Size, requests: Size = 5) -> List<Mode
   for told in split_courts(seed, count) {
     // A replacement may name an item that was registered after the statement that it replaces.
     said = if rng.chance(0.5) { without_intakes(told) + intakes() } else { told }
-    lines = List.filled_by(said.size, i => Line { id: id_at(i), place: id_at(i), said: said[i] })
+    lines = List.filled_by(said.size, i => Line { id: id_at(i), slot: id_at(i), said: said[i] })
     var model = Model { state: state_of(said), original: lines, standing: lines }
     for n in 0..requests { model.correct(edit rng, n, spare + without_intakes(told)) }
     models.push(model)
@@ -57,7 +57,7 @@ fn Model.correct(edit self, edit rng: random.Rng, n: Int, spare: [Statement]) {
     reason: "A slip",
     recorded_at: minute(99),
     statement: line.id,
-    place: line.place,
+    place: line.slot,
     replacement,
     decision: if is_decided { decision } else { none },
   })
@@ -67,7 +67,7 @@ fn Model.correct(edit self, edit rng: random.Rng, n: Int, spare: [Statement]) {
   position = @standing.find(line) else panic("it came from there")
   var items = [line.said.item] + line.said.contents() + line.said.missing
   if replacement is some(new) {
-    @standing[position] = Line { id: new.id, place: line.place, said }
+    @standing[position] = Line { id: new.id, slot: line.slot, said }
     items += [said.item] + said.contents() + said.missing
   } else {
     _ = @standing.remove(position)
@@ -152,7 +152,7 @@ test "a report lists just the corrections linked to what either record puts in i
     for window in windows() {
       stocked = records
         .map(record => inventory.of(record, room.name, window))
-        .flat_map(stock => (stock.items + stock.uncertain).map(entry => entry.item))
+        .flat_map(stock => (stock.items + stock.uncertain).map(listing => listing.item))
       expect ids_of(inventory.of(court, room.name, window).corrections) == model.bearing_on(stocked)
 
       at_court = things.filter(_ => minute(0) < window.until)

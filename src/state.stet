@@ -151,7 +151,7 @@ pub fn State.entry(self, id: Str) -> Entry? {
   if @statements.get(id) is some(said) { return Entry { id, said, origin: none, struck_by } }
 
   (_, approved) = try @corrections.find(it => it.replacement, id)
-  origin = Origin { replaces: approved.statement, place: approved.place }
+  origin = Origin { replaces: approved.statement, slot: approved.place }
   Entry { id, said: try approved.replacement?.said, origin, struck_by }
 }
 
@@ -265,7 +265,7 @@ pub State is saved_state.Stored {
         and before.entry(asked.statement) is some(entry)
         and entry.said.author == author
         and entry.said.act is not :intake
-        and asked.place == entry.place()
+        and asked.place == entry.slot()
     })
 
     kept_by_author =

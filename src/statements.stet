@@ -16,9 +16,9 @@ import ./state { database, Item, State }
 pub fn add_routes(edit router: http.Router<Text>) { router.write("POST /statements", post) }
 
 // What every kind of statement says.
-pub data Occasion { item: Label, room: Label, at: Moment, note: Note? = none }
+pub data Particulars { item: Label, room: Label, at: Moment, note: Note? = none }
 
-pub Occasion is Json
+pub Particulars is Json
 
 pub type NewStatement =
   | release(Release)
@@ -29,36 +29,36 @@ pub type NewStatement =
 
 pub NewStatement is Json { tag = :member("type") }
 
-data Release { occasion: Flat<Occasion>, to: Text, seal: SealFound? }
-data Receipt { occasion: Flat<Occasion>, from: Text, seal: SealFound? }
-data Sealing { occasion: Flat<Occasion>, seal: NewSeal, contents: List<Label> }
-data Opening { occasion: Flat<Occasion>, seal: SealFound, missing: List<Label> = [] }
-data Sighting { occasion: Flat<Occasion>, seal: SealFound? }
+data Release { particulars: Flat<Particulars>, to: Text, seal: SealFound? }
+data Receipt { particulars: Flat<Particulars>, from: Text, seal: SealFound? }
+data Sealing { particulars: Flat<Particulars>, seal: NewSeal, contents: List<Label> }
+data Opening { particulars: Flat<Particulars>, seal: SealFound, missing: List<Label> = [] }
+data Sighting { particulars: Flat<Particulars>, seal: SealFound? }
 
 type NewSeal = Label where it != "broken", "can't be \"broken\""
 
 fn post(caller: SignedIn<Text>, request: Request, new: NewStatement) -> Response {
   database.write(request, caller, (state, tx) => {
     access.permit(state, tx.user_id, :make_statement)
-    (id, said) = (tx.new_id(), checked(state, tx, new))
+    (id, said) = (tx.new_id(), from_request(state, tx, new))
     state.statements.insert(id, said)
     Created(statement_reply(id, said)).respond()
   })
 }
 
-// Fails if the statement has to be refused.
-pub fn checked(state: State, tx: Tx, new: NewStatement) -> Statement {
-  parts: (Flat<Occasion>, Act, SealFound?) = match new {
-    :release(it) => (it.occasion, :release(other_person(state, tx, it.to)), it.seal)
-    :receive(it) => (it.occasion, :receive(other_person(state, tx, it.from)), it.seal)
-    :seal(it) => (it.occasion, :seal(it.seal, it.contents), none)
-    :open(it) => (it.occasion, :open, it.seal)
-    :sight(it) => (it.occasion, :sight, it.seal)
+// The statement that a request's body makes. Fails if it has to be refused.
+pub fn from_request(state: State, tx: Tx, new: NewStatement) -> Statement {
+  parts: (Flat<Particulars>, Act, SealFound?) = match new {
+    :release(it) => (it.particulars, :release(other_person(state, tx, it.to)), it.seal)
+    :receive(it) => (it.particulars, :receive(other_person(state, tx, it.from)), it.seal)
+    :seal(it) => (it.particulars, :seal(it.seal, it.contents), none)
+    :open(it) => (it.particulars, :open, it.seal)
+    :sight(it) => (it.particulars, :sight, it.seal)
   }
 
-  (occasion, act, seal_found) = parts
+  (particulars, act, seal_found) = parts
   missing: [Label] = if new is :open(it) { it.missing } else { [] }
-  stated(state, tx, occasion.value, act, seal_found, missing)
+  from_parts(state, tx, particulars.value, act, seal_found, missing)
 }
 
 // The other side of a handover, spelled as their account is. They may have left the court since.
@@ -74,11 +74,12 @@ fn other_person(state: State, tx: Tx, name: Str) -> Text {
   fail error.new(422, "Nobody of that name has been appointed.", code: "unknown_person")
 }
 
-// Makes and checks a statement, in the name of whoever is making the change.
-pub fn stated(
+// A statement in the name of whoever is making the change. Fails if it has to be refused. An intake
+// is made with this directly, since no body has that type.
+pub fn from_parts(
   state: State,
   tx: Tx,
-  occasion: Occasion,
+  particulars: Particulars,
   act: Act,
   seal_found: SealFound?,
   missing: [Label] = [],
@@ -86,20 +87,20 @@ pub fn stated(
   said = Statement {
     author: access.author(state, tx.user_id) else fail access.refusal(),
     act,
-    item: occasion.item,
-    room: occasion.room,
-    at: occasion.at.round_down(1s),
+    item: particulars.item,
+    room: particulars.room,
+    at: particulars.at.round_down(1s),
     seal_found,
     missing,
-    note: occasion.note,
+    note: particulars.note,
     recorded_at: tx.now,
   }
 
-  check_statement(state, said)
+  refuse_if_invalid(state, said)
   said
 }
 
-fn check_statement(state: State, said: Statement) {
+fn refuse_if_invalid(state: State, said: Statement) {
   claim if succeeds { state.had_items(said) }
 
   // An offset can reach back before the year 0, which a reply couldn't show.

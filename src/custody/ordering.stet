@@ -20,15 +20,15 @@ pub fn in_order(
 
   if is_in_order(statements, partners, posted) { return copy posted }
 
-  // A group's statements only trade places with each other.
-  var places = Map<Size, Size>()
+  // A group's statements only trade slots with each other.
+  var slots = Map<Size, Size>()
   for group in linked_groups(statements, posted, outermost) {
-    for i, position in merged(statements, partners, group.map(place => posted[place])) {
-      places[position] = group[i]
+    for i, position in merged(statements, partners, group.map(slot => posted[slot])) {
+      slots[position] = group[i]
     }
   }
 
-  posted.sorted_by(position => places[position])
+  posted.sorted_by(position => slots[position])
 }
 
 // Usually nothing has to wait. That takes two steps, and either a release that's been drawn forward
@@ -68,7 +68,7 @@ fn linked_groups(
 type Merge {
   statements: [Statement],
   partners: [Size?],
-  places: Map<Size, Size>,  // where each comes in the order of posting
+  slots: Map<Size, Size>,  // where each comes in the order of posting
   unsealed_sightings: Map<Label, List<UnsealedSighting>>,
   taken: Set<Size> = Set(),
 }
@@ -77,7 +77,7 @@ type Merge {
 data UnsealedSighting { position: Size, opening: Size? }
 
 // What a statement is waiting for. If all are waiting, the first of these gives way first.
-type Wait = nothing | sighting | release
+type Holdup = nothing | sighting | release
 
 fn merged(statements: [Statement], partners: [Size?], posted: [Size]) -> List<Size> {
   if is_in_order(statements, partners, posted) { return copy posted }
@@ -85,7 +85,7 @@ fn merged(statements: [Statement], partners: [Size?], posted: [Size]) -> List<Si
   var merge = Merge {
     statements,
     partners,
-    places: Map.of_pairs(List.filled_by(posted.size, i => (posted[i], i))),
+    slots: Map.of_pairs(List.filled_by(posted.size, i => (posted[i], i))),
     unsealed_sightings: unsealed_sightings(statements, posted),
   }
 
@@ -106,18 +106,18 @@ fn merged(statements: [Statement], partners: [Size?], posted: [Size]) -> List<Si
   merge.taken.keys()
 }
 
-fn Merge.rank(self, position: Size) -> (Int, Size) { (Int(@wait_of(position)), @places[position]) }
+fn Merge.rank(self, position: Size) -> (Int, Size) { (Int(@holdup_of(position)), @slots[position]) }
 
 // A handover that takes no time is one step, with its release first.
 fn Merge.step_of(self, position: Size) -> List<Size> {
-  if @partners[position] is some(partner) and @places.has(partner) {
-    return [position, partner].sorted_by(side => @places[side])
+  if @partners[position] is some(partner) and @slots.has(partner) {
+    return [position, partner].sorted_by(side => @slots[side])
   }
 
   [position]
 }
 
-fn Merge.wait_of(self, position: Size) -> Wait {
+fn Merge.holdup_of(self, position: Size) -> Holdup {
   if @step_of(position)[0] != position { return :release }
 
   // If a sealing went first, whoever saw the container unsealed would contradict it.
