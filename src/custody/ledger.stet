@@ -119,6 +119,21 @@ pub spec fn Doubts.is_in_doubt(
   }
 }
 
+// Whatever was in doubt still is, for the same findings and at the same moments.
+pub spec fn Doubts.keeps_all(self, before: Doubts) -> Bool {
+  every item: Label {
+    every finding: Int {
+      every is_dispute: Bool {
+        every at: Moment {
+          if before.is_in_doubt(item, finding, is_dispute, at) {
+            @is_in_doubt(item, finding, is_dispute, at)
+          }
+        }
+      }
+    }
+  }
+}
+
 pub fn Doubts.about(self, item: Str) -> [Doubt] {
   from self
 
@@ -136,6 +151,15 @@ pub fn Doubts.add(edit self, item: Label, doubt: Doubt) {
 
 // Adds a doubt, or else its findings to the item's last doubt, if that differs in nothing else.
 pub fn Doubts.merge(edit self, item: Label, doubt: Doubt) {
+  claim @keeps_all(old self)
+  claim every finding: Int {
+    every at: Moment {
+      if (old @bundles).has(doubt.findings, finding) and doubt.span.has(at) {
+        @is_in_doubt(item, finding, doubt.is_dispute, at)
+      }
+    }
+  }
+
   if edit @by_item.get(item) is some(doubts)
       and edit doubts.last() is some(last)
       and last == Doubt { ..doubt, findings: last.findings } {

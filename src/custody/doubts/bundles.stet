@@ -30,6 +30,15 @@ pub spec fn Bundles.has(self, bundle: Bundle, finding: Int) -> Bool {
   holds(@pairs, @pairs.size, bundle, finding)
 }
 
+// Every earlier bundle still has all of its findings.
+pub spec fn Bundles.keeps_all(self, before: Bundles) -> Bool {
+  every bundle: Bundle {
+    every finding: Int {
+      if before.has(bundle, finding) { @has(bundle, finding) }
+    }
+  }
+}
+
 spec fn holds(pairs: [Pair], count: Int, bundle: Bundle, finding: Int) -> Bool {
   decreases count
 
@@ -50,6 +59,37 @@ proof fn ends_at_last(pairs: [Pair], count: Int, bundle: Bundle, last: Size, fin
   if bundle is :joined(i, _) {
     ends_at_last(pairs, i, pairs[i].halves.0, pairs[i].last, finding)
     ends_at_last(pairs, i, pairs[i].halves.1, pairs[i].last, finding)
+  }
+}
+
+proof fn more_pairs_keep_all(before: Bundles, after: Bundles) {
+  require before.pairs.is_prefix_of(after.pairs)
+  claim after.keeps_all(before)
+
+  prove every bundle: Bundle {
+    every finding: Int {
+      if before.has(bundle, finding) { after.has(bundle, finding) }
+    }
+  } by {
+    still_holds(before.pairs, after.pairs, before.pairs.size, after.pairs.size, bundle, finding)
+  }
+}
+
+proof fn still_holds(
+  pairs: [Pair],
+  more: [Pair],
+  count: Int,
+  higher: Int,
+  bundle: Bundle,
+  finding: Int,
+) {
+  require pairs.is_prefix_of(more) and count <= higher
+  claim if holds(pairs, count, bundle, finding) { holds(more, higher, bundle, finding) }
+  decreases count
+
+  if bundle is :joined(i, _) and i < count and pairs.get(i) is some(pair) {
+    still_holds(pairs, more, i, i, pair.halves.0, finding)
+    still_holds(pairs, more, i, i, pair.halves.1, finding)
   }
 }
 
@@ -77,6 +117,8 @@ pub fn Bundles.join(edit self, a: Bundle, b: Bundle) -> Bundle {
   claim every finding: Int {
     @has(result, finding) == (@has(a, finding) or @has(b, finding))
   }
+
+  claim @keeps_all(old self) by { more_pairs_keep_all(old self, self) }
 
   if @plainly_includes(a, b) { return a }
   if @plainly_includes(b, a) { return b }
