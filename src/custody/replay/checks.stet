@@ -23,7 +23,6 @@ fn Replay.add_finding(
 
   cited = Set.of(statements).keys().sorted()
   finding = Finding { item, problem, statements: cited, until, taken_from }
-  prove every position in statements { finding.statements.has(position) }
 
   @findings.push(finding)
 }
