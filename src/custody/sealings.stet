@@ -11,11 +11,11 @@ pub type Sealings {
   undoings: Map<Size, Size> = Map(),  // an index of all the emptyings, from sealing to opening
 }
 
-type SealHistory {
-  last_packing: Size,                       // or else its intake
-  seal: Label? = none,                      // the number of the seal that's on it now
-  emptyings: List<Emptying> = [],           // earliest first
-  by_number: Map<Label, Emptying> = Map(),  // an index of the latest for each seal number
+pub type SealHistory {
+  pub readonly last_packing: Size,                       // or else its intake
+  pub readonly emptyings: List<Emptying> = [],           // earliest first
+  pub readonly by_number: Map<Label, Emptying> = Map(),  // the latest of those for each seal number
+  seal: Label? = none,                                   // the number of the seal that's on it now
 }
 
 pub fn Sealings.new() -> Sealings { Sealings {} }
@@ -38,28 +38,14 @@ pub fn Sealings.add_packing(edit self, said: Statement, position: Size) {
   if said.act is :seal(number, _) { history.seal = number }
 }
 
-// An item's latest sealing or opening, or else its intake.
-pub fn Sealings.last_packing(self, item: Str) -> Size { @history(item).last_packing }
-
-// The same for claims, which may ask about an item that hasn't been taken in.
-pub spec fn Sealings.packing_of(self, item: Str) -> Size? { @by_item.get(item)?.last_packing }
-
-pub fn Sealings.emptyings_of(self, container: Str) -> [Emptying] {
-  from self
-
-  @history(container).emptyings
-}
-
-// When a seal with this number last came off the container.
-pub fn Sealings.last_emptying_under(self, container: Str, number: Str) -> Emptying? {
-  @history(container).by_number.get(number)
-}
-
-// The statement that undid a sealing, unless it still stands.
-pub fn Sealings.undoing_of(self, sealing: Size) -> Size? { @undoings.get(sealing) }
-
-fn Sealings.history(self, item: Str) -> read SealHistory {
+pub fn Sealings.of(self, item: Str) -> read SealHistory {
   from self
 
   @by_item.get(item) else panic("an item's intake comes before its other statements")
 }
+
+// This is for claims, which may ask about an item that hasn't been taken in.
+pub spec fn Sealings.packing_of(self, item: Str) -> Size? { @by_item.get(item)?.last_packing }
+
+// The statement that undid a sealing, unless it still stands.
+pub fn Sealings.undoing_of(self, sealing: Size) -> Size? { @undoings.get(sealing) }

@@ -47,7 +47,7 @@ fn Replay.inherited_doubts(self) -> Doubts {
   for i, finding in @findings {
     invariant every wait in waits { @is_wait(wait) }
 
-    was_never_sealed = @statements[@sealings.last_packing(finding.item)].act is :intake
+    was_never_sealed = @statements[@sealings.of(finding.item).last_packing].act is :intake
     if not was_never_sealed { waits.push(@wait_of(i, is_own: false)) }
   }
 

@@ -113,16 +113,16 @@ fn Replay.holder_of(self, item: Str) -> Text? {
 // ### Seals
 
 fn Replay.check_seal(edit self, said: Statement, position: Size) {
-  packing = @sealings.last_packing(said.item)
-  just_emptied = @first_emptying_at(said.item, @time(position))
+  seals = @sealings.of(said.item)
+  packing = seals.last_packing
+  just_emptied = @first_emptying_at(seals.emptyings, @time(position))
   is_retold = just_emptied is not none and retells_opening(@statements[packing], said)
   if not is_retold and not is_seal_mismatch(@statements[packing], said) { return }
 
   // To find a seal intact after it came off is to deny that anything has come out since it was put
   // on. But a witness may have read it earlier in the same second.
   var cited: List<Size> = [packing, position]
-  if said.seal_found is some(:intact(number))
-      and @sealings.last_emptying_under(said.item, number) is some(emptying) {
+  if said.seal_found is some(:intact(number)) and seals.by_number.get(number) is some(emptying) {
     if said.act is :sight and @time(emptying.opening) == said.at { return }
     cited += [emptying.sealing, emptying.opening]
   }
@@ -133,8 +133,7 @@ fn Replay.check_seal(edit self, said: Statement, position: Size) {
 }
 
 // `now` is the second that's being applied.
-fn Replay.first_emptying_at(self, container: Str, now: Moment) -> Emptying? {
-  emptyings = @sealings.emptyings_of(container)
+fn Replay.first_emptying_at(self, emptyings: [Emptying], now: Moment) -> Emptying? {
   emptyings.get(emptyings.partition_point(it => @time(it.opening) < now))
 }
 
@@ -176,9 +175,10 @@ fn Replay.check_missing(edit self, said: Statement, position: Size) {
 // A container's last sealing, if it was already undone and this opening doesn't dispute it by a
 // seal mismatch. What's missing may still have gone while that seal was on.
 fn Replay.unchallenged_sealing(self, opening: Statement) -> Size? {
-  if @statements[@sealings.last_packing(opening.item)].act is not :open { return none }
+  seals = @sealings.of(opening.item)
+  if @statements[seals.last_packing].act is not :open { return none }
 
-  emptying = try @sealings.emptyings_of(opening.item).last()
+  emptying = try seals.emptyings.last()
   finds_it_intact =
     @statements[emptying.sealing].act is :seal(number, _) and opening.seal_found == :intact(number)
   if finds_it_intact or @time(emptying.opening) == opening.at { none } else { emptying.sealing }

@@ -52,7 +52,7 @@ fn Replay.taken_out(self, emptying: Emptying) -> List<Label> {
 
     for content in @statements[sealing].contents() {
       found.push(content)
-      emptyings = @sealings.emptyings_of(content)
+      emptyings = @sealings.of(content).emptyings
       for inner in emptyings[emptyings.partition_point(it => @turn(it.opening) <= start)..] {
         if @turn(inner.opening) >= end { break }
         to_search.push_back((inner.sealing, max(start, @turn(inner.sealing))))

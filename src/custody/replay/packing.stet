@@ -40,7 +40,7 @@ fn Replay.empty(edit self, said: Statement, position: Size) {
     place_of(@histories, item) == after_emptying(said, item, place_of(old @histories, item))
   }
 
-  sealing = @sealings.last_packing(said.item)
+  sealing = @sealings.of(said.item).last_packing
   listed = @statements[sealing].contents()
   missing = Set.of(said.missing)
   for done, content in listed {
