@@ -1,13 +1,21 @@
 # Evidence Custody Continuity
 
-An HTTP service that shows where each of a court's exhibits was at every moment. Custodians post their own statements. The service pairs the two sides of each handover, follows items into sealed containers, and totals the time that nobody accounted for. Reports are worked out afresh each time, so a statement that arrives late takes its place in all of them.
+A county court has to be able to show where each exhibit was at every moment. This HTTP service keeps that record.
 
-## Running it
+*Custodians* post their own statements of releasing, receiving, sealing, opening and sighting items. The service pairs the two sides of each handover, and follows items into sealed bags and boxes. *Clerks* ask it for an item's timeline or a room's inventory, for any date. *Auditors* ask it for the handovers that don't match, the seals that were wrong, and the time that nobody accounted for.
 
-    stet build
-    ADMIN_NAME=root ADMIN_PASSWORD='root has a long password' TIME_ZONE=America/Chicago tmp/main
+Statements that contradict each other are both kept, and the time that they affect is never called unbroken custody. Reports are worked out afresh each time, so a statement that arrives late takes its place in all of them.
 
-It listens on `HOST` and `PORT` (127.0.0.1:8080), and keeps its data in `DATA` (data/). `TIME_ZONE` (UTC) says when the court's days begin. In another shell:
+## A first timeline
+
+Build the service and start it, with no data yet. The two settings make an admin, who gives people their roles.
+
+```bash
+stet build
+ADMIN_NAME=root ADMIN_PASSWORD='root has a long password' tmp/main
+```
+
+Then run this in another shell. It needs bash 4 and curl 7.82, or later.
 
 ```bash
 declare -A token
@@ -33,10 +41,32 @@ as ann POST /statements '{"type":"seal","item":"bag","seal":"S1","contents":["kn
 as ann POST /statements '{"type":"release","item":"bag","to":"bo","room":"vault","at":"2026-03-02T16:00:00Z"}'
 as bo POST /statements '{"type":"receive","item":"bag","from":"ann","seal":"S1","room":"lab","at":"2026-03-02T16:20:00Z"}'
 
-as cy GET /items/knife/timeline                   # "unbroken":false
-as cy GET '/rooms/lab/inventory?date=2026-03-02'  # the bag, and the knife in it
-as cy GET /audit                                  # "unaccounted":1200
+# Cy asks where the knife was that day.
+as cy GET '/items/knife/timeline?date=2026-03-02'
 ```
+
+The last reply begins like this, though on one line. It goes on with the knife's holders and the statements behind it.
+
+```json
+{"item":"knife","unbroken":false,"periods":[
+{"from":"2026-03-02T14:00:00Z","until":"2026-03-02T15:00:00Z","status":"confirmed","holder":"ann","room":"vault","containers":[]},
+{"from":"2026-03-02T15:00:00Z","until":"2026-03-02T16:00:00Z","status":"confirmed","holder":"ann","room":"vault","containers":["bag"]},
+{"from":"2026-03-02T16:00:00Z","until":"2026-03-02T16:20:00Z","status":"unaccounted","released_by":"ann","released_to":"bo","last_seen_in":"vault","containers":["bag"]},
+{"from":"2026-03-02T16:20:00Z","until":"2026-03-03T00:00:00Z","status":"confirmed","holder":"bo","room":"lab","containers":["bag"]}],
+```
+
+The knife went wherever its bag did. Its custody isn't unbroken, because nobody says that they had it for those 20 minutes. The other two reports tell the same story:
+
+```bash
+as cy GET '/rooms/lab/inventory?date=2026-03-02'  # This lists the bag, and the knife in it.
+as cy GET '/audit?date=2026-03-02'                # This has "unaccounted":1200, in seconds.
+```
+
+## Running it for a court
+
+The service listens on `HOST` and `PORT`, which are 127.0.0.1 and 8080 unless you set them. It keeps its data in the folder that `DATA` names, or else in data/. Set `TIME_ZONE`, as in `America/Chicago`, to say when the court's days begin. Otherwise they're UTC's.
+
+**Back the data up.** If the service is killed and its data file is then cut short, it opens without what was lost, and only its log says so. To make a backup, stop the service with Ctrl-C or SIGTERM, wait for it to exit, and copy the whole folder to another disk, as with `cp -a data BACKUP`. To restore one, start the service with `DATA` naming a copy of it. Whatever was posted or changed after the backup has to be done again.
 
 **To replace the admin,** start the service on the same data with an `ADMIN_NAME` that no account has, and their `ADMIN_PASSWORD`. Every earlier admin then gets 403 for listing people and setting roles, for good, even with a token from before. They keep their account, statements and roles, so have the new admin put `{"roles":[]}` for them to end their access. A start with no `ADMIN_NAME`, or with an existing account's, changes nothing.
 
@@ -125,50 +155,47 @@ A timeline's `holders` are the lines of a custody form, oldest first. There's on
 
 ## What's proved, and what's only tested
 
-The rules are numbered as in NOTES.md. What's said of pairs, findings and whereabouts is about the standing record. An item is *in doubt* for as long as a finding affects it.
+*Proved* means that Stet's prover has checked the program's logic for every possible input. *Only tested* means that the program gave the right answers on examples, many of them generated, so a rare case could still be wrong. Neither says that a custodian told the truth. The rule numbers are those in NOTES.md, and what's said of handovers, containers and findings is about the standing record. An item is *in doubt* for as long as a finding affects it.
 
-Two gaps apply throughout:
-- The proofs are about the answers that are given. That a request gets one, without a panic and within its time and memory, is only tested.
-- Each report is proved from the statements that it's given. That it's given all those that bear on it, and so that separate reports agree (rule 9), is only tested.
+Two things are only tested throughout. One is that a request gets an answer at all, within its time and memory. The other is that each report is given all the statements that bear on it, so that separate reports agree (rule 9).
 
-**Handovers (rules 1 and 14)**
-- Proved: statements are paired only if they're a release and a receipt of the same item, by two different people who name each other, within the limits on time and room. No statement is in two pairs, and every release or receipt that's in none is a finding. After such a statement, its item's timeline is `unbroken` only from a later confirmed handover on.
-- Only tested: that matching statements do get paired, that the right ones are when an item makes the same trip twice, and that unbroken custody never passes to someone else without such a pair. A wrong pair can hide unaccounted time, so rule 14 rests on generated honest courts, every second of which has to be reported as it really was.
+**Handovers (rules 1 and 14).** It's proved that a handover is confirmed only when two different people name each other and the same item, at times and in rooms that fit. No statement confirms two handovers. A release or a receipt with no other side is always a finding, and the item's custody isn't unbroken again before a later confirmed handover.
 
-**Boxes (rule 2)**
-- Proved of each statement as it's applied: a sealing leaves just what it lists in its container, and an opening leaves nothing. The opener then holds what was directly inside, except that nobody holds what they list as missing. Otherwise an item leaves its container only if a statement handles it by name, so handing over or sighting a box changes nothing that's in it.
-- Proved of timelines: at every moment an item has the containers that those moves gave it, and the room and holder of the outermost.
-- Only tested: that each statement is applied once and in the right order, so that a timeline begins at its item's intake and honest statements of one second raise no finding. Each move is checked at run time to be no earlier than its item's last.
+It's only tested that statements which match do get paired, that the right ones are when an item makes the same trip twice, and that unbroken custody never passes to someone else without such a pair. A wrong pair could hide unaccounted time, so rule 14 is only tested.
 
-**Conflicts (rules 3, 4, 7 and 8)**
-- Proved: a release, sealing or opening is a conflict if its item was sealed up or missing, or was held by or released to someone else. So is a receipt, unless it names as giver the item's holder or the person it was released to, or that giver had released it to the receiver. A receipt that names the holder is no conflict even if they posted no release. It's just unmatched.
-- Proved: each item that an opening lists as missing is a conflict, and from then on its timeline is `unbroken` only after a later confirmed handover. That the dispute reaches back to its sealing is only tested.
-- Proved: a finding puts its item in doubt from the earliest statement that it cites, at least until a confirmed handover of that item which began after all of them. The one exception is an early receipt's dispute, which lasts through the second of the release. The item's timeline for any of that time isn't `unbroken`, and has each statement that the finding cites.
-- Proved: if a conflict takes an item from whoever holds it, loose or sealed up at any depth, a handover ends the doubt only if that holder is a side of it, or has released the item since the conflict. This doesn't cover an item that was missing or already released, or in a container that was. Two other people can clear that one, once any box that it was in has been opened. Which sealed-up items count as already released is only tested.
-- Proved: but for an early receipt's, a finding's doubt about its own item ends at the first of that item's confirmed handovers that began after it, and at which it isn't waiting for a container to be opened or for a holder. A handover ends the doubts that came from a container by the same rule, and leaves every other item's. It's checked at run time that each handover is a confirmed one of that item. That every confirmed handover is taken into account, in order, and that a holder's release is always noticed, is only tested.
-- Proved: at every moment, a period's status follows from whether anyone holds the item, and from the doubts about it and its containers. A confirmed one may become `corrected`, as below. A timeline is `unbroken` just if it has some time in it, someone held the item with no such doubt for all of that, and none of it is corrected.
-- Only tested: finding every other conflict, such as those over rooms and seals, and which earlier statements a conflict cites. So are passing a container's doubts on to what's taken out, which of those still wait for its holder, and entering them in the ledger, against a plain model that follows each finding alone. Rule 7 rests on those for what comes out of a taken container. Generated courts tell two stories at once, and no confirmed period may contradict either of them about a room, a holder, a container's contents or a missing item.
+**Containers (rule 2).** It's proved that a sealing leaves just what it lists in the container, and that an opening leaves nothing. The opener then has what was directly inside, except for what they say is missing. Handing over or sighting a box never changes what's in it. A timeline always gives a sealed-up item the room and the holder of its outermost container.
 
-**Time and totals (rules 5 and 9)**
-- Proved: a timeline's periods cover all the time that was asked about since the item's first move, with no gap or overlap. An audit's totals are those of the exhibits' timelines, and count each of their seconds once.
-- Proved: an inventory has an item under `items` just if its timeline has it held in that room during the window. It has one under `uncertain` just if it was released or missing and last seen there, or was elsewhere during a dispute that has a side there.
-- Only tested: reading the window from a request and refusing other parameters, telling exhibits from containers, an audit's lists, and the periods and findings in an inventory. So is that each of the three reports agrees with the reports on the parts of its window.
+It's only tested that each statement is applied once and in the right order, and that honest statements of the same second raise no finding.
 
-**Holders (rules 4, 11 and 12)**
-- Proved: a timeline's entries are in order, none is empty or overlaps another, and two that meet have different holders. At every moment, an entry names a person just if a period has them as its holder. All the time in an `unbroken` entry is in `confirmed` periods.
-- Only tested: how an entry began, including before the window, and that one which began properly and has only confirmed time is `unbroken`.
+**Conflicts (rules 3, 4, 7 and 8).** These are proved:
+- It's a conflict when someone releases, seals or opens an item that the record has sealed up, missing, or with or on its way to someone else. So is receiving an item from someone who, by the record, couldn't have given it.
+- Each item that an opening lists as missing is a conflict, and its custody isn't unbroken again before a later confirmed handover.
+- A finding breaks its item's custody from the earliest statement that it cites, and the timeline for that time shows all the statements that it cites. That lasts at least until a later confirmed handover of the item. The one exception is a receipt that's dated before its release, which is disputed only through the second of the release.
+- If a conflict takes an item from its holder, loose or sealed up, other people can't clear that item by handing it between them, until the holder releases it. This doesn't protect an item that was missing or already released, or in a container that was.
+- When the service checks a handover against a doubt, it ends the doubt just if the handover began after the finding's statements, and the doubt isn't waiting for a container to be opened or for a holder. That ends no other item's doubts.
+- A period is `confirmed` only if someone holds the item, and there's no doubt about it or about any container around it. A timeline is `unbroken` just if it covers some time and all of that is confirmed.
 
-**Corrections (rules 10 and 11)**
-- Proved for every route, and also checked on every write: a correction is asked for only by the custodian who made its statement, and never of an intake. Its replacement is in that custodian's name. It starts out pending, is never removed, and changes only once, when a clerk of another name decides it. These proofs rest on the same libraries as those under Stored data.
-- Proved: a statement is looked up as struck only if a correction of it was approved, and a replacement is found only once it's approved.
-- Proved: where the standing record confirms a second, a timeline has it `confirmed` just if the original record that it's given confirms it too, with the same holder, room and containers, and otherwise `corrected`. Inventories and audits are made of those timelines, so the proofs under Time and totals cover corrected time.
-- Only tested: building the two records, against a plain model that replays both in full. The service replays the original only for items that a correction is linked to, and takes any other item's two records to be the same. Also only tested are which corrections a report lists, the refusals, and that a struck statement is shown.
+These are only tested:
+- The service finds every other conflict, such as a wrong room or seal, and cites the right earlier statements. So it's only tested that a missing item's dispute reaches back to its sealing.
+- A container's doubts stay with what's taken out of it, and wait for its holder when they should. So rule 7 is only tested for what comes out of a container that was taken from its holder.
+- A doubt ends as soon as it should, because no handover and no release by its holder is overlooked.
+- The service knows which sealed-up items their holder has already released.
 
-**Stored data (rules 3, 6 and 13)**
-- Proved for every route, and also checked on every write: no statement is changed or removed, and each is made by a custodian, in the name that's stored for their account. It names only items that had been taken in by then. Only an admin appoints people, and nobody is renamed or forgotten. Only a clerk adds a room and only a custodian an item, and neither is ever changed. These proofs take the store library's word for what it does, and start from the account that the sign-in library names.
-- Only tested: that a valid statement is accepted, even if it contradicts another; that a repeat is refused; that each item is stored with one intake; who may read each report; that a new admin replaces the earlier ones (rule 13); and that acknowledged statements survive crashes and disk failures.
+**Time and totals (rules 5 and 9).** It's proved that a timeline has no gap or overlap from the item's first move on, and that an audit's totals are those of the exhibits' timelines, with each second counted once. An inventory lists an item just if its timeline has it held in that room. It calls one uncertain just if it was last seen there while nobody held it, or a dispute puts it there.
 
-The claims share a few short helpers with the code, which are only tested: `Span.has`, `Span.overlaps`, `Statement.contents`, `Statement.listed`, `Problem.is_dispute`, `Doubts.about`, `Entry.place`, `State.had_items`, `Replay.is_handover`, `Replay.last_release`, `Replay.time` and `Replay.turn`.
+It's only tested that a timeline begins at the intake, that the dates in a request are read rightly, and that exhibits are told from containers. The same goes for an audit's lists, an inventory's periods and findings, and a long report's agreeing with shorter ones.
+
+**Holders (rules 4, 11 and 12).** It's proved that the entries are in order, never overlap, and name the same holder as the timeline's periods at every moment. An entry that's called `unbroken` has only confirmed time in it.
+
+It's only tested that the service knows whether each person came by the item properly, and that an entry is called `unbroken` whenever it should be.
+
+**Corrections (rules 10 and 11).** It's proved that only a statement's author can ask to correct it, that any replacement is in their name, and that an intake can't be corrected. A correction is never removed, and is decided only once, by a clerk with another name. A statement is marked as struck, and its replacement can be looked up, only after an approval. A second stays `confirmed` just if both records confirm it, with the same holder, room and containers.
+
+It's only tested that the two records are put together rightly, that a report lists the right corrections, that a struck statement is still shown, and that a bad request gets the right refusal.
+
+**Stored data (rules 3, 6 and 13).** It's proved that no request changes or removes a statement, and that each is made by a custodian, in their own name, about items that had been taken in. Only an admin gives out roles, only a clerk adds a room, and only a custodian adds an item. No room or item is ever changed, and no person is renamed or forgotten. These rules, and those on who asks for and decides a correction, are also checked on every write. Their proofs trust Stet's libraries to store the data and to say who is signed in.
+
+It's only tested that a valid statement is accepted, that a repeat is refused, and that each item has one intake. The same goes for who may read each report, a new admin's replacing the earlier ones (rule 13), and an accepted statement's surviving a crash or a failed write.
 
 ## Limits
 
@@ -181,3 +208,9 @@ Findings that are alike are shared by all that was in their box. After 20,000 si
 - **Nesting thousands deep.** With boxes nested 2,300 deep, an audit of all time took 84 seconds, so a little deeper it runs out of time. After 20,000 moves of such a nest by one holder, the innermost box's timeline for one second took 1.3 seconds, since its entry is traced back to where it began.
 - **Thousands of unlike findings about one full box.** When a box of 5,000 was sealed into 3,000 different crates, which were then found broken, latest first, the replay took 7 seconds and over a gigabyte.
 - **A full box that moves thousands of times,** since each move is a period for each thing in it. With 5,000 exhibits and 20,000 moves, an audit of that time took 15 seconds. An inventory of those rooms lists every period, so it has to be asked for in short windows.
+
+## Changing the program
+
+The routes and the stored data are in src/. The rules of custody are in src/custody/, where replay.stet is the place to start. Tests of the whole server are in src/scenes/ and src/main.tests. Before a change lands, run `stet prove --thorough` and `stet test --thorough --scripts`. The scripts in slow/ try larger courts, and are run by hand.
+
+`stet prove --list-claims` prints exactly what's proved. The claims share a few short helpers with the code, which are only tested: `Span.has`, `Span.overlaps`, `Statement.contents`, `Statement.listed`, `Problem.is_dispute`, `Doubts.about`, `Entry.slot`, `Correction.stage`, `State.had_items`, `Sealings.undoing_of`, `Replay.is_handover`, `Replay.last_release`, `Replay.time` and `Replay.turn`.
