@@ -104,6 +104,8 @@ Each has a `type`, an `item`, a `room`, the time `at` which it happened, and opt
 
 A container's release, receipt or sighting may also give the `seal` that was found. Hand over just the outermost container, and its contents follow.
 
+**A sighting that moves something has to name the outermost container.** If Ann seals a knife in a box in the vault, and then sights the knife in the lab, that's a `two_rooms` conflict, and the knife stays in the vault. If she sights the box there, both move.
+
 Each item that an opening lists as `missing` gets a conflict. If the record has it directly inside that container, it's unaccounted for from the opening, with all that's in it. Otherwise it stays where it is, disputed.
 
 Within one second, each person's statements apply in the order that they posted them, so if they agree in that order, it doesn't matter who posted first. A receipt applies as soon as its release does, even ahead of its author's earlier statements. Where no order keeps everyone's own and nothing can go next, the handover that was posted first does. Statements wait for each other only if they're about the same item, or about items that are sealed together as the second begins or during it.
@@ -114,12 +116,16 @@ A custodian asks with `statement` (an id), a `reason` of 1 to 2,000 bytes, and o
 
 An unknown statement gets 404, as does a replacement that hasn't been approved. Someone else's gets 403, an intake 422, and one with a pending or approved correction 409. A second decision gets 409. So does approving a replacement that has come to repeat a standing statement, and that correction stays pending.
 
+**`/approve` and `/reject` ignore any body,** so posting `{"approve":false}` to `/approve` approves the correction, for good.
+
 Only approval has any effect. It strikes the statement, and there are then two records:
 
 - The **original** record has every statement that was posted directly, struck or not, and no replacements.
 - The **standing** record drops struck statements, and has each approved replacement in its statement's place in the order of posting.
 
 Reports come from the standing record. But a second is `confirmed` only if the original record confirms it too, with the same holder, room and containers. `GET /items/:id` keeps each struck statement, with `struck_by`. An approved replacement appears wherever a statement would, with `replaces`.
+
+**After a receipt for the wrong exhibit is corrected, that exhibit can stay `corrected`** until whoever slipped is a side of a handover of it. The original record still gives them a say, so other people's handovers don't clear it.
 
 **A report's `corrections` are the approved ones that name an item which either record puts in the report, or an item linked to one,** oldest first. A correction names the items of both its statements. Items are linked by any chain of sealings and openings in either record, whatever their dates. A timeline has its own item and an audit has every item, if they had been taken in before the window's end. An inventory has those under `items` and `uncertain`.
 
@@ -141,6 +147,8 @@ Reports come from the standing record. But a second is `confirmed` only if the o
 | `two_rooms` | An item is said to be in a room other than the one on record |
 | `sealed_inside` | Someone is said to have handled an item while it was sealed in a container |
 | `missing_item` | An opening says that an item wasn't in the container |
+
+**A doubt on a reused pouch marks all that it carries, until the pouch is handed over loose.** Say that the pouch came out of a box whose receipt had no release. Whatever is sealed in it later is `unconfirmed` too, and handing over a box with the pouch inside doesn't end that.
 
 NOTES.md says when statements match, and how long a finding affects an item.
 
@@ -200,6 +208,8 @@ It's only tested that a valid statement is accepted, that a repeat is refused, a
 ## Limits
 
 An inventory or an audit replays all of the court's statements, and isn't paged. With a million statements, one took about 5 seconds, and the server used 1.5 GB of memory. A report may use 120 seconds and 2 GiB, and gets 504 or 507 beyond that.
+
+`GET /items/:id` has less memory, and can't be asked for a part of its answer. It gets 507 for an exhibit in a cabinet of 2,000 that was resealed 2,000 times. That exhibit's timeline still answers, but took 14 seconds or more.
 
 Items that a correction is linked to are replayed twice. When sealings linked all of a million statements to one, a report took about 15 seconds. Corrections aren't paged either. With 100,000 of them among 200,000 statements, listing them took 2 seconds, and a report 5.
 
