@@ -52,7 +52,7 @@
 
 - **When a doubt begins.** A finding puts its item in doubt from the earliest statement that it cites. For a conflict that's usually the holder's last word, and for a seal mismatch it's the sealing.
 - **What it reaches.** A container's doubts affect what's in it, and stay with whatever is taken out, even if they only come to light after the opening. A conflict whose sides are all in the second of the opening affects what came out, but an early receipt's dispute doesn't, if the opening came first. A doubt about one item doesn't affect the rest of its box.
-- **When it ends.** An early receipt's dispute ends by itself. Any other doubt ends at the first confirmed handover of the item itself, and not of a container around it, that meets all of these:
+- **When it ends.** Handing over a container doesn't end its contents' own doubts, nor those that they took from an earlier container. An early receipt's dispute ends by itself, and any other doubt at its item's first confirmed handover that meets all of these:
   - It began after all the statements that the finding cites.
   - If the finding is a seal mismatch on this container, or a conflict with the sealing that an item was in, that container has since been opened or sealed again. So an item that turns up outside a lost box stays disputed.
   - If a holder has a say, they're a side of the handover, or it begins after their own release of the item since the conflict.

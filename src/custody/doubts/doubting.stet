@@ -3,11 +3,12 @@
 // A finding is something wrong in one item's record, and a doubt is the time for which it affects
 // an item. A finding gives its own item one doubt (own.stet). If that's a container, all that comes
 // out of it inherits a doubt too (inherited.stet). Either kind lasts until a handover ends it, and
-// `Replay.ends` below is the whole rule for that.
+// `Replay.ends` below is the whole rule for that. Only an early receipt's dispute ends by itself.
 //
 // Say that Bo and Cy hand Ann's sealed box between them, and Cy opens it and takes out a knife. The
-// finding is about the box, whose own doubt lasts until Ann is a side of its handover or releases
-// it. The knife inherits a doubt at the opening, and that awaits Ann in the same way.
+// finding is about the box, and its own doubt awaits Ann: a handover of the box ends it only if
+// she's a side of that, or has released the box since. The knife inherits a doubt at the opening,
+// which awaits her in the same way.
 //
 // It would be enough to follow each finding alone through the replay's events, as the plain model
 // in replay.tests does. But a reused box may have thousands of findings and thousands of events, so

@@ -10,25 +10,25 @@ data Burden { findings: Bundle, terms: Terms, from: Moment }
 
 // What a burden's findings have to do with a holder. An item awaits the holder if it's the one that
 // they take, or came out of that after it was taken and before the holder released it.
-data Terms { taking: Taking, awaits_holder: Bool }
+data Terms { loss: Loss, awaits_holder: Bool }
 
 // When the findings take their own item from its holder. A doubt reaches back before its conflict,
 // so that may still be to come.
-type Taking =
+type Loss =
   | done
   | due(Turn)  // at the item's first event since the conflict
   | not_due    // they name no holder, or nothing happens to the item afterwards
 
 fn Terms.comes_before(self, other: Terms) -> Bool {
-  if @taking == other.taking { return @awaits_holder and not other.awaits_holder }
-  match (@taking, other.taking) {
+  if @loss == other.loss { return @awaits_holder and not other.awaits_holder }
+  match (@loss, other.loss) {
     (:due(own), :due(others)) => own < others
     (:done, _) | (_, :not_due) => true
     else => false
   }
 }
 
-fn Terms.is_due_by(self, turn: Turn) -> Bool { @taking is :due(at) and at <= turn }
+fn Terms.is_due_by(self, turn: Turn) -> Bool { @loss is :due(at) and at <= turn }
 
 // A line of findings, on its way from one item to the next.
 type Spread {
@@ -97,10 +97,10 @@ fn Replay.terms_of(self, wait: Wait) -> Terms {
   item = @findings[wait.finding].item
   if wait.likeness.taken_from is not none
       and @next_event(item, it => @turn_of(it) >= wait.found) is some(event) {
-    return Terms { taking: :due(@turn_of(event)), awaits_holder: true }
+    return Terms { loss: :due(@turn_of(event)), awaits_holder: true }
   }
 
-  Terms { taking: :not_due, awaits_holder: false }
+  Terms { loss: :not_due, awaits_holder: false }
 }
 
 // ### From one item to the next
@@ -131,7 +131,7 @@ fn Spread.run_until(edit self, end: Size) {
     turn = @replay.turn_of(index)
     if turn.0 >= @line[0].likeness.until { continue }
 
-    // This comes first, so that what follows sees each taking that's due by now as done.
+    // This comes first, so that what follows sees each loss that's due by now as done.
     @join_taken(item, index)
     match event {
       :handover(release, receipt) => @settle(item, release, receipt)
@@ -178,7 +178,7 @@ fn Spread.join_taken(edit self, item: Label, event: Size) {
   while @burdens[item].find_where(it => it.terms.is_due_by(turn)) is some(i) {
     burden = @burdens[item].remove(i)
     @note(item, burden, turn.0)
-    terms = Terms { ..burden.terms, taking: :done }
+    terms = Terms { ..burden.terms, loss: :done }
     @add(item, Burden { ..burden, terms, from: turn.0 }, event)
   }
 }
@@ -188,7 +188,7 @@ fn Spread.join_taken(edit self, item: Label, event: Size) {
 fn Spread.pass_on(edit self, container: Label, contents: [Label], event: Size) {
   turn = @replay.turn_of(event)
   for burden in copy @burdens[container] {
-    is_taken = burden.terms.taking is :done
+    is_taken = burden.terms.loss is :done
     if not is_taken and @replay.events[event].1 is :escape(_, _) { continue }
 
     awaiting = if is_taken and burden.terms.awaits_holder {
